@@ -1,0 +1,9 @@
+test "a request reads back, and isn't taken for a notice" (request: Request) {
+  expect read_request(request.encode()) == request
+  expect read_notice(request.encode()) is none
+}
+
+test "a notice reads back, and isn't taken for a request" (notice: Notice) {
+  expect read_notice(notice.encode()) == notice
+  expect read_request(notice.encode()) is none
+}
