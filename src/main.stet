@@ -1,5 +1,6 @@
 import cli
 import net
+import ./roster { Quota }
 import ./serve
 
 // Sends bulletins over UDP, in a shorthand that it agrees with each subscriber.
@@ -7,12 +8,17 @@ type Command is cli.Cli =
   | serve(Serve)  // run the broker
 
 data Serve {
-  listen: net.Address,  // where subscribers and publishers send
+  listen: net.Address,           // where subscribers and publishers send
+  max_subscribers: Size = 1000,  // how many sessions there may be
+  max_per_address: Size = 100,   // how many of them one IP address may have
 }
 
 // The exit code is 2 for a bad option, and 1 for any other failure.
 fn main() {
   match cli.read<Command>("shorthand") {
-    :serve(options) => serve.run(options.listen)
+    :serve(options) => {
+      quota = Quota { total: options.max_subscribers, per_network: options.max_per_address }
+      serve.run(options.listen, quota)
+    }
   }
 }

@@ -1,11 +1,13 @@
 // These tests run the real main on a simulated network and clock.
-import server/scenarios { checkpoint, send_sigterm, udp_connect_to, write_bytes }
+import server/scenarios { checkpoint, send_sigterm, udp_connect_to, wait, write_bytes }
+import ./bulletin { Topic }
 import ./packet { Notice, Request }
+import ./ticket { Id, Ticket }
 
 with scenarios
 
-fn with_broker(scenario: fn()) {
-  scenarios.run(main, settings: ["serve", "--listen", "127.0.0.1:8090"], () => {
+fn with_broker(options: [Str] = [], scenario: fn()) {
+  scenarios.run(main, settings: ["serve", "--listen", "127.0.0.1:8090"] + options, () => {
     for client in ["ann", "bob", "base"] { udp_connect_to(client, 8090) }
     scenario()
   })
@@ -18,6 +20,24 @@ fn exchange(client: Str, datagram: [u8]) -> List<u8> {
 
 fn ask(client: Str, request: Request) -> Notice? {
   packet.read_notice(exchange(client, request.encode()))
+}
+
+fn get_ticket(client: Str, id: Id) -> Ticket {
+  some(:ticket(ticket)) = ask(client, :hello(id)) else panic("no ticket")
+  ticket
+}
+
+// Returns the request, so that a test can send it again.
+fn subscribe(client: Str, id: Id, topic: Topic = "weather") -> Request {
+  request = Request.subscribe(get_ticket(client, id), [topic])
+  expect ask(client, request) == :accepted(id)
+  request
+}
+
+fn has_session(client: Str, id: Id) -> Bool {
+  answer = ask(client, :confirm(id, 0))
+  expect answer is none or answer == :refused(id, :no_session)
+  answer is none
 }
 
 test "a hello gets a ticket, in no more bytes than it took" {
@@ -42,5 +62,64 @@ test "the broker stops cleanly" {
     since = checkpoint()
     send_sigterm()
     expect since.exit_codes() == [0]
+  })
+}
+
+test "a session lasts until its subscriber leaves, and nobody else can end it" {
+  with_broker(() => {
+    request = subscribe("ann", 1)
+    expect ask("ann", request) == :accepted(1)
+    expect ask("bob", :leave(1)) is none and ask("ann", :leave(2)) is none
+    expect has_session("ann", 1) and not has_session("bob", 1) and not has_session("ann", 2)
+
+    expect ask("ann", :leave(1)) is none
+    expect not has_session("ann", 1)
+  })
+}
+
+test "nobody can subscribe with another's ticket, or an old one" {
+  with_broker(() => {
+    request = Request.subscribe(get_ticket("ann", 1), ["weather"])
+    expect ask("bob", request) == :refused(1, :bad_ticket)
+    wait(2m)
+    expect ask("ann", request) == :refused(1, :bad_ticket)
+  })
+}
+
+test "a late copy of a request never starts its session again" {
+  with_broker(() => {
+    first = subscribe("ann", 1)
+    second = subscribe("ann", 2)
+    expect ask("ann", first) == :refused(1, :bad_ticket)
+    expect has_session("ann", 2) and not has_session("ann", 1)
+
+    _ = ask("ann", :leave(2))
+    for _ in 0..10 {
+      expect ask("ann", second) == :refused(2, :bad_ticket)
+      wait(15s)
+    }
+  })
+}
+
+test "a session ends after half an hour of silence" {
+  with_broker(() => {
+    _ = subscribe("ann", 1)
+    _ = subscribe("bob", 2)
+    wait(29m)
+    expect has_session("ann", 1)
+    wait(2m)
+    expect has_session("ann", 1) and not has_session("bob", 2)
+  })
+}
+
+test "a full broker refuses newcomers until a seat is free" {
+  with_broker([each("--max-subscribers", "--max-per-address"), "1"], () => {
+    _ = subscribe("ann", 1)
+    expect ask("bob", :subscribe(get_ticket("bob", 2), ["weather"])) == :refused(2, :full)
+
+    _ = subscribe("ann", 3)
+    _ = ask("ann", :leave(3))
+    wait(3m)
+    _ = subscribe("bob", 2)
   })
 }

@@ -1,24 +1,46 @@
 // The datagrams of the protocol. Each begins with a letter, which is a capital in a request to the
 // broker and a small one in a notice from it. So two brokers never answer each other.
+import ./bulletin { Topics }
 import ./ticket { Id, Ticket }
 
 pub const max_size = 1200  // This crosses almost any link without being fragmented.
 
+const header_size = 5  // a letter and an id
+const ticket_end = header_size + 16
+
 // A hello is as large as its answer, so forging one gains nothing in a flood.
-const hello_size = 21
+const hello_size = ticket_end
 
-pub type Request = hello(Id)
+pub type Request =
+  | hello(Id)
+  | subscribe(Ticket, Topics)
+  | confirm(Id, phrase_count: u16)  // This also keeps a session alive.
+  | leave(Id)
 
-pub type Notice = ticket(Ticket)
+pub type Notice = ticket(Ticket) | accepted(Id) | refused(Id, Refusal)
+
+pub table Refusal | code: u8 | message: Str {
+  no_session      | 1        | "the session has ended"
+  bad_ticket      | 2        | "the ticket is no longer good"
+  full            | 3        | "the broker has no room"
+}
 
 pub fn Request.encode(self) -> List<u8> {
   var out = List<u8>()
   match self {
     :hello(id) => {
-      out.push('H')
-      out.put_be32(id)
+      put_header(edit out, 'H', id)
       out.grow_to(hello_size, 0)
     }
+    :subscribe(ticket, topics) => {
+      put_ticket(edit out, 'S', ticket)
+      out.extend(topics.join(" "))
+    }
+    :confirm(id, phrase_count) => {
+      put_header(edit out, 'K', id)
+      out.put_be16(phrase_count)
+    }
+    :leave(id) => put_header(edit out, 'L', id)
   }
 
   out
@@ -26,7 +48,12 @@ pub fn Request.encode(self) -> List<u8> {
 
 pub fn read_request(datagram: [u8]) -> Request? {
   match try datagram.first() {
-    'H' if datagram.size == hello_size => :hello(try datagram.be32(1))
+    'H' if datagram.size == hello_size => :hello(try read_id(datagram))
+    'S' => :subscribe(try read_ticket(datagram), try bulletin.read_topics(datagram[ticket_end..]))
+    'K' if datagram.size == header_size + 2 => {
+      :confirm(try read_id(datagram), try datagram.be16(header_size))
+    }
+    'L' if datagram.size == header_size => :leave(try read_id(datagram))
     else => none
   }
 }
@@ -34,9 +61,11 @@ pub fn read_request(datagram: [u8]) -> Request? {
 pub fn Notice.encode(self) -> List<u8> {
   var out = List<u8>()
   match self {
-    :ticket(ticket) => {
-      out.push('t')
-      put_ticket(edit out, ticket)
+    :ticket(ticket) => put_ticket(edit out, 't', ticket)
+    :accepted(id) => put_header(edit out, 'a', id)
+    :refused(id, refusal) => {
+      put_header(edit out, 'x', id)
+      out.push(refusal.code)
     }
   }
 
@@ -45,18 +74,29 @@ pub fn Notice.encode(self) -> List<u8> {
 
 pub fn read_notice(datagram: [u8]) -> Notice? {
   match try datagram.first() {
-    't' if datagram.size == 21 => :ticket(try read_ticket(datagram))
+    't' if datagram.size == ticket_end => :ticket(try read_ticket(datagram))
+    'a' if datagram.size == header_size => :accepted(try read_id(datagram))
+    'x' if datagram.size == header_size + 1 => {
+      refusal = try Refusal.all.first_where(each => each.code == datagram[header_size])
+      :refused(try read_id(datagram), refusal)
+    }
     else => none
   }
 }
 
-fn put_ticket(edit out: List<u8>, ticket: Ticket) {
-  out.put_be32(ticket.id)
+fn put_header(edit out: List<u8>, letter: u8, id: Id) {
+  out.push(letter)
+  out.put_be32(id)
+}
+
+fn read_id(datagram: [u8]) -> Id? { datagram.be32(1) }
+
+fn put_ticket(edit out: List<u8>, letter: u8, ticket: Ticket) {
+  put_header(edit out, letter, ticket.id)
   out.put_be64(ticket.stamp)
   out.put_be64(ticket.seal)
 }
 
-// A ticket always comes straight after the letter.
 fn read_ticket(datagram: [u8]) -> Ticket? {
-  Ticket { id: try datagram.be32(1), stamp: try datagram.be64(5), seal: try datagram.be64(13) }
+  Ticket { id: try read_id(datagram), stamp: try datagram.be64(5), seal: try datagram.be64(13) }
 }

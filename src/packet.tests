@@ -7,3 +7,8 @@ test "a notice reads back, and isn't taken for a request" (notice: Notice) {
   expect read_notice(notice.encode()) == notice
   expect read_request(notice.encode()) is none
 }
+
+test "any datagram can be read without a panic" (request: Request, notice: Notice, size: u8) {
+  _ = read_request(request.encode().first_items(Int(size)))
+  _ = read_notice(notice.encode().first_items(Int(size)))
+}

@@ -6,23 +6,35 @@ import serving
 import tasks
 import ./broker { Broker, Outgoing }
 import ./packet
+import ./roster { Quota, Roster }
 import ./ticket { Issuer }
 
+const expiry_interval = 10s
+
 // Returns after SIGTERM or SIGINT.
-pub fn run(address: net.Address) {
+pub fn run(address: net.Address, quota: Quota) {
   _serving = serving.begin()
   socket = net.listen_udp(address.host, address.port)
   secret = arrays.from_list<16, u8>(Random.bytes(16)) else panic("16 bytes were drawn")
-  var broker = Broker.new(Issuer.new(secret, Clock.monotonic()))
+  var broker = Broker.new(Issuer.new(secret, Clock.monotonic()), Roster.new(quota))
   Console.line("listening on {address}")
   tasks.cancel_when(() => relay(socket, edit broker), () => { _ = Signal.wait_for_term() })
 }
 
 fn relay(socket: net.Socket, edit broker: Broker) {
+  var next_expiry = Clock.monotonic()
   while not tasks.is_canceled() {
     var datagram = List<u8>()
-    match Udp.receive(socket, edit datagram, packet.max_size) {
-      :ok(_, sender) => send_all(socket, broker.handle(sender, datagram, Clock.monotonic()))
+    received =
+      tasks.limit_waits(expiry_interval, () => Udp.receive(socket, edit datagram, packet.max_size))
+    now = Clock.monotonic()
+    if now >= next_expiry {
+      broker.expire(now)
+      next_expiry = now + expiry_interval
+    }
+
+    match received {
+      :ok(_, sender) => send_all(socket, broker.handle(sender, datagram, now))
       :refused | :timed_out | :canceled => {}
       :closed | :malformed => fail error.other("the socket failed")
     }

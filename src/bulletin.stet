@@ -1,0 +1,26 @@
+// Topics. Their limits keep every request within one datagram.
+const max_topic_size = 64
+const max_topics = 16
+
+pub type Topic = Text
+  where is_topic(it), "must be 1 to 64 bytes, with no space or control character"
+
+pub type Topics = List<Topic> where 1 <= it.size <= max_topics, "must be 1 to 16 topics"
+
+fn is_topic(name: Str) -> Bool {
+  1 <= name.size <= max_topic_size and name.bytes.all(byte => byte > ' ' and byte != 0x7f)
+}
+
+pub fn read_topic(bytes: [u8]) -> Topic? { Topic.of(try bytes.utf8()) }
+
+// Reads topics that have one space between each and the next.
+pub fn read_topics(bytes: [u8]) -> Topics? {
+  var topics = List<Topic>()
+  for name in bytes.split(' ') { topics.push(try read_topic(name)) }
+  Topics.of(topics)
+}
+
+expect read_topics("weather route/dome-c") == ["weather", "route/dome-c"]
+expect read_topics(each("", "a ", "a  b", "a\tb")) is none
+expect read_topics("a".repeat(64)) is not none and read_topics("a".repeat(65)) is none
+expect read_topics("a{" a".repeat(15)}") is not none and read_topics("a{" a".repeat(16)}") is none

@@ -1,0 +1,75 @@
+// Who is subscribed. An address has at most one session at a time.
+import addr
+import net
+import ./bulletin { Topics }
+import ./packet { Refusal }
+import ./ticket { Id, Ticket }
+
+// A session ends if its subscriber is silent for this long.
+pub const silence_limit = 30m
+
+pub data Quota { total: Size, per_network: Size }
+
+pub data Subscriber { id: Id, topics: Topics }
+
+// A seat outlasts its session until the ticket has expired. Otherwise a late copy of the request
+// could start the same session again.
+type Seat { stamp: u64, network: addr.Addr, expires: MonotonicTime, subscriber: Subscriber? }
+
+pub type Roster { quota: Quota, seats: Map<net.Peer, Seat> = Map() }
+
+pub fn Roster.new(quota: Quota) -> Roster { Roster { quota } }
+
+// Starts a session in place of any older one at this address. Repeating a request changes nothing.
+// The caller has checked the ticket.
+pub fn Roster.join(edit self, peer: net.Peer, ticket: Ticket, topics: Topics, now: MonotonicTime)
+    fails Refusal {
+  network = network_of(address_of(peer).address)
+  if @seats.get(peer) is some(seat) {
+    if ticket.stamp == seat.stamp and seat.subscriber is not none { return }
+    if ticket.stamp <= seat.stamp { fail :bad_ticket }
+  } else if not @has_room(network) {
+    fail :full
+  }
+
+  subscriber = Subscriber { id: ticket.id, topics }
+  @seats[peer] = Seat { stamp: ticket.stamp, network, expires: now + silence_limit, subscriber }
+}
+
+// Notes that a subscriber is still there.
+pub fn Roster.hear_from(edit self, peer: net.Peer, id: Id, now: MonotonicTime) fails Refusal {
+  edit seat = @seats.get(peer) else fail :no_session
+  if seat.subscriber?.id != id { fail :no_session }
+  seat.expires = now + silence_limit
+}
+
+pub fn Roster.leave(edit self, peer: net.Peer, id: Id, now: MonotonicTime) {
+  edit seat = @seats.get(peer) else return
+  if seat.subscriber?.id != id { return }
+  seat.subscriber = none
+  seat.expires = now + ticket.lifetime
+}
+
+pub fn Roster.expire(edit self, now: MonotonicTime) {
+  @seats.retain((_, seat) => now < seat.expires)
+}
+
+fn Roster.has_room(self, network: addr.Addr) -> Bool {
+  @seats.size < @quota.total
+    and @seats.count((_, seat) => seat.network == network) < @quota.per_network
+}
+
+pub fn address_of(peer: net.Peer) -> addr.Endpoint {
+  peer.endpoint() else panic("a UDP sender has an address")
+}
+
+// One IPv4 address or one IPv6 /48, which is what a single customer may have.
+fn network_of(address: addr.Addr) -> addr.Addr {
+  match address.unmapped() {
+    :v4(number) => :v4(number)
+    :v6(high, _) => :v6(high & ~0xffff, 0)
+  }
+}
+
+expect network_of(:v6(0x2001_0db8_0001_0002, 9)) == :v6(0x2001_0db8_0001_0000, 0)
+expect network_of(:v6(0, 0xffff_0a00_0001)) == :v4(0x0a00_0001)
