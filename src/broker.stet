@@ -1,15 +1,26 @@
 // What the broker does about each datagram. Nothing here waits or touches the network.
 import net
-import ./bulletin { Topics }
-import ./packet { Notice, Refusal }
+import ./bulletin { Bulletin }
+import ./packet { Notice, Refusal, Request }
 import ./roster { Roster, address_of }
+import ./signing { SharedKey }
 import ./ticket { Issuer, Ticket }
 
 pub data Outgoing { to: net.Peer, datagram: List<u8> }
 
-pub type Broker { tickets: Issuer, roster: Roster }
+// The latest ticket that an address has published with. It's kept until that ticket has expired.
+type Receipt { stamp: u64, expires: MonotonicTime }
 
-pub fn Broker.new(tickets: Issuer, roster: Roster) -> Broker { Broker { tickets, roster } }
+pub type Broker {
+  key: SharedKey,
+  tickets: Issuer,
+  roster: Roster,
+  receipts: Map<net.Peer, Receipt> = Map(),
+}
+
+pub fn Broker.new(key: SharedKey, tickets: Issuer, roster: Roster) -> Broker {
+  Broker { key, tickets, roster }
+}
 
 // Returns what to send. A datagram that isn't a request is ignored.
 pub fn Broker.handle(
@@ -18,41 +29,69 @@ pub fn Broker.handle(
   datagram: [u8],
   now: MonotonicTime,
 ) -> List<Outgoing> {
-  match packet.read_request(datagram) else return [] {
+  request = packet.read_request(datagram) else return []
+  @answer(sender, request, now) catch refusal { reply(sender, :refused(request.id(), refusal)) }
+}
+
+// Forgets what has run out of time.
+pub fn Broker.expire(edit self, now: MonotonicTime) {
+  @roster.expire(now)
+  @receipts.retain((_, receipt) => now < receipt.expires)
+}
+
+fn Broker.answer(
+  edit self,
+  sender: net.Peer,
+  request: Request,
+  now: MonotonicTime,
+) -> List<Outgoing> fails Refusal {
+  match request {
     :hello(id) => reply(sender, :ticket(@tickets.issue(id, address_of(sender), now)))
     :subscribe(ticket, topics) => {
-      @subscribe(sender, ticket, topics, now) catch refusal {
-        return reply(sender, :refused(ticket.id, refusal))
-      }
-
+      @check_ticket(sender, ticket, now)
+      @roster.join(sender, ticket, topics, now)
       reply(sender, :accepted(ticket.id))
     }
     :confirm(id, _) => {
-      @roster.hear_from(sender, id, now) catch refusal {
-        return reply(sender, :refused(id, refusal))
-      }
-
+      @roster.hear_from(sender, id, now)
       []
     }
     :leave(id) => {
       @roster.leave(sender, id, now)
       []
     }
+    :command(ticket, signature, command) => {
+      @check_ticket(sender, ticket, now)
+      if not @key.has_signed(ticket, command, signature) { fail :wrong_key }
+      match command {
+        :publish(published) => @publish_once(sender, ticket, published, now)
+      }
+    }
   }
 }
 
-// Forgets what has run out of time.
-pub fn Broker.expire(edit self, now: MonotonicTime) { @roster.expire(now) }
+fn Broker.check_ticket(self, sender: net.Peer, ticket: Ticket, now: MonotonicTime) fails Refusal {
+  if not @tickets.is_good(ticket, address_of(sender), now) { fail :bad_ticket }
+}
 
-fn Broker.subscribe(
+// A publisher repeats its request until it's answered, and only the first copy counts.
+fn Broker.publish_once(
   edit self,
   sender: net.Peer,
-  ticket: Ticket,
-  topics: Topics,
+  spent: Ticket,
+  published: Bulletin,
   now: MonotonicTime,
-) {
-  if @tickets.valid_until(ticket, address_of(sender), now) is none { fail Refusal.bad_ticket }
-  @roster.join(sender, ticket, topics, now)
+) -> List<Outgoing> fails Refusal {
+  var outgoing = reply(sender, :accepted(spent.id))
+  if @receipts.get(sender) is some(receipt) {
+    if spent.stamp == receipt.stamp { return outgoing }
+    if spent.stamp < receipt.stamp { fail :bad_ticket }
+  }
+
+  @receipts[sender] = Receipt { stamp: spent.stamp, expires: now + ticket.lifetime }
+  line = published.line()
+  @roster.each_reader(published.topic, (peer, _) => outgoing.append(reply(peer, :plain(line))))
+  outgoing
 }
 
 fn reply(to: net.Peer, notice: Notice) -> List<Outgoing> {

@@ -1,16 +1,25 @@
 // These tests run the real main on a simulated network and clock.
+import sha256
+import tasks
 import server/scenarios { checkpoint, send_sigterm, udp_connect_to, wait, write_bytes }
-import ./bulletin { Topic }
-import ./packet { Notice, Request }
+import ./bulletin { Bulletin, Topic }
+import ./packet { Command, Notice, Request }
 import ./ticket { Id, Ticket }
 
 with scenarios
 
+const key = "a key for the tests"
+
 fn with_broker(options: [Str] = [], scenario: fn()) {
-  scenarios.run(main, settings: ["serve", "--listen", "127.0.0.1:8090"] + options, () => {
-    for client in ["ann", "bob", "base"] { udp_connect_to(client, 8090) }
-    scenario()
-  })
+  setting = "SHORTHAND_KEY={key}"
+  scenarios.run(
+    main,
+    settings: [setting[..], "serve", "--listen", "127.0.0.1:8090"] + options,
+    () => {
+      for client in ["ann", "bob", "base"] { udp_connect_to(client, 8090) }
+      scenario()
+    },
+  )
 }
 
 // Sends a datagram, unless it's empty, and returns the next one that arrives, or else nothing.
@@ -39,6 +48,32 @@ fn has_session(client: Str, id: Id) -> Bool {
   expect answer is none or answer == :refused(id, :no_session)
   answer is none
 }
+
+fn signed(ticket: Ticket, command: Command, secret: Str = key) -> Request {
+  mac = sha256.hmac(sha256.sha256(secret), packet.signed_bytes(ticket, command))
+  :command(ticket, mac.to_send(), command)
+}
+
+fn weather(text: Str) -> Command { :publish(Bulletin { topic: "weather", text: text.bytes }) }
+
+// Returns the request, so that a test can send it again.
+fn publish(text: Str, client: Str = "base") -> Request {
+  request = signed(get_ticket(client, 9), weather(text))
+  expect ask(client, request) == :accepted(9)
+  request
+}
+
+// Returns every datagram that's waiting for a client.
+fn received(client: Str) -> List<List<u8>> {
+  var datagrams = List<List<u8>>()
+  loop {
+    datagram = exchange(client, [])
+    if datagram.is_empty() { return datagrams }
+    datagrams.push(datagram)
+  }
+}
+
+fn received_text(client: Str) -> List<Text> { received(client).map(each => each.utf8_lossy()) }
 
 test "a hello gets a ticket, in no more bytes than it took" {
   with_broker(() => {
@@ -121,5 +156,58 @@ test "a full broker refuses newcomers until a seat is free" {
     _ = ask("ann", :leave(3))
     wait(3m)
     _ = subscribe("bob", 2)
+  })
+}
+
+test "a bulletin goes to the subscribers of its topic, once each" {
+  with_broker(() => {
+    expect ask("ann", :subscribe(get_ticket("ann", 1), ["weather", "weather"])) == :accepted(1)
+    _ = subscribe("bob", 2, topic: "route")
+    _ = publish("calm")
+    expect received_text("ann") == ["pweather calm"] and received("bob").is_empty()
+
+    _ = ask("ann", :leave(1))
+    _ = publish("gale")
+    expect received("ann").is_empty()
+  })
+}
+
+test "nobody can publish without the key, or change what was signed" {
+  with_broker(() => {
+    _ = subscribe("ann", 1)
+    ticket = get_ticket("base", 9)
+    expect ask("base", signed(ticket, weather("calm"), "a guess")) == :refused(9, :wrong_key)
+
+    :command(_, signature, _) = signed(ticket, weather("calm")) else panic("it's a command")
+    expect ask("base", :command(ticket, signature, weather("gale"))) == :refused(9, :wrong_key)
+    expect ask("bob", :command(get_ticket("bob", 9), signature, weather("calm")))
+      == :refused(9, :wrong_key)
+    expect received("ann").is_empty()
+  })
+}
+
+test "a request that's repeated or replayed publishes nothing more" {
+  with_broker(() => {
+    _ = subscribe("ann", 1)
+    first = publish("calm")
+    expect ask("base", first) == :accepted(9)
+    expect ask("bob", first) == :refused(9, :bad_ticket)
+
+    _ = publish("gale")
+    for _ in 0..10 {
+      expect ask("base", first) == :refused(9, :bad_ticket)
+      wait(15s)
+    }
+
+    expect received_text("ann") == ["pweather calm", "pweather gale"]
+  })
+}
+
+test "publishers that send at the same time are each heard once" {
+  with_broker(() => {
+    _ = subscribe("ann", 1)
+    for i in 0..3 { udp_connect_to("base-{i}", 8090) }
+    _ = simulate(only: [], () => tasks.map_index(3, i => publish("{i}", "base-{i}")))
+    expect received_text("ann").sorted() == ["pweather 0", "pweather 1", "pweather 2"]
   })
 }

@@ -1,12 +1,14 @@
 // The datagrams of the protocol. Each begins with a letter, which is a capital in a request to the
 // broker and a small one in a notice from it. So two brokers never answer each other.
-import ./bulletin { Topics }
+import arrays
+import ./bulletin { Bulletin, Topics }
 import ./ticket { Id, Ticket }
 
 pub const max_size = 1200  // This crosses almost any link without being fragmented.
 
 const header_size = 5  // a letter and an id
 const ticket_end = header_size + 16
+const signature_end = ticket_end + 32
 
 // A hello is as large as its answer, so forging one gains nothing in a flood.
 const hello_size = ticket_end
@@ -16,13 +18,25 @@ pub type Request =
   | subscribe(Ticket, Topics)
   | confirm(Id, phrase_count: u16)  // This also keeps a session alive.
   | leave(Id)
+  | command(Ticket, Signature, Command)
 
-pub type Notice = ticket(Ticket) | accepted(Id) | refused(Id, Refusal)
+pub type Command = publish(Bulletin)
+pub type Signature = [u8; 32]
+
+pub type Notice = ticket(Ticket) | accepted(Id) | refused(Id, Refusal) | plain(line: List<u8>)
 
 pub table Refusal | code: u8 | message: Str {
   no_session      | 1        | "the session has ended"
   bad_ticket      | 2        | "the ticket is no longer good"
   full            | 3        | "the broker has no room"
+  wrong_key       | 4        | "the broker has a different key"
+}
+
+pub fn Request.id(self) -> Id {
+  match self {
+    :hello(id) | :confirm(id, _) | :leave(id) => id
+    :subscribe(ticket, _) | :command(ticket, _, _) => ticket.id
+  }
 }
 
 pub fn Request.encode(self) -> List<u8> {
@@ -41,6 +55,11 @@ pub fn Request.encode(self) -> List<u8> {
       out.put_be16(phrase_count)
     }
     :leave(id) => put_header(edit out, 'L', id)
+    :command(ticket, signature, command) => {
+      put_ticket(edit out, 'C', ticket)
+      out.extend(signature)
+      put_command(edit out, command)
+    }
   }
 
   out
@@ -54,6 +73,10 @@ pub fn read_request(datagram: [u8]) -> Request? {
       :confirm(try read_id(datagram), try datagram.be16(header_size))
     }
     'L' if datagram.size == header_size => :leave(try read_id(datagram))
+    'C' if datagram.size > signature_end => {
+      signature = try arrays.from_list<32, u8>(copy datagram[ticket_end..signature_end])
+      :command(try read_ticket(datagram), signature, try read_command(datagram[signature_end..]))
+    }
     else => none
   }
 }
@@ -66,6 +89,10 @@ pub fn Notice.encode(self) -> List<u8> {
     :refused(id, refusal) => {
       put_header(edit out, 'x', id)
       out.push(refusal.code)
+    }
+    :plain(line) => {
+      out.push('p')
+      out.extend(line)
     }
   }
 
@@ -80,6 +107,31 @@ pub fn read_notice(datagram: [u8]) -> Notice? {
       refusal = try Refusal.all.first_where(each => each.code == datagram[header_size])
       :refused(try read_id(datagram), refusal)
     }
+    'p' => :plain(datagram[1..])
+    else => none
+  }
+}
+
+// What a signature covers, which is the whole request apart from the signature.
+pub fn signed_bytes(ticket: Ticket, command: Command) -> List<u8> {
+  var out = List<u8>()
+  put_ticket(edit out, 'C', ticket)
+  put_command(edit out, command)
+  out
+}
+
+fn put_command(edit out: List<u8>, command: Command) {
+  match command {
+    :publish(published) => {
+      out.push('P')
+      out.extend(published.line())
+    }
+  }
+}
+
+fn read_command(bytes: [u8]) -> Command? {
+  match try bytes.first() {
+    'P' => :publish(try bulletin.read(bytes[1..]))
     else => none
   }
 }

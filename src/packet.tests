@@ -1,5 +1,6 @@
 test "a request reads back, and isn't taken for a notice" (request: Request) {
   expect read_request(request.encode()) == request
+  expect request.encode().size <= max_size
   expect read_notice(request.encode()) is none
 }
 

@@ -1,7 +1,7 @@
 // Who is subscribed. An address has at most one session at a time.
 import addr
 import net
-import ./bulletin { Topics }
+import ./bulletin { Topic, Topics }
 import ./packet { Refusal }
 import ./ticket { Id, Ticket }
 
@@ -48,6 +48,15 @@ pub fn Roster.leave(edit self, peer: net.Peer, id: Id, now: MonotonicTime) {
   if seat.subscriber?.id != id { return }
   seat.subscriber = none
   seat.expires = now + ticket.lifetime
+}
+
+// Calls `visit` once for each subscriber to a topic.
+pub fn Roster.each_reader(edit self, topic: Topic, visit: fn(net.Peer, edit Subscriber)) {
+  for peer, edit seat in @seats {
+    if edit seat.subscriber is some(subscriber) and subscriber.topics.has(topic) {
+      visit(peer, edit subscriber)
+    }
+  }
 }
 
 pub fn Roster.expire(edit self, now: MonotonicTime) {

@@ -7,16 +7,18 @@ import tasks
 import ./broker { Broker, Outgoing }
 import ./packet
 import ./roster { Quota, Roster }
+import ./signing
 import ./ticket { Issuer }
 
 const expiry_interval = 10s
 
 // Returns after SIGTERM or SIGINT.
 pub fn run(address: net.Address, quota: Quota) {
+  key = signing.key_from_env()
   _serving = serving.begin()
   socket = net.listen_udp(address.host, address.port)
   secret = arrays.from_list<16, u8>(Random.bytes(16)) else panic("16 bytes were drawn")
-  var broker = Broker.new(Issuer.new(secret, Clock.monotonic()), Roster.new(quota))
+  var broker = Broker.new(key, Issuer.new(secret, Clock.monotonic()), Roster.new(quota))
   Console.line("listening on {address}")
   tasks.cancel_when(() => relay(socket, edit broker), () => { _ = Signal.wait_for_term() })
 }

@@ -27,18 +27,11 @@ pub fn Issuer.issue(edit self, id: Id, to: addr.Endpoint, now: MonotonicTime) ->
   Ticket { id, stamp, seal: @seal(id, stamp, to) }
 }
 
-// Returns when the ticket expires, or none if it has expired or wasn't issued to this sender.
-pub fn Issuer.valid_until(
-  self,
-  ticket: Ticket,
-  sender: addr.Endpoint,
-  now: MonotonicTime,
-) -> MonotonicTime? {
-  claim if result is some(expiry) { now < expiry }
-
-  if ticket.seal != @seal(ticket.id, ticket.stamp, sender) { return none }
-  expiry = @started + (try Int.of(ticket.stamp)) * 1us + lifetime
-  if now < expiry { expiry } else { none }
+// Whether the ticket was issued to this sender, and hasn't expired.
+pub fn Issuer.is_good(self, ticket: Ticket, sender: addr.Endpoint, now: MonotonicTime) -> Bool {
+  ticket.seal == @seal(ticket.id, ticket.stamp, sender)
+    and Int.of(ticket.stamp) is some(micros)
+    and now < @started + micros * 1us + lifetime
 }
 
 fn Issuer.seal(self, id: Id, stamp: u64, holder: addr.Endpoint) -> u64 {
