@@ -1,0 +1,123 @@
+// A spelling is a text in which some phrases have been replaced by their codes. Codes are written
+// with bytes that ordinary UTF-8 text doesn't have, so the rest of the text costs nothing extra.
+//
+//   0x0e to 0x1f            the codes 0 to 17
+//   0xfb to 0xfe, any byte  the codes 18 to 1041
+//   0xff, any byte          that byte
+//   any other byte          itself
+import ./phrasebook { Code, Phrase, Phrasebook, code_size, short_codes }
+
+const first_short = 0x0e
+const first_long = 0xfb
+const escape = 0xff
+
+// The text that a spelling stands for, or none if it's cut short or has a code that isn't there.
+pub spec fn meaning(phrases: [Phrase], spelling: [u8]) -> [u8]? {
+  first = spelling.first() else return []
+  if 0x0e <= first <= 0x1f {
+    return (try phrases.get(first - 0x0e)) + (try meaning(phrases, spelling[1..]))
+  }
+
+  if first < 0xfb { return [first] + (try meaning(phrases, spelling[1..])) }
+  second = try spelling.get(1)
+  if first == 0xff { return [second] + (try meaning(phrases, spelling[2..])) }
+  (try phrases.get(18 + 256 * (first - 0xfb) + second)) + (try meaning(phrases, spelling[2..]))
+}
+
+pub fn expand(phrases: [Phrase], spelling: [u8]) -> List<u8>? {
+  claim result == meaning(phrases, spelling)
+
+  var text = List<u8>(), at = 0
+  while at < spelling.size {
+    invariant 0 <= at <= spelling.size
+    invariant match meaning(phrases, spelling[at..]) {
+      some(rest) => meaning(phrases, spelling) == text + rest
+      none => meaning(phrases, spelling) is none
+    }
+
+    first = spelling[at]
+    if not is_reserved(first) {
+      text.push(first)
+    } else if first < first_long {
+      text.extend(try phrases.get(Int(first) - first_short))
+    } else if first == escape {
+      text.push(try spelling.get(at + 1))
+    } else {
+      second = try spelling.get(at + 1)
+      text.extend(try phrases.get(short_codes + 256 * (Int(first) - first_long) + Int(second)))
+    }
+
+    at += if first < first_long { 1 } else { 2 }
+  }
+
+  text
+}
+
+// Returns the shortest spelling of a text.
+pub fn spell(book: Phrasebook, text: [u8]) -> List<u8> {
+  claim meaning(book.phrases, result) == text
+  claim every other: List<u8> {
+    if meaning(book.phrases, other) == text { result.size <= other.size }
+  }
+
+  steps = plan(book, text)
+  var spelling = List<u8>(), at = 0
+  while at < text.size {
+    if steps[at].code is some(code) {
+      put_code(edit spelling, code)
+      at += book.phrases[code].size
+    } else {
+      put_literal(edit spelling, text[at])
+      at += 1
+    }
+  }
+
+  spelling
+}
+
+// How best to spell a text from some position on: begin with this code, or else with a literal
+// byte. `cost` is the size of that whole spelling.
+data Step { code: Code?, cost: Int }
+
+// Finds the best step at each position, working back from the end. Always taking the longest
+// phrase would be wrong, since it may overlap a better one.
+fn plan(book: Phrasebook, text: [u8]) -> List<Step> {
+  var steps = List.filled(text.size + 1, Step { code: none, cost: 0 })
+  for at in reverse 0..text.size { steps[at] = best_step(book, text, steps, at) }
+  steps
+}
+
+fn best_step(book: Phrasebook, text: [u8], steps: [Step], at: Size) -> Step {
+  var best = Step { code: none, cost: literal_size(text[at]) + steps[at + 1].cost }
+  for code in book.codes_starting_with(text[at]) {
+    phrase = book.phrases[code]
+    if text[at..].starts_with(phrase) {
+      cost = code_size(code) + steps[at + phrase.size].cost
+      if cost < best.cost { best = Step { code, cost } }
+    }
+  }
+
+  best
+}
+
+fn is_reserved(byte: u8) -> Bool {
+  first_short <= byte < first_short + short_codes or byte >= first_long
+}
+
+fn literal_size(byte: u8) -> Int {
+  if is_reserved(byte) { 2 } else { 1 }
+}
+
+fn put_literal(edit spelling: List<u8>, byte: u8) {
+  if is_reserved(byte) { spelling.push(escape) }
+  spelling.push(byte)
+}
+
+fn put_code(edit spelling: List<u8>, code: Code) {
+  if code < short_codes {
+    spelling.push(u8(first_short + code))
+  } else {
+    spelling.push(u8(first_long + (code - short_codes) / 256))
+    spelling.push(u8((code - short_codes) % 256))
+  }
+}
