@@ -5,6 +5,8 @@
 //   0xfb to 0xfe, any byte  the codes 18 to 1041
 //   0xff, any byte          that byte
 //   any other byte          itself
+part spelling_proof
+
 import ./phrasebook { Code, Phrase, Phrasebook, code_size, short_codes }
 
 const first_short = 0x0e
@@ -53,6 +55,16 @@ pub fn expand(phrases: [Phrase], spelling: [u8]) -> List<u8>? {
   text
 }
 
+// Adding phrases to a table never changes what a spelling means.
+pub proof fn meaning_is_kept(phrases: [Phrase], more: [Phrase], spelling: [u8]) {
+  require phrases.is_prefix_of(more) and meaning(phrases, spelling) is not none
+  claim meaning(more, spelling) == meaning(phrases, spelling)
+
+  if spelling.size > 0 {
+    meaning_is_kept(phrases, more, spelling[token_size(spelling[0])..])
+  }
+}
+
 // Returns the shortest spelling of a text.
 pub fn spell(book: Phrasebook, text: [u8]) -> List<u8> {
   claim meaning(book.phrases, result) == text
@@ -63,13 +75,27 @@ pub fn spell(book: Phrasebook, text: [u8]) -> List<u8> {
   steps = plan(book, text)
   var spelling = List<u8>(), at = 0
   while at < text.size {
+    invariant 0 <= at <= text.size and meaning(book.phrases, spelling) == text[..at]
+    invariant spelling.size + steps[at].cost == steps[0].cost
+
+    prove is_best(book.phrases, text, steps, at, steps[at])
     if steps[at].code is some(code) {
+      proof meanings_join(book.phrases, spelling, code_bytes(code))
+      proof code_means_phrase(book.phrases, code)
       put_code(edit spelling, code)
       at += book.phrases[code].size
     } else {
+      proof meanings_join(book.phrases, spelling, literal_bytes(text[at]))
+      proof literal_means_byte(book.phrases, text[at])
       put_literal(edit spelling, text[at])
       at += 1
     }
+  }
+
+  prove every other: List<u8> {
+    if meaning(book.phrases, other) == text { steps[0].cost <= other.size }
+  } by {
+    none_is_shorter(book.phrases, text, steps, 0, other)
   }
 
   spelling
@@ -82,14 +108,31 @@ data Step { code: Code?, cost: Int }
 // Finds the best step at each position, working back from the end. Always taking the longest
 // phrase would be wrong, since it may overlap a better one.
 fn plan(book: Phrasebook, text: [u8]) -> List<Step> {
+  claim is_best_from(book.phrases, text, result, 0)
+
   var steps = List.filled(text.size + 1, Step { code: none, cost: 0 })
-  for at in reverse 0..text.size { steps[at] = best_step(book, text, steps, at) }
+  for at in reverse 0..text.size {
+    invariant is_best_from(book.phrases, text, steps, at)
+
+    steps[at] = best_step(book, text, steps, at)
+  }
+
   steps
 }
 
 fn best_step(book: Phrasebook, text: [u8], steps: [Step], at: Size) -> Step {
+  require at < text.size and steps.size == text.size + 1
+  claim is_best(book.phrases, text, steps, at, result)
+
   var best = Step { code: none, cost: literal_size(text[at]) + steps[at + 1].cost }
-  for code in book.codes_starting_with(text[at]) {
+  codes = book.codes_starting_with(text[at])
+  for tried, code in codes {
+    invariant fits(book.phrases, text, steps, at, best)
+    invariant best.cost <= literal_size(text[at]) + steps[at + 1].cost
+    invariant every other in codes[..tried] {
+      is_no_cheaper(book.phrases, text, steps, at, other, best.cost)
+    }
+
     phrase = book.phrases[code]
     if text[at..].starts_with(phrase) {
       cost = code_size(code) + steps[at + phrase.size].cost
@@ -109,11 +152,15 @@ fn literal_size(byte: u8) -> Int {
 }
 
 fn put_literal(edit spelling: List<u8>, byte: u8) {
+  claim spelling == old spelling + literal_bytes(byte)
+
   if is_reserved(byte) { spelling.push(escape) }
   spelling.push(byte)
 }
 
 fn put_code(edit spelling: List<u8>, code: Code) {
+  claim spelling == old spelling + code_bytes(code)
+
   if code < short_codes {
     spelling.push(u8(first_short + code))
   } else {
