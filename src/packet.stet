@@ -2,11 +2,14 @@
 // broker and a small one in a notice from it. So two brokers never answer each other.
 import arrays
 import ./bulletin { Bulletin, Topics }
+import ./phrasebook { Phrase }
 import ./ticket { Id, Ticket }
 
 pub const max_size = 1200  // This crosses almost any link without being fragmented.
 
 const header_size = 5  // a letter and an id
+pub const confirm_size = header_size + 2
+pub const offer_header_size = header_size + 2
 const ticket_end = header_size + 16
 const signature_end = ticket_end + 32
 
@@ -23,7 +26,13 @@ pub type Request =
 pub type Command = publish(Bulletin)
 pub type Signature = [u8; 32]
 
-pub type Notice = ticket(Ticket) | accepted(Id) | refused(Id, Refusal) | plain(line: List<u8>)
+pub type Notice =
+  | ticket(Ticket)
+  | accepted(Id)
+  | refused(Id, Refusal)
+  | plain(line: List<u8>)
+  | coded(Id, spelling: List<u8>)
+  | offer(Id, first_code: u16, List<Phrase>)
 
 pub table Refusal | code: u8 | message: Str {
   no_session      | 1        | "the session has ended"
@@ -69,7 +78,7 @@ pub fn read_request(datagram: [u8]) -> Request? {
   match try datagram.first() {
     'H' if datagram.size == hello_size => :hello(try read_id(datagram))
     'S' => :subscribe(try read_ticket(datagram), try bulletin.read_topics(datagram[ticket_end..]))
-    'K' if datagram.size == header_size + 2 => {
+    'K' if datagram.size == confirm_size => {
       :confirm(try read_id(datagram), try datagram.be16(header_size))
     }
     'L' if datagram.size == header_size => :leave(try read_id(datagram))
@@ -94,6 +103,15 @@ pub fn Notice.encode(self) -> List<u8> {
       out.push('p')
       out.extend(line)
     }
+    :coded(id, spelling) => {
+      put_header(edit out, 'c', id)
+      out.extend(spelling)
+    }
+    :offer(id, first_code, phrases) => {
+      put_header(edit out, 'o', id)
+      out.put_be16(first_code)
+      put_phrases(edit out, phrases)
+    }
   }
 
   out
@@ -108,6 +126,11 @@ pub fn read_notice(datagram: [u8]) -> Notice? {
       :refused(try read_id(datagram), refusal)
     }
     'p' => :plain(datagram[1..])
+    'c' => :coded(try read_id(datagram), datagram[header_size..])
+    'o' => {
+      first_code = try datagram.be16(header_size)
+      :offer(try read_id(datagram), first_code, try read_phrases(datagram[offer_header_size..]))
+    }
     else => none
   }
 }
@@ -134,6 +157,25 @@ fn read_command(bytes: [u8]) -> Command? {
     'P' => :publish(try bulletin.read(bytes[1..]))
     else => none
   }
+}
+
+fn put_phrases(edit out: List<u8>, phrases: [Phrase]) {
+  for phrase in phrases {
+    out.push(u8(phrase.size))
+    out.extend(phrase)
+  }
+}
+
+fn read_phrases(bytes: [u8]) -> List<Phrase>? {
+  var phrases = List<Phrase>(), at = 0
+  while at < bytes.size {
+    size = Int(bytes[at])
+    if size == 0 or size >= bytes.size - at { return none }
+    phrases.push(copy bytes[at + 1..at + 1 + size])
+    at += 1 + size
+  }
+
+  phrases
 }
 
 fn put_header(edit out: List<u8>, letter: u8, id: Id) {

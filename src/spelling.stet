@@ -101,6 +101,26 @@ pub fn spell(book: Phrasebook, text: [u8]) -> List<u8> {
   spelling
 }
 
+// Returns the parts of the text that a spelling has no codes for.
+pub fn literal_runs(spelling: [u8]) -> List<List<u8>> {
+  var runs = List<List<u8>>(), run = List<u8>(), at = 0
+  while at < spelling.size {
+    first = spelling[at]
+    if not is_reserved(first) {
+      run.push(first)
+    } else if first == escape {
+      run.push(spelling.get(at + 1) else panic("a spelling doesn't end with an escape"))
+    } else if not run.is_empty() {
+      runs.push(replace(edit run, []))
+    }
+
+    at += if first < first_long { 1 } else { 2 }
+  }
+
+  if not run.is_empty() { runs.push(run) }
+  runs
+}
+
 // How best to spell a text from some position on: begin with this code, or else with a literal
 // byte. `cost` is the size of that whole spelling.
 data Step { code: Code?, cost: Int }

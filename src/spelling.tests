@@ -40,3 +40,7 @@ test "any bytes read back" (phrases: List<Phrase>, picks: List<u8>) {
 
   expect expand(book.phrases, spell(book, text)) == text
 }
+
+test "literal runs are what lies between the codes" {
+  expect literal_runs([0x0e, 'a', 0xff, 0x0e, 0xfb, 'x', 0x0f, 'b']) == [['a', 0x0e], ['b']]
+}
