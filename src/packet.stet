@@ -90,7 +90,20 @@ pub fn read_request(datagram: [u8]) -> Request? {
   }
 }
 
+pub fn Notice.size(self) -> Int {
+  match self {
+    :ticket(_) => ticket_end
+    :accepted(_) => header_size
+    :refused(_, _) => header_size + 1
+    :plain(line) => 1 + line.size
+    :coded(_, spelling) => header_size + spelling.size
+    :offer(_, _, phrases) => offer_header_size + phrases.sum(phrase => 1 + phrase.size)
+  }
+}
+
 pub fn Notice.encode(self) -> List<u8> {
+  claim result.size == @size()
+
   var out = List<u8>()
   match self {
     :ticket(ticket) => put_ticket(edit out, 't', ticket)
@@ -135,6 +148,12 @@ pub fn read_notice(datagram: [u8]) -> Notice? {
   }
 }
 
+pub proof fn notice_reads_back(notice: Notice) { claim read_notice(notice.encode()) == notice }
+
+pub proof fn confirmation_reads_back(id: Id, phrase_count: u16) {
+  claim read_request(Request.confirm(id, phrase_count).encode()) == :confirm(id, phrase_count)
+}
+
 // What a signature covers, which is the whole request apart from the signature.
 pub fn signed_bytes(ticket: Ticket, command: Command) -> List<u8> {
   var out = List<u8>()
@@ -159,16 +178,36 @@ fn read_command(bytes: [u8]) -> Command? {
   }
 }
 
+spec fn phrase_bytes(phrase: Phrase) -> [u8] { [u8(phrase.size)] + phrase }
+
 fn put_phrases(edit out: List<u8>, phrases: [Phrase]) {
-  for phrase in phrases {
+  claim out == old out + phrases.flat_map(phrase_bytes)
+  claim out.size == old out.size + phrases.sum(phrase => 1 + phrase.size)
+
+  for at, phrase in phrases {
+    invariant out == old out + phrases[..at].flat_map(phrase_bytes)
+    invariant out.size == old out.size + phrases[..at].sum(each => 1 + each.size)
+
     out.push(u8(phrase.size))
     out.extend(phrase)
   }
 }
 
 fn read_phrases(bytes: [u8]) -> List<Phrase>? {
+  claim every written: List<Phrase> {
+    if bytes == written.flat_map(phrase_bytes) { result == written }
+  }
+
   var phrases = List<Phrase>(), at = 0
   while at < bytes.size {
+    invariant 0 <= at <= bytes.size
+    invariant every written: List<Phrase> {
+      if bytes == written.flat_map(phrase_bytes) {
+        phrases.is_prefix_of(written)
+          and bytes[at..] == written[phrases.size..].flat_map(phrase_bytes)
+      }
+    }
+
     size = Int(bytes[at])
     if size == 0 or size >= bytes.size - at { return none }
     phrases.push(copy bytes[at + 1..at + 1 + size])

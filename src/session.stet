@@ -7,7 +7,7 @@ import ./learner { Learner, Terms }
 import ./packet { Notice }
 import ./phrasebook { Phrase, Phrasebook, capacity }
 import ./savings { Savings }
-import ./spelling
+import ./spelling { meaning }
 import ./ticket { Id }
 
 // How long to wait for a confirmation. It doubles each time that an offer is repeated.
@@ -19,7 +19,7 @@ pub type Session {
   pub readonly confirmed: Phrasebook,
   pub readonly offered: List<Phrase> = [],
   pub readonly savings: Savings = Savings {},
-  header_size: u8,
+  pub readonly header_size: u8,
   learner: Learner,
   patience: Duration = first_patience,
   next_offer: MonotonicTime = MonotonicTime.distant_past(),
@@ -40,6 +40,24 @@ pub fn Session.new(id: Id, header_size: u8) -> Session {
 
 // Returns this subscriber's copy of a bulletin.
 pub fn Session.copy_of(edit self, line: [u8]) -> Notice {
+  // It means exactly the line, by the confirmed phrases alone.
+  claim match result {
+    :plain(sent) => sent == line
+    :coded(id, spelled) => id == @id and meaning(@confirmed.phrases, spelled) == line
+    else => false
+  }
+
+  // It's no longer than the plain form, or than any other that the subscriber could read.
+  claim result.size() <= 1 + line.size
+  claim every other: List<u8> {
+    if meaning(@confirmed.phrases, other) == line { result.size() <= 5 + other.size }
+  }
+
+  claim @confirmed == old @confirmed and @offered == old @offered
+  claim @savings.plain == old @savings.plain + @header_size + 1 + line.size
+  claim @savings.sent == old @savings.sent + @header_size + result.size()
+  claim @savings.teaching == old @savings.teaching
+
   spelled = spelling.spell(@confirmed, line)
   if @offered.is_empty() {
     for run in spelling.literal_runs(spelled) { @learner.note(run) }
@@ -47,16 +65,32 @@ pub fn Session.copy_of(edit self, line: [u8]) -> Notice {
 
   plain = Notice.plain(line)
   coded = Notice.coded(@id, spelled)
-  plain_size = plain.encode().size
-  coded_size = coded.encode().size
+  chosen = if coded.size() < plain.size() { coded } else { plain }
   @savings.bulletins += 1
-  @savings.plain += @header_size + plain_size
-  @savings.sent += @header_size + min(plain_size, coded_size)
-  if coded_size < plain_size { coded } else { plain }
+  @savings.plain += @header_size + plain.size()
+  @savings.sent += @header_size + chosen.size()
+  chosen
 }
 
 // Returns an offer to send after a bulletin, if one is due. So a quiet topic costs nothing.
 pub fn Session.offer_due(edit self, now: MonotonicTime) -> Notice? {
+  claim @confirmed == old @confirmed
+  claim if result is some(notice) {
+    notice is :offer(id, first, phrases)
+      and id == @id
+      and first == @confirmed.phrases.size
+      and phrases == @offered
+  }
+
+  // Each offer is charged for, along with the seven bytes that confirm it.
+  claim @savings.teaching
+    == old @savings.teaching + match result {
+      some(notice) => @header_size + notice.size() + @header_size + 7
+      none => 0
+    }
+
+  claim @savings.plain == old @savings.plain and @savings.sent == old @savings.sent
+
   first_code = @confirmed.size()
   round_trip = 2 * Int(@header_size) + packet.confirm_size
   if @offered.is_empty() {
@@ -75,12 +109,16 @@ pub fn Session.offer_due(edit self, now: MonotonicTime) -> Notice? {
 
   @next_offer = now + @patience
   offer = Notice.offer(@id, u16(first_code), @offered)
-  @savings.teaching += round_trip + offer.encode().size
+  @savings.teaching += round_trip + offer.size()
   offer
 }
 
 // The subscriber says that it has this many phrases. A late copy of an earlier count does nothing.
 pub fn Session.confirm(edit self, phrase_count: u16) {
+  claim @table() == (old self).table() and @savings == old @savings
+  claim @confirmed.phrases
+    == if phrase_count == @table().size { @table() } else { old @confirmed.phrases }
+
   if Int(phrase_count) == @confirmed.size() + @offered.size {
     @confirmed.extend(@offered)
     @offered.clear()
