@@ -52,8 +52,8 @@ fn Broker.answer(
       @roster.join(sender, ticket, topics, now)
       reply(sender, :accepted(ticket.id))
     }
-    :confirm(id, _) => {
-      @roster.hear_from(sender, id, now)
+    :confirm(id, phrase_count) => {
+      @roster.confirm(sender, id, phrase_count, now)
       []
     }
     :leave(id) => {
@@ -90,7 +90,11 @@ fn Broker.publish_once(
 
   @receipts[sender] = Receipt { stamp: spent.stamp, expires: now + ticket.lifetime }
   line = published.line()
-  @roster.each_reader(published.topic, (peer, _) => outgoing.append(reply(peer, :plain(line))))
+  @roster.each_reader(published.topic, (peer, session) => {
+    outgoing.append(reply(peer, session.copy_of(line)))
+    if session.offer_due(now) is some(offer) { outgoing.append(reply(peer, offer)) }
+  })
+
   outgoing
 }
 

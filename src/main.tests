@@ -75,6 +75,16 @@ fn received(client: Str) -> List<List<u8>> {
 
 fn received_text(client: Str) -> List<Text> { received(client).map(each => each.utf8_lossy()) }
 
+const warning = "crevasse field reported east of the flag line, keep to the marked route"
+
+// Publishes the warning until its phrase is on offer to a subscriber with this id.
+fn publish_until_offered(client: Str, id: Id) {
+  for _ in 0..3 { _ = publish(warning) }
+  plain = Notice.plain("weather {warning}".bytes).encode()
+  offer = Notice.offer(id, 0, ["weather {warning}".into_bytes()]).encode()
+  expect received(client) == [plain, plain, plain, offer]
+}
+
 test "a hello gets a ticket, in no more bytes than it took" {
   with_broker(() => {
     expect ask("ann", :hello(7)) is some(:ticket(ticket)) and ticket.id == 7
@@ -209,5 +219,49 @@ test "publishers that send at the same time are each heard once" {
     for i in 0..3 { udp_connect_to("base-{i}", 8090) }
     _ = simulate(only: [], () => tasks.map_index(3, i => publish("{i}", "base-{i}")))
     expect received_text("ann").sorted() == ["pweather 0", "pweather 1", "pweather 2"]
+  })
+}
+
+test "only the subscriber that confirmed a code is sent it" {
+  with_broker(() => {
+    _ = subscribe("ann", 1)
+    _ = subscribe("bob", 2)
+    publish_until_offered("ann", 1)
+    _ = received("bob")
+    expect ask("ann", :confirm(1, 1)) is none
+    expect ask("ann", :confirm(2, 1)) == :refused(2, :no_session)
+
+    _ = publish("{warning}!")
+    expect received("ann") == [['c', 0, 0, 0, 1, 0x0e, '!']]
+    expect received_text("bob") == ["pweather {warning}!"]
+  })
+}
+
+test "a lost offer is repeated with a later bulletin, and not before" {
+  with_broker(() => {
+    _ = subscribe("ann", 1)
+    publish_until_offered("ann", 1)
+    wait(5m)
+    expect received("ann").is_empty()
+
+    _ = publish("calm")
+    expect received("ann").map(datagram => datagram[0]) == ['p', 'o']
+  })
+}
+
+test "a repeated request keeps the table, and a new session starts without one" {
+  with_broker(() => {
+    request = subscribe("ann", 1)
+    publish_until_offered("ann", 1)
+    _ = ask("ann", :confirm(1, 1))
+    expect ask("ann", request) == :accepted(1)
+    _ = publish(warning)
+    expect received("ann") == [['c', 0, 0, 0, 1, 0x0e]]
+
+    _ = subscribe("ann", 2)
+    publish_until_offered("ann", 2)
+    expect ask("ann", :confirm(1, 1)) == :refused(1, :no_session)
+    _ = publish(warning)
+    expect received_text("ann") == ["pweather {warning}"]
   })
 }

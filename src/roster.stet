@@ -3,6 +3,7 @@ import addr
 import net
 import ./bulletin { Topic, Topics }
 import ./packet { Refusal }
+import ./session { Session }
 import ./ticket { Id, Ticket }
 
 // A session ends if its subscriber is silent for this long.
@@ -10,7 +11,7 @@ pub const silence_limit = 30m
 
 pub data Quota { total: Size, per_network: Size }
 
-pub data Subscriber { id: Id, topics: Topics }
+type Subscriber { topics: Topics, session: Session }
 
 // A seat outlasts its session until the ticket has expired. Otherwise a late copy of the request
 // could start the same session again.
@@ -24,7 +25,8 @@ pub fn Roster.new(quota: Quota) -> Roster { Roster { quota } }
 // The caller has checked the ticket.
 pub fn Roster.join(edit self, peer: net.Peer, ticket: Ticket, topics: Topics, now: MonotonicTime)
     fails Refusal {
-  network = network_of(address_of(peer).address)
+  address = address_of(peer).address
+  network = network_of(address)
   if @seats.get(peer) is some(seat) {
     if ticket.stamp == seat.stamp and seat.subscriber is not none { return }
     if ticket.stamp <= seat.stamp { fail :bad_ticket }
@@ -32,29 +34,32 @@ pub fn Roster.join(edit self, peer: net.Peer, ticket: Ticket, topics: Topics, no
     fail :full
   }
 
-  subscriber = Subscriber { id: ticket.id, topics }
+  subscriber = Subscriber { topics, session: Session.new(ticket.id, header_size(address)) }
   @seats[peer] = Seat { stamp: ticket.stamp, network, expires: now + silence_limit, subscriber }
 }
 
-// Notes that a subscriber is still there.
-pub fn Roster.hear_from(edit self, peer: net.Peer, id: Id, now: MonotonicTime) fails Refusal {
+// Takes a confirmation, which also shows that the subscriber is still there.
+pub fn Roster.confirm(edit self, peer: net.Peer, id: Id, phrase_count: u16, now: MonotonicTime)
+    fails Refusal {
   edit seat = @seats.get(peer) else fail :no_session
-  if seat.subscriber?.id != id { fail :no_session }
+  edit subscriber = seat.subscriber else fail :no_session
+  if subscriber.session.id != id { fail :no_session }
+  subscriber.session.confirm(phrase_count)
   seat.expires = now + silence_limit
 }
 
 pub fn Roster.leave(edit self, peer: net.Peer, id: Id, now: MonotonicTime) {
   edit seat = @seats.get(peer) else return
-  if seat.subscriber?.id != id { return }
+  if seat.subscriber?.session.id != id { return }
   seat.subscriber = none
   seat.expires = now + ticket.lifetime
 }
 
 // Calls `visit` once for each subscriber to a topic.
-pub fn Roster.each_reader(edit self, topic: Topic, visit: fn(net.Peer, edit Subscriber)) {
+pub fn Roster.each_reader(edit self, topic: Topic, visit: fn(net.Peer, edit Session)) {
   for peer, edit seat in @seats {
     if edit seat.subscriber is some(subscriber) and subscriber.topics.has(topic) {
-      visit(peer, edit subscriber)
+      visit(peer, edit subscriber.session)
     }
   }
 }
@@ -72,6 +77,11 @@ pub fn address_of(peer: net.Peer) -> addr.Endpoint {
   peer.endpoint() else panic("a UDP sender has an address")
 }
 
+// What IP and UDP add to each datagram.
+fn header_size(address: addr.Addr) -> u8 {
+  if address.unmapped() is :v4(_) { 28 } else { 48 }
+}
+
 // One IPv4 address or one IPv6 /48, which is what a single customer may have.
 fn network_of(address: addr.Addr) -> addr.Addr {
   match address.unmapped() {
@@ -82,3 +92,4 @@ fn network_of(address: addr.Addr) -> addr.Addr {
 
 expect network_of(:v6(0x2001_0db8_0001_0002, 9)) == :v6(0x2001_0db8_0001_0000, 0)
 expect network_of(:v6(0, 0xffff_0a00_0001)) == :v4(0x0a00_0001)
+expect header_size(:v6(0, 0xffff_0a00_0001)) == 28 and header_size(:v6(1, 1)) == 48
