@@ -39,6 +39,14 @@ pub fn Broker.expire(edit self, now: MonotonicTime) {
   @receipts.retain((_, receipt) => now < receipt.expires)
 }
 
+// Returns what tells the subscribers that their sessions are over, so that they subscribe again as
+// soon as there's a broker.
+pub fn Broker.shut_down(edit self) -> List<Outgoing> {
+  ended = @roster.end_all()
+  Console.print("total {@roster.total().summary()}")
+  ended.flat_map(((peer, id)) => reply(peer, :refused(id, :no_session)))
+}
+
 fn Broker.answer(
   edit self,
   sender: net.Peer,
@@ -65,6 +73,7 @@ fn Broker.answer(
       if not @key.has_signed(ticket, command, signature) { fail :wrong_key }
       match command {
         :publish(published) => @publish_once(sender, ticket, published, now)
+        :report(from) => reply(sender, :report(ticket.id, @roster.report(from)))
       }
     }
   }

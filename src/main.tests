@@ -85,6 +85,21 @@ fn publish_until_offered(client: Str, id: Id) {
   expect received(client) == [plain, plain, plain, offer]
 }
 
+// Returns the lines of a whole report, without their addresses.
+fn report() -> List<Text> {
+  var text = "", from = u64(0)
+  loop {
+    datagram = exchange("base", signed(get_ticket("base", 9), :report(from)).encode())
+    expect datagram.size <= packet.max_size
+    some(:report(9, page)) = packet.read_notice(datagram) else panic("no report")
+    text.add(page.text.utf8_lossy())
+    from = page.next
+    if from == 0 {
+      return text.lines().map(line => copy (line.cut(' ').1 else ""))
+    }
+  }
+}
+
 test "a hello gets a ticket, in no more bytes than it took" {
   with_broker(() => {
     expect ask("ann", :hello(7)) is some(:ticket(ticket)) and ticket.id == 7
@@ -102,11 +117,16 @@ test "a datagram that isn't a request gets no answer" {
   })
 }
 
-test "the broker stops cleanly" {
+test "at a shutdown, the broker tells its subscribers and prints the savings" {
   with_broker(() => {
+    _ = subscribe("ann", 1)
+    _ = publish("calm")
+    _ = received("ann")
     since = checkpoint()
     send_sigterm()
     expect since.exit_codes() == [0]
+    expect received("ann") == [Notice.refused(1, :no_session).encode()]
+    expect since.output().ends_with("total bulletins=1 plain=41 sent=41 teaching=0 net_saved=0\n")
   })
 }
 
@@ -263,5 +283,46 @@ test "a repeated request keeps the table, and a new session starts without one" 
     expect ask("ann", :confirm(1, 1)) == :refused(1, :no_session)
     _ = publish(warning)
     expect received_text("ann") == ["pweather {warning}"]
+  })
+}
+
+test "the report counts teaching, and keeps the total of sessions that have ended" {
+  with_broker(() => {
+    _ = subscribe("ann", 1)
+    publish_until_offered("ann", 1)
+    _ = ask("ann", :confirm(1, 1))
+    for _ in 0..3 { _ = publish(warning) }
+    _ = received("ann")
+
+    // A plain copy takes 28 + 80 bytes, a coded one 28 + 6, the offer 28 + 87 and its answer
+    // 28 + 7.
+    summary = "bulletins=6 plain=648 sent=426 teaching=150 net_saved=72"
+    expect report() == ["phrases=1 {summary}", summary]
+
+    since = checkpoint()
+    match each(1, 2, 3) {
+      1 => _ = ask("ann", :leave(1))
+      2 => wait(31m)
+      else => _ = subscribe("ann", 2)
+    }
+
+    expect since.output().ends_with(" phrases=1 {summary}\n")
+    expect report().last() == summary
+  })
+}
+
+test "a long report comes in pages, and only with the key" {
+  with_broker(() => {
+    for count in 0..30 {
+      udp_connect_to("crew-{count}", 8090)
+      _ = subscribe("crew-{count}", 1)
+      _ = publish("calm")
+    }
+
+    counts =
+      report().map(line => copy (line.words().first_where(word => word.starts_with("b")) else ""))
+    expect counts == List.filled_by(30, i => "bulletins={30 - i}") + ["bulletins=465"]
+    expect ask("bob", signed(get_ticket("bob", 9), :report(0), "a guess"))
+      == :refused(9, :wrong_key)
   })
 }

@@ -10,6 +10,8 @@ pub const max_size = 1200  // This crosses almost any link without being fragmen
 const header_size = 5  // a letter and an id
 pub const confirm_size = header_size + 2
 pub const offer_header_size = header_size + 2
+const page_header_size = header_size + 8
+pub const max_page_size = max_size - page_header_size
 const ticket_end = header_size + 16
 const signature_end = ticket_end + 32
 
@@ -23,7 +25,7 @@ pub type Request =
   | leave(Id)
   | command(Ticket, Signature, Command)
 
-pub type Command = publish(Bulletin)
+pub type Command = publish(Bulletin) | report(from: u64)
 pub type Signature = [u8; 32]
 
 pub type Notice =
@@ -33,6 +35,10 @@ pub type Notice =
   | plain(line: List<u8>)
   | coded(Id, spelling: List<u8>)
   | offer(Id, first_code: u16, List<Phrase>)
+  | report(Id, Page)
+
+// Part of a report. `next` is what to ask for next, or 0 at the end.
+pub data Page { text: List<u8>, next: u64 }
 
 pub table Refusal | code: u8 | message: Str {
   no_session      | 1        | "the session has ended"
@@ -98,6 +104,7 @@ pub fn Notice.size(self) -> Int {
     :plain(line) => 1 + line.size
     :coded(_, spelling) => header_size + spelling.size
     :offer(_, _, phrases) => offer_header_size + phrases.sum(phrase => 1 + phrase.size)
+    :report(_, page) => page_header_size + page.text.size
   }
 }
 
@@ -125,6 +132,11 @@ pub fn Notice.encode(self) -> List<u8> {
       out.put_be16(first_code)
       put_phrases(edit out, phrases)
     }
+    :report(id, page) => {
+      put_header(edit out, 'r', id)
+      out.put_be64(page.next)
+      out.extend(page.text)
+    }
   }
 
   out
@@ -143,6 +155,10 @@ pub fn read_notice(datagram: [u8]) -> Notice? {
     'o' => {
       first_code = try datagram.be16(header_size)
       :offer(try read_id(datagram), first_code, try read_phrases(datagram[offer_header_size..]))
+    }
+    'r' => {
+      next = try datagram.be64(header_size)
+      :report(try read_id(datagram), Page { text: datagram[page_header_size..], next })
     }
     else => none
   }
@@ -168,12 +184,17 @@ fn put_command(edit out: List<u8>, command: Command) {
       out.push('P')
       out.extend(published.line())
     }
+    :report(from) => {
+      out.push('R')
+      out.put_be64(from)
+    }
   }
 }
 
 fn read_command(bytes: [u8]) -> Command? {
   match try bytes.first() {
     'P' => :publish(try bulletin.read(bytes[1..]))
+    'R' if bytes.size == 9 => :report(try bytes.be64(1))
     else => none
   }
 }

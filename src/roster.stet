@@ -2,12 +2,16 @@
 import addr
 import net
 import ./bulletin { Topic, Topics }
-import ./packet { Refusal }
+import ./packet { Page, Refusal }
+import ./savings { Savings }
 import ./session { Session }
 import ./ticket { Id, Ticket }
 
 // A session ends if its subscriber is silent for this long.
 pub const silence_limit = 30m
+
+// No line of a report is longer, even with an IPv6 address and the largest numbers.
+const max_line_size = 220
 
 pub data Quota { total: Size, per_network: Size }
 
@@ -17,7 +21,11 @@ type Subscriber { topics: Topics, session: Session }
 // could start the same session again.
 type Seat { stamp: u64, network: addr.Addr, expires: MonotonicTime, subscriber: Subscriber? }
 
-pub type Roster { quota: Quota, seats: Map<net.Peer, Seat> = Map() }
+pub type Roster {
+  quota: Quota,
+  seats: Map<net.Peer, Seat> = Map(),
+  past: Savings = Savings {},  // of the sessions that have ended
+}
 
 pub fn Roster.new(quota: Quota) -> Roster { Roster { quota } }
 
@@ -34,6 +42,7 @@ pub fn Roster.join(edit self, peer: net.Peer, ticket: Ticket, topics: Topics, no
     fail :full
   }
 
+  @end_session(peer)
   subscriber = Subscriber { topics, session: Session.new(ticket.id, header_size(address)) }
   @seats[peer] = Seat { stamp: ticket.stamp, network, expires: now + silence_limit, subscriber }
 }
@@ -51,8 +60,8 @@ pub fn Roster.confirm(edit self, peer: net.Peer, id: Id, phrase_count: u16, now:
 pub fn Roster.leave(edit self, peer: net.Peer, id: Id, now: MonotonicTime) {
   edit seat = @seats.get(peer) else return
   if seat.subscriber?.session.id != id { return }
-  seat.subscriber = none
   seat.expires = now + ticket.lifetime
+  @end_session(peer)
 }
 
 // Calls `visit` once for each subscriber to a topic.
@@ -65,7 +74,59 @@ pub fn Roster.each_reader(edit self, topic: Topic, visit: fn(net.Peer, edit Sess
 }
 
 pub fn Roster.expire(edit self, now: MonotonicTime) {
-  @seats.retain((_, seat) => now < seat.expires)
+  for peer in @seats.keys() {
+    if now < @seats[peer].expires { continue }
+    @end_session(peer)
+    _ = @seats.swap_remove(peer)
+  }
+}
+
+// Ends every session, and returns whose they were.
+pub fn Roster.end_all(edit self) -> List<(net.Peer, Id)> {
+  ended = @seats.filter_map((peer, seat) => (peer, try seat.subscriber?.session.id))
+  for (peer, _) in ended { @end_session(peer) }
+  ended
+}
+
+// The savings of every session since the broker started.
+pub fn Roster.total(self) -> Savings {
+  var total = @past
+  for _, seat in @seats {
+    if seat.subscriber is some(subscriber) { total.add(subscriber.session.savings) }
+  }
+
+  total
+}
+
+// Returns a line for each session from the stamp `from` on, oldest first, and then the total. It
+// stops early if the datagram is full.
+pub fn Roster.report(self, from: u64) -> Page {
+  var peers = @seats.keys().filter(peer => @seats[peer].stamp >= from)
+  peers.sort_by(peer => @seats[peer].stamp)
+
+  var text = ""
+  for peer in peers {
+    seat = @seats[peer]
+    subscriber = seat.subscriber else continue
+    if text.size > packet.max_page_size - 2 * max_line_size {
+      return Page { text: text.bytes, next: seat.stamp }
+    }
+
+    text.add("{describe(peer, subscriber.session)}\n")
+  }
+
+  Page { text: "{text}total {@total().summary()}\n".bytes, next: 0 }
+}
+
+fn Roster.end_session(edit self, peer: net.Peer) {
+  edit seat = @seats.get(peer) else return
+  subscriber = seat.subscriber.take() else return
+  @past.add(subscriber.session.savings)
+  Console.print("ended {describe(peer, subscriber.session)}")
+}
+
+fn describe(peer: net.Peer, session: Session) -> Text {
+  "{address_of(peer)} phrases={session.confirmed.size()} {session.savings.summary()}"
 }
 
 fn Roster.has_room(self, network: addr.Addr) -> Bool {

@@ -9,3 +9,14 @@ pub data Savings {
 
 // This is negative until the codes have paid for themselves.
 pub fn Savings.net(self) -> Int { @plain - @sent - @teaching }
+
+pub fn Savings.add(edit self, other: Savings) {
+  @bulletins += other.bulletins
+  @plain += other.plain
+  @sent += other.sent
+  @teaching += other.teaching
+}
+
+pub fn Savings.summary(self) -> Text {
+  "bulletins={@bulletins} plain={@plain} sent={@sent} teaching={@teaching} net_saved={@net()}"
+}

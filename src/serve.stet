@@ -21,6 +21,7 @@ pub fn run(address: net.Address, quota: Quota) {
   var broker = Broker.new(key, Issuer.new(secret, Clock.monotonic()), Roster.new(quota))
   Console.line("listening on {address}")
   tasks.cancel_when(() => relay(socket, edit broker), () => { _ = Signal.wait_for_term() })
+  send_all(socket, broker.shut_down())
 }
 
 fn relay(socket: net.Socket, edit broker: Broker) {
