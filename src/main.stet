@@ -1,16 +1,25 @@
 import cli
 import net
+import settings
+import ./bulletin { Topic }
+import ./publisher
 import ./roster { Quota }
 import ./serve
 
 // Sends bulletins over UDP, in a shorthand that it agrees with each subscriber.
 type Command is cli.Cli =
-  | serve(Serve)  // run the broker
+  | serve(Serve)                                // run the broker
+  | publish(topic: Topic, text: Text?, Remote)  // publish the text, or each line of standard input
+  | report(Remote)                              // print the bytes saved
 
 data Serve {
   listen: net.Address,           // where subscribers and publishers send
   max_subscribers: Size = 1000,  // how many sessions there may be
   max_per_address: Size = 100,   // how many of them one IP address may have
+}
+
+data Remote {
+  broker: settings.Peer,  // where the broker listens
 }
 
 // The exit code is 2 for a bad option, and 1 for any other failure.
@@ -20,5 +29,7 @@ fn main() {
       quota = Quota { total: options.max_subscribers, per_network: options.max_per_address }
       serve.run(options.listen, quota)
     }
+    :publish(topic, text, remote) => publisher.publish(remote.broker, topic, text)
+    :report(remote) => publisher.report(remote.broker)
   }
 }

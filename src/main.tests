@@ -1,7 +1,10 @@
 // These tests run the real main on a simulated network and clock.
 import sha256
 import tasks
-import server/scenarios { checkpoint, send_sigterm, udp_connect_to, wait, write_bytes }
+import server/scenarios {
+  CommandResult, checkpoint, run_command, send_sigterm, start_command, udp_connect_to,
+  udp_listen_at, wait, write_bytes,
+}
 import ./bulletin { Bulletin, Topic }
 import ./packet { Command, Notice, Request }
 import ./ticket { Id, Ticket }
@@ -324,5 +327,58 @@ test "a long report comes in pages, and only with the key" {
     expect counts == List.filled_by(30, i => "bulletins={30 - i}") + ["bulletins=465"]
     expect ask("bob", signed(get_ticket("bob", 9), :report(0), "a guess"))
       == :refused(9, :wrong_key)
+  })
+}
+
+const broker_option = "--broker 127.0.0.1:8090"
+
+test "the publish command sends its text, or each line of its input" {
+  with_broker(() => {
+    _ = subscribe("ann", 1)
+    expect run_command("publish {broker_option} weather 'calm, -40'") == CommandResult {}
+    expect run_command("publish {broker_option} weather", input: "gale\n\nsnow") == CommandResult {}
+    expect received_text("ann")
+      == ["pweather calm, -40", "pweather gale", "pweather ", "pweather snow"]
+    expect run_command("report {broker_option}").stdout
+      .ends_with("\ntotal bulletins=4 plain=165 sent=165 teaching=0 net_saved=0\n")
+  })
+}
+
+test "the publish command says why it failed" {
+  with_broker(() => {
+    _ = subscribe("ann", 1)
+    (command, exit_code, message) = each(
+      ("SHORTHAND_KEY=guess publish {broker_option} weather calm", 1, "a different key"),
+      ("SHORTHAND_KEY= publish {broker_option} weather calm", 2, "SHORTHAND_KEY"),
+      ("publish {broker_option} 'two words' calm", 2, "no space"),
+      ("publish {broker_option} weather {"a".repeat(1025)}", 1, "over 1024 bytes"),
+      ("publish --broker 127.0.0.1:8091 weather calm", 1, "didn't answer"),
+    )
+    outcome = run_command(command)
+    expect outcome.exit_code == exit_code and outcome.stderr.contains(message)
+    expect received("ann").is_empty()
+  })
+}
+
+// Plays the broker. Sends a notice, if there is one, and returns the client's next request.
+fn next_request(notice: Notice? = none, within: Duration = 3s) -> Request? {
+  datagram = notice.map(each => each.encode()) else []
+  packet.read_request(write_bytes("broker", datagram, within).bytes())
+}
+
+test "the publish command repeats one request until it's answered, and never starts again" {
+  with_broker(() => {
+    udp_listen_at("broker", 9000)
+    process = start_command("publish --broker 127.0.0.1:9000 weather calm")
+    some(:hello(id)) = next_request() else panic("no hello")
+    ticket = Ticket { id, stamp: 1, seal: 2 }
+    expect next_request(:ticket(Ticket { ..ticket, id: id +% 1 })) == :hello(id)
+
+    request = signed(ticket, weather("calm"))
+    expect next_request(:ticket(ticket)) == request
+    expect next_request(:ticket(Ticket { ..ticket, stamp: 2 })) == request
+    expect next_request(:accepted(id +% 1)) == request
+    expect next_request(:refused(id, :bad_ticket)) is none
+    expect process.exit_code() == 1 and process.stderr().contains("may or may not")
   })
 }
