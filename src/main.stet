@@ -1,14 +1,16 @@
 import cli
 import net
 import settings
-import ./bulletin { Topic }
+import ./bulletin { Topic, Topics }
 import ./publisher
 import ./roster { Quota }
 import ./serve
+import ./subscriber { Keepalive }
 
 // Sends bulletins over UDP, in a shorthand that it agrees with each subscriber.
 type Command is cli.Cli =
   | serve(Serve)                                // run the broker
+  | subscribe(topics: Topics, Subscribe)        // print the bulletins on these topics
   | publish(topic: Topic, text: Text?, Remote)  // publish the text, or each line of standard input
   | report(Remote)                              // print the bytes saved
 
@@ -16,6 +18,11 @@ data Serve {
   listen: net.Address,           // where subscribers and publishers send
   max_subscribers: Size = 1000,  // how many sessions there may be
   max_per_address: Size = 100,   // how many of them one IP address may have
+}
+
+data Subscribe {
+  broker: settings.Peer,      // where the broker listens
+  keepalive: Keepalive = 5m,  // how often to tell it that we're still here
 }
 
 data Remote {
@@ -29,6 +36,7 @@ fn main() {
       quota = Quota { total: options.max_subscribers, per_network: options.max_per_address }
       serve.run(options.listen, quota)
     }
+    :subscribe(topics, options) => subscriber.run(options.broker, topics, options.keepalive)
     :publish(topic, text, remote) => publisher.publish(remote.broker, topic, text)
     :report(remote) => publisher.report(remote.broker)
   }

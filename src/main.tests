@@ -2,8 +2,8 @@
 import sha256
 import tasks
 import server/scenarios {
-  CommandResult, checkpoint, run_command, send_sigterm, start_command, udp_connect_to,
-  udp_listen_at, wait, write_bytes,
+  CommandResult, HostProcess, becomes_true, checkpoint, host, kill, main_host, start, run_command,
+  send_sigterm, start_command, udp_connect_to, udp_listen_at, wait, write_bytes,
 }
 import ./bulletin { Bulletin, Topic }
 import ./packet { Command, Notice, Request }
@@ -17,7 +17,7 @@ fn with_broker(options: [Str] = [], scenario: fn()) {
   setting = "SHORTHAND_KEY={key}"
   scenarios.run(
     main,
-    settings: [setting[..], "serve", "--listen", "127.0.0.1:8090"] + options,
+    settings: [setting[..], "serve", "--listen", "0.0.0.0:8090"] + options,
     () => {
       for client in ["ann", "bob", "base"] { udp_connect_to(client, 8090) }
       scenario()
@@ -380,5 +380,119 @@ test "the publish command repeats one request until it's answered, and never sta
     expect next_request(:accepted(id +% 1)) == request
     expect next_request(:refused(id, :bad_ticket)) is none
     expect process.exit_code() == 1 and process.stderr().contains("may or may not")
+  })
+}
+
+// It has a machine of its own, which the broker's restarts leave alone.
+fn start_subscriber(arguments: Str) -> HostProcess {
+  process =
+    host("tractor").start_command("subscribe --broker {main_host().address()}:8090 {arguments}")
+  expect becomes_true(5s, () => process.stderr().contains("subscribed"))
+  process
+}
+
+test "crews that hear different topics at the same time each read their own, and save bytes" {
+  with_broker(() => {
+    ann = start_subscriber("weather")
+    bob = start_subscriber("weather route")
+    var for_ann = "", for_bob = ""
+    for day in 0..10 {
+      forecast = "temperature at the depot -{30 + day} degrees, wind from the south at {day} knots"
+      _ = publish(forecast)
+      expect run_command("publish {broker_option} route '{day}: {warning}'") == CommandResult {}
+      for_ann.add("weather {forecast}\n")
+      for_bob.add("weather {forecast}\nroute {day}: {warning}\n")
+    }
+
+    expect report().all(line => not line.contains("net_saved=-") and not line.ends_with("=0"))
+    expect ann.stdout() == for_ann and bob.stdout() == for_bob
+
+    ann.signal(:term)
+    expect ann.wait_for_exit(1s) == 0
+    expect report().size == 2
+  })
+}
+
+test "a subscriber keeps its session through a quiet hour" {
+  with_broker(() => {
+    ann = start_subscriber("weather")
+    wait(1h)
+    _ = publish("calm")
+    expect ann.stdout() == "weather calm\n" and not ann.stderr().contains("again")
+  })
+}
+
+test "a subscriber comes back after the broker restarts, and learns afresh" {
+  with_broker(() => {
+    ann = start_subscriber("weather")
+    for _ in 0..5 { _ = publish(warning) }
+    is_clean = each(true, false)
+    if is_clean { send_sigterm() } else { kill() }
+    start([])
+    wait(if is_clean { 5s } else { 5m })
+
+    other = warning.upper_ascii()
+    for _ in 0..5 { _ = publish(other) }
+    expect ann.stdout() == "weather {warning}\n".repeat(5) + "weather {other}\n".repeat(5)
+    expect report()[0].starts_with("phrases=1 bulletins=5 ")
+  })
+}
+
+test "a subscriber reads a late bulletin by the table of its own session" {
+  with_broker(() => {
+    udp_listen_at("broker", 9000)
+    ann = start_command("subscribe --broker 127.0.0.1:9000 wx")
+    var ids = List<Id>(), request = next_request()
+    for phrase in ["wx calm", "wx gale"] {
+      some(:hello(id)) = request else panic("no hello")
+      ticket = Ticket { id, stamp: 1, seal: 2 }
+      expect next_request(:ticket(ticket)) == :subscribe(ticket, ["wx"])
+
+      // The acceptance is lost, and the offer comes twice.
+      for _ in 0..2 {
+        expect next_request(:offer(id, 0, [copy phrase.bytes])) == :confirm(id, 1)
+      }
+
+      expect next_request(:refused(id, :bad_ticket)) is none
+      ids.push(id)
+      request = next_request(:refused(id, :no_session))
+    }
+
+    for id in ids { _ = next_request(:coded(id, [0x0e]), within: 100ms) }
+    expect ann.stdout() == "wx calm\nwx gale\n"
+  })
+}
+
+test "a subscriber uses one ticket for an id, and asks a full broker less and less often" {
+  with_broker(() => {
+    udp_listen_at("broker", 9000)
+    _ = start_command("subscribe --broker 127.0.0.1:9000 wx")
+    since = checkpoint()
+    var request = next_request()
+    for _ in 0..5 {
+      some(:hello(id)) = request else panic("no hello")
+      ticket = Ticket { id, stamp: 1, seal: 2 }
+      expect next_request(:ticket(ticket)) == :subscribe(ticket, ["wx"])
+      expect next_request(:ticket(Ticket { ..ticket, stamp: 2 }), within: 1s) is none
+      request = next_request(:refused(id, :full), within: 2m)
+    }
+
+    expect checkpoint().at - since.at >= (6 + 24 + 3 * 60) * 1000
+  })
+}
+
+test "a subscriber whose output is closed leaves" {
+  with_broker(() => {
+    ann = start_subscriber("weather")
+    ann.close_output()
+    _ = publish("calm")
+    expect ann.wait_for_exit(1s) == 1 and report().size == 1
+  })
+}
+
+test "one address's quota doesn't shut out another" {
+  with_broker(["--max-per-address", "1"], () => {
+    _ = subscribe("ann", 1)
+    _ = start_subscriber("weather")
   })
 }

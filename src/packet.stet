@@ -40,7 +40,7 @@ pub type Notice =
 // Part of a report. `next` is what to ask for next, or 0 at the end.
 pub data Page { text: List<u8>, next: u64 }
 
-pub table Refusal | code: u8 | message: Str {
+pub table Refusal | code: u8 | message: Literal {
   no_session      | 1        | "the session has ended"
   bad_ticket      | 2        | "the ticket is no longer good"
   full            | 3        | "the broker has no room"

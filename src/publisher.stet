@@ -4,7 +4,7 @@ import io
 import settings
 import ./bulletin { Body, Bulletin, Topic, max_text_size }
 import ./connection { Connection }
-import ./packet { Command, Notice, Request }
+import ./packet { Command, Notice, Refusal, Request }
 import ./signing { SharedKey }
 import ./ticket { Ticket }
 
@@ -51,7 +51,7 @@ fn Publisher.publish(self, topic: Topic, text: [u8]) {
 fn Publisher.run(self, command: Command) -> Notice? {
   ticket = @get_ticket()
   answer = @ask(:command(ticket, @key.sign(ticket, command), command))
-  if answer is some(:refused(_, :wrong_key)) { fail error.other("the broker has a different key") }
+  if answer is some(:refused(_, :wrong_key)) { fail error.other("{Refusal.wrong_key.message}") }
   answer
 }
 

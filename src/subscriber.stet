@@ -1,0 +1,116 @@
+// The subscribe command. It keeps a session with the broker, and prints each bulletin.
+import io
+import serving
+import settings
+import tasks
+import ./bulletin { Topics }
+import ./connection { Connection }
+import ./packet { Notice, Request }
+import ./reader { Reader }
+import ./ticket { Id, Ticket }
+
+// How long to wait for an answer while subscribing. It doubles with each request.
+const first_patience = 3s
+const max_patience = 1m
+
+// Nothing answers a goodbye, and if it's lost the crew pays for half an hour more of bulletins.
+const goodbye_copies = 3
+
+// Several of these fit in the time that the broker lets a subscriber be silent.
+pub type Keepalive = Duration where 1s <= it <= 10m, "must be from 1s to 10m"
+
+type Phase = greeting | joining(Ticket) | joined
+
+type Subscriber {
+  topics: Topics,
+  keepalive: Keepalive,
+  reader: Reader,
+  id: Id,
+  phase: Phase = :greeting,
+  patience: Duration = first_patience,
+  next_request: MonotonicTime = MonotonicTime.distant_past(),
+}
+
+// Returns after SIGTERM or SIGINT.
+pub fn run(broker: settings.Peer, topics: Topics, keepalive: Keepalive) {
+  _serving = serving.begin()
+  link = connection.open(broker)
+  var reader = Reader.new()
+  id = new_session(edit reader)
+  var subscriber = Subscriber { topics, keepalive, reader, id }
+  tasks.cancel_when(() => subscriber.listen(link), () => { _ = Signal.wait_for_term() }) catch e {
+    subscriber.leave(link)
+    fail e
+  }
+
+  subscriber.leave(link)
+}
+
+fn new_session(edit reader: Reader) -> Id {
+  loop {
+    id = connection.random_id()
+    if reader.begin(id) { return id }
+  }
+}
+
+fn Subscriber.listen(edit self, link: Connection) {
+  while not tasks.is_canceled() {
+    now = Clock.monotonic()
+    if now >= @next_request { link.send(@request(now)) }
+    notice = link.receive(@next_request) else continue
+    if @reader.line_in(notice) is some(line) {
+      io.write_stdout(concat([line, "\n"])) catch io.Error { reason: :canceled, .. } { return }
+    } else {
+      @handle(notice, Clock.monotonic())
+    }
+  }
+}
+
+// Returns the request that's due, and sets the time for the next.
+fn Subscriber.request(edit self, now: MonotonicTime) -> Request {
+  @next_request = now + if @phase is :joined { @keepalive } else { @patience }
+  @patience = if @phase is :joined { first_patience } else { min(@patience * 2, max_patience) }
+  match @phase {
+    :greeting => :hello(@id)
+    :joining(ticket) => :subscribe(ticket, @topics)
+    :joined => :confirm(@id, @reader.phrase_count(@id) else panic("a session has a table"))
+  }
+}
+
+fn Subscriber.handle(edit self, notice: Notice, now: MonotonicTime) {
+  match notice {
+    // Only the first ticket for an id is used. The broker starts one session at most for a ticket,
+    // so an id never stands for two tables.
+    :ticket(ticket) if ticket.id == @id and @phase is :greeting => {
+      @phase = :joining(ticket)
+      @next_request = now
+    }
+    :accepted(id) if id == @id => @note_joined(now)
+    :offer(id, first_code, phrases) if id == @id => {
+      @reader.learn(id, first_code, phrases)
+      @note_joined(now)
+      @next_request = now
+    }
+    // Once there's a session, any other refusal is of a late copy of the request for it.
+    :refused(id, refusal) if id == @id and (refusal is :no_session or @phase is not :joined) => {
+      Log.line("subscribing again: {refusal.message}")
+      if @phase is :joined { @next_request = now }
+      @id = new_session(edit @reader)
+      @phase = :greeting
+    }
+    else => {}
+  }
+}
+
+fn Subscriber.note_joined(edit self, now: MonotonicTime) {
+  if @phase is not :joining(_) { return }
+  Log.line("subscribed")
+  @phase = :joined
+  @patience = first_patience
+  @next_request = now + @keepalive
+}
+
+fn Subscriber.leave(self, link: Connection) {
+  if @phase is :greeting { return }
+  for _ in 0..goodbye_copies { link.send(:leave(@id)) }
+}
