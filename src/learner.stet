@@ -3,7 +3,7 @@
 // Nobody knows whether a phrase will come again. So it's offered only once repeating it has already
 // cost more than teaching it would, and text that doesn't repeat never costs anything extra.
 import ./phrasebook { Phrase, capacity, code_size }
-import ./repeats { Repeat, Span, min_phrase_size }
+import ./repeats { PhraseSize, Repeat, Span, min_phrase_size }
 
 const max_sample_size = 8192
 
@@ -13,7 +13,8 @@ const study_share = 8
 // An offer costs `overhead` bytes, and for each phrase its size and one more.
 pub data Terms { next_code: Size, overhead: Size, max_phrase_bytes: Size }
 
-pub type Learner { runs: Deque<List<u8>> = Deque(), sample_size: Int = 0, new_size: Int = 0 }
+pub type Learner { runs: Deque<List<u8>> = Deque(), sample_size: Int = 0, new_size: Size = 0 }
+  claim @sample_size == @runs.items().sum(run => run.size) and @sample_size <= max_sample_size
 
 pub fn Learner.new() -> Learner { Learner {} }
 
@@ -22,7 +23,7 @@ pub fn Learner.note(edit self, run: [u8]) {
   if run.size < min_phrase_size { return }
   @runs.push_back(run)
   @sample_size += run.size
-  @new_size += run.size
+  @new_size = min(@new_size + run.size, max_sample_size)
   while @sample_size > max_sample_size and @runs.pop_front() is some(oldest) {
     @sample_size -= oldest.size
   }
@@ -37,8 +38,8 @@ pub fn Learner.propose(edit self, terms: Terms) -> List<Phrase> {
   @new_size = 0
 
   var sample = Sample.of(@runs)
-  (phrases, total_gain) = sample.choose(terms)
-  if total_gain <= terms.overhead { return [] }
+  phrases = sample.choose(terms)
+  if phrases.is_empty() { return [] }
 
   // What these phrases cover mustn't count toward another offer.
   self = Learner {}
@@ -49,6 +50,7 @@ pub fn Learner.propose(edit self, terms: Terms) -> List<Phrase> {
 
 // The runs end to end, and which of their bytes the phrases that have been chosen would cover.
 type Sample { text: List<u8>, runs: List<Span>, is_covered: List<Bool> }
+  claim @is_covered.size == @text.size and every run in @runs { run.end <= @text.size }
 
 fn Sample.of(runs: Deque<List<u8>>) -> Sample {
   var text = List<u8>(), spans = List<Span>()
@@ -61,40 +63,46 @@ fn Sample.of(runs: Deque<List<u8>>) -> Sample {
 }
 
 // Takes the most promising repeats first. Each is judged by the places that earlier ones left it.
-fn Sample.choose(edit self, terms: Terms) -> (List<Phrase>, Int) {
+// Returns nothing unless together they pay for the offer's overhead.
+fn Sample.choose(edit self, terms: Terms) -> List<Phrase> {
   require terms.next_code <= capacity
-  claim terms.next_code + result.0.size <= capacity
+  claim terms.next_code + result.size <= capacity
 
   var found = repeats.find(@text, @runs)
-  found.retain(repeat => gain(repeat.size, repeat.starts.size, 1) > 0)
-  found.sort_by_int(repeat => -gain(repeat.size, repeat.starts.size, 1))
+  found.retain(repeat => gain(repeat.size, repeat.starts, 1) > 0)
+  found.sort_by_int(repeat => -gain(repeat.size, repeat.starts, 1))
 
-  var phrases = List<Phrase>(), total_gain = 0, room = Int(terms.max_phrase_bytes)
+  var phrases = List<Phrase>(), balance = -terms.overhead, room = Int(terms.max_phrase_bytes)
   for repeat in found {
     code = terms.next_code + phrases.size
     if code == capacity { break }
     starts = @free_starts(repeat)
-    phrase_gain = gain(repeat.size, starts.size, code_size(code))
+    phrase_gain = gain(repeat.size, starts, code_size(code))
     if phrase_gain <= 0 { continue }
 
     // It waits for the next offer, since a part of it that did fit would spoil the whole.
     if repeat.size + 1 > room { break }
     for start in starts { @is_covered[start..start + repeat.size].fill(true) }
     phrases.push(copy @text[starts[0]..starts[0] + repeat.size])
-    total_gain += phrase_gain
+    if balance <= 0 { balance += phrase_gain }
     room -= repeat.size + 1
   }
 
-  (phrases, total_gain)
+  if balance > 0 { phrases } else { [] }
 }
 
 // What a code would have saved on each use after the first, less the phrase's part of an offer.
-fn gain(size: Size, uses: Size, code_bytes: Int) -> Int {
-  max(uses - 1, 0) * (size - code_bytes) - (size + 1)
+fn gain(size: PhraseSize, starts: [Size], code_bytes: Int) -> Int {
+  require 1 <= code_bytes <= 2
+
+  max(starts.size - 1, 0) * (size - code_bytes) - (size + 1)
 }
 
 // The places of a repeat that overlap neither a chosen phrase nor each other.
 fn Sample.free_starts(self, repeat: Repeat) -> List<Size> {
+  require every start in repeat.starts { start + repeat.size <= @text.size }
+  claim every start in result { start + repeat.size <= @text.size }
+
   var free = repeat.starts.filter(start => not @is_covered[start..start + repeat.size].has(true))
   free.sort()
 

@@ -1,3 +1,6 @@
+// One task holds every session, so a panic would end them all.
+must only panic explicitly
+
 import cli
 import net
 import settings

@@ -74,8 +74,11 @@ pub fn Roster.each_reader(edit self, topic: Topic, visit: fn(net.Peer, edit Sess
 }
 
 pub fn Roster.expire(edit self, now: MonotonicTime) {
-  for peer in @seats.keys() {
-    if now < @seats[peer].expires { continue }
+  for peer in @seats.filter_map((peer, seat) => if now >= seat.expires {
+    some(peer)
+  } else {
+    none
+  }) {
     @end_session(peer)
     _ = @seats.swap_remove(peer)
   }

@@ -1,22 +1,31 @@
 // What the codes have saved. Every size includes the IP and UDP headers, which crews pay for too.
 
+const max_count = 1 << 56
+
 pub data Savings {
-  bulletins: Int = 0,
-  plain: Int = 0,     // what those bulletins would have taken without codes
-  sent: Int = 0,      // what they did take
-  teaching: Int = 0,  // every offer, with the confirmation that it asks for
+  bulletins: Size = 0,
+  plain: Size = 0,     // what those bulletins would have taken without codes
+  sent: Size = 0,      // what they did take
+  teaching: Size = 0,  // every offer, with the confirmation that it asks for
 }
 
 // This is negative until the codes have paid for themselves.
 pub fn Savings.net(self) -> Int { @plain - @sent - @teaching }
 
 pub fn Savings.add(edit self, other: Savings) {
-  @bulletins += other.bulletins
-  @plain += other.plain
-  @sent += other.sent
-  @teaching += other.teaching
+  count(edit @bulletins, other.bulletins)
+  count(edit @plain, other.plain)
+  count(edit @sent, other.sent)
+  count(edit @teaching, other.teaching)
 }
 
 pub fn Savings.summary(self) -> Text {
   "bulletins={@bulletins} plain={@plain} sent={@sent} teaching={@teaching} net_saved={@net()}"
+}
+
+pub fn count(edit total: Size, more: Int) {
+  claim total == old total + more
+
+  if more < 0 or more > max_count - total { panic("no link carries 72 petabytes") }
+  total += more
 }

@@ -6,7 +6,7 @@
 import ./learner { Learner, Terms }
 import ./packet { Notice }
 import ./phrasebook { Phrase, Phrasebook, capacity }
-import ./savings { Savings }
+import ./savings { Savings, count }
 import ./spelling { meaning }
 import ./ticket { Id }
 
@@ -66,9 +66,9 @@ pub fn Session.copy_of(edit self, line: [u8]) -> Notice {
   plain = Notice.plain(line)
   coded = Notice.coded(@id, spelled)
   chosen = if coded.size() < plain.size() { coded } else { plain }
-  @savings.bulletins += 1
-  @savings.plain += @header_size + plain.size()
-  @savings.sent += @header_size + chosen.size()
+  count(edit @savings.bulletins, 1)
+  count(edit @savings.plain, @header_size + plain.size())
+  count(edit @savings.sent, @header_size + chosen.size())
   chosen
 }
 
@@ -109,7 +109,7 @@ pub fn Session.offer_due(edit self, now: MonotonicTime) -> Notice? {
 
   @next_offer = now + @patience
   offer = Notice.offer(@id, u16(first_code), @offered)
-  @savings.teaching += round_trip + offer.size()
+  count(edit @savings.teaching, round_trip + offer.size())
   offer
 }
 

@@ -133,6 +133,7 @@ fn plan(book: Phrasebook, text: [u8]) -> List<Step> {
   var steps = List.filled(text.size + 1, Step { code: none, cost: 0 })
   for at in reverse 0..text.size {
     invariant is_best_from(book.phrases, text, steps, at)
+    invariant every later in at..steps.size { 0 <= steps[later].cost <= 2 * (text.size - later) }
 
     steps[at] = best_step(book, text, steps, at)
   }
@@ -142,13 +143,18 @@ fn plan(book: Phrasebook, text: [u8]) -> List<Step> {
 
 fn best_step(book: Phrasebook, text: [u8], steps: [Step], at: Size) -> Step {
   require at < text.size and steps.size == text.size + 1
+  proved require every later in at + 1..steps.size {
+    0 <= steps[later].cost <= 2 * (text.size - later)
+  }
+
+  claim 0 <= result.cost <= 2 * (text.size - at)
   claim is_best(book.phrases, text, steps, at, result)
 
   var best = Step { code: none, cost: literal_size(text[at]) + steps[at + 1].cost }
   codes = book.codes_starting_with(text[at])
   for tried, code in codes {
     invariant fits(book.phrases, text, steps, at, best)
-    invariant best.cost <= literal_size(text[at]) + steps[at + 1].cost
+    invariant 0 <= best.cost <= literal_size(text[at]) + steps[at + 1].cost
     invariant every other in codes[..tried] {
       is_no_cheaper(book.phrases, text, steps, at, other, best.cost)
     }

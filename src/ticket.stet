@@ -15,14 +15,15 @@ pub data Ticket {
 }
 
 // The secret is new at each start, so a ticket doesn't outlive the broker that issued it.
-pub type Issuer { secret: [u8; 16], started: MonotonicTime, last_stamp: Int = 0 }
+pub type Issuer { secret: [u8; 16], started: MonotonicTime, last_stamp: Size = 0 }
 
 pub fn Issuer.new(secret: [u8; 16], now: MonotonicTime) -> Issuer {
   Issuer { secret, started: now }
 }
 
 pub fn Issuer.issue(edit self, id: Id, to: addr.Endpoint, now: MonotonicTime) -> Ticket {
-  @last_stamp = max(@last_stamp + 1, (now - @started).micros())
+  @last_stamp = Size.of(max(@last_stamp + 1, (now - @started).micros()))
+    else panic("no broker runs for 2,000 years")
   stamp = u64(@last_stamp)
   Ticket { id, stamp, seal: @seal(id, stamp, to) }
 }
