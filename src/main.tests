@@ -54,7 +54,7 @@ fn has_session(client: Str, id: Id) -> Bool {
 
 fn signed(ticket: Ticket, command: Command, secret: Str = key) -> Request {
   mac = sha256.hmac(sha256.sha256(secret), packet.signed_bytes(ticket, command))
-  :command(ticket, mac.to_send(), command)
+  :command(ticket, copy mac.to_send()[..], command)
 }
 
 fn weather(text: Str) -> Command { :publish(Bulletin { topic: "weather", text: text.bytes }) }

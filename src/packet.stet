@@ -1,6 +1,5 @@
 // The datagrams of the protocol. Each begins with a letter, which is a capital in a request to the
 // broker and a small one in a notice from it. So two brokers never answer each other.
-import arrays
 import ./bulletin { Bulletin, Topics }
 import ./phrasebook { Phrase }
 import ./ticket { Id, Ticket }
@@ -26,7 +25,7 @@ pub type Request =
   | command(Ticket, Signature, Command)
 
 pub type Command = publish(Bulletin) | report(from: u64)
-pub type Signature = [u8; 32]
+pub type Signature = List<u8> where it.size == 32
 
 pub type Notice =
   | ticket(Ticket)
@@ -89,7 +88,7 @@ pub fn read_request(datagram: [u8]) -> Request? {
     }
     'L' if datagram.size == header_size => :leave(try read_id(datagram))
     'C' if datagram.size > signature_end => {
-      signature = try arrays.from_list<32, u8>(copy datagram[ticket_end..signature_end])
+      signature = copy datagram[ticket_end..signature_end]
       :command(try read_ticket(datagram), signature, try read_command(datagram[signature_end..]))
     }
     else => none

@@ -1,5 +1,4 @@
 // Runs the broker on a socket. One task owns all of its state, and takes one datagram at a time.
-import arrays
 import error
 import net
 import serving
@@ -17,7 +16,8 @@ pub fn run(address: net.Address, quota: Quota) {
   key = signing.key_from_env()
   _serving = serving.begin()
   socket = net.listen_udp(address.host, address.port)
-  secret = arrays.from_list<16, u8>(Random.bytes(16)) else panic("16 bytes were drawn")
+  var secret = [u8(0); 16]
+  secret[..].copy_from(Random.bytes(16))
   var broker = Broker.new(key, Issuer.new(secret, Clock.monotonic()), Roster.new(quota))
   Console.line("listening on {address}")
   tasks.cancel_when(() => relay(socket, edit broker), () => { _ = Signal.wait_for_term() })

@@ -10,7 +10,7 @@ pub type SharedKey { bytes: [u8; 32] }
 pub fn key_from_env() -> SharedKey { SharedKey { bytes: config.secret_hash("SHORTHAND_KEY") } }
 
 pub fn SharedKey.sign(self, ticket: Ticket, command: Command) -> Signature {
-  sha256.hmac(@bytes, packet.signed_bytes(ticket, command)).to_send()
+  copy sha256.hmac(@bytes, packet.signed_bytes(ticket, command)).to_send()[..]
 }
 
 pub fn SharedKey.has_signed(self, ticket: Ticket, command: Command, signature: Signature) -> Bool {
