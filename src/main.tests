@@ -496,3 +496,18 @@ test "one address's quota doesn't shut out another" {
     _ = start_subscriber("weather")
   })
 }
+
+test "whatever fails, a crew reads only what was published" {
+  with_broker(() => {
+    ann = start_subscriber("weather")
+    lines = List.filled_by(8, i => "{if i < 4 { warning.upper_ascii() } else { copy warning }} {i}")
+    for line in lines[..4] { _ = publish(line) }
+    simulate(() => {
+      _ = run_command("publish {broker_option} weather", input: lines[4..].join("\n"))
+      wait(1s)
+    })
+
+    expect ann.stdout().lines().size >= 4
+    expect ann.stdout().lines().all(read => lines.any(line => read == "weather {line}"))
+  })
+}
