@@ -24,3 +24,22 @@ SPEC.md is silent on these. Each says what the program does until the owner deci
 7. A stranger can't run up my bill, by publishing, by replaying a packet or by subscribing in my name.
 
 ## Other rules
+- A topic is 1 to 64 bytes of UTF-8 with no space or ASCII control character, and is matched exactly.
+  A subscriber has 1 to 16 topics. A bulletin's text is any 0 to 1,024 bytes, and is printed as it is.
+- A phrase has 4 to 255 bytes. It's offered once repeating it has cost more than teaching it would,
+  judged by the last 8 KB that had no codes. So net savings dip below zero after the first offer.
+- There's one offer at a time. An unconfirmed one is repeated only along with a later bulletin, after
+  at least 10 seconds, and that wait doubles up to 10 minutes.
+- A table holds 1,042 phrases. A full one stays in use and learns no more, until the subscriber is
+  restarted.
+- A subscriber tells the broker that it's there every 5 minutes. After 30 minutes of silence its
+  session ends, and until then it's still sent bulletins.
+- Nothing is saved. A subscriber whose session has ended subscribes again by itself, with an empty
+  table, and misses what's published meanwhile. It's told of a clean shutdown at once, and finds out
+  about a crash at its next keepalive. It has to be restarted if its own machine's address changes.
+- The broker takes 1,000 sessions, and 100 from one IPv4 address or IPv6 /48, unless its options say
+  otherwise. A subscriber that has left still counts for two minutes.
+- The broker prints a session's savings when it ends, and the total at a shutdown. They count what was
+  sent, whether or not it arrived.
+- `publish` stops with exit code 1 at the first bulletin that's too long, refused or unconfirmed after
+  30 seconds. An unconfirmed one may have gone out, and isn't sent again.
