@@ -64,6 +64,8 @@ pub fn Link.deliver(edit self, index: Size) -> List<u8>? {
   claim result == old @downlink[index].published
 
   notice = try packet.read_notice(@downlink[index].notice.encode())
+
+  // The datagram is what was sent, and the reader has all the phrases that it was spelled with.
   proof packet.notice_reads_back(@downlink[index].notice)
   prove notice == @downlink[index].notice
   prove is_sound(@downlink[index], @session.id, @session.confirmed.phrases, @session.table())

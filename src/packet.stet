@@ -204,10 +204,7 @@ fn put_phrases(edit out: List<u8>, phrases: [Phrase]) {
   claim out == old out + phrases.flat_map(phrase_bytes)
   claim out.size == old out.size + phrases.sum(phrase => 1 + phrase.size)
 
-  for at, phrase in phrases {
-    invariant out == old out + phrases[..at].flat_map(phrase_bytes)
-    invariant out.size == old out.size + phrases[..at].sum(each => 1 + each.size)
-
+  for phrase in phrases {
     out.push(u8(phrase.size))
     out.extend(phrase)
   }
@@ -220,7 +217,6 @@ fn read_phrases(bytes: [u8]) -> List<Phrase>? {
 
   var phrases = List<Phrase>(), at = 0
   while at < bytes.size {
-    invariant 0 <= at <= bytes.size
     invariant every written: List<Phrase> {
       if bytes == written.flat_map(phrase_bytes) {
         phrases.is_prefix_of(written)

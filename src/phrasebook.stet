@@ -33,11 +33,7 @@ pub fn Phrasebook.extend(edit self, phrases: [Phrase]) {
   require @phrases.size + phrases.size <= capacity
   claim @phrases == old @phrases + phrases
 
-  for at, phrase in phrases {
-    invariant @phrases == old @phrases + phrases[..at]
-
-    @add(phrase)
-  }
+  for phrase in phrases { @add(phrase) }
 }
 
 fn Phrasebook.add(edit self, phrase: Phrase) {

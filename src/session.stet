@@ -109,7 +109,8 @@ pub fn Session.offer_due(edit self, now: MonotonicTime) -> Notice? {
 
   @next_offer = now + @patience
   offer = Notice.offer(@id, u16(first_code), @offered)
-  count(edit @savings.teaching, round_trip + offer.size())
+  count(edit @savings.teaching, offer.size())
+  count(edit @savings.teaching, round_trip)
   offer
 }
 

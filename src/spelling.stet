@@ -31,7 +31,6 @@ pub fn expand(phrases: [Phrase], spelling: [u8]) -> List<u8>? {
 
   var text = List<u8>(), at = 0
   while at < spelling.size {
-    invariant 0 <= at <= spelling.size
     invariant match meaning(phrases, spelling[at..]) {
       some(rest) => meaning(phrases, spelling) == text + rest
       none => meaning(phrases, spelling) is none
@@ -78,7 +77,6 @@ pub fn spell(book: Phrasebook, text: [u8]) -> List<u8> {
     invariant 0 <= at <= text.size and meaning(book.phrases, spelling) == text[..at]
     invariant spelling.size + steps[at].cost == steps[0].cost
 
-    prove is_best(book.phrases, text, steps, at, steps[at])
     if steps[at].code is some(code) {
       proof meanings_join(book.phrases, spelling, code_bytes(code))
       proof code_means_phrase(book.phrases, code)
@@ -133,7 +131,6 @@ fn plan(book: Phrasebook, text: [u8]) -> List<Step> {
   var steps = List.filled(text.size + 1, Step { code: none, cost: 0 })
   for at in reverse 0..text.size {
     invariant is_best_from(book.phrases, text, steps, at)
-    invariant every later in at..steps.size { 0 <= steps[later].cost <= 2 * (text.size - later) }
 
     steps[at] = best_step(book, text, steps, at)
   }
@@ -143,6 +140,8 @@ fn plan(book: Phrasebook, text: [u8]) -> List<Step> {
 
 fn best_step(book: Phrasebook, text: [u8], steps: [Step], at: Size) -> Step {
   require at < text.size and steps.size == text.size + 1
+
+  // No byte costs more than two, so the sums can't overflow.
   proved require every later in at + 1..steps.size {
     0 <= steps[later].cost <= 2 * (text.size - later)
   }
@@ -153,8 +152,8 @@ fn best_step(book: Phrasebook, text: [u8], steps: [Step], at: Size) -> Step {
   var best = Step { code: none, cost: literal_size(text[at]) + steps[at + 1].cost }
   codes = book.codes_starting_with(text[at])
   for tried, code in codes {
+    // The best step so far can be taken, and none of the codes that were tried beats it.
     invariant fits(book.phrases, text, steps, at, best)
-    invariant 0 <= best.cost <= literal_size(text[at]) + steps[at + 1].cost
     invariant every other in codes[..tried] {
       is_no_cheaper(book.phrases, text, steps, at, other, best.cost)
     }

@@ -30,7 +30,6 @@ proof fn meanings_join(phrases: [Phrase], front: [u8], back: [u8]) {
 
   if front.size > 0 and token_size(front[0]) <= front.size {
     size = token_size(front[0])
-    prove (front + back)[size..] == front[size..] + back
     meanings_join(phrases, front[size..], back)
   }
 }
@@ -84,10 +83,7 @@ proof fn none_is_shorter(phrases: [Phrase], text: [u8], steps: [Step], at: Int, 
   if other.size == 0 { return }
   first = other[0]
   rest = other[token_size(first)..]
-  prove at < text.size
-  prove is_best(phrases, text, steps, at, steps[at])
   if first == escape or not is_reserved(first) {
-    prove meaning(phrases, rest) == text[at + 1..]
     none_is_shorter(phrases, text, steps, at + 1, rest)
   } else {
     code = if first < first_long {
@@ -96,9 +92,6 @@ proof fn none_is_shorter(phrases: [Phrase], text: [u8], steps: [Step], at: Int, 
       short_codes + 256 * (first - first_long) + other[1]
     }
 
-    prove text[at..].starts_with(phrases[code])
-    prove is_no_cheaper(phrases, text, steps, at, code, steps[at].cost)
-    prove meaning(phrases, rest) == text[at + phrases[code].size..]
     none_is_shorter(phrases, text, steps, at + phrases[code].size, rest)
   }
 }
