@@ -33,6 +33,7 @@ pub fn Learner.note(edit self, run: [u8]) {
 pub fn Learner.propose(edit self, terms: Terms) -> List<Phrase> {
   require terms.next_code <= capacity
   claim terms.next_code + result.size <= capacity
+  claim result.sum(phrase => 1 + phrase.size) <= terms.max_phrase_bytes
 
   if @new_size == 0 or @new_size < @sample_size / study_share { return [] }
   @new_size = 0
@@ -67,6 +68,7 @@ fn Sample.of(runs: Deque<List<u8>>) -> Sample {
 fn Sample.choose(edit self, terms: Terms) -> List<Phrase> {
   require terms.next_code <= capacity
   claim terms.next_code + result.size <= capacity
+  claim result.sum(phrase => 1 + phrase.size) <= terms.max_phrase_bytes
 
   var found = repeats.find(@text, @runs)
   found.retain(repeat => gain(repeat.size, repeat.starts, 1) > 0)
@@ -74,6 +76,8 @@ fn Sample.choose(edit self, terms: Terms) -> List<Phrase> {
 
   var phrases = List<Phrase>(), balance = -terms.overhead, room = Int(terms.max_phrase_bytes)
   for repeat in found {
+    invariant room >= 0 and room + phrases.sum(phrase => 1 + phrase.size) == terms.max_phrase_bytes
+
     code = terms.next_code + phrases.size
     if code == capacity { break }
     starts = @free_starts(repeat)

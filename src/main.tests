@@ -463,6 +463,19 @@ test "a subscriber reads a late bulletin by the table of its own session" {
   })
 }
 
+test "a subscriber takes up the largest offer" {
+  with_broker(() => {
+    udp_listen_at("broker", 9000)
+    _ = start_command("subscribe --broker 127.0.0.1:9000 wx")
+    some(:hello(id)) = next_request() else panic("no hello")
+    _ = next_request(:ticket(Ticket { id, stamp: 1, seal: 2 }))
+
+    offer =
+      Notice.offer(id, 0, List.filled_by(5, i => List.filled(if i < 4 { 255 } else { 168 }, 'a')))
+    expect offer.size() == 1200 and next_request(offer) == :confirm(id, 5)
+  })
+}
+
 test "a subscriber uses one ticket for an id, and asks a full broker less and less often" {
   with_broker(() => {
     udp_listen_at("broker", 9000)

@@ -25,6 +25,7 @@ pub type Session {
   next_offer: MonotonicTime = MonotonicTime.distant_past(),
 }
   claim @confirmed.phrases.size + @offered.size <= capacity
+  claim packet.offer_header_size + @offered.sum(phrase => 1 + phrase.size) <= packet.max_size
 
   // A code is never given a new meaning, even if it was only offered.
   claim every method { @id == old @id and (old self).table().is_prefix_of(@table()) }
@@ -81,6 +82,9 @@ pub fn Session.offer_due(edit self, now: MonotonicTime) -> Notice? {
       and first == @confirmed.phrases.size
       and phrases == @offered
   }
+
+  // A subscriber reads no more of a datagram, so it could never confirm a longer offer.
+  claim if result is some(notice) { notice.size() <= 1200 }
 
   // Each offer is charged for, along with the seven bytes that confirm it.
   claim @savings.teaching

@@ -46,6 +46,16 @@ test "an unconfirmed offer is repeated, less and less often" {
   expect repeated_at == [10, 30, 70, 150, 310, 630, 1230, 1830]
 }
 
+test "an offer may fill its datagram, and a phrase that doesn't fit waits for the next" {
+  (last_size, offer_size) = each((168, 1200), (169, 1031))
+  var session = Session.new(7, header_size: 28)
+  for at, size in [255, 255, 255, 255, last_size] {
+    for _ in 0..3 { _ = session.copy_of(List.filled(size, 'a' + u8(at))) }
+  }
+
+  expect session.offer_due(Clock.monotonic())?.encode().size == offer_size
+}
+
 test "the savings, worked by hand" {
   now = Clock.monotonic()
   var session = offering(now)
