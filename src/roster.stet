@@ -26,6 +26,14 @@ pub type Roster {
   seats: Map<net.Peer, Seat> = Map(),
   past: Savings = Savings {},  // of the sessions that have ended
 }
+  claim every peer, seat in @seats {
+    if seat.subscriber is some(subscriber) { subscriber.session.header_size == headers(peer) }
+  }
+
+// UDP's header has 8 bytes, IPv4's has 20 and IPv6's has 40.
+pub spec fn headers(peer: net.Peer) -> Int {
+  8 + if peer.endpoint() is some(endpoint) and endpoint.address is :v6(_, _) { 40 } else { 20 }
+}
 
 pub fn Roster.new(quota: Quota) -> Roster { Roster { quota } }
 

@@ -29,12 +29,14 @@ pub type Session {
 
   // A code is never given a new meaning, even if it was only offered.
   claim every method { @id == old @id and (old self).table().is_prefix_of(@table()) }
+  claim every method { @header_size == old @header_size }
 
 pub spec fn Session.table(self) -> [Phrase] { @confirmed.phrases + @offered }
 
 // `header_size` is what IP and UDP add to each datagram.
 pub fn Session.new(id: Id, header_size: u8) -> Session {
-  claim result.id == id and result.table().is_empty() and result.savings == Savings {}
+  claim result.id == id and result.header_size == header_size
+  claim result.table().is_empty() and result.savings == Savings {}
 
   Session { id, confirmed: Phrasebook.new(), header_size, learner: Learner.new() }
 }

@@ -2,7 +2,7 @@
 import contextlib, hashlib, hmac, os, socket, subprocess
 
 PROGRAM, PORT = os.environ["PROGRAM"], int(os.environ["PORT"])
-BROKER = ("127.0.0.1", PORT)
+LOOPBACK = "127.0.0.1"
 KEY = os.environ["SHORTHAND_KEY"] = "a key for the scripts"
 
 
@@ -17,23 +17,27 @@ def running(*arguments, **streams):
         process.kill()
 
 
+def address(host):
+    return f"[{host}]:{PORT}" if ":" in host else f"{host}:{PORT}"
+
+
 @contextlib.contextmanager
-def broker(*options):
+def broker(*options, host=LOOPBACK):
     with open("broker.log", "w") as log:
-        with running("serve", "--listen", f"127.0.0.1:{PORT}", *options, stdout=log) as process:
-            report()  # It asks until the broker is up.
+        with running("serve", "--listen", address(host), *options, stdout=log) as process:
+            report(host)  # It asks until the broker is up.
             yield process
 
 
-def report():
-    lines = subprocess.check_output([PROGRAM, "report", "--broker", f"127.0.0.1:{PORT}"], text=True)
+def report(host=LOOPBACK):
+    lines = subprocess.check_output([PROGRAM, "report", "--broker", address(host)], text=True)
     return [{name: int(number) for name, number in (word.split("=") for word in line.split()[1:])}
             for line in lines.splitlines()]
 
 
-def connect():
-    link = socket.socket(socket.AF_INET, socket.SOCK_DGRAM)
-    link.connect(BROKER)
+def connect(host=LOOPBACK):
+    link = socket.socket(socket.AF_INET6 if ":" in host else socket.AF_INET, socket.SOCK_DGRAM)
+    link.connect((host, PORT))
     link.settimeout(30)
     return link
 
