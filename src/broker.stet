@@ -8,14 +8,13 @@ import ./ticket { Issuer, Ticket }
 
 pub data Outgoing { to: net.Peer, datagram: List<u8> }
 
-// The latest ticket that an address has published with. It's kept until that ticket has expired.
-type Receipt { stamp: u64, expires: MonotonicTime }
-
+// A receipt is the stamp of the latest ticket that an address has published with. It's kept until
+// that ticket has expired.
 pub type Broker {
   key: SharedKey,
   tickets: Issuer,
   roster: Roster,
-  receipts: Map<net.Peer, Receipt> = Map(),
+  receipts: Map<net.Peer, u64> = Map(),
 }
 
 pub fn Broker.new(key: SharedKey, tickets: Issuer, roster: Roster) -> Broker {
@@ -35,8 +34,8 @@ pub fn Broker.handle(
 
 // Forgets what has run out of time.
 pub fn Broker.expire(edit self, now: MonotonicTime) {
-  @roster.expire(now)
-  @receipts.retain((_, receipt) => now < receipt.expires)
+  @roster.expire(@tickets, now)
+  @receipts.retain((_, stamp) => @tickets.is_current(stamp, now))
 }
 
 // Returns what tells the subscribers that their sessions are over, so that they subscribe again as
@@ -93,11 +92,11 @@ fn Broker.publish_once(
 ) -> List<Outgoing> fails Refusal {
   var outgoing = reply(sender, :accepted(spent.id))
   if @receipts.get(sender) is some(receipt) {
-    if spent.stamp == receipt.stamp { return outgoing }
-    if spent.stamp < receipt.stamp { fail :bad_ticket }
+    if spent.stamp == receipt { return outgoing }
+    if spent.stamp < receipt { fail :bad_ticket }
   }
 
-  @receipts[sender] = Receipt { stamp: spent.stamp, expires: now + ticket.lifetime }
+  @receipts[sender] = spent.stamp
   line = published.line()
   @roster.each_reader(published.topic, (peer, session) => {
     outgoing.append(reply(peer, session.copy_of(line)))

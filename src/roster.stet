@@ -5,7 +5,7 @@ import ./bulletin { Topic, Topics }
 import ./packet { Page, Refusal }
 import ./savings { Savings }
 import ./session { Session }
-import ./ticket { Id, Ticket }
+import ./ticket { Id, Issuer, Ticket }
 
 // A session ends if its subscriber is silent for this long.
 pub const silence_limit = 30m
@@ -81,12 +81,8 @@ pub fn Roster.each_reader(edit self, topic: Topic, visit: fn(net.Peer, edit Sess
   }
 }
 
-pub fn Roster.expire(edit self, now: MonotonicTime) {
-  for peer in @seats.filter_map((peer, seat) => if now >= seat.expires {
-    some(peer)
-  } else {
-    none
-  }) {
+pub fn Roster.expire(edit self, tickets: Issuer, now: MonotonicTime) {
+  for peer in @seats.keys().filter(peer => @seats[peer].has_lapsed(tickets, now)) {
     @end_session(peer)
     _ = @seats.swap_remove(peer)
   }
@@ -127,6 +123,10 @@ pub fn Roster.report(self, from: u64) -> Page {
   }
 
   Page { text: "{text}total {@total().summary()}\n".bytes, next: 0 }
+}
+
+fn Seat.has_lapsed(self, tickets: Issuer, now: MonotonicTime) -> Bool {
+  now >= @expires and not tickets.is_current(@stamp, now)
 }
 
 fn Roster.end_session(edit self, peer: net.Peer) {

@@ -7,7 +7,9 @@ import ./ticket { Ticket }
 
 pub type SharedKey { bytes: [u8; 32] }
 
-pub fn key_from_env() -> SharedKey { SharedKey { bytes: config.secret_hash("SHORTHAND_KEY") } }
+pub fn SharedKey.new(bytes: [u8; 32]) -> SharedKey { SharedKey { bytes } }
+
+pub fn key_from_env() -> SharedKey { SharedKey.new(config.secret_hash("SHORTHAND_KEY")) }
 
 pub fn SharedKey.sign(self, ticket: Ticket, command: Command) -> Signature {
   copy sha256.hmac(@bytes, packet.signed_bytes(ticket, command)).to_send()[..]

@@ -30,9 +30,13 @@ pub fn Issuer.issue(edit self, id: Id, to: addr.Endpoint, now: MonotonicTime) ->
 
 // Whether the ticket was issued to this sender, and hasn't expired.
 pub fn Issuer.is_good(self, ticket: Ticket, sender: addr.Endpoint, now: MonotonicTime) -> Bool {
-  ticket.seal == @seal(ticket.id, ticket.stamp, sender)
-    and Int.of(ticket.stamp) is some(micros)
-    and now < @started + micros * 1us + lifetime
+  ticket.seal == @seal(ticket.id, ticket.stamp, sender) and @is_current(ticket.stamp, now)
+}
+
+// Whether a ticket with this stamp has yet to expire. A stamp may be a little ahead of the clock,
+// so that can be more than a lifetime after the ticket was used.
+pub fn Issuer.is_current(self, stamp: u64, now: MonotonicTime) -> Bool {
+  Int.of(stamp) is some(micros) and now < @started + micros * 1us + lifetime
 }
 
 fn Issuer.seal(self, id: Id, stamp: u64, holder: addr.Endpoint) -> u64 {

@@ -1,0 +1,63 @@
+import net { fake_sender }
+import ./bulletin { Topics }
+import ./packet { Command }
+import ./roster { Quota }
+import ./ticket { Id }
+
+fn key() -> SharedKey { SharedKey.new([1; 32]) }
+
+fn crew() -> net.Peer { fake_sender([10, 0, 0, 1], 4000) }
+
+fn base() -> net.Peer { fake_sender([10, 0, 0, 2], 4000) }
+
+fn new_broker(now: MonotonicTime) -> Broker {
+  Broker.new(key(), Issuer.new([2; 16], now), Roster.new(Quota { total: 9, per_network: 9 }))
+}
+
+// Returns the notices that a request causes, whoever they go to.
+fn Broker.ask(edit self, sender: net.Peer, request: Request, now: MonotonicTime) -> List<Notice> {
+  @handle(sender, request.encode(), now).filter_map(each => packet.read_notice(each.datagram))
+}
+
+fn Broker.get_ticket(edit self, sender: net.Peer, id: Id, now: MonotonicTime) -> Ticket {
+  [:ticket(ticket)] = @ask(sender, :hello(id), now) else panic("no ticket")
+  ticket
+}
+
+// Hellos that come faster than the clock ticks get stamps that are ahead of it, so their tickets
+// last a little longer than two minutes.
+fn Broker.get_ticket_in_a_flood(edit self, sender: net.Peer, id: Id, now: MonotonicTime) -> Ticket {
+  for _ in 0..100 { _ = @get_ticket(sender, id, now) }
+  @get_ticket(sender, id, now)
+}
+
+test "a bulletin can't be replayed in the last moments of its ticket" {
+  start = Clock.monotonic()
+  var broker = new_broker(start)
+  _ = broker.ask(crew(), :subscribe(broker.get_ticket(crew(), 1, start), ["wx"]), start)
+  spent = broker.get_ticket_in_a_flood(base(), 9, start)
+  command = Command.publish(Bulletin { topic: "wx", text: "calm".bytes })
+  request = Request.command(spent, key().sign(spent, command), command)
+  expect broker.ask(base(), request, start) == [:accepted(9), :plain("wx calm".bytes)]
+
+  for micros in 0..200 {
+    now = start + 2m + micros * 1us
+    broker.expire(now)
+    expect broker.ask(base(), request, now)
+      == [if micros < spent.stamp { :accepted(9) } else { :refused(9, :bad_ticket) }]
+  }
+}
+
+test "a session can't be started again in the last moments of its ticket" {
+  start = Clock.monotonic()
+  var broker = new_broker(start)
+  request = Request.subscribe(broker.get_ticket_in_a_flood(crew(), 1, start), ["wx"])
+  expect broker.ask(crew(), request, start) == [:accepted(1)]
+  _ = broker.ask(crew(), :leave(1), start)
+
+  for micros in 0..200 {
+    now = start + 2m + micros * 1us
+    broker.expire(now)
+    expect broker.ask(crew(), request, now) == [:refused(1, :bad_ticket)]
+  }
+}
