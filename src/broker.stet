@@ -2,7 +2,7 @@
 import net
 import ./bulletin { Bulletin }
 import ./packet { Notice, Refusal, Request }
-import ./roster { Roster, address_of }
+import ./roster { Roster }
 import ./signing { SharedKey }
 import ./ticket { Issuer, Ticket }
 
@@ -53,7 +53,7 @@ fn Broker.answer(
   now: MonotonicTime,
 ) -> List<Outgoing> fails Refusal {
   match request {
-    :hello(id) => reply(sender, :ticket(@tickets.issue(id, address_of(sender), now)))
+    :hello(id) => reply(sender, :ticket(@tickets.issue(id, sender, now)))
     :subscribe(ticket, topics) => {
       @check_ticket(sender, ticket, now)
       @roster.join(sender, ticket, topics, now)
@@ -79,7 +79,7 @@ fn Broker.answer(
 }
 
 fn Broker.check_ticket(self, sender: net.Peer, ticket: Ticket, now: MonotonicTime) fails Refusal {
-  if not @tickets.is_good(ticket, address_of(sender), now) { fail :bad_ticket }
+  if not @tickets.is_good(ticket, sender, now) { fail :bad_ticket }
 }
 
 // A publisher repeats its request until it's answered, and only the first copy counts.

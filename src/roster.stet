@@ -5,7 +5,7 @@ import ./bulletin { Topic, Topics }
 import ./packet { Page, Refusal }
 import ./savings { Savings }
 import ./session { Session }
-import ./ticket { Id, Issuer, Ticket }
+import ./ticket { Id, Issuer, Ticket, address_of }
 
 // A session ends if its subscriber is silent for this long.
 pub const silence_limit = 30m
@@ -143,10 +143,6 @@ fn describe(peer: net.Peer, session: Session) -> Text {
 fn Roster.has_room(self, network: addr.Addr) -> Bool {
   @seats.size < @quota.total
     and @seats.count((_, seat) => seat.network == network) < @quota.per_network
-}
-
-pub fn address_of(peer: net.Peer) -> addr.Endpoint {
-  peer.endpoint() else panic("a UDP sender has an address")
 }
 
 // What IP and UDP add to each datagram.

@@ -1,6 +1,7 @@
 // A sender's address can be forged, so the broker acts only on a request that carries a ticket,
 // which it sent to that address a moment ago. It keeps nothing for a ticket that it has issued.
 import addr
+import net
 import siphash
 
 pub const lifetime = 2m
@@ -21,7 +22,7 @@ pub fn Issuer.new(secret: [u8; 16], now: MonotonicTime) -> Issuer {
   Issuer { secret, started: now }
 }
 
-pub fn Issuer.issue(edit self, id: Id, to: addr.Endpoint, now: MonotonicTime) -> Ticket {
+pub fn Issuer.issue(edit self, id: Id, to: net.Peer, now: MonotonicTime) -> Ticket {
   @last_stamp = Size.of(max(@last_stamp + 1, (now - @started).micros()))
     else panic("no broker runs for 2,000 years")
   stamp = u64(@last_stamp)
@@ -29,7 +30,7 @@ pub fn Issuer.issue(edit self, id: Id, to: addr.Endpoint, now: MonotonicTime) ->
 }
 
 // Whether the ticket was issued to this sender, and hasn't expired.
-pub fn Issuer.is_good(self, ticket: Ticket, sender: addr.Endpoint, now: MonotonicTime) -> Bool {
+pub fn Issuer.is_good(self, ticket: Ticket, sender: net.Peer, now: MonotonicTime) -> Bool {
   ticket.seal == @seal(ticket.id, ticket.stamp, sender) and @is_current(ticket.stamp, now)
 }
 
@@ -39,10 +40,30 @@ pub fn Issuer.is_current(self, stamp: u64, now: MonotonicTime) -> Bool {
   Int.of(stamp) is some(micros) and now < @started + micros * 1us + lifetime
 }
 
-fn Issuer.seal(self, id: Id, stamp: u64, holder: addr.Endpoint) -> u64 {
-  var sealed = holder.address.bytes()
-  sealed.put_be16(holder.port)
+fn Issuer.seal(self, id: Id, stamp: u64, holder: net.Peer) -> u64 {
+  siphash.siphash(@secret, sealed_bytes(id, stamp, holder))
+}
+
+// The zone tells apart two senders that have the same link-local address on different links.
+fn sealed_bytes(id: Id, stamp: u64, holder: net.Peer) -> List<u8> {
+  endpoint = address_of(holder)
+  var sealed = List<u8>()
   sealed.put_be32(id)
   sealed.put_be64(stamp)
-  siphash.siphash(@secret, sealed)
+  sealed.put_be32(holder.zone)
+  sealed.put_be16(endpoint.port)
+  sealed.append(endpoint.address.bytes())
+  sealed
+}
+
+// A seal covers its ticket and everything that the broker tells senders apart by.
+pub proof fn seal_covers_all(a: Ticket, ann: net.Peer, b: Ticket, bob: net.Peer) {
+  require ann.endpoint() is not none and bob.endpoint() is not none
+  claim if sealed_bytes(a.id, a.stamp, ann) == sealed_bytes(b.id, b.stamp, bob) {
+    a.id == b.id and a.stamp == b.stamp and ann == bob
+  }
+}
+
+pub fn address_of(peer: net.Peer) -> addr.Endpoint {
+  peer.endpoint() else panic("a UDP sender has an address")
 }
