@@ -1,12 +1,10 @@
 // What the broker does about each datagram. Nothing here waits or touches the network.
 import net
 import ./bulletin { Bulletin }
-import ./packet { Notice, Refusal, Request }
+import ./packet { Notice, Outgoing, Refusal, Request }
 import ./roster { Roster }
 import ./signing { SharedKey }
 import ./ticket { Issuer, Ticket }
-
-pub data Outgoing { to: net.Peer, datagram: List<u8> }
 
 // A receipt is the stamp of the latest ticket that an address has published with. It's kept until
 // that ticket has expired.
@@ -97,15 +95,8 @@ fn Broker.publish_once(
   }
 
   @receipts[sender] = spent.stamp
-  line = published.line()
-  @roster.each_reader(published.topic, (peer, session) => {
-    outgoing.append(reply(peer, session.copy_of(line)))
-    if session.offer_due(now) is some(offer) { outgoing.append(reply(peer, offer)) }
-  })
-
+  outgoing.append(@roster.distribute(published.topic, published.line(), now))
   outgoing
 }
 
-fn reply(to: net.Peer, notice: Notice) -> List<Outgoing> {
-  [Outgoing { to, datagram: notice.encode() }]
-}
+fn reply(to: net.Peer, take notice: Notice) -> List<Outgoing> { [Outgoing { to, notice }] }

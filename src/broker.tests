@@ -16,7 +16,7 @@ fn new_broker(now: MonotonicTime) -> Broker {
 
 // Returns the notices that a request causes, whoever they go to.
 fn Broker.ask(edit self, sender: net.Peer, request: Request, now: MonotonicTime) -> List<Notice> {
-  @handle(sender, request.encode(), now).filter_map(each => packet.read_notice(each.datagram))
+  @handle(sender, request.encode(), now).map(each => each.notice)
 }
 
 fn Broker.get_ticket(edit self, sender: net.Peer, id: Id, now: MonotonicTime) -> Ticket {

@@ -1,5 +1,6 @@
 // The datagrams of the protocol. Each begins with a letter, which is a capital in a request to the
 // broker and a small one in a notice from it. So two brokers never answer each other.
+import net
 import ./bulletin { Bulletin, Topics }
 import ./phrasebook { Phrase }
 import ./ticket { Id, Ticket }
@@ -35,6 +36,8 @@ pub type Notice =
   | coded(Id, spelling: List<u8>)
   | offer(Id, first_code: u16, List<Phrase>)
   | report(Id, Page)
+
+pub data Outgoing { to: net.Peer, notice: Notice }
 
 // Part of a report. `next` is what to ask for next, or 0 at the end.
 pub data Page { text: List<u8>, next: u64 }

@@ -2,9 +2,9 @@
 import addr
 import net
 import ./bulletin { Topic, Topics }
-import ./packet { Page, Refusal }
+import ./packet { Notice, Outgoing, Page, Refusal }
 import ./savings { Savings }
-import ./session { Session }
+import ./session { Session, is_shortest, means }
 import ./ticket { Id, Issuer, Ticket, address_of }
 
 // A session ends if its subscriber is silent for this long.
@@ -15,7 +15,7 @@ const max_line_size = 220
 
 pub data Quota { total: Size, per_network: Size }
 
-type Subscriber { topics: Topics, session: Session }
+pub data Subscriber { topics: Topics, session: Session }
 
 // A seat outlasts its session until the ticket has expired. Otherwise a late copy of the request
 // could start the same session again.
@@ -33,6 +33,43 @@ pub type Roster {
 // UDP's header has 8 bytes, IPv4's has 20 and IPv6's has 40.
 pub spec fn headers(peer: net.Peer) -> Int {
   8 + if peer.endpoint() is some(endpoint) and endpoint.address is :v6(_, _) { 40 } else { 20 }
+}
+
+pub spec fn Roster.subscriber_at(self, peer: net.Peer) -> Subscriber? {
+  (try @seats.get(peer)).subscriber
+}
+
+pub spec fn Roster.is_reader(self, peer: net.Peer, topic: Topic) -> Bool {
+  @subscriber_at(peer) is some(subscriber) and subscriber.topics.has(topic)
+}
+
+// Each subscriber to the topic is sent one copy of the line, and perhaps its session's offer.
+// Nobody else is sent anything.
+pub spec fn Roster.is_distribution(self, sent: [Outgoing], topic: Topic, line: [u8]) -> Bool {
+  (every peer: net.Peer {
+    copies_to(peer, sent) == if @is_reader(peer, topic) { 1 } else { 0 }
+  }) and every each in sent { is_due(each.notice, @subscriber_at(each.to), topic, line) }
+}
+
+spec fn copies_to(peer: net.Peer, sent: [Outgoing]) -> Int {
+  sent.count(each => each.to == peer and each.notice is :plain(_) | :coded(_, _))
+}
+
+spec fn is_due(notice: Notice, to: Subscriber?, topic: Topic, line: [u8]) -> Bool {
+  some(Subscriber { topics, session }) = to else return false
+  phrases = session.confirmed.phrases
+  is_copy = means(notice, session.id, phrases, line) and is_shortest(notice, phrases, line)
+  topics.has(topic) and (is_copy or session.is_offering(notice))
+}
+
+// It's the same session, or none both times. No more of it is confirmed, but more may be on offer.
+pub spec fn carries_on(was: Subscriber?, now: Subscriber?) -> Bool {
+  before = was else return now is none
+  now is some(after)
+    and after.topics == before.topics
+    and after.session.id == before.session.id
+    and after.session.confirmed.phrases == before.session.confirmed.phrases
+    and before.session.table().is_prefix_of(after.session.table())
 }
 
 pub fn Roster.new(quota: Quota) -> Roster { Roster { quota } }
@@ -72,13 +109,38 @@ pub fn Roster.leave(edit self, peer: net.Peer, id: Id, now: MonotonicTime) {
   @end_session(peer)
 }
 
-// Calls `visit` once for each subscriber to a topic.
-pub fn Roster.each_reader(edit self, topic: Topic, visit: fn(net.Peer, edit Session)) {
-  for peer, edit seat in @seats {
+// Returns a copy of the line for each subscriber to its topic, and the offers that are due.
+pub fn Roster.distribute(
+  edit self,
+  topic: Topic,
+  line: [u8],
+  now: MonotonicTime,
+) -> List<Outgoing> {
+  claim @is_distribution(result, topic, line)
+  claim every peer: net.Peer {
+    carries_on((old self).subscriber_at(peer), @subscriber_at(peer))
+  }
+
+  var outgoing = List<Outgoing>()
+  for to, edit seat in @seats {
+    invariant every peer: net.Peer {
+      copies_to(peer, outgoing)
+        == if @is_reader(peer, topic) and not _rest.has(peer) { 1 } else { 0 }
+    }
+
+    invariant every each in outgoing {
+      not _rest.has(each.to) and is_due(each.notice, @subscriber_at(each.to), topic, line)
+    }
+
     if edit seat.subscriber is some(subscriber) and subscriber.topics.has(topic) {
-      visit(peer, edit subscriber.session)
+      outgoing.push(Outgoing { to, notice: subscriber.session.copy_of(line) })
+      if subscriber.session.offer_due(now) is some(notice) {
+        outgoing.push(Outgoing { to, notice })
+      }
     }
   }
+
+  outgoing
 }
 
 pub fn Roster.expire(edit self, tickets: Issuer, now: MonotonicTime) {

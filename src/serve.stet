@@ -3,8 +3,8 @@ import error
 import net
 import serving
 import tasks
-import ./broker { Broker, Outgoing }
-import ./packet
+import ./broker { Broker }
+import ./packet { Outgoing }
 import ./roster { Quota, Roster }
 import ./signing
 import ./ticket { Issuer }
@@ -46,5 +46,5 @@ fn relay(socket: net.Socket, edit broker: Broker) {
 
 // A datagram that can't be sent is as good as lost, which the protocol allows for.
 fn send_all(socket: net.Socket, outgoing: [Outgoing]) {
-  for each in outgoing { _ = Udp.reply(socket, each.to, each.datagram) }
+  for each in outgoing { _ = Udp.reply(socket, each.to, each.notice.encode()) }
 }

@@ -33,6 +33,29 @@ pub type Session {
 
 pub spec fn Session.table(self) -> [Phrase] { @confirmed.phrases + @offered }
 
+// The copy means exactly the line, to the reader of this session, by these phrases alone.
+pub spec fn means(notice: Notice, id: Id, phrases: [Phrase], line: [u8]) -> Bool {
+  match notice {
+    :plain(sent) => sent == line
+    :coded(to, spelled) => to == id and meaning(phrases, spelled) == line
+    else => false
+  }
+}
+
+// The copy is no longer than the plain form, or than any other that the subscriber could read.
+pub spec fn is_shortest(notice: Notice, phrases: [Phrase], line: [u8]) -> Bool {
+  notice.size() <= 1 + line.size and every other: List<u8> {
+    if meaning(phrases, other) == line { notice.size() <= 5 + other.size }
+  }
+}
+
+pub spec fn Session.is_offering(self, notice: Notice) -> Bool {
+  notice is :offer(id, first, phrases)
+    and id == @id
+    and first == @confirmed.phrases.size
+    and phrases == @offered
+}
+
 // `header_size` is what IP and UDP add to each datagram.
 pub fn Session.new(id: Id, header_size: u8) -> Session {
   claim result.id == id and result.header_size == header_size
@@ -43,19 +66,8 @@ pub fn Session.new(id: Id, header_size: u8) -> Session {
 
 // Returns this subscriber's copy of a bulletin.
 pub fn Session.copy_of(edit self, line: [u8]) -> Notice {
-  // It means exactly the line, by the confirmed phrases alone.
-  claim match result {
-    :plain(sent) => sent == line
-    :coded(id, spelled) => id == @id and meaning(@confirmed.phrases, spelled) == line
-    else => false
-  }
-
-  // It's no longer than the plain form, or than any other that the subscriber could read.
-  claim result.size() <= 1 + line.size
-  claim every other: List<u8> {
-    if meaning(@confirmed.phrases, other) == line { result.size() <= 5 + other.size }
-  }
-
+  claim means(result, @id, @confirmed.phrases, line)
+  claim is_shortest(result, @confirmed.phrases, line)
   claim @confirmed == old @confirmed and @offered == old @offered
   claim @savings.plain == old @savings.plain + @header_size + 1 + line.size
   claim @savings.sent == old @savings.sent + @header_size + result.size()
@@ -78,12 +90,7 @@ pub fn Session.copy_of(edit self, line: [u8]) -> Notice {
 // Returns an offer to send after a bulletin, if one is due. So a quiet topic costs nothing.
 pub fn Session.offer_due(edit self, now: MonotonicTime) -> Notice? {
   claim @confirmed == old @confirmed
-  claim if result is some(notice) {
-    notice is :offer(id, first, phrases)
-      and id == @id
-      and first == @confirmed.phrases.size
-      and phrases == @offered
-  }
+  claim if result is some(notice) { @is_offering(notice) }
 
   // A subscriber reads no more of a datagram, so it could never confirm a longer offer.
   claim if result is some(notice) { notice.size() <= 1200 }
