@@ -3,7 +3,7 @@ import addr
 import net
 import ./bulletin { Topic, Topics }
 import ./packet { Notice, Outgoing, Page, Refusal }
-import ./savings { Savings }
+import ./savings { Savings, Tally }
 import ./session { Session, is_shortest, means }
 import ./ticket { Id, Issuer, Ticket, address_of }
 
@@ -30,6 +30,9 @@ pub type Roster {
     if seat.subscriber is some(subscriber) { subscriber.session.header_size == headers(peer) }
   }
 
+  // Only sending changes the totals, however sessions start and end.
+  claim every method except [distribute] { @tally() == (old self).tally() }
+
 // UDP's header has 8 bytes, IPv4's has 20 and IPv6's has 40.
 pub spec fn headers(peer: net.Peer) -> Int {
   8 + if peer.endpoint() is some(endpoint) and endpoint.address is :v6(_, _) { 40 } else { 20 }
@@ -52,14 +55,14 @@ pub spec fn Roster.is_distribution(self, sent: [Outgoing], topic: Topic, line: [
 }
 
 spec fn copies_to(peer: net.Peer, sent: [Outgoing]) -> Int {
-  sent.count(each => each.to == peer and each.notice is :plain(_) | :coded(_, _))
+  sent.count(each => each.to == peer and is_copy(each.notice))
 }
 
 spec fn is_due(notice: Notice, to: Subscriber?, topic: Topic, line: [u8]) -> Bool {
   some(Subscriber { topics, session }) = to else return false
   phrases = session.confirmed.phrases
-  is_copy = means(notice, session.id, phrases, line) and is_shortest(notice, phrases, line)
-  topics.has(topic) and (is_copy or session.is_offering(notice))
+  is_right = means(notice, session.id, phrases, line) and is_shortest(notice, phrases, line)
+  topics.has(topic) and (is_right or session.is_offering(notice))
 }
 
 // It's the same session, or none both times. No more of it is confirmed, but more may be on offer.
@@ -72,7 +75,49 @@ pub spec fn carries_on(was: Subscriber?, now: Subscriber?) -> Bool {
     and before.session.table().is_prefix_of(after.session.table())
 }
 
-pub fn Roster.new(quota: Quota) -> Roster { Roster { quota } }
+// The savings of every session, past or present.
+pub spec fn Roster.tally(self) -> Tally { @past.tally().plus(tally_of(@seats.values())) }
+
+spec fn tally_of(seats: [Seat]) -> Tally {
+  Tally {
+    bulletins: seats.sum(seat => seat.subscriber?.session.savings.bulletins else 0),
+    plain: seats.sum(seat => seat.subscriber?.session.savings.plain else 0),
+    sent: seats.sum(seat => seat.subscriber?.session.savings.sent else 0),
+    teaching: seats.sum(seat => seat.subscriber?.session.savings.teaching else 0),
+  }
+}
+
+// What these datagrams put on the wire, and what their copies of the line would have without codes.
+// An offer is answered with seven bytes.
+pub spec fn cost_of(sent: [Outgoing], line: [u8]) -> Tally {
+  Tally {
+    bulletins: sent.count(each => is_copy(each.notice)),
+    plain: sent.sum(each => if is_copy(each.notice) {
+      headers(each.to) + 1 + line.size
+    } else {
+      0
+    }),
+    sent: sent.sum(each => if is_copy(each.notice) {
+      headers(each.to) + each.notice.size()
+    } else {
+      0
+    }),
+    teaching: sent.sum(each => if each.notice is :offer(_, _, _) {
+      2 * headers(each.to) + each.notice.size() + 7
+    } else {
+      0
+    }),
+  }
+}
+
+pub spec fn is_copy(notice: Notice) -> Bool { notice is :plain(_) | :coded(_, _) }
+
+pub fn Roster.new(quota: Quota) -> Roster {
+  claim every peer: net.Peer { result.subscriber_at(peer) is none }
+  claim result.tally() == Savings {}.tally()
+
+  Roster { quota }
+}
 
 // Starts a session in place of any older one at this address. Repeating a request changes nothing.
 // The caller has checked the ticket.
@@ -117,12 +162,14 @@ pub fn Roster.distribute(
   now: MonotonicTime,
 ) -> List<Outgoing> {
   claim @is_distribution(result, topic, line)
+  claim @tally() == (old self).tally().plus(cost_of(result, line))
   claim every peer: net.Peer {
     carries_on((old self).subscriber_at(peer), @subscriber_at(peer))
   }
 
   var outgoing = List<Outgoing>()
   for to, edit seat in @seats {
+    invariant @tally() == (old self).tally().plus(cost_of(outgoing, line))
     invariant every peer: net.Peer {
       copies_to(peer, outgoing)
         == if @is_reader(peer, topic) and not _rest.has(peer) { 1 } else { 0 }
@@ -133,14 +180,27 @@ pub fn Roster.distribute(
     }
 
     if edit seat.subscriber is some(subscriber) and subscriber.topics.has(topic) {
-      outgoing.push(Outgoing { to, notice: subscriber.session.copy_of(line) })
-      if subscriber.session.offer_due(now) is some(notice) {
-        outgoing.push(Outgoing { to, notice })
-      }
+      send(edit subscriber.session, to, line, now, edit outgoing)
     }
   }
 
   outgoing
+}
+
+// Adds one subscriber's datagrams to `outgoing`. Its savings grow by just what those cost.
+fn send(
+  edit session: Session,
+  to: net.Peer,
+  line: [u8],
+  now: MonotonicTime,
+  edit outgoing: List<Outgoing>,
+) {
+  proved require session.header_size == headers(to)
+  claim session.savings.tally().plus(cost_of(old outgoing, line))
+    == (old session).savings.tally().plus(cost_of(outgoing, line))
+
+  outgoing.push(Outgoing { to, notice: session.copy_of(line) })
+  if session.offer_due(now) is some(notice) { outgoing.push(Outgoing { to, notice }) }
 }
 
 pub fn Roster.expire(edit self, tickets: Issuer, now: MonotonicTime) {
@@ -159,6 +219,8 @@ pub fn Roster.end_all(edit self) -> List<(net.Peer, Id)> {
 
 // The savings of every session since the broker started.
 pub fn Roster.total(self) -> Savings {
+  claim result.tally() == @tally()
+
   var total = @past
   for _, seat in @seats {
     if seat.subscriber is some(subscriber) { total.add(subscriber.session.savings) }

@@ -23,3 +23,32 @@ test "a subscriber's savings count the headers of its own kind of address" {
     teaching: headers + 85 + headers + 7,
   }
 }
+
+test "no line of a report is too long, whatever its numbers" {
+  largest = Savings { bulletins: 1 << 56, plain: 1 << 55, sent: 1 << 56, teaching: 1 << 56 }
+  line = describe(fake_sender([0xff; 16], 65535), Session.new(7, header_size: 48))
+  longest = line.replace("0 {Savings {}.summary()}", "1042 {largest.summary()}\n")
+  expect line.size < longest.size <= max_line_size
+}
+
+test "a report's pages fit in their datagrams, and list each session once" {
+  count = each(0..40)
+  var roster = Roster.new(Quota { total: count, per_network: count }), expected = ""
+  for index in 0..count {
+    peer = fake_sender([0xff; 16], u16(65535 - index))
+    roster.join(peer, Ticket { id: 7, stamp: u64(index + 1), seal: 0 }, ["wx"], Clock.monotonic())
+    expected.add("[{"ffff:".repeat(7)}ffff]:{65535 - index} phrases=0 {Savings {}.summary()}\n")
+  }
+
+  roster.past = Savings { bulletins: 1 << 56, plain: 1 << 55, sent: 1 << 56, teaching: 1 << 56 }
+  var text = "", from = u64(0)
+  loop {
+    page = roster.report(from)
+    expect Notice.report(7, page).encode().size <= 1200
+    text.add(page.text.utf8_lossy())
+    from = page.next
+    if from == 0 { break }
+  }
+
+  expect text == "{expected}total {roster.past.summary()}\n"
+}

@@ -9,10 +9,32 @@ pub data Savings {
   teaching: Size = 0,  // every offer, with the confirmation that it asks for
 }
 
+// The same counts with no limit, for claims to add up.
+pub spec data Tally { bulletins: Int, plain: Int, sent: Int, teaching: Int }
+
+pub spec fn Savings.tally(self) -> Tally {
+  Tally { bulletins: @bulletins, plain: @plain, sent: @sent, teaching: @teaching }
+}
+
+pub spec fn Tally.plus(self, other: Tally) -> Tally {
+  Tally {
+    bulletins: @bulletins + other.bulletins,
+    plain: @plain + other.plain,
+    sent: @sent + other.sent,
+    teaching: @teaching + other.teaching,
+  }
+}
+
 // This is negative until the codes have paid for themselves.
-pub fn Savings.net(self) -> Int { @plain - @sent - @teaching }
+pub fn Savings.net(self) -> Int {
+  claim result + @sent + @teaching == @plain
+
+  @plain - @sent - @teaching
+}
 
 pub fn Savings.add(edit self, other: Savings) {
+  claim @tally() == (old self).tally().plus(other.tally())
+
   count(edit @bulletins, other.bulletins)
   count(edit @plain, other.plain)
   count(edit @sent, other.sent)

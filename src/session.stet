@@ -69,6 +69,7 @@ pub fn Session.copy_of(edit self, line: [u8]) -> Notice {
   claim means(result, @id, @confirmed.phrases, line)
   claim is_shortest(result, @confirmed.phrases, line)
   claim @confirmed == old @confirmed and @offered == old @offered
+  claim @savings.bulletins == old @savings.bulletins + 1
   claim @savings.plain == old @savings.plain + @header_size + 1 + line.size
   claim @savings.sent == old @savings.sent + @header_size + result.size()
   claim @savings.teaching == old @savings.teaching
@@ -102,7 +103,7 @@ pub fn Session.offer_due(edit self, now: MonotonicTime) -> Notice? {
       none => 0
     }
 
-  claim @savings.plain == old @savings.plain and @savings.sent == old @savings.sent
+  claim @savings == Savings { ..old @savings, teaching: @savings.teaching }
 
   first_code = @confirmed.size()
   round_trip = 2 * Int(@header_size) + packet.confirm_size
