@@ -2,7 +2,7 @@
 import net
 import ./bulletin { Bulletin }
 import ./packet { Notice, Outgoing, Refusal, Request }
-import ./roster { Roster }
+import ./roster { Roster, carries_on, cost_of }
 import ./signing { SharedKey }
 import ./ticket { Issuer, Ticket }
 
@@ -11,8 +11,71 @@ import ./ticket { Issuer, Ticket }
 pub type Broker {
   key: SharedKey,
   tickets: Issuer,
-  roster: Roster,
+  pub readonly roster: Roster,
   receipts: Map<net.Peer, u64> = Map(),
+}
+  claim every pub method except [expire] {
+    @keeps_spent(old self, from: MonotonicTime.distant_past())
+  }
+
+pub type Purpose = publishing | subscribing
+
+// The sender has used a ticket with this stamp for that purpose, or a later one, or it has expired.
+pub spec fn Broker.is_spent(
+  self,
+  purpose: Purpose,
+  sender: net.Peer,
+  stamp: u64,
+  now: MonotonicTime,
+) -> Bool {
+  latest = if purpose is :publishing { @receipts.get(sender) } else { @roster.stamp_at(sender) }
+  (latest is some(used) and stamp <= used) or not @tickets.is_current(stamp, now)
+}
+
+// Every ticket that was spent still is, at any time after `from`.
+pub spec fn Broker.keeps_spent(self, was: Broker, from: MonotonicTime) -> Bool {
+  every purpose: Purpose {
+    every sender: net.Peer {
+      every stamp: u64 {
+        every now: MonotonicTime {
+          if now >= from and was.is_spent(purpose, sender, stamp, now) {
+            @is_spent(purpose, sender, stamp, now)
+          }
+        }
+      }
+    }
+  }
+}
+
+// The request was signed with the key, and has a good ticket that was issued to its sender.
+spec fn Broker.is_authorized(
+  self,
+  sender: net.Peer,
+  request: Request?,
+  now: MonotonicTime,
+) -> Bool {
+  request is some(:command(ticket, signature, command))
+    and @tickets.is_good(ticket, sender, now)
+    and @key.has_signed(ticket, command, signature)
+}
+
+// The bulletin in an authorized request whose ticket isn't spent.
+pub spec fn Broker.bulletin_in(
+  self,
+  sender: net.Peer,
+  request: Request?,
+  now: MonotonicTime,
+) -> Bulletin? {
+  some(:command(ticket, _, :publish(published))) = request else return none
+  if @is_spent(:publishing, sender, ticket.stamp, now) { return none }
+  if @is_authorized(sender, request, now) { published } else { none }
+}
+
+// At most one datagram goes out, to the sender, and it's neither a bulletin nor an offer.
+spec fn is_just_an_answer(sent: [Outgoing], sender: net.Peer) -> Bool {
+  sent.size <= 1 and every each in sent {
+    each.to == sender and each.notice is :ticket(_) | :accepted(_) | :refused(_, _) | :report(_, _)
+  }
 }
 
 pub fn Broker.new(key: SharedKey, tickets: Issuer, roster: Roster) -> Broker {
@@ -26,12 +89,36 @@ pub fn Broker.handle(
   datagram: [u8],
   now: MonotonicTime,
 ) -> List<Outgoing> {
+  spec asked = packet.read_request(datagram)
+
+  // A bulletin goes out just when a key holder sends it with an unspent ticket, which it spends.
+  claim match (old self).bulletin_in(sender, asked, now) {
+    some(published) => result.size >= 1
+      and is_just_an_answer(result[..1], sender)
+      and @roster.is_distribution(result[1..], published.topic, published.line())
+      and @roster.tally() == (old @roster).tally().plus(cost_of(result[1..], published.line()))
+      and asked is some(:command(ticket, _, _))
+      and @is_spent(:publishing, sender, ticket.stamp, MonotonicTime.distant_past())
+    none => is_just_an_answer(result, sender) and @roster.tally() == (old @roster).tally()
+  }
+
+  // Someone without the key can't make the broker send more than they did, or to anyone else.
+  claim if not (old self).is_authorized(sender, asked, now) {
+    result.sum(each => each.notice.size()) <= datagram.size
+      and every each in result { each.to == sender }
+  }
+
+  claim every each in result { each.notice is :report(_, _) or each.notice.size() <= 1200 }
+
   request = packet.read_request(datagram) else return []
   @answer(sender, request, now) catch refusal { reply(sender, :refused(request.id(), refusal)) }
 }
 
 // Forgets what has run out of time.
 pub fn Broker.expire(edit self, now: MonotonicTime) {
+  claim @keeps_spent(old self, from: now)
+  claim @roster.tally() == (old @roster).tally()
+
   @roster.expire(@tickets, now)
   @receipts.retain((_, stamp) => @tickets.is_current(stamp, now))
 }

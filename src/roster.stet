@@ -32,6 +32,9 @@ pub type Roster {
 
   // Only sending changes the totals, however sessions start and end.
   claim every method except [distribute] { @tally() == (old self).tally() }
+  claim every method except [join, expire] {
+    every peer: net.Peer { @stamp_at(peer) == (old self).stamp_at(peer) }
+  }
 
 // UDP's header has 8 bytes, IPv4's has 20 and IPv6's has 40.
 pub spec fn headers(peer: net.Peer) -> Int {
@@ -41,6 +44,9 @@ pub spec fn headers(peer: net.Peer) -> Int {
 pub spec fn Roster.subscriber_at(self, peer: net.Peer) -> Subscriber? {
   (try @seats.get(peer)).subscriber
 }
+
+// The stamp of the latest ticket that an address has subscribed with, if that's still remembered.
+pub spec fn Roster.stamp_at(self, peer: net.Peer) -> u64? { @seats.get(peer)?.stamp }
 
 pub spec fn Roster.is_reader(self, peer: net.Peer, topic: Topic) -> Bool {
   @subscriber_at(peer) is some(subscriber) and subscriber.topics.has(topic)
@@ -123,6 +129,14 @@ pub fn Roster.new(quota: Quota) -> Roster {
 // The caller has checked the ticket.
 pub fn Roster.join(edit self, peer: net.Peer, ticket: Ticket, topics: Topics, now: MonotonicTime)
     fails Refusal {
+  spec is_used = (old self).stamp_at(peer) is some(stamp) and ticket.stamp <= stamp
+  claim every other: net.Peer {
+    other == peer or @stamp_at(other) == (old self).stamp_at(other)
+  }
+
+  claim if is_used or fails { identical(self, old self) } else { @stamp_at(peer) == ticket.stamp }
+  claim if not is_used and (old self).stamp_at(peer) is not none { succeeds }
+
   address = address_of(peer).address
   network = network_of(address)
   if @seats.get(peer) is some(seat) {
@@ -204,6 +218,13 @@ fn send(
 }
 
 pub fn Roster.expire(edit self, tickets: Issuer, now: MonotonicTime) {
+  // A ticket is remembered for as long as it could be used.
+  claim every peer: net.Peer {
+    if (old self).stamp_at(peer) is some(stamp) and tickets.is_current(stamp, now) {
+      @stamp_at(peer) == stamp
+    }
+  }
+
   for peer in @seats.keys().filter(peer => @seats[peer].has_lapsed(tickets, now)) {
     @end_session(peer)
     _ = @seats.swap_remove(peer)

@@ -37,7 +37,7 @@ pub fn Issuer.is_good(self, ticket: Ticket, sender: net.Peer, now: MonotonicTime
 // Whether a ticket with this stamp has yet to expire. A stamp may be a little ahead of the clock,
 // so that can be more than a lifetime after the ticket was used.
 pub fn Issuer.is_current(self, stamp: u64, now: MonotonicTime) -> Bool {
-  Int.of(stamp) is some(micros) and now < @started + micros * 1us + lifetime
+  (now - lifetime - @started).micros() < stamp
 }
 
 fn Issuer.seal(self, id: Id, stamp: u64, holder: net.Peer) -> u64 {
