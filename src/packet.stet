@@ -180,6 +180,17 @@ pub fn signed_bytes(ticket: Ticket, command: Command) -> List<u8> {
   out
 }
 
+// So no byte of a signed request can be changed, and its bulletin is just the bytes that it holds.
+pub proof fn signature_covers_all(datagram: [u8]) {
+  claim if read_request(datagram) returns some(:command(ticket, _, command)) {
+    signed_bytes(ticket, command) == datagram[..21] + datagram[53..]
+  }
+
+  claim if read_request(datagram) returns some(:command(_, _, :publish(published))) {
+    published.line() == datagram[54..]
+  }
+}
+
 fn put_command(edit out: List<u8>, command: Command) {
   match command {
     :publish(published) => {

@@ -23,6 +23,9 @@ pub fn Issuer.new(secret: [u8; 16], now: MonotonicTime) -> Issuer {
 }
 
 pub fn Issuer.issue(edit self, id: Id, to: net.Peer, now: MonotonicTime) -> Ticket {
+  claim result.id == id and @is_good(result, to, now)
+  claim old @last_stamp < result.stamp == @last_stamp
+
   @last_stamp = Size.of(max(@last_stamp + 1, (now - @started).micros()))
     else panic("no broker runs for 2,000 years")
   stamp = u64(@last_stamp)
@@ -31,13 +34,16 @@ pub fn Issuer.issue(edit self, id: Id, to: net.Peer, now: MonotonicTime) -> Tick
 
 // Whether the ticket was issued to this sender, and hasn't expired.
 pub fn Issuer.is_good(self, ticket: Ticket, sender: net.Peer, now: MonotonicTime) -> Bool {
+  spec seal = siphash.siphash(@secret, sealed_bytes(ticket.id, ticket.stamp, sender))
+  claim result == (ticket.seal == seal and (now - @started).micros() - ticket.stamp < 120_000_000)
+
   ticket.seal == @seal(ticket.id, ticket.stamp, sender) and @is_current(ticket.stamp, now)
 }
 
 // Whether a ticket with this stamp has yet to expire. A stamp may be a little ahead of the clock,
 // so that can be more than a lifetime after the ticket was used.
 pub fn Issuer.is_current(self, stamp: u64, now: MonotonicTime) -> Bool {
-  (now - lifetime - @started).micros() < stamp
+  (now - @started).micros() - lifetime.micros() < stamp
 }
 
 fn Issuer.seal(self, id: Id, stamp: u64, holder: net.Peer) -> u64 {
