@@ -2,7 +2,7 @@
 import net
 import ./bulletin { Bulletin }
 import ./packet { Notice, Outgoing, Refusal, Request }
-import ./roster { Roster, carries_on, cost_of }
+import ./roster { Roster, Subscriber, carries_on, cost_of, has_confirmed, is_new }
 import ./signing { SharedKey }
 import ./ticket { Issuer, Ticket }
 
@@ -71,6 +71,31 @@ pub spec fn Broker.bulletin_in(
   if @is_authorized(sender, request, now) { published } else { none }
 }
 
+// What a request may do to the session at its sender's address.
+pub spec fn Broker.allows(
+  self,
+  sender: net.Peer,
+  request: Request?,
+  now: MonotonicTime,
+  next: Subscriber?,
+) -> Bool {
+  current = @roster.subscriber_at(sender)
+  match request {
+    // A newcomer may find no room.
+    some(:subscribe(ticket, topics)) if @can_subscribe(sender, ticket, now) =>
+      is_new(next, ticket.id, topics) or (current is none and next is none)
+    some(:confirm(id, count))
+      if current is some(it) and it.session.id == id and it.session.table().size == count =>
+        has_confirmed(it, next)
+    some(:leave(id)) if current?.session.id == id => next is none
+    else => carries_on(current, next)
+  }
+}
+
+spec fn Broker.can_subscribe(self, sender: net.Peer, ticket: Ticket, now: MonotonicTime) -> Bool {
+  @tickets.is_good(ticket, sender, now) and not @is_spent(:subscribing, sender, ticket.stamp, now)
+}
+
 // At most one datagram goes out, to the sender, and it's neither a bulletin nor an offer.
 spec fn is_just_an_answer(sent: [Outgoing], sender: net.Peer) -> Bool {
   sent.size <= 1 and every each in sent {
@@ -102,6 +127,18 @@ pub fn Broker.handle(
     none => is_just_an_answer(result, sender) and @roster.tally() == (old @roster).tally()
   }
 
+  // Only a subscriber's own requests start, confirm or end its session. Starting it spends a
+  // ticket.
+  claim (old self).allows(sender, asked, now, next: @roster.subscriber_at(sender))
+  claim every peer: net.Peer {
+    peer == sender or carries_on((old @roster).subscriber_at(peer), @roster.subscriber_at(peer))
+  }
+
+  claim if asked is some(:subscribe(ticket, _)) and (old self).can_subscribe(sender, ticket, now) {
+    @roster.subscriber_at(sender) is none
+      or @is_spent(:subscribing, sender, ticket.stamp, MonotonicTime.distant_past())
+  }
+
   // Someone without the key can't make the broker send more than they did, or to anyone else.
   claim if not (old self).is_authorized(sender, asked, now) {
     result.sum(each => each.notice.size()) <= datagram.size
@@ -118,6 +155,10 @@ pub fn Broker.handle(
 pub fn Broker.expire(edit self, now: MonotonicTime) {
   claim @keeps_spent(old self, from: now)
   claim @roster.tally() == (old @roster).tally()
+  claim every peer: net.Peer {
+    @roster.subscriber_at(peer) is none
+      or carries_on((old @roster).subscriber_at(peer), @roster.subscriber_at(peer))
+  }
 
   @roster.expire(@tickets, now)
   @receipts.retain((_, stamp) => @tickets.is_current(stamp, now))

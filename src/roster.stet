@@ -48,6 +48,12 @@ pub spec fn Roster.subscriber_at(self, peer: net.Peer) -> Subscriber? {
 // The stamp of the latest ticket that an address has subscribed with, if that's still remembered.
 pub spec fn Roster.stamp_at(self, peer: net.Peer) -> u64? { @seats.get(peer)?.stamp }
 
+pub spec fn Roster.differs_only_at(self, was: Roster, peer: net.Peer) -> Bool {
+  every other: net.Peer {
+    other == peer or identical(@seats.get(other), was.seats.get(other))
+  }
+}
+
 pub spec fn Roster.is_reader(self, peer: net.Peer, topic: Topic) -> Bool {
   @subscriber_at(peer) is some(subscriber) and subscriber.topics.has(topic)
 }
@@ -79,6 +85,23 @@ pub spec fn carries_on(was: Subscriber?, now: Subscriber?) -> Bool {
     and after.session.id == before.session.id
     and after.session.confirmed.phrases == before.session.confirmed.phrases
     and before.session.table().is_prefix_of(after.session.table())
+}
+
+// The session has just started.
+pub spec fn is_new(subscriber: Subscriber?, id: Id, topics: Topics) -> Bool {
+  subscriber is some(it)
+    and it.topics == topics
+    and it.session.id == id
+    and it.session.table().is_empty()
+}
+
+// It's the same session, whose whole table is now confirmed.
+pub spec fn has_confirmed(was: Subscriber, now: Subscriber?) -> Bool {
+  now is some(after)
+    and after.topics == was.topics
+    and after.session.id == was.session.id
+    and after.session.confirmed.phrases == was.session.table()
+    and after.session.offered.is_empty()
 }
 
 // The savings of every session, past or present.
@@ -130,11 +153,13 @@ pub fn Roster.new(quota: Quota) -> Roster {
 pub fn Roster.join(edit self, peer: net.Peer, ticket: Ticket, topics: Topics, now: MonotonicTime)
     fails Refusal {
   spec is_used = (old self).stamp_at(peer) is some(stamp) and ticket.stamp <= stamp
-  claim every other: net.Peer {
-    other == peer or @stamp_at(other) == (old self).stamp_at(other)
+  claim @differs_only_at(old self, peer)
+  claim if is_used or fails {
+    identical(self, old self)
+  } else {
+    @stamp_at(peer) == ticket.stamp and is_new(@subscriber_at(peer), ticket.id, topics)
   }
 
-  claim if is_used or fails { identical(self, old self) } else { @stamp_at(peer) == ticket.stamp }
   claim if not is_used and (old self).stamp_at(peer) is not none { succeeds }
 
   address = address_of(peer).address
@@ -154,6 +179,15 @@ pub fn Roster.join(edit self, peer: net.Peer, ticket: Ticket, topics: Topics, no
 // Takes a confirmation, which also shows that the subscriber is still there.
 pub fn Roster.confirm(edit self, peer: net.Peer, id: Id, phrase_count: u16, now: MonotonicTime)
     fails Refusal {
+  spec was = (old self).subscriber_at(peer)
+  claim @differs_only_at(old self, peer)
+  claim succeeds == (was?.session.id == id)
+  claim if was is some(it) and it.session.id == id and it.session.table().size == phrase_count {
+    has_confirmed(it, @subscriber_at(peer))
+  } else {
+    carries_on(was, @subscriber_at(peer))
+  }
+
   edit seat = @seats.get(peer) else fail :no_session
   edit subscriber = seat.subscriber else fail :no_session
   if subscriber.session.id != id { fail :no_session }
@@ -162,6 +196,13 @@ pub fn Roster.confirm(edit self, peer: net.Peer, id: Id, phrase_count: u16, now:
 }
 
 pub fn Roster.leave(edit self, peer: net.Peer, id: Id, now: MonotonicTime) {
+  claim @differs_only_at(old self, peer)
+  claim if (old self).subscriber_at(peer)?.session.id == id {
+    @subscriber_at(peer) is none
+  } else {
+    identical(self, old self)
+  }
+
   edit seat = @seats.get(peer) else return
   if seat.subscriber?.session.id != id { return }
   seat.expires = now + ticket.lifetime
@@ -218,6 +259,10 @@ fn send(
 }
 
 pub fn Roster.expire(edit self, tickets: Issuer, now: MonotonicTime) {
+  claim every peer: net.Peer {
+    @subscriber_at(peer) is none or identical(@subscriber_at(peer), (old self).subscriber_at(peer))
+  }
+
   // A ticket is remembered for as long as it could be used.
   claim every peer: net.Peer {
     if (old self).stamp_at(peer) is some(stamp) and tickets.is_current(stamp, now) {
@@ -275,6 +320,8 @@ fn Seat.has_lapsed(self, tickets: Issuer, now: MonotonicTime) -> Bool {
 }
 
 fn Roster.end_session(edit self, peer: net.Peer) {
+  claim @differs_only_at(old self, peer) and @subscriber_at(peer) is none
+
   edit seat = @seats.get(peer) else return
   subscriber = seat.subscriber.take() else return
   @past.add(subscriber.session.savings)
