@@ -19,25 +19,34 @@ const goodbye_copies = 3
 // Several of these fit in the time that the broker lets a subscriber be silent.
 pub type Keepalive = Duration where 1s <= it <= 10m, "must be from 1s to 10m"
 
-type Phase = greeting | joining(Ticket) | joined
+pub type Phase = greeting | joining(Ticket) | joined
 
-type Subscriber {
+pub type Subscriber {
   topics: Topics,
   keepalive: Keepalive,
-  reader: Reader,
-  id: Id,
-  phase: Phase = :greeting,
+  pub readonly reader: Reader,
+  pub readonly id: Id,
+  pub readonly phase: Phase = :greeting,
   patience: Duration = first_patience,
   next_request: MonotonicTime = MonotonicTime.distant_past(),
+}
+  claim @reader.tables.has(@id)
+  claim if @phase is :joining(ticket) { ticket.id == @id }
+
+pub fn Subscriber.new(topics: Topics, keepalive: Keepalive) -> Subscriber {
+  claim result.phase is :greeting
+  claim every _, phrases in result.reader.tables { phrases.is_empty() }
+
+  var reader = Reader.new()
+  id = new_session(edit reader)
+  Subscriber { topics, keepalive, reader, id }
 }
 
 // Returns after SIGTERM or SIGINT.
 pub fn run(broker: settings.Peer, topics: Topics, keepalive: Keepalive) {
   _serving = serving.begin()
   link = connection.open(broker)
-  var reader = Reader.new()
-  id = new_session(edit reader)
-  var subscriber = Subscriber { topics, keepalive, reader, id }
+  var subscriber = Subscriber.new(topics, keepalive)
   tasks.cancel_when(() => subscriber.listen(link), () => { _ = Signal.wait_for_term() }) catch e {
     subscriber.leave(link)
     fail e
@@ -47,6 +56,11 @@ pub fn run(broker: settings.Peer, topics: Topics, keepalive: Keepalive) {
 }
 
 fn new_session(edit reader: Reader) -> Id {
+  claim not (old reader.tables).has(result)
+  claim every id: Id {
+    reader.tables.get(id) == if id == result { some([]) } else { (old reader.tables).get(id) }
+  }
+
   loop {
     id = connection.random_id()
     if reader.begin(id) { return id }
@@ -58,16 +72,13 @@ fn Subscriber.listen(edit self, link: Connection) {
     now = Clock.monotonic()
     if now >= @next_request { link.send(@request(now)) }
     notice = link.receive(@next_request) else continue
-    if @reader.line_in(notice) is some(line) {
-      io.write_stdout(concat([line, "\n"])) catch io.Error { reason: :canceled, .. } { return }
-    } else {
-      @handle(notice, Clock.monotonic())
-    }
+    line = @receive(notice, Clock.monotonic()) else continue
+    io.write_stdout(concat([line, "\n"])) catch io.Error { reason: :canceled, .. } { return }
   }
 }
 
 // Returns the request that's due, and sets the time for the next.
-fn Subscriber.request(edit self, now: MonotonicTime) -> Request {
+pub fn Subscriber.request(edit self, now: MonotonicTime) -> Request {
   @next_request = now + if @phase is :joined { @keepalive } else { @patience }
   @patience = if @phase is :joined { first_patience } else { min(@patience * 2, max_patience) }
   match @phase {
@@ -77,7 +88,15 @@ fn Subscriber.request(edit self, now: MonotonicTime) -> Request {
   }
 }
 
-fn Subscriber.handle(edit self, notice: Notice, now: MonotonicTime) {
+// Acts on a notice, and returns the bulletin in it, if there is one.
+pub fn Subscriber.receive(edit self, notice: Notice, now: MonotonicTime) -> List<u8>? {
+  // An id is never taken up twice, and keeps its first ticket.
+  claim if @id != old @id {
+    not (old @reader.tables).has(@id) and @phase is :greeting
+  } else {
+    @phase == old @phase or @phase is :joined or old @phase is :greeting
+  }
+
   match notice {
     // Only the first ticket for an id is used. The broker starts one session at most for a ticket,
     // so an id never stands for two tables.
@@ -100,6 +119,8 @@ fn Subscriber.handle(edit self, notice: Notice, now: MonotonicTime) {
     }
     else => {}
   }
+
+  @reader.line_in(notice)
 }
 
 fn Subscriber.note_joined(edit self, now: MonotonicTime) {
