@@ -1,103 +1,261 @@
-// A real Session and a real Reader, joined by the worst network that doesn't damage packets. It
-// keeps everything that either has sent, and may deliver any of it at any time, however often.
+// A real Broker and one crew's real Subscriber, joined by the worst network that doesn't damage
+// packets. It keeps everything that either has sent, in all of the crew's sessions, and may deliver
+// any of it at any time, however often. Meanwhile other addresses send the broker what they like.
 //
-// The program doesn't use this. Its claims are the proof that the two halves work together.
-import ./packet { Notice }
+// The program doesn't use this. Its claims are the proof that the two ends work together.
+import net
+import ./broker { Broker }
+import ./bulletin { Topics }
+import ./packet { Notice, Request }
 import ./phrasebook { Phrase }
-import ./reader { Reader }
-import ./session { Session }
+import ./roster
+import ./session
 import ./spelling { meaning }
-import ./ticket { Id }
+import ./subscriber { Keepalive, Subscriber }
+import ./ticket { Id, Ticket }
 
-// `published` is the line that the broker was given, or none for an offer.
+// For a bulletin, `published` is the line that its publisher sent.
 pub data Sent { notice: Notice, published: List<u8>? }
 
+type Tables = Map<Id, List<Phrase>>
+
 pub type Link {
-  pub readonly session: Session,
-  pub readonly reader: Reader,
+  pub readonly broker: Broker,
+  pub readonly crew: Subscriber,
+  pub readonly address: net.Peer,  // the crew's
+  pub readonly now: MonotonicTime,
   pub readonly downlink: List<Sent> = [],
-  pub readonly uplink: List<u16> = [],
+  pub readonly uplink: List<Request> = [],
+
+  // The ids of earlier runs of the subscriber at this address. Any packet may arrive for those.
+  pub readonly foreign: Set<Id>,
+  tickets: Map<Id, Ticket> = Map(),  // what the crew has asked to subscribe with
+  started: Set<Id> = Set(),          // the sessions that it has been given
+  orphaned: Set<Id> = Set(),         // those of them that an earlier run of the broker gave it
 }
-  // The subscriber has every phrase that the broker may use, and only those that it offered.
-  claim @reader.tables.get(@session.id) is some(held)
-    and @session.confirmed.phrases.is_prefix_of(held)
-    and held.is_prefix_of(@session.table())
-  claim every count in @uplink { count <= @reader.tables[@session.id].size }
-  claim every sent in @downlink {
-    is_sound(sent, @session.id, @session.confirmed.phrases, @session.table())
+  // The crew has every phrase that the broker may use, and only those that it offered.
+  claim if @broker.roster.subscriber_at(@address) is some(it) and not @foreign.has(it.session.id) {
+    @started.has(it.session.id)
+      and @crew.reader.tables.get(it.session.id) is some(held)
+      and it.session.confirmed.phrases.is_prefix_of(held)
+      and held.is_prefix_of(it.session.table())
   }
 
-spec fn is_sound(sent: Sent, id: Id, confirmed: [Phrase], table: [Phrase]) -> Bool {
+  // An id has one ticket, which its session spends. So it never stands for a second table.
+  claim every id, _ in @tickets { @crew.reader.tables.has(id) }
+  claim if @tickets.get(@crew.id) is some(ticket) {
+    @crew.phase is :joined or @crew.phase == :joining(ticket)
+  }
+  claim every id in @started {
+    @tickets.get(id) is some(ticket)
+      and (@orphaned.has(id) or @broker.is_spent(:subscribing, @address, ticket.stamp, @now))
+  }
+  claim every id, held in @crew.reader.tables {
+    held.is_empty() or @started.has(id) or @foreign.has(id)
+  }
+
+  claim every request in @uplink { is_honest(request, @crew.reader.tables, @tickets) }
+  claim every sent in @downlink { is_readable(sent, @crew.reader.tables, @foreign) }
+  claim every sent in @downlink {
+    is_consistent(sent.notice, @broker.roster.subscriber_at(@address), @started, @foreign)
+  }
+
+// The crew subscribes with its id's one ticket, and confirms only what it has.
+spec fn is_honest(request: Request, tables: Tables, tickets: Map<Id, Ticket>) -> Bool {
+  match request {
+    :subscribe(ticket, _) => tickets.get(ticket.id) == ticket
+    :confirm(id, count) => tables.get(id) is some(held) and count <= held.size
+    :hello(_) | :leave(_) => true
+    :command(_, _, _) => false
+  }
+}
+
+// The crew already has all that it needs to read a bulletin.
+spec fn is_readable(sent: Sent, tables: Tables, foreign: Set<Id>) -> Bool {
   match sent.notice {
     :plain(line) => sent.published == line
-    :coded(to, spelled) =>
-      to == id and sent.published is some(line) and meaning(confirmed, spelled) == line
-    :offer(to, first, phrases) => to == id
-      and sent.published is none
-      and first + phrases.size <= table.size
-      and table[first..first + phrases.size] == phrases
-    else => false
+    :coded(id, spelled) => foreign.has(id)
+      or (sent.published is some(line)
+        and tables.get(id) is some(held)
+        and meaning(held, spelled) == line)
+    else => sent.published is none
   }
 }
 
-// Starts a session for a reader that may have had others.
-pub fn open(take reader: Reader, id: Id) -> Link? {
-  claim (result is none) == (old reader.tables).has(id)
+// An offer is a part of its session's table, if that session is still going.
+spec fn is_consistent(
+  notice: Notice,
+  current: roster.Subscriber?,
+  started: Set<Id>,
+  foreign: Set<Id>,
+) -> Bool {
+  :offer(id, first, phrases) = notice else return true
+  if foreign.has(id) { return true }
+  if current is some(it) and it.session.id == id {
+    table = it.session.table()
+    return first + phrases.size <= table.size and table[first..first + phrases.size] == phrases
+  }
 
-  if not reader.begin(id) { return none }
-  Link { session: Session.new(id, header_size: 28), reader }
+  started.has(id)
 }
 
-pub fn Link.publish(edit self, line: [u8]) {
-  @downlink.push(Sent { notice: @session.copy_of(line), published: line })
+// Starts the subscriber. The broker may still have a session for an earlier run of it.
+pub fn open(
+  take broker: Broker,
+  address: net.Peer,
+  topics: Topics,
+  keepalive: Keepalive,
+  take foreign: Set<Id>,
+  now: MonotonicTime,
+) -> Link {
+  proved require if broker.roster.subscriber_at(address) is some(it) { foreign.has(it.session.id) }
+
+  Link { broker, crew: Subscriber.new(topics, keepalive), address, now, foreign }
 }
 
-pub fn Link.offer(edit self, now: MonotonicTime) {
-  if @session.offer_due(now) is some(notice) { @downlink.push(Sent { notice, published: none }) }
+pub fn Link.wait(edit self, until: MonotonicTime) {
+  require until >= @now
+
+  @now = until
 }
 
-// Delivers a datagram to the subscriber, and returns the bulletin that it reads there.
+pub fn Link.expire(edit self) { @broker.expire(@now) }
+
+// The broker stops or crashes, and another takes its place.
+pub fn Link.restart(edit self, take broker: Broker) {
+  proved require broker.roster.subscriber_at(@address) is none
+
+  @broker = broker
+  @orphaned = @started
+}
+
+pub fn Link.send_request(edit self) {
+  request = @crew.request(@now)
+  if request is :subscribe(ticket, _) { @tickets[ticket.id] = ticket }
+  @uplink.push(request)
+}
+
+pub fn Link.send_goodbye(edit self) { @uplink.push(:leave(@crew.id)) }
+
+// Delivers one of the crew's requests to the broker.
+pub fn Link.deliver_request(edit self, index: Size) {
+  require index < @uplink.size
+
+  // This is assumed: a new broker has a new secret, so it refuses the tickets of the last one.
+  if @uplink[index] is :subscribe(ticket, _) and @orphaned.has(ticket.id) { return }
+  proof packet.request_reads_back(@uplink[index])
+  @hand_to_broker(@address, @uplink[index].encode())
+}
+
+// Delivers any datagram from another address, such as a publisher's, or a request that's left over
+// from an earlier run of the subscriber.
+pub fn Link.deliver_stray_request(edit self, sender: net.Peer, datagram: [u8]) {
+  require sender != @address
+    or (packet.read_request(datagram) is some(request) and @foreign.has(request.id()))
+
+  @hand_to_broker(sender, datagram)
+}
+
+fn Link.hand_to_broker(edit self, sender: net.Peer, datagram: [u8]) {
+  proved require if sender == @address
+      and packet.read_request(datagram) is some(request)
+      and not @foreign.has(request.id()) {
+    is_honest(request, @crew.reader.tables, @tickets)
+      and not (request is :subscribe(_, _) and @orphaned.has(request.id()))
+  }
+
+  line = published_line(datagram)
+  outgoing = @broker.handle(sender, datagram, @now)
+  if @broker.roster.session_id(@address) is some(id) and not @foreign.has(id) {
+    _ = @started.add(id)
+  }
+
+  spec current = @broker.roster.subscriber_at(@address)
+  spec tables = @crew.reader.tables
+  prove if current is some(it) and not @foreign.has(it.session.id) {
+    tables.get(it.session.id) is some(held)
+      and it.session.confirmed.phrases.is_prefix_of(held)
+      and held.is_prefix_of(it.session.table())
+  }
+
+  prove every each in outgoing {
+    if each.to == @address { is_due(each.notice, current, line) }
+  }
+
+  arrivals = outgoing.filter(each => each.to == @address).map(each => as_sent(each.notice, line))
+  prove every sent in arrivals {
+    is_due(sent.notice, current, line) and sent == as_sent(sent.notice, line)
+  }
+
+  prove every sent in arrivals { is_readable(sent, tables, @foreign) } by {
+    if current is some(it) and sent.notice is :coded(id, spelled) and not @foreign.has(id) {
+      spelling.meaning_is_kept(it.session.confirmed.phrases, tables[id], spelled)
+    }
+  }
+
+  prove every sent in arrivals { is_consistent(sent.notice, current, @started, @foreign) }
+  prove every sent in @downlink { is_consistent(sent.notice, current, @started, @foreign) }
+
+  @downlink.append(arrivals)
+}
+
+spec fn is_due(notice: Notice, current: roster.Subscriber?, line: List<u8>?) -> Bool {
+  match notice {
+    :plain(_) | :coded(_, _) => current is some(it)
+      and line is some(text)
+      and session.means(notice, it.session.id, it.session.confirmed.phrases, text)
+    :offer(_, _, _) => current is some(it) and it.session.is_offering(notice)
+    else => true
+  }
+}
+
+fn as_sent(notice: Notice, line: List<u8>?) -> Sent {
+  Sent { notice, published: if notice is :plain(_) | :coded(_, _) { line } else { none } }
+}
+
+fn published_line(datagram: [u8]) -> List<u8>? {
+  some(:command(_, _, :publish(published))) = packet.read_request(datagram) else return none
+  published.line()
+}
+
+// Delivers one of the broker's datagrams to the crew, and returns the bulletin that it reads there.
 pub fn Link.deliver(edit self, index: Size) -> List<u8>? {
   require index < @downlink.size
 
   // Whatever has happened so far, a bulletin reads exactly as it was published.
-  claim result == old @downlink[index].published
+  claim if not (old @downlink[index].notice is :coded(id, _) and @foreign.has(id)) {
+    result == old @downlink[index].published
+  }
 
   notice = try packet.read_notice(@downlink[index].notice.encode())
-
-  // The datagram is what was sent, and the reader has all the phrases that it was spelled with.
   proof packet.notice_reads_back(@downlink[index].notice)
   prove notice == @downlink[index].notice
-  prove is_sound(@downlink[index], @session.id, @session.confirmed.phrases, @session.table())
-  if notice is :coded(_, spelled) {
-    proof spelling.meaning_is_kept(@session.confirmed.phrases, @reader.tables[@session.id], spelled)
-  }
-
-  if notice is :offer(id, first_code, phrases) { @reader.learn(id, first_code, phrases) }
-  @reader.line_in(notice)
+  @hand_to_crew(notice)
 }
 
-// Delivers an offer that's left over from another session.
-pub fn Link.deliver_stray(edit self, id: Id, first_code: u16, phrases: [Phrase]) {
-  require id != @session.id
+// Delivers any notice at all, other than an offer for the crew's present session.
+pub fn Link.deliver_stray(edit self, notice: Notice) -> List<u8>? {
+  require not (notice is :offer(id, _, _) and id == @crew.id and not @foreign.has(id))
 
-  @reader.learn(id, first_code, phrases)
+  // A bulletin that was coded for someone else isn't read by one of the crew's own tables.
+  claim if notice is :coded(id, _) and not @crew.reader.tables.has(id) { result is none }
+
+  @hand_to_crew(notice)
 }
 
-pub fn Link.send_confirmation(edit self) {
-  if @reader.phrase_count(@session.id) is some(count) { @uplink.push(count) }
-}
+fn Link.hand_to_crew(edit self, notice: Notice) -> List<u8>? {
+  proved require notice is not :offer(_, _, _)
+    or (notice is :offer(id, _, _) and id != @crew.id)
+    or is_consistent(notice, @broker.roster.subscriber_at(@address), @started, @foreign)
+  claim result == (old @crew.reader).line_in(notice)
 
-pub fn Link.deliver_confirmation(edit self, index: Size) {
-  require index < @uplink.size
-
-  spec before = @session.confirmed.phrases
-  @session.confirm(@uplink[index])
-  prove every sent in @downlink {
-    is_sound(sent, @session.id, @session.confirmed.phrases, @session.table())
-  } by {
-    if sent.notice is :coded(_, spelled) {
-      spelling.meaning_is_kept(before, @session.confirmed.phrases, spelled)
+  spec before = @crew.reader.tables
+  line = @crew.receive(notice, @now)
+  prove every sent in @downlink { is_readable(sent, @crew.reader.tables, @foreign) } by {
+    if sent.notice is :coded(id, spelled) and not @foreign.has(id) {
+      spelling.meaning_is_kept(before[id], @crew.reader.tables[id], spelled)
     }
   }
+
+  line
 }

@@ -168,8 +168,15 @@ pub fn read_notice(datagram: [u8]) -> Notice? {
 
 pub proof fn notice_reads_back(notice: Notice) { claim read_notice(notice.encode()) == notice }
 
-pub proof fn confirmation_reads_back(id: Id, phrase_count: u16) {
-  claim read_request(Request.confirm(id, phrase_count).encode()) == :confirm(id, phrase_count)
+// This covers a subscriber's requests, apart from their topics.
+pub proof fn request_reads_back(request: Request) {
+  claim if request is :hello(_) | :confirm(_, _) | :leave(_) {
+    read_request(request.encode()) == request
+  }
+
+  claim if request is :subscribe(ticket, _) and read_request(request.encode()) is some(read) {
+    read is :subscribe(same, _) and same == ticket
+  }
 }
 
 // What a signature covers, which is the whole request apart from the signature.

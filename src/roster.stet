@@ -176,6 +176,8 @@ pub fn Roster.join(edit self, peer: net.Peer, ticket: Ticket, topics: Topics, no
   @seats[peer] = Seat { stamp: ticket.stamp, network, expires: now + silence_limit, subscriber }
 }
 
+pub fn Roster.session_id(self, peer: net.Peer) -> Id? { @seats.get(peer)?.subscriber?.session.id }
+
 // Takes a confirmation, which also shows that the subscriber is still there.
 pub fn Roster.confirm(edit self, peer: net.Peer, id: Id, phrase_count: u16, now: MonotonicTime)
     fails Refusal {
