@@ -167,6 +167,9 @@ pub fn Broker.expire(edit self, now: MonotonicTime) {
 // Returns what tells the subscribers that their sessions are over, so that they subscribe again as
 // soon as there's a broker.
 pub fn Broker.shut_down(edit self) -> List<Outgoing> {
+  claim every each in result { each.notice is :refused(_, _) }
+  claim @roster.tally() == (old @roster).tally()
+
   ended = @roster.end_all()
   Console.print("total {@roster.total().summary()}")
   ended.flat_map(((peer, id)) => reply(peer, :refused(id, :no_session)))

@@ -13,6 +13,13 @@ const expiry_interval = 10s
 
 // Returns after SIGTERM or SIGINT.
 pub fn run(address: net.Address, quota: Quota) {
+  // Nothing is sent but what the broker returns, which is what its claims are about.
+  claim never uses Udp.reply except [send_all]
+  claim before send_all(_, outgoing) {
+    (last Broker.handle returned answer and answer == outgoing)
+      or (last Broker.shut_down returned goodbyes and goodbyes == outgoing)
+  }
+
   key = signing.key_from_env()
   _serving = serving.begin()
   socket = net.listen_udp(address.host, address.port)
@@ -46,5 +53,12 @@ fn relay(socket: net.Socket, edit broker: Broker) {
 
 // A datagram that can't be sent is as good as lost, which the protocol allows for.
 fn send_all(socket: net.Socket, outgoing: [Outgoing]) {
+  claim Udp.reply.calls.size == outgoing.size
+  claim before Udp.reply(_, to, datagram) {
+    outgoing.get(Udp.reply.calls.size) is some(next)
+      and to == next.to
+      and datagram == next.notice.encode()
+  }
+
   for each in outgoing { _ = Udp.reply(socket, each.to, each.notice.encode()) }
 }
