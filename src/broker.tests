@@ -61,3 +61,15 @@ test "a session can't be started again in the last moments of its ticket" {
     expect broker.ask(crew(), request, now) == [:refused(1, :bad_ticket)]
   }
 }
+
+test "a receipt is forgotten once its ticket has expired" {
+  start = Clock.monotonic()
+  var broker = new_broker(start)
+  spent = broker.get_ticket(base(), 9, start)
+  command = Command.publish(Bulletin { topic: "wx", text: "calm".bytes })
+  _ = broker.ask(base(), :command(spent, key().sign(spent, command), command), start)
+  broker.expire(start + 119s)
+  expect broker.receipts.size == 1
+  broker.expire(start + 121s)
+  expect broker.receipts.is_empty()
+}

@@ -34,3 +34,8 @@ pub fn Connection.receive(self, deadline: MonotonicTime) -> Notice? {
 }
 
 pub fn random_id() -> Id { u32(Random.below(1 << 32)) }
+
+test "an id is drawn from all 32 bits" {
+  ids = List.filled_by(64, _ => random_id())
+  for bit in 0..32 { expect 0 < ids.count(id => (id >> bit) % 2 == 1) < 64 }
+}

@@ -180,6 +180,35 @@ test "a session ends after half an hour of silence" {
   })
 }
 
+test "nothing but its own confirmations keeps a session alive" {
+  with_broker(() => {
+    request = subscribe("ann", 1)
+    wait(110s)
+    expect ask("ann", request) == :accepted(1)
+    wait(27m)
+    expect not has_session("ann", 2) and not has_session("bob", 1)
+    _ = get_ticket("ann", 1)
+    _ = publish("calm")
+    expect received_text("ann") == ["pweather calm"]
+
+    wait(100s)
+    _ = publish("gale")
+    expect received("ann").is_empty()
+  })
+}
+
+test "a subscriber that has left keeps its seat for two minutes" {
+  with_broker(["--max-subscribers", "1"], () => {
+    _ = subscribe("ann", 1)
+    wait(10m)
+    _ = ask("ann", :leave(1))
+    wait(115s)
+    expect ask("bob", :subscribe(get_ticket("bob", 2), ["weather"])) == :refused(2, :full)
+    wait(30s)
+    _ = subscribe("bob", 3)
+  })
+}
+
 test "a full broker refuses newcomers until a seat is free" {
   with_broker([each("--max-subscribers", "--max-per-address"), "1"], () => {
     _ = subscribe("ann", 1)
@@ -233,6 +262,22 @@ test "a request that's repeated or replayed publishes nothing more" {
     }
 
     expect received_text("ann") == ["pweather calm", "pweather gale"]
+  })
+}
+
+// The proof in link.stet assumes this.
+test "a request can't be replayed to a restarted broker" {
+  with_broker(() => {
+    subscription = subscribe("ann", 1)
+    bulletin = publish("calm")
+    _ = received("ann")
+    kill()
+    start([])
+    expect ask("ann", subscription) == :refused(1, :bad_ticket)
+
+    _ = subscribe("ann", 2)
+    expect ask("base", bulletin) == :refused(9, :bad_ticket)
+    expect received("ann").is_empty()
   })
 }
 
@@ -500,6 +545,17 @@ test "a subscriber whose output is closed leaves" {
     ann.close_output()
     _ = publish("calm")
     expect ann.wait_for_exit(1s) == 1 and report().size == 1
+  })
+}
+
+test "a subscriber says goodbye three times, in case some are lost" {
+  with_broker(() => {
+    udp_listen_at("broker", 9000)
+    ann = start_command("subscribe --broker 127.0.0.1:9000 wx")
+    some(:hello(id)) = next_request() else panic("no hello")
+    _ = next_request(:ticket(Ticket { id, stamp: 1, seal: 2 }))
+    ann.signal(:term)
+    expect received("broker") == List.filled(3, Request.leave(id).encode())
   })
 }
 

@@ -184,6 +184,7 @@ pub fn Roster.confirm(edit self, peer: net.Peer, id: Id, phrase_count: u16, now:
   spec was = (old self).subscriber_at(peer)
   claim @differs_only_at(old self, peer)
   claim succeeds == (was?.session.id == id)
+  claim if fails { identical(self, old self) }
   claim if was is some(it) and it.session.id == id and it.session.table().size == phrase_count {
     has_confirmed(it, @subscriber_at(peer))
   } else {
