@@ -199,6 +199,7 @@ fn Link.hand_to_broker(edit self, sender: net.Peer, datagram: [u8]) {
   @downlink.append(arrivals)
 }
 
+// A copy or an offer belongs to the session that the crew's address has now.
 spec fn is_due(notice: Notice, current: roster.Subscriber?, line: List<u8>?) -> Bool {
   match notice {
     :plain(_) | :coded(_, _) => current is some(it)

@@ -206,9 +206,8 @@ pub fn Roster.leave(edit self, peer: net.Peer, id: Id, now: MonotonicTime) {
     identical(self, old self)
   }
 
-  edit seat = @seats.get(peer) else return
-  if seat.subscriber?.session.id != id { return }
-  seat.expires = now + ticket.lifetime
+  if @session_id(peer) != id { return }
+  @seats[peer].expires = now + ticket.lifetime
   @end_session(peer)
 }
 
