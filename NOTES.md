@@ -3,6 +3,12 @@
 ## Open questions
 SPEC.md is silent on these. Each says what the program does until the owner decides.
 
+- **Should keepalives be signed?** They aren't, and that's a hole in rule 7. Someone who has captured a
+  crew's `K`, and can forge its address, can replay it after the crew has gone without its goodbye
+  arriving. The session then stays alive, and is sent bulletins. Stopping that takes a counter and a
+  signature in each `K`, which changes the protocol and costs bytes. Two other replays from a forged
+  address work only for the two minutes of their ticket. A subscription that was lost or refused as
+  full can still start its one session, and a request for a report is answered again.
 - **Should a lost bulletin be sent again?** It isn't. Bulletins have no numbers, since those would
   cost bytes in every packet, so a crew can't tell that one was lost, repeated or overtaken. Put the
   time in the text.

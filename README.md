@@ -32,27 +32,50 @@ ends with the total since the broker started:
 `teaching` is what the offers and their confirmations cost. `--help` lists each command's options.
 
 ## What's proved
-- **A bulletin reads exactly as it was published.** This holds for a session and its reader, whichever
-  of their packets are lost, repeated or reordered, and whatever is left over from sessions with other
-  ids. The claims are in src/link.stet.
-- **A copy uses only codes that the subscriber has confirmed.**
+The first rule is proved in src/link.stet, which joins the real broker to the real subscriber. Most of the
+others are claims on `Broker.handle`, and hold for any datagram from any sender. The server is proved to send
+nothing but what the broker returns, each datagram to its own address.
+
+- **A bulletin reads exactly as it was published.** This holds across all the sessions of one run of
+  the subscriber, whichever of their packets are lost, repeated or reordered, and whatever other
+  addresses send. Sessions may expire, the broker may restart, and packets may be left over from
+  earlier runs of the subscriber. A bulletin that was coded for one of those runs is dropped.
+- **A copy uses only codes that the subscriber has confirmed,** from its own address, with its
+  session's id and the size of the whole table.
 - **A code never changes its meaning** within a session, at either end.
 - **A copy is never longer than the plain one,** or than any other spelling from the confirmed codes.
-- **A session counts the true size of each copy and each offer,** and a confirmation for each offer.
-- **No index or sum in this code can go out of range.** It has six deliberate panics for what
+- **A bulletin goes out just when it's signed with the key, and has an unspent ticket that was sealed
+  for its sender.** Then each subscriber to its topic is sent one copy, and nobody else is sent any.
+  The signature covers every other byte of the request.
+- **A ticket publishes at most one bulletin, and starts at most one session,** however it's replayed.
+- **No request starts, confirms or ends the session of another address.** Starting one takes a ticket
+  that was sealed for that address.
+- **A request without the key gets at most one datagram back,** which is no larger than it was.
+- **The totals add up what was sent,** however sessions start and end. They count the true size of each
+  copy and each offer, a confirmation for each offer, and the headers of IPv4 or IPv6.
+- **No bulletin or offer is over 1,200 bytes.**
+- **No index or sum in the program can go out of range.** It has six deliberate panics for what
   shouldn't be possible, such as a count of over 72 petabytes. Those are checked at run time.
+
+## Where the proofs stop
+- They don't show that a signature or a ticket's seal is hard to forge, and they assume that the clock
+  never goes back.
+- The first assumes that packets aren't damaged or forged, and that a restarted broker refuses the
+  last one's tickets, which is tested. It leaves out a session whose id an earlier run of the
+  subscriber on the same port also drew, with a chance of one in four billion for each pair.
+- A sender is whoever a datagram says that it is. Someone who can forge a crew's address and replay its
+  `K` can keep its session alive. NOTES.md has that and two smaller replays among its open questions.
 
 ## What's only tested
 - Which phrases are offered, and when. The proofs would hold if none ever were.
-- Taking each packet to the right session, and the subscribe command's use of its reader.
-- That an id never stands for two sessions, despite replayed requests and restarts. Two runs of the
-  subscriber on one port could draw the same id, with a chance of one in four billion.
-- Publishing: carrying the text to the broker, checking the key, and sending each bulletin once.
-- Tickets, quotas, timeouts, and adding up and printing the report.
+- That a new subscriber gets a ticket and is let in, the quotas, and when a silent session ends.
+- Reading datagrams from the sockets, reading a request's topics, and printing a bulletin.
+- The publish and report commands, up to the datagram that the broker receives.
+- The report's text, and that each of its pages fits in a datagram.
 
-The scripts in test/ run the built program with Python 3, over a lossy link and at its limits. By
-hand, 1,000 subscribers with nearly full tables took 210 MB, and the slowest bulletin that we could
-devise took 1.6 s to reach them all. The broker does nothing else meanwhile.
+The scripts in test/ run the built program with Python 3, over a lossy link, over IPv6 and at its
+limits. By hand, 1,000 subscribers with nearly full tables took 210 MB, and the slowest bulletin that
+we could devise took 1.6 s to reach them all. The broker does nothing else meanwhile.
 
 ## The protocol
 A datagram has at most 1,200 bytes, and begins with a letter. Numbers are big-endian, and their sizes
