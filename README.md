@@ -33,8 +33,8 @@ ends with the total since the broker started:
 
 ## What's proved
 The first rule is proved in src/link.stet, which joins the real broker to the real subscriber. Most of the
-others are claims on `Broker.handle`, and hold for any datagram from any sender. The server is proved to send
-nothing but what the broker returns, each datagram to its own address.
+others are claims on `Broker.handle`, and hold for any datagram from any sender. The server is
+proved to send nothing but what the broker returns, each datagram to its own address.
 
 - **A bulletin reads exactly as it was published.** This holds across all the sessions of one run of
   the subscriber, whichever of their packets are lost, repeated or reordered, and whatever other
@@ -59,10 +59,9 @@ nothing but what the broker returns, each datagram to its own address.
 
 ## Where the proofs stop
 - They don't show that a signature or a ticket's seal is hard to forge, and they assume that the clock
-  never goes back.
-- The first assumes that packets aren't damaged or forged, and that a restarted broker refuses the
-  last one's tickets, which is tested. It leaves out a session whose id an earlier run of the
-  subscriber on the same port also drew, with a chance of one in four billion for each pair.
+  never goes back, and that a restarted broker refuses the last one's tickets. That refusal is tested.
+- The first assumes that packets aren't damaged or forged. It leaves out a session whose id an earlier
+  run of the subscriber on the same port also drew, with a chance of one in four billion for each pair.
 - A sender is whoever a datagram says that it is. Someone who can forge a crew's address and replay its
   `K` can keep its session alive. NOTES.md has that and two smaller replays among its open questions.
 
