@@ -73,3 +73,12 @@ test "a receipt is forgotten once its ticket has expired" {
   broker.expire(start + 121s)
   expect broker.receipts.is_empty()
 }
+
+// Anyone on the broker's IPv6 link can send from [::]:0.
+test "a hello from an address that's all zeros doesn't stop the broker" {
+  now = Clock.monotonic()
+  var broker = new_broker(now)
+  _ = broker.ask(fake_sender([0; 16], 0), :hello(1), now)
+  expect broker.ask(crew(), :subscribe(broker.get_ticket(crew(), 1, now), ["wx"]), now)
+    == [:accepted(1)]
+}
