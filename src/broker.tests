@@ -1,3 +1,4 @@
+import addr
 import net { fake_sender }
 import ./bulletin { Topics }
 import ./packet { Command }
@@ -81,4 +82,25 @@ test "a hello from an address that's all zeros doesn't stop the broker" {
   _ = broker.ask(fake_sender([0; 16], 0), :hello(1), now)
   expect broker.ask(crew(), :subscribe(broker.get_ticket(crew(), 1, now), ["wx"]), now)
     == [:accepted(1)]
+}
+
+test "whatever a stranger sends, from whatever address, a crew still gets its bulletins" (
+  requests: List<Request>,
+) {
+  address = each("::", "0.0.0.0", "::ffff:0.0.0.0", "255.255.255.255", "fe80::1", "ff02::1")
+  stranger =
+    fake_sender((addr.parse(address) else panic("it's an address")).bytes(), each(u16(0), 65535))
+  now = Clock.monotonic()
+  var broker = new_broker(now)
+  _ = broker.ask(crew(), :subscribe(broker.get_ticket(crew(), 1, now), ["wx"]), now)
+  _ = broker.ask(stranger, :subscribe(broker.get_ticket(stranger, 1, now), ["route"]), now)
+  for request in requests { _ = broker.ask(stranger, request, now) }
+
+  spent = broker.get_ticket(base(), 9, now)
+  command = Command.publish(Bulletin { topic: "wx", text: "calm".bytes })
+  sent =
+    broker.handle(base(), Request.command(spent, key().sign(spent, command), command).encode(), now)
+  expect sent.filter(each => each.to == crew()).map(each => each.notice)
+    == [:plain("wx calm".bytes)]
+  expect broker.shut_down().any(each => each.to == crew())
 }

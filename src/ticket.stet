@@ -34,6 +34,9 @@ pub fn Issuer.issue(edit self, id: Id, to: net.Peer, now: MonotonicTime) -> Tick
 
 // Whether the ticket was issued to this sender, and hasn't expired.
 pub fn Issuer.is_good(self, ticket: Ticket, sender: net.Peer, now: MonotonicTime) -> Bool {
+  // Anyone can have a ticket checked, from any address.
+  claim never panics
+
   spec seal = siphash.siphash(@secret, sealed_bytes(ticket.id, ticket.stamp, sender))
   claim result == (ticket.seal == seal and (now - @started).micros() - ticket.stamp < 120_000_000)
 
