@@ -38,7 +38,7 @@ pub type Roster {
 
 // UDP's header has 8 bytes, IPv4's has 20 and IPv6's has 40.
 pub spec fn headers(peer: net.Peer) -> Int {
-  8 + if peer.endpoint() is some(endpoint) and endpoint.address is :v6(_, _) { 40 } else { 20 }
+  8 + if peer.endpoint() is some(endpoint) and endpoint.address is :v4(_) { 20 } else { 40 }
 }
 
 pub spec fn Roster.subscriber_at(self, peer: net.Peer) -> Subscriber? {

@@ -67,12 +67,13 @@ fn sealed_bytes(id: Id, stamp: u64, holder: net.Peer) -> List<u8> {
 
 // A seal covers its ticket and everything that the broker tells senders apart by.
 pub proof fn seal_covers_all(a: Ticket, ann: net.Peer, b: Ticket, bob: net.Peer) {
-  require ann.endpoint() is not none and bob.endpoint() is not none
   claim if sealed_bytes(a.id, a.stamp, ann) == sealed_bytes(b.id, b.stamp, bob) {
     a.id == b.id and a.stamp == b.stamp and ann == bob
   }
 }
 
+// The library takes a sender that's all zeros for a Unix socket's, and gives it no endpoint. Over
+// UDP, that's a datagram from [::]:0.
 pub fn address_of(peer: net.Peer) -> addr.Endpoint {
-  peer.endpoint() else panic("a UDP sender has an address")
+  peer.endpoint() else addr.Endpoint { address: :v6(0, 0), port: 0 }
 }
