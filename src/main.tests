@@ -133,6 +133,30 @@ test "at a shutdown, the broker tells its subscribers and prints the savings" {
   })
 }
 
+test "whenever a shutdown comes, a bulletin goes to every crew or to none, as the totals say" {
+  with_broker(() => {
+    crews = List.filled_by(3, i => "crew-{i}")
+    for crew in crews {
+      udp_connect_to(crew, 8090)
+      _ = subscribe(crew, 1)
+    }
+
+    request = signed(get_ticket("base", 9), weather("calm"))
+    since = checkpoint()
+    (answer, _) = simulate(
+      only: [:slow],
+      () => tasks.all(
+        () => packet.read_notice(write_bytes("base", request.encode(), 1m).bytes()),
+        () => send_sigterm(),
+      ),
+    )
+
+    copies = crews.sum(crew => received_text(crew).count(text => text == "pweather calm"))
+    expect copies == if answer == :accepted(9) { 3 } else { 0 }
+    expect since.output().contains("total bulletins={copies} ")
+  })
+}
+
 test "a session lasts until its subscriber leaves, and nobody else can end it" {
   with_broker(() => {
     request = subscribe("ann", 1)
