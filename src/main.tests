@@ -151,6 +151,7 @@ test "whenever a shutdown comes, a bulletin goes to every crew or to none, as th
       ),
     )
 
+    wait(10m)  // A slow network may still hold a copy.
     copies = crews.sum(crew => received_text(crew).count(text => text == "pweather calm"))
     expect copies == if answer == :accepted(9) { 3 } else { 0 }
     expect since.output().contains("total bulletins={copies} ")

@@ -44,7 +44,9 @@ fn relay(socket: net.Socket, edit broker: Broker) {
     }
 
     match received {
-      :ok(_, sender) => send_all(socket, broker.handle(sender, datagram, now))
+      // The broker counts what it returns as sent, so a shutdown waits until it has been.
+      :ok(_, sender) =>
+        tasks.uncanceled(forever, () => send_all(socket, broker.handle(sender, datagram, now)))
       :refused | :timed_out | :canceled => {}
       :closed | :malformed => fail error.other("the socket failed")
     }
