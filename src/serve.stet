@@ -14,10 +14,16 @@ const expiry_interval = 10s
 // Returns after SIGTERM or SIGINT.
 pub fn run(address: net.Address, quota: Quota) {
   // Nothing is sent but what the broker returns, which is what its claims are about.
-  claim never uses Udp.reply except [send_all]
+  claim never uses Udp except [send_all, net.listen_udp, Udp.receive]
   claim before send_all(_, outgoing) {
     (last Broker.handle returned answer and answer == outgoing)
       or (last Broker.shut_down returned goodbyes and goodbyes == outgoing)
+  }
+
+  // No answer is skipped, or sent twice.
+  claim after Broker.handle returned answer { send_all(outgoing: answer) called }
+  claim before send_all(_, _) {
+    send_all.calls.size < Broker.handle.calls.size + Broker.shut_down.calls.size
   }
 
   key = signing.key_from_env()
