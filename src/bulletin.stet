@@ -24,7 +24,7 @@ fn is_topic(name: Str) -> Bool {
   1 <= name.size <= max_topic_size and name.bytes.all(byte => byte > ' ' and byte != 0x7f)
 }
 
-fn read_topic(bytes: [u8]) -> Topic? { Topic.of(try bytes.utf8()) }
+pub fn read_topic(bytes: [u8]) -> Topic? { Topic.of(try bytes.utf8()) }
 
 // Reads topics that have one space between each and the next.
 pub fn read_topics(bytes: [u8]) -> Topics? {

@@ -4,6 +4,7 @@ must only panic explicitly
 import cli
 import net
 import settings
+import system
 import ./bulletin { Topic, Topics }
 import ./publisher
 import ./roster { Quota }
@@ -39,8 +40,16 @@ fn main() {
       quota = Quota { total: options.max_subscribers, per_network: options.max_per_address }
       serve.run(options.listen, quota)
     }
-    :subscribe(topics, options) => subscriber.run(options.broker, topics, options.keepalive)
-    :publish(topic, text, remote) => publisher.publish(remote.broker, topic, text)
+    :subscribe(topics, options) =>
+      subscriber.run(options.broker, topics.map(topic => as_typed(topic)), options.keepalive)
+    :publish(topic, text, remote) =>
+      publisher.publish(remote.broker, as_typed(topic), text.map(it => system.raw_name_bytes(it)))
     :report(remote) => publisher.report(remote.broker)
   }
+}
+
+// An argument comes with escapes in place of any bytes that aren't UTF-8.
+fn as_typed(topic: Topic) -> Topic {
+  bulletin.read_topic(system.raw_name_bytes(topic))
+    else fail cli.invalid("shorthand", "a topic must be UTF-8")
 }

@@ -20,9 +20,9 @@ fn open(broker: settings.Peer) -> Publisher {
 }
 
 // Publishes the text, or else each line of standard input.
-pub fn publish(broker: settings.Peer, topic: Topic, text: Text?) {
+pub fn publish(broker: settings.Peer, topic: Topic, text: List<u8>?) {
   publisher = open(broker)
-  if text is some(given) { return publisher.publish(topic, given.bytes) }
+  if text is some(given) { return publisher.publish(topic, given) }
   io.each_stdin_line(line => publisher.publish(topic, line))
 }
 
