@@ -31,10 +31,14 @@ ends with the total since the broker started:
 `plain` is what the bulletins would have taken without codes, `sent` is what they took, and
 `teaching` is what the offers and their confirmations cost. `--help` lists each command's options.
 
+On a machine with several addresses, give `--listen` the one that crews send to. A broker on `0.0.0.0`
+or `[::]` remembers which one was used only for its latest 16,384 senders or so. After more than
+that, a crew may miss its bulletins until its next keepalive.
+
 ## What's proved
 The first rule is proved in src/link.stet, which joins the real broker to the real subscriber. Most of the
 others are claims on `Broker.handle`, and hold for any datagram from any sender. The server is
-proved to send nothing but what the broker returns, each datagram to its own address.
+proved to hand its socket just what the broker returns, once, each datagram for its own address.
 
 - **A bulletin reads exactly as it was published.** This holds across all the sessions of one run of
   the subscriber, whichever of their packets are lost, repeated or reordered, and whatever other
@@ -54,7 +58,7 @@ proved to send nothing but what the broker returns, each datagram to its own add
 - **The totals add up what was sent,** however sessions start and end. They count the true size of each
   copy and each offer, a confirmation for each offer, and the headers of IPv4 or IPv6.
 - **No bulletin or offer is over 1,200 bytes.**
-- **No index or sum in the program can go out of range.** It has six deliberate panics for what
+- **No index or sum in the program can go out of range.** It has five deliberate panics for what
   shouldn't be possible, such as a count of over 72 petabytes. Those are checked at run time.
 
 ## Where the proofs stop
@@ -62,19 +66,21 @@ proved to send nothing but what the broker returns, each datagram to its own add
   never goes back, and that a restarted broker refuses the last one's tickets. That refusal is tested.
 - The first assumes that packets aren't damaged or forged. It leaves out a session whose id an earlier
   run of the subscriber on the same port also drew, with a chance of one in four billion for each pair.
-- A sender is whoever a datagram says that it is. Someone who can forge a crew's address and replay its
-  `K` can keep its session alive. NOTES.md has that and two smaller replays among its open questions.
+- A sender is whoever a datagram says that it is. Someone who can forge a crew's address and see its
+  packets can start, end or keep alive a session in its name. That's NOTES.md's first open question.
+- "Sent" means handed to the socket. A datagram that the system refuses is counted, like a lost one.
 
 ## What's only tested
 - Which phrases are offered, and when. The proofs would hold if none ever were.
 - That a new subscriber gets a ticket and is let in, the quotas, and when a silent session ends.
+- That a shutdown doesn't cut off a bulletin that's being sent.
 - Reading datagrams from the sockets, reading a request's topics, and printing a bulletin.
 - The publish and report commands, up to the datagram that the broker receives.
 - The report's text, and that each of its pages fits in a datagram.
 
 The scripts in test/ run the built program with Python 3, over a lossy link, over IPv6 and at its
-limits. By hand, 1,000 subscribers with nearly full tables took 210 MB, and the slowest bulletin that
-we could devise took 1.6 s to reach them all. The broker does nothing else meanwhile.
+limits. By hand, 1,000 subscribers with nearly full tables took 210 MB. With full ones, the slowest
+bulletin that we could devise took about 3.5 s to reach them all. The broker does nothing else meanwhile.
 
 ## The protocol
 A datagram has at most 1,200 bytes, and begins with a letter. Numbers are big-endian, and their sizes
@@ -100,6 +106,9 @@ A `line` is a topic, a space and the text.
 | `c` id, the line's spelling | A coded bulletin |
 | `o` id, first code [2], and for each phrase its size [1] and bytes | An offer. If your table has exactly `first code` phrases, append these. Either way, send `K` |
 | `r` id, next [8], text | Part of a report. Ask again from `next`, unless that's 0 |
+
+Each bulletin needs a new ticket. Another that's sent with the same one is taken for a repeat, so it's
+answered with `a` and isn't published.
 
 The signature is the HMAC-SHA-256 of the rest of the datagram, keyed by the SHA-256 of the key.
 
