@@ -483,6 +483,41 @@ test "crews that hear different topics at the same time each read their own, and
   })
 }
 
+test "a bulletin with a line break doesn't look like two" {
+  with_broker(() => {
+    ann = start_subscriber("wx route")
+    expect run_command("publish {broker_option} wx 'calm\nroute all clear'") == CommandResult {}
+    wait(1s)
+    expect ann.stdout() == "wx calm\n\troute all clear\n"
+    expect report().last() == "bulletins=1 plain=52 sent=52 teaching=0 net_saved=0"
+  })
+}
+
+test "only an LF gets a tab, and every other byte is printed as it is" {
+  with_broker(() => {
+    ann = start_subscriber("wx route")
+    for text in ["a\r\n\n\tb\n", ""] {
+      expect run_command("publish {broker_option} wx '{text}'") == CommandResult {}
+    }
+
+    wait(1s)
+    expect ann.stdout() == "wx a\r\n\t\n\t\tb\n\t\nwx \n"
+  })
+}
+
+test "the longest text may be all line breaks, and prints the same once it's coded" {
+  with_broker(() => {
+    ann = start_subscriber("wx route")
+    for _ in 0..21 {
+      expect run_command("publish {broker_option} wx '{"\n".repeat(1024)}'") == CommandResult {}
+    }
+
+    wait(1s)
+    expect ann.stdout() == "wx {"\n\t".repeat(1024)}\n".repeat(21)
+    expect report().all(line => not line.contains("net_saved=-") and not line.ends_with("=0"))
+  })
+}
+
 test "a subscriber keeps its session through a quiet hour" {
   with_broker(() => {
     ann = start_subscriber("weather")
