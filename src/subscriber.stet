@@ -6,6 +6,7 @@ import tasks
 import ./bulletin { Topics }
 import ./connection { Connection }
 import ./packet { Notice, Request }
+import ./printout
 import ./reader { Reader }
 import ./ticket { Id, Ticket }
 
@@ -44,6 +45,12 @@ pub fn Subscriber.new(topics: Topics, keepalive: Keepalive) -> Subscriber {
 
 // Returns after SIGTERM or SIGINT.
 pub fn run(broker: settings.Peer, topics: Topics, keepalive: Keepalive) {
+  // Nothing is printed but the frame of the line that has just been read.
+  claim never uses Stdout except [io.write_stdout]
+  claim before io.write_stdout(bytes) {
+    last Subscriber.receive returned some(line) and bytes == printout.frame(line)
+  }
+
   _serving = serving.begin()
   link = connection.open(broker)
   var subscriber = Subscriber.new(topics, keepalive)
@@ -73,7 +80,7 @@ fn Subscriber.listen(edit self, link: Connection) {
     if now >= @next_request { link.send(@request(now)) }
     notice = link.receive(@next_request) else continue
     line = @receive(notice, Clock.monotonic()) else continue
-    io.write_stdout(concat([line, "\n"])) catch io.Error { reason: :canceled, .. } { return }
+    io.write_stdout(printout.frame(line)) catch io.Error { reason: :canceled, .. } { return }
   }
 }
 
