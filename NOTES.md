@@ -22,8 +22,6 @@ SPEC.md is silent on these. Each says what the program does until the owner deci
 - **Should what's sent to a crew be signed?** Nothing is, or encrypted. So someone who can forge the
   broker's address can forge a bulletin. An offer that's forged, or damaged in a way that UDP's
   checksum misses, garbles its phrases for the rest of the session.
-- **May a bulletin hold a line break?** It may, and it's printed as it is. So one bulletin can look like
-  two, the second with any topic.
 - **Should tiny bulletins be taught?** They are. A coded copy carries a 4-byte id, which the choice of
   phrases leaves out, so some codes never pay. 5,000 bulletins like `wx -47 18` lost about 1 KB net.
 - **What is "net"?** The bytes that coded copies saved, less every offer and the confirmation that it
@@ -39,10 +37,12 @@ SPEC.md is silent on these. Each says what the program does until the owner deci
 5. No shorter spelling could have been made from the codes that I've confirmed.
 6. The savings that are reported count what it cost to teach me the codes.
 7. A stranger can't run up my bill, by publishing, by replaying a packet or by subscribing in my name.
+8. From what my subscriber prints, I can tell where each bulletin begins, and get back exactly its
+   topic and text.
 
 ## Other rules
 - A topic is 1 to 64 bytes of UTF-8 with no space or ASCII control character, and is matched exactly.
-  A subscriber has 1 to 16 topics. A bulletin's text is any 0 to 1,024 bytes, and is printed as it is.
+  A subscriber has 1 to 16 topics. A bulletin's text is any 0 to 1,024 bytes, line breaks included.
   `publish` drops each line's LF or CR LF from its standard input, and a byte-order mark at the start.
 - A phrase has 4 to 255 bytes. It's offered once repeating it has cost more than teaching it would,
   judged by the last 8 KB that had no codes. So net savings dip below zero after the first offer.

@@ -35,6 +35,19 @@ On a machine with several addresses, give `--listen` the one that crews send to.
 or `[::]` remembers which one was used only for its latest 16,384 senders or so. After more than
 that, a crew may miss its bulletins until its next keepalive.
 
+## Reading a subscriber's output
+A bulletin is printed as its topic, a space, its text and an LF, with one tab added after each LF in
+the text. Every other byte, CR included, is printed as it is. No topic begins with a tab, so a line
+starts a bulletin just when it doesn't begin with one. The tabs aren't sent, and count toward no limit
+or total.
+
+To get the exact text back, split the output at each LF that no tab follows. In each part, drop the one
+tab after each LF. The topic is then what comes before the first space, and the text is all that comes
+after it. In Python, with the output as bytes:
+
+    for part in re.split(rb"\n(?!\t)", output)[:-1]:
+        topic, text = part.replace(b"\n\t", b"\n").split(b" ", 1)
+
 ## What's proved
 The first rule is proved in src/link.stet, which joins the real broker to the real subscriber. Most of the
 others are claims on `Broker.handle`, and hold for any datagram from any sender. The server is
@@ -44,6 +57,8 @@ proved to hand its socket just what the broker returns, once, each datagram for 
   the subscriber, whichever of their packets are lost, repeated or reordered, and whatever other
   addresses send. Sessions may expire, the broker may restart, and packets may be left over from
   earlier runs of the subscriber. A bulletin that was coded for one of those runs is dropped.
+- **What's printed for a bulletin gives back exactly its topic and text,** and shows where the next one
+  begins. The subscriber prints nothing else to its standard output.
 - **A copy uses only codes that the subscriber has confirmed,** from its own address, with its
   session's id and the size of the whole table.
 - **A code never changes its meaning** within a session, at either end.
@@ -74,7 +89,8 @@ proved to hand its socket just what the broker returns, once, each datagram for 
 - Which phrases are offered, and when. The proofs would hold if none ever were.
 - That a new subscriber gets a ticket and is let in, the quotas, and when a silent session ends.
 - That a shutdown doesn't cut off a bulletin that's being sent.
-- Reading datagrams from the sockets, reading a request's topics, and printing a bulletin.
+- Reading datagrams from the sockets, reading a request's topics, and that each bulletin that's read
+  is printed, once.
 - The publish and report commands, up to the datagram that the broker receives.
 - The report's text, and that each of its pages fits in a datagram.
 

@@ -510,9 +510,9 @@ test "the longest text may be all line breaks, and prints the same once it's cod
     ann = start_subscriber("wx route")
     for _ in 0..21 {
       expect run_command("publish {broker_option} wx '{"\n".repeat(1024)}'") == CommandResult {}
+      wait(1s)  // This gives the crew time to confirm an offer.
     }
 
-    wait(1s)
     expect ann.stdout() == "wx {"\n\t".repeat(1024)}\n".repeat(21)
     expect report().all(line => not line.contains("net_saved=-") and not line.ends_with("=0"))
   })
