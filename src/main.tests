@@ -1,6 +1,7 @@
 // These tests run the real main on a simulated network and clock.
 import sha256
 import tasks
+import unix { SignalKind }
 import server/scenarios {
   CommandResult, HostProcess, becomes_true, checkpoint, host, kill, main_host, start, run_command,
   send_sigterm, start_command, udp_connect_to, udp_listen_at, wait, write_bytes,
@@ -616,6 +617,42 @@ test "a subscriber says goodbye three times, in case some are lost" {
     _ = next_request(:ticket(Ticket { id, stamp: 1, seal: 2 }))
     ann.signal(:term)
     expect received("broker") == List.filled(3, Request.leave(id).encode())
+  })
+}
+
+// Each signal that asks a program to stop, alone or with another right behind it. A terminal that
+// closes may send two hangups.
+fn stop_signals() -> List<SignalKind> {
+  kinds: List<SignalKind> = [:term, :int, :hup]
+  [each(kinds)] + if each(false, true) { [each(kinds)] } else { [] }
+}
+
+test "whichever signal stops a subscriber, at whatever stage, it says goodbye" {
+  with_broker(() => {
+    udp_listen_at("broker", 9000)
+    ann = start_command("subscribe --broker 127.0.0.1:9000 wx")
+    some(:hello(id)) = next_request() else panic("no hello")
+    _ = next_request(:ticket(Ticket { id, stamp: 1, seal: 2 }))
+    notices: List<Notice> = [:accepted(id), :offer(id, 0, ["wx calm".bytes]), :coded(id, [0x0e])]
+    for notice in notices[..each(0..=3)] { _ = next_request(notice, within: 100ms) }
+
+    for signal in stop_signals() { ann.signal(signal) }
+    expect received("broker") == List.filled(3, Request.leave(id).encode())
+    expect ann.exit_code() == 0
+  })
+}
+
+test "whichever signal stops a broker, it tells its crews and prints the total" {
+  with_broker(() => {
+    server = start_command("serve --listen 127.0.0.1:9000")
+    wait(1s)
+    udp_connect_to("crew", 9000)
+    _ = subscribe("crew", 1)
+
+    for signal in stop_signals() { server.signal(signal) }
+    expect received("crew") == [Notice.refused(1, :no_session).encode()]
+    expect server.exit_code() == 0
+    expect server.stdout().ends_with("total bulletins=0 plain=0 sent=0 teaching=0 net_saved=0\n")
   })
 }
 

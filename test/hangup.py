@@ -73,6 +73,21 @@ def a_broker_whose_terminal_closes_tells_its_crews():
         assert all(crew.recv(2000) == b"xcrew\1" for crew in crews)
 
 
+# Output that can't be written holds up neither the goodbyes nor the exit for long.
+def a_broker_stops_alike_when_it_cannot_print(stop, is_stalled):
+    near, far = pty.openpty() if is_stalled else os.pipe()
+    with open(near, "rb") as output, started(SERVE, far, far) as server:
+        assert b"listening" in output.readline()
+        crew = join()
+        if is_stalled:
+            termios.tcflow(far, termios.TCOOFF)
+        else:
+            output.close()
+        os.close(far)
+        server.send_signal(stop)
+        assert server.wait(30) == 101 and crew.recv(2000) == b"xcrew\1"
+
+
 def both_carry_on_under_nohup():
     with started(["nohup", *SERVE]) as server:
         assert b"listening" in server.stdout.readline()
@@ -95,3 +110,6 @@ both_carry_on_under_nohup()
 a_subscriber_whose_terminal_closes_stops_paying()
 both_say_goodbye_at_sighup()
 a_broker_whose_terminal_closes_tells_its_crews()
+for stop in [signal.SIGTERM, signal.SIGHUP]:
+    for is_stalled in [False, True]:
+        a_broker_stops_alike_when_it_cannot_print(stop, is_stalled)
