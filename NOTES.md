@@ -51,8 +51,10 @@ SPEC.md is silent on these. Each says what the program does until the owner deci
 - A table holds 1,042 phrases. A full one stays in use and learns no more, until the subscriber is
   restarted.
 - A subscriber tells the broker that it's there every 5 minutes. After 30 minutes of silence its
-  session ends, and until then it's still sent bulletins. It says goodbye at SIGTERM or Ctrl-C, but not
-  when its terminal is closed.
+  session ends, and until then it's still sent bulletins.
+- SIGTERM, Ctrl-C and a hangup (SIGHUP, or a closed terminal) all stop `subscribe` and `serve` alike.
+  The goodbyes go out even if nothing can be printed. The exit code is 0, unless output was lost, as a
+  broker's totals are when its terminal is gone. Under `nohup`, both ignore a hangup.
 - Nothing is saved. A subscriber whose session has ended subscribes again by itself, with an empty
   table, and misses what's published meanwhile. It's told of a clean shutdown at once, and finds out
   about a crash at its next keepalive. It has to be restarted if its own machine's address changes.

@@ -31,6 +31,9 @@ ends with the total since the broker started:
 `plain` is what the bulletins would have taken without codes, `sent` is what they took, and
 `teaching` is what the offers and their confirmations cost. `--help` lists each command's options.
 
+SIGTERM, Ctrl-C or closing the terminal stops a subscriber or the broker, which first tells the other
+end. To keep one running when its terminal closes, start it under `nohup`.
+
 On a machine with several addresses, give `--listen` the one that crews send to. A broker on `0.0.0.0`
 or `[::]` remembers which one was used only for its latest 16,384 senders or so. After more than
 that, a crew may miss its bulletins until its next keepalive.
@@ -88,15 +91,17 @@ proved to hand its socket just what the broker returns, once, each datagram for 
 ## What's only tested
 - Which phrases are offered, and when. The proofs would hold if none ever were.
 - That a new subscriber gets a ticket and is let in, the quotas, and when a silent session ends.
-- That a shutdown doesn't cut off a bulletin that's being sent.
+- That a signal or a closed terminal brings the goodbyes, and that a shutdown doesn't cut off a
+  bulletin that's being sent.
 - Reading datagrams from the sockets, reading a request's topics, and that each bulletin that's read
   is printed, once.
 - The publish and report commands, up to the datagram that the broker receives.
 - The report's text, and that each of its pages fits in a datagram.
 
-The scripts in test/ run the built program with Python 3, over a lossy link, over IPv6 and at its
-limits. By hand, 1,000 subscribers with nearly full tables took 210 MB. With full ones, the slowest
-bulletin that we could devise took about 3.5 s to reach them all. The broker does nothing else meanwhile.
+The scripts in test/ run the built program with Python 3, over a lossy link, over IPv6, on terminals
+that close and at its limits. By hand, 1,000 subscribers with nearly full tables took 210 MB. With full
+ones, the slowest bulletin that we could devise took about 3.5 s to reach them all. The broker does
+nothing else meanwhile.
 
 ## The protocol
 A datagram has at most 1,200 bytes, and begins with a letter. Numbers are big-endian, and their sizes

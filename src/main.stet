@@ -9,6 +9,7 @@ import ./bulletin { Topic, Topics }
 import ./publisher
 import ./roster { Quota }
 import ./serve
+import ./stopping
 import ./subscriber { Keepalive }
 
 // Sends bulletins over UDP, in a shorthand that it agrees with each subscriber.
@@ -38,10 +39,12 @@ fn main() {
   match cli.read<Command>("shorthand") {
     :serve(options) => {
       quota = Quota { total: options.max_subscribers, per_network: options.max_per_address }
-      serve.run(options.listen, quota)
+      stopping.run(hangups => serve.run(options.listen, quota, hangups))
     }
-    :subscribe(topics, options) =>
-      subscriber.run(options.broker, topics.map(topic => as_typed(topic)), options.keepalive)
+    :subscribe(topics, options) => {
+      typed = topics.map(topic => as_typed(topic))
+      stopping.run(hangups => subscriber.run(options.broker, typed, options.keepalive, hangups))
+    }
     :publish(topic, text, remote) =>
       publisher.publish(remote.broker, as_typed(topic), text.map(it => system.raw_name_bytes(it)))
     :report(remote) => publisher.report(remote.broker)

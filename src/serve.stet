@@ -1,18 +1,19 @@
 // Runs the broker on a socket. One task owns all of its state, and takes one datagram at a time.
 import error
 import net
-import serving
+import sockets { SignalQueue }
 import tasks
 import ./broker { Broker }
 import ./packet { Outgoing }
 import ./roster { Quota, Roster }
 import ./signing
+import ./stopping
 import ./ticket { Issuer }
 
 const expiry_interval = 10s
 
-// Returns after SIGTERM or SIGINT.
-pub fn run(address: net.Address, quota: Quota) {
+// Returns once it has been asked to stop, and has said goodbye.
+pub fn run(address: net.Address, quota: Quota, hangups: SignalQueue) {
   // Nothing is sent but what the broker returns, which is what its claims are about.
   claim never uses Udp except [send_all, net.listen_udp, Udp.receive]
   claim before send_all(_, outgoing) {
@@ -27,13 +28,12 @@ pub fn run(address: net.Address, quota: Quota) {
   }
 
   key = signing.key_from_env()
-  _serving = serving.begin()
   socket = net.listen_udp(address.host, address.port)
   var secret = [u8(0); 16]
   secret[..].copy_from(Random.bytes(16))
   var broker = Broker.new(key, Issuer.new(secret, Clock.monotonic()), Roster.new(quota))
   Console.line("listening on {address}")
-  tasks.cancel_when(() => relay(socket, edit broker), () => { _ = Signal.wait_for_term() })
+  tasks.cancel_when(() => relay(socket, edit broker), () => stopping.wait(hangups))
   send_all(socket, broker.shut_down())
 }
 

@@ -1,13 +1,14 @@
 // The subscribe command. It keeps a session with the broker, and prints each bulletin.
 import io
-import serving
 import settings
+import sockets { SignalQueue }
 import tasks
 import ./bulletin { Topics }
 import ./connection { Connection }
 import ./packet { Notice, Request }
 import ./printout
 import ./reader { Reader }
+import ./stopping
 import ./ticket { Id, Ticket }
 
 // How long to wait for an answer while subscribing. It doubles with each request.
@@ -43,18 +44,17 @@ pub fn Subscriber.new(topics: Topics, keepalive: Keepalive) -> Subscriber {
   Subscriber { topics, keepalive, reader, id }
 }
 
-// Returns after SIGTERM or SIGINT.
-pub fn run(broker: settings.Peer, topics: Topics, keepalive: Keepalive) {
+// Returns once it has been asked to stop, and has said goodbye.
+pub fn run(broker: settings.Peer, topics: Topics, keepalive: Keepalive, hangups: SignalQueue) {
   // Nothing is printed but the frame of the line that has just been read.
   claim never uses Stdout except [io.write_stdout]
   claim before io.write_stdout(bytes) {
     last Subscriber.receive returned some(line) and bytes == printout.frame(line)
   }
 
-  _serving = serving.begin()
   link = connection.open(broker)
   var subscriber = Subscriber.new(topics, keepalive)
-  tasks.cancel_when(() => subscriber.listen(link), () => { _ = Signal.wait_for_term() }) catch e {
+  tasks.cancel_when(() => subscriber.listen(link), () => stopping.wait(hangups)) catch e {
     subscriber.leave(link)
     fail e
   }
