@@ -291,6 +291,26 @@ test "a request that's repeated or replayed publishes nothing more" {
   })
 }
 
+test "another bulletin with a spent ticket is refused, and changes nothing" {
+  with_broker(() => {
+    ann = start_subscriber("wx route")
+    first = Command.publish(Bulletin { topic: "wx", text: "first".bytes })
+    second = Command.publish(Bulletin { topic: "wx", text: "second".bytes })
+    rerouted = Command.publish(Bulletin { topic: "route", text: "first".bytes })
+    ticket = get_ticket("base", 9)
+    for command in [first, first, second, rerouted, first] {
+      expect ask("base", signed(ticket, command))
+        == if command == first { :accepted(9) } else { :refused(9, :bad_ticket) }
+    }
+
+    expect ann.stdout() == "wx first\n"
+    expect report().last() is some(total) and total.starts_with("bulletins=1 ")
+
+    expect ask("base", signed(get_ticket("base", 9), second)) == :accepted(9)
+    expect ann.stdout() == "wx first\nwx second\n"
+  })
+}
+
 // The proof in link.stet assumes this.
 test "a request can't be replayed to a restarted broker" {
   with_broker(() => {
