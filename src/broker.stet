@@ -6,6 +6,8 @@ import ./roster { Roster, Subscriber, carries_on, cost_of, has_confirmed, is_new
 import ./signing { SharedKey }
 import ./ticket { Issuer, Ticket }
 
+pub data Publication { sender: net.Peer, ticket: Ticket, bulletin: Bulletin }
+
 // A receipt is the stamp of the latest ticket that an address has published with. It's kept until
 // that ticket has expired.
 pub type Broker {
@@ -13,7 +15,9 @@ pub type Broker {
   tickets: Issuer,
   pub readonly roster: Roster,
   receipts: Map<net.Peer, u64> = Map(),
+  history: ProofOnly<List<Publication>> = proof_only([]),  // all that has gone out
 }
+  claim every pub method except [handle] { @history == old @history }
   claim every pub method except [expire] {
     @keeps_spent(old self, from: MonotonicTime.distant_past())
   }
@@ -104,6 +108,8 @@ spec fn is_just_an_answer(sent: [Outgoing], sender: net.Peer) -> Bool {
 }
 
 pub fn Broker.new(key: SharedKey, tickets: Issuer, roster: Roster) -> Broker {
+  claim result.history.is_empty()
+
   Broker { key, tickets, roster }
 }
 
@@ -125,6 +131,22 @@ pub fn Broker.handle(
       and asked is some(:command(ticket, _, _))
       and @is_spent(:publishing, sender, ticket.stamp, MonotonicTime.distant_past())
     none => is_just_an_answer(result, sender) and @roster.tally() == (old @roster).tally()
+  }
+
+  // The history gains a bulletin just when it goes out, and no other bulletin is ever accepted. One
+  // that doesn't go out changes nothing.
+  claim if asked is some(:command(ticket, _, :publish(published))) {
+    publication = Publication { sender, ticket, bulletin: published }
+    (if (old self).bulletin_in(sender, asked, now) is none {
+      identical(self, old self)
+    } else {
+      @history == old @history + [publication]
+    })
+      and every each in result {
+        if each.notice is :accepted(_) { @history.has(publication) }
+      }
+  } else {
+    @history == old @history
   }
 
   // Only a subscriber's own requests start, confirm or end its session. Starting it spends a
@@ -226,6 +248,7 @@ fn Broker.publish_once(
   }
 
   @receipts[sender] = spent.stamp
+  @history = proof_only(@history + [Publication { sender, ticket: spent, bulletin: published }])
   outgoing.append(@roster.distribute(published.topic, published.line(), now))
   outgoing
 }
