@@ -39,6 +39,7 @@ SPEC.md is silent on these. Each says what the program does until the owner deci
 7. A stranger can't run up my bill, by publishing, by replaying a packet or by subscribing in my name.
 8. From what my subscriber prints, I can tell where each bulletin begins, and get back exactly its
    topic and text.
+9. If the broker answers `a` to a bulletin, then that very bulletin has gone out, once, for that ticket.
 
 ## Other rules
 - A topic is 1 to 64 bytes of UTF-8 with no space or ASCII control character, and is matched exactly.

@@ -70,6 +70,8 @@ proved to hand its socket just what the broker returns, once, each datagram for 
   for its sender.** Then each subscriber to its topic is sent one copy, and nobody else is sent any.
   The signature covers every other byte of the request.
 - **A ticket publishes at most one bulletin, and starts at most one session,** however it's replayed.
+- **If the broker answers `a` to a bulletin, that very bulletin has gone out** for that ticket. A
+  bulletin that doesn't go out changes nothing.
 - **No request starts, confirms or ends the session of another address.** Starting one takes a ticket
   that was sealed for that address.
 - **A request without the key gets at most one datagram back,** which is no larger than it was.
@@ -93,6 +95,7 @@ proved to hand its socket just what the broker returns, once, each datagram for 
 - That a new subscriber gets a ticket and is let in, the quotas, and when a silent session ends.
 - That a signal or a closed terminal brings the goodbyes, and that a shutdown doesn't cut off a
   bulletin that's being sent.
+- That a publisher is answered, and which reason a refusal gives.
 - Reading datagrams from the sockets, reading a request's topics, and that each bulletin that's read
   is printed, once.
 - The publish and report commands, up to the datagram that the broker receives.
@@ -128,8 +131,9 @@ A `line` is a topic, a space and the text.
 | `o` id, first code [2], and for each phrase its size [1] and bytes | An offer. If your table has exactly `first code` phrases, append these. Either way, send `K` |
 | `r` id, next [8], text | Part of a report. Ask again from `next`, unless that's 0 |
 
-Each bulletin needs a new ticket. Another that's sent with the same one is taken for a repeat, so it's
-answered with `a` and isn't published.
+Each bulletin needs a new ticket. A repeat, with the same ticket, topic and text, isn't published again.
+It's answered with `a`, until the ticket expires or its address publishes with a later one, and then
+with `x`, reason 2. Any other bulletin with a spent ticket gets `x`, reason 2, and changes nothing.
 
 The signature is the HMAC-SHA-256 of the rest of the datagram, keyed by the SHA-256 of the key.
 

@@ -8,15 +8,15 @@ import ./ticket { Issuer, Ticket }
 
 pub data Publication { sender: net.Peer, ticket: Ticket, bulletin: Bulletin }
 
-// A receipt is the stamp of the latest ticket that an address has published with. It's kept until
-// that ticket has expired.
+// A receipt is the latest publication from an address. It's kept until its ticket has expired.
 pub type Broker {
   key: SharedKey,
   tickets: Issuer,
   pub readonly roster: Roster,
-  receipts: Map<net.Peer, u64> = Map(),
+  receipts: Map<net.Peer, Publication> = Map(),
   history: ProofOnly<List<Publication>> = proof_only([]),  // all that has gone out
 }
+  claim every _, receipt in @receipts { @history.has(receipt) }
   claim every pub method except [handle] { @history == old @history }
   claim every pub method except [expire] {
     @keeps_spent(old self, from: MonotonicTime.distant_past())
@@ -32,7 +32,12 @@ pub spec fn Broker.is_spent(
   stamp: u64,
   now: MonotonicTime,
 ) -> Bool {
-  latest = if purpose is :publishing { @receipts.get(sender) } else { @roster.stamp_at(sender) }
+  latest = if purpose is :publishing {
+    @receipts.get(sender)?.ticket.stamp
+  } else {
+    @roster.stamp_at(sender)
+  }
+
   (latest is some(used) and stamp <= used) or not @tickets.is_current(stamp, now)
 }
 
@@ -183,7 +188,7 @@ pub fn Broker.expire(edit self, now: MonotonicTime) {
   }
 
   @roster.expire(@tickets, now)
-  @receipts.retain((_, stamp) => @tickets.is_current(stamp, now))
+  @receipts.retain((_, receipt) => @tickets.is_current(receipt.ticket.stamp, now))
 }
 
 // Returns what tells the subscribers that their sessions are over, so that they subscribe again as
@@ -233,7 +238,8 @@ fn Broker.check_ticket(self, sender: net.Peer, ticket: Ticket, now: MonotonicTim
   if not @tickets.is_good(ticket, sender, now) { fail :bad_ticket }
 }
 
-// A publisher repeats its request until it's answered, and only the first copy counts.
+// A publisher repeats its request until it's answered, and only the first copy counts. Any other
+// bulletin needs a later ticket.
 fn Broker.publish_once(
   edit self,
   sender: net.Peer,
@@ -241,14 +247,15 @@ fn Broker.publish_once(
   published: Bulletin,
   now: MonotonicTime,
 ) -> List<Outgoing> fails Refusal {
+  publication = Publication { sender, ticket: spent, bulletin: published }
   var outgoing = reply(sender, :accepted(spent.id))
   if @receipts.get(sender) is some(receipt) {
-    if spent.stamp == receipt { return outgoing }
-    if spent.stamp < receipt { fail :bad_ticket }
+    if publication == receipt { return outgoing }
+    if spent.stamp <= receipt.ticket.stamp { fail :bad_ticket }
   }
 
-  @receipts[sender] = spent.stamp
-  @history = proof_only(@history + [Publication { sender, ticket: spent, bulletin: published }])
+  @history = proof_only(@history + [publication])
+  @receipts[sender] = publication
   outgoing.append(@roster.distribute(published.topic, published.line(), now))
   outgoing
 }
