@@ -51,6 +51,25 @@ after it. In Python, with the output as bytes:
     for part in re.split(rb"\n(?!\t)", output)[:-1]:
         topic, text = part.replace(b"\n\t", b"\n").split(b" ", 1)
 
+## Limits
+- **A lost bulletin isn't sent again.** Bulletins have no numbers, since those would cost bytes in every
+  packet, so a crew can't tell that one was lost, repeated or overtaken. Put the time in the text.
+- **Strangers can take the free seats, unless a firewall keeps them out.** Subscribing is open, and by
+  default ten addresses are enough to shut out the crews that come later.
+- **Tiny bulletins can end in a small net loss.** They're taught like any others, but a coded copy
+  carries a 4-byte id, so some codes never pay. 5,000 bulletins like `wx -47 18` lost about 1 KB.
+- **A crew has no key, and is known only by its address.** Someone who can forge that address can:
+  - subscribe the crew to any topics, or end its session, if they can also see its packets;
+  - replay a captured `K` after the crew has gone without its goodbye arriving, which keeps its
+    bulletins coming;
+  - have the broker send it a small answer for each `H` or `K`, which no report counts.
+- **What's sent to a crew isn't signed or encrypted.** Someone who can forge the broker's address can
+  forge a bulletin. If they can also see the crew's packets, they can forge an offer, or an `x` that
+  makes the subscriber give up its session and start another. An offer that's forged, or damaged in a
+  way that UDP's checksum misses, garbles its phrases for the rest of the session.
+- **A captured request for a report is answered again,** at its sender's address, for the two minutes
+  of its ticket.
+
 ## What's proved
 The first rule is proved in src/link.stet, which joins the real broker to the real subscriber. Most of the
 others are claims on `Broker.handle`, and hold for any datagram from any sender. The server is
@@ -87,12 +106,13 @@ proved to hand its socket just what the broker returns, once, each datagram for 
 - The first assumes that packets aren't damaged or forged. It leaves out a session whose id an earlier
   run of the subscriber on the same port also drew, with a chance of one in four billion for each pair.
 - A sender is whoever a datagram says that it is. Someone who can forge a crew's address and see its
-  packets can start, end or keep alive a session in its name. That's NOTES.md's first open question.
+  packets can start, end or keep alive a session in its name, as Limits says.
 - "Sent" means handed to the socket. A datagram that the system refuses is counted, like a lost one.
 
 ## What's only tested
 - Which phrases are offered, and when. The proofs would hold if none ever were.
-- That a new subscriber gets a ticket and is let in, the quotas, and when a silent session ends.
+- That a new subscriber gets a ticket and is let in, the quotas, what prolongs a session, and when a
+  silent one ends.
 - That a signal or a closed terminal brings the goodbyes, and that a shutdown doesn't cut off a
   bulletin that's being sent.
 - That a publisher is answered, and which reason a refusal gives.
