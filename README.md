@@ -124,7 +124,8 @@ proved to hand its socket just what the broker returns, once, each datagram for 
 The scripts in test/ run the built program with Python 3, over a lossy link, over IPv6, on terminals
 that close and at its limits. By hand, 1,000 subscribers with nearly full tables took 210 MB. With full
 ones, the slowest bulletin that we could devise took about 3.5 s to reach them all. The broker does
-nothing else meanwhile.
+nothing else meanwhile. It keeps each publishing address's latest bulletin for two minutes, and 30,000
+of the largest took 35 MB.
 
 ## The protocol
 A datagram has at most 1,200 bytes, and begins with a letter. Numbers are big-endian, and their sizes
