@@ -1,19 +1,37 @@
 # Notes
 
+## Open questions
+- **A keepalive may cross a copy that's still on its way.** The broker can't tell that from a loss. To
+  answer would cost a datagram while nothing is lost, and to keep quiet leaves a real loss to the
+  keepalive after. It keeps quiet just about the copies of the last moment: twice the round trip that
+  subscribing took, and 0.1 s, up to 3 s in all. A copy that's slower than that costs one small answer.
+  Is that the right balance?
+- **Is "at most 8 at a time" for all topics together?** It's taken to be. One topic has at most 6 of
+  the 8, so that a gap in another can still be asked for at once. A gap that's found while all 8 are
+  unanswered waits its turn.
+
 ## Rules that must always hold
 1. Every bulletin that reaches me reads exactly as it was published, whatever was lost, repeated or
    reordered before it. Forged and damaged packets are outside this rule.
 2. The broker never uses a code that I haven't confirmed.
 3. A code never changes its meaning during my session.
 4. My copy of a bulletin is never longer than the plain one.
-5. No shorter spelling could have been made from the codes that I've confirmed.
+5. No shorter spelling could have been made from the codes that I've confirmed. Rules 4 and 5 go by my
+   own session's forms, and hold for a bulletin that I fetch, by the codes confirmed by then.
 6. The savings that are reported count what it cost to teach me the codes.
 7. Nobody without the key can publish, no replay publishes a bulletin twice, and nobody who can't forge
-   my address can start, end or prolong my session. README.md says what a forger can do, of my address
-   or of the broker's.
+   my address or the broker's can start, end or prolong my session. README.md says what a forger can do.
 8. From what my subscriber prints, I can tell where each bulletin begins, and get back exactly its
    topic and text.
 9. If the broker answers `a` to a bulletin, then that very bulletin has gone out, once, for that ticket.
+   Fetching isn't publishing, here or in rule 7.
+10. With `--catch-up`, no bulletin is printed twice or out of its topic's order, and none is passed over
+    unless a `missed` line counts it or I'm told of a restart. This holds whatever is lost, repeated or
+    reordered, across all my sessions.
+11. With `--catch-up`, once the link works again, I get every bulletin that I'm due and the broker still
+    keeps, exactly as it was published.
+12. Without the key, only a request from a catching-up session's own address, with its id, brings more
+    than one datagram, or more bytes than it had. It brings only that session's topics, to that address.
 
 ## Other rules
 - Publishing needs the key. Subscribing is open to anyone who can receive at their own address.
@@ -22,6 +40,20 @@
 - "Net" is the bytes that coded copies saved, less every offer and the confirmation that it asks for,
   with their IP and UDP headers. Subscribing and keeping a session alive aren't counted, since a broker
   without codes needs those too.
+- `catch_up` is the bytes, with headers, of a session's requests for bulletins that reach the broker,
+  and of all that it sends in answer to those or to a keepalive. It's no part of the net. A request for
+  a session that has ended is counted nowhere.
+- The broker keeps each topic's latest 100 bulletins, or `--keep`, whether or not anyone subscribes.
+- With `--catch-up N`, each topic begins with its latest N kept bulletins, and has every one that's
+  published after the first `subscribed`. After a restart it begins with the new broker's first.
+- A gap is asked for as soon as a later copy or a keepalive shows it, and only its own topic waits. A
+  bulletin that the subscriber has is never asked for. An unanswered request is repeated after 3
+  seconds, and that wait doubles up to a minute, as it does when subscribing.
+- While nothing is lost, catching up takes no more datagrams. A copy or a keepalive is up to 8 bytes
+  longer. After a topic's first 4,294,967,295 bulletins, its copies take 8 more, to keep rule 10.
+- Fetched bulletins teach no phrases and bring no offers, and fetching doesn't keep a session alive.
+- Bulletins that are still waiting when a subscriber is stopped aren't printed. One that can't write a
+  `missed` line, or word of a restart, says goodbye and exits with 1, as when it can't print.
 - A topic is 1 to 64 bytes of UTF-8 with no space or ASCII control character, and is matched exactly.
   A subscriber has 1 to 16 topics. A bulletin's text is any 0 to 1,024 bytes, line breaks included.
   `publish` drops each line's LF or CR LF from its standard input, and a byte-order mark at the start.
@@ -37,8 +69,9 @@
   The goodbyes go out even if nothing can be printed. The exit code is 0, unless output was lost, as a
   broker's totals are when its terminal is gone. Under `nohup`, both ignore a hangup.
 - Nothing is saved. A subscriber whose session has ended subscribes again by itself, with an empty
-  table, and misses what's published meanwhile. It's told of a clean shutdown at once, and finds out
-  about a crash at its next keepalive. It has to be restarted if its own machine's address changes.
+  table. With `--catch-up` it carries on where it was, and otherwise it misses what's published
+  meanwhile. It's told of a clean shutdown at once, and finds out about a crash at its next request. It
+  has to be restarted if its own machine's address changes.
 - The broker takes 1,000 sessions, and 100 from one IPv4 address or IPv6 /48, unless its options say
   otherwise. A subscriber that has left still counts for two minutes.
 - At a shutdown, the broker first finishes sending any bulletin that it has accepted.
