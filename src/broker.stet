@@ -1,5 +1,6 @@
 // What the broker does about each datagram. Nothing here waits or touches the network.
 import net
+import ./archive { Archive }
 import ./bulletin { Bulletin }
 import ./packet { Notice, Outgoing, Refusal, Request }
 import ./roster { Roster, Subscriber, carries_on, cost_of, has_confirmed, is_new }
@@ -13,6 +14,7 @@ pub type Broker {
   key: SharedKey,
   tickets: Issuer,
   pub readonly roster: Roster,
+  pub readonly archive: Archive,
   receipts: Map<net.Peer, Publication> = Map(),
   history: ProofOnly<List<Publication>> = proof_only([]),  // all that has gone out
 }
@@ -112,10 +114,10 @@ spec fn is_just_an_answer(sent: [Outgoing], sender: net.Peer) -> Bool {
   }
 }
 
-pub fn Broker.new(key: SharedKey, tickets: Issuer, roster: Roster) -> Broker {
+pub fn Broker.new(key: SharedKey, tickets: Issuer, roster: Roster, archive: Archive) -> Broker {
   claim result.history.is_empty()
 
-  Broker { key, tickets, roster }
+  Broker { key, tickets, roster, archive }
 }
 
 // Returns what to send. A datagram that isn't a request is ignored.
@@ -256,6 +258,7 @@ fn Broker.publish_once(
 
   @history = proof_only(@history + [publication])
   @receipts[sender] = publication
+  _ = @archive.add(published)
   outgoing.append(@roster.distribute(published.topic, published.line(), now))
   outgoing
 }

@@ -12,7 +12,12 @@ fn crew() -> net.Peer { fake_sender([10, 0, 0, 1], 4000) }
 fn base() -> net.Peer { fake_sender([10, 0, 0, 2], 4000) }
 
 fn new_broker(now: MonotonicTime) -> Broker {
-  Broker.new(key(), Issuer.new([2; 16], now), Roster.new(Quota { total: 9, per_network: 9 }))
+  Broker.new(
+    key(),
+    Issuer.new([2; 16], now),
+    Roster.new(Quota { total: 9, per_network: 9 }),
+    Archive.new(3),
+  )
 }
 
 // Returns the notices that a request causes, whoever they go to.
@@ -103,4 +108,16 @@ test "whatever a stranger sends, from whatever address, a crew still gets its bu
   expect sent.filter(each => each.to == crew()).map(each => each.notice)
     == [:plain("wx calm".bytes)]
   expect broker.shut_down().any(each => each.to == crew())
+}
+
+test "a bulletin is kept once, though nobody subscribes and its request is repeated" {
+  now = Clock.monotonic()
+  var broker = new_broker(now)
+  spent = broker.get_ticket(base(), 9, now)
+  for text in ["calm", "calm", "gale"] {
+    command = Command.publish(Bulletin { topic: "wx", text: text.bytes })
+    _ = broker.ask(base(), :command(spent, key().sign(spent, command), command), now)
+  }
+
+  expect broker.archive.count("wx") == 1 and broker.archive.line("wx", 0) == "wx calm".bytes
 }

@@ -12,8 +12,13 @@ pub type Body = List<u8> where it.size <= max_text_size
 
 pub data Bulletin { topic: Topic, text: Body }
 
+// How many bulletins the broker had accepted on the same topic before this one.
+pub type Number = Int where 0 <= it < 1 << 56
+
 // A bulletin travels as its topic, a space and its text.
-pub fn Bulletin.line(self) -> List<u8> { concat([@topic, " ", @text]) }
+pub type Line = List<u8> where it.size <= max_topic_size + 1 + max_text_size
+
+pub fn Bulletin.line(self) -> Line { concat([@topic, " ", @text]) }
 
 pub fn read(line: [u8]) -> Bulletin? {
   (topic, text) = line.cut(' ')

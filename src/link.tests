@@ -1,5 +1,6 @@
 import net { fake_sender }
 import random
+import ./archive { Archive }
 import ./bulletin { Bulletin }
 import ./packet { Command }
 import ./roster { Quota, Roster }
@@ -22,6 +23,7 @@ fn new_broker(run: u8, now: MonotonicTime) -> Broker {
     SharedKey.new([1; 32]),
     Issuer.new([run; 16], now),
     Roster.new(Quota { total: 9, per_network: 9 }),
+    Archive.new(3),
   )
 }
 

@@ -5,6 +5,7 @@ import cli
 import net
 import settings
 import system
+import ./archive { Depth }
 import ./bulletin { Topic, Topics }
 import ./publisher
 import ./roster { Quota }
@@ -23,6 +24,7 @@ data Serve {
   listen: net.Address,           // where subscribers and publishers send
   max_subscribers: Size = 1000,  // how many sessions there may be
   max_per_address: Size = 100,   // how many of them one IP address may have
+  keep: Depth = 100,             // how many of each topic's latest bulletins to keep
 }
 
 data Subscribe {
@@ -39,7 +41,7 @@ fn main() {
   match cli.read<Command>("shorthand") {
     :serve(options) => {
       quota = Quota { total: options.max_subscribers, per_network: options.max_per_address }
-      stopping.run(hangups => serve.run(options.listen, quota, hangups))
+      stopping.run(hangups => serve.run(options.listen, quota, options.keep, hangups))
     }
     :subscribe(topics, options) => {
       typed = topics.map(topic => as_typed(topic))

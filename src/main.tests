@@ -676,6 +676,13 @@ test "whichever signal stops a broker, it tells its crews and prints the total" 
   })
 }
 
+test "a broker keeps at most 1,000 bulletins of a topic" {
+  with_broker(["--keep", each("0", "1000")], () => {
+    outcome = run_command("serve --listen 127.0.0.1:9000 --keep={each(-1, 1001)}")
+    expect outcome.exit_code == 2 and outcome.stderr.contains("from 0 to 1000")
+  })
+}
+
 test "one address's quota doesn't shut out another" {
   with_broker(["--max-per-address", "1"], () => {
     _ = subscribe("ann", 1)

@@ -3,6 +3,7 @@ import error
 import net
 import sockets { SignalQueue }
 import tasks
+import ./archive { Archive, Depth }
 import ./broker { Broker }
 import ./packet { Outgoing }
 import ./roster { Quota, Roster }
@@ -13,7 +14,7 @@ import ./ticket { Issuer }
 const expiry_interval = 10s
 
 // Returns once it has been asked to stop, and has said goodbye.
-pub fn run(address: net.Address, quota: Quota, hangups: SignalQueue) {
+pub fn run(address: net.Address, quota: Quota, keep: Depth, hangups: SignalQueue) {
   // Nothing is sent but what the broker returns, which is what its claims are about.
   claim never uses Udp except [send_all, net.listen_udp, Udp.receive]
   claim before send_all(_, outgoing) {
@@ -31,7 +32,8 @@ pub fn run(address: net.Address, quota: Quota, hangups: SignalQueue) {
   socket = net.listen_udp(address.host, address.port)
   var secret = [u8(0); 16]
   secret[..].copy_from(Random.bytes(16))
-  var broker = Broker.new(key, Issuer.new(secret, Clock.monotonic()), Roster.new(quota))
+  var broker =
+    Broker.new(key, Issuer.new(secret, Clock.monotonic()), Roster.new(quota), Archive.new(keep))
   Console.line("listening on {address}")
   tasks.cancel_when(() => relay(socket, edit broker), () => stopping.wait(hangups))
   send_all(socket, broker.shut_down())
