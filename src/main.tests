@@ -130,7 +130,8 @@ test "at a shutdown, the broker tells its subscribers and prints the savings" {
     send_sigterm()
     expect since.exit_codes() == [0]
     expect received("ann") == [Notice.refused(1, :no_session).encode()]
-    expect since.output().ends_with("total bulletins=1 plain=41 sent=41 teaching=0 net_saved=0\n")
+    expect since.output()
+      .ends_with("total bulletins=1 plain=41 sent=41 teaching=0 net_saved=0 catch_up=0\n")
   })
 }
 
@@ -390,7 +391,7 @@ test "the report counts teaching, and keeps the total of sessions that have ende
 
     // A plain copy takes 28 + 80 bytes, a coded one 28 + 6, the offer 28 + 87 and its answer
     // 28 + 7.
-    summary = "bulletins=6 plain=648 sent=426 teaching=150 net_saved=72"
+    summary = "bulletins=6 plain=648 sent=426 teaching=150 net_saved=72 catch_up=0"
     expect report() == ["phrases=1 {summary}", summary]
 
     since = checkpoint()
@@ -431,7 +432,7 @@ test "the publish command sends its text, or each line of its input" {
     expect received_text("ann")
       == ["pweather calm, -40", "pweather gale", "pweather ", "pweather snow"]
     expect run_command("report {broker_option}").stdout
-      .ends_with("\ntotal bulletins=4 plain=165 sent=165 teaching=0 net_saved=0\n")
+      .ends_with("\ntotal bulletins=4 plain=165 sent=165 teaching=0 net_saved=0 catch_up=0\n")
   })
 }
 
@@ -495,7 +496,8 @@ test "crews that hear different topics at the same time each read their own, and
       for_bob.add("weather {forecast}\nroute {day}: {warning}\n")
     }
 
-    expect report().all(line => not line.contains("net_saved=-") and not line.ends_with("=0"))
+    expect report()
+      .all(line => not line.contains("net_saved=-") and not line.contains("net_saved=0 "))
     expect ann.stdout() == for_ann and bob.stdout() == for_bob
 
     ann.signal(:term)
@@ -510,7 +512,7 @@ test "a bulletin with a line break doesn't look like two" {
     expect run_command("publish {broker_option} wx 'calm\nroute all clear'") == CommandResult {}
     wait(1s)
     expect ann.stdout() == "wx calm\n\troute all clear\n"
-    expect report().last() == "bulletins=1 plain=52 sent=52 teaching=0 net_saved=0"
+    expect report().last() == "bulletins=1 plain=52 sent=52 teaching=0 net_saved=0 catch_up=0"
   })
 }
 
@@ -535,7 +537,8 @@ test "the longest text may be all line breaks, and prints the same once it's cod
     }
 
     expect ann.stdout() == "wx {"\n\t".repeat(1024)}\n".repeat(21)
-    expect report().all(line => not line.contains("net_saved=-") and not line.ends_with("=0"))
+    expect report()
+      .all(line => not line.contains("net_saved=-") and not line.contains("net_saved=0 "))
   })
 }
 
@@ -672,7 +675,8 @@ test "whichever signal stops a broker, it tells its crews and prints the total" 
     for signal in stop_signals() { server.signal(signal) }
     expect received("crew") == [Notice.refused(1, :no_session).encode()]
     expect server.exit_code() == 0
-    expect server.stdout().ends_with("total bulletins=0 plain=0 sent=0 teaching=0 net_saved=0\n")
+    expect server.stdout()
+      .ends_with("total bulletins=0 plain=0 sent=0 teaching=0 net_saved=0 catch_up=0\n")
   })
 }
 

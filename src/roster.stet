@@ -11,7 +11,7 @@ import ./ticket { Id, Issuer, Ticket, address_of }
 pub const silence_limit = 30m
 
 // No line of a report is longer, even with an IPv6 address and the largest numbers.
-const max_line_size = 220
+const max_line_size = 247
 
 pub data Quota { total: Size, per_network: Size }
 
@@ -113,6 +113,7 @@ spec fn tally_of(seats: [Seat]) -> Tally {
     plain: seats.sum(seat => seat.subscriber?.session.savings.plain else 0),
     sent: seats.sum(seat => seat.subscriber?.session.savings.sent else 0),
     teaching: seats.sum(seat => seat.subscriber?.session.savings.teaching else 0),
+    catch_up: seats.sum(seat => seat.subscriber?.session.savings.catch_up else 0),
   }
 }
 
@@ -136,6 +137,7 @@ pub spec fn cost_of(sent: [Outgoing], line: [u8]) -> Tally {
     } else {
       0
     }),
+    catch_up: 0,
   }
 }
 

@@ -2,6 +2,14 @@ import net { fake_sender }
 
 const warning = "route crevasse field reported east of the flag line, keep to the marked route"
 
+const largest = Savings {
+  bulletins: 1 << 56,
+  plain: 1 << 55,
+  sent: 1 << 56,
+  teaching: 1 << 56,
+  catch_up: 1 << 56,
+}
+
 fn sender(address: Str) -> net.Peer {
   fake_sender((addr.parse(address) else panic("it's an address")).bytes(), 4000)
 }
@@ -25,7 +33,6 @@ test "a subscriber's savings count the headers of its own kind of address" {
 }
 
 test "no line of a report is too long, whatever its numbers" {
-  largest = Savings { bulletins: 1 << 56, plain: 1 << 55, sent: 1 << 56, teaching: 1 << 56 }
   line = describe(fake_sender([0xff; 16], 65535), Session.new(7, header_size: 48))
   longest = line.replace("0 {Savings {}.summary()}", "1042 {largest.summary()}\n")
   expect line.size < longest.size <= max_line_size
@@ -40,7 +47,7 @@ test "a report's pages fit in their datagrams, and list each session once" {
     expected.add("[{"ffff:".repeat(7)}ffff]:{65535 - index} phrases=0 {Savings {}.summary()}\n")
   }
 
-  roster.past = Savings { bulletins: 1 << 56, plain: 1 << 55, sent: 1 << 56, teaching: 1 << 56 }
+  roster.past = largest
   var text = "", from = u64(0)
   loop {
     page = roster.report(from)

@@ -7,13 +7,20 @@ pub data Savings {
   plain: Size = 0,     // what those bulletins would have taken without codes
   sent: Size = 0,      // what they did take
   teaching: Size = 0,  // every offer, with the confirmation that it asks for
+  catch_up: Size = 0,  // requests for bulletins, and whatever answers those or a keepalive
 }
 
 // The same counts with no limit, for claims to add up.
-pub spec data Tally { bulletins: Int, plain: Int, sent: Int, teaching: Int }
+pub spec data Tally { bulletins: Int, plain: Int, sent: Int, teaching: Int, catch_up: Int }
 
 pub spec fn Savings.tally(self) -> Tally {
-  Tally { bulletins: @bulletins, plain: @plain, sent: @sent, teaching: @teaching }
+  Tally {
+    bulletins: @bulletins,
+    plain: @plain,
+    sent: @sent,
+    teaching: @teaching,
+    catch_up: @catch_up,
+  }
 }
 
 pub spec fn Tally.plus(self, other: Tally) -> Tally {
@@ -22,6 +29,7 @@ pub spec fn Tally.plus(self, other: Tally) -> Tally {
     plain: @plain + other.plain,
     sent: @sent + other.sent,
     teaching: @teaching + other.teaching,
+    catch_up: @catch_up + other.catch_up,
   }
 }
 
@@ -39,10 +47,12 @@ pub fn Savings.add(edit self, other: Savings) {
   count(edit @plain, other.plain)
   count(edit @sent, other.sent)
   count(edit @teaching, other.teaching)
+  count(edit @catch_up, other.catch_up)
 }
 
 pub fn Savings.summary(self) -> Text {
   "bulletins={@bulletins} plain={@plain} sent={@sent} teaching={@teaching} net_saved={@net()}"
+    + " catch_up={@catch_up}"
 }
 
 pub fn count(edit total: Size, more: Int) {

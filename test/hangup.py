@@ -7,7 +7,7 @@ from protocol import LOOPBACK, PROGRAM, address, broker, connect, get_ticket, pu
 
 SERVE = [PROGRAM, "serve", "--listen", address(LOOPBACK)]
 SUBSCRIBE = [PROGRAM, "subscribe", "--broker", address(LOOPBACK), "wx", "route"]
-NOTHING_SENT = dict(bulletins=0, plain=0, sent=0, teaching=0, net_saved=0)
+NOTHING_SENT = dict(bulletins=0, plain=0, sent=0, teaching=0, net_saved=0, catch_up=0)
 
 # This script may itself be run under nohup.
 signal.signal(signal.SIGHUP, signal.SIG_DFL)

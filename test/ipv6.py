@@ -31,5 +31,6 @@ with broker(host=HOST):
         sent += HEADERS + len(datagram)
 
     plain = 10 * (HEADERS + 1 + len(LINE))
-    total = dict(bulletins=10, plain=plain, sent=sent, teaching=teaching, net_saved=plain - sent - teaching)
+    total = dict(bulletins=10, plain=plain, sent=sent, teaching=teaching, net_saved=plain - sent - teaching,
+                 catch_up=0)
     assert report(HOST) == [dict(phrases=1, **total), total]

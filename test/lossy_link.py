@@ -99,5 +99,6 @@ plain = sum(28 + 1 + len(line) for line in lines)
 sent = relay.billed["p"] + relay.billed["c"]
 teaching = relay.billed["o"] + 35 * relay.count["o"]
 print(crew)
-assert total == dict(bulletins=600, plain=plain, sent=sent, teaching=teaching, net_saved=plain - sent - teaching)
+assert total == dict(bulletins=600, plain=plain, sent=sent, teaching=teaching, net_saved=plain - sent - teaching,
+                     catch_up=0)
 assert total["net_saved"] > plain / 2
