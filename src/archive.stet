@@ -1,6 +1,6 @@
 // The bulletins that the broker keeps. Each topic's are numbered from 0, in the order that they
 // were accepted.
-import ./bulletin { Bulletin, Line, Number, Topic }
+import ./bulletin { Bulletin, Line, Number, Topic, Topics }
 
 // How many of a topic's latest bulletins to keep, or to begin with.
 pub type Depth = Int where 0 <= it <= 1000, "must be from 0 to 1000"
@@ -10,15 +10,26 @@ pub data Extent { count: Size = 0, kept: Depth = 0 } where kept <= count
 
 pub fn Extent.oldest(self) -> Size { @count - @kept }
 
-pub type Archive { pub readonly keep: Depth, shelves: Map<Topic, Shelf> = Map() }
+// A random number that tells one start of the broker from another. Each numbers its bulletins anew.
+pub type Run = u64
+
+// How far a broker has come with each of a session's topics.
+pub data Standing { run: Run, extents: List<Extent> }
+
+pub type Archive {
+  pub readonly run: Run,
+  pub readonly keep: Depth,
+  shelves: Map<Topic, Shelf> = Map(),
+}
   claim every _, shelf in @shelves { shelf.lines.size == min(shelf.count, @keep) }
 
 type Shelf { count: Size = 0, lines: Deque<Line> = Deque() }
 
-pub fn Archive.new(keep: Depth) -> Archive {
-  claim result.keep == keep and every topic: Topic { result.count(topic) == 0 }
+pub fn Archive.new(run: Run, keep: Depth) -> Archive {
+  claim result.run == run and result.keep == keep
+  claim every topic: Topic { result.count(topic) == 0 }
 
-  Archive { keep }
+  Archive { run, keep }
 }
 
 // How many bulletins a topic has had, which is the number of its next.
@@ -26,6 +37,10 @@ pub fn Archive.count(self, topic: Topic) -> Size { @shelves.get(topic)?.count el
 
 pub fn Archive.extent(self, topic: Topic) -> Extent {
   Extent { count: @count(topic), kept: min(@count(topic), @keep) }
+}
+
+pub fn Archive.standing(self, topics: Topics) -> Standing {
+  Standing { run: @run, extents: topics.map(topic => @extent(topic)) }
 }
 
 pub fn Archive.line(self, topic: Topic, number: Int) -> read Line? {

@@ -2,7 +2,7 @@ fn on(topic: Topic, number: Int) -> Bulletin { Bulletin { topic, text: "{number}
 
 test "each topic keeps its own latest bulletins, by their numbers" {
   (keep, count) = (each(0, 1, 3, 1000), each(0, 1, 3, 4, 1002))
-  var archive = Archive.new(keep)
+  var archive = Archive.new(7, keep)
   expect archive.add(on("route", 0)) == 0
   for number in 0..count { expect archive.add(on("wx", number)) == number }
 

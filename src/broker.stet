@@ -93,8 +93,13 @@ pub spec fn Broker.allows(
   current = @roster.subscriber_at(sender)
   match request {
     // A newcomer may find no room.
-    some(:subscribe(ticket, topics)) if @can_subscribe(sender, ticket, now) =>
-      is_new(next, ticket.id, topics) or (current is none and next is none)
+    some(:subscribe(ticket, topics) | :subscribe_numbered(ticket, topics))
+      if @can_subscribe(sender, ticket, now) => is_new(
+        next,
+        ticket.id,
+        topics,
+        is_numbered: request is some(:subscribe_numbered(_, _)),
+      ) or (current is none and next is none)
     some(:confirm(id, count))
       if current is some(it) and it.session.id == id and it.session.table().size == count =>
         has_confirmed(it, next)
@@ -133,7 +138,12 @@ pub fn Broker.handle(
   claim match (old self).bulletin_in(sender, asked, now) {
     some(published) => result.size >= 1
       and is_just_an_answer(result[..1], sender)
-      and @roster.is_distribution(result[1..], published.topic, published.line())
+      and @roster.is_distribution(
+        result[1..],
+        published.topic,
+        (old @archive).count(published.topic),
+        published.line(),
+      )
       and @roster.tally() == (old @roster).tally().plus(cost_of(result[1..], published.line()))
       and asked is some(:command(ticket, _, _))
       and @is_spent(:publishing, sender, ticket.stamp, MonotonicTime.distant_past())
@@ -163,7 +173,8 @@ pub fn Broker.handle(
     peer == sender or carries_on((old @roster).subscriber_at(peer), @roster.subscriber_at(peer))
   }
 
-  claim if asked is some(:subscribe(ticket, _)) and (old self).can_subscribe(sender, ticket, now) {
+  claim if asked is some(:subscribe(ticket, _) | :subscribe_numbered(ticket, _))
+      and (old self).can_subscribe(sender, ticket, now) {
     @roster.subscriber_at(sender) is none
       or @is_spent(:subscribing, sender, ticket.stamp, MonotonicTime.distant_past())
   }
@@ -212,10 +223,10 @@ fn Broker.answer(
 ) -> List<Outgoing> fails Refusal {
   match request {
     :hello(id) => reply(sender, :ticket(@tickets.issue(id, sender, now)))
-    :subscribe(ticket, topics) => {
+    :subscribe(ticket, topics) | :subscribe_numbered(ticket, topics) => {
       @check_ticket(sender, ticket, now)
-      @roster.join(sender, ticket, topics, now)
-      reply(sender, :accepted(ticket.id))
+      @roster.join(sender, ticket, topics, now, is_numbered: request is :subscribe_numbered(_, _))
+      reply(sender, @roster.acceptance(sender, ticket.id, @archive))
     }
     :confirm(id, phrase_count) => {
       @roster.confirm(sender, id, phrase_count, now)
@@ -258,8 +269,8 @@ fn Broker.publish_once(
 
   @history = proof_only(@history + [publication])
   @receipts[sender] = publication
-  _ = @archive.add(published)
-  outgoing.append(@roster.distribute(published.topic, published.line(), now))
+  number = @archive.add(published)
+  outgoing.append(@roster.distribute(published.topic, number, published.line(), now))
   outgoing
 }
 

@@ -16,7 +16,7 @@ fn new_broker(now: MonotonicTime) -> Broker {
     key(),
     Issuer.new([2; 16], now),
     Roster.new(Quota { total: 9, per_network: 9 }),
-    Archive.new(3),
+    Archive.new(7, 3),
   )
 }
 

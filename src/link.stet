@@ -9,7 +9,6 @@ import ./bulletin { Topics }
 import ./packet { Notice, Request }
 import ./phrasebook { Phrase }
 import ./roster
-import ./session
 import ./spelling { meaning }
 import ./subscriber { Keepalive, Subscriber }
 import ./ticket { Id, Ticket }
@@ -63,7 +62,7 @@ pub type Link {
 // The crew subscribes with its id's one ticket, and confirms only what it has.
 spec fn is_honest(request: Request, tables: Tables, tickets: Map<Id, Ticket>) -> Bool {
   match request {
-    :subscribe(ticket, _) => tickets.get(ticket.id) == ticket
+    :subscribe(ticket, _) | :subscribe_numbered(ticket, _) => tickets.get(ticket.id) == ticket
     :confirm(id, count) => tables.get(id) is some(held) and count <= held.size
     :hello(_) | :leave(_) => true
     :command(_, _, _) => false
@@ -202,9 +201,8 @@ fn Link.hand_to_broker(edit self, sender: net.Peer, datagram: [u8]) {
 // A copy or an offer belongs to the session that the crew's address has now.
 spec fn is_due(notice: Notice, current: roster.Subscriber?, line: List<u8>?) -> Bool {
   match notice {
-    :plain(_) | :coded(_, _) => current is some(it)
-      and line is some(text)
-      and session.means(notice, it.session.id, it.session.confirmed.phrases, text)
+    :plain(_) | :coded(_, _) =>
+      current is some(it) and line is some(text) and it.session.means(notice, 0, text)
     :offer(_, _, _) => current is some(it) and it.session.is_offering(notice)
     else => true
   }

@@ -23,7 +23,7 @@ fn new_broker(run: u8, now: MonotonicTime) -> Broker {
     SharedKey.new([1; 32]),
     Issuer.new([run; 16], now),
     Roster.new(Quota { total: 9, per_network: 9 }),
-    Archive.new(3),
+    Archive.new(run, 3),
   )
 }
 

@@ -6,7 +6,8 @@ import server/scenarios {
   CommandResult, HostProcess, becomes_true, checkpoint, host, kill, main_host, start, run_command,
   send_sigterm, start_command, udp_connect_to, udp_listen_at, wait, write_bytes,
 }
-import ./bulletin { Bulletin, Topic }
+import ./archive { Extent, Standing }
+import ./bulletin { Bulletin, Topic, Topics }
 import ./packet { Command, Notice, Request }
 import ./ticket { Id, Ticket }
 
@@ -684,6 +685,43 @@ test "a broker keeps at most 1,000 bulletins of a topic" {
   with_broker(["--keep", each("0", "1000")], () => {
     outcome = run_command("serve --listen 127.0.0.1:9000 --keep={each(-1, 1001)}")
     expect outcome.exit_code == 2 and outcome.stderr.contains("from 0 to 1000")
+  })
+}
+
+// Starts a session that can catch up, and returns where its topics stand.
+fn subscribe_numbered(client: Str, id: Id, topics: Topics = ["weather"]) -> Standing {
+  some(:standing(to, standing)) =
+    ask(client, :subscribe_numbered(get_ticket(client, id), topics)) else panic("not accepted")
+  expect to == id
+  standing
+}
+
+test "a numbered session is told where its topics stand, and its copies have numbers" {
+  with_broker(["--keep", "2"], () => {
+    for text in ["calm", "snow", "gale"] { _ = publish(text) }
+    expect subscribe_numbered("ann", 1, ["route", "weather"]).extents
+      == [Extent {}, Extent { count: 3, kept: 2 }]
+    _ = subscribe("bob", 2)
+
+    _ = publish("hail")
+    expect received_text("ann") == ["n\0\0\0\u{1}\0\0\0\u{3}weather hail"]
+    expect received_text("bob") == ["pweather hail"]
+    expect report()[0] == "phrases=0 bulletins=1 plain=49 sent=49 teaching=0 net_saved=0 catch_up=0"
+  })
+}
+
+test "a broker keeps 100 bulletins by default, and each start of it has a run of its own" {
+  with_broker(() => {
+    first = subscribe_numbered("ann", 1)
+    expect run_command("publish {broker_option} weather", input: "calm\n".repeat(101)).exit_code
+      == 0
+    expect subscribe_numbered("bob", 2)
+      == Standing { run: first.run, extents: [Extent { count: 101, kept: 100 }] }
+
+    kill()
+    start([])
+    second = subscribe_numbered("bob", 3)
+    expect second.run != first.run and second.extents == [Extent {}]
   })
 }
 

@@ -1,7 +1,8 @@
 // The datagrams of the protocol. Each begins with a letter, which is a capital in a request to the
 // broker and a small one in a notice from it. So two brokers never answer each other.
 import net
-import ./bulletin { Bulletin, Topics }
+import ./archive { Depth, Extent, Standing }
+import ./bulletin { Bulletin, Number, Topics }
 import ./phrasebook { Phrase }
 import ./ticket { Id, Ticket }
 
@@ -12,16 +13,22 @@ pub const confirm_size = header_size + 2
 pub const offer_header_size = header_size + 2
 const page_header_size = header_size + 8
 pub const max_page_size = max_size - page_header_size
+const standing_header_size = header_size + 8
+const extent_size = 10
 const ticket_end = header_size + 16
 const signature_end = ticket_end + 32
 
 // A hello is as large as its answer, so forging one gains nothing in a flood.
 const hello_size = ticket_end
 
+// A copy's number takes four bytes. From this one on, those hold this, and eight more follow.
+const first_long_number = 0xffff_ffff
+
 pub type Request =
   | hello(Id)
   | subscribe(Ticket, Topics)
-  | confirm(Id, phrase_count: u16)  // This also keeps a session alive.
+  | subscribe_numbered(Ticket, Topics)  // for a session that catches up
+  | confirm(Id, phrase_count: u16)      // This also keeps a session alive.
   | leave(Id)
   | command(Ticket, Signature, Command)
 
@@ -34,6 +41,9 @@ pub type Notice =
   | refused(Id, Refusal)
   | plain(line: List<u8>)
   | coded(Id, spelling: List<u8>)
+  | numbered_plain(Id, Number, line: List<u8>)
+  | numbered_coded(Id, Number, spelling: List<u8>)
+  | standing(Id, Standing)
   | offer(Id, first_code: u16, List<Phrase>)
   | report(Id, Page)
 
@@ -52,7 +62,7 @@ pub table Refusal | code: u8 | message: Literal {
 pub fn Request.id(self) -> Id {
   match self {
     :hello(id) | :confirm(id, _) | :leave(id) => id
-    :subscribe(ticket, _) | :command(ticket, _, _) => ticket.id
+    :subscribe(ticket, _) | :subscribe_numbered(ticket, _) | :command(ticket, _, _) => ticket.id
   }
 }
 
@@ -63,8 +73,8 @@ pub fn Request.encode(self) -> List<u8> {
       put_header(edit out, 'H', id)
       out.grow_to(hello_size, 0)
     }
-    :subscribe(ticket, topics) => {
-      put_ticket(edit out, 'S', ticket)
+    :subscribe(ticket, topics) | :subscribe_numbered(ticket, topics) => {
+      put_ticket(edit out, if self is :subscribe(_, _) { 'S' } else { 'N' }, ticket)
       out.extend(topics.join(" "))
     }
     :confirm(id, phrase_count) => {
@@ -86,6 +96,10 @@ pub fn read_request(datagram: [u8]) -> Request? {
   match try datagram.first() {
     'H' if datagram.size == hello_size => :hello(try read_id(datagram))
     'S' => :subscribe(try read_ticket(datagram), try bulletin.read_topics(datagram[ticket_end..]))
+    'N' => {
+      ticket = try read_ticket(datagram)
+      :subscribe_numbered(ticket, try bulletin.read_topics(datagram[ticket_end..]))
+    }
     'K' if datagram.size == confirm_size => {
       :confirm(try read_id(datagram), try datagram.be16(header_size))
     }
@@ -105,6 +119,9 @@ pub fn Notice.size(self) -> Int {
     :refused(_, _) => header_size + 1
     :plain(line) => 1 + line.size
     :coded(_, spelling) => header_size + spelling.size
+    :numbered_plain(_, number, rest) | :numbered_coded(_, number, rest) =>
+      header_size + number_size(number) + rest.size
+    :standing(_, standing) => standing_header_size + extent_size * standing.extents.size
     :offer(_, _, phrases) => offer_header_size + phrases.sum(phrase => 1 + phrase.size)
     :report(_, page) => page_header_size + page.text.size
   }
@@ -128,6 +145,16 @@ pub fn Notice.encode(self) -> List<u8> {
     :coded(id, spelling) => {
       put_header(edit out, 'c', id)
       out.extend(spelling)
+    }
+    :numbered_plain(id, number, rest) | :numbered_coded(id, number, rest) => {
+      put_header(edit out, if self is :numbered_plain(_, _, _) { 'n' } else { 'd' }, id)
+      put_number(edit out, number)
+      out.extend(rest)
+    }
+    :standing(id, standing) => {
+      put_header(edit out, 's', id)
+      out.put_be64(standing.run)
+      put_extents(edit out, standing.extents)
     }
     :offer(id, first_code, phrases) => {
       put_header(edit out, 'o', id)
@@ -154,6 +181,19 @@ pub fn read_notice(datagram: [u8]) -> Notice? {
     }
     'p' => :plain(datagram[1..])
     'c' => :coded(try read_id(datagram), datagram[header_size..])
+    'n' => {
+      (number, line) = try read_numbered(datagram)
+      :numbered_plain(try read_id(datagram), number, line)
+    }
+    'd' => {
+      (number, spelling) = try read_numbered(datagram)
+      :numbered_coded(try read_id(datagram), number, spelling)
+    }
+    's' => {
+      run = try datagram.be64(header_size)
+      extents = try read_extents(datagram[standing_header_size..])
+      :standing(try read_id(datagram), Standing { run, extents })
+    }
     'o' => {
       first_code = try datagram.be16(header_size)
       :offer(try read_id(datagram), first_code, try read_phrases(datagram[offer_header_size..]))
@@ -252,6 +292,43 @@ fn read_phrases(bytes: [u8]) -> List<Phrase>? {
   }
 
   phrases
+}
+
+fn number_size(number: Number) -> Int {
+  if number < first_long_number { 4 } else { 12 }
+}
+
+fn put_number(edit out: List<u8>, number: Number) {
+  if number < first_long_number { return out.put_be32(u32(number)) }
+  out.put_be32(first_long_number)
+  out.put_be64(u64(number))
+}
+
+// Returns a copy's number, and what follows it.
+fn read_numbered(datagram: [u8]) -> (Number, [u8])? {
+  short = try datagram.be32(header_size)
+  if short < first_long_number { return (Int(short), datagram[header_size + 4..]) }
+  (try Number.of(try datagram.be64(header_size + 4)), datagram[header_size + 12..])
+}
+
+fn put_extents(edit out: List<u8>, extents: [Extent]) {
+  for extent in extents {
+    out.put_be64(u64(extent.count))
+    out.put_be16(u16(extent.kept))
+  }
+}
+
+fn read_extents(bytes: [u8]) -> List<Extent>? {
+  var extents = List<Extent>(), at = 0
+  while at < bytes.size {
+    count = try Size.of(try bytes.be64(at))
+    kept = try Depth.of(try bytes.be16(at + 8))
+    if kept > count { return none }
+    extents.push(Extent { count, kept })
+    at += extent_size
+  }
+
+  extents
 }
 
 fn put_header(edit out: List<u8>, letter: u8, id: Id) {

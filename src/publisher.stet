@@ -80,5 +80,6 @@ fn is_answer(notice: Notice, request: Request) -> Bool {
     :accepted(id) | :refused(id, _) | :report(id, _) =>
       request is :command(ticket, _, _) and ticket.id == id
     :plain(_) | :coded(_, _) | :offer(_, _, _) => false
+    :numbered_plain(_, _, _) | :numbered_coded(_, _, _) | :standing(_, _) => false
   }
 }

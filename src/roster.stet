@@ -1,10 +1,11 @@
 // Who is subscribed. An address has at most one session at a time.
 import addr
 import net
-import ./bulletin { Topic, Topics }
+import ./archive { Archive }
+import ./bulletin { Number, Topic, Topics }
 import ./packet { Notice, Outgoing, Page, Refusal }
 import ./savings { Savings, Tally }
-import ./session { Session, is_shortest, means }
+import ./session { Session, numbered_header }
 import ./ticket { Id, Issuer, Ticket, address_of }
 
 // A session ends if its subscriber is silent for this long.
@@ -60,20 +61,28 @@ pub spec fn Roster.is_reader(self, peer: net.Peer, topic: Topic) -> Bool {
 
 // Each subscriber to the topic is sent one copy of the line, and perhaps its session's offer.
 // Nobody else is sent anything.
-pub spec fn Roster.is_distribution(self, sent: [Outgoing], topic: Topic, line: [u8]) -> Bool {
+pub spec fn Roster.is_distribution(
+  self,
+  sent: [Outgoing],
+  topic: Topic,
+  number: Int,
+  line: [u8],
+) -> Bool {
   (every peer: net.Peer {
     copies_to(peer, sent) == if @is_reader(peer, topic) { 1 } else { 0 }
-  }) and every each in sent { is_due(each.notice, @subscriber_at(each.to), topic, line) }
+  })
+    and every each in sent {
+      is_due(each.notice, @subscriber_at(each.to), topic, number, line)
+    }
 }
 
 spec fn copies_to(peer: net.Peer, sent: [Outgoing]) -> Int {
   sent.count(each => each.to == peer and is_copy(each.notice))
 }
 
-spec fn is_due(notice: Notice, to: Subscriber?, topic: Topic, line: [u8]) -> Bool {
+spec fn is_due(notice: Notice, to: Subscriber?, topic: Topic, number: Int, line: [u8]) -> Bool {
   some(Subscriber { topics, session }) = to else return false
-  phrases = session.confirmed.phrases
-  is_right = means(notice, session.id, phrases, line) and is_shortest(notice, phrases, line)
+  is_right = session.means(notice, number, line) and session.is_shortest(notice, number, line)
   topics.has(topic) and (is_right or session.is_offering(notice))
 }
 
@@ -83,15 +92,17 @@ pub spec fn carries_on(was: Subscriber?, now: Subscriber?) -> Bool {
   now is some(after)
     and after.topics == before.topics
     and after.session.id == before.session.id
+    and after.session.is_numbered == before.session.is_numbered
     and after.session.confirmed.phrases == before.session.confirmed.phrases
     and before.session.table().is_prefix_of(after.session.table())
 }
 
 // The session has just started.
-pub spec fn is_new(subscriber: Subscriber?, id: Id, topics: Topics) -> Bool {
+pub spec fn is_new(subscriber: Subscriber?, id: Id, topics: Topics, is_numbered: Bool) -> Bool {
   subscriber is some(it)
     and it.topics == topics
     and it.session.id == id
+    and it.session.is_numbered == is_numbered
     and it.session.table().is_empty()
 }
 
@@ -100,6 +111,7 @@ pub spec fn has_confirmed(was: Subscriber, now: Subscriber?) -> Bool {
   now is some(after)
     and after.topics == was.topics
     and after.session.id == was.session.id
+    and after.session.is_numbered == was.session.is_numbered
     and after.session.confirmed.phrases == was.session.table()
     and after.session.offered.is_empty()
 }
@@ -122,10 +134,11 @@ spec fn tally_of(seats: [Seat]) -> Tally {
 pub spec fn cost_of(sent: [Outgoing], line: [u8]) -> Tally {
   Tally {
     bulletins: sent.count(each => is_copy(each.notice)),
-    plain: sent.sum(each => if is_copy(each.notice) {
-      headers(each.to) + 1 + line.size
-    } else {
-      0
+    plain: sent.sum(each => match each.notice {
+      :plain(_) | :coded(_, _) => headers(each.to) + 1 + line.size
+      :numbered_plain(_, number, _) | :numbered_coded(_, number, _) =>
+        headers(each.to) + numbered_header(number) + line.size
+      else => 0
     }),
     sent: sent.sum(each => if is_copy(each.notice) {
       headers(each.to) + each.notice.size()
@@ -141,7 +154,9 @@ pub spec fn cost_of(sent: [Outgoing], line: [u8]) -> Tally {
   }
 }
 
-pub spec fn is_copy(notice: Notice) -> Bool { notice is :plain(_) | :coded(_, _) }
+pub spec fn is_copy(notice: Notice) -> Bool {
+  notice is :plain(_) | :coded(_, _) | :numbered_plain(_, _, _) | :numbered_coded(_, _, _)
+}
 
 pub fn Roster.new(quota: Quota) -> Roster {
   claim every peer: net.Peer { result.subscriber_at(peer) is none }
@@ -152,14 +167,20 @@ pub fn Roster.new(quota: Quota) -> Roster {
 
 // Starts a session in place of any older one at this address. Repeating a request changes nothing.
 // The caller has checked the ticket.
-pub fn Roster.join(edit self, peer: net.Peer, ticket: Ticket, topics: Topics, now: MonotonicTime)
-    fails Refusal {
+pub fn Roster.join(
+  edit self,
+  peer: net.Peer,
+  ticket: Ticket,
+  topics: Topics,
+  now: MonotonicTime,
+  is_numbered: Bool = false,
+) fails Refusal {
   spec is_used = (old self).stamp_at(peer) is some(stamp) and ticket.stamp <= stamp
   claim @differs_only_at(old self, peer)
   claim if is_used or fails {
     identical(self, old self)
   } else {
-    @stamp_at(peer) == ticket.stamp and is_new(@subscriber_at(peer), ticket.id, topics)
+    @stamp_at(peer) == ticket.stamp and is_new(@subscriber_at(peer), ticket.id, topics, is_numbered)
   }
 
   claim if not is_used and (old self).stamp_at(peer) is not none { succeeds }
@@ -174,11 +195,25 @@ pub fn Roster.join(edit self, peer: net.Peer, ticket: Ticket, topics: Topics, no
   }
 
   @end_session(peer)
-  subscriber = Subscriber { topics, session: Session.new(ticket.id, header_size(address)) }
+  subscriber = Subscriber {
+    topics,
+    session: Session.new(ticket.id, header_size(address), is_numbered),
+  }
+
   @seats[peer] = Seat { stamp: ticket.stamp, network, expires: now + silence_limit, subscriber }
 }
 
 pub fn Roster.session_id(self, peer: net.Peer) -> Id? { @seats.get(peer)?.subscriber?.session.id }
+
+// What tells a subscriber that it has its session. A numbered one has to know where its topics
+// stand.
+pub fn Roster.acceptance(self, peer: net.Peer, id: Id, archive: Archive) -> Notice {
+  if @seats.get(peer)?.subscriber is some(it) and it.session.id == id and it.session.is_numbered {
+    return :standing(id, archive.standing(it.topics))
+  }
+
+  :accepted(id)
+}
 
 // Takes a confirmation, which also shows that the subscriber is still there.
 pub fn Roster.confirm(edit self, peer: net.Peer, id: Id, phrase_count: u16, now: MonotonicTime)
@@ -217,10 +252,11 @@ pub fn Roster.leave(edit self, peer: net.Peer, id: Id, now: MonotonicTime) {
 pub fn Roster.distribute(
   edit self,
   topic: Topic,
+  number: Number,
   line: [u8],
   now: MonotonicTime,
 ) -> List<Outgoing> {
-  claim @is_distribution(result, topic, line)
+  claim @is_distribution(result, topic, number, line)
   claim @tally() == (old self).tally().plus(cost_of(result, line))
   claim every peer: net.Peer {
     carries_on((old self).subscriber_at(peer), @subscriber_at(peer))
@@ -235,11 +271,11 @@ pub fn Roster.distribute(
     }
 
     invariant every each in outgoing {
-      not _rest.has(each.to) and is_due(each.notice, @subscriber_at(each.to), topic, line)
+      not _rest.has(each.to) and is_due(each.notice, @subscriber_at(each.to), topic, number, line)
     }
 
     if edit seat.subscriber is some(subscriber) and subscriber.topics.has(topic) {
-      send(edit subscriber.session, to, line, now, edit outgoing)
+      send(edit subscriber.session, to, number, line, now, edit outgoing)
     }
   }
 
@@ -250,6 +286,7 @@ pub fn Roster.distribute(
 fn send(
   edit session: Session,
   to: net.Peer,
+  number: Number,
   line: [u8],
   now: MonotonicTime,
   edit outgoing: List<Outgoing>,
@@ -258,7 +295,7 @@ fn send(
   claim session.savings.tally().plus(cost_of(old outgoing, line))
     == (old session).savings.tally().plus(cost_of(outgoing, line))
 
-  outgoing.push(Outgoing { to, notice: session.copy_of(line) })
+  outgoing.push(Outgoing { to, notice: session.copy_of(number, line) })
   if session.offer_due(now) is some(notice) { outgoing.push(Outgoing { to, notice }) }
 }
 

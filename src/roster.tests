@@ -19,9 +19,9 @@ test "a subscriber's savings count the headers of its own kind of address" {
   now = Clock.monotonic()
   var roster = Roster.new(Quota { total: 1, per_network: 1 })
   roster.join(sender(address), Ticket { id: 7, stamp: 1, seal: 0 }, ["route"], now)
-  for _ in 0..4 { _ = roster.distribute("route", warning, now) }
+  for number in 0..4 { _ = roster.distribute("route", number, warning, now) }
   roster.confirm(sender(address), 7, 1, now)
-  _ = roster.distribute("route", warning, now)
+  _ = roster.distribute("route", 4, warning, now)
 
   // A plain copy has 78 bytes, a coded one 6, the offer 85 and its confirmation 7.
   expect roster.total() == Savings {

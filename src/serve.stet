@@ -32,8 +32,8 @@ pub fn run(address: net.Address, quota: Quota, keep: Depth, hangups: SignalQueue
   socket = net.listen_udp(address.host, address.port)
   var secret = [u8(0); 16]
   secret[..].copy_from(Random.bytes(16))
-  var broker =
-    Broker.new(key, Issuer.new(secret, Clock.monotonic()), Roster.new(quota), Archive.new(keep))
+  archive = Archive.new(run: Random.bytes(8).be64(0) else panic("it has 8 bytes"), keep: keep)
+  var broker = Broker.new(key, Issuer.new(secret, Clock.monotonic()), Roster.new(quota), archive)
   Console.line("listening on {address}")
   tasks.cancel_when(() => relay(socket, edit broker), () => stopping.wait(hangups))
   send_all(socket, broker.shut_down())

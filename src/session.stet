@@ -3,6 +3,7 @@
 // The table is the confirmed phrases followed by those on offer. There's one offer at a time, and
 // it's repeated unchanged until it's confirmed. So the subscriber's table never has a gap, and a
 // count is enough to confirm it.
+import ./bulletin { Number }
 import ./learner { Learner, Terms }
 import ./packet { Notice }
 import ./phrasebook { Phrase, Phrasebook, capacity }
@@ -20,6 +21,7 @@ pub type Session {
   pub readonly offered: List<Phrase> = [],
   pub readonly savings: Savings = Savings {},
   pub readonly header_size: u8,
+  pub readonly is_numbered: Bool,  // Its copies have numbers, so that it can catch up.
   learner: Learner,
   patience: Duration = first_patience,
   next_offer: MonotonicTime = MonotonicTime.distant_past(),
@@ -29,24 +31,41 @@ pub type Session {
 
   // A code is never given a new meaning, even if it was only offered.
   claim every method { @id == old @id and (old self).table().is_prefix_of(@table()) }
-  claim every method { @header_size == old @header_size }
+  claim every method {
+    @header_size == old @header_size and @is_numbered == old @is_numbered
+  }
 
 pub spec fn Session.table(self) -> [Phrase] { @confirmed.phrases + @offered }
 
-// The copy means exactly the line, to the reader of this session, by these phrases alone.
-pub spec fn means(notice: Notice, id: Id, phrases: [Phrase], line: [u8]) -> Bool {
+// The copy means exactly the line, to the reader of this session, by the confirmed phrases alone.
+// It has the bulletin's number just if the session is numbered.
+pub spec fn Session.means(self, notice: Notice, number: Int, line: [u8]) -> Bool {
+  phrases = @confirmed.phrases
   match notice {
-    :plain(sent) => sent == line
-    :coded(to, spelled) => to == id and meaning(phrases, spelled) == line
+    :plain(sent) => not @is_numbered and sent == line
+    :coded(to, spelled) => not @is_numbered and to == @id and meaning(phrases, spelled) == line
+    :numbered_plain(to, label, sent) =>
+      @is_numbered and to == @id and label == number and sent == line
+    :numbered_coded(to, label, spelled) =>
+      @is_numbered and to == @id and label == number and meaning(phrases, spelled) == line
     else => false
   }
 }
 
 // The copy is no longer than the plain form, or than any other that the subscriber could read.
-pub spec fn is_shortest(notice: Notice, phrases: [Phrase], line: [u8]) -> Bool {
-  notice.size() <= 1 + line.size and every other: List<u8> {
-    if meaning(phrases, other) == line { notice.size() <= 5 + other.size }
+pub spec fn Session.is_shortest(self, notice: Notice, number: Int, line: [u8]) -> Bool {
+  coded_header = if @is_numbered { numbered_header(number) } else { 5 }
+  notice.size() <= @plain_size(number, line) and every other: List<u8> {
+    if meaning(@confirmed.phrases, other) == line { notice.size() <= coded_header + other.size }
   }
+}
+
+pub spec fn Session.plain_size(self, number: Int, line: [u8]) -> Int {
+  line.size + if @is_numbered { numbered_header(number) } else { 1 }
+}
+
+pub spec fn numbered_header(number: Int) -> Int {
+  if number < 0xffff_ffff { 9 } else { 17 }
 }
 
 pub spec fn Session.is_offering(self, notice: Notice) -> Bool {
@@ -57,35 +76,39 @@ pub spec fn Session.is_offering(self, notice: Notice) -> Bool {
 }
 
 // `header_size` is what IP and UDP add to each datagram.
-pub fn Session.new(id: Id, header_size: u8) -> Session {
-  claim result.id == id and result.header_size == header_size
+pub fn Session.new(id: Id, header_size: u8, is_numbered: Bool = false) -> Session {
+  claim result.id == id and result.header_size == header_size and result.is_numbered == is_numbered
   claim result.table().is_empty() and result.savings == Savings {}
 
-  Session { id, confirmed: Phrasebook.new(), header_size, learner: Learner.new() }
+  Session { id, confirmed: Phrasebook.new(), header_size, is_numbered, learner: Learner.new() }
 }
 
 // Returns this subscriber's copy of a bulletin.
-pub fn Session.copy_of(edit self, line: [u8]) -> Notice {
-  claim means(result, @id, @confirmed.phrases, line)
-  claim is_shortest(result, @confirmed.phrases, line)
+pub fn Session.copy_of(edit self, number: Number, line: [u8]) -> Notice {
+  claim @means(result, number, line) and @is_shortest(result, number, line)
   claim @confirmed == old @confirmed and @offered == old @offered
   claim @savings.bulletins == old @savings.bulletins + 1
-  claim @savings.plain == old @savings.plain + @header_size + 1 + line.size
+  claim @savings.plain == old @savings.plain + @header_size + @plain_size(number, line)
   claim @savings.sent == old @savings.sent + @header_size + result.size()
-  claim @savings.teaching == old @savings.teaching
+  claim @savings.teaching == old @savings.teaching and @savings.catch_up == old @savings.catch_up
 
   spelled = spelling.spell(@confirmed, line)
   if @offered.is_empty() {
     for run in spelling.literal_runs(spelled) { @learner.note(run) }
   }
 
-  plain = Notice.plain(line)
-  coded = Notice.coded(@id, spelled)
+  (plain, coded) = @forms(number, line, spelled)
   chosen = if coded.size() < plain.size() { coded } else { plain }
   count(edit @savings.bulletins, 1)
   count(edit @savings.plain, @header_size + plain.size())
   count(edit @savings.sent, @header_size + chosen.size())
   chosen
+}
+
+// Returns a copy's plain form and its coded one.
+fn Session.forms(self, number: Number, line: [u8], spelled: [u8]) -> (Notice, Notice) {
+  if not @is_numbered { return (:plain(line), :coded(@id, spelled)) }
+  (:numbered_plain(@id, number, line), :numbered_coded(@id, number, spelled))
 }
 
 // Returns an offer to send after a bulletin, if one is due. So a quiet topic costs nothing.

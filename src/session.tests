@@ -8,7 +8,7 @@ const offer = Notice.offer(7, 0, [copy warning.bytes])
 fn offering(now: MonotonicTime) -> Session {
   var session = Session.new(7, header_size: 28)
   for count in 1..=3 {
-    expect session.copy_of(warning) == :plain(warning.bytes)
+    expect session.copy_of(0, warning) == :plain(warning.bytes)
     expect session.offer_due(now) == if count == 3 { some(offer) } else { none }
   }
 
@@ -18,19 +18,32 @@ fn offering(now: MonotonicTime) -> Session {
 test "a code is used only once it's confirmed" {
   var session = offering(Clock.monotonic())
   session.confirm(each(u16(0), 2))
-  expect session.copy_of(warning) == :plain(warning.bytes)
+  expect session.copy_of(0, warning) == :plain(warning.bytes)
 
   session.confirm(1)
   session.confirm(0)
-  expect session.copy_of(warning) == :coded(7, [0x0e])
+  expect session.copy_of(0, warning) == :coded(7, [0x0e])
 }
 
 test "a copy is plain unless coding makes it shorter" {
   var session = offering(Clock.monotonic())
   session.confirm(1)
-  expect session.copy_of("route clear") == :plain("route clear".bytes)
-  expect session.copy_of(concat([warning, "\u{e}".repeat(71)])) is :coded(_, _)
-  expect session.copy_of(concat([warning, "\u{e}".repeat(72)])) is :plain(_)
+  expect session.copy_of(0, "route clear") == :plain("route clear".bytes)
+  expect session.copy_of(0, concat([warning, "\u{e}".repeat(71)])) is :coded(_, _)
+  expect session.copy_of(0, concat([warning, "\u{e}".repeat(72)])) is :plain(_)
+}
+
+test "a numbered session's copies go by its own forms, which both have its id" {
+  var session = Session.new(7, header_size: 28, is_numbered: true)
+  for number in 0..3 {
+    expect session.copy_of(number, warning) == :numbered_plain(7, number, warning.bytes)
+  }
+
+  expect session.offer_due(Clock.monotonic()) == offer
+  session.confirm(1)
+  expect session.copy_of(3, concat([warning, "\u{e}".repeat(75)])) is :numbered_coded(7, 3, _)
+  expect session.copy_of(4, concat([warning, "\u{e}".repeat(76)])) is :numbered_plain(7, 4, _)
+  expect session.savings.plain == 5 * (28 + 9 + 77) + 75 + 76
 }
 
 test "an unconfirmed offer is repeated, less and less often" {
@@ -50,7 +63,7 @@ test "an offer may fill its datagram, and a phrase that doesn't fit waits for th
   (last_size, offer_size) = each((168, 1200), (169, 1031))
   var session = Session.new(7, header_size: 28)
   for at, size in [255, 255, 255, 255, last_size] {
-    for _ in 0..3 { _ = session.copy_of(List.filled(size, 'a' + u8(at))) }
+    for _ in 0..3 { _ = session.copy_of(0, List.filled(size, 'a' + u8(at))) }
   }
 
   expect session.offer_due(Clock.monotonic())?.encode().size == offer_size
@@ -61,7 +74,7 @@ test "the savings, worked by hand" {
   var session = offering(now)
   _ = session.offer_due(now + 10s)
   session.confirm(1)
-  _ = session.copy_of(warning)
+  _ = session.copy_of(0, warning)
 
   // The warning has 77 bytes. It was offered twice, in 85, and a confirmation takes 7.
   expect session.savings
