@@ -232,6 +232,7 @@ fn Broker.answer(
       @roster.confirm(sender, id, phrase_count, now)
       []
     }
+    :fetch(id, wanted) => @roster.fetch(sender, id, wanted, @archive)
     :leave(id) => {
       @roster.leave(sender, id, now)
       []

@@ -64,7 +64,7 @@ spec fn is_honest(request: Request, tables: Tables, tickets: Map<Id, Ticket>) ->
   match request {
     :subscribe(ticket, _) | :subscribe_numbered(ticket, _) => tickets.get(ticket.id) == ticket
     :confirm(id, count) => tables.get(id) is some(held) and count <= held.size
-    :hello(_) | :leave(_) => true
+    :hello(_) | :fetch(_, _) | :leave(_) => true
     :command(_, _, _) => false
   }
 }

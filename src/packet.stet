@@ -13,6 +13,7 @@ pub const confirm_size = header_size + 2
 pub const offer_header_size = header_size + 2
 const page_header_size = header_size + 8
 pub const max_page_size = max_size - page_header_size
+pub const fetch_size = header_size + 10
 const standing_header_size = header_size + 8
 const extent_size = 10
 const ticket_end = header_size + 16
@@ -29,8 +30,15 @@ pub type Request =
   | subscribe(Ticket, Topics)
   | subscribe_numbered(Ticket, Topics)  // for a session that catches up
   | confirm(Id, phrase_count: u16)      // This also keeps a session alive.
+  | fetch(Id, Wanted)
   | leave(Id)
   | command(Ticket, Signature, Command)
+
+pub const max_wanted = 8
+pub type WantedCount = Int where 1 <= it <= max_wanted
+
+// Consecutive bulletins. `topic` is a position among the session's topics.
+pub data Wanted { topic: u8, first: Number, count: WantedCount }
 
 pub type Command = publish(Bulletin) | report(from: u64)
 pub type Signature = List<u8> where it.size == 32
@@ -61,7 +69,7 @@ pub table Refusal | code: u8 | message: Literal {
 
 pub fn Request.id(self) -> Id {
   match self {
-    :hello(id) | :confirm(id, _) | :leave(id) => id
+    :hello(id) | :confirm(id, _) | :fetch(id, _) | :leave(id) => id
     :subscribe(ticket, _) | :subscribe_numbered(ticket, _) | :command(ticket, _, _) => ticket.id
   }
 }
@@ -80,6 +88,12 @@ pub fn Request.encode(self) -> List<u8> {
     :confirm(id, phrase_count) => {
       put_header(edit out, 'K', id)
       out.put_be16(phrase_count)
+    }
+    :fetch(id, wanted) => {
+      put_header(edit out, 'F', id)
+      out.push(wanted.topic)
+      out.put_be64(u64(wanted.first))
+      out.push(u8(wanted.count))
     }
     :leave(id) => put_header(edit out, 'L', id)
     :command(ticket, signature, command) => {
@@ -102,6 +116,11 @@ pub fn read_request(datagram: [u8]) -> Request? {
     }
     'K' if datagram.size == confirm_size => {
       :confirm(try read_id(datagram), try datagram.be16(header_size))
+    }
+    'F' if datagram.size == fetch_size => {
+      first = try Number.of(try datagram.be64(header_size + 1))
+      count = try WantedCount.of(datagram[header_size + 9])
+      :fetch(try read_id(datagram), Wanted { topic: datagram[header_size], first, count })
     }
     'L' if datagram.size == header_size => :leave(try read_id(datagram))
     'C' if datagram.size > signature_end => {

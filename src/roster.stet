@@ -3,7 +3,7 @@ import addr
 import net
 import ./archive { Archive }
 import ./bulletin { Number, Topic, Topics }
-import ./packet { Notice, Outgoing, Page, Refusal }
+import ./packet { Notice, Outgoing, Page, Refusal, Wanted }
 import ./savings { Savings, Tally }
 import ./session { Session, numbered_header }
 import ./ticket { Id, Issuer, Ticket, address_of }
@@ -32,7 +32,7 @@ pub type Roster {
   }
 
   // Only sending changes the totals, however sessions start and end.
-  claim every method except [distribute] { @tally() == (old self).tally() }
+  claim every method except [distribute, fetch] { @tally() == (old self).tally() }
   claim every method except [join, expire] {
     every peer: net.Peer { @stamp_at(peer) == (old self).stamp_at(peer) }
   }
@@ -297,6 +297,42 @@ fn send(
 
   outgoing.push(Outgoing { to, notice: session.copy_of(number, line) })
   if session.offer_due(now) is some(notice) { outgoing.push(Outgoing { to, notice }) }
+}
+
+// Answers a numbered session's request for bulletins.
+pub fn Roster.fetch(
+  edit self,
+  peer: net.Peer,
+  id: Id,
+  wanted: Wanted,
+  archive: Archive,
+) -> List<Outgoing> fails Refusal {
+  edit seat = @seats.get(peer) else fail :no_session
+  edit subscriber = seat.subscriber else fail :no_session
+  if subscriber.session.id != id or not subscriber.session.is_numbered { fail :no_session }
+
+  notices = subscriber.look_up(wanted, archive)
+  subscriber.session.count_catch_up(packet.fetch_size)
+  for notice in notices { subscriber.session.count_catch_up(notice.size()) }
+  notices.map(notice => Outgoing { to: peer, notice })
+}
+
+// Returns a copy of each wanted bulletin that's kept. If any are gone, a standing first says so.
+fn Subscriber.look_up(self, wanted: Wanted, archive: Archive) -> List<Notice> {
+  topic = @topics.get(Int(wanted.topic)) else return []
+  extent = archive.extent(topic)
+  var notices = List<Notice>()
+  if wanted.first < extent.oldest() {
+    notices.push(:standing(@session.id, archive.standing(@topics)))
+  }
+
+  for number in wanted.first..min(wanted.first + wanted.count, extent.count) {
+    if archive.line(topic, number) is some(line) {
+      notices.push(@session.fetched_copy_of(number, line))
+    }
+  }
+
+  notices
 }
 
 pub fn Roster.expire(edit self, tickets: Issuer, now: MonotonicTime) {

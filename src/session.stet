@@ -98,11 +98,34 @@ pub fn Session.copy_of(edit self, number: Number, line: [u8]) -> Notice {
   }
 
   (plain, coded) = @forms(number, line, spelled)
-  chosen = if coded.size() < plain.size() { coded } else { plain }
+  chosen = shorter(plain, coded)
   count(edit @savings.bulletins, 1)
   count(edit @savings.plain, @header_size + plain.size())
   count(edit @savings.sent, @header_size + chosen.size())
   chosen
+}
+
+// Returns a copy of a bulletin that's been asked for. The learner doesn't see it, since a bulletin
+// that's sent again isn't a sign that its phrases recur.
+pub fn Session.fetched_copy_of(self, number: Number, line: [u8]) -> Notice {
+  claim @means(result, number, line) and @is_shortest(result, number, line)
+
+  (plain, coded) = @forms(number, line, spelling.spell(@confirmed, line))
+  shorter(plain, coded)
+}
+
+// Counts a datagram of this size as spent on catching up.
+pub fn Session.count_catch_up(edit self, size: Int) {
+  claim @confirmed == old @confirmed and @offered == old @offered
+  claim @savings.catch_up == old @savings.catch_up + @header_size + size
+  claim @savings == Savings { ..old @savings, catch_up: @savings.catch_up }
+
+  count(edit @savings.catch_up, Int(@header_size))
+  count(edit @savings.catch_up, size)
+}
+
+fn shorter(take plain: Notice, take coded: Notice) -> Notice {
+  if coded.size() < plain.size() { coded } else { plain }
 }
 
 // Returns a copy's plain form and its coded one.
