@@ -1,6 +1,7 @@
 // The bulletins that the broker keeps. Each topic's are numbered from 0, in the order that they
 // were accepted.
 import ./bulletin { Bulletin, Line, Number, Topic, Topics }
+import ./progress { Mark, Recent }
 
 // How many of a topic's latest bulletins to keep, or to begin with.
 pub type Depth = Int where 0 <= it <= 1000, "must be from 0 to 1000"
@@ -20,6 +21,7 @@ pub type Archive {
   pub readonly run: Run,
   pub readonly keep: Depth,
   shelves: Map<Topic, Shelf> = Map(),
+  recent: Recent = Recent.new(),
 }
   claim every _, shelf in @shelves { shelf.lines.size == min(shelf.count, @keep) }
 
@@ -43,6 +45,11 @@ pub fn Archive.standing(self, topics: Topics) -> Standing {
   Standing { run: @run, extents: topics.map(topic => @extent(topic)) }
 }
 
+// Whether these topics have had this mark at any time from `since` on.
+pub fn Archive.had_mark(self, topics: Topics, mark: Mark, since: MonotonicTime) -> Bool {
+  @recent.had_mark(topics, topics.map(topic => @count(topic)), mark, since)
+}
+
 pub fn Archive.line(self, topic: Topic, number: Int) -> read Line? {
   claim (result is not none) == (@extent(topic).oldest() <= number < @count(topic))
 
@@ -52,7 +59,8 @@ pub fn Archive.line(self, topic: Topic, number: Int) -> read Line? {
 }
 
 // Keeps a bulletin, in place of its topic's oldest if need be, and returns its number.
-pub fn Archive.add(edit self, published: Bulletin) -> Number {
+pub fn Archive.add(edit self, published: Bulletin, now: MonotonicTime) -> Number {
+  @recent.note(published.topic, now)
   edit shelf = @shelves.get_or_insert(published.topic, Shelf {})
   number = Number.of(shelf.count) else panic("no topic has 72 quadrillion bulletins")
   shelf.count = number + 1

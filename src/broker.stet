@@ -100,7 +100,7 @@ pub spec fn Broker.allows(
         topics,
         is_numbered: request is some(:subscribe_numbered(_, _)),
       ) or (current is none and next is none)
-    some(:confirm(id, count))
+    some(:confirm(id, count) | :keepalive(id, count, _))
       if current is some(it) and it.session.id == id and it.session.table().size == count =>
         has_confirmed(it, next)
     some(:leave(id)) if current?.session.id == id => next is none
@@ -232,6 +232,10 @@ fn Broker.answer(
       @roster.confirm(sender, id, phrase_count, now)
       []
     }
+    :keepalive(id, phrase_count, mark) => {
+      @roster.confirm(sender, id, phrase_count, now)
+      @roster.check_mark(sender, mark, @archive, @tickets, now)
+    }
     :fetch(id, wanted) => @roster.fetch(sender, id, wanted, @archive)
     :leave(id) => {
       @roster.leave(sender, id, now)
@@ -270,7 +274,7 @@ fn Broker.publish_once(
 
   @history = proof_only(@history + [publication])
   @receipts[sender] = publication
-  number = @archive.add(published)
+  number = @archive.add(published, now)
   outgoing.append(@roster.distribute(published.topic, number, published.line(), now))
   outgoing
 }

@@ -1,7 +1,9 @@
 import addr
 import net { fake_sender }
+import ./archive { Extent, Standing }
 import ./bulletin { Topics }
 import ./packet { Command }
+import ./progress { mark_of }
 import ./roster { Quota }
 import ./ticket { Id }
 
@@ -120,4 +122,32 @@ test "a bulletin is kept once, though nobody subscribes and its request is repea
   }
 
   expect broker.archive.count("wx") == 1 and broker.archive.line("wx", 0) == "wx calm".bytes
+}
+
+test "a keepalive is answered if it has missed a copy that can't still be on its way" {
+  (round_trip, transit) = each((0s, 100ms), (600ms, 1300ms), (9s, 3s))
+  start = Clock.monotonic() + 1h
+  var broker = new_broker(start - 1h)
+  ticket = broker.get_ticket(crew(), 1, start - round_trip)
+  _ = broker.ask(crew(), :subscribe_numbered(ticket, ["wx"]), start)
+  spent = broker.get_ticket(base(), 9, start)
+  command = Command.publish(Bulletin { topic: "wx", text: "calm".bytes })
+  _ = broker.ask(base(), :command(spent, key().sign(spent, command), command), start)
+
+  (behind, late) = (Request.keepalive(1, 0, mark_of([0])), start + transit + 1ms)
+  expect broker.ask(crew(), behind, start + transit).is_empty()
+  expect broker.ask(crew(), :keepalive(1, 0, mark_of([1])), late).is_empty()
+  expect broker.ask(base(), behind, late) == [:refused(1, :no_session)]
+  expect broker.roster.total().catch_up == 0
+
+  expect broker.ask(crew(), behind, late)
+    == [:standing(1, Standing { run: 7, extents: [Extent { count: 1, kept: 1 }] })]
+  expect broker.roster.total().catch_up == 28 + 23
+}
+
+test "a mark means nothing to a session without numbers" {
+  now = Clock.monotonic()
+  var broker = new_broker(now)
+  _ = broker.ask(crew(), :subscribe(broker.get_ticket(crew(), 1, now), ["wx"]), now)
+  expect broker.ask(crew(), :keepalive(1, 0, mark_of([5])), now).is_empty()
 }

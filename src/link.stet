@@ -63,7 +63,8 @@ pub type Link {
 spec fn is_honest(request: Request, tables: Tables, tickets: Map<Id, Ticket>) -> Bool {
   match request {
     :subscribe(ticket, _) | :subscribe_numbered(ticket, _) => tickets.get(ticket.id) == ticket
-    :confirm(id, count) => tables.get(id) is some(held) and count <= held.size
+    :confirm(id, count) | :keepalive(id, count, _) =>
+      tables.get(id) is some(held) and count <= held.size
     :hello(_) | :fetch(_, _) | :leave(_) => true
     :command(_, _, _) => false
   }

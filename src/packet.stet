@@ -4,12 +4,14 @@ import net
 import ./archive { Depth, Extent, Standing }
 import ./bulletin { Bulletin, Number, Topics }
 import ./phrasebook { Phrase }
+import ./progress { Mark }
 import ./ticket { Id, Ticket }
 
 pub const max_size = 1200  // This crosses almost any link without being fragmented.
 
 const header_size = 5  // a letter and an id
 pub const confirm_size = header_size + 2
+const keepalive_size = confirm_size + 8
 pub const offer_header_size = header_size + 2
 const page_header_size = header_size + 8
 pub const max_page_size = max_size - page_header_size
@@ -28,8 +30,9 @@ const first_long_number = 0xffff_ffff
 pub type Request =
   | hello(Id)
   | subscribe(Ticket, Topics)
-  | subscribe_numbered(Ticket, Topics)  // for a session that catches up
-  | confirm(Id, phrase_count: u16)      // This also keeps a session alive.
+  | subscribe_numbered(Ticket, Topics)      // for a session that catches up
+  | confirm(Id, phrase_count: u16)          // This also keeps a session alive.
+  | keepalive(Id, phrase_count: u16, Mark)  // A confirmation that also asks if anything was lost.
   | fetch(Id, Wanted)
   | leave(Id)
   | command(Ticket, Signature, Command)
@@ -69,7 +72,7 @@ pub table Refusal | code: u8 | message: Literal {
 
 pub fn Request.id(self) -> Id {
   match self {
-    :hello(id) | :confirm(id, _) | :fetch(id, _) | :leave(id) => id
+    :hello(id) | :confirm(id, _) | :keepalive(id, _, _) | :fetch(id, _) | :leave(id) => id
     :subscribe(ticket, _) | :subscribe_numbered(ticket, _) | :command(ticket, _, _) => ticket.id
   }
 }
@@ -85,9 +88,10 @@ pub fn Request.encode(self) -> List<u8> {
       put_ticket(edit out, if self is :subscribe(_, _) { 'S' } else { 'N' }, ticket)
       out.extend(topics.join(" "))
     }
-    :confirm(id, phrase_count) => {
+    :confirm(id, phrase_count) | :keepalive(id, phrase_count, _) => {
       put_header(edit out, 'K', id)
       out.put_be16(phrase_count)
+      if self is :keepalive(_, _, mark) { out.put_be64(mark) }
     }
     :fetch(id, wanted) => {
       put_header(edit out, 'F', id)
@@ -116,6 +120,10 @@ pub fn read_request(datagram: [u8]) -> Request? {
     }
     'K' if datagram.size == confirm_size => {
       :confirm(try read_id(datagram), try datagram.be16(header_size))
+    }
+    'K' if datagram.size == keepalive_size => {
+      mark = try datagram.be64(confirm_size)
+      :keepalive(try read_id(datagram), try datagram.be16(header_size), mark)
     }
     'F' if datagram.size == fetch_size => {
       first = try Number.of(try datagram.be64(header_size + 1))

@@ -4,6 +4,7 @@ import net
 import ./archive { Archive }
 import ./bulletin { Number, Topic, Topics }
 import ./packet { Notice, Outgoing, Page, Refusal, Wanted }
+import ./progress { Mark }
 import ./savings { Savings, Tally }
 import ./session { Session, numbered_header }
 import ./ticket { Id, Issuer, Ticket, address_of }
@@ -20,7 +21,13 @@ pub data Subscriber { topics: Topics, session: Session }
 
 // A seat outlasts its session until the ticket has expired. Otherwise a late copy of the request
 // could start the same session again.
-type Seat { stamp: u64, network: addr.Addr, expires: MonotonicTime, subscriber: Subscriber? }
+type Seat {
+  stamp: u64,
+  network: addr.Addr,
+  joined: MonotonicTime,
+  expires: MonotonicTime,
+  subscriber: Subscriber?,
+}
 
 pub type Roster {
   quota: Quota,
@@ -32,7 +39,7 @@ pub type Roster {
   }
 
   // Only sending changes the totals, however sessions start and end.
-  claim every method except [distribute, fetch] { @tally() == (old self).tally() }
+  claim every method except [distribute, fetch, check_mark] { @tally() == (old self).tally() }
   claim every method except [join, expire] {
     every peer: net.Peer { @stamp_at(peer) == (old self).stamp_at(peer) }
   }
@@ -200,7 +207,13 @@ pub fn Roster.join(
     session: Session.new(ticket.id, header_size(address), is_numbered),
   }
 
-  @seats[peer] = Seat { stamp: ticket.stamp, network, expires: now + silence_limit, subscriber }
+  @seats[peer] = Seat {
+    stamp: ticket.stamp,
+    network,
+    joined: now,
+    expires: now + silence_limit,
+    subscriber,
+  }
 }
 
 pub fn Roster.session_id(self, peer: net.Peer) -> Id? { @seats.get(peer)?.subscriber?.session.id }
@@ -297,6 +310,28 @@ fn send(
 
   outgoing.push(Outgoing { to, notice: session.copy_of(number, line) })
   if session.offer_due(now) is some(notice) { outgoing.push(Outgoing { to, notice }) }
+}
+
+// Tells a numbered session where its topics stand, if its keepalive shows that it has missed a
+// copy.
+pub fn Roster.check_mark(
+  edit self,
+  peer: net.Peer,
+  mark: Mark,
+  archive: Archive,
+  tickets: Issuer,
+  now: MonotonicTime,
+) -> List<Outgoing> {
+  edit seat = @seats.get(peer) else return []
+  since = now - progress.transit_time(round_trip: tickets.age(seat.stamp, seat.joined))
+  edit subscriber = seat.subscriber else return []
+  if not subscriber.session.is_numbered or archive.had_mark(subscriber.topics, mark, since) {
+    return []
+  }
+
+  notice = Notice.standing(subscriber.session.id, archive.standing(subscriber.topics))
+  subscriber.session.count_catch_up(notice.size())
+  [Outgoing { to: peer, notice }]
 }
 
 // Answers a numbered session's request for bulletins.

@@ -49,6 +49,11 @@ pub fn Issuer.is_current(self, stamp: u64, now: MonotonicTime) -> Bool {
   (now - @started).micros() - lifetime.micros() < stamp
 }
 
+// How long after its issue a ticket with this stamp was used, if that was at `used`.
+pub fn Issuer.age(self, stamp: u64, used: MonotonicTime) -> Duration {
+  used - @started - 1us * (Int.of(stamp) else panic("only a good ticket is used"))
+}
+
 fn Issuer.seal(self, id: Id, stamp: u64, holder: net.Peer) -> u64 {
   siphash.siphash(@secret, sealed_bytes(id, stamp, holder))
 }
