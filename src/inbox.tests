@@ -1,0 +1,68 @@
+import ./archive { Extent }
+
+fn standing(run: Run, wx: Size, kept: Depth = 3) -> Standing {
+  Standing { run, extents: [Extent { count: wx, kept: min(wx, kept) }, Extent {}] }
+}
+
+fn copy_of(session: Id, topic: Str, number: Number) -> Arrival {
+  Arrival { session, number, line: "{topic} {number}".into_bytes() }
+}
+
+fn Inbox.told(edit self) -> List<Text> {
+  var lines = List<Text>()
+  while @pop() is some(event) {
+    lines.push(match event {
+      :bulletin(line) => line.utf8_lossy()
+      :missed(topic, count) => "missed {count} on {topic}"
+      :restarted => "restarted"
+    })
+  }
+
+  lines
+}
+
+test "a topic begins with its latest kept bulletins, or as many as there are" {
+  (depth, first) = each((0, 5), (2, 3), (3, 2), (1000, 2))
+  var inbox = Inbox.new(["wx", "route"], depth)
+  inbox.accept(1, standing(run: 7, wx: 5))
+  for number in 0..6 { inbox.hold(copy_of(1, "wx", number)) }
+  expect inbox.told() == List.filled_by(6 - first, i => "wx {first + i}")
+}
+
+test "a gap holds up only its own topic, and a new session carries on from it" {
+  var inbox = Inbox.new(["wx", "route"], depth: 0)
+  inbox.accept(1, standing(run: 7, wx: 0))
+  for (topic, number) in [("wx", 1), ("route", 0), ("fuel", 0)] {
+    inbox.hold(copy_of(1, topic, number))
+  }
+
+  expect inbox.told() == ["route 0"] and inbox.mark() == progress.mark_of([2, 1])
+
+  inbox.accept(2, standing(run: 7, wx: 3))
+  for topic in ["wx", "route"] { inbox.hold(copy_of(2, topic, 0)) }
+  expect inbox.told() == ["wx 0", "wx 1"] and inbox.mark() == progress.mark_of([3, 1])
+}
+
+test "a copy that overtakes its own session's acceptance isn't lost" {
+  var inbox = Inbox.new(["wx", "route"], depth: 0)
+  inbox.accept(1, standing(run: 7, wx: 0))
+  inbox.hold_early(copy_of(2, "wx", 0))
+  inbox.hold_early(copy_of(3, "wx", 1))
+  expect inbox.told().is_empty()
+
+  inbox.accept(3, standing(run: 7, wx: 2, kept: 0))
+  expect inbox.told() == ["missed 1 on wx", "wx 1"]
+}
+
+test "after a restart, what was waiting comes first, and then the new broker's first bulletin" {
+  var inbox = Inbox.new(["wx", "route"], depth: 0)
+  inbox.accept(1, standing(run: 7, wx: 0))
+  inbox.hold(copy_of(1, "wx", 2))
+  inbox.accept(2, standing(run: 8, wx: 4))
+  inbox.hold(copy_of(2, "wx", 1))
+
+  // These are left over from the first broker.
+  inbox.hold(copy_of(1, "route", 0))
+  inbox.update(standing(run: 7, wx: 9))
+  expect inbox.told() == ["missed 2 on wx", "wx 2", "restarted", "missed 1 on wx", "wx 1"]
+}
