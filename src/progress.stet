@@ -1,11 +1,12 @@
 // How a keepalive shows, in eight bytes, whether its subscriber has heard of every bulletin.
 import ./bulletin { Topic, Topics }
+import ./patience
 
 // A checksum of how many bulletins each of a session's topics has had.
 pub type Mark = u64
 
 // A subscriber takes a request for lost after this long, and the broker does the same for a copy.
-const max_transit = 3s
+const max_transit = patience.first
 
 pub fn mark_of(counts: [Size]) -> Mark {
   var mark = Mark(0)

@@ -6,14 +6,11 @@ import tasks
 import ./bulletin { Topics }
 import ./connection { Connection }
 import ./packet { Notice, Request }
+import ./patience
 import ./printout
 import ./reader { Reader }
 import ./stopping
 import ./ticket { Id, Ticket }
-
-// How long to wait for an answer while subscribing. It doubles with each request.
-const first_patience = 3s
-const max_patience = 1m
 
 // Nothing answers a goodbye, and if it's lost the crew pays for half an hour more of bulletins.
 const goodbye_copies = 3
@@ -29,7 +26,7 @@ pub type Subscriber {
   pub readonly reader: Reader,
   pub readonly id: Id,
   pub readonly phase: Phase = :greeting,
-  patience: Duration = first_patience,
+  patience: Duration = patience.first,
   next_request: MonotonicTime = MonotonicTime.distant_past(),
 }
   claim @reader.tables.has(@id)
@@ -87,7 +84,7 @@ fn Subscriber.listen(edit self, link: Connection) {
 // Returns the request that's due, and sets the time for the next.
 pub fn Subscriber.request(edit self, now: MonotonicTime) -> Request {
   @next_request = now + if @phase is :joined { @keepalive } else { @patience }
-  @patience = if @phase is :joined { first_patience } else { min(@patience * 2, max_patience) }
+  @patience = if @phase is :joined { patience.first } else { patience.next(@patience) }
   match @phase {
     :greeting => :hello(@id)
     :joining(ticket) => :subscribe(ticket, @topics)
@@ -134,7 +131,7 @@ fn Subscriber.note_joined(edit self, now: MonotonicTime) {
   if @phase is not :joining(_) { return }
   Log.line("subscribed")
   @phase = :joined
-  @patience = first_patience
+  @patience = patience.first
   @next_request = now + @keepalive
 }
 

@@ -1,0 +1,84 @@
+// Which missing bulletins a session asks for, and when.
+import ./bulletin { Number }
+import ./packet { Wanted, max_wanted }
+import ./patience
+import ./track { Track }
+
+// One topic never takes all the room, so a long gap in it doesn't hold up the others.
+const max_per_topic = 6
+
+// A bulletin that's asked for at `due`, and again after `wait`. `place` is its topic's position.
+data Ask { place: u8, number: Number, due: MonotonicTime, wait: Duration = patience.first }
+
+pub type Fetcher {
+  asks: List<Ask> = [],            // all that's unanswered, oldest first
+  reached: Map<u8, Size> = Map(),  // Each topic's earlier bulletins have come, or been asked for.
+  turn: Size = 0,                  // the topic that gets the first free room
+}
+  claim @asks.size <= max_wanted
+
+pub fn Fetcher.new() -> Fetcher { Fetcher {} }
+
+// When a request next has to be repeated, if it's still unanswered.
+pub fn Fetcher.deadline(self) -> MonotonicTime? { @asks.map(ask => ask.due).min() }
+
+// Returns what to ask for now. Call it whenever the tracks have changed, and at the deadline.
+pub fn Fetcher.requests(edit self, tracks: [Track], now: MonotonicTime) -> List<Wanted> {
+  require tracks.size <= 16
+
+  // Asking for more as each bulletin arrives would cost a request for every one.
+  is_more_coming = @asks.any(ask => not ask.is_open(tracks))
+    and @asks.last() is some(last)
+    and last.is_open(tracks)
+
+  @asks.retain(ask => ask.is_open(tracks))
+  if not is_more_coming {
+    first = @turn
+    for step in 0..tracks.size {
+      place = (first + step) % tracks.size
+      @add_asks(u8(place), tracks[place], now)
+    }
+  }
+
+  var requests = List<Wanted>()
+  for edit ask in @asks {
+    if now < ask.due { continue }
+    add_to(edit requests, ask)
+    ask.due = now + ask.wait
+    ask.wait = patience.next(ask.wait)
+  }
+
+  requests
+}
+
+fn Ask.is_open(self, tracks: [Track]) -> Bool {
+  tracks.get(Int(@place)) is some(track) and track.lacks(@number)
+}
+
+// Takes up as many of a topic's missing bulletins as there's room for, earliest first.
+fn Fetcher.add_asks(edit self, place: u8, track: Track, now: MonotonicTime) {
+  first = max(@reached.get(place) else 0, max(track.next, track.oldest))
+  for number in first..track.count {
+    if @asks.size == max_wanted or @asks.count(ask => ask.place == place) == max_per_topic {
+      return
+    }
+
+    @reached[place] = number + 1
+    if track.lacks(number) {
+      @asks.push(Ask { place, number, due: now })
+      @turn = Int(place) + 1
+    }
+  }
+}
+
+// Consecutive bulletins share a request.
+fn add_to(edit requests: List<Wanted>, ask: Ask) {
+  if edit requests.last() is some(last)
+      and last.topic == ask.place
+      and last.first + last.count == ask.number
+      and last.count < max_wanted {
+    last.count += 1
+  } else {
+    requests.push(Wanted { topic: ask.place, first: ask.number, count: 1 })
+  }
+}

@@ -1,0 +1,70 @@
+import ./archive { Depth, Extent }
+import ./packet { WantedCount }
+
+fn tracks_with(counts: [Depth]) -> List<Track> {
+  counts.map(count => {
+    var track = Track.new("wx", first: 0)
+    track.update(Extent { count, kept: count })
+    track
+  })
+}
+
+fn wanted(topic: u8, first: Number, count: WantedCount) -> Wanted { Wanted { topic, first, count } }
+
+test "a gap is asked for at once, and only once, without what has come" {
+  now = Clock.monotonic()
+  var fetcher = Fetcher.new(), tracks = tracks_with([0, 0])
+  expect fetcher.requests(tracks, now).is_empty() and fetcher.deadline() is none
+
+  for number in [2, 4] { tracks[1].hold(number, "") }
+  expect fetcher.requests(tracks, now) == [wanted(1, 0, 2), wanted(1, 3, 1)]
+  tracks[1].hold(6, "")
+  expect fetcher.requests(tracks, now + 1s) == [wanted(1, 5, 1)]
+
+  tracks[1].hold(0, "")
+  expect fetcher.requests(tracks, now + 2s).is_empty() and fetcher.deadline() == now + 3s
+  expect fetcher.requests(tracks, now + 3s) == [wanted(1, 1, 1), wanted(1, 3, 1)]
+}
+
+test "an unanswered request is repeated less and less often" {
+  start = Clock.monotonic()
+  var fetcher = Fetcher.new()
+  seconds = List
+    .filled_by(220, second => second)
+    .filter(second => not fetcher.requests(tracks_with([1]), start + second * 1s).is_empty())
+  expect seconds == [0, 3, 9, 21, 45, 93, 153, 213]
+}
+
+test "a long gap that's never answered doesn't hold up another topic" {
+  now = Clock.monotonic()
+  var fetcher = Fetcher.new(), tracks = tracks_with([20, 0])
+  expect fetcher.requests(tracks, now) == [wanted(0, 0, 6)]
+
+  tracks[1].hold(20, "")
+  for first in 0..20 by 2 {
+    expect fetcher.requests(tracks, now) == [wanted(1, first, 2)]
+    tracks[1].hold(first, "")
+    expect fetcher.requests(tracks, now).is_empty()
+    tracks[1].hold(first + 1, "")
+  }
+}
+
+test "topics take turns, with 8 bulletins unanswered at most, until each has come once" {
+  now = Clock.monotonic()
+  var fetcher = Fetcher.new(), tracks = tracks_with(List.filled(16, 100))
+  var coming = Deque<(Int, Number)>(), topics = List<u8>()
+  for _ in 0..1600 {
+    for request in fetcher.requests(tracks, now) {
+      topics.push(request.topic)
+      for i in 0..request.count { coming.push_back((Int(request.topic), request.first + i)) }
+    }
+
+    expect coming.size <= 8
+    (place, number) = coming.pop_front() else panic("it has stopped asking")
+    expect tracks[place].lacks(number)
+    tracks[place].hold(number, "")
+  }
+
+  expect fetcher.requests(tracks, now).is_empty() and fetcher.deadline() is none
+  expect topics[..16] == List.filled_by(16, place => u8(place)) and topics.size < 1600 / 3
+}
