@@ -38,6 +38,14 @@ pub fn read_topics(bytes: [u8]) -> Topics? {
   Topics.of(topics)
 }
 
+pub fn distinct(topics: Topics) -> Topics {
+  var kept = List<Topic>()
+  for topic in topics { _ = kept.push_unique(topic) }
+  kept
+}
+
+expect distinct(["wx", "route", "wx"]) == ["wx", "route"]
+
 expect read_topics("weather route/dome-c") == ["weather", "route/dome-c"]
 expect read_topics(each("", "a ", "a  b", "a\tb")) is none
 expect read_topics("a".repeat(64)) is not none and read_topics("a".repeat(65)) is none

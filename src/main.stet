@@ -28,8 +28,9 @@ data Serve {
 }
 
 data Subscribe {
-  broker: settings.Peer,      // where the broker listens
+  broker: settings.Peer,  // where the broker listens
   keepalive: Keepalive = 5m,  // how often to tell it that we're still here
+  catch_up: Depth?,  // fetch what's lost, and begin each topic with this many kept bulletins
 }
 
 data Remote {
@@ -45,7 +46,11 @@ fn main() {
     }
     :subscribe(topics, options) => {
       typed = topics.map(topic => as_typed(topic))
-      stopping.run(hangups => subscriber.run(options.broker, typed, options.keepalive, hangups))
+      stopping.run(
+        hangups => subscriber.run(
+          options.broker, typed, options.keepalive, options.catch_up, hangups,
+        )
+      )
     }
     :publish(topic, text, remote) =>
       publisher.publish(remote.broker, as_typed(topic), text.map(it => system.raw_name_bytes(it)))

@@ -4,7 +4,7 @@ import tasks
 import unix { SignalKind }
 import server/scenarios {
   CommandResult, HostProcess, becomes_true, checkpoint, host, kill, main_host, start, run_command,
-  send_sigterm, start_command, udp_connect_to, udp_listen_at, wait, write_bytes,
+  send_sigterm, start_command, udp_connect_to, udp_listen_at, wait, write_bytes, write_bytes_until,
 }
 import ./archive { Extent, Standing }
 import ./bulletin { Bulletin, Topic, Topics }
@@ -799,5 +799,132 @@ test "whatever fails, a crew reads only what was published" {
 
     expect ann.stdout().lines().size >= 4
     expect ann.stdout().lines().all(read => lines.any(line => read == "weather {line}"))
+  })
+}
+
+// Stands between a subscriber and the broker, and records what each sends, even if it's dropped.
+type Relay {
+  crew: HostProcess,
+  up: List<List<u8>> = [],
+  down: List<List<u8>> = [],
+  is_up_cut: Bool = false,
+  is_down_cut: Bool = false,
+  doomed: List<Text> = [],          // The next datagram that ends with each of these is dropped.
+  near: Deque<List<u8>> = Deque(),  // what's on its way to the crew
+  far: Deque<List<u8>> = Deque(),   // and to the broker
+}
+
+const catching_up = "--catch-up 0 --keepalive 1s wx route"
+
+// Starts a subscriber behind a relay. Its output and its errors go to one terminal, in their order.
+fn start_relay(arguments: Str = catching_up) -> Relay {
+  udp_listen_at("near", 9000)
+  udp_connect_to("far", 8090)
+  command = "subscribe --broker {main_host().address()}:9000 {arguments}"
+  var relay = Relay { crew: host("tractor").start_command(command, has_terminal: true) }
+  while not relay.crew.terminal_output().contains("subscribed") { relay.step() }
+  relay
+}
+
+// Passes on at most one datagram each way.
+fn Relay.step(edit self) {
+  request = write_bytes_until("near", @near.pop_front() else [], 5ms, _ => true).bytes()
+  if not request.is_empty() {
+    @up.push(request)
+    if not @is_up_cut { @far.push_back(request) }
+  }
+
+  notice = write_bytes_until("far", @far.pop_front() else [], 5ms, _ => true).bytes()
+  if notice.is_empty() { return }
+  @down.push(notice)
+  if @doomed.find_where(ending => notice.ends_with(ending)) is some(index) {
+    _ = @doomed.remove(index)
+  } else if not @is_down_cut {
+    @near.push_back(notice)
+  }
+}
+
+fn Relay.carry(edit self, time: Duration) {
+  end = Clock.monotonic() + time
+  while Clock.monotonic() < end { @step() }
+}
+
+fn Relay.publish(edit self, lines: [Text]) {
+  for line in lines {
+    publish_line(line)
+    for _ in 0..4 { @step() }
+  }
+}
+
+fn Relay.cut(edit self, is_cut: Bool) {
+  @is_up_cut = is_cut
+  @is_down_cut = is_cut
+}
+
+// All that the crew has been told, apart from news of its sessions.
+fn Relay.told(self) -> List<Text> {
+  @crew.terminal_output()
+    .lines()
+    .filter(line => not line.contains("subscrib"))
+    .map(line => copy line)
+}
+
+fn publish_line(line: Str) {
+  command = Command.publish(bulletin.read(line) else panic("it's a bulletin"))
+  expect ask("base", signed(get_ticket("base", 9), command)) == :accepted(9)
+}
+
+fn wx(first: Int, last: Int) -> List<Text> {
+  List.filled_by(last + 1 - first, i => "wx {first + i}")
+}
+
+fn bytes_of(datagrams: [List<u8>]) -> Int { datagrams.sum(datagram => 28 + datagram.size) }
+
+test "a crew that catches up prints what was lost, once and in order, and the report counts it" {
+  with_broker(() => {
+    var relay = start_relay()
+    relay.doomed = ["wx 3", "wx 4", "wx 11"]
+    relay.publish(wx(1, 20))
+    relay.carry(5s)
+    expect relay.told() == wx(1, 20)
+
+    copies = relay.down.filter(datagram => datagram[0] == 'n')
+    expect copies.size == 23
+    first_copies = wx(1, 20).sum(line => 28 + 9 + line.size)
+    catch_up = bytes_of(relay.up.filter(datagram => not "HNK".has(datagram[0])))
+      + bytes_of(relay.down[2..])
+      - first_copies
+    expect report()[0]
+      == "phrases=0 bulletins=20 plain={first_copies} sent={first_copies} "
+        + "teaching=0 net_saved=0 catch_up={catch_up}"
+  })
+}
+
+test "a crew that doesn't catch up loses what's lost, and pays nothing for catching up" {
+  with_broker(() => {
+    var relay = start_relay("--keepalive 1s wx route")
+    relay.doomed = ["wx 3", "wx 4", "wx 11"]
+    relay.publish(wx(1, 20))
+    relay.carry(5s)
+    expect relay.told() == wx(1, 2) + wx(5, 10) + wx(12, 20)
+    expect relay.down[2..] == wx(1, 20).map(line => "p{line}".into_bytes())
+    expect relay.up[2..].all(datagram => datagram.size == 7)
+      and report()[0].ends_with(" catch_up=0")
+  })
+}
+
+test "a keepalive finds a lost bulletin that nothing follows, and then the link is quiet" {
+  with_broker(() => {
+    var relay = start_relay()
+    relay.doomed = ["mile 212"]
+    relay.publish(["route crevasse at mile 212"])
+    relay.carry(1500ms)
+    expect relay.told() == ["route crevasse at mile 212"]
+
+    (sent, heard) = (relay.up.size, relay.down.size)
+    relay.carry(3s)
+    expect relay.up[sent..].map(datagram => (datagram[0], datagram.size))
+      == List.filled(3, ('K', 15))
+    expect relay.down.size == heard
   })
 }

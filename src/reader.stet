@@ -1,5 +1,6 @@
 // The subscriber's half of the phrase table. It keeps the tables of its earlier sessions too, since
 // one of their bulletins may still be on its way.
+import ./inbox { Arrival }
 import ./packet { Notice }
 import ./phrasebook { Phrase, capacity }
 import ./spelling
@@ -33,11 +34,25 @@ pub fn Reader.learn(edit self, id: Id, first_code: u16, offered: [Phrase]) {
   }
 }
 
-// Returns the topic and text of a bulletin. Any other notice, or another's bulletin, gives none.
+// Returns the topic and text of a copy that has no number. Any other notice, or another's bulletin,
+// gives none.
 pub fn Reader.line_in(self, notice: Notice) -> List<u8>? {
   match notice {
     :plain(line) => line
     :coded(id, spelled) => spelling.expand(try @tables.get(id), spelled)
+    else => none
+  }
+}
+
+// The same for a numbered copy.
+pub fn Reader.arrival_in(self, notice: Notice) -> Arrival? {
+  match notice {
+    :numbered_plain(session, number, line) => Arrival { session, number, line }
+    :numbered_coded(session, number, spelled) => Arrival {
+      session,
+      number,
+      line: try spelling.expand(try @tables.get(session), spelled),
+    }
     else => none
   }
 }

@@ -3,14 +3,19 @@ import io
 import settings
 import sockets { SignalQueue }
 import tasks
+import ./archive { Depth, Standing }
 import ./bulletin { Topics }
 import ./connection { Connection }
+import ./error_stream { ErrorStream }
+import ./fetcher { Fetcher }
+import ./inbox { Arrival, Inbox }
 import ./packet { Notice, Request }
 import ./patience
 import ./printout
 import ./reader { Reader }
 import ./stopping
 import ./ticket { Id, Ticket }
+import ./track { Event }
 
 // Nothing answers a goodbye, and if it's lost the crew pays for half an hour more of bulletins.
 const goodbye_copies = 3
@@ -28,29 +33,45 @@ pub type Subscriber {
   pub readonly phase: Phase = :greeting,
   patience: Duration = patience.first,
   next_request: MonotonicTime = MonotonicTime.distant_past(),
+
+  // These are only for catching up.
+  pub readonly inbox: Inbox?,
+  fetcher: Fetcher = Fetcher.new(),
+  next_mark: MonotonicTime = MonotonicTime.distant_past(),
 }
   claim @reader.tables.has(@id)
   claim if @phase is :joining(ticket) { ticket.id == @id }
 
-pub fn Subscriber.new(topics: Topics, keepalive: Keepalive) -> Subscriber {
+pub fn Subscriber.new(topics: Topics, keepalive: Keepalive, catch_up: Depth? = none) -> Subscriber {
   claim result.phase is :greeting
   claim every _, phrases in result.reader.tables { phrases.is_empty() }
 
   var reader = Reader.new()
   id = new_session(edit reader)
-  Subscriber { topics, keepalive, reader, id }
+  depth = catch_up else return Subscriber { topics, keepalive, reader, id, inbox: none }
+
+  // A topic that's named twice still has each bulletin once.
+  distinct = bulletin.distinct(topics)
+  Subscriber { topics: distinct, keepalive, reader, id, inbox: Inbox.new(distinct, depth) }
 }
 
 // Returns once it has been asked to stop, and has said goodbye.
-pub fn run(broker: settings.Peer, topics: Topics, keepalive: Keepalive, hangups: SignalQueue) {
-  // Nothing is printed but the frame of the line that has just been read.
+pub fn run(
+  broker: settings.Peer,
+  topics: Topics,
+  keepalive: Keepalive,
+  catch_up: Depth?,
+  hangups: SignalQueue,
+) {
+  // Nothing is printed but the frame of the line that has just been read, or whose turn has come.
   claim never uses Stdout except [io.write_stdout]
   claim before io.write_stdout(bytes) {
-    last Subscriber.receive returned some(line) and bytes == printout.frame(line)
+    (last Subscriber.receive returned some(line) and bytes == printout.frame(line))
+      or (last Subscriber.next_event returned some(:bulletin(due)) and bytes == printout.frame(due))
   }
 
   link = connection.open(broker)
-  var subscriber = Subscriber.new(topics, keepalive)
+  var subscriber = Subscriber.new(topics, keepalive, catch_up)
   tasks.cancel_when(() => subscriber.listen(link), () => stopping.wait(hangups)) catch e {
     subscriber.leave(link)
     fail e
@@ -72,13 +93,33 @@ fn new_session(edit reader: Reader) -> Id {
 }
 
 fn Subscriber.listen(edit self, link: Connection) {
+  var errors = ErrorStream.new()
   while not tasks.is_canceled() {
     now = Clock.monotonic()
     if now >= @next_request { link.send(@request(now)) }
-    notice = link.receive(@next_request) else continue
-    line = @receive(notice, Clock.monotonic()) else continue
-    io.write_stdout(printout.frame(line)) catch io.Error { reason: :canceled, .. } { return }
+    for request in @fetches(now) { link.send(request) }
+    notice = link.receive(@deadline()) else continue
+    {
+      if @receive(notice, Clock.monotonic()) is some(line) { tell(:bulletin(line), edit errors) }
+      while @next_event() is some(event) { tell(event, edit errors) }
+    } catch io.Error { reason: :canceled, .. } {
+      return
+    }
   }
+}
+
+fn tell(event: Event, edit errors: ErrorStream) {
+  match event {
+    :bulletin(line) => io.write_stdout(printout.frame(line))
+    :missed(topic, count) => errors.write("missed {count} on {topic}\n")
+    :restarted => errors.write("broker restarted: bulletins may have been missed\n")
+  }
+}
+
+// When there may next be something to send.
+fn Subscriber.deadline(self) -> MonotonicTime {
+  if @phase is :joined and @fetcher.deadline() is some(due) { return min(due, @next_request) }
+  @next_request
 }
 
 // Returns the request that's due, and sets the time for the next.
@@ -87,12 +128,38 @@ pub fn Subscriber.request(edit self, now: MonotonicTime) -> Request {
   @patience = if @phase is :joined { patience.first } else { patience.next(@patience) }
   match @phase {
     :greeting => :hello(@id)
-    :joining(ticket) => :subscribe(ticket, @topics)
-    :joined => :confirm(@id, @reader.phrase_count(@id) else panic("a session has a table"))
+    :joining(ticket) if @inbox is none => :subscribe(ticket, @topics)
+    :joining(ticket) => :subscribe_numbered(ticket, @topics)
+    :joined => @confirmation(now)
   }
 }
 
-// Acts on a notice, and returns the bulletin in it, if there is one.
+// Confirming an offer puts off the keepalive, so it carries the mark when that's overdue.
+fn Subscriber.confirmation(edit self, now: MonotonicTime) -> Request {
+  phrase_count = @reader.phrase_count(@id) else panic("a session has a table")
+  if @inbox is some(inbox) and now >= @next_mark {
+    @next_mark = now + @keepalive
+    return :keepalive(@id, phrase_count, inbox.mark())
+  }
+
+  :confirm(@id, phrase_count)
+}
+
+// Returns the requests for missing bulletins that are due.
+pub fn Subscriber.fetches(edit self, now: MonotonicTime) -> List<Request> {
+  inbox = @inbox else return []
+  if @phase is not :joined { return [] }
+  @fetcher.requests(inbox.tracks(), now).map(wanted => :fetch(@id, wanted))
+}
+
+// Returns the next thing to tell a crew that catches up, if anything needn't wait.
+pub fn Subscriber.next_event(edit self) -> Event? {
+  edit inbox = @inbox else return none
+  inbox.pop()
+}
+
+// Acts on a notice, and returns the bulletin in it, if there is one. A subscriber that catches up
+// gets its bulletins from `next_event` instead.
 pub fn Subscriber.receive(edit self, notice: Notice, now: MonotonicTime) -> List<u8>? {
   // An id is never taken up twice, and keeps its first ticket.
   claim if @id != old @id {
@@ -108,10 +175,11 @@ pub fn Subscriber.receive(edit self, notice: Notice, now: MonotonicTime) -> List
       @phase = :joining(ticket)
       @next_request = now
     }
-    :accepted(id) if id == @id => @note_joined(now)
+    :accepted(id) if id == @id and @inbox is none => @note_joined(now)
+    :standing(id, standing) if id == @id => @note_standing(standing, now)
     :offer(id, first_code, phrases) if id == @id => {
       @reader.learn(id, first_code, phrases)
-      @note_joined(now)
+      if @inbox is none { @note_joined(now) }
       @next_request = now
     }
     // Once there's a session, any other refusal is of a late copy of the request for it.
@@ -124,7 +192,25 @@ pub fn Subscriber.receive(edit self, notice: Notice, now: MonotonicTime) -> List
     else => {}
   }
 
-  @reader.line_in(notice)
+  edit inbox = @inbox else return @reader.line_in(notice)
+  arrival = @reader.arrival_in(notice) else return none
+  if arrival.session == @id and @phase is :joining(_) {
+    inbox.hold_early(arrival)
+  } else {
+    inbox.hold(arrival)
+  }
+
+  none
+}
+
+// A numbered session's first standing is its acceptance.
+fn Subscriber.note_standing(edit self, standing: Standing, now: MonotonicTime) {
+  edit inbox = @inbox else return
+  if standing.extents.size != inbox.topics.size { return }
+  if @phase is not :joining(_) { return inbox.update(standing) }
+  inbox.accept(@id, standing)
+  @fetcher = Fetcher.new()
+  @note_joined(now)
 }
 
 fn Subscriber.note_joined(edit self, now: MonotonicTime) {
@@ -133,6 +219,7 @@ fn Subscriber.note_joined(edit self, now: MonotonicTime) {
   @phase = :joined
   @patience = patience.first
   @next_request = now + @keepalive
+  @next_mark = @next_request
 }
 
 fn Subscriber.leave(self, link: Connection) {
