@@ -3,8 +3,9 @@ import sha256
 import tasks
 import unix { SignalKind }
 import server/scenarios {
-  CommandResult, HostProcess, becomes_true, checkpoint, host, kill, main_host, start, run_command,
-  send_sigterm, start_command, udp_connect_to, udp_listen_at, wait, write_bytes, write_bytes_until,
+  CommandResult, HostProcess, becomes_true, checkpoint, host, kill, main_host, heal_network, start,
+  run_command, send_sigterm, start_command, udp_connect_to, udp_listen_at, wait, write_bytes,
+  write_bytes_until,
 }
 import ./archive { Extent, Standing }
 import ./bulletin { Bulletin, Topic, Topics }
@@ -926,5 +927,131 @@ test "a keepalive finds a lost bulletin that nothing follows, and then the link 
     expect relay.up[sent..].map(datagram => (datagram[0], datagram.size))
       == List.filled(3, ('K', 15))
     expect relay.down.size == heard
+  })
+}
+
+test "a crew begins each topic with its latest kept bulletins, and goes on with the later ones" {
+  with_broker(() => {
+    for line in wx(1, 5) + ["route clear", "fuel low"] { publish_line(line) }
+    ann = start_subscriber("--catch-up 2 wx route wx")
+    bob = start_subscriber("--catch-up 0 wx route")
+    wait(1s)
+    expect ann.stdout() == "wx 4\nwx 5\nroute clear\n" and bob.stdout() == ""
+
+    publish_line("wx 6")
+    expect ann.stdout() == "wx 4\nwx 5\nroute clear\nwx 6\n" and bob.stdout() == "wx 6\n"
+    expect not ann.stderr().contains("missed") and not bob.stderr().contains("missed")
+    expect run_command("subscribe {broker_option} --catch-up={each(-1, 1001)} wx").exit_code == 2
+  })
+}
+
+test "what's no longer kept is counted exactly, at its place" {
+  (keep, expected) = each<(Str, List<Text>)>(
+    ("3", ["wx 1", "missed 4 on wx", "wx 6", "wx 7", "wx 8", "route clear", "wx 9"]),
+    ("0", ["wx 1", "missed 7 on wx", "missed 1 on route", "wx 9"]),
+  )
+
+  with_broker(["--keep", keep], () => {
+    var relay = start_relay()
+    relay.publish(["wx 1"])
+    relay.cut(true)
+    relay.publish(wx(2, 8) + ["route clear"])
+    relay.cut(false)
+    relay.carry(2s)
+    relay.publish(["wx 9"])
+    expect relay.told() == expected
+  })
+}
+
+test "a missed line goes to standard error, with its topic as it is" {
+  with_broker(["--keep", "0"], () => {
+    ann = start_subscriber("--catch-up 0 --keepalive 1s météo")
+    main_host().block_traffic_to(host("tractor"))
+    publish_line("météo calme")
+    heal_network()
+    wait(2s)
+    expect ann.stdout() == "" and ann.stderr().lines().last() == "missed 1 on météo"
+  })
+}
+
+test "a crew whose session has ended carries on where it was, and a replay prints nothing" {
+  with_broker(() => {
+    var relay = start_relay()
+    relay.cut(true)
+    relay.publish(["wx 1"])
+    relay.far.push_back(concat(["L", relay.up[0][1..5]]))
+    relay.step()
+    relay.publish(["wx 2"])
+    relay.cut(false)
+    relay.carry(2s)
+    expect relay.told() == wx(1, 2) and relay.crew.terminal_output().count("subscribed") == 2
+
+    relay.near = Deque.of(relay.down.reversed())
+    relay.carry(2s)
+    expect relay.told() == wx(1, 2) and relay.crew.terminal_output().count("subscribed") == 2
+  })
+}
+
+test "on meeting a restarted broker, a crew is told what was waiting, and then of the restart" {
+  with_broker(() => {
+    var relay = start_relay()
+    relay.is_up_cut = true
+    relay.doomed = ["wx 1"]
+    relay.publish(wx(1, 2) + ["route clear"])
+    expect relay.told() == ["route clear"]
+
+    kill()
+    start([])
+    relay.publish(["wx 3"])
+    relay.cut(false)
+    relay.carry(2s)
+    restart = "broker restarted: bulletins may have been missed"
+    expected: List<Text> = ["route clear", "missed 1 on wx", "wx 2", restart, "wx 3"]
+    expect relay.told() == expected
+
+    // The first broker's copies have numbers that are now due, such as that of `route clear`.
+    relay.near = Deque.of(relay.down.filter(datagram => datagram[0] == 'n'))
+    relay.carry(1s)
+    expect relay.told() == expected
+  })
+}
+
+test "a crew whose acceptance is lost isn't subscribed by an offer, and keeps the copies that came" {
+  with_broker(() => {
+    udp_listen_at("broker", 9000)
+    ann = start_command("subscribe --broker 127.0.0.1:9000 --catch-up 1 wx")
+    some(:hello(id)) = next_request() else panic("no hello")
+    ticket = Ticket { id, stamp: 1, seal: 2 }
+    expect next_request(:ticket(ticket)) == :subscribe_numbered(ticket, ["wx"])
+    expect next_request(:numbered_plain(id, 0, "wx calm".bytes), within: 100ms) is none
+    expect next_request(:offer(id, 0, ["wx calm".bytes])) == :subscribe_numbered(ticket, ["wx"])
+    expect ann.stderr() == ""
+
+    // The others are left over from a run of the subscriber that didn't catch up, or are damaged.
+    standing = Standing { run: 7, extents: [Extent { count: 1, kept: 1 }] }
+    notices: List<Notice> = [
+      :accepted(id),
+      :standing(id, Standing { ..standing, extents: [] }),
+      :standing(id, standing),
+      :plain("wx gale".bytes),
+    ]
+
+    for notice in notices { expect next_request(notice) is none }
+    expect ann.stdout() == "wx calm\n" and ann.stderr().contains("subscribed")
+  })
+}
+
+test "a crew asks again for a gap as it does when subscribing, between its keepalives" {
+  with_broker(() => {
+    var relay = start_relay("--catch-up 0 wx route")
+    relay.doomed = List.filled(3, "wx 1")
+    relay.publish(wx(1, 2))
+    for (time, requests) in [(2s, 1), (1s, 2), (5s, 2), (1s, 3)] {
+      expect relay.told().is_empty()
+      relay.carry(time)
+      expect relay.up[2..].size == requests
+    }
+
+    expect relay.told() == wx(1, 2)
   })
 }
