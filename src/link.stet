@@ -4,6 +4,7 @@
 //
 // The program doesn't use this. Its claims are the proof that the two ends work together.
 import net
+import ./archive { Depth }
 import ./broker { Broker }
 import ./bulletin { Topics }
 import ./packet { Notice, Request }
@@ -12,6 +13,7 @@ import ./roster
 import ./spelling { meaning }
 import ./subscriber { Keepalive, Subscriber }
 import ./ticket { Id, Ticket }
+import ./track { Event }
 
 // For a bulletin, `published` is the line that its publisher sent.
 pub data Sent { notice: Notice, published: List<u8>? }
@@ -107,10 +109,11 @@ pub fn open(
   keepalive: Keepalive,
   take foreign: Set<Id>,
   now: MonotonicTime,
+  catch_up: Depth? = none,
 ) -> Link {
   proved require if broker.roster.subscriber_at(address) is some(it) { foreign.has(it.session.id) }
 
-  Link { broker, crew: Subscriber.new(topics, keepalive), address, now, foreign }
+  Link { broker, crew: Subscriber.new(topics, keepalive, catch_up), address, now, foreign }
 }
 
 pub fn Link.wait(edit self, until: MonotonicTime) {
@@ -131,9 +134,14 @@ pub fn Link.restart(edit self, take broker: Broker) {
 
 pub fn Link.send_request(edit self) {
   request = @crew.request(@now)
-  if request is :subscribe(ticket, _) { @tickets[ticket.id] = ticket }
+  if request is :subscribe(ticket, _) | :subscribe_numbered(ticket, _) {
+    @tickets[ticket.id] = ticket
+  }
+
   @uplink.push(request)
 }
+
+pub fn Link.send_fetches(edit self) { @uplink.append(@crew.fetches(@now)) }
 
 pub fn Link.send_goodbye(edit self) { @uplink.push(:leave(@crew.id)) }
 
@@ -142,7 +150,11 @@ pub fn Link.deliver_request(edit self, index: Size) {
   require index < @uplink.size
 
   // This is assumed: a new broker has a new secret, so it refuses the tickets of the last one.
-  if @uplink[index] is :subscribe(ticket, _) and @orphaned.has(ticket.id) { return }
+  if @uplink[index] is :subscribe(ticket, _) | :subscribe_numbered(ticket, _)
+      and @orphaned.has(ticket.id) {
+    return
+  }
+
   proof packet.request_reads_back(@uplink[index])
   @hand_to_broker(@address, @uplink[index].encode())
 }
@@ -161,7 +173,8 @@ fn Link.hand_to_broker(edit self, sender: net.Peer, datagram: [u8]) {
       and packet.read_request(datagram) is some(request)
       and not @foreign.has(request.id()) {
     is_honest(request, @crew.reader.tables, @tickets)
-      and not (request is :subscribe(_, _) and @orphaned.has(request.id()))
+      and not (request is :subscribe(_, _) | :subscribe_numbered(_, _)
+        and @orphaned.has(request.id()))
   }
 
   line = published_line(datagram)
@@ -232,6 +245,9 @@ pub fn Link.deliver(edit self, index: Size) -> List<u8>? {
   prove notice == @downlink[index].notice
   @hand_to_crew(notice)
 }
+
+// Returns the next thing that a crew which catches up is told.
+pub fn Link.next_event(edit self) -> Event? { @crew.next_event() }
 
 // Delivers any notice at all, other than an offer for the crew's present session.
 pub fn Link.deliver_stray(edit self, notice: Notice) -> List<u8>? {

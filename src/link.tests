@@ -1,7 +1,7 @@
 import net { fake_sender }
 import random
 import ./archive { Archive }
-import ./bulletin { Bulletin }
+import ./bulletin { Bulletin, Topic }
 import ./packet { Command }
 import ./roster { Quota, Roster }
 import ./signing { SharedKey }
@@ -18,12 +18,12 @@ const phrases: List<Text> = [
 fn base() -> net.Peer { fake_sender([10, 0, 0, 2], 4000) }
 
 // Each run of the broker has a secret of its own.
-fn new_broker(run: u8, now: MonotonicTime) -> Broker {
+fn new_broker(run: u8, now: MonotonicTime, keep: Depth = 3) -> Broker {
   Broker.new(
     SharedKey.new([1; 32]),
     Issuer.new([run; 16], now),
     Roster.new(Quota { total: 9, per_network: 9 }),
-    Archive.new(run, 3),
+    Archive.new(run, keep),
   )
 }
 
@@ -39,10 +39,10 @@ fn new_link() -> Link {
   )
 }
 
-fn Link.publish(edit self, text: Str) {
+fn Link.publish(edit self, text: Str, topic: Topic = "wx") {
   [answer] = @broker.handle(base(), Request.hello(9).encode(), @now) else panic("no answer")
   :ticket(ticket) = answer.notice else panic("no ticket")
-  command = Command.publish(Bulletin { topic: "wx", text: text.bytes })
+  command = Command.publish(Bulletin { topic, text: text.bytes })
   signature = SharedKey.new([1; 32]).sign(ticket, command)
   @deliver_stray_request(base(), Request.command(ticket, signature, command).encode())
 }
@@ -127,4 +127,122 @@ test "an earlier session's confirmation does nothing, and its bulletins still re
   expect link.deliver(link.downlink.size - 1) == "wx {phrases[1]}".bytes
   expect link.deliver(old_copy) == "wx {phrases[0]}".bytes
   expect link.deliver_stray(:coded(7, [0x0e])) is none
+}
+
+const both: Topics = ["wx", "route"]
+
+// A plain model of what a crew is due. Each bulletin's text begins with its broker's run and its
+// own number, so the model can tell what it's shown.
+type Ledger {
+  keep: Depth,
+  counts: List<Map<Topic, Int>> = [Map()],  // what each run of the broker has published
+  run: Int = 0,                             // the one that the crew is being told of
+  told: Map<Topic, Int> = Map(),
+}
+
+fn text_of(run: Int, number: Int) -> Text { "{run} {number} {phrases[number % phrases.size]}" }
+
+fn Ledger.publish(edit self, edit link: Link, topic: Topic) {
+  run = @counts.size - 1
+  link.publish(text_of(run, @counts[run].get(topic) else 0), topic)
+  @counts[run].increment(topic)
+}
+
+// Checks all that the crew has to tell.
+fn Ledger.listen(edit self, edit link: Link) {
+  latest = Int(link.crew.inbox?.series.last()?.run else panic("it has subscribed"))
+  while link.next_event() is some(event) {
+    match event {
+      :bulletin(line) => {
+        topic = bulletin.read(line)?.topic else panic("it's a bulletin")
+        expect line == "{topic} {text_of(@run, @told.get(topic) else 0)}".bytes
+        @told.increment(topic)
+      }
+      :missed(topic, count) => {
+        @told.get_or_insert(topic, 0) += count
+        kept = if latest == @run { Int(@keep) } else { 0 }
+        expect count > 0 and @told[topic] <= @counts[@run][topic] - kept
+      }
+      :restarted => {
+        expect latest > @run
+        @run = latest
+        @told.clear()
+      }
+    }
+  }
+
+  expect @run == latest
+}
+
+fn catching_up(keep: Depth) -> Link {
+  now = Clock.monotonic()
+  var link = open(
+    new_broker(0, now, keep),
+    fake_sender([10, 0, 0, 1], 4000),
+    both,
+    1s,
+    Set(),
+    now,
+    catch_up: 0,
+  )
+  for _ in 0..2 { link.exchange() }
+  link
+}
+
+// The link works for a minute and a half, which outlasts any wait of the crew's.
+fn Ledger.heal(edit self, edit link: Link) {
+  var up = link.uplink.size, down = link.downlink.size
+  for _ in 0..9 {
+    link.wait(link.now + 10s)
+    link.send_request()
+    link.send_fetches()
+    while up < link.uplink.size {
+      link.deliver_request(up)
+      up += 1
+      while down < link.downlink.size {
+        _ = link.deliver(down)
+        down += 1
+        @listen(edit link)
+        link.send_fetches()
+      }
+    }
+  }
+}
+
+test "a crew that catches up is told of each bulletin once and in order, whatever happens" (
+  seed: u64,
+) {
+  var rng = random.new(seed)
+  keep = Depth([0, 1, 3, 1000][rng.below(4)])
+  var link = catching_up(keep), ledger = Ledger { keep }
+  for _ in 0..150 {
+    for _ in 0..rng.below(3) { ledger.publish(edit link, both[rng.below(2)]) }
+    link.wait(link.now + rng.below(4) * 1s)
+    link.expire()
+
+    // Some of the latest datagrams arrive, and then one from any time at all.
+    for reach in [2, 6, link.downlink.size] {
+      _ = link.deliver(link.downlink.size - 1 - rng.below(min(reach, link.downlink.size)))
+      ledger.listen(edit link)
+      link.send_fetches()
+    }
+
+    if rng.below(2) == 0 { link.send_request() }
+    for reach in [1, 4, link.uplink.size] {
+      link.deliver_request(link.uplink.size - 1 - rng.below(min(reach, link.uplink.size)))
+    }
+
+    match rng.below(60) {
+      0 => link.send_goodbye()
+      1 => link.wait(link.now + 30m)
+      2 => {
+        link.restart(new_broker(u8(ledger.counts.size), link.now, keep))
+        ledger.counts.push(Map())
+      }
+      else => {}
+    }
+  }
+
+  ledger.heal(edit link)
+  expect ledger.run == ledger.counts.size - 1 and ledger.told == ledger.counts[ledger.run]
 }

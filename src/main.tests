@@ -806,6 +806,7 @@ test "whatever fails, a crew reads only what was published" {
 // Stands between a subscriber and the broker, and records what each sends, even if it's dropped.
 type Relay {
   crew: HostProcess,
+  delay: Duration,  // how long each step takes, at least
   up: List<List<u8>> = [],
   down: List<List<u8>> = [],
   is_up_cut: Bool = false,
@@ -818,17 +819,18 @@ type Relay {
 const catching_up = "--catch-up 0 --keepalive 1s wx route"
 
 // Starts a subscriber behind a relay. Its output and its errors go to one terminal, in their order.
-fn start_relay(arguments: Str = catching_up) -> Relay {
+fn start_relay(arguments: Str = catching_up, delay: Duration = 0s) -> Relay {
   udp_listen_at("near", 9000)
   udp_connect_to("far", 8090)
   command = "subscribe --broker {main_host().address()}:9000 {arguments}"
-  var relay = Relay { crew: host("tractor").start_command(command, has_terminal: true) }
+  var relay = Relay { crew: host("tractor").start_command(command, has_terminal: true), delay }
   while not relay.crew.terminal_output().contains("subscribed") { relay.step() }
   relay
 }
 
 // Passes on at most one datagram each way.
 fn Relay.step(edit self) {
+  if @delay > 0s { wait(@delay) }
   request = write_bytes_until("near", @near.pop_front() else [], 5ms, _ => true).bytes()
   if not request.is_empty() {
     @up.push(request)
@@ -1054,4 +1056,26 @@ test "a crew asks again for a gap as it does when subscribing, between its keepa
 
     expect relay.told() == wx(1, 2)
   })
+}
+
+test "while nothing is lost, catching up takes as many datagrams, and at most 8 more bytes each" {
+  var sizes = List<List<Int>>()
+  for option in ["", "--catch-up 0"] {
+    with_broker(() => {
+      var relay = start_relay("{option} --keepalive 1s wx route", delay: 200ms)
+
+      // The link is slow, so there's often a copy on its way for a keepalive to cross.
+      for number in 0..200 {
+        publish_line("{["wx", "route"][number % 2]} {number} {warning[number / 8..]}")
+        for _ in 0..2 { relay.step() }
+      }
+
+      relay.carry(3s)
+      expect relay.told().size == 200 and report()[0].ends_with(" catch_up=0")
+      sizes.push((relay.up[2..] + relay.down[2..]).map(datagram => datagram.size))
+    })
+  }
+
+  expect sizes[0].size == sizes[1].size
+  for index, size in sizes[0] { expect sizes[1][index] <= size + 8 }
 }
