@@ -1,4 +1,5 @@
 // These tests run the real main on a simulated network and clock.
+import random
 import sha256
 import tasks
 import unix { SignalKind }
@@ -809,6 +810,7 @@ type Relay {
   delay: Duration,  // how long each step takes, at least
   up: List<List<u8>> = [],
   down: List<List<u8>> = [],
+  noise: random.Rng? = none,  // With this, it loses, repeats and reorders datagrams.
   is_up_cut: Bool = false,
   is_down_cut: Bool = false,
   doomed: List<Text> = [],          // The next datagram that ends with each of these is dropped.
@@ -834,7 +836,7 @@ fn Relay.step(edit self) {
   request = write_bytes_until("near", @near.pop_front() else [], 5ms, _ => true).bytes()
   if not request.is_empty() {
     @up.push(request)
-    if not @is_up_cut { @far.push_back(request) }
+    if not @is_up_cut { enqueue(edit @far, request, edit @noise) }
   }
 
   notice = write_bytes_until("far", @far.pop_front() else [], 5ms, _ => true).bytes()
@@ -843,8 +845,13 @@ fn Relay.step(edit self) {
   if @doomed.find_where(ending => notice.ends_with(ending)) is some(index) {
     _ = @doomed.remove(index)
   } else if not @is_down_cut {
-    @near.push_back(notice)
+    enqueue(edit @near, notice, edit @noise)
   }
+}
+
+fn enqueue(edit queue: Deque<List<u8>>, datagram: [u8], edit noise: random.Rng?) {
+  edit rng = noise else return queue.push_back(datagram)
+  for _ in 0..[0, 1, 1, 1, 2][rng.below(5)] { queue.insert(rng.below(queue.size + 1), datagram) }
 }
 
 fn Relay.carry(edit self, time: Duration) {
@@ -1078,4 +1085,45 @@ test "while nothing is lost, catching up takes as many datagrams, and at most 8 
 
   expect sizes[0].size == sizes[1].size
   for index, size in sizes[0] { expect sizes[1][index] <= size + 8 }
+}
+
+test "500 bulletins all get through a link that loses a fifth, and some are fetched coded" {
+  set_time_limit(120s)
+  with_broker(["--keep", "1000"], () => {
+    var relay = start_relay()
+    relay.noise = random.new(1)
+    lines = List.filled_by(500, i => "{if i % 3 == 0 { "route" } else { "wx" }} {i} {warning}")
+    for batch in lines.chunks(5) {
+      for line in batch { publish_line(line) }
+      relay.carry(100ms)
+    }
+
+    relay.noise = none
+    relay.carry(70s)
+    told = relay.told()
+    expect told.size == 500
+    for topic in ["wx", "route"] {
+      expect told.filter(line => line.starts_with(topic))
+        == lines.filter(line => line.starts_with(topic))
+    }
+
+    // More coded copies were sent than there were bulletins.
+    expect relay.down.count(datagram => datagram[0] == 'd') > 500
+  })
+}
+
+test "whatever the network does, crews that catch up at the same time each read every bulletin" {
+  with_broker(() => {
+    for line in wx(1, 9) { publish_line(line) }
+    command = "subscribe --broker {main_host().address()}:8090 --catch-up 100 --keepalive 20s wx"
+    crews = simulate(only: [:slow], () => {
+      started = ["ann", "bob"].map(name => host(name).start_command(command))
+      _ = run_command("publish {broker_option} wx", input: "10\n11\n12")
+      started
+    })
+
+    wait(3m)
+    count = subscribe_numbered("ann", 1, ["wx"]).extents[0].count
+    for crew in crews { expect crew.stdout() == "{wx(1, count).join("\n")}\n" }
+  })
 }
