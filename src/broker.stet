@@ -3,7 +3,7 @@ import net
 import ./archive { Archive }
 import ./bulletin { Bulletin }
 import ./packet { Notice, Outgoing, Refusal, Request }
-import ./roster { Roster, Subscriber, carries_on, cost_of, has_confirmed, is_new }
+import ./roster { Roster, Subscriber, bytes_of, carries_on, cost_of, has_confirmed, is_new }
 import ./signing { SharedKey }
 import ./ticket { Issuer, Ticket }
 
@@ -19,7 +19,9 @@ pub type Broker {
   history: ProofOnly<List<Publication>> = proof_only([]),  // all that has gone out
 }
   claim every _, receipt in @receipts { @history.has(receipt) }
-  claim every pub method except [handle] { @history == old @history }
+  claim every pub method except [handle] {
+    @history == old @history and identical(@archive, old @archive)
+  }
   claim every pub method except [expire] {
     @keeps_spent(old self, from: MonotonicTime.distant_past())
   }
@@ -112,11 +114,21 @@ spec fn Broker.can_subscribe(self, sender: net.Peer, ticket: Ticket, now: Monoto
   @tickets.is_good(ticket, sender, now) and not @is_spent(:subscribing, sender, ticket.stamp, now)
 }
 
+// The numbered session at this address, if the request has its id.
+spec fn Broker.numbered_session(self, sender: net.Peer, request: Request?) -> Subscriber? {
+  it = try @roster.subscriber_at(sender)
+  if it.session.is_numbered and request?.id() == it.session.id { it } else { none }
+}
+
 // At most one datagram goes out, to the sender, and it's neither a bulletin nor an offer.
 spec fn is_just_an_answer(sent: [Outgoing], sender: net.Peer) -> Bool {
   sent.size <= 1 and every each in sent {
     each.to == sender and each.notice is :ticket(_) | :accepted(_) | :refused(_, _) | :report(_, _)
   }
+}
+
+spec fn is_just_a_standing(sent: [Outgoing], to: Subscriber, archive: Archive) -> Bool {
+  sent.size == 1 and to.is_standing(sent[0].notice, archive)
 }
 
 pub fn Broker.new(key: SharedKey, tickets: Issuer, roster: Roster, archive: Archive) -> Broker {
@@ -141,13 +153,36 @@ pub fn Broker.handle(
       and @roster.is_distribution(
         result[1..],
         published.topic,
-        (old @archive).count(published.topic),
+        (old @archive).history(published.topic).size,
         published.line(),
       )
       and @roster.tally() == (old @roster).tally().plus(cost_of(result[1..], published.line()))
       and asked is some(:command(ticket, _, _))
       and @is_spent(:publishing, sender, ticket.stamp, MonotonicTime.distant_past())
-    none => is_just_an_answer(result, sender) and @roster.tally() == (old @roster).tally()
+    none => @numbered_session(sender, asked) is not none
+      or (is_just_an_answer(result, sender) and @roster.tally() == (old @roster).tally())
+  }
+
+  // A bulletin is numbered and kept just when it goes out.
+  claim match (old self).bulletin_in(sender, asked, now) {
+    some(published) => @archive.has_added(published, old @archive)
+    none => identical(@archive, old @archive)
+  }
+
+  // A numbered session is sent just what it asks for, or where its topics stand. All of that counts
+  // as catching up, apart from its acceptance.
+  claim if (old self).bulletin_in(sender, asked, now) is none
+      and @numbered_session(sender, asked) is some(it) {
+    before = (old @roster).tally()
+    (every each in result { each.to == sender }) and match asked {
+      some(:fetch(_, wanted)) => it.is_answer(result, wanted, @archive)
+        and @roster.tally()
+          == before.plus_catch_up(roster.headers(sender) + datagram.size + bytes_of(result))
+      some(:keepalive(_, _, _)) => (result.is_empty() or is_just_a_standing(result, it, @archive))
+        and @roster.tally() == before.plus_catch_up(bytes_of(result))
+      else => (is_just_an_answer(result, sender) or is_just_a_standing(result, it, @archive))
+        and @roster.tally() == before
+    }
   }
 
   // The history gains a bulletin just when it goes out, and no other bulletin is ever accepted. One
@@ -179,9 +214,11 @@ pub fn Broker.handle(
       or @is_spent(:subscribing, sender, ticket.stamp, MonotonicTime.distant_past())
   }
 
-  // Someone without the key can't make the broker send more than they did, or to anyone else.
+  // Someone without the key can't make the broker send to anyone else. Nor can they make it send
+  // more than they did, unless they have a numbered session's address and id.
   claim if not (old self).is_authorized(sender, asked, now) {
-    result.sum(each => each.notice.size()) <= datagram.size
+    (result.sum(each => each.notice.size()) <= datagram.size
+        or @numbered_session(sender, asked) is not none)
       and every each in result { each.to == sender }
   }
 
@@ -215,7 +252,8 @@ pub fn Broker.shut_down(edit self) -> List<Outgoing> {
   ended.flat_map(((peer, id)) => reply(peer, :refused(id, :no_session)))
 }
 
-fn Broker.answer(
+// It's inline so that the proof of `handle` can see what it does.
+inline fn Broker.answer(
   edit self,
   sender: net.Peer,
   request: Request,

@@ -236,7 +236,8 @@ pub fn Link.deliver(edit self, index: Size) -> List<u8>? {
   require index < @downlink.size
 
   // Whatever has happened so far, a bulletin reads exactly as it was published.
-  claim if not (old @downlink[index].notice is :coded(id, _) and @foreign.has(id)) {
+  claim if old @crew.inbox is none
+      and not (old @downlink[index].notice is :coded(id, _) and @foreign.has(id)) {
     result == old @downlink[index].published
   }
 
@@ -263,7 +264,7 @@ fn Link.hand_to_crew(edit self, notice: Notice) -> List<u8>? {
   proved require notice is not :offer(_, _, _)
     or (notice is :offer(id, _, _) and id != @crew.id)
     or is_consistent(notice, @broker.roster.subscriber_at(@address), @started, @foreign)
-  claim result == (old @crew.reader).line_in(notice)
+  claim result == if old @crew.inbox is none { (old @crew.reader).line_in(notice) } else { none }
 
   spec before = @crew.reader.tables
   line = @crew.receive(notice, @now)

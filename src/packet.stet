@@ -181,7 +181,7 @@ pub fn Notice.encode(self) -> List<u8> {
     :standing(id, standing) => {
       put_header(edit out, 's', id)
       out.put_be64(standing.run)
-      put_extents(edit out, standing.extents)
+      out.append(extent_bytes(standing.extents))
     }
     :offer(id, first_code, phrases) => {
       put_header(edit out, 'o', id)
@@ -237,12 +237,17 @@ pub proof fn notice_reads_back(notice: Notice) { claim read_notice(notice.encode
 
 // This covers a subscriber's requests, apart from their topics.
 pub proof fn request_reads_back(request: Request) {
-  claim if request is :hello(_) | :confirm(_, _) | :leave(_) {
+  claim if request is :hello(_) | :confirm(_, _) | :keepalive(_, _, _) | :fetch(_, _) | :leave(_) {
     read_request(request.encode()) == request
   }
 
   claim if request is :subscribe(ticket, _) and read_request(request.encode()) is some(read) {
     read is :subscribe(same, _) and same == ticket
+  }
+
+  claim if request is :subscribe_numbered(ticket, _)
+      and read_request(request.encode()) is some(read) {
+    read is :subscribe_numbered(same, _) and same == ticket
   }
 }
 
@@ -338,21 +343,42 @@ fn read_numbered(datagram: [u8]) -> (Number, [u8])? {
   (try Number.of(try datagram.be64(header_size + 4)), datagram[header_size + 12..])
 }
 
-fn put_extents(edit out: List<u8>, extents: [Extent]) {
-  for extent in extents {
-    out.put_be64(u64(extent.count))
-    out.put_be16(u16(extent.kept))
+spec fn holds_extents(bytes: [u8], extents: [Extent]) -> Bool {
+  bytes.size == 10 * extents.size and every place, extent in extents {
+    bytes.be64(10 * place) == u64(extent.count) and bytes.be16(10 * place + 8) == u16(extent.kept)
   }
 }
 
+fn extent_bytes(extents: [Extent]) -> List<u8> {
+  claim holds_extents(result, extents)
+
+  var bytes = List<u8>()
+  for place, extent in extents {
+    invariant holds_extents(bytes, extents[..place])
+
+    bytes.put_be64(u64(extent.count))
+    bytes.put_be16(u16(extent.kept))
+  }
+
+  bytes
+}
+
 fn read_extents(bytes: [u8]) -> List<Extent>? {
-  var extents = List<Extent>(), at = 0
-  while at < bytes.size {
-    count = try Size.of(try bytes.be64(at))
-    kept = try Depth.of(try bytes.be16(at + 8))
+  claim every written: List<Extent> {
+    if holds_extents(bytes, written) { result == written }
+  }
+
+  if bytes.size % extent_size != 0 { return none }
+  var extents = List<Extent>()
+  for place in 0..bytes.size / extent_size {
+    invariant every written: List<Extent> {
+      if holds_extents(bytes, written) { extents == written[..place] }
+    }
+
+    count = try Size.of(try bytes.be64(extent_size * place))
+    kept = try Depth.of(try bytes.be16(extent_size * place + 8))
     if kept > count { return none }
     extents.push(Extent { count, kept })
-    at += extent_size
   }
 
   extents

@@ -38,7 +38,7 @@ pub type Roster {
     if seat.subscriber is some(subscriber) { subscriber.session.header_size == headers(peer) }
   }
 
-  // Only sending changes the totals, however sessions start and end.
+  // Only sending and fetching change the totals, however sessions start and end.
   claim every method except [distribute, fetch, check_mark] { @tally() == (old self).tally() }
   claim every method except [join, expire] {
     every peer: net.Peer { @stamp_at(peer) == (old self).stamp_at(peer) }
@@ -91,6 +91,38 @@ spec fn is_due(notice: Notice, to: Subscriber?, topic: Topic, number: Int, line:
   some(Subscriber { topics, session }) = to else return false
   is_right = session.means(notice, number, line) and session.is_shortest(notice, number, line)
   topics.has(topic) and (is_right or session.is_offering(notice))
+}
+
+// The notice tells a numbered session where its own topics stand.
+pub spec fn Subscriber.is_standing(self, notice: Notice, archive: Archive) -> Bool {
+  @session.is_numbered
+    and notice is :standing(id, standing)
+    and id == @session.id
+    and archive.is_standing(standing, @topics)
+}
+
+// There's a copy of each wanted bulletin that's still kept, in order, after a standing if any are
+// gone.
+pub spec fn Subscriber.is_answer(self, sent: [Outgoing], wanted: Wanted, archive: Archive) -> Bool {
+  topic = @topics.get(Int(wanted.topic)) else return sent.is_empty()
+  history = archive.history(topic)
+  first = max(wanted.first, archive.oldest(topic))
+  end = min(wanted.first + wanted.count, history.size)
+  standings = if wanted.first < first { 1 } else { 0 }
+  sent.size == standings + max(end - first, 0) and every index, each in sent {
+    number = first + index - standings
+    if index < standings {
+      @is_standing(each.notice, archive)
+    } else {
+      @session.means(each.notice, number, history[number])
+        and @session.is_shortest(each.notice, number, history[number])
+    }
+  }
+}
+
+// What these datagrams put on the wire.
+pub spec fn bytes_of(sent: [Outgoing]) -> Int {
+  sent.sum(each => headers(each.to) + each.notice.size())
 }
 
 // It's the same session, or none both times. No more of it is confirmed, but more may be on offer.
@@ -221,6 +253,12 @@ pub fn Roster.session_id(self, peer: net.Peer) -> Id? { @seats.get(peer)?.subscr
 // What tells a subscriber that it has its session. A numbered one has to know where its topics
 // stand.
 pub fn Roster.acceptance(self, peer: net.Peer, id: Id, archive: Archive) -> Notice {
+  claim if @subscriber_at(peer) is some(it) and it.session.id == id and it.session.is_numbered {
+    it.is_standing(result, archive)
+  } else {
+    result == :accepted(id)
+  }
+
   if @seats.get(peer)?.subscriber is some(it) and it.session.id == id and it.session.is_numbered {
     return :standing(id, archive.standing(it.topics))
   }
@@ -322,6 +360,13 @@ pub fn Roster.check_mark(
   tickets: Issuer,
   now: MonotonicTime,
 ) -> List<Outgoing> {
+  claim @differs_only_at(old self, peer)
+    and carries_on((old self).subscriber_at(peer), @subscriber_at(peer))
+  claim @tally() == (old self).tally().plus_catch_up(bytes_of(result))
+  claim result.size <= 1 and every each in result {
+    each.to == peer and @subscriber_at(peer) is some(it) and it.is_standing(each.notice, archive)
+  }
+
   edit seat = @seats.get(peer) else return []
   since = now - progress.transit_time(round_trip: tickets.age(seat.stamp, seat.joined))
   edit subscriber = seat.subscriber else return []
@@ -342,32 +387,60 @@ pub fn Roster.fetch(
   wanted: Wanted,
   archive: Archive,
 ) -> List<Outgoing> fails Refusal {
+  spec was = (old self).subscriber_at(peer)
+  claim @differs_only_at(old self, peer) and carries_on(was, @subscriber_at(peer))
+  claim succeeds == (was is some(it) and it.session.id == id and it.session.is_numbered)
+  claim if fails { identical(self, old self) }
+  claim if succeeds {
+    @subscriber_at(peer) is some(it)
+      and it.is_answer(result, wanted, archive)
+      and @tally() == (old self).tally().plus_catch_up(headers(peer) + 15 + bytes_of(result))
+      and every each in result { each.to == peer }
+  }
+
   edit seat = @seats.get(peer) else fail :no_session
   edit subscriber = seat.subscriber else fail :no_session
   if subscriber.session.id != id or not subscriber.session.is_numbered { fail :no_session }
 
-  notices = subscriber.look_up(wanted, archive)
+  outgoing = subscriber.look_up(peer, wanted, archive)
   subscriber.session.count_catch_up(packet.fetch_size)
-  for notice in notices { subscriber.session.count_catch_up(notice.size()) }
-  notices.map(notice => Outgoing { to: peer, notice })
+  count_answer(edit subscriber.session, outgoing)
+  outgoing
+}
+
+fn count_answer(edit session: Session, outgoing: [Outgoing]) {
+  proved require every each in outgoing { session.header_size == headers(each.to) }
+  claim session.savings.tally() == (old session).savings.tally().plus_catch_up(bytes_of(outgoing))
+  claim session.is_as_taught(old session)
+
+  for index, each in outgoing {
+    invariant session.savings.tally()
+      == (old session).savings.tally().plus_catch_up(bytes_of(outgoing[..index]))
+    invariant session.is_as_taught(old session)
+
+    session.count_catch_up(each.notice.size())
+  }
 }
 
 // Returns a copy of each wanted bulletin that's kept. If any are gone, a standing first says so.
-fn Subscriber.look_up(self, wanted: Wanted, archive: Archive) -> List<Notice> {
+fn Subscriber.look_up(self, to: net.Peer, wanted: Wanted, archive: Archive) -> List<Outgoing> {
+  proved require @session.is_numbered
+  claim @is_answer(result, wanted, archive) and every each in result { each.to == to }
+
   topic = @topics.get(Int(wanted.topic)) else return []
   extent = archive.extent(topic)
-  var notices = List<Notice>()
-  if wanted.first < extent.oldest() {
-    notices.push(:standing(@session.id, archive.standing(@topics)))
+  first = max(wanted.first, extent.oldest())
+  var outgoing = List<Outgoing>()
+  if wanted.first < first {
+    outgoing.push(Outgoing { to, notice: :standing(@session.id, archive.standing(@topics)) })
   }
 
-  for number in wanted.first..min(wanted.first + wanted.count, extent.count) {
-    if archive.line(topic, number) is some(line) {
-      notices.push(@session.fetched_copy_of(number, line))
-    }
+  for number in first..min(wanted.first + wanted.count, extent.count) {
+    line = archive.line(topic, number) else panic("it's kept")
+    outgoing.push(Outgoing { to, notice: @session.fetched_copy_of(number, line) })
   }
 
-  notices
+  outgoing
 }
 
 pub fn Roster.expire(edit self, tickets: Issuer, now: MonotonicTime) {

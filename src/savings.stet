@@ -33,6 +33,10 @@ pub spec fn Tally.plus(self, other: Tally) -> Tally {
   }
 }
 
+pub spec fn Tally.plus_catch_up(self, bytes: Int) -> Tally {
+  Tally { ..self, catch_up: @catch_up + bytes }
+}
+
 // This is negative until the codes have paid for themselves.
 pub fn Savings.net(self) -> Int {
   claim result + @sent + @teaching == @plain

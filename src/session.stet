@@ -68,6 +68,15 @@ pub spec fn numbered_header(number: Int) -> Int {
   if number < 0xffff_ffff { 9 } else { 17 }
 }
 
+// It's the same session, with the same phrases confirmed and on offer.
+pub spec fn Session.is_as_taught(self, was: Session) -> Bool {
+  @id == was.id
+    and @header_size == was.header_size
+    and @is_numbered == was.is_numbered
+    and @confirmed.phrases == was.confirmed.phrases
+    and @offered == was.offered
+}
+
 pub spec fn Session.is_offering(self, notice: Notice) -> Bool {
   notice is :offer(id, first, phrases)
     and id == @id
@@ -116,9 +125,8 @@ pub fn Session.fetched_copy_of(self, number: Number, line: [u8]) -> Notice {
 
 // Counts a datagram of this size as spent on catching up.
 pub fn Session.count_catch_up(edit self, size: Int) {
-  claim @confirmed == old @confirmed and @offered == old @offered
-  claim @savings.catch_up == old @savings.catch_up + @header_size + size
-  claim @savings == Savings { ..old @savings, catch_up: @savings.catch_up }
+  claim @is_as_taught(old self)
+  claim @savings.tally() == (old @savings).tally().plus_catch_up(@header_size + size)
 
   count(edit @savings.catch_up, Int(@header_size))
   count(edit @savings.catch_up, size)
