@@ -17,6 +17,14 @@ pub type Fetcher {
 }
   claim @asks.size <= max_wanted
 
+spec fn wants_only_missing(wanted: Wanted, tracks: [Track]) -> Bool {
+  tracks.get(wanted.topic) is some(track)
+    and track.next <= wanted.first
+    and every number, _ in track.waiting {
+      not (wanted.first <= number < wanted.first + wanted.count)
+    }
+}
+
 pub fn Fetcher.new() -> Fetcher { Fetcher {} }
 
 // When a request next has to be repeated, if it's still unanswered.
@@ -25,6 +33,10 @@ pub fn Fetcher.deadline(self) -> MonotonicTime? { @asks.map(ask => ask.due).min(
 // Returns what to ask for now. Call it whenever the tracks have changed, and at the deadline.
 pub fn Fetcher.requests(edit self, tracks: [Track], now: MonotonicTime) -> List<Wanted> {
   require tracks.size <= 16
+
+  // It asks for at most 8 bulletins, and never for one that has come or been told of.
+  claim result.sum(wanted => Int(wanted.count)) <= 8
+  claim every wanted in result { wants_only_missing(wanted, tracks) }
 
   // Asking for more as each bulletin arrives would cost a request for every one.
   is_more_coming = @asks.any(ask => not ask.is_open(tracks))
@@ -35,13 +47,19 @@ pub fn Fetcher.requests(edit self, tracks: [Track], now: MonotonicTime) -> List<
   if not is_more_coming {
     first = @turn
     for step in 0..tracks.size {
+      invariant every ask in @asks { ask.is_open(tracks) }
+
       place = (first + step) % tracks.size
       @add_asks(u8(place), tracks[place], now)
     }
   }
 
   var requests = List<Wanted>()
-  for edit ask in @asks {
+  for index, edit ask in @asks {
+    invariant every each in @asks { each.is_open(tracks) }
+    invariant requests.sum(wanted => Int(wanted.count)) <= index
+    invariant every wanted in requests { wants_only_missing(wanted, tracks) }
+
     if now < ask.due { continue }
     add_to(edit requests, ask)
     ask.due = now + ask.wait
@@ -57,6 +75,10 @@ fn Ask.is_open(self, tracks: [Track]) -> Bool {
 
 // Takes up as many of a topic's missing bulletins as there's room for, earliest first.
 fn Fetcher.add_asks(edit self, place: u8, track: Track, now: MonotonicTime) {
+  claim every ask in @asks {
+    (old @asks).has(ask) or (ask.place == place and track.lacks(ask.number))
+  }
+
   first = max(@reached.get(place) else 0, max(track.next, track.oldest))
   for number in first..track.count {
     if @asks.size == max_wanted or @asks.count(ask => ask.place == place) == max_per_topic {

@@ -23,6 +23,62 @@ pub type Inbox {
   pub readonly early: List<Arrival> = [],
 }
   claim every each in @series { each.tracks.size == @topics.size }
+  claim every each in @series {
+    every place, track in each.tracks { track.topic == @topics[place] }
+  }
+  claim (@session is none) == @series.is_empty()
+
+  // Only telling the crew moves a topic on.
+  claim every method except [pop] { @keeps_places(old self) }
+
+// Every track is still there, at the same bulletin, and has all that it had.
+pub spec fn Inbox.keeps_places(self, was: Inbox) -> Bool {
+  @topics == was.topics and was.series.size <= @series.size and every index, before in was.series {
+    @series[index].run == before.run and every place, track in before.tracks {
+      after = @series[index].tracks[place]
+      after.next == track.next
+        and every number, line in track.waiting { after.waiting.get(number) == line }
+    }
+  }
+}
+
+// All that's waiting was there before, or is one of these copies, from the accepted session.
+pub spec fn Inbox.has_only_added(self, arrivals: [Arrival], was: Inbox) -> Bool {
+  every index, series in @series {
+    every place, track in series.tracks {
+      every number, line in track.waiting {
+        (index < was.series.size
+            and was.series[index].tracks.get(place)?.waiting.get(number) == line)
+          or (index == @series.size - 1
+            and line.cut(' ').0 == track.topic.bytes
+            and @session is some(session)
+            and arrivals.has(Arrival { session, number, line }))
+      }
+    }
+  }
+}
+
+// The event is the next of one track in the earliest run, or that run has been told to its end.
+pub spec fn Inbox.has_told(self, event: Event, was: Inbox) -> Bool {
+  before = was.series.first() else return false
+  is_over = was.series.size > 1
+  if event is :restarted {
+    return is_over
+      and identical(@series, was.series[1..])
+      and every track in before.tracks { track.waiting.is_empty() }
+  }
+
+  @series.size == was.series.size
+    and identical(@series[1..], was.series[1..])
+    and @series[0].run == before.run
+    and any place in 0..before.tracks.size {
+      @series[0].tracks.size == before.tracks.size
+        and @series[0].tracks[place].has_told(event, before.tracks[place], is_over)
+        and every other, track in before.tracks {
+          other == place or identical(@series[0].tracks[other], track)
+        }
+    }
+}
 
 pub fn Inbox.new(topics: Topics, depth: Depth) -> Inbox { Inbox { topics, depth } }
 
@@ -37,6 +93,23 @@ pub fn Inbox.mark(self) -> Mark { progress.mark_of(@tracks().map(track => track.
 // Takes up a new session. With the same run of the broker, it carries on where it was.
 pub fn Inbox.accept(edit self, session: Id, standing: Standing) {
   require standing.extents.size == @topics.size
+  claim @session == session and @series.last()?.run == standing.run and @early.is_empty()
+  claim @has_only_added(old @early, old self)
+
+  // The first session begins with the latest kept bulletins, and a later run with its very first.
+  claim if (old @series).last()?.run == standing.run {
+    @series.size == (old @series).size
+  } else {
+    @series.size == (old @series).size + 1 and every place, track in @tracks() {
+      extent = standing.extents[place]
+      track.next
+        == if (old @series).is_empty() {
+          max(extent.count - @depth, extent.count - extent.kept)
+        } else {
+          0
+        }
+    }
+  }
 
   if @series.last()?.run != standing.run {
     tracks = List.filled_by(@topics.size, place => {
@@ -55,6 +128,8 @@ pub fn Inbox.accept(edit self, session: Id, standing: Standing) {
 
 pub fn Inbox.update(edit self, standing: Standing) {
   require standing.extents.size == @topics.size
+  claim @has_only_added([], old self) and @series.size == (old @series).size
+  claim @session == old @session and @early == old @early
 
   edit latest = @series.last() else return
   if latest.run != standing.run { return }
@@ -63,6 +138,9 @@ pub fn Inbox.update(edit self, standing: Standing) {
 
 // Takes a copy, if it's from the accepted session.
 pub fn Inbox.hold(edit self, arrival: Arrival) {
+  claim @has_only_added([arrival], old self) and @series.size == (old @series).size
+  claim @session == old @session and @early == old @early
+
   if arrival.session != @session { return }
   edit latest = @series.last() else return
   topic = arrival.line.cut(' ').0
@@ -74,6 +152,14 @@ pub fn Inbox.hold_early(edit self, take arrival: Arrival) { @early.push(arrival)
 
 // Returns what to tell the crew next, if anything needn't wait.
 pub fn Inbox.pop(edit self) -> Event? {
+  claim @topics == old @topics and @session == old @session and @early == old @early
+  claim match result {
+    some(event) => @has_told(event, old self)
+    none => identical(self, old self)
+      and @series.size <= 1
+      and every track in @tracks() { track.has_nothing_to_tell(is_over: false) }
+  }
+
   is_over = @series.size > 1
   edit earliest = @series.first() else return none
   for edit track in earliest.tracks {

@@ -15,6 +15,31 @@ pub type Track {
   claim @next <= @count and @oldest <= @count
   claim every number, _ in @waiting { @next <= number < @count }
 
+// The event moves the track on by just the bulletins that it stands for, from where it was. None
+// that has come is counted as missed, and nor is one that could still be fetched.
+pub spec fn Track.has_told(self, event: Event, was: Track, is_over: Bool) -> Bool {
+  @topic == was.topic
+    and @count == was.count
+    and @oldest == was.oldest
+    and (every number: Number {
+      @waiting.get(number) == if number == was.next { none } else { was.waiting.get(number) }
+    })
+    and match event {
+      :bulletin(line) => @next == was.next + 1 and was.waiting.get(was.next) == line
+      :missed(topic, count) => topic == @topic
+        and count > 0
+        and @next == was.next + count
+        and (every number, _ in was.waiting { number >= @next })
+        and if is_over { @waiting.has(@next) } else { @next <= @oldest }
+      :restarted => false
+    }
+}
+
+// Its next bulletin has yet to come and may still do so, or its run is over and nothing is waiting.
+pub spec fn Track.has_nothing_to_tell(self, is_over: Bool) -> Bool {
+  if is_over { @waiting.is_empty() } else { @oldest <= @next and not @waiting.has(@next) }
+}
+
 pub fn Track.new(topic: Topic, first: Size) -> Track { Track { topic, next: first, count: first } }
 
 // Takes a copy, unless it has had this one before or has gone past it.
@@ -38,6 +63,11 @@ pub fn Track.lacks(self, number: Int) -> Bool {
 // Returns what to tell the crew next, if that needn't wait. Once the run is over, nothing more can
 // be fetched, so no bulletin waits.
 pub fn Track.pop(edit self, is_over: Bool) -> Event? {
+  claim match result {
+    some(event) => @has_told(event, old self, is_over)
+    none => identical(self, old self) and @has_nothing_to_tell(is_over)
+  }
+
   if @waiting.swap_remove(@next) is some(line) {
     @next += 1
     return :bulletin(line)
