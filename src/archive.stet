@@ -29,6 +29,9 @@ pub type Archive {
   claim every _, shelf in @shelves {
     shelf.lines.items() == shelf.history[shelf.count - shelf.lines.size..]
   }
+  claim every topic, shelf in @shelves {
+    every line in shelf.history { line.cut(' ').0 == topic.bytes }
+  }
 
 type Shelf {
   count: Size = 0,

@@ -3,10 +3,13 @@
 // any of it at any time, however often. Meanwhile other addresses send the broker what they like.
 //
 // The program doesn't use this. Its claims are the proof that the two ends work together.
+part link_catch_up
+
 import net
-import ./archive { Depth }
+import ./archive { Archive, Depth, Run }
 import ./broker { Broker }
-import ./bulletin { Topics }
+import ./bulletin { Topic, Topics }
+import ./inbox { Arrival, Inbox }
 import ./packet { Notice, Request }
 import ./phrasebook { Phrase }
 import ./roster
@@ -33,6 +36,10 @@ pub type Link {
   tickets: Map<Id, Ticket> = Map(),  // what the crew has asked to subscribe with
   started: Set<Id> = Set(),          // the sessions that it has been given
   orphaned: Set<Id> = Set(),         // those of them that an earlier run of the broker gave it
+
+  pub readonly archives: Map<Run, Archive>,  // every run's, as it is now or was at its end
+  runs: Map<Id, Run> = Map(),                // the run that gave the crew each of its sessions
+  pub readonly met: Set<Run> = Set(),        // the runs that it has begun to catch up with
 }
   // The crew has every phrase that the broker may use, and only those that it offered.
   claim if @broker.roster.subscriber_at(@address) is some(it) and not @foreign.has(it.session.id) {
@@ -59,6 +66,30 @@ pub type Link {
   claim every sent in @downlink { is_readable(sent, @crew.reader.tables, @foreign) }
   claim every sent in @downlink {
     is_consistent(sent.notice, @broker.roster.subscriber_at(@address), @started, @foreign)
+  }
+
+  // A session belongs to one run of the broker, and so do the numbers in its copies.
+  claim @archives.get(@broker.archive.run) is some(it) and identical(it, @broker.archive)
+  claim every id, run in @runs { @started.has(id) and @archives.has(run) }
+  claim if @broker.roster.subscriber_at(@address) is some(it) and not @foreign.has(it.session.id) {
+    @runs.get(it.session.id) == @broker.archive.run
+  }
+  claim every sent in @downlink {
+    is_true(sent.notice, @crew.reader.tables, @runs, @archives, @foreign)
+  }
+  claim if @crew.inbox is some(inbox) and has_own_ids(@crew.reader.tables, @foreign) {
+    is_faithful(inbox, @runs, @archives)
+  }
+
+  // The crew never hears from a run that it has left behind.
+  claim if @crew.inbox is some(inbox) and has_own_ids(@crew.reader.tables, @foreign) {
+    moves_forward(inbox, @met, heard: @runs.get(@crew.id), current: @broker.archive.run)
+      and every run in @met { @archives.has(run) }
+  }
+
+  // Nothing that arrives, and no new session, moves a topic's place.
+  claim every pub method except [next_event] {
+    if old @crew.inbox is some(before) { @crew.inbox is some(after) and after.keeps_places(before) }
   }
 
 // The crew subscribes with its id's one ticket, and confirms only what it has.
@@ -113,7 +144,15 @@ pub fn open(
 ) -> Link {
   proved require if broker.roster.subscriber_at(address) is some(it) { foreign.has(it.session.id) }
 
-  Link { broker, crew: Subscriber.new(topics, keepalive, catch_up), address, now, foreign }
+  archives = Map.of_pairs([(broker.archive.run, broker.archive)])
+  Link {
+    archives,
+    broker,
+    crew: Subscriber.new(topics, keepalive, catch_up),
+    address,
+    now,
+    foreign,
+  }
 }
 
 pub fn Link.wait(edit self, until: MonotonicTime) {
@@ -127,7 +166,9 @@ pub fn Link.expire(edit self) { @broker.expire(@now) }
 // The broker stops or crashes, and another takes its place.
 pub fn Link.restart(edit self, take broker: Broker) {
   proved require broker.roster.subscriber_at(@address) is none
+  proved require not @archives.has(broker.archive.run)
 
+  @archives[broker.archive.run] = broker.archive
   @broker = broker
   @orphaned = @started
 }
@@ -152,7 +193,7 @@ pub fn Link.deliver_request(edit self, index: Size) {
   // This is assumed: a new broker has a new secret, so it refuses the tickets of the last one.
   if @uplink[index] is :subscribe(ticket, _) | :subscribe_numbered(ticket, _)
       and @orphaned.has(ticket.id) {
-    return
+    return @downlink.push(Sent { notice: :refused(ticket.id, :bad_ticket), published: none })
   }
 
   proof packet.request_reads_back(@uplink[index])
@@ -181,7 +222,10 @@ fn Link.hand_to_broker(edit self, sender: net.Peer, datagram: [u8]) {
   outgoing = @broker.handle(sender, datagram, @now)
   if @broker.roster.session_id(@address) is some(id) and not @foreign.has(id) {
     _ = @started.add(id)
+    @runs[id] = @broker.archive.run
   }
+
+  @archives[@broker.archive.run] = @broker.archive
 
   spec current = @broker.roster.subscriber_at(@address)
   spec tables = @crew.reader.tables
@@ -208,6 +252,20 @@ fn Link.hand_to_broker(edit self, sender: net.Peer, datagram: [u8]) {
 
   prove every sent in arrivals { is_consistent(sent.notice, current, @started, @foreign) }
   prove every sent in @downlink { is_consistent(sent.notice, current, @started, @foreign) }
+
+  prove every sent in @downlink { is_true(sent.notice, tables, @runs, @archives, @foreign) }
+  prove every each in outgoing {
+    if each.to == @address { is_from(each.notice, current, @broker.archive) }
+  }
+
+  prove every sent in arrivals { is_from(sent.notice, current, @broker.archive) }
+  prove every sent in arrivals { is_true(sent.notice, tables, @runs, @archives, @foreign) } by {
+    if current is some(it)
+        and sent.notice is :numbered_coded(id, _, spelled)
+        and not @foreign.has(id) {
+      spelling.meaning_is_kept(it.session.confirmed.phrases, tables[id], spelled)
+    }
+  }
 
   @downlink.append(arrivals)
 }
@@ -241,6 +299,11 @@ pub fn Link.deliver(edit self, index: Size) -> List<u8>? {
     result == old @downlink[index].published
   }
 
+  // A crew that catches up never begins a run of the broker twice.
+  claim if has_own_ids(@crew.reader.tables, @foreign) {
+    begins_no_run_again(old @crew.inbox, @crew.inbox, old @met)
+  }
+
   notice = try packet.read_notice(@downlink[index].notice.encode())
   proof packet.notice_reads_back(@downlink[index].notice)
   prove notice == @downlink[index].notice
@@ -248,11 +311,34 @@ pub fn Link.deliver(edit self, index: Size) -> List<u8>? {
 }
 
 // Returns the next thing that a crew which catches up is told.
-pub fn Link.next_event(edit self) -> Event? { @crew.next_event() }
+pub fn Link.next_event(edit self) -> Event? {
+  // It's the next of one topic, or the end of a run.
+  claim if result is some(event) {
+    old @crew.inbox is some(before) and @crew.inbox is some(after) and after.has_told(event, before)
+  }
 
-// Delivers any notice at all, other than an offer for the crew's present session.
+  // A bulletin is exactly the one that the broker accepted at that place in its topic.
+  claim if result is some(:bulletin(line))
+      and old @crew.inbox is some(before)
+      and @crew.inbox is some(after)
+      and has_own_ids(@crew.reader.tables, @foreign) {
+    every place, track in before.series[0].tracks {
+      if after.series[0].tracks[place].next != track.next {
+        @archives.get(before.series[0].run)?.history(track.topic).get(track.next) == line
+      }
+    }
+  }
+
+  @crew.next_event()
+}
+
+// Delivers any notice at all, other than an offer for the crew's present session. A numbered copy
+// or a standing has to be left over from an earlier run of the subscriber.
 pub fn Link.deliver_stray(edit self, notice: Notice) -> List<u8>? {
   require not (notice is :offer(id, _, _) and id == @crew.id and not @foreign.has(id))
+  require if notice is :numbered_plain(id, _, _) | :numbered_coded(id, _, _) | :standing(id, _) {
+    @foreign.has(id)
+  }
 
   // A bulletin that was coded for someone else isn't read by one of the crew's own tables.
   claim if notice is :coded(id, _) and not @crew.reader.tables.has(id) { result is none }
@@ -264,13 +350,55 @@ fn Link.hand_to_crew(edit self, notice: Notice) -> List<u8>? {
   proved require notice is not :offer(_, _, _)
     or (notice is :offer(id, _, _) and id != @crew.id)
     or is_consistent(notice, @broker.roster.subscriber_at(@address), @started, @foreign)
+  proved require is_true(notice, @crew.reader.tables, @runs, @archives, @foreign)
   claim result == if old @crew.inbox is none { (old @crew.reader).line_in(notice) } else { none }
+  claim if has_own_ids(@crew.reader.tables, @foreign) {
+    begins_no_run_again(old @crew.inbox, @crew.inbox, old @met)
+  }
 
   spec before = @crew.reader.tables
+  spec earlier = @crew.inbox
+  spec arrival = @crew.reader.arrival_in(notice)
   line = @crew.receive(notice, @now)
+  if @crew.inbox?.series.last() is some(latest) { _ = @met.add(latest.run) }
+
+  prove every sent in @downlink {
+    is_true(sent.notice, @crew.reader.tables, @runs, @archives, @foreign)
+  } by {
+    if sent.notice is :numbered_coded(id, _, spelled) and not @foreign.has(id) {
+      spelling.meaning_is_kept(before[id], @crew.reader.tables[id], spelled)
+    }
+  }
+
   prove every sent in @downlink { is_readable(sent, @crew.reader.tables, @foreign) } by {
     if sent.notice is :coded(id, spelled) and not @foreign.has(id) {
       spelling.meaning_is_kept(before[id], @crew.reader.tables[id], spelled)
+    }
+  }
+
+  prove if earlier is not none
+      and @crew.inbox is some(inbox)
+      and has_own_ids(@crew.reader.tables, @foreign) {
+    is_faithful(inbox, @runs, @archives)
+  } by {
+    if earlier is some(was)
+        and @crew.inbox is some(inbox)
+        and has_own_ids(@crew.reader.tables, @foreign) {
+      prove has_own_ids(before, @foreign)
+      prove is_faithful(was, @runs, @archives)
+      arrivals = if arrival is some(it) and before.has(it.session) { [it] } else { was.early }
+      prove every it in arrivals {
+        was_published(it.session, it.number, it.line, @runs, @archives)
+      }
+
+      prove if inbox.session is some(id) {
+        inbox.series.last() is some(latest) and @runs.get(id) == latest.run
+      }
+
+      prove every it in inbox.early { was.early.has(it) or arrivals.has(it) }
+      prove inbox.keeps_places(was)
+      prove inbox.has_only_added(arrivals, was)
+      stays_faithful(was, inbox, arrivals, @runs, @archives)
     }
   }
 

@@ -1,7 +1,6 @@
 import net { fake_sender }
 import random
-import ./archive { Archive }
-import ./bulletin { Bulletin, Topic }
+import ./bulletin { Bulletin }
 import ./packet { Command }
 import ./roster { Quota, Roster }
 import ./signing { SharedKey }
@@ -245,4 +244,20 @@ test "a crew that catches up is told of each bulletin once and in order, whateve
 
   ledger.heal(edit link)
   expect ledger.run == ledger.counts.size - 1 and ledger.told == ledger.counts[ledger.run]
+}
+
+test "a crew whose acceptance is lost with its broker catches up with the next" {
+  var link = catching_up(keep: 3), ledger = Ledger { keep: 3 }
+  link.send_goodbye()
+  link.deliver_request(link.uplink.size - 1)
+  for _ in 0..2 { link.exchange() }
+  link.send_request()
+  link.deliver_request(link.uplink.size - 1)
+  expect link.crew.phase is :joining(_) and link.downlink.last()?.notice is some(:standing(_, _))
+
+  link.restart(new_broker(1, link.now))
+  ledger.counts.push(Map())
+  ledger.publish(edit link, "wx")
+  ledger.heal(edit link)
+  expect ledger.run == 1 and ledger.told == ledger.counts[1]
 }
