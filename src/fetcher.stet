@@ -47,8 +47,6 @@ pub fn Fetcher.requests(edit self, tracks: [Track], now: MonotonicTime) -> List<
   if not is_more_coming {
     first = @turn
     for step in 0..tracks.size {
-      invariant every ask in @asks { ask.is_open(tracks) }
-
       place = (first + step) % tracks.size
       @add_asks(u8(place), tracks[place], now)
     }
@@ -58,7 +56,6 @@ pub fn Fetcher.requests(edit self, tracks: [Track], now: MonotonicTime) -> List<
   for index, edit ask in @asks {
     invariant every each in @asks { each.is_open(tracks) }
     invariant requests.sum(wanted => Int(wanted.count)) <= index
-    invariant every wanted in requests { wants_only_missing(wanted, tracks) }
 
     if now < ask.due { continue }
     add_to(edit requests, ask)

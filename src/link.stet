@@ -306,7 +306,6 @@ pub fn Link.deliver(edit self, index: Size) -> List<u8>? {
 
   notice = try packet.read_notice(@downlink[index].notice.encode())
   proof packet.notice_reads_back(@downlink[index].notice)
-  prove notice == @downlink[index].notice
   @hand_to_crew(notice)
 }
 

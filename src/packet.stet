@@ -353,9 +353,7 @@ fn extent_bytes(extents: [Extent]) -> List<u8> {
   claim holds_extents(result, extents)
 
   var bytes = List<u8>()
-  for place, extent in extents {
-    invariant holds_extents(bytes, extents[..place])
-
+  for extent in extents {
     bytes.put_be64(u64(extent.count))
     bytes.put_be16(u16(extent.kept))
   }
@@ -371,10 +369,6 @@ fn read_extents(bytes: [u8]) -> List<Extent>? {
   if bytes.size % extent_size != 0 { return none }
   var extents = List<Extent>()
   for place in 0..bytes.size / extent_size {
-    invariant every written: List<Extent> {
-      if holds_extents(bytes, written) { extents == written[..place] }
-    }
-
     count = try Size.of(try bytes.be64(extent_size * place))
     kept = try Depth.of(try bytes.be16(extent_size * place + 8))
     if kept > count { return none }

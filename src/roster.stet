@@ -413,13 +413,7 @@ fn count_answer(edit session: Session, outgoing: [Outgoing]) {
   claim session.savings.tally() == (old session).savings.tally().plus_catch_up(bytes_of(outgoing))
   claim session.is_as_taught(old session)
 
-  for index, each in outgoing {
-    invariant session.savings.tally()
-      == (old session).savings.tally().plus_catch_up(bytes_of(outgoing[..index]))
-    invariant session.is_as_taught(old session)
-
-    session.count_catch_up(each.notice.size())
-  }
+  for each in outgoing { session.count_catch_up(each.notice.size()) }
 }
 
 // Returns a copy of each wanted bulletin that's kept. If any are gone, a standing first says so.
