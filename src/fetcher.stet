@@ -17,7 +17,7 @@ pub type Fetcher {
 }
   claim @asks.size <= max_wanted
 
-spec fn wants_only_missing(wanted: Wanted, tracks: [Track]) -> Bool {
+pub spec fn wants_only_missing(wanted: Wanted, tracks: [Track]) -> Bool {
   tracks.get(wanted.topic) is some(track)
     and track.next <= wanted.first
     and every number, _ in track.waiting {

@@ -7,7 +7,7 @@ import ./archive { Depth, Standing }
 import ./bulletin { Topics }
 import ./connection { Connection }
 import ./error_stream { ErrorStream }
-import ./fetcher { Fetcher }
+import ./fetcher { Fetcher, wants_only_missing }
 import ./inbox { Arrival, Inbox }
 import ./packet { Notice, Request }
 import ./patience
@@ -147,6 +147,12 @@ fn Subscriber.confirmation(edit self, now: MonotonicTime) -> Request {
 
 // Returns the requests for missing bulletins that are due.
 pub fn Subscriber.fetches(edit self, now: MonotonicTime) -> List<Request> {
+  claim every request in result {
+    request is :fetch(_, wanted)
+      and @inbox is some(held)
+      and wants_only_missing(wanted, held.tracks())
+  }
+
   inbox = @inbox else return []
   if @phase is not :joined { return [] }
   @fetcher.requests(inbox.tracks(), now).map(wanted => :fetch(@id, wanted))

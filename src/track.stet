@@ -15,6 +15,9 @@ pub type Track {
   claim @next <= @count and @oldest <= @count
   claim every number, _ in @waiting { @next <= number < @count }
 
+  // Only the broker's word makes it give up on a bulletin.
+  claim every method except [update] { @oldest == old @oldest }
+
 // The event moves the track on by just the bulletins that it stands for, from where it was. None
 // that has come is counted as missed, and nor is one that could still be fetched.
 pub spec fn Track.has_told(self, event: Event, was: Track, is_over: Bool) -> Bool {
@@ -51,6 +54,8 @@ pub fn Track.hold(edit self, number: Number, line: [u8]) {
 
 // Takes the broker's word on the topic, which may be out of date by now.
 pub fn Track.update(edit self, extent: Extent) {
+  claim @oldest == max(old @oldest, extent.count - extent.kept)
+
   @count = max(@count, extent.count)
   @oldest = max(@oldest, extent.oldest())
 }
