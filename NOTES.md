@@ -41,8 +41,8 @@
   with their IP and UDP headers. Subscribing and keeping a session alive aren't counted, since a broker
   without codes needs those too.
 - `catch_up` is the bytes, with headers, of a session's requests for bulletins that reach the broker,
-  and of all that it sends in answer to those or to a keepalive. It's no part of the net. A request for
-  a session that has ended is counted nowhere.
+  and of all that it sends in answer to those or to a keepalive. It's no part of the net. An
+  acceptance is part of subscribing, and a request for a session that has ended is counted nowhere.
 - The broker keeps each topic's latest 100 bulletins, or `--keep`, whether or not anyone subscribes.
 - With `--catch-up N`, each topic begins with its latest N kept bulletins, and has every one that's
   published after the first `subscribed`. After a restart it begins with the new broker's first.
@@ -51,6 +51,8 @@
   seconds, and that wait doubles up to a minute, as it does when subscribing.
 - While nothing is lost, catching up takes no more datagrams. A copy or a keepalive is up to 8 bytes
   longer. After a topic's first 4,294,967,295 bulletins, its copies take 8 more, to keep rule 10.
+- Confirming an offer puts off the next keepalive. With `--catch-up`, a confirmation takes its place if
+  there's been none for a whole interval, and its 8 more bytes aren't counted as teaching.
 - Fetched bulletins teach no phrases and bring no offers, and fetching doesn't keep a session alive.
 - Bulletins that are still waiting when a subscriber is stopped aren't printed. One that can't write a
   `missed` line, or word of a restart, says goodbye and exits with 1, as when it can't print.

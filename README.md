@@ -26,10 +26,11 @@ be long and random. Subscribers don't need it.
 The subscriber prints each bulletin's topic and text. The report has a line for each subscriber, and
 ends with the total since the broker started:
 
-    total bulletins=21 plain=2300 sent=1025 teaching=153 net_saved=1122
+    total bulletins=21 plain=2300 sent=1025 teaching=153 net_saved=1122 catch_up=0
 
 `plain` is what the bulletins would have taken without codes, `sent` is what they took, and
-`teaching` is what the offers and their confirmations cost. `--help` lists each command's options.
+`teaching` is what the offers and their confirmations cost. `catch_up` is explained below. `--help`
+lists each command's options.
 
 SIGTERM, Ctrl-C or closing the terminal stops a subscriber or the broker, which first tells the other
 end. To keep one running when its terminal closes, start it under `nohup`.
@@ -37,6 +38,29 @@ end. To keep one running when its terminal closes, start it under `nohup`.
 On a machine with several addresses, give `--listen` the one that crews send to. A broker on `0.0.0.0`
 or `[::]` remembers which one was used only for its latest 16,384 senders or so. After more than
 that, a crew may miss its bulletins until its next keepalive.
+
+## Catching up
+The broker keeps each topic's latest 100 bulletins in memory. `serve --keep N` changes that, from 0 to
+1,000. A subscriber fetches from those if it has `--catch-up N`, also from 0 to 1,000:
+
+    tmp/main subscribe --broker 127.0.0.1:7000 --catch-up 5 weather route
+
+It begins each topic with its latest N kept bulletins, and prints each topic's once, in the order that
+the broker accepted them. It asks for a lost one as soon as a later copy or a keepalive shows the gap,
+and meanwhile only that topic waits. So `--keepalive` sets how long a loss that nothing follows can go
+unnoticed. If its session ends, it carries on where it was. What it can't get, it reports on standard
+error, at its place in the order:
+
+    missed 4 on weather
+    broker restarted: bulletins may have been missed
+
+A restarted broker has kept nothing, so the subscriber prints what was waiting, and goes on from the new
+broker's first bulletin.
+
+While nothing is lost, this costs 8 bytes for each plain copy and keepalive, and 4 for each coded copy.
+The report's `catch_up` is what fetching cost, with headers: the requests that reached the broker, and
+its answers to those and to keepalives. The other counts leave out fetched copies, and `plain` goes by
+the session's own plain form.
 
 ## Reading a subscriber's output
 A bulletin is printed as its topic, a space, its text and an LF, with one tab added after each LF in
@@ -52,8 +76,15 @@ after it. In Python, with the output as bytes:
         topic, text = part.replace(b"\n\t", b"\n").split(b" ", 1)
 
 ## Limits
-- **A lost bulletin isn't sent again.** Bulletins have no numbers, since those would cost bytes in every
-  packet, so a crew can't tell that one was lost, repeated or overtaken. Put the time in the text.
+- **Without `--catch-up`, a lost bulletin isn't sent again.** Its copies have no numbers, so a crew can't
+  tell that one was lost, repeated or overtaken.
+- **Any subscriber can read what's kept,** on any topic that it can name, including what was published
+  before it came. It can fetch as often as it likes, and the broker does nothing else while it answers.
+- **A keepalive can't find a copy that was lost just before it,** since that might still be on its way.
+  The next one does. "Just before" is twice the round trip that subscribing took, and 0.1 s, up to 3 s
+  in all. If the link has become slower than that, a keepalive may get an answer that it didn't need.
+- **The broker never forgets a topic** until it restarts, and has no limit on how many there are. Only
+  key holders can add one. 16 topics with 1,000 of the largest bulletins each took 25 MB.
 - **Strangers can take the free seats, unless a firewall keeps them out.** Subscribing is open, and by
   default ten addresses are enough to shut out the crews that come later.
 - **Tiny bulletins can end in a small net loss.** They're taught like any others, but a coded copy
@@ -62,29 +93,48 @@ after it. In Python, with the output as bytes:
   - subscribe the crew to any topics, or end its session, if they can also see its packets;
   - replay a captured `K` after the crew has gone without its goodbye arriving, which keeps its
     bulletins coming;
-  - have the broker send it a small answer for each `H` or `K`, which no report counts.
+  - have the broker send it a small answer for each `H`, `K` or `F`, which no report counts;
+  - run up its bill, if it catches up and they've seen its id. Each `F` of 15 bytes, forged or replayed,
+    brings the crew up to 8 bulletins, or about 9 KB, and each `K` can bring an `s`. Those count in
+    `catch_up`, and the crew prints none of them twice.
 - **What's sent to a crew isn't signed or encrypted.** Someone who can forge the broker's address can
   forge a bulletin. If they can also see the crew's packets, they can forge an offer, or an `x` that
   makes the subscriber give up its session and start another. An offer that's forged, or damaged in a
   way that UDP's checksum misses, garbles its phrases for the rest of the session.
+- **Such a forger can hide bulletins from a crew that catches up,** if they can see its packets. A forged
+  copy takes the place of the real one with its number. A forged `s` brings a false `missed` line, and
+  the crew then ignores every number that it counted, even those still to be published, until it or the
+  broker is restarted. They can also stage a restart, after which the crew prints kept bulletins again.
 - **A captured request for a report is answered again,** at its sender's address, for the two minutes
   of its ticket.
 
 ## What's proved
-The first rule is proved in src/link.stet, which joins the real broker to the real subscriber. Most of the
-others are claims on `Broker.handle`, and hold for any datagram from any sender. The server is
+The first two rules are proved in src/link.stet, which joins the real broker to the real subscriber. Most
+of the others are claims on `Broker.handle`, and hold for any datagram from any sender. The server is
 proved to hand its socket just what the broker returns, once, each datagram for its own address.
 
 - **A bulletin reads exactly as it was published.** This holds across all the sessions of one run of
   the subscriber, whichever of their packets are lost, repeated or reordered, and whatever other
   addresses send. Sessions may expire, the broker may restart, and packets may be left over from
   earlier runs of the subscriber. A bulletin that was coded for one of those runs is dropped.
+- **With `--catch-up`, no bulletin is handed on for printing twice, or out of its topic's order,** under
+  the same conditions. Each is exactly the one that the broker accepted at that place. A topic moves on
+  only by its next bulletin, by a `missed` count of just as many as it passes over, or by word of a
+  restart. None that's waiting is passed over, and the subscriber never goes back to an earlier broker.
+- **A topic begins with its latest N kept bulletins,** by what the broker's acceptance says, and with the
+  very first after a restart. A bulletin waits only for an earlier one of its own topic that may still
+  be kept.
+- **The broker keeps just each topic's latest bulletins, and a fetch brings each wanted one that's kept,**
+  in order, and word of any that are gone. It brings only that session's topics, to its own address.
+- **A subscriber never asks for a bulletin that's waiting or that it has gone past,** or for more than
+  8 at once.
 - **What's printed for a bulletin gives back exactly its topic and text,** and shows where the next one
   begins. The subscriber prints nothing else to its standard output.
 - **A copy uses only codes that the subscriber has confirmed,** from its own address, with its
   session's id and the size of the whole table.
 - **A code never changes its meaning** within a session, at either end.
 - **A copy is never longer than the plain one,** or than any other spelling from the confirmed codes.
+  That goes by the session's own forms, and holds for a fetched copy too.
 - **A bulletin goes out just when it's signed with the key, and has an unspent ticket that was sealed
   for its sender.** Then each subscriber to its topic is sent one copy, and nobody else is sent any.
   The signature covers every other byte of the request.
@@ -93,31 +143,42 @@ proved to hand its socket just what the broker returns, once, each datagram for 
   bulletin that doesn't go out changes nothing.
 - **No request starts, confirms or ends the session of another address.** Starting one takes a ticket
   that was sealed for that address.
-- **A request without the key gets at most one datagram back,** which is no larger than it was.
+- **A request without the key gets at most one datagram back,** which is no larger than it was, unless
+  it has the address and id of a session that catches up, or starts one. Only an `F` brings several.
 - **The totals add up what was sent,** however sessions start and end. They count the true size of each
-  copy and each offer, a confirmation for each offer, and the headers of IPv4 or IPv6.
+  copy and each offer, a confirmation for each offer, and the headers of IPv4 or IPv6. `catch_up` counts
+  just a session's own `F` requests, and the answers to those and to its keepalives.
 - **No bulletin or offer is over 1,200 bytes.**
-- **No index or sum in the program can go out of range.** It has five deliberate panics for what
+- **No index or sum in the program can go out of range.** It has ten deliberate panics for what
   shouldn't be possible, such as a count of over 72 petabytes. Those are checked at run time.
 
 ## Where the proofs stop
 - They don't show that a signature or a ticket's seal is hard to forge, and they assume that the clock
-  never goes back, and that a restarted broker refuses the last one's tickets. That refusal is tested.
-- The first assumes that packets aren't damaged or forged. It leaves out a session whose id an earlier
+  never goes back, that a restarted broker refuses the last one's tickets, and that it draws another
+  `run`. The last two are tested.
+- The first two assume that packets aren't damaged or forged. They leave out a session whose id an earlier
   run of the subscriber on the same port also drew, with a chance of one in four billion for each pair.
+  For catching up, they leave out all that follows such a session too.
 - A sender is whoever a datagram says that it is. Someone who can forge a crew's address and see its
   packets can start, end or keep alive a session in its name, as Limits says.
 - "Sent" means handed to the socket. A datagram that the system refuses is counted, like a lost one.
 
 ## What's only tested
 - Which phrases are offered, and when. The proofs would hold if none ever were.
+- That a crew which catches up gets all that it's due in the end. That takes in finding gaps, which
+  keepalives are answered, when it asks and asks again, and taking up the copies that come. The proofs
+  would hold if it never asked.
+- That a `missed` line counts only what the broker no longer keeps. It's proved that the broker's word
+  on that is true, and that a topic goes no further than the word it has. Matching the two up by the
+  topic's position is tested.
+- That catching up takes no more datagrams while nothing is lost.
 - That a new subscriber gets a ticket and is let in, the quotas, what prolongs a session, and when a
   silent one ends.
 - That a signal or a closed terminal brings the goodbyes, and that a shutdown doesn't cut off a
   bulletin that's being sent.
 - That a publisher is answered, and which reason a refusal gives.
 - Reading datagrams from the sockets, reading a request's topics, and that each bulletin that's read
-  is printed, once.
+  is printed, once. The same goes for writing the `missed` and restart lines, and their wording.
 - The publish and report commands, up to the datagram that the broker receives.
 - The report's text, and that each of its pages fits in a datagram.
 
@@ -137,7 +198,10 @@ A `line` is a topic, a space and the text.
 |-|-|-|
 | `H` id, 16 zeros | Hello | `t` |
 | `S` ticket, topics with spaces between | Subscribe, in place of any session at this address | `a` or `x` |
+| `N` ticket, topics with spaces between | The same, for a session that catches up | `s` or `x` |
 | `K` id, count [2] | I'm here, and have this many phrases | none, or `x` |
+| `K` id, count [2], mark [8] | The same, and this is how far I've heard | none, `s` or `x` |
+| `F` id, topic [1], first [8], count [1] | Fetch 1 to 8 bulletins, from the number `first` on | `s` if any are gone, and `n` or `d` for each that's kept; or `x` |
 | `L` id | Leave | none |
 | `C` ticket, signature [32], `P` line | Publish | `a` or `x` |
 | `C` ticket, signature [32], `R` from [8] | Report, from 0 at first | `r` or `x` |
@@ -149,12 +213,24 @@ A `line` is a topic, a space and the text.
 | `x` id, reason [1] | Refused: 1 no such session, 2 bad ticket, 3 full, 4 wrong key |
 | `p` line | A plain bulletin |
 | `c` id, the line's spelling | A coded bulletin |
+| `n` id, number [4], line | A plain bulletin, in a session that catches up |
+| `d` id, number [4], the line's spelling | A coded one |
+| `s` id, run [8], and for each topic its count [8] and kept [2] | The topic has had `count` bulletins, and the latest `kept` can be fetched. The first `s` for an id accepts its session |
 | `o` id, first code [2], and for each phrase its size [1] and bytes | An offer. If your table has exactly `first code` phrases, append these. Either way, send `K` |
 | `r` id, next [8], text | Part of a report. Ask again from `next`, unless that's 0 |
 
 Each bulletin needs a new ticket. A repeat, with the same ticket, topic and text, isn't published again.
 It's answered with `a`, until the ticket expires or its address publishes with a later one, and then
 with `x`, reason 2. Any other bulletin with a spent ticket gets `x`, reason 2, and changes nothing.
+
+Each topic's bulletins are numbered from 0. A number of `0xffffffff` or more is written as `0xffffffff`
+and then 8 bytes. `run` is a random number that the broker draws when it starts, so another one means a
+restart, and a copy's number belongs to the run of the session with its id. `F` names a topic by its
+position in the `N` request, from 0, and `s` lists them in that order.
+
+A mark covers how many bulletins the subscriber knows each topic to have had, from copies and from `s`.
+Start with 0, and for each topic in order, multiply by `0x9e3779b97f4a7c15` and add its count, modulo
+2^64. The broker answers with `s` unless that's the mark now, or was just before, as Limits says.
 
 The signature is the HMAC-SHA-256 of the rest of the datagram, keyed by the SHA-256 of the key.
 
