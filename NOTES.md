@@ -1,14 +1,11 @@
 # Notes
 
 ## Open questions
-- **A keepalive may cross a copy that's still on its way.** The broker can't tell that from a loss. To
-  answer would cost a datagram while nothing is lost, and to keep quiet leaves a real loss to the
-  keepalive after. It keeps quiet just about the copies of the last moment: twice the round trip that
-  subscribing took, and 0.1 s, up to 3 s in all. A copy that's slower than that costs one small answer.
-  Is that the right balance?
-- **Is "at most 8 at a time" for all topics together?** It's taken to be. One topic has at most 6 of
-  the 8, so that a gap in another can still be asked for at once. A gap that's found while all 8 are
-  unanswered waits its turn.
+- **May a copy that comes before its session's acceptance wait longer than `--max-wait`?** It does. Only
+  the acceptance says whether the broker has restarted, and so what the copy's number means. To print it
+  sooner could print it twice, or pass over others with no true `missed` line, so rule 10 is kept. Its
+  wait still counts from its arrival, and if that's up, it's printed as soon as the acceptance comes. To
+  close the gap, a copy or a ticket would have to name the broker's run.
 
 ## Rules that must always hold
 1. Every bulletin that reaches me reads exactly as it was published, whatever was lost, repeated or
@@ -29,9 +26,11 @@
     unless a `missed` line counts it or I'm told of a restart. This holds whatever is lost, repeated or
     reordered, across all my sessions.
 11. With `--catch-up`, once the link works again, I get every bulletin that I'm due and the broker still
-    keeps, exactly as it was published.
+    keeps, exactly as it was published. One that `--max-wait` has given up on is no longer due.
 12. Without the key, only a request from a catching-up session's own address, with its id, brings more
     than one datagram, or more bytes than it had. It brings only that session's topics, to that address.
+13. My subscriber gives up on a bulletin that the broker still keeps only when I've set `--max-wait`,
+    and a later one of the same topic has waited that whole time.
 
 ## Other rules
 - Publishing needs the key. Subscribing is open to anyone who can receive at their own address.
@@ -49,6 +48,15 @@
 - A gap is asked for as soon as a later copy or a keepalive shows it, and only its own topic waits. A
   bulletin that the subscriber has is never asked for. An unanswered request is repeated after 3
   seconds, and that wait doubles up to a minute, as it does when subscribing.
+- At most 8 bulletins are asked for at a time, for all topics together. One topic has at most 6 of the 8.
+  A gap that's found while all 8 are unanswered waits its turn.
+- The broker doesn't answer a keepalive about the copies of the last moment, which it may have crossed.
+- `--max-wait` is from 1s to 1h, and needs `--catch-up`. A bulletin then waits no longer than that from
+  its first copy, whatever state the link is in, apart from the open question above. When that's up, the
+  topic's earlier ones that are still lacking get a `missed` line, and aren't asked for again or printed
+  if they come. A lost bulletin with nothing waiting behind it is still asked for.
+- Once a session has been accepted, a copy from any earlier one counts as lost, and starts no wait.
+- A subscriber whose output is stalled reads no datagrams, and a copy arrives only when it's read.
 - While nothing is lost, catching up takes no more datagrams. A copy or a keepalive is up to 8 bytes
   longer. After a topic's first 4,294,967,295 bulletins, its copies take 8 more, to keep rule 10.
 - Confirming an offer puts off the next keepalive. With `--catch-up`, a confirmation takes its place if
