@@ -16,12 +16,12 @@ test "a gap is asked for at once, and only once, without what has come" {
   var fetcher = Fetcher.new(), tracks = tracks_with([0, 0])
   expect fetcher.requests(tracks, now).is_empty() and fetcher.deadline() is none
 
-  for number in [2, 4] { tracks[1].hold(number, "") }
+  for number in [2, 4] { tracks[1].hold(number, "", now) }
   expect fetcher.requests(tracks, now) == [wanted(1, 0, 2), wanted(1, 3, 1)]
-  tracks[1].hold(6, "")
+  tracks[1].hold(6, "", now)
   expect fetcher.requests(tracks, now + 1s) == [wanted(1, 5, 1)]
 
-  tracks[1].hold(0, "")
+  tracks[1].hold(0, "", now)
   expect fetcher.requests(tracks, now + 2s).is_empty() and fetcher.deadline() == now + 3s
   expect fetcher.requests(tracks, now + 3s) == [wanted(1, 1, 1), wanted(1, 3, 1)]
 }
@@ -40,12 +40,12 @@ test "a long gap that's never answered doesn't hold up another topic" {
   var fetcher = Fetcher.new(), tracks = tracks_with([20, 0])
   expect fetcher.requests(tracks, now) == [wanted(0, 0, 6)]
 
-  tracks[1].hold(20, "")
+  tracks[1].hold(20, "", now)
   for first in 0..20 by 2 {
     expect fetcher.requests(tracks, now) == [wanted(1, first, 2)]
-    tracks[1].hold(first, "")
+    tracks[1].hold(first, "", now)
     expect fetcher.requests(tracks, now).is_empty()
-    tracks[1].hold(first + 1, "")
+    tracks[1].hold(first + 1, "", now)
   }
 }
 
@@ -62,7 +62,7 @@ test "topics take turns, with 8 bulletins unanswered at most, until each has com
     expect coming.size <= 8
     (place, number) = coming.pop_front() else panic("it has stopped asking")
     expect tracks[place].lacks(number)
-    tracks[place].hold(number, "")
+    tracks[place].hold(number, "", now)
   }
 
   expect fetcher.requests(tracks, now).is_empty() and fetcher.deadline() is none

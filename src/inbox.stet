@@ -9,7 +9,7 @@ import ./track { Event, Track }
 // The tracks of one run of the broker, in the order of the topics.
 pub data Series { run: Run, tracks: List<Track> }
 
-pub data Arrival { session: Id, number: Number, line: List<u8> }
+pub data Arrival { session: Id, number: Number, line: List<u8>, at: MonotonicTime }
 
 pub type Inbox {
   pub readonly topics: Topics,
@@ -52,14 +52,16 @@ pub spec fn Inbox.has_only_added(self, arrivals: [Arrival], was: Inbox) -> Bool 
           or (index == @series.size - 1
             and line.cut(' ').0 == track.topic.bytes
             and @session is some(session)
-            and arrivals.has(Arrival { session, number, line }))
+            and any it in arrivals {
+              it.session == session and it.number == number and it.line == line
+            })
       }
     }
   }
 }
 
 // The event is the next of one track in the earliest run, or that run has been told to its end.
-pub spec fn Inbox.has_told(self, event: Event, was: Inbox) -> Bool {
+pub spec fn Inbox.has_told(self, event: Event, was: Inbox, now: MonotonicTime) -> Bool {
   before = was.series.first() else return false
   is_over = was.series.size > 1
   if event is :restarted {
@@ -73,7 +75,7 @@ pub spec fn Inbox.has_told(self, event: Event, was: Inbox) -> Bool {
     and @series[0].run == before.run
     and any place in 0..before.tracks.size {
       @series[0].tracks.size == before.tracks.size
-        and @series[0].tracks[place].has_told(event, before.tracks[place], is_over)
+        and @series[0].tracks[place].has_told(event, before.tracks[place], is_over, now)
         and every other, track in before.tracks {
           other == place or identical(@series[0].tracks[other], track)
         }
@@ -145,25 +147,25 @@ pub fn Inbox.hold(edit self, arrival: Arrival) {
   edit latest = @series.last() else return
   topic = arrival.line.cut(' ').0
   edit track = latest.tracks.first_where(each => each.topic.bytes == topic) else return
-  track.hold(arrival.number, arrival.line)
+  track.hold(arrival.number, arrival.line, arrival.at)
 }
 
 pub fn Inbox.hold_early(edit self, take arrival: Arrival) { @early.push(arrival) }
 
 // Returns what to tell the crew next, if anything needn't wait.
-pub fn Inbox.pop(edit self) -> Event? {
+pub fn Inbox.pop(edit self, now: MonotonicTime) -> Event? {
   claim @topics == old @topics and @session == old @session and @early == old @early
   claim match result {
-    some(event) => @has_told(event, old self)
+    some(event) => @has_told(event, old self, now)
     none => identical(self, old self)
       and @series.size <= 1
-      and every track in @tracks() { track.has_nothing_to_tell(is_over: false) }
+      and every track in @tracks() { track.has_nothing_to_tell(is_over: false, now: now) }
   }
 
   is_over = @series.size > 1
   edit earliest = @series.first() else return none
   for edit track in earliest.tracks {
-    if track.pop(is_over) is some(event) { return event }
+    if track.pop(is_over, now) is some(event) { return event }
   }
 
   if not is_over { return none }

@@ -5,12 +5,12 @@ fn standing(run: Run, wx: Size, kept: Depth = 3) -> Standing {
 }
 
 fn copy_of(session: Id, topic: Str, number: Number) -> Arrival {
-  Arrival { session, number, line: "{topic} {number}".into_bytes() }
+  Arrival { session, number, line: "{topic} {number}".into_bytes(), at: Clock.monotonic() }
 }
 
 fn Inbox.told(edit self) -> List<Text> {
   var lines = List<Text>()
-  while @pop() is some(event) {
+  while @pop(Clock.monotonic()) is some(event) {
     lines.push(match event {
       :bulletin(line) => line.utf8_lossy()
       :missed(topic, count) => "missed {count} on {topic}"

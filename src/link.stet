@@ -313,7 +313,9 @@ pub fn Link.deliver(edit self, index: Size) -> List<u8>? {
 pub fn Link.next_event(edit self) -> Event? {
   // It's the next of one topic, or the end of a run.
   claim if result is some(event) {
-    old @crew.inbox is some(before) and @crew.inbox is some(after) and after.has_told(event, before)
+    old @crew.inbox is some(before)
+      and @crew.inbox is some(after)
+      and after.has_told(event, before, @now)
   }
 
   // A bulletin is exactly the one that the broker accepted at that place in its topic.
@@ -328,7 +330,7 @@ pub fn Link.next_event(edit self) -> Event? {
     }
   }
 
-  @crew.next_event()
+  @crew.next_event(@now)
 }
 
 // Delivers any notice at all, other than an offer for the crew's present session. A numbered copy
@@ -357,7 +359,7 @@ fn Link.hand_to_crew(edit self, notice: Notice) -> List<u8>? {
 
   spec before = @crew.reader.tables
   spec earlier = @crew.inbox
-  spec arrival = @crew.reader.arrival_in(notice)
+  spec arrival = @crew.reader.arrival_in(notice, @now)
   line = @crew.receive(notice, @now)
   if @crew.inbox?.series.last() is some(latest) { _ = @met.add(latest.run) }
 

@@ -44,14 +44,15 @@ pub fn Reader.line_in(self, notice: Notice) -> List<u8>? {
   }
 }
 
-// The same for a numbered copy.
-pub fn Reader.arrival_in(self, notice: Notice) -> Arrival? {
+// The same for a numbered copy, which arrived at this time.
+pub fn Reader.arrival_in(self, notice: Notice, at: MonotonicTime) -> Arrival? {
   match notice {
-    :numbered_plain(session, number, line) => Arrival { session, number, line }
+    :numbered_plain(session, number, line) => Arrival { session, number, line, at }
     :numbered_coded(session, number, spelled) => Arrival {
       session,
       number,
       line: try spelling.expand(try @tables.get(session), spelled),
+      at,
     }
     else => none
   }

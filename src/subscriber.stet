@@ -101,7 +101,7 @@ fn Subscriber.listen(edit self, link: Connection) {
     notice = link.receive(@deadline()) else continue
     {
       if @receive(notice, Clock.monotonic()) is some(line) { tell(:bulletin(line), edit errors) }
-      while @next_event() is some(event) { tell(event, edit errors) }
+      while @next_event(Clock.monotonic()) is some(event) { tell(event, edit errors) }
     } catch io.Error { reason: :canceled, .. } {
       return
     }
@@ -159,9 +159,9 @@ pub fn Subscriber.fetches(edit self, now: MonotonicTime) -> List<Request> {
 }
 
 // Returns the next thing to tell a crew that catches up, if anything needn't wait.
-pub fn Subscriber.next_event(edit self) -> Event? {
+pub fn Subscriber.next_event(edit self, now: MonotonicTime) -> Event? {
   edit inbox = @inbox else return none
-  inbox.pop()
+  inbox.pop(now)
 }
 
 // Acts on a notice, and returns the bulletin in it, if there is one. A subscriber that catches up
@@ -199,7 +199,7 @@ pub fn Subscriber.receive(edit self, notice: Notice, now: MonotonicTime) -> List
   }
 
   edit inbox = @inbox else return @reader.line_in(notice)
-  arrival = @reader.arrival_in(notice) else return none
+  arrival = @reader.arrival_in(notice, now) else return none
   if arrival.session == @id and @phase is :joining(_) {
     inbox.hold_early(arrival)
   } else {

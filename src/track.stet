@@ -5,22 +5,47 @@ import ./bulletin { Number, Topic }
 // What a crew that catches up is told.
 pub type Event = bulletin(line: List<u8>) | missed(Topic, count: Size) | restarted
 
+// How long a bulletin that has come may wait for earlier ones.
+pub type MaxWait = Duration where 1s <= it <= 1h, "must be from 1s to 1h"
+
+// A bulletin's first copy came at `since`.
+pub data Wait { number: Number, since: MonotonicTime }
+
 pub type Track {
   pub readonly topic: Topic,
+  pub readonly max_wait: MaxWait?,
   pub readonly next: Size,        // Every earlier bulletin has been told of, or wasn't due.
   pub readonly count: Size,       // how many the topic is known to have had
   pub readonly oldest: Size = 0,  // The broker is known to keep no earlier one.
   pub readonly waiting: Map<Number, List<u8>> = Map(),
+
+  // With a limit, each waiting bulletin's wait, longest first. Those of bulletins that have been
+  // told of are dropped as they reach the front.
+  pub readonly waits: Deque<Wait> = Deque(),
 }
   claim @next <= @count and @oldest <= @count
   claim every number, _ in @waiting { @next <= number < @count }
 
-  // Only the broker's word makes it give up on a bulletin.
+  // Only the broker's word makes it take a bulletin to be gone.
   claim every method except [update] { @oldest == old @oldest }
 
+// A bulletin from the number `first` on is waiting, and has done so for the whole of the limit.
+pub spec fn Track.has_overdue(self, first: Int, now: MonotonicTime) -> Bool {
+  @max_wait is some(limit) and any wait in @waits {
+    wait.number >= first and @waiting.has(wait.number) and wait.since + limit <= now
+  }
+}
+
 // The event moves the track on by just the bulletins that it stands for, from where it was. None
-// that has come is counted as missed, and nor is one that could still be fetched.
-pub spec fn Track.has_told(self, event: Event, was: Track, is_over: Bool) -> Bool {
+// that has come is counted as missed, and nor is one that could still be fetched, unless a later
+// one is overdue.
+pub spec fn Track.has_told(
+  self,
+  event: Event,
+  was: Track,
+  is_over: Bool,
+  now: MonotonicTime,
+) -> Bool {
   @topic == was.topic
     and @count == was.count
     and @oldest == was.oldest
@@ -33,24 +58,41 @@ pub spec fn Track.has_told(self, event: Event, was: Track, is_over: Bool) -> Boo
         and count > 0
         and @next == was.next + count
         and (every number, _ in was.waiting { number >= @next })
-        and if is_over { @waiting.has(@next) } else { @next <= @oldest }
+        and if is_over {
+          @waiting.has(@next)
+        } else {
+          @next <= @oldest or was.has_overdue(@next, now)
+        }
       :restarted => false
     }
 }
 
-// Its next bulletin has yet to come and may still do so, or its run is over and nothing is waiting.
-pub spec fn Track.has_nothing_to_tell(self, is_over: Bool) -> Bool {
-  if is_over { @waiting.is_empty() } else { @oldest <= @next and not @waiting.has(@next) }
+// Its next bulletin has yet to come and may still do so, and none is overdue. Or else its run is
+// over and nothing is waiting.
+pub spec fn Track.has_nothing_to_tell(self, is_over: Bool, now: MonotonicTime) -> Bool {
+  if is_over { return @waiting.is_empty() }
+  @oldest <= @next and not @waiting.has(@next) and not @has_overdue(0, now)
 }
 
-pub fn Track.new(topic: Topic, first: Size) -> Track { Track { topic, next: first, count: first } }
+pub fn Track.new(topic: Topic, first: Size, max_wait: MaxWait? = none) -> Track {
+  Track { topic, max_wait, next: first, count: first }
+}
 
 // Takes a copy, unless it has had this one before or has gone past it.
-pub fn Track.hold(edit self, number: Number, line: [u8]) {
+pub fn Track.hold(edit self, number: Number, line: [u8], at: MonotonicTime) {
   if number < @next or @waiting.has(number) { return }
   @waiting[number] = line
   @count = max(@count, number + 1)
+  if @max_wait is none { return }
+
+  // A copy that had to wait for its session's acceptance may have come before others.
+  var index = @waits.size
+  while index > 0 and @waits[index - 1].since > at { index -= 1 }
+  @waits.insert(index, Wait { number, since: at })
 }
+
+// When the longest wait is up, if there's a limit and anything is waiting.
+pub fn Track.deadline(self) -> MonotonicTime? { (try @waits.first()).since + try @max_wait }
 
 // Takes the broker's word on the topic, which may be out of date by now.
 pub fn Track.update(edit self, extent: Extent) {
@@ -67,20 +109,22 @@ pub fn Track.lacks(self, number: Int) -> Bool {
 
 // Returns what to tell the crew next, if that needn't wait. Once the run is over, nothing more can
 // be fetched, so no bulletin waits.
-pub fn Track.pop(edit self, is_over: Bool) -> Event? {
+pub fn Track.pop(edit self, is_over: Bool, now: MonotonicTime) -> Event? {
   claim match result {
-    some(event) => @has_told(event, old self, is_over)
-    none => identical(self, old self) and @has_nothing_to_tell(is_over)
+    some(event) => @has_told(event, old self, is_over, now)
+    none => identical(self, old self) and @has_nothing_to_tell(is_over, now)
   }
 
   if @waiting.swap_remove(@next) is some(line) {
     @next += 1
+    while @waits.first() is some(wait) and wait.number < @next { @waits.pop_front() }
     return :bulletin(line)
   }
 
-  if @oldest <= @next and not is_over { return none }
+  is_giving_up = is_over or (@deadline() is some(due) and due <= now)
+  if @oldest <= @next and not is_giving_up { return none }
   first_waiting = @waiting.keys().min()
-  end = if is_over { try first_waiting } else { min(@oldest, first_waiting else @oldest) }
+  end = if is_giving_up { try first_waiting } else { min(@oldest, first_waiting else @oldest) }
   missed = end - @next
   @next = end
   :missed(@topic, missed)
