@@ -4,7 +4,7 @@ import ./archive { Depth, Run, Standing }
 import ./bulletin { Number, Topics }
 import ./progress { Mark }
 import ./ticket { Id }
-import ./track { Event, Track }
+import ./track { Event, MaxWait, Track }
 
 // The tracks of one run of the broker, in the order of the topics.
 pub data Series { run: Run, tracks: List<Track> }
@@ -13,13 +13,15 @@ pub data Arrival { session: Id, number: Number, line: List<u8>, at: MonotonicTim
 
 pub type Inbox {
   pub readonly topics: Topics,
-  pub readonly depth: Depth,         // how many kept bulletins to begin each topic with
+  pub readonly depth: Depth,  // how many kept bulletins to begin each topic with
+  pub readonly max_wait: MaxWait?,
   pub readonly session: Id? = none,  // the latest that was accepted
 
   // The last is that session's. Any others have yet to be told to their end.
   pub readonly series: List<Series> = [],
 
-  // Copies that came before their session's acceptance, which says what run they're from.
+  // Copies that came before their session's acceptance, which says what run they're from. Until
+  // then their numbers can't be placed, so even `max_wait` doesn't bring them out.
   pub readonly early: List<Arrival> = [],
 }
   claim every each in @series { each.tracks.size == @topics.size }
@@ -82,7 +84,9 @@ pub spec fn Inbox.has_told(self, event: Event, was: Inbox, now: MonotonicTime) -
     }
 }
 
-pub fn Inbox.new(topics: Topics, depth: Depth) -> Inbox { Inbox { topics, depth } }
+pub fn Inbox.new(topics: Topics, depth: Depth, max_wait: MaxWait? = none) -> Inbox {
+  Inbox { topics, depth, max_wait }
+}
 
 // The tracks of the broker's latest run.
 pub fn Inbox.tracks(self) -> [Track] {
@@ -91,6 +95,11 @@ pub fn Inbox.tracks(self) -> [Track] {
 }
 
 pub fn Inbox.mark(self) -> Mark { progress.mark_of(@tracks().map(track => track.count)) }
+
+// When a bulletin will next have waited as long as it may.
+pub fn Inbox.deadline(self) -> MonotonicTime? {
+  @tracks().filter_map(track => track.deadline()).min()
+}
 
 // Takes up a new session. With the same run of the broker, it carries on where it was.
 pub fn Inbox.accept(edit self, session: Id, standing: Standing) {
@@ -117,7 +126,7 @@ pub fn Inbox.accept(edit self, session: Id, standing: Standing) {
     tracks = List.filled_by(@topics.size, place => {
       extent = standing.extents[place]
       first = if @series.is_empty() { extent.count - min(extent.kept, @depth) } else { 0 }
-      Track.new(@topics[place], first)
+      Track.new(@topics[place], first, @max_wait)
     })
 
     @series.push(Series { run: standing.run, tracks })

@@ -16,7 +16,7 @@ import ./roster
 import ./spelling { meaning }
 import ./subscriber { Keepalive, Subscriber }
 import ./ticket { Id, Ticket }
-import ./track { Event }
+import ./track { Event, MaxWait }
 
 // For a bulletin, `published` is the line that its publisher sent.
 pub data Sent { notice: Notice, published: List<u8>? }
@@ -141,6 +141,7 @@ pub fn open(
   take foreign: Set<Id>,
   now: MonotonicTime,
   catch_up: Depth? = none,
+  max_wait: MaxWait? = none,
 ) -> Link {
   proved require if broker.roster.subscriber_at(address) is some(it) { foreign.has(it.session.id) }
 
@@ -148,7 +149,7 @@ pub fn open(
   Link {
     archives,
     broker,
-    crew: Subscriber.new(topics, keepalive, catch_up),
+    crew: Subscriber.new(topics, keepalive, catch_up, max_wait),
     address,
     now,
     foreign,

@@ -12,6 +12,7 @@ import ./roster { Quota }
 import ./serve
 import ./stopping
 import ./subscriber { Keepalive }
+import ./track { MaxWait }
 
 // Sends bulletins over UDP, in a shorthand that it agrees with each subscriber.
 type Command is cli.Cli =
@@ -31,7 +32,10 @@ data Subscribe {
   broker: settings.Peer,  // where the broker listens
   keepalive: Keepalive = 5m,  // how often to tell it that we're still here
   catch_up: Depth?,  // fetch what's lost, and begin each topic with this many kept bulletins
-}
+
+  // with --catch-up, give up on lost bulletins once a later one has waited this long (1s to 1h)
+  max_wait: MaxWait?,
+} where max_wait is none or catch_up is not none, "--max-wait needs --catch-up"
 
 data Remote {
   broker: settings.Peer,  // where the broker listens
@@ -48,7 +52,7 @@ fn main() {
       typed = topics.map(topic => as_typed(topic))
       stopping.run(
         hangups => subscriber.run(
-          options.broker, typed, options.keepalive, options.catch_up, hangups,
+          options.broker, typed, options.keepalive, options.catch_up, options.max_wait, hangups,
         )
       )
     }

@@ -1127,3 +1127,164 @@ test "whatever the network does, crews that catch up at the same time each read 
     for crew in crews { expect crew.stdout() == "{wx(1, count).join("\n")}\n" }
   })
 }
+
+const impatient = "--catch-up 0 --max-wait 2s wx route"
+
+// Unlike `publish`, this takes hardly any time.
+fn Relay.publish_at_once(edit self, lines: [Text]) {
+  for line in lines {
+    answer = write_bytes_until("base", Request.hello(9).encode(), 1s, _ => true).bytes()
+    some(:ticket(ticket)) = packet.read_notice(answer) else panic("no ticket")
+    request = signed(ticket, :publish(bulletin.read(line) else panic("it's a bulletin")))
+    expect write_bytes_until("base", request.encode(), 1s, _ => true).bytes()
+      == Notice.accepted(9).encode()
+    for _ in 0..2 { @step() }
+  }
+}
+
+fn Relay.carry_until(edit self, end: MonotonicTime) { @carry(end - Clock.monotonic()) }
+
+// The crew is told nothing more before this time, and just these lines in the half second after.
+fn Relay.expect_at(edit self, time: MonotonicTime, lines: List<Text>) {
+  before = @told()
+  @carry_until(time - 20ms)
+  expect @told() == before
+  @carry_until(time + 500ms)
+  expect @told() == before + lines
+}
+
+// The uplink goes down, and the first of two bulletins is lost. Returns when they were published.
+fn Relay.lose_first(edit self, topic: Str) -> MonotonicTime {
+  start = Clock.monotonic()
+  @is_up_cut = true
+  @doomed = ["{topic} 1"]
+  @publish_at_once(["{topic} 1", "{topic} 2"])
+  expect @told().is_empty()
+  start
+}
+
+test "when a bulletin's wait is up, the crew gives up on the one before, and asks no more" {
+  with_broker(() => {
+    var relay = start_relay(impatient)
+    start = relay.lose_first("route")
+    relay.expect_at(start + 2s, ["missed 1 on route", "route 2"])
+    relay.publish_at_once(["route 3"])
+    expect relay.told() == ["missed 1 on route", "route 2", "route 3"]
+
+    relay.is_up_cut = false
+    sent = relay.up.size
+    relay.carry(10s)
+    expect relay.up.size == sent and relay.told().size == 3
+  })
+}
+
+test "a gap that's filled in time isn't missed" {
+  with_broker(() => {
+    var relay = start_relay(impatient)
+    start = Clock.monotonic()
+    relay.doomed = ["wx 1"]
+    relay.publish_at_once(wx(1, 2))
+    relay.carry_until(start + 1s)
+    expect relay.told() == wx(1, 2)
+    relay.carry(5s)
+    expect relay.told() == wx(1, 2)
+  })
+}
+
+test "each bulletin has its own wait, and other topics have none" {
+  with_broker(() => {
+    var relay = start_relay("--catch-up 0 --max-wait 4s wx route")
+    start = Clock.monotonic()
+    relay.is_up_cut = true
+    relay.doomed = ["wx 1", "wx 2", "wx 4"]
+    relay.publish_at_once(wx(1, 3))
+    relay.carry_until(start + 2s)
+    relay.publish_at_once(wx(4, 5) + ["route clear"])
+    expect relay.told() == ["route clear"]
+    relay.expect_at(start + 4s, ["missed 2 on wx", "wx 3"])
+    relay.expect_at(start + 6s, ["missed 1 on wx", "wx 5"])
+  })
+}
+
+test "a lost bulletin with nothing behind it is asked for however long that takes" {
+  with_broker(() => {
+    var relay = start_relay("--keepalive 1s {impatient}")
+    start = Clock.monotonic()
+    relay.doomed = List.filled(100, "wx 1")
+    relay.publish_at_once(["wx 1"])
+    relay.carry_until(start + 5s)
+    expect relay.told().is_empty()
+
+    relay.doomed = []
+    relay.carry_until(start + 15s)
+    expect relay.told() == ["wx 1"]
+  })
+}
+
+test "a second copy doesn't prolong a wait" {
+  with_broker(() => {
+    var relay = start_relay(impatient)
+    start = relay.lose_first("wx")
+    relay.carry_until(start + 1500ms)
+    relay.near = Deque.of(relay.down.filter(datagram => datagram.ends_with("wx 2")))
+    expect relay.near.size == 1
+    relay.expect_at(start + 2s, ["missed 1 on wx", "wx 2"])
+  })
+}
+
+test "a wait runs out while the crew has no session" {
+  with_broker(() => {
+    var relay = start_relay(impatient)
+    start = relay.lose_first("wx")
+    relay.carry_until(start + 1s)
+    send_sigterm()
+    relay.carry_until(start + 1500ms)
+    expect relay.crew.terminal_output().contains("subscribing again") and relay.told().is_empty()
+    relay.expect_at(start + 2s, ["missed 1 on wx", "wx 2"])
+  })
+}
+
+test "without --max-wait, a bulletin waits until the link is back" {
+  with_broker(() => {
+    var relay = start_relay("--catch-up 0 wx route")
+    start = relay.lose_first("route")
+    relay.carry_until(start + 5s)
+    expect relay.told().is_empty()
+
+    relay.is_up_cut = false
+    relay.carry_until(start + 10s)
+    expect relay.told() == ["route 1", "route 2"]
+  })
+}
+
+test "--max-wait is from 1s to 1h, and needs --catch-up" {
+  with_broker(() => {
+    for time in ["1s", "1h"] { _ = start_subscriber("--catch-up 0 --max-wait {time} wx") }
+    for (options, message) in [
+      ("--catch-up 0 --max-wait 999ms", "from 1s to 1h"),
+      ("--catch-up 0 --max-wait 61m", "from 1s to 1h"),
+      ("--max-wait 2s", "needs --catch-up"),
+    ] {
+      outcome = run_command("subscribe {broker_option} {options} wx")
+      expect outcome.exit_code == 2 and outcome.stderr.contains(message)
+    }
+
+    expect run_command("subscribe --help").stdout.contains("--max-wait TIME")
+  })
+}
+
+test "the crew gives up even on the kept bulletins that it began with" {
+  with_broker(() => {
+    for line in wx(1, 5) { publish_line(line) }
+    var relay = start_relay("--catch-up 3 --max-wait 2s wx route")
+    relay.near.clear()  // The first of them is already on its way.
+    relay.cut(true)
+    relay.carry(5s)
+    relay.is_down_cut = false
+
+    start = Clock.monotonic()
+    relay.publish_at_once(["wx 6"])
+    expect relay.told().is_empty()
+    relay.expect_at(start + 2s, ["missed 3 on wx", "wx 6"])
+  })
+}

@@ -15,7 +15,7 @@ import ./printout
 import ./reader { Reader }
 import ./stopping
 import ./ticket { Id, Ticket }
-import ./track { Event }
+import ./track { Event, MaxWait }
 
 // Nothing answers a goodbye, and if it's lost the crew pays for half an hour more of bulletins.
 const goodbye_copies = 3
@@ -42,7 +42,12 @@ pub type Subscriber {
   claim @reader.tables.has(@id)
   claim if @phase is :joining(ticket) { ticket.id == @id }
 
-pub fn Subscriber.new(topics: Topics, keepalive: Keepalive, catch_up: Depth? = none) -> Subscriber {
+pub fn Subscriber.new(
+  topics: Topics,
+  keepalive: Keepalive,
+  catch_up: Depth? = none,
+  max_wait: MaxWait? = none,
+) -> Subscriber {
   claim result.phase is :greeting
   claim every _, phrases in result.reader.tables { phrases.is_empty() }
 
@@ -52,7 +57,13 @@ pub fn Subscriber.new(topics: Topics, keepalive: Keepalive, catch_up: Depth? = n
 
   // A topic that's named twice still has each bulletin once.
   distinct = bulletin.distinct(topics)
-  Subscriber { topics: distinct, keepalive, reader, id, inbox: Inbox.new(distinct, depth) }
+  Subscriber {
+    topics: distinct,
+    keepalive,
+    reader,
+    id,
+    inbox: Inbox.new(distinct, depth, max_wait),
+  }
 }
 
 // Returns once it has been asked to stop, and has said goodbye.
@@ -61,6 +72,7 @@ pub fn run(
   topics: Topics,
   keepalive: Keepalive,
   catch_up: Depth?,
+  max_wait: MaxWait?,
   hangups: SignalQueue,
 ) {
   // Nothing is printed but the frame of the line that has just been read, or whose turn has come.
@@ -71,7 +83,7 @@ pub fn run(
   }
 
   link = connection.open(broker)
-  var subscriber = Subscriber.new(topics, keepalive, catch_up)
+  var subscriber = Subscriber.new(topics, keepalive, catch_up, max_wait)
   tasks.cancel_when(() => subscriber.listen(link), () => stopping.wait(hangups)) catch e {
     subscriber.leave(link)
     fail e
@@ -98,10 +110,14 @@ fn Subscriber.listen(edit self, link: Connection) {
     now = Clock.monotonic()
     if now >= @next_request { link.send(@request(now)) }
     for request in @fetches(now) { link.send(request) }
-    notice = link.receive(@deadline()) else continue
+    notice = link.receive(@deadline())
+    woke = Clock.monotonic()
     {
-      if @receive(notice, Clock.monotonic()) is some(line) { tell(:bulletin(line), edit errors) }
-      while @next_event(Clock.monotonic()) is some(event) { tell(event, edit errors) }
+      if notice is some(it) and @receive(it, woke) is some(line) {
+        tell(:bulletin(line), edit errors)
+      }
+
+      while @next_event(woke) is some(event) { tell(event, edit errors) }
     } catch io.Error { reason: :canceled, .. } {
       return
     }
@@ -116,10 +132,12 @@ fn tell(event: Event, edit errors: ErrorStream) {
   }
 }
 
-// When there may next be something to send.
+// When there may next be something to send or to tell. A wait runs out even without a session.
 fn Subscriber.deadline(self) -> MonotonicTime {
-  if @phase is :joined and @fetcher.deadline() is some(due) { return min(due, @next_request) }
-  @next_request
+  var earliest = @next_request
+  if @phase is :joined and @fetcher.deadline() is some(due) { earliest = min(earliest, due) }
+  if @inbox?.deadline() is some(due) { earliest = min(earliest, due) }
+  earliest
 }
 
 // Returns the request that's due, and sets the time for the next.
