@@ -43,7 +43,7 @@ pub fn Fetcher.requests(edit self, tracks: [Track], now: MonotonicTime) -> List<
     and @asks.last() is some(last)
     and last.is_open(tracks)
 
-  @asks.retain(ask => ask.is_open(tracks))
+  @drop_closed(tracks)
   if not is_more_coming {
     first = @turn
     for step in 0..tracks.size {
@@ -65,6 +65,9 @@ pub fn Fetcher.requests(edit self, tracks: [Track], now: MonotonicTime) -> List<
 
   requests
 }
+
+// Frees the room of the bulletins that are no longer lacking.
+pub fn Fetcher.drop_closed(edit self, tracks: [Track]) { @asks.retain(ask => ask.is_open(tracks)) }
 
 fn Ask.is_open(self, tracks: [Track]) -> Bool {
   tracks.get(Int(@place)) is some(track) and track.lacks(@number)

@@ -1288,3 +1288,19 @@ test "the crew gives up even on the kept bulletins that it began with" {
     relay.expect_at(start + 2s, ["missed 3 on wx", "wx 6"])
   })
 }
+
+test "the room that giving up leaves is used at once, for a gap that was waiting its turn" {
+  with_broker(() => {
+    var relay = start_relay(impatient)
+    relay.is_up_cut = true
+    relay.doomed = wx(1, 6) + ["route 1", "wx 8"]
+    relay.publish_at_once(wx(1, 7))
+    start = Clock.monotonic()
+    relay.carry_until(start + 700ms)
+    relay.publish_at_once(["route 1", "route 2"] + wx(8, 9))
+
+    relay.is_up_cut = false
+    relay.carry_until(start + 2500ms)
+    expect relay.told() == ["missed 6 on wx"] + wx(7, 9)
+  })
+}

@@ -179,7 +179,14 @@ pub fn Subscriber.fetches(edit self, now: MonotonicTime) -> List<Request> {
 // Returns the next thing to tell a crew that catches up, if anything needn't wait.
 pub fn Subscriber.next_event(edit self, now: MonotonicTime) -> Event? {
   edit inbox = @inbox else return none
-  inbox.pop(now)
+  event = inbox.pop(now)
+
+  // The fetcher would take what's given up on for an answer, and hold back for the rest of it.
+  if event is some(:missed(_, _)) and inbox.deadline() is some(due) and due <= now {
+    @fetcher.drop_closed(inbox.tracks())
+  }
+
+  event
 }
 
 // Acts on a notice, and returns the bulletin in it, if there is one. A subscriber that catches up
