@@ -1,3 +1,4 @@
+import tasks
 import ./archive { Extent }
 
 fn standing(run: Run, wx: Size, kept: Depth = 3) -> Standing {
@@ -65,4 +66,18 @@ test "after a restart, what was waiting comes first, and then the new broker's f
   inbox.hold(copy_of(1, "route", 0))
   inbox.update(standing(run: 7, wx: 9))
   expect inbox.told() == ["missed 2 on wx", "wx 2", "restarted", "missed 1 on wx", "wx 1"]
+}
+
+test "a copy's wait counts from its arrival, even if its session was accepted later" {
+  start = Clock.monotonic()
+  var inbox = Inbox.new(["wx", "route"], depth: 0, max_wait: 2s)
+  inbox.accept(1, standing(run: 7, wx: 0))
+  inbox.hold_early(Arrival { ..copy_of(2, "wx", 3), at: start - 1500ms })
+  inbox.hold(Arrival { ..copy_of(1, "wx", 1), at: start - 1s })
+  expect inbox.deadline() == start + 1s
+
+  inbox.accept(2, standing(run: 7, wx: 4, kept: 4))
+  expect inbox.deadline() == start + 500ms and inbox.told().is_empty()
+  _ = tasks.sleep(500ms)
+  expect inbox.told() == ["missed 1 on wx", "wx 1", "missed 1 on wx", "wx 3"]
 }

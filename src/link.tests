@@ -137,6 +137,9 @@ type Ledger {
   counts: List<Map<Topic, Int>> = [Map()],  // what each run of the broker has published
   run: Int = 0,                             // the one that the crew is being told of
   told: Map<Topic, Int> = Map(),
+  max_wait: MaxWait? = none,
+  copies: Map<(Id, Topic, Int), MonotonicTime> = Map(),    // when each session's first came
+  arrived: Map<(Int, Topic, Int), MonotonicTime> = Map(),  // those that count, by run
 }
 
 fn text_of(run: Int, number: Int) -> Text { "{run} {number} {phrases[number % phrases.size]}" }
@@ -145,6 +148,36 @@ fn Ledger.publish(edit self, edit link: Link, topic: Topic) {
   run = @counts.size - 1
   link.publish(text_of(run, @counts[run].get(topic) else 0), topic)
   @counts[run].increment(topic)
+}
+
+// A copy counts once its session is accepted, unless a later one already has been.
+fn Ledger.deliver(edit self, edit link: Link, index: Size) {
+  _ = link.deliver(index)
+  if link.crew.reader.arrival_in(link.downlink[index].notice, link.now) is some(it) {
+    topic = bulletin.read(it.line)?.topic else panic("it's a bulletin")
+    _ = @copies.get_or_insert((it.session, topic, it.number), link.now)
+  }
+
+  accepted = link.crew.inbox?.session else panic("it has subscribed")
+  for (id, topic, number), at in @copies {
+    if id != accepted { continue }
+    edit first = @arrived.get_or_insert((Int(link.runs[id]), topic, number), at)
+    first = min(first, at)
+  }
+
+  @copies.retain((key, _) => key.0 != accepted)
+  @listen(edit link)
+}
+
+// Whether a bulletin that the crew hasn't been told of has waited its whole time.
+fn Ledger.is_overdue(self, topic: Topic, now: MonotonicTime) -> Bool {
+  limit = @max_wait else return false
+  (first, end) = (@told.get(topic) else 0, @counts[@run].get(topic) else 0)
+  for number in first..end {
+    if @arrived.get((@run, topic, number)) is some(at) and now - at >= limit { return true }
+  }
+
+  false
 }
 
 // Checks all that the crew has to tell.
@@ -160,7 +193,11 @@ fn Ledger.listen(edit self, edit link: Link) {
       :missed(topic, count) => {
         @told.get_or_insert(topic, 0) += count
         kept = if latest == @run { Int(@keep) } else { 0 }
-        expect count > 0 and @told[topic] <= @counts[@run][topic] - kept
+        expect count > 0
+        expect @told[topic] <= @counts[@run][topic] - kept or @is_overdue(topic, link.now)
+        for number in @told[topic] - count..@told[topic] {
+          expect not @arrived.has((@run, topic, number))
+        }
       }
       :restarted => {
         expect latest > @run
@@ -170,10 +207,10 @@ fn Ledger.listen(edit self, edit link: Link) {
     }
   }
 
-  expect @run == latest
+  expect @run == latest and not both.any(topic => @is_overdue(topic, link.now))
 }
 
-fn catching_up(keep: Depth) -> Link {
+fn catching_up(keep: Depth, max_wait: MaxWait? = none) -> Link {
   now = Clock.monotonic()
   var link = open(
     new_broker(0, now, keep),
@@ -183,6 +220,7 @@ fn catching_up(keep: Depth) -> Link {
     Set(),
     now,
     catch_up: 0,
+    max_wait: max_wait,
   )
   for _ in 0..2 { link.exchange() }
   link
@@ -199,30 +237,28 @@ fn Ledger.heal(edit self, edit link: Link) {
       link.deliver_request(up)
       up += 1
       while down < link.downlink.size {
-        _ = link.deliver(down)
+        @deliver(edit link, down)
         down += 1
-        @listen(edit link)
         link.send_fetches()
       }
     }
   }
 }
 
-test "a crew that catches up is told of each bulletin once and in order, whatever happens" (
-  seed: u64,
-) {
+fn catch_up_on_a_bad_link(seed: u64, max_wait: MaxWait?) {
   var rng = random.new(seed)
   keep = Depth([0, 1, 3, 1000][rng.below(4)])
-  var link = catching_up(keep), ledger = Ledger { keep }
+  var link = catching_up(keep, max_wait), ledger = Ledger { keep, max_wait }
   for _ in 0..150 {
     for _ in 0..rng.below(3) { ledger.publish(edit link, both[rng.below(2)]) }
     link.wait(link.now + rng.below(4) * 1s)
     link.expire()
+    ledger.listen(edit link)
 
     // Some of the latest datagrams arrive, and then one from any time at all.
     for reach in [2, 6, link.downlink.size] {
-      _ = link.deliver(link.downlink.size - 1 - rng.below(min(reach, link.downlink.size)))
-      ledger.listen(edit link)
+      index = link.downlink.size - 1 - rng.below(min(reach, link.downlink.size))
+      ledger.deliver(edit link, index)
       link.send_fetches()
     }
 
@@ -244,6 +280,19 @@ test "a crew that catches up is told of each bulletin once and in order, whateve
 
   ledger.heal(edit link)
   expect ledger.run == ledger.counts.size - 1 and ledger.told == ledger.counts[ledger.run]
+}
+
+test "a crew that catches up is told of each bulletin once and in order, whatever happens" (
+  seed: u64,
+) {
+  catch_up_on_a_bad_link(seed, max_wait: none)
+}
+
+test "with a limit too, and it gives up on a kept one just when a later one is overdue" (
+  seed: u64,
+  seconds: u8,
+) {
+  catch_up_on_a_bad_link(seed, max_wait: Int(1 + seconds % 12) * 1s)
 }
 
 test "a crew whose acceptance is lost with its broker catches up with the next" {

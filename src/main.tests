@@ -872,12 +872,14 @@ fn Relay.cut(edit self, is_cut: Bool) {
 }
 
 // All that the crew has been told, apart from news of its sessions.
-fn Relay.told(self) -> List<Text> {
-  @crew.terminal_output()
+fn told_by(crew: HostProcess) -> List<Text> {
+  crew.terminal_output()
     .lines()
     .filter(line => not line.contains("subscrib"))
     .map(line => copy line)
 }
+
+fn Relay.told(self) -> List<Text> { told_by(@crew) }
 
 fn publish_line(line: Str) {
   command = Command.publish(bulletin.read(line) else panic("it's a bulletin"))
@@ -1302,5 +1304,34 @@ test "the room that giving up leaves is used at once, for a gap that was waiting
     relay.is_up_cut = false
     relay.carry_until(start + 2500ms)
     expect relay.told() == ["missed 6 on wx"] + wx(7, 9)
+  })
+}
+
+// Rule 10 outranks --max-wait here. The same copy is told of in two different ways.
+test "an overdue copy that came before its session's acceptance is printed when that comes" {
+  (run, expected) = each<(u64, List<Text>)>(
+    (7, ["missed 1 on wx", "wx gale"]),
+    (8, ["broker restarted: bulletins may have been missed", "missed 3 on wx", "wx gale"]),
+  )
+
+  with_broker(() => {
+    udp_listen_at("broker", 9000)
+    crew = start_command(
+      "subscribe --broker 127.0.0.1:9000 --catch-up 0 --max-wait 2s wx",
+      has_terminal: true,
+    )
+    some(:hello(first)) = next_request() else panic("no hello")
+    _ = next_request(:ticket(Ticket { id: first, stamp: 1, seal: 2 }))
+    _ = next_request(:standing(first, Standing { run: 7, extents: [Extent { count: 2, kept: 2 }] }))
+    some(:hello(id)) = next_request(:refused(first, :no_session)) else panic("no hello")
+    _ = next_request(:ticket(Ticket { id, stamp: 2, seal: 2 }))
+    _ = next_request(:numbered_plain(id, 3, "wx gale".bytes), within: 100ms)
+    wait(5s)
+    _ = received("broker")
+    expect told_by(crew).is_empty()
+
+    standing = Standing { run, extents: [Extent { count: 4, kept: 4 }] }
+    expect next_request(:standing(id, standing), within: 100ms) is none
+    expect told_by(crew) == expected
   })
 }
