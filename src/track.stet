@@ -123,9 +123,18 @@ pub fn Track.pop(edit self, is_over: Bool, now: MonotonicTime) -> Event? {
 
   is_giving_up = is_over or (@deadline() is some(due) and due <= now)
   if @oldest <= @next and not is_giving_up { return none }
-  first_waiting = @waiting.keys().min()
+  first_waiting = @first_waiting()
   end = if is_giving_up { try first_waiting } else { min(@oldest, first_waiting else @oldest) }
   missed = end - @next
   @next = end
   :missed(@topic, missed)
+}
+
+// It steps over a short gap, since to search a long backlog for each would make its bulletins late.
+fn Track.first_waiting(self) -> Number? {
+  for number in @next..min(@count, @next + @waiting.size) {
+    if @waiting.has(number) { return number }
+  }
+
+  @waiting.keys().min()
 }
