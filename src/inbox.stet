@@ -26,11 +26,15 @@ pub type Inbox {
 }
   claim every each in @series { each.tracks.size == @topics.size }
   claim every each in @series {
-    every place, track in each.tracks { track.topic == @topics[place] }
+    every place, track in each.tracks {
+      track.topic == @topics[place] and track.max_wait == @max_wait
+    }
   }
   claim (@session is none) == @series.is_empty()
 
-  // Only telling the crew moves a topic on.
+  claim every method { @max_wait == old @max_wait }
+
+  // Only telling the crew moves a topic on, or ends a wait.
   claim every method except [pop] { @keeps_places(old self) }
 
 // Every track is still there, at the same bulletin, and has all that it had.
@@ -39,7 +43,8 @@ pub spec fn Inbox.keeps_places(self, was: Inbox) -> Bool {
     @series[index].run == before.run and every place, track in before.tracks {
       after = @series[index].tracks[place]
       after.next == track.next
-        and every number, line in track.waiting { after.waiting.get(number) == line }
+        and (every number, line in track.waiting { after.waiting.get(number) == line })
+        and every wait in track.waits { after.waits.has(wait) }
     }
   }
 }
@@ -57,6 +62,24 @@ pub spec fn Inbox.has_only_added(self, arrivals: [Arrival], was: Inbox) -> Bool 
             and any it in arrivals {
               it.session == session and it.number == number and it.line == line
             })
+      }
+    }
+  }
+}
+
+// Each wait was there before, or began when one of these copies of its bulletin came.
+pub spec fn Inbox.has_only_timed(self, arrivals: [Arrival], was: Inbox) -> Bool {
+  every index, series in @series {
+    every place, track in series.tracks {
+      every wait in track.waits {
+        (index < was.series.size
+            and was.series[index].tracks.get(place) is some(before)
+            and before.waits.has(wait))
+          or any it in arrivals {
+            it.line.cut(' ').0 == track.topic.bytes
+              and it.number == wait.number
+              and it.at == wait.since
+          }
       }
     }
   }
@@ -98,6 +121,12 @@ pub fn Inbox.mark(self) -> Mark { progress.mark_of(@tracks().map(track => track.
 
 // When a bulletin will next have waited as long as it may.
 pub fn Inbox.deadline(self) -> MonotonicTime? {
+  claim every now: MonotonicTime {
+    every track in @tracks() {
+      if track.has_overdue(0, now) { result is some(due) and due <= now }
+    }
+  }
+
   @tracks().filter_map(track => track.deadline()).min()
 }
 
@@ -106,6 +135,7 @@ pub fn Inbox.accept(edit self, session: Id, standing: Standing) {
   require standing.extents.size == @topics.size
   claim @session == session and @series.last()?.run == standing.run and @early.is_empty()
   claim @has_only_added(old @early, old self)
+  claim @has_only_timed(old @early, old self)
 
   // The first session begins with the latest kept bulletins, and a later run with its very first.
   claim if (old @series).last()?.run == standing.run {
@@ -140,6 +170,7 @@ pub fn Inbox.accept(edit self, session: Id, standing: Standing) {
 pub fn Inbox.update(edit self, standing: Standing) {
   require standing.extents.size == @topics.size
   claim @has_only_added([], old self) and @series.size == (old @series).size
+  claim @has_only_timed([], old self)
   claim @session == old @session and @early == old @early
 
   edit latest = @series.last() else return
@@ -150,6 +181,7 @@ pub fn Inbox.update(edit self, standing: Standing) {
 // Takes a copy, if it's from the accepted session.
 pub fn Inbox.hold(edit self, arrival: Arrival) {
   claim @has_only_added([arrival], old self) and @series.size == (old @series).size
+  claim @has_only_timed([arrival], old self)
   claim @session == old @session and @early == old @early
 
   if arrival.session != @session { return }

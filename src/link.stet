@@ -319,6 +319,13 @@ pub fn Link.next_event(edit self) -> Event? {
       and after.has_told(event, before, @now)
   }
 
+  // Once there's nothing more to tell, no bulletin in a track has waited its whole time.
+  claim if result is none and @crew.inbox is some(inbox) {
+    every series in inbox.series {
+      every track in series.tracks { not track.has_overdue(0, @now) }
+    }
+  }
+
   // A bulletin is exactly the one that the broker accepted at that place in its topic.
   claim if result is some(:bulletin(line))
       and old @crew.inbox is some(before)

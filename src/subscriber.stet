@@ -134,6 +134,13 @@ fn tell(event: Event, edit errors: ErrorStream) {
 
 // When there may next be something to send or to tell. A wait runs out even without a session.
 fn Subscriber.deadline(self) -> MonotonicTime {
+  // It never sleeps past the end of a wait.
+  claim every now: MonotonicTime {
+    if now < result and @inbox is some(inbox) {
+      every track in inbox.tracks() { not track.has_overdue(0, now) }
+    }
+  }
+
   var earliest = @next_request
   if @phase is :joined and @fetcher.deadline() is some(due) { earliest = min(earliest, due) }
   if @inbox?.deadline() is some(due) { earliest = min(earliest, due) }

@@ -26,8 +26,27 @@ pub type Track {
   claim @next <= @count and @oldest <= @count
   claim every number, _ in @waiting { @next <= number < @count }
 
+  // With a limit, every waiting bulletin is timed, and the first wait is the longest that's
+  // running.
+  claim if @max_wait is none {
+    @waits.is_empty()
+  } else {
+    every number, _ in @waiting {
+      any wait in @waits { wait.number == number }
+    }
+  }
+  claim every wait in @waits { wait.number < @next or @waiting.has(wait.number) }
+  claim if @waits.first() is some(first) { @waiting.has(first.number) }
+  claim is_longest_first(@waits)
+
   // Only the broker's word makes it take a bulletin to be gone.
   claim every method except [update] { @oldest == old @oldest }
+
+spec fn is_longest_first(waits: Deque<Wait>) -> Bool {
+  every i in 0..waits.size {
+    every j in i..waits.size { waits[i].since <= waits[j].since }
+  }
+}
 
 // A bulletin from the number `first` on is waiting, and has done so for the whole of the limit.
 pub spec fn Track.has_overdue(self, first: Int, now: MonotonicTime) -> Bool {
@@ -47,11 +66,14 @@ pub spec fn Track.has_told(
   now: MonotonicTime,
 ) -> Bool {
   @topic == was.topic
+    and @max_wait == was.max_wait
     and @count == was.count
     and @oldest == was.oldest
     and (every number: Number {
       @waiting.get(number) == if number == was.next { none } else { was.waiting.get(number) }
     })
+    and (every wait in @waits { was.waits.has(wait) })
+    and (every wait in was.waits { wait.number < @next or @waits.has(wait) })
     and match event {
       :bulletin(line) => @next == was.next + 1 and was.waiting.get(was.next) == line
       :missed(topic, count) => topic == @topic
@@ -80,6 +102,13 @@ pub fn Track.new(topic: Topic, first: Size, max_wait: MaxWait? = none) -> Track 
 
 // Takes a copy, unless it has had this one before or has gone past it.
 pub fn Track.hold(edit self, number: Number, line: [u8], at: MonotonicTime) {
+  // Only a bulletin's first copy starts a wait, and no copy changes one.
+  claim every wait in old @waits { @waits.has(wait) }
+  claim every wait in @waits {
+    (old @waits).has(wait)
+      or (wait == Wait { number, since: at } and not (old @waiting).has(number))
+  }
+
   if number < @next or @waiting.has(number) { return }
   @waiting[number] = line
   @count = max(@count, number + 1)
@@ -92,7 +121,11 @@ pub fn Track.hold(edit self, number: Number, line: [u8], at: MonotonicTime) {
 }
 
 // When the longest wait is up, if there's a limit and anything is waiting.
-pub fn Track.deadline(self) -> MonotonicTime? { (try @waits.first()).since + try @max_wait }
+pub fn Track.deadline(self) -> MonotonicTime? {
+  claim every now: MonotonicTime { @has_overdue(0, now) == (result is some(due) and due <= now) }
+
+  (try @waits.first()).since + try @max_wait
+}
 
 // Takes the broker's word on the topic, which may be out of date by now.
 pub fn Track.update(edit self, extent: Extent) {
@@ -117,7 +150,7 @@ pub fn Track.pop(edit self, is_over: Bool, now: MonotonicTime) -> Event? {
 
   if @waiting.swap_remove(@next) is some(line) {
     @next += 1
-    while @waits.first() is some(wait) and wait.number < @next { @waits.pop_front() }
+    drop_told(edit @waits, @next)
     return :bulletin(line)
   }
 
@@ -132,9 +165,31 @@ pub fn Track.pop(edit self, is_over: Bool, now: MonotonicTime) -> Event? {
 
 // It steps over a short gap, since to search a long backlog for each would make its bulletins late.
 fn Track.first_waiting(self) -> Number? {
+  claim match result {
+    some(first) => @waiting.has(first) and every number, _ in @waiting { first <= number }
+    none => @waiting.is_empty()
+  }
+
   for number in @next..min(@count, @next + @waiting.size) {
     if @waiting.has(number) { return number }
   }
 
   @waiting.keys().min()
+}
+
+fn drop_told(edit waits: Deque<Wait>, next: Size) {
+  claim if is_longest_first(old waits) { is_longest_first(waits) }
+  claim every each in waits { (old waits).has(each) }
+  claim every each in old waits { each.number < next or waits.has(each) }
+  claim if waits.first() is some(first) { first.number >= next }
+
+  while waits.first() is some(wait) and wait.number < next {
+    invariant if is_longest_first(old waits) { is_longest_first(waits) }
+    invariant every each in waits { (old waits).has(each) }
+    invariant every each in old waits { each.number < next or waits.has(each) }
+
+    spec before = waits
+    waits.pop_front()
+    prove every i in 0..waits.size { waits[i] == before[i + 1] }
+  }
 }
