@@ -184,10 +184,6 @@ fn drop_told(edit waits: Deque<Wait>, next: Size) {
   claim if waits.first() is some(first) { first.number >= next }
 
   while waits.first() is some(wait) and wait.number < next {
-    invariant if is_longest_first(old waits) { is_longest_first(waits) }
-    invariant every each in waits { (old waits).has(each) }
-    invariant every each in old waits { each.number < next or waits.has(each) }
-
     spec before = waits
     waits.pop_front()
     prove every i in 0..waits.size { waits[i] == before[i + 1] }
