@@ -62,6 +62,21 @@ The report's `catch_up` is what fetching cost, with headers: the requests that r
 its answers to those and to keepalives. The other counts leave out fetched copies, and `plain` goes by
 the session's own plain form.
 
+### Limiting the wait
+A bulletin waits behind a lost one for as long as the link is down. If you'd rather lose the old one,
+add `--max-wait TIME`, from `1s` to `1h`. It needs `--catch-up`.
+
+    tmp/main subscribe --broker 127.0.0.1:7000 --catch-up 5 --max-wait 10s weather route
+
+Each bulletin then waits at most that long from when its first copy arrived, even if the link or the
+session is gone. Limits has the exceptions. When its time is up, the subscriber gives up on the earlier
+ones of that topic that it still lacks, even those that `--catch-up N` began with. It reports them with
+a `missed` line, goes on, and neither asks for them again nor prints them if they come.
+
+Until then it asks as usual, and other topics aren't affected. A lost bulletin with nothing waiting behind
+it is asked for however long that takes. A request is first repeated after 3 seconds, so a shorter limit
+leaves time for one try.
+
 ## Reading a subscriber's output
 A bulletin is printed as its topic, a space, its text and an LF, with one tab added after each LF in
 the text. Every other byte, CR included, is printed as it is. No topic begins with a tab, so a line
@@ -83,6 +98,12 @@ after it. In Python, with the output as bytes:
 - **A keepalive can't find a copy that was lost just before it,** since that might still be on its way.
   The next one does. "Just before" is twice the round trip that subscribing took, and 0.1 s, up to 3 s
   in all. If the link has become slower than that, a keepalive may get an answer that it didn't need.
+- **`--max-wait` can't bring out a copy whose session has yet to be accepted.** If the acceptance is lost,
+  the subscriber can't tell whether the broker has restarted, or so where the copy belongs. The wait still
+  counts from its arrival, and an overdue copy is printed as soon as the acceptance comes. Once a later
+  session is accepted, an earlier one's copy that comes late, or was never placed, counts as lost.
+- **A stalled reader of the output holds up everything,** with `--max-wait` too. The subscriber reads no
+  datagrams meanwhile, so it may then give up on a bulletin whose copy it has yet to read.
 - **The broker never forgets a topic** until it restarts, and has no limit on how many there are. Only
   key holders can add one. 16 topics with 1,000 of the largest bulletins each took 25 MB.
 - **Strangers can take the free seats, unless a firewall keeps them out.** Subscribing is open, and by
@@ -104,7 +125,8 @@ after it. In Python, with the output as bytes:
 - **Such a forger can hide bulletins from a crew that catches up,** if they can see its packets. A forged
   copy takes the place of the real one with its number. A forged `s` brings a false `missed` line, and
   the crew then ignores every number that it counted, even those still to be published, until it or the
-  broker is restarted. They can also stage a restart, after which the crew prints kept bulletins again.
+  broker is restarted. With `--max-wait`, a forged copy with a high number does the same.
+  They can also stage a restart, after which the crew prints kept bulletins again.
 - **A captured request for a report is answered again,** at its sender's address, for the two minutes
   of its ticket.
 
@@ -123,7 +145,12 @@ proved to hand its socket just what the broker returns, once, each datagram for 
   restart. None that's waiting is passed over, and the subscriber never goes back to an earlier broker.
 - **A topic begins with its latest N kept bulletins,** by what the broker's acceptance says, and with the
   very first after a restart. A bulletin waits only for an earlier one of its own topic that may still
-  be kept.
+  be kept, or for its session's acceptance.
+- **A topic goes past a bulletin that may still be kept only when a later one has waited the whole of
+  `--max-wait`,** and never without that option. A wait runs from the time of the bulletin's first copy,
+  and no other copy or new session of the same broker changes it.
+- **With `--max-wait`, a bulletin whose time is up is never held back,** once its session has been
+  accepted. The time that the subscriber sets to wake is never after the end of such a wait.
 - **The broker keeps just each topic's latest bulletins, and a fetch brings each wanted one that's kept,**
   in order, and word of any that are gone. It brings only that session's topics, to its own address.
 - **A subscriber never asks for a bulletin that's waiting or that it has gone past,** or for more than
@@ -168,9 +195,11 @@ proved to hand its socket just what the broker returns, once, each datagram for 
 - That a crew which catches up gets all that it's due in the end. That takes in finding gaps, which
   keepalives are answered, when it asks and asks again, and taking up the copies that come. The proofs
   would hold if it never asked.
-- That a `missed` line counts only what the broker no longer keeps. It's proved that the broker's word
-  on that is true, and that a topic goes no further than the word it has. Matching the two up by the
-  topic's position is tested.
+- That a `missed` line counts only what the broker no longer keeps, or what `--max-wait` gives up on. It's
+  proved that the broker's word on that is true, and that a topic goes no further than the word it has,
+  or an overdue bulletin. Matching the two words up by the topic's position is tested.
+- That the limit is the one that `--max-wait` gave, that each copy is given the time when it was read, and
+  that the subscriber does wake and print at the time that it set.
 - That catching up takes no more datagrams while nothing is lost.
 - That a new subscriber gets a ticket and is let in, the quotas, what prolongs a session, and when a
   silent one ends.
@@ -186,7 +215,8 @@ The scripts in test/ run the built program with Python 3, over a lossy link, ove
 that close and at its limits. By hand, 1,000 subscribers with nearly full tables took 210 MB. With full
 ones, the slowest bulletin that we could devise took about 3.5 s to reach them all. The broker does
 nothing else meanwhile. It keeps each publishing address's latest bulletin for two minutes, and 30,000
-of the largest took 35 MB.
+of the largest took 35 MB. A subscriber with 100,000 of the largest waiting, each behind its own gap, took
+140 MB, and printed the last within 0.1 s of the end of its `--max-wait`.
 
 ## The protocol
 A datagram has at most 1,200 bytes, and begins with a letter. Numbers are big-endian, and their sizes

@@ -26,8 +26,7 @@ pub type Track {
   claim @next <= @count and @oldest <= @count
   claim every number, _ in @waiting { @next <= number < @count }
 
-  // With a limit, every waiting bulletin is timed, and the first wait is the longest that's
-  // running.
+  // With a limit, every waiting bulletin is timed, and the first wait is the longest still running.
   claim if @max_wait is none {
     @waits.is_empty()
   } else {
@@ -141,7 +140,7 @@ pub fn Track.lacks(self, number: Int) -> Bool {
 }
 
 // Returns what to tell the crew next, if that needn't wait. Once the run is over, nothing more can
-// be fetched, so no bulletin waits.
+// be fetched, so no bulletin waits. Nor does any up to one that's overdue.
 pub fn Track.pop(edit self, is_over: Bool, now: MonotonicTime) -> Event? {
   claim match result {
     some(event) => @has_told(event, old self, is_over, now)
