@@ -197,7 +197,7 @@ proved to hand its socket just what the broker returns, once, each datagram for 
   would hold if it never asked.
 - That a `missed` line counts only what the broker no longer keeps, or what `--max-wait` gives up on. It's
   proved that the broker's word on that is true, and that a topic goes no further than the word it has,
-  or an overdue bulletin. Matching the two words up by the topic's position is tested.
+  or an overdue bulletin. That each word reaches its own topic, by position, is tested.
 - That the limit is the one that `--max-wait` gave, that each copy is given the time when it was read, and
   that the subscriber does wake and print at the time that it set.
 - That catching up takes no more datagrams while nothing is lost.
