@@ -131,30 +131,32 @@ after it. In Python, with the output as bytes:
   of its ticket.
 
 ## What's proved
-The first two rules are proved in src/link.stet, which joins the real broker to the real subscriber. Most
-of the others are claims on `Broker.handle`, and hold for any datagram from any sender. The server is
-proved to hand its socket just what the broker returns, once, each datagram for its own address.
+The first two rules are proved in src/link.stet, which joins the real broker to the real subscriber. The
+rules about the broker hold for any datagram from any sender. The server is proved to hand its socket just
+what the broker returns, once, each datagram for its own address.
+
+With `--catch-up`, the subscriber *holds* a bulletin from when it puts a copy in its place in the topic's
+order, until it hands it on for printing.
 
 - **A bulletin reads exactly as it was published.** This holds across all the sessions of one run of
   the subscriber, whichever of their packets are lost, repeated or reordered, and whatever other
   addresses send. Sessions may expire, the broker may restart, and packets may be left over from
   earlier runs of the subscriber. A bulletin that was coded for one of those runs is dropped.
 - **With `--catch-up`, no bulletin is handed on for printing twice, or out of its topic's order,** under
-  the same conditions. Each is exactly the one that the broker accepted at that place. A topic moves on
-  only by its next bulletin, by a `missed` count of just as many as it passes over, or by word of a
-  restart. None that's waiting is passed over, and the subscriber never goes back to an earlier broker.
-- **A topic begins with its latest N kept bulletins,** by what the broker's acceptance says, and with the
-  very first after a restart. A bulletin waits only for an earlier one of its own topic that may still
-  be kept, or for its session's acceptance.
-- **A topic goes past a bulletin that may still be kept only when a later one has waited the whole of
-  `--max-wait`,** and never without that option. A wait runs from the time of the bulletin's first copy,
-  and no other copy or new session of the same broker changes it.
-- **With `--max-wait`, a bulletin whose time is up is never held back,** once its session has been
-  accepted. The time that the subscriber sets to wake is never after the end of such a wait.
+  the same conditions. Each is exactly the one that the broker accepted at that place. Once a topic has
+  begun, it skips a bulletin only with an exact `missed` count, or with word of a restart.
+- **A topic begins with its latest N kept bulletins,** as of the first acceptance that reaches the
+  subscriber. After a restart, it begins with the new broker's first.
+- **The subscriber gives up on a bulletin for just three reasons:** the broker has said that it's no longer
+  kept, the broker has restarted, or a later one of its topic has waited the whole of `--max-wait`. It never
+  gives up on one that it's holding.
+- **A bulletin that it's holding waits only for an earlier one of its own topic,** which may still be kept.
+- **With `--max-wait`, a bulletin that it's holding is handed on once its time is up.** The time runs from
+  the arrival of the copy that it holds, and no later copy or session changes that. The subscriber never
+  sets itself to wake any later.
 - **The broker keeps just each topic's latest bulletins, and a fetch brings each wanted one that's kept,**
   in order, and word of any that are gone. It brings only that session's topics, to its own address.
-- **A subscriber never asks for a bulletin that's waiting or that it has gone past,** or for more than
-  8 at once.
+- **A subscriber never asks for a bulletin that it's holding or has gone past,** or for more than 8 at once.
 - **What's printed for a bulletin gives back exactly its topic and text,** and shows where the next one
   begins. The subscriber prints nothing else to its standard output.
 - **A copy uses only codes that the subscriber has confirmed,** from its own address, with its
@@ -176,16 +178,24 @@ proved to hand its socket just what the broker returns, once, each datagram for 
   copy and each offer, a confirmation for each offer, and the headers of IPv4 or IPv6. `catch_up` counts
   just a session's own `F` requests, and the answers to those and to its keepalives.
 - **No bulletin or offer is over 1,200 bytes.**
-- **No index or sum in the program can go out of range.** It has ten deliberate panics for what
-  shouldn't be possible, such as a count of over 72 petabytes. Those are checked at run time.
+- **No index or sum in the program's own code can go out of range,** short of a 64-bit counter running out.
+  It has ten deliberate panics for what shouldn't be possible, such as a count of over 72 petabytes. Those
+  are checked at run time.
 
 ## Where the proofs stop
-- They don't show that a signature or a ticket's seal is hard to forge, and they assume that the clock
+- **It isn't proved that a copy which arrives is held.** So the rules on waiting don't promise that it's
+  printed in time, or at all. A copy isn't held until its session is accepted, as Limits says. If the very
+  first acceptance is lost, a copy that came meanwhile can be dropped with no `missed` line (REVIEWS.md, bug 2).
+- **It isn't proved that a lost bulletin is ever asked for.** One unanswered request can delay the
+  next, even for another topic. So `--max-wait` may give up on a bulletin unasked (REVIEWS.md, bug 1).
+- The proofs don't show that a signature or a ticket's seal is hard to forge. They assume that the clock
   never goes back, that a restarted broker refuses the last one's tickets, and that it draws another
   `run`. The last two are tested.
-- The first two assume that packets aren't damaged or forged. They leave out a session whose id an earlier
-  run of the subscriber on the same port also drew, with a chance of one in four billion for each pair.
-  For catching up, they leave out all that follows such a session too.
+- The subscriber believes what reaches it. So the rules on what it reads and what it gives up on assume
+  that packets aren't damaged or forged.
+- The first two rules leave out a session whose id an earlier run of the subscriber on the same port also
+  drew, with a chance of one in four billion for each pair. For catching up, they leave out all that
+  follows such a session too.
 - A sender is whoever a datagram says that it is. Someone who can forge a crew's address and see its
   packets can start, end or keep alive a session in its name, as Limits says.
 - "Sent" means handed to the socket. A datagram that the system refuses is counted, like a lost one.
@@ -193,13 +203,12 @@ proved to hand its socket just what the broker returns, once, each datagram for 
 ## What's only tested
 - Which phrases are offered, and when. The proofs would hold if none ever were.
 - That a crew which catches up gets all that it's due in the end. That takes in finding gaps, which
-  keepalives are answered, when it asks and asks again, and taking up the copies that come. The proofs
-  would hold if it never asked.
-- That a `missed` line counts only what the broker no longer keeps, or what `--max-wait` gives up on. It's
-  proved that the broker's word on that is true, and that a topic goes no further than the word it has,
-  or an overdue bulletin. That each word reaches its own topic, by position, is tested.
-- That the limit is the one that `--max-wait` gave, that each copy is given the time when it was read, and
-  that the subscriber does wake and print at the time that it set.
+  keepalives are answered, and when it asks and asks again.
+- That the subscriber applies the broker's word on what's kept to the right topic. The word itself is
+  proved true.
+- That the numbers in these rules are the ones that `--keep`, `--catch-up` and `--max-wait` gave.
+- That a wait is timed from when the bulletin's first copy was read, and that the subscriber does wake and
+  print at the time that it set.
 - That catching up takes no more datagrams while nothing is lost.
 - That a new subscriber gets a ticket and is let in, the quotas, what prolongs a session, and when a
   silent one ends.
