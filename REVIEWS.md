@@ -67,3 +67,83 @@ README.md or NOTES.md names each of these. Each was tried, and could hurt a crew
   key, and empty, oversized and random datagrams.
 - The subscriber's two streams on one file, pipe or socket, and its standard error closed or full. A broker
   whose output nobody reads, through 100,000 sessions.
+
+## 2027-01-09, at e2e5329
+The code is as it was for the review above, so its two bugs are still open. This one looked elsewhere: at
+slow links, long outages, the publisher's link and other kinds of traffic. It found two more bugs, both seen
+with the built program, behind a relay on the loopback address.
+
+### 1. On a slow link that loses nothing, catching up fetches each bulletin three to five times
+**Input.** Publish 30 different bulletins of 1,000 bytes on `wx`, and then run
+`subscribe --catch-up 30 wx route`. The relay carries 2,400 bit/s each way, counting IP and UDP headers, and
+adds 0.4 s. It keeps the order, and queues without limit, so it drops nothing. Publish a short `route`
+bulletin every 30 s.
+
+**Right answer.** About 30 copies, which are 31 KB and take this link 104 s. Nothing is lost, and SPEC.md's
+crews are on a thin link and "pay for every byte". README.md says that while a gap is fetched "only that
+topic waits".
+
+**What happened.** The broker was asked for 171 copies, and sent them, for `catch_up=166722`. The last `wx`
+bulletin was printed after 499 s. The `route` bulletins queued behind the repeats, and came 61 to 128 s late.
+Smaller bulletins and a faster link show it too:
+
+| Link, bit/s | Bulletins | Copies sent | The link needs | It took | `route` was late by up to |
+|-|-|-|-|-|-|
+| 2,400 | 30 of 1,000 bytes | 171 | 104 s | 499 s | 128 s |
+| 2,400 | 50 of 500 bytes | 232 | 90 s | 377 s | 54 s |
+| 2,400 | 100 of 200 bytes | 288 | 80 s | 221 s | 13 s |
+| 9,600 | 100 of 1,000 bytes | 294 | 87 s | 244 s | 15 s |
+| 64,000 | 100 of 1,000 bytes | 100 | 13 s | 27 s | not tried |
+
+With `--max-wait`, it loses bulletins. Take the 9,600 bit/s row, with `serve --keep 200` and
+`--max-wait 2m`, and publish just `wx now`, right after `subscribed`. At 120 s came `missed 48 on wx`, though
+the crew had paid for 155 copies of the 100. When the relay dropped each `F` that asked for nothing new, all
+100 were printed in 93 s.
+
+The subscriber does keep NOTES.md's rule that a request is repeated after 3 seconds, so that rule is part of
+the bug. Neither NOTES.md nor README.md warns of this cost.
+
+### 2. A subscriber that's stopped after a lost acceptance can leave without a goodbye
+**Input.** Start `subscribe wx`. From its first `S`, the relay drops all that the broker sends for 125 s, and
+then passes everything. At 150 s the subscriber says `subscribing again: the ticket is no longer good`. Send
+it SIGTERM 50 s later. After another 150 s, publish on `wx`.
+
+**Right answer.** The session that the first `S` started is ended, and the crew is sent nothing more. The link
+works by then. README.md says that a stopped subscriber "first tells the other end".
+
+**What happened.** It exited with 0, and sent no `L`. The bulletin was sent to the crew's address, and counted
+in the report. By NOTES.md, the crew goes on paying until 30 minutes after that `S`. The same happened with
+`--catch-up 0`, stopped 5 s after the message.
+
+### More known gaps, for the owner to decide
+README.md or NOTES.md names each of these, or gives the rule that leads to it. Each was tried.
+- **One stranger can stop all publishing.** One catching-up session, with no key, sent `F` as fast as a Python
+  loop could, for 45 s. In four tries, a warning's `publish` failed twice with exit code 1, and took 26 s and
+  44 s in the others.
+- **One stranger can cut crews off from a broker on `0.0.0.0`.** A crew sent to the machine's second address.
+  After hellos from 35,000 ports of one address, which took a second, it got no more bulletins until its next
+  keepalive. The report counted them as sent.
+- **After a crash, a crew hears nothing for up to 5 minutes,** even if the broker is back at once. Without
+  `--catch-up` it lost 30 bulletins. With `--catch-up 0 --max-wait 2s`, the first came 300 s late.
+- **A loss can go unnoticed for nearly twice `--keepalive`,** since confirming an offer puts off the keepalive.
+  With `--keepalive 20s`, a warning that was lost at 1 s, with an offer at 19 s, was printed at 39 s. README.md
+  says that `--keepalive` "sets how long" this takes.
+- **Sending each bulletin three times costs 39% more than having no codes.** Each is taught after its third
+  copy, and never used. 300 different ones of 200 bytes ended at `plain=208800` and `net_saved=-82200`. README.md
+  warns only of a small loss, on tiny bulletins.
+- **A round of bulletins that's too long for the 8 KB sample may never be learned.** Ten of 600 bytes, in groups
+  of five digits, were published in turn 50 times, and saved nothing. Four of them saved 86%.
+- **Stopping a subscriber drops a warning that's waiting,** with no `missed` line and exit code 0.
+- **One forged offer changes what later bulletins say.** A crossing that was `closed` was printed as `opened`.
+
+### Tried, with nothing wrong
+- A 32-minute outage by the real clock. The sessions expired and came back, and the crew that catches up was
+  told `missed 28` and given the other 100. A session with `--keepalive 10m` lasted throughout.
+- 12 runs of `publish`, of 60 lines each, through loss, repeats and delays of up to 9 s. Each line went out
+  once, in order, even where two were the same.
+- Every Unicode character but NUL and LF as an argument, texts that look like options, and topics with `,`,
+  `@` and `=`.
+- Prose, digit groups and Chinese, in rounds of several lengths. All were printed exactly.
+- IPv4 and IPv6 crews on one `[::]` broker, with the right header sizes. A second broker on the same port.
+- 1,000 sessions, with bulletins of one repeated character, and with a shutdown whose output is read slowly.
+- The subscriber's standard error on a terminal, on /dev/null and appended to a file, through a gap and a restart.
