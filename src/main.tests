@@ -11,6 +11,7 @@ import server/scenarios {
 import ./archive { Extent, Standing }
 import ./bulletin { Bulletin, Topic, Topics }
 import ./packet { Command, Notice, Request, Wanted }
+import ./pipe { Pipe }
 import ./ticket { Id, Ticket }
 
 with scenarios
@@ -808,6 +809,8 @@ test "whatever fails, a crew reads only what was published" {
 type Relay {
   crew: HostProcess,
   delay: Duration,  // how long each step takes, at least
+  uplink: Pipe,
+  downlink: Pipe,
   up: List<List<u8>> = [],
   down: List<List<u8>> = [],
   noise: random.Rng? = none,  // With this, it loses, repeats and reorders datagrams.
@@ -821,11 +824,12 @@ type Relay {
 const catching_up = "--catch-up 0 --keepalive 1s wx route"
 
 // Starts a subscriber behind a relay. Its output and its errors go to one terminal, in their order.
-fn start_relay(arguments: Str = catching_up, delay: Duration = 0s) -> Relay {
+fn start_relay(arguments: Str = catching_up, delay: Duration = 0s, link: Pipe = Pipe {}) -> Relay {
   udp_listen_at("near", 9000)
   udp_connect_to("far", 8090)
   command = "subscribe --broker {main_host().address()}:9000 {arguments}"
-  var relay = Relay { crew: host("tractor").start_command(command, has_terminal: true), delay }
+  crew = host("tractor").start_command(command, has_terminal: true)
+  var relay = Relay { crew, delay, uplink: link, downlink: link }
   while not relay.crew.terminal_output().contains("subscribed") { relay.step() }
   relay
 }
@@ -836,17 +840,21 @@ fn Relay.step(edit self) {
   request = write_bytes_until("near", @near.pop_front() else [], 5ms, _ => true).bytes()
   if not request.is_empty() {
     @up.push(request)
-    if not @is_up_cut { enqueue(edit @far, request, edit @noise) }
+    if not @is_up_cut { @uplink.send(request, Clock.monotonic()) }
   }
 
+  while @uplink.receive(Clock.monotonic()) is some(due) { enqueue(edit @far, due, edit @noise) }
   notice = write_bytes_until("far", @far.pop_front() else [], 5ms, _ => true).bytes()
-  if notice.is_empty() { return }
-  @down.push(notice)
-  if @doomed.find_where(ending => notice.ends_with(ending)) is some(index) {
-    _ = @doomed.remove(index)
-  } else if not @is_down_cut {
-    enqueue(edit @near, notice, edit @noise)
+  if not notice.is_empty() {
+    @down.push(notice)
+    if @doomed.find_where(ending => notice.ends_with(ending)) is some(index) {
+      _ = @doomed.remove(index)
+    } else if not @is_down_cut {
+      @downlink.send(notice, Clock.monotonic())
+    }
   }
+
+  while @downlink.receive(Clock.monotonic()) is some(due) { enqueue(edit @near, due, edit @noise) }
 }
 
 fn enqueue(edit queue: Deque<List<u8>>, datagram: [u8], edit noise: random.Rng?) {
@@ -1333,5 +1341,79 @@ test "an overdue copy that came before its session's acceptance is printed when 
     standing = Standing { run, extents: [Extent { count: 4, kept: 4 }] }
     expect next_request(:standing(id, standing), within: 100ms) is none
     expect told_by(crew) == expected
+  })
+}
+
+// Publishes this many different bulletins of 1,000 bytes, and returns their lines.
+fn publish_large(count: Size) -> List<Text> {
+  var rng = random.new(1)
+  lines = List.filled_by(count, _ => "wx {pipe.random_digits(edit rng, 1000)}")
+  for line in lines { publish_line(line) }
+  lines
+}
+
+fn Relay.told_of(self, topic: Str) -> List<Text> {
+  @told().filter(line => line.starts_with("{topic} "))
+}
+
+// How many copies of a topic's bulletins the broker has sent without codes.
+fn Relay.copies_of(self, topic: Str) -> Size {
+  @down.count(datagram => datagram[0] == 'n' and datagram[9..].starts_with("{topic} "))
+}
+
+test "at 2,400 bit/s, a backlog costs little more than a copy of each, and other topics go on" {
+  set_time_limit(120s)
+  (lost, periods) = each<(List<Int>, Int)>(([], 6), ([4, 29], 8))
+  with_broker(() => {
+    lines = publish_large(30)
+    var relay = start_relay("--catch-up 30 wx route", link: pipe.slow(2400))
+    start = Clock.monotonic()
+    relay.doomed = lost.map(index => lines[index])
+    for period in 0..periods {
+      relay.publish_at_once(["route {period}"])
+      relay.carry_until(start + (period + 1) * 30s)
+      expect relay.told_of("route").size >= period
+    }
+
+    expect relay.told_of("wx") == lines and relay.copies_of("wx") <= 45
+  })
+}
+
+test "at 9,600 bit/s, --max-wait gives up on nothing that the link can carry in time" {
+  set_time_limit(120s)
+  with_broker(["--keep", "200"], () => {
+    lines = publish_large(100)
+    var relay = start_relay("--catch-up 100 --max-wait 2m wx", link: pipe.slow(9600))
+    relay.publish_at_once(["wx now"])
+    relay.carry(125s)
+    expect relay.told().size == 101 and relay.copies_of("wx") <= 125
+    expect relay.told() == lines + ["wx now"]
+  })
+}
+
+test "on a fast link, the first repeat comes after 3 seconds, however busy another topic is" {
+  with_broker(() => {
+    var relay = start_relay("--catch-up 0 wx route")
+    start = Clock.monotonic()
+    relay.doomed = ["wx 1", "wx 1"]
+    relay.publish_at_once(wx(1, 2))
+    for tenth in 1..=35 {
+      relay.publish_at_once(["route {tenth}"])
+      relay.carry_until(start + tenth * 100ms)
+      if tenth < 30 { expect relay.told_of("wx").is_empty() }
+    }
+
+    expect relay.told_of("wx") == wx(1, 2)
+  })
+}
+
+test "on a fast link, a backlog takes one copy of each, and few requests" {
+  with_broker(() => {
+    lines = List.filled_by(100, i => "fuel {i + 1}")
+    for line in lines { publish_line(line) }
+    var relay = start_relay("--catch-up 100 fuel")
+    relay.carry(5s)
+    expect relay.told() == lines and relay.copies_of("fuel") == 100
+    expect relay.up.count(datagram => datagram[0] == 'F') <= 40
   })
 }
