@@ -1,0 +1,173 @@
+// These tests join the real subscriber to the real broker, on links of many speeds.
+import net { fake_sender }
+import random
+import ./archive { Archive }
+import ./broker { Broker }
+import ./bulletin { Bulletin, Topic }
+import ./packet { Command }
+import ./pipe { Pipe }
+import ./roster { Quota, Roster }
+import ./signing { SharedKey }
+import ./ticket { Issuer }
+
+const all_topics: Topics = ["wx", "fuel", "route"]
+
+fn crew_address() -> net.Peer { fake_sender([10, 0, 0, 1], 4000) }
+
+type Trek {
+  now: MonotonicTime,
+  rng: random.Rng,
+  broker: Broker,
+  crew: Subscriber,
+  uplink: Pipe,
+  downlink: Pipe,
+  percent_lost: Int = 0,
+  published: Map<Topic, List<List<u8>>> = Map(),
+  told: Map<Topic, List<List<u8>>> = Map(),
+  asked: Map<(u8, Int), List<MonotonicTime>> = Map(),  // when, by topic's position and number
+}
+
+fn new_trek(seed: u64, link: Pipe) -> Trek {
+  now = Clock.monotonic()
+  broker = Broker.new(
+    SharedKey.new([1; 32]),
+    Issuer.new([2; 16], now),
+    Roster.new(Quota { total: 1, per_network: 1 }),
+    Archive.new(7, 1000),
+  )
+
+  crew = Subscriber.new(all_topics, 5m, catch_up: 1000)
+  Trek { now, rng: random.new(seed), broker, crew, uplink: link, downlink: link }
+}
+
+fn Trek.is_lost(edit self) -> Bool { @rng.below(100) < @percent_lost }
+
+// Hands a request to the broker, and returns whatever it sends to anyone but the crew.
+fn Trek.hand_to_broker(edit self, sender: net.Peer, datagram: [u8]) -> List<Notice> {
+  var others = List<Notice>()
+  for each in @broker.handle(sender, datagram, @now) {
+    if each.to != crew_address() {
+      others.push(each.notice)
+    } else if not @is_lost() {
+      @downlink.send(each.notice.encode(), @now)
+    }
+  }
+
+  others
+}
+
+fn Trek.publish(edit self, topic: Topic, size: Size) {
+  base = fake_sender([10, 0, 0, 2], 4000)
+  [:ticket(ticket)] = @hand_to_broker(base, Request.hello(9).encode()) else panic("no ticket")
+  published = Bulletin { topic, text: pipe.random_digits(edit @rng, size).bytes }
+  command = Command.publish(published)
+  request = Request.command(ticket, SharedKey.new([1; 32]).sign(ticket, command), command)
+  expect @hand_to_broker(base, request.encode()) == [:accepted(9)]
+  @published.get_or_insert(topic, []).push(published.line())
+}
+
+// The crew does what `listen` does when it wakes, and it wakes no more often.
+fn Trek.wake_crew(edit self) {
+  if @downlink.receive(@now) is some(datagram) {
+    _ = @crew.receive(packet.read_notice(datagram) else panic("it's a notice"), @now)
+  }
+
+  while @crew.next_event(@now) is some(event) {
+    :bulletin(line) = event else panic("every bulletin is kept")
+    @told.get_or_insert(bulletin.read(line)?.topic else panic("it's a bulletin"), []).push(line)
+  }
+
+  var requests = List<Request>()
+  if @now >= @crew.next_request { requests.push(@crew.request(@now)) }
+  for request in requests + @crew.fetches(@now) {
+    if request is :fetch(_, wanted) {
+      for i in 0..wanted.count {
+        @asked.get_or_insert((wanted.topic, wanted.first + i), []).push(@now)
+      }
+    }
+
+    if not @is_lost() { @uplink.send(request.encode(), @now) }
+  }
+}
+
+// Goes on to the next thing that happens, or returns false at `end`.
+fn Trek.step(edit self, end: MonotonicTime) -> Bool {
+  next = min(@crew.deadline(), min(@uplink.next_arrival(), @downlink.next_arrival()))
+  @now = max(@now, min(next, end))
+  if next > end { return false }
+  match @uplink.receive(@now) {
+    some(datagram) => _ = @hand_to_broker(crew_address(), datagram)
+    none => @wake_crew()
+  }
+
+  true
+}
+
+fn Trek.carry(edit self, time: Duration) {
+  end = @now + time
+  while @step(end) {}
+}
+
+// The crew catches up on a backlog of bulletins of this size, on one topic or two. Meanwhile others
+// of that size take this share of the link. It may take three times what the link needs.
+fn Trek.catch_up_on(edit self, count: Size, size: Size, percent_busy: Int) {
+  topics = 1 + @rng.below(2)
+  for i in 0..count { @publish(all_topics[i % topics], size) }
+  backlog = copy @published
+  copy_time = @downlink.delay + 8s * (size + 43) / (@downlink.bit_rate else panic("it has one"))
+  var busy = 0
+  for _ in 0..3 * (count + 10) * 100 / (100 - percent_busy) {
+    busy += percent_busy
+    if busy >= 100 {
+      @publish("route", size)
+      busy -= 100
+    }
+
+    @carry(copy_time)
+    if backlog.all((topic, lines) => @told.get(topic) == lines) { return }
+  }
+
+  panic("the backlog didn't come in time")
+}
+
+test "on a slow link that loses nothing, only a backlog's first bulletins are fetched again" (
+  seed: u64,
+) {
+  var rng = random.new(seed)
+  bit_rate = 300 << rng.below(8)
+  var trek = new_trek(seed, Pipe { bit_rate, delay: rng.below(800) * 1ms })
+  trek.catch_up_on(count: 100, size: 8 + rng.below(1017), percent_busy: rng.below(30))
+  expect trek.asked.values().sum(times => times.size - 1) <= if bit_rate >= 2400 { 16 } else { 48 }
+}
+
+test "once a link stops losing, the crew gets all that it's due, however slow or busy it is" (
+  seed: u64,
+) {
+  var rng = random.new(seed)
+  bit_rate = 300 << rng.below(12)
+  var trek = new_trek(seed, Pipe { bit_rate, delay: rng.below(800) * 1ms })
+  for _ in 0..30 { trek.publish("wx", 1000) }
+  trek.percent_lost = rng.below(101)
+  trek.carry(rng.below(600) * 1s)
+  trek.percent_lost = 0
+  for _ in 0..400 {
+    trek.publish("route", 257)  // This takes half of the link, or of one that's slower.
+    trek.carry(max(8s * 600 / bit_rate, 2s))
+  }
+
+  expect trek.told.get("wx") == trek.published["wx"]
+}
+
+test "on a link that answers within a second, each first repeat comes after 3 seconds" (seed: u64) {
+  var rng = random.new(seed), trek = new_trek(seed, Pipe { delay: rng.below(501) * 1ms })
+  trek.carry(5s)
+  for _ in 0..20 {
+    trek.percent_lost = [10, 30, 100][rng.below(3)]
+    for _ in 0..10 { trek.publish(all_topics[rng.below(3)], 8) }
+    trek.carry(rng.below(10_000) * 1ms)
+  }
+
+  for _, times in trek.asked {
+    if times.size > 1 { expect times[1] - times[0] == 3s }
+  }
+}
