@@ -25,8 +25,9 @@
 10. With `--catch-up`, no bulletin is printed twice or out of its topic's order, and none is passed over
     unless a `missed` line counts it or I'm told of a restart. This holds whatever is lost, repeated or
     reordered, across all my sessions.
-11. With `--catch-up`, once the link works again, I get every bulletin that I'm due and the broker still
-    keeps, exactly as it was published. One that `--max-wait` has given up on is no longer due.
+11. With `--catch-up`, once the link works again, however slow or busy it is, I get every bulletin that
+    I'm due and the broker still keeps, exactly as it was published. One that `--max-wait` has given up on
+    is no longer due.
 12. Without the key, only a request from a catching-up session's own address, with its id, brings more
     than one datagram, or more bytes than it had. It brings only that session's topics, to that address.
 13. My subscriber gives up on a bulletin that the broker still keeps only when I've set `--max-wait`,
@@ -47,7 +48,9 @@
   published after the first `subscribed`. After a restart it begins with the new broker's first.
 - A gap is asked for as soon as a later copy or a keepalive shows it, and only its own topic waits. A
   bulletin that the subscriber has is never asked for. An unanswered request is repeated after 3
-  seconds, and that wait doubles up to a minute, as it does when subscribing.
+  seconds, and that wait doubles up to a minute, as it does when subscribing. But it's at least three times
+  what the slowest of the last 8 answers took, each counted from when it was last asked for. Those times
+  are forgotten when nothing is lacking, and with the session.
 - At most 8 bulletins are asked for at a time, for all topics together. One topic has at most 6 of the 8.
   A gap that's found while all 8 are unanswered waits its turn.
 - The broker doesn't answer a keepalive about the copies of the last moment, which it may have crossed.

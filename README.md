@@ -62,6 +62,18 @@ The report's `catch_up` is what fetching cost, with headers: the requests that r
 its answers to those and to keepalives. The other counts leave out fetched copies, and `plain` goes by
 the session's own plain form.
 
+### On a slow link
+An unanswered request is repeated after 3 seconds, and that wait doubles up to a minute. But **it's never
+repeated sooner than three times what the slowest of the last 8 answers took.** So a link that answers within
+a second is as quick to repeat as ever, and on a slow one a long backlog costs about one copy of each. Those
+times are forgotten when nothing is lacking. A link that loses nothing still pays for repeats in two cases:
+
+- **The first answer takes over 3 seconds,** as the largest bulletin does below about 4,000 bit/s. Then the
+  first 6 to 8 bulletins of each backlog, or each separate gap, are fetched again. At 2,400 bit/s, 30 large
+  bulletins take 36 copies. At 300 bit/s, 100 take about 130.
+- **Answers suddenly take over three times as long,** as when large bulletins follow tiny ones, or a burst of
+  new ones gets in front. Then up to 8 are fetched again, until the slower answers have been timed.
+
 ### Limiting the wait
 A bulletin waits behind a lost one for as long as the link is down. If you'd rather lose the old one,
 add `--max-wait TIME`, from `1s` to `1h`. It needs `--catch-up`.
@@ -74,8 +86,8 @@ ones of that topic that it still lacks, even those that `--catch-up N` began wit
 a `missed` line, goes on, and neither asks for them again nor prints them if they come.
 
 Until then it asks as usual, and other topics aren't affected. A lost bulletin with nothing waiting behind
-it is asked for however long that takes. A request is first repeated after 3 seconds, so a shorter limit
-leaves time for one try.
+it is asked for however long that takes. A request is first repeated after 3 seconds, or later on a slow
+link, so a shorter limit leaves time for one try.
 
 ## Reading a subscriber's output
 A bulletin is printed as its topic, a space, its text and an LF, with one tab added after each LF in
@@ -204,6 +216,7 @@ order, until it hands it on for printing.
 - Which phrases are offered, and when. The proofs would hold if none ever were.
 - That a crew which catches up gets all that it's due in the end. That takes in finding gaps, which
   keepalives are answered, and when it asks and asks again.
+- What a backlog costs on a slow link, from 300 bit/s up.
 - That the subscriber applies the broker's word on what's kept to the right topic. The word itself is
   proved true.
 - That the numbers in these rules are the ones that `--keep`, `--catch-up` and `--max-wait` gave.

@@ -7,13 +7,23 @@ import ./track { Track }
 // One topic never takes all the room, so a long gap in it doesn't hold up the others.
 const max_per_topic = 6
 
-// A bulletin that's asked for at `due`, and again after `wait`. `place` is its topic's position.
-data Ask { place: u8, number: Number, due: MonotonicTime, wait: Duration = patience.first }
+// On a slow link, an answer queues behind the earlier ones. So it's only taken for lost once it's
+// this many times as late as the slowest of the latest.
+const lateness = 3
+
+data Ask {
+  place: u8,  // its topic's position
+  number: Number,
+  sent: MonotonicTime = MonotonicTime.distant_past(),  // when it was last asked for
+  due: MonotonicTime,                                  // when it's next asked for, on a fast link
+  wait: Duration = patience.first,                     // and how long after that
+}
 
 pub type Fetcher {
   asks: List<Ask> = [],            // all that's unanswered, oldest first
   reached: Map<u8, Size> = Map(),  // Each topic's earlier bulletins have come, or been asked for.
   turn: Size = 0,                  // the topic that gets the first free room
+  delays: List<Duration> = [],     // how long the latest answers took, while any ask is left
 }
   claim @asks.size <= max_wanted
 
@@ -28,7 +38,22 @@ pub spec fn wants_only_missing(wanted: Wanted, tracks: [Track]) -> Bool {
 pub fn Fetcher.new() -> Fetcher { Fetcher {} }
 
 // When a request next has to be repeated, if it's still unanswered.
-pub fn Fetcher.deadline(self) -> MonotonicTime? { @asks.map(ask => ask.due).min() }
+pub fn Fetcher.deadline(self) -> MonotonicTime? {
+  slowest = @slowest()
+  @asks.map(ask => ask.deadline(slowest)).min()
+}
+
+fn Ask.deadline(self, slowest: Duration) -> MonotonicTime { max(@due, @sent + slowest * lateness) }
+
+fn Fetcher.slowest(self) -> Duration { @delays.max() else 0s }
+
+// Times the answer that a copy has just brought, if it's one. It can't tell which request was
+// answered, so it goes by the last. Otherwise an outage would make a fast link look slow.
+pub fn Fetcher.time_answer(edit self, tracks: [Track], now: MonotonicTime) {
+  ask = @asks.first_where(each => each.has_come(tracks)) else return
+  @delays.push(now - ask.sent)
+  if @delays.size > max_wanted { _ = @delays.remove(0) }
+}
 
 // Returns what to ask for now. Call it whenever the tracks have changed, and at the deadline.
 pub fn Fetcher.requests(edit self, tracks: [Track], now: MonotonicTime) -> List<Wanted> {
@@ -52,13 +77,18 @@ pub fn Fetcher.requests(edit self, tracks: [Track], now: MonotonicTime) -> List<
     }
   }
 
+  // The link may be fast again by the next gap.
+  if @asks.is_empty() { @delays.clear() }
+
+  slowest = @slowest()
   var requests = List<Wanted>()
   for index, edit ask in @asks {
     invariant every each in @asks { each.is_open(tracks) }
     invariant requests.sum(wanted => Int(wanted.count)) <= index
 
-    if now < ask.due { continue }
+    if now < ask.deadline(slowest) { continue }
     add_to(edit requests, ask)
+    ask.sent = now
     ask.due = now + ask.wait
     ask.wait = patience.next(ask.wait)
   }
@@ -71,6 +101,10 @@ pub fn Fetcher.drop_closed(edit self, tracks: [Track]) { @asks.retain(ask => ask
 
 fn Ask.is_open(self, tracks: [Track]) -> Bool {
   tracks.get(Int(@place)) is some(track) and track.lacks(@number)
+}
+
+fn Ask.has_come(self, tracks: [Track]) -> Bool {
+  tracks.get(Int(@place)) is some(track) and track.waiting.has(@number)
 }
 
 // Takes up as many of a topic's missing bulletins as there's room for, earliest first.

@@ -35,6 +35,37 @@ test "an unanswered request is repeated less and less often" {
   expect seconds == [0, 3, 9, 21, 45, 93, 153, 213]
 }
 
+fn Fetcher.answer(edit self, edit tracks: List<Track>, number: Number, now: MonotonicTime) {
+  tracks[0].hold(number, "", now)
+  @time_answer(tracks, now)
+  _ = @requests(tracks, now)
+}
+
+test "a repeat waits three times as long as the slowest of the last 8 answers" {
+  start = Clock.monotonic()
+  var fetcher = Fetcher.new(), tracks = tracks_with([20])
+  _ = fetcher.requests(tracks, start)
+  for number in 1..6 { fetcher.answer(edit tracks, number, start + 2s) }
+  for number in 6..14 {
+    _ = fetcher.requests(tracks, start + 2s)
+    expect fetcher.deadline() == start + 6s
+    fetcher.answer(edit tracks, number, start + 2s)
+  }
+
+  _ = fetcher.requests(tracks, start + 2s)
+  expect fetcher.deadline() == start + 3s
+}
+
+test "slow answers are forgotten once nothing is lacking" {
+  start = Clock.monotonic()
+  var fetcher = Fetcher.new(), tracks = tracks_with([1])
+  _ = fetcher.requests(tracks, start)
+  fetcher.answer(edit tracks, 0, start + 2s)
+  tracks[0].hold(2, "", start + 2s)
+  expect fetcher.requests(tracks, start + 2s) == [wanted(0, 1, 1)]
+  expect fetcher.deadline() == start + 5s
+}
+
 test "a long gap that's never answered doesn't hold up another topic" {
   now = Clock.monotonic()
   var fetcher = Fetcher.new(), tracks = tracks_with([20, 0])

@@ -226,10 +226,11 @@ fn catching_up(keep: Depth, max_wait: MaxWait? = none) -> Link {
   link
 }
 
-// The link works for a minute and a half, which outlasts any wait of the crew's.
+// The link works for long enough to outlast any wait of the crew's. That's three times the 450
+// seconds for which the bad link can have held back an answer in one session.
 fn Ledger.heal(edit self, edit link: Link) {
   var up = link.uplink.size, down = link.downlink.size
-  for _ in 0..9 {
+  for _ in 0..136 {
     link.wait(link.now + 10s)
     link.send_request()
     link.send_fetches()

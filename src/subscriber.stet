@@ -236,6 +236,7 @@ pub fn Subscriber.receive(edit self, notice: Notice, now: MonotonicTime) -> List
     inbox.hold_early(arrival)
   } else {
     inbox.hold(arrival)
+    @fetcher.time_answer(inbox.tracks(), now)
   }
 
   none
