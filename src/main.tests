@@ -824,14 +824,23 @@ type Relay {
 const catching_up = "--catch-up 0 --keepalive 1s wx route"
 
 // Starts a subscriber behind a relay. Its output and its errors go to one terminal, in their order.
-fn start_relay(arguments: Str = catching_up, delay: Duration = 0s, link: Pipe = Pipe {}) -> Relay {
+fn open_relay(arguments: Str, delay: Duration = 0s, link: Pipe = Pipe {}) -> Relay {
   udp_listen_at("near", 9000)
   udp_connect_to("far", 8090)
   command = "subscribe --broker {main_host().address()}:9000 {arguments}"
   crew = host("tractor").start_command(command, has_terminal: true)
-  var relay = Relay { crew, delay, uplink: link, downlink: link }
-  while not relay.crew.terminal_output().contains("subscribed") { relay.step() }
+  Relay { crew, delay, uplink: link, downlink: link }
+}
+
+// The same, and waits until it has subscribed.
+fn start_relay(arguments: Str = catching_up, delay: Duration = 0s, link: Pipe = Pipe {}) -> Relay {
+  var relay = open_relay(arguments, delay, link)
+  relay.carry_until_said("subscribed")
   relay
+}
+
+fn Relay.carry_until_said(edit self, words: Str) {
+  while not @crew.terminal_output().contains(words) { @step() }
 }
 
 // Passes on at most one datagram each way.
@@ -1415,5 +1424,47 @@ test "on a fast link, a backlog takes one copy of each, and few requests" {
     relay.carry(5s)
     expect relay.told() == lines and relay.copies_of("fuel") == 100
     expect relay.up.count(datagram => datagram[0] == 'F') <= 40
+  })
+}
+
+// Starts a subscriber, and cuts its downlink as soon as it has its ticket.
+fn lose_acceptance(arguments: Str) -> Relay {
+  var relay = open_relay(arguments)
+  while relay.down.is_empty() { relay.step() }
+  relay.is_down_cut = true
+  relay.carry(500ms)
+  expect relay.down.size == 2
+  relay
+}
+
+test "a bulletin that comes before the first acceptance is printed right after it" {
+  (keep, options) =
+    each(("100", "--catch-up 0"), ("100", "--catch-up 0 --max-wait 2s"), ("0", "--catch-up 5"))
+
+  with_broker(["--keep", keep], () => {
+    var relay = lose_acceptance("{options} route")
+    relay.is_down_cut = false
+    relay.publish(["route crevasse"])
+    expect relay.told().is_empty()
+
+    relay.carry_until_said("subscribed")
+    for time in [20ms, 5s] {
+      relay.carry(time)
+      expect relay.told() == ["route crevasse"]
+    }
+  })
+}
+
+test "a topic begins at its earliest copy, and goes on by the usual rules" {
+  (keep, second) = each(("100", "route 2"), ("0", "missed 1 on route"))
+  with_broker(["--keep", keep], () => {
+    publish_line("route old")
+    var relay = lose_acceptance("--catch-up 0 route")
+    relay.is_down_cut = false
+    relay.doomed = ["route 2"]
+    relay.publish(["route 1", "route 2", "route 3"])
+    relay.carry_until_said("subscribed")
+    relay.carry(1s)
+    expect relay.told() == ["route 1", second, "route 3"]
   })
 }
