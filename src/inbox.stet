@@ -85,6 +85,17 @@ pub spec fn Inbox.has_only_timed(self, arrivals: [Arrival], was: Inbox) -> Bool 
   }
 }
 
+// The copy is waiting in its topic's track, if there is one, unless the topic had already gone past
+// it in this run of the broker.
+pub spec fn Inbox.has_placed(self, arrival: Arrival, was: Inbox) -> Bool {
+  latest = @series.last() else return false
+  topic = arrival.line.cut(' ').0
+  place = @topics.find_where(each => each.bytes == topic) else return true
+  latest.tracks.get(place) is some(track)
+    and (track.waiting.has(arrival.number)
+      or (@series.size == was.series.size and arrival.number < track.next))
+}
+
 // The event is the next of one track in the earliest run, or that run has been told to its end.
 pub spec fn Inbox.has_told(self, event: Event, was: Inbox, now: MonotonicTime) -> Bool {
   before = was.series.first() else return false
@@ -137,6 +148,11 @@ pub fn Inbox.accept(edit self, session: Id, standing: Standing) {
   claim @has_only_added(old @early, old self)
   claim @has_only_timed(old @early, old self)
 
+  // No copy that has come in this session is dropped.
+  claim every arrival in old @early {
+    if arrival.session == session { @has_placed(arrival, old self) }
+  }
+
   // The first session begins with the latest kept bulletins, and a later run with its very first.
   claim if (old @series).last()?.run == standing.run {
     @series.size == (old @series).size
@@ -182,6 +198,7 @@ pub fn Inbox.update(edit self, standing: Standing) {
 pub fn Inbox.hold(edit self, arrival: Arrival) {
   claim @has_only_added([arrival], old self) and @series.size == (old @series).size
   claim @has_only_timed([arrival], old self)
+  claim if arrival.session == @session { @has_placed(arrival, old self) }
   claim @session == old @session and @early == old @early
 
   if arrival.session != @session { return }

@@ -41,6 +41,7 @@ pub type Subscriber {
 }
   claim @reader.tables.has(@id)
   claim if @phase is :joining(ticket) { ticket.id == @id }
+  claim if @phase is :joined and @inbox is some(inbox) { inbox.session == @id }
 
 pub fn Subscriber.new(
   topics: Topics,
@@ -206,6 +207,23 @@ pub fn Subscriber.receive(edit self, notice: Notice, now: MonotonicTime) -> List
     @phase == old @phase or @phase is :joined or old @phase is :greeting
   }
 
+  // Each copy that comes in the present session is kept until the acceptance, and placed from then.
+  claim if old @inbox is some(was)
+      and @inbox is some(inbox)
+      and @reader.arrival_in(notice, now) is some(it)
+      and it.session == @id {
+    (if @phase is :joining(_) { inbox.early.has(it) })
+      and if @phase is :joined { inbox.has_placed(it, was) }
+  }
+
+  claim if old @inbox is some(was) and @inbox is some(inbox) and old @phase is :joining(_) {
+    every it in was.early {
+      if it.session == @id {
+        if @phase is :joined { inbox.has_placed(it, was) } else { inbox.early.has(it) }
+      }
+    }
+  }
+
   match notice {
     // Only the first ticket for an id is used. The broker starts one session at most for a ticket,
     // so an id never stands for two tables.
@@ -253,6 +271,8 @@ fn Subscriber.note_standing(edit self, standing: Standing, now: MonotonicTime) {
 }
 
 fn Subscriber.note_joined(edit self, now: MonotonicTime) {
+  proved require if @inbox is some(inbox) { inbox.session == @id }
+
   if @phase is not :joining(_) { return }
   Log.line("subscribed")
   @phase = :joined
