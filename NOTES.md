@@ -1,11 +1,7 @@
 # Notes
 
 ## Open questions
-- **May a copy that comes before its session's acceptance wait longer than `--max-wait`?** It does. Only
-  the acceptance says whether the broker has restarted, and so what the copy's number means. To print it
-  sooner could print it twice, or pass over others with no true `missed` line, so rule 10 is kept. Its
-  wait still counts from its arrival, and if that's up, it's printed as soon as the acceptance comes. To
-  close the gap, a copy or a ticket would have to name the broker's run.
+None.
 
 ## Rules that must always hold
 1. Every bulletin that reaches me reads exactly as it was published, whatever was lost, repeated or
@@ -32,6 +28,8 @@
     than one datagram, or more bytes than it had. It brings only that session's topics, to that address.
 13. My subscriber gives up on a bulletin that the broker still keeps only when I've set `--max-wait`,
     and a later one of the same topic has waited that whole time.
+14. With `--catch-up`, a bulletin that reaches me in my current session, before or after its acceptance, is
+    printed in its turn, unless its topic has already gone past it.
 
 ## Other rules
 - Publishing needs the key. Subscribing is open to anyone who can receive at their own address.
@@ -45,7 +43,8 @@
   acceptance is part of subscribing, and a request for a session that has ended is counted nowhere.
 - The broker keeps each topic's latest 100 bulletins, or `--keep`, whether or not anyone subscribes.
 - With `--catch-up N`, each topic begins with its latest N kept bulletins, and has every one that's
-  published after the first `subscribed`. After a restart it begins with the new broker's first.
+  published after the first `subscribed`. It begins earlier if an earlier copy came in that session
+  before its acceptance. After a restart it begins with the new broker's first.
 - A gap is asked for as soon as a later copy or a keepalive shows it, and only its own topic waits. A
   bulletin that the subscriber has is never asked for. An unanswered request is repeated after 3
   seconds, and that wait doubles up to a minute, as it does when subscribing. But it's at least three times
@@ -55,10 +54,14 @@
   A gap that's found while all 8 are unanswered waits its turn.
 - The broker doesn't answer a keepalive about the copies of the last moment, which it may have crossed.
 - `--max-wait` is from 1s to 1h, and needs `--catch-up`. A bulletin then waits no longer than that from
-  its first copy, whatever state the link is in, apart from the open question above. When that's up, the
+  its first copy, whatever state the link is in, apart from the next rule. When that's up, the
   topic's earlier ones that are still lacking get a `missed` line, and aren't asked for again or printed
   if they come. A lost bulletin with nothing waiting behind it is still asked for.
-- Once a session has been accepted, a copy from any earlier one counts as lost, and starts no wait.
+- A copy that comes before its session's acceptance may wait past `--max-wait`, since only the acceptance
+  says what its number means. Its wait counts from its arrival, and if that's up, it's printed as soon as
+  the acceptance comes.
+- A copy whose session is never accepted counts as lost. So does one that comes from an earlier session
+  once a later one has been accepted. Neither starts a wait.
 - A subscriber whose output is stalled reads no datagrams, and a copy arrives only when it's read.
 - While nothing is lost, catching up takes no more datagrams. A copy or a keepalive is up to 8 bytes
   longer. After a topic's first 4,294,967,295 bulletins, its copies take 8 more, to keep rule 10.

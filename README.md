@@ -46,7 +46,8 @@ The broker keeps each topic's latest 100 bulletins in memory. `serve --keep N` c
     tmp/main subscribe --broker 127.0.0.1:7000 --catch-up 5 weather route
 
 It begins each topic with its latest N kept bulletins, and prints each topic's once, in the order that
-the broker accepted them. It asks for a lost one as soon as a later copy or a keepalive shows the gap,
+the broker accepted them. If an earlier one reaches it before it has said `subscribed`, the topic begins
+there instead. It asks for a lost one as soon as a later copy or a keepalive shows the gap,
 and meanwhile only that topic waits. So `--keepalive` sets how long a loss that nothing follows can go
 unnoticed. If its session ends, it carries on where it was. What it can't get, it reports on standard
 error, at its place in the order:
@@ -158,7 +159,10 @@ order, until it hands it on for printing.
   the same conditions. Each is exactly the one that the broker accepted at that place. Once a topic has
   begun, it skips a bulletin only with an exact `missed` count, or with word of a restart.
 - **A topic begins with its latest N kept bulletins,** as of the first acceptance that reaches the
-  subscriber. After a restart, it begins with the new broker's first.
+  subscriber, or with its earliest copy that has come in that session, if that's earlier. After a restart,
+  it begins with the new broker's first.
+- **A copy that comes in the subscriber's present session is held,** at once or when the session's acceptance
+  comes, unless its topic has already gone past it.
 - **The subscriber gives up on a bulletin for just three reasons:** the broker has said that it's no longer
   kept, the broker has restarted, or a later one of its topic has waited the whole of `--max-wait`. It never
   gives up on one that it's holding.
@@ -195,9 +199,8 @@ order, until it hands it on for printing.
   are checked at run time.
 
 ## Where the proofs stop
-- **It isn't proved that a copy which arrives is held.** So the rules on waiting don't promise that it's
-  printed in time, or at all. A copy isn't held until its session is accepted, as Limits says. If the very
-  first acceptance is lost, a copy that came meanwhile can be dropped with no `missed` line (REVIEWS.md, bug 2).
+- A copy isn't held until its session is accepted, as Limits says. So the rules on waiting say nothing of it
+  until then, or at all if that session is never accepted.
 - **It isn't proved that a lost bulletin is ever asked for.** One unanswered request can delay the
   next, even for another topic. So `--max-wait` may give up on a bulletin unasked (REVIEWS.md, bug 1).
 - The proofs don't show that a signature or a ticket's seal is hard to forge. They assume that the clock

@@ -1,7 +1,7 @@
 // All that a subscriber which catches up has heard of, across its sessions and the broker's
 // restarts.
-import ./archive { Depth, Run, Standing }
-import ./bulletin { Number, Topics }
+import ./archive { Depth, Extent, Run, Standing }
+import ./bulletin { Number, Topic, Topics }
 import ./progress { Mark }
 import ./ticket { Id }
 import ./track { Event, MaxWait, Track }
@@ -96,6 +96,21 @@ pub spec fn Inbox.has_placed(self, arrival: Arrival, was: Inbox) -> Bool {
       or (@series.size == was.series.size and arrival.number < track.next))
 }
 
+// It's the first of the topic's latest kept bulletins, or of its copies that have come in this
+// session if that's earlier.
+pub spec fn Inbox.is_start(self, first: Int, topic: Topic, session: Id, extent: Extent) -> Bool {
+  latest = max(extent.count - @depth, extent.count - extent.kept)
+  first <= latest
+    and (every it in @early {
+      if it.is_of(session, topic) { first <= it.number }
+    })
+    and (first == latest or any it in @early { it.is_of(session, topic) and it.number == first })
+}
+
+spec fn Arrival.is_of(self, session: Id, topic: Topic) -> Bool {
+  @session == session and @line.cut(' ').0 == topic.bytes
+}
+
 // The event is the next of one track in the earliest run, or that run has been told to its end.
 pub spec fn Inbox.has_told(self, event: Event, was: Inbox, now: MonotonicTime) -> Bool {
   before = was.series.first() else return false
@@ -153,25 +168,28 @@ pub fn Inbox.accept(edit self, session: Id, standing: Standing) {
     if arrival.session == session { @has_placed(arrival, old self) }
   }
 
-  // The first session begins with the latest kept bulletins, and a later run with its very first.
+  // The first session begins with the latest kept bulletins, or with an earlier one that has come.
+  // A later run begins with its very first.
   claim if (old @series).last()?.run == standing.run {
     @series.size == (old @series).size
   } else {
     @series.size == (old @series).size + 1 and every place, track in @tracks() {
-      extent = standing.extents[place]
-      track.next
-        == if (old @series).is_empty() {
-          max(extent.count - @depth, extent.count - extent.kept)
-        } else {
-          0
-        }
+      if (old @series).is_empty() {
+        (old self).is_start(track.next, track.topic, session, standing.extents[place])
+      } else {
+        track.next == 0
+      }
     }
   }
 
   if @series.last()?.run != standing.run {
     tracks = List.filled_by(@topics.size, place => {
-      extent = standing.extents[place]
-      first = if @series.is_empty() { extent.count - min(extent.kept, @depth) } else { 0 }
+      first = if @series.is_empty() {
+        @start_of(@topics[place], session, standing.extents[place])
+      } else {
+        0
+      }
+
       Track.new(@topics[place], first, @max_wait)
     })
 
@@ -180,7 +198,31 @@ pub fn Inbox.accept(edit self, session: Id, standing: Standing) {
 
   @session = session
   @update(standing)
-  for arrival in replace(edit @early, []) { @hold(arrival) }
+  early = replace(edit @early, [])
+  spec begun = self
+  for index, arrival in early {
+    invariant @keeps_places(begun)
+    invariant every it in early[..index] {
+      if it.session == session { @has_placed(it, begun) }
+    }
+
+    @hold(arrival)
+  }
+}
+
+// Where the first session begins a topic. If an acceptance was lost, the next one already counts
+// bulletins that were sent in this session.
+fn Inbox.start_of(self, topic: Topic, session: Id, extent: Extent) -> Size {
+  claim @is_start(result, topic, session, extent)
+
+  var first = extent.count - min(extent.kept, @depth)
+  for arrival in @early {
+    if arrival.session == session and arrival.line.cut(' ').0 == topic.bytes {
+      first = min(first, arrival.number)
+    }
+  }
+
+  first
 }
 
 pub fn Inbox.update(edit self, standing: Standing) {

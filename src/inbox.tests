@@ -1,5 +1,4 @@
 import tasks
-import ./archive { Extent }
 
 fn standing(run: Run, wx: Size, kept: Depth = 3) -> Standing {
   Standing { run, extents: [Extent { count: wx, kept: min(wx, kept) }, Extent {}] }
@@ -53,6 +52,17 @@ test "a copy that overtakes its own session's acceptance isn't lost" {
 
   inbox.accept(3, standing(run: 7, wx: 2, kept: 0))
   expect inbox.told() == ["missed 1 on wx", "wx 1"]
+}
+
+test "a topic begins no later than its earliest copy, in the session that's accepted" {
+  var inbox = Inbox.new(["wx", "route"], depth: 1)
+  for (session, number) in [(u32(1), 0), (2, 3), (2, 2)] {
+    inbox.hold_early(copy_of(session, "wx", number))
+  }
+
+  inbox.hold_early(copy_of(2, "route", 0))
+  inbox.accept(2, standing(run: 7, wx: 5))
+  expect inbox.told() == ["wx 2", "wx 3", "route 0"] and inbox.tracks()[0].lacks(4)
 }
 
 test "after a restart, what was waiting comes first, and then the new broker's first bulletin" {

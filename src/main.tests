@@ -1324,7 +1324,7 @@ test "the room that giving up leaves is used at once, for a gap that was waiting
   })
 }
 
-// Rule 10 outranks --max-wait here. The same copy is told of in two different ways.
+// It can't be printed any sooner. The same copy is told of in two different ways.
 test "an overdue copy that came before its session's acceptance is printed when that comes" {
   (run, expected) = each<(u64, List<Text>)>(
     (7, ["missed 1 on wx", "wx gale"]),
