@@ -1468,3 +1468,33 @@ test "a topic begins at its earliest copy, and goes on by the usual rules" {
     expect relay.told() == ["route 1", second, "route 3"]
   })
 }
+
+// From now on each copy takes 50 ms. Those of these lines set out together, at the time returned.
+fn Relay.publish_burst(edit self, lines: [Text]) -> MonotonicTime {
+  start = Clock.monotonic() + 5s
+  @downlink = Pipe { delay: 50ms, busy_until: start }
+  @publish_at_once(lines)
+  start
+}
+
+test "one topic's lost answer doesn't keep another's gap from being asked for" {
+  with_broker(() => {
+    var relay = start_relay("--catch-up 0 --max-wait 2s wx fuel route")
+    relay.doomed = wx(1, 6) + ["fuel 1", "fuel 2", "fuel 2", "route 1"]
+    start = relay.publish_burst(wx(1, 7) + ["fuel 1", "fuel 2", "fuel 3", "route 1", "route 2"])
+    relay.carry_until(start + 1500ms)
+    expect relay.told() == wx(1, 7) + ["fuel 1", "route 1", "route 2"]
+    relay.expect_at(start + 2s, ["missed 1 on fuel", "fuel 3"])
+  })
+}
+
+test "one lost answer doesn't keep the rest of its topic's gap from being asked for" {
+  with_broker(() => {
+    var relay = start_relay(impatient)
+    relay.doomed = wx(1, 20) + ["wx 6"]
+    start = relay.publish_burst(wx(1, 21))
+    relay.carry_until(start + 1500ms)
+    expect relay.told() == wx(1, 5)
+    relay.expect_at(start + 2s, ["missed 1 on wx"] + wx(7, 21))
+  })
+}
