@@ -171,3 +171,40 @@ test "on a link that answers within a second, each first repeat comes after 3 se
     if times.size > 1 { expect times[1] - times[0] == 3s }
   }
 }
+
+// The topics that lack a bulletin which the crew has room to ask for, and hasn't.
+fn Trek.unasked_topics(self) -> List<Int> {
+  tracks = (@crew.inbox else panic("it catches up")).tracks()
+  unanswered = @asked.keys().filter(((place, number)) => tracks[Int(place)].lacks(number))
+  var places = List<Int>()
+  for place, track in tracks {
+    has_room = unanswered.size < 8 and unanswered.count(each => Int(each.0) == place) < 6
+    for number in track.next..track.count {
+      if has_room and track.lacks(number) and not @asked.has((u8(place), number)) {
+        _ = places.push_unique(place)
+      }
+    }
+  }
+
+  places
+}
+
+test "on a link that answers within a second, a gap that there's room for is asked for in one" (
+  seed: u64,
+) {
+  var rng = random.new(seed), trek = new_trek(seed, Pipe { delay: rng.below(501) * 1ms })
+  trek.carry(5s)
+  var waiting_since = Map<Int, MonotonicTime>()
+  for _ in 0..10 {
+    trek.percent_lost = 80
+    for _ in 0..rng.below(20) { trek.publish(all_topics[rng.below(3)], 8) }
+    trek.percent_lost = rng.below(40)
+    end = trek.now + rng.below(10_000) * 1ms
+    while trek.step(end) {
+      expect waiting_since.all((_, since) => trek.now - since <= 1s)
+      unasked = trek.unasked_topics()
+      waiting_since.retain((place, _) => unasked.has(place))
+      for place in unasked { _ = waiting_since.get_or_insert(place, trek.now) }
+    }
+  }
+}
