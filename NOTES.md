@@ -51,7 +51,10 @@ None.
   what the slowest of the last 8 answers took, each counted from when it was last asked for. Those times
   are forgotten when nothing is lacking, and with the session.
 - At most 8 bulletins are asked for at a time, for all topics together. One topic has at most 6 of the 8.
-  A gap that's found while all 8 are unanswered waits its turn.
+  A gap that's found while all 8 are unanswered waits its turn. Once part of an answer has come, the room
+  that it leaves is used when the rest has, so that one request asks for several. That pause is at most
+  0.2 s, or what the slowest of the last 8 answers took. So on a link that answers within a second, a gap
+  that there's room for is asked for within a second, whatever other answers are lost.
 - The broker doesn't answer a keepalive about the copies of the last moment, which it may have crossed.
 - `--max-wait` is from 1s to 1h, and needs `--catch-up`. A bulletin then waits no longer than that from
   its first copy, whatever state the link is in, apart from the next rule. When that's up, the

@@ -201,8 +201,8 @@ order, until it hands it on for printing.
 ## Where the proofs stop
 - A copy isn't held until its session is accepted, as Limits says. So the rules on waiting say nothing of it
   until then, or at all if that session is never accepted.
-- **It isn't proved that a lost bulletin is ever asked for.** One unanswered request can delay the
-  next, even for another topic. So `--max-wait` may give up on a bulletin unasked (REVIEWS.md, bug 1).
+- **That a lost bulletin is asked for is only tested.** It waits for room while 8 are unanswered, or 6 of its
+  topic, so `--max-wait` may still give up on it unasked.
 - The proofs don't show that a signature or a ticket's seal is hard to forge. They assume that the clock
   never goes back, that a restarted broker refuses the last one's tickets, and that it draws another
   `run`. The last two are tested.
@@ -218,7 +218,8 @@ order, until it hands it on for printing.
 ## What's only tested
 - Which phrases are offered, and when. The proofs would hold if none ever were.
 - That a crew which catches up gets all that it's due in the end. That takes in finding gaps, which
-  keepalives are answered, and when it asks and asks again.
+  keepalives are answered, and when it asks and asks again. On a link that answers within a second, it asks
+  within a second of there being room, whatever other answers are lost.
 - What a backlog costs on a slow link, from 300 bit/s up.
 - That the subscriber applies the broker's word on what's kept to the right topic. The word itself is
   proved true.

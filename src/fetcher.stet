@@ -11,6 +11,9 @@ const max_per_topic = 6
 // this many times as late as the slowest of the latest.
 const lateness = 3
 
+// The copies of one answer may be this far apart, even on a fast link.
+const min_pause = 200ms
+
 data Ask {
   place: u8,  // its topic's position
   number: Number,
@@ -20,10 +23,11 @@ data Ask {
 }
 
 pub type Fetcher {
-  asks: List<Ask> = [],            // all that's unanswered, oldest first
-  reached: Map<u8, Size> = Map(),  // Each topic's earlier bulletins have come, or been asked for.
-  turn: Size = 0,                  // the topic that gets the first free room
-  delays: List<Duration> = [],     // how long the latest answers took, while any ask is left
+  asks: List<Ask> = [],              // all that's unanswered, oldest first
+  reached: Map<u8, Size> = Map(),    // Each topic's earlier bulletins have come, or been asked for.
+  turn: Size = 0,                    // the topic that gets the first free room
+  delays: List<Duration> = [],       // how long the latest answers took, while any ask is left
+  pause_end: MonotonicTime? = none,  // when it stops waiting for the rest of an answer
 }
   claim @asks.size <= max_wanted
 
@@ -37,10 +41,11 @@ pub spec fn wants_only_missing(wanted: Wanted, tracks: [Track]) -> Bool {
 
 pub fn Fetcher.new() -> Fetcher { Fetcher {} }
 
-// When a request next has to be repeated, if it's still unanswered.
+// When there's next something to ask for, if no answer comes first.
 pub fn Fetcher.deadline(self) -> MonotonicTime? {
   slowest = @slowest()
-  @asks.map(ask => ask.deadline(slowest)).min()
+  repeat = try @asks.map(ask => ask.deadline(slowest)).min()
+  min(repeat, @pause_end else repeat)
 }
 
 fn Ask.deadline(self, slowest: Duration) -> MonotonicTime { max(@due, @sent + slowest * lateness) }
@@ -63,13 +68,18 @@ pub fn Fetcher.requests(edit self, tracks: [Track], now: MonotonicTime) -> List<
   claim result.sum(wanted => Int(wanted.count)) <= 8
   claim every wanted in result { wants_only_missing(wanted, tracks) }
 
-  // Asking for more as each bulletin arrives would cost a request for every one.
+  // Asking for more as each bulletin arrives would cost a request for every one. But the rest may
+  // have been lost, so the pause is no longer than an answer takes.
   is_more_coming = @asks.any(ask => not ask.is_open(tracks))
     and @asks.last() is some(last)
     and last.is_open(tracks)
 
   @drop_closed(tracks)
-  if not is_more_coming {
+  pause_end = @pause_end else (now + max(min_pause, @slowest()))
+  if is_more_coming and now < pause_end {
+    @pause_end = pause_end
+  } else {
+    @pause_end = none
     first = @turn
     for step in 0..tracks.size {
       place = (first + step) % tracks.size

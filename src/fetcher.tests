@@ -22,7 +22,8 @@ test "a gap is asked for at once, and only once, without what has come" {
   expect fetcher.requests(tracks, now + 1s) == [wanted(1, 5, 1)]
 
   tracks[1].hold(0, "", now)
-  expect fetcher.requests(tracks, now + 2s).is_empty() and fetcher.deadline() == now + 3s
+  expect fetcher.requests(tracks, now + 2s).is_empty() and fetcher.deadline() == now + 2200ms
+  expect fetcher.requests(tracks, now + 2200ms).is_empty() and fetcher.deadline() == now + 3s
   expect fetcher.requests(tracks, now + 3s) == [wanted(1, 1, 1), wanted(1, 3, 1)]
 }
 
@@ -54,6 +55,19 @@ test "a repeat waits three times as long as the slowest of the last 8 answers" {
 
   _ = fetcher.requests(tracks, start + 2s)
   expect fetcher.deadline() == start + 3s
+}
+
+test "it pauses for the rest of an answer for as long as one takes, and no longer" {
+  (delay, pause) = each((10ms, 200ms), (2s, 2s))
+  start = Clock.monotonic()
+  var fetcher = Fetcher.new(), tracks = tracks_with([20])
+  _ = fetcher.requests(tracks, start)
+  for number in 0..5 {
+    fetcher.answer(edit tracks, number, start + delay + number * 1ms)
+  }
+
+  expect fetcher.deadline() == start + delay + pause
+  expect fetcher.requests(tracks, start + delay + pause) == [wanted(0, 6, 5)]
 }
 
 test "slow answers are forgotten once nothing is lacking" {
