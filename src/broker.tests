@@ -1,8 +1,9 @@
 import addr
 import net { fake_sender }
-import ./archive { Extent, Standing }
-import ./bulletin { Topics }
-import ./packet { Command }
+import random
+import ./archive { Depth, Extent, Standing }
+import ./bulletin { Number, Topic, Topics }
+import ./packet { Command, Wanted }
 import ./progress { mark_of }
 import ./roster { Quota }
 import ./ticket { Id }
@@ -13,12 +14,12 @@ fn crew() -> net.Peer { fake_sender([10, 0, 0, 1], 4000) }
 
 fn base() -> net.Peer { fake_sender([10, 0, 0, 2], 4000) }
 
-fn new_broker(now: MonotonicTime) -> Broker {
+fn new_broker(now: MonotonicTime, keep: Depth = 3) -> Broker {
   Broker.new(
     key(),
     Issuer.new([2; 16], now),
     Roster.new(Quota { total: 9, per_network: 9 }),
-    Archive.new(7, 3),
+    Archive.new(7, keep),
   )
 }
 
@@ -150,4 +151,43 @@ test "a mark means nothing to a session without numbers" {
   var broker = new_broker(now)
   _ = broker.ask(crew(), :subscribe(broker.get_ticket(crew(), 1, now), ["wx"]), now)
   expect broker.ask(crew(), :keepalive(1, 0, mark_of([5])), now).is_empty()
+}
+
+// The crew has a numbered session, and then each of its topics has this many bulletins.
+fn stocked_broker(topics: Topics, count: Size, now: MonotonicTime) -> Broker {
+  var broker = new_broker(now, keep: 100)
+  _ = broker.ask(crew(), :subscribe_numbered(broker.get_ticket(crew(), 1, now), topics), now)
+  for topic in bulletin.distinct(topics) {
+    for _ in 0..count {
+      _ = broker.archive.add(Bulletin { topic, text: "calm".bytes }, now)
+    }
+  }
+
+  broker
+}
+
+test "whatever a session asks for, it's sent each bulletin once, and few answers besides" (
+  seed: u64,
+) {
+  var rng = random.new(seed), now = Clock.monotonic()
+  start = now
+  topics: Topics = List.filled_by(1 + rng.below(16), _ => ["wx", "route"][rng.below(2)])
+  count = 1 + rng.below(200)
+  var broker = stocked_broker(topics, count, now)
+
+  // It goes round some of the bulletins, in either direction, or else asks at random.
+  (reach, stride, interval) = (1 + rng.below(count), rng.below(18) - 8, rng.below(2000) * 1us)
+  var answered = 0, bytes = 0
+  for index in 0..2000 {
+    back = if stride == 9 { rng.below(reach) } else { (index * stride).floor_mod(reach) }
+    place = u8(rng.below(topics.size))
+    wanted = Wanted { topic: place, first: count - 1 - back, count: 1 + rng.below(8) }
+    answer = broker.ask(crew(), :fetch(1, wanted), now)
+    if not answer.is_empty() { answered += 1 }
+    bytes += 28 + 15 + answer.sum(notice => 28 + notice.size())
+    now += interval
+  }
+
+  expect answered <= bulletin.distinct(topics).size * count + 100 + (now - start).ms() / 100
+  expect broker.roster.total().catch_up == bytes
 }
