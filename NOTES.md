@@ -55,6 +55,8 @@ None.
   that it leaves is used when the rest has, so that one request asks for several. That pause is at most
   0.2 s, or what the slowest of the last 8 answers took. So on a link that answers within a second, a gap
   that there's room for is asked for within a second, whatever other answers are lost.
+- A session's requests that go back in a topic, to before the end of one that was answered, are limited to 10
+  a second after a burst of 100. The rest are ignored, and still count in `catch_up`. Going forward is free.
 - The broker doesn't answer a keepalive about the copies of the last moment, which it may have crossed.
 - `--max-wait` is from 1s to 1h, and needs `--catch-up`. A bulletin then waits no longer than that from
   its first copy, whatever state the link is in, apart from the next rule. When that's up, the

@@ -107,7 +107,15 @@ after it. In Python, with the output as bytes:
 - **Without `--catch-up`, a lost bulletin isn't sent again.** Its copies have no numbers, so a crew can't
   tell that one was lost, repeated or overtaken.
 - **Any subscriber can read what's kept,** on any topic that it can name, including what was published
-  before it came. It can fetch as often as it likes, and the broker does nothing else while it answers.
+  before it came.
+- **A session may go back in a topic 10 times a second, after a burst of 100.** An `F` goes back if it begins
+  before the end of one that the session has had answered. Beyond that limit it's ignored, but still counts in
+  `catch_up`. Going forward isn't limited, so a backlog comes at full speed, and a real subscriber goes back at
+  most 8 times in 3 seconds. Publishing goes on through 30,000 requests a second from one session. **Larger
+  floods, or floods from many sessions, need a firewall.** That includes sessions that follow one another.
+- **The broker does nothing else while it answers a fetch,** and each session may have all that's kept once.
+  16,000 of the largest bulletins take about 0.3 s. If all were the slowest that we could devise, with a full
+  table, they'd take about a minute.
 - **A keepalive can't find a copy that was lost just before it,** since that might still be on its way.
   The next one does. "Just before" is twice the round trip that subscribing took, and 0.1 s, up to 3 s
   in all. If the link has become slower than that, a keepalive may get an answer that it didn't need.
@@ -130,7 +138,8 @@ after it. In Python, with the output as bytes:
   - have the broker send it a small answer for each `H`, `K` or `F`, which no report counts;
   - run up its bill, if it catches up and they've seen its id. Each `F` of 15 bytes, forged or replayed,
     brings the crew up to 8 bulletins, or about 9 KB, and each `K` can bring an `s`. Those count in
-    `catch_up`, and the crew prints none of them twice.
+    `catch_up`, and the crew prints none of them twice. They also use up its limit on going back, so its own
+    requests may be ignored while that lasts.
 - **What's sent to a crew isn't signed or encrypted.** Someone who can forge the broker's address can
   forge a bulletin. If they can also see the crew's packets, they can forge an offer, or an `x` that
   makes the subscriber give up its session and start another. An offer that's forged, or damaged in a
@@ -171,7 +180,8 @@ order, until it hands it on for printing.
   the arrival of the copy that it holds, and no later copy or session changes that. The subscriber never
   sets itself to wake any later.
 - **The broker keeps just each topic's latest bulletins, and a fetch brings each wanted one that's kept,**
-  in order, and word of any that are gone. It brings only that session's topics, to its own address.
+  in order, and word of any that are gone. It brings only that session's topics, to its own address. A fetch
+  that's over the session's limit brings nothing.
 - **A subscriber never asks for a bulletin that it's holding or has gone past,** or for more than 8 at once.
 - **What's printed for a bulletin gives back exactly its topic and text,** and shows where the next one
   begins. The subscriber prints nothing else to its standard output.
@@ -221,6 +231,7 @@ order, until it hands it on for printing.
   keepalives are answered, and when it asks and asks again. On a link that answers within a second, it asks
   within a second of there being room, whatever other answers are lost.
 - What a backlog costs on a slow link, from 300 bit/s up.
+- Which fetches are over the limit, and that publishing goes on in a flood of them.
 - That the subscriber applies the broker's word on what's kept to the right topic. The word itself is
   proved true.
 - That the numbers in these rules are the ones that `--keep`, `--catch-up` and `--max-wait` gave.
@@ -238,7 +249,7 @@ order, until it hands it on for printing.
 - The report's text, and that each of its pages fits in a datagram.
 
 The scripts in test/ run the built program with Python 3, over a lossy link, over IPv6, on terminals
-that close and at its limits. By hand, 1,000 subscribers with nearly full tables took 210 MB. With full
+that close, in a flood and at its limits. By hand, 1,000 subscribers with nearly full tables took 210 MB. With full
 ones, the slowest bulletin that we could devise took about 3.5 s to reach them all. The broker does
 nothing else meanwhile. It keeps each publishing address's latest bulletin for two minutes, and 30,000
 of the largest took 35 MB. A subscriber with 100,000 of the largest waiting, each behind its own gap, took
@@ -257,7 +268,7 @@ A `line` is a topic, a space and the text.
 | `N` ticket, topics with spaces between | The same, for a session that catches up | `s` or `x` |
 | `K` id, count [2] | I'm here, and have this many phrases | none, or `x` |
 | `K` id, count [2], mark [8] | The same, and this is how far I've heard | none, `s` or `x` |
-| `F` id, topic [1], first [8], count [1] | Fetch 1 to 8 bulletins, from the number `first` on | `s` if any are gone, and `n` or `d` for each that's kept; or `x` |
+| `F` id, topic [1], first [8], count [1] | Fetch 1 to 8 bulletins, from the number `first` on | `s` if any are gone, and `n` or `d` for each that's kept; or `x`; or none, if it's over the limit |
 | `L` id | Leave | none |
 | `C` ticket, signature [32], `P` line | Publish | `a` or `x` |
 | `C` ticket, signature [32], `R` from [8] | Report, from 0 at first | `r` or `x` |

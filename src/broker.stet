@@ -169,13 +169,17 @@ pub fn Broker.handle(
     none => identical(@archive, old @archive)
   }
 
-  // A numbered session is sent just what it asks for, or where its topics stand. All of that counts
-  // as catching up, apart from its acceptance.
+  // A numbered session is sent just what it asks for within its limit, or where its topics stand.
+  // All of that counts as catching up, apart from its acceptance.
   claim if (old self).bulletin_in(sender, asked, now) is none
       and @numbered_session(sender, asked) is some(it) {
     before = (old @roster).tally()
     (every each in result { each.to == sender }) and match asked {
-      some(:fetch(_, wanted)) => it.is_answer(result, wanted, @archive)
+      some(:fetch(_, wanted)) => (if (old @roster).is_over_limit(sender, wanted, now) {
+        result.is_empty()
+      } else {
+        it.is_answer(result, wanted, @archive)
+      })
         and @roster.tally()
           == before.plus_catch_up(roster.headers(sender) + datagram.size + bytes_of(result))
       some(:keepalive(_, _, _)) => (result.is_empty() or is_just_a_standing(result, it, @archive))
@@ -274,7 +278,7 @@ inline fn Broker.answer(
       @roster.confirm(sender, id, phrase_count, now)
       @roster.check_mark(sender, mark, @archive, @tickets, now)
     }
-    :fetch(id, wanted) => @roster.fetch(sender, id, wanted, @archive)
+    :fetch(id, wanted) => @roster.fetch(sender, id, wanted, @archive, now)
     :leave(id) => {
       @roster.leave(sender, id, now)
       []

@@ -191,3 +191,23 @@ test "whatever a session asks for, it's sent each bulletin once, and few answers
   expect answered <= bulletin.distinct(topics).size * count + 100 + (now - start).ms() / 100
   expect broker.roster.total().catch_up == bytes
 }
+
+test "a session may go back 100 times at once and 10 times a second, and forward at any rate" {
+  now = Clock.monotonic()
+  var broker = stocked_broker(["wx"], count: 90, now: now)
+  again = Request.fetch(1, Wanted { topic: 0, first: 0, count: 1 })
+  expect broker.ask(crew(), :fetch(1, Wanted { topic: 0, first: 0, count: 8 }), now).size == 8
+  for (at, allowed) in [(now, 100), (now + 1s, 10)] {
+    for index in 0..200 {
+      expect broker.ask(crew(), again, at).is_empty() == (index >= allowed)
+    }
+  }
+
+  for first in 8..90 {
+    expect broker.ask(crew(), :fetch(1, Wanted { topic: 0, first, count: 1 }), now + 1s).size == 1
+  }
+
+  // The limit is each session's own.
+  _ = broker.ask(base(), :subscribe_numbered(broker.get_ticket(base(), 1, now), ["wx"]), now + 1s)
+  for _ in 0..2 { expect broker.ask(base(), again, now + 1s).size == 1 }
+}

@@ -1,6 +1,7 @@
 // Who is subscribed. An address has at most one session at a time.
 import addr
 import net
+import ./allowance { Allowance }
 import ./archive { Archive }
 import ./bulletin { Number, Topic, Topics }
 import ./packet { Notice, Outgoing, Page, Refusal, Wanted }
@@ -27,6 +28,7 @@ type Seat {
   joined: MonotonicTime,
   expires: MonotonicTime,
   subscriber: Subscriber?,
+  allowance: Allowance,
 }
 
 pub type Roster {
@@ -118,6 +120,13 @@ pub spec fn Subscriber.is_answer(self, sent: [Outgoing], wanted: Wanted, archive
         and @session.is_shortest(each.notice, number, history[number])
     }
   }
+}
+
+// The session at this address has fetched too much for this request to be answered.
+pub spec fn Roster.is_over_limit(self, peer: net.Peer, wanted: Wanted, now: MonotonicTime) -> Bool {
+  @seats.get(peer) is some(seat)
+    and seat.subscriber?.topics.get(Int(wanted.topic)) is some(topic)
+    and seat.allowance.is_exceeded(topic, wanted, now)
 }
 
 // What these datagrams put on the wire.
@@ -245,6 +254,7 @@ pub fn Roster.join(
     joined: now,
     expires: now + silence_limit,
     subscriber,
+    allowance: Allowance.new(now),
   }
 }
 
@@ -379,13 +389,14 @@ pub fn Roster.check_mark(
   [Outgoing { to: peer, notice }]
 }
 
-// Answers a numbered session's request for bulletins.
+// Answers a numbered session's request for bulletins, or just counts it if it's over the limit.
 pub fn Roster.fetch(
   edit self,
   peer: net.Peer,
   id: Id,
   wanted: Wanted,
   archive: Archive,
+  now: MonotonicTime,
 ) -> List<Outgoing> fails Refusal {
   spec was = (old self).subscriber_at(peer)
   claim @differs_only_at(old self, peer) and carries_on(was, @subscriber_at(peer))
@@ -393,7 +404,11 @@ pub fn Roster.fetch(
   claim if fails { identical(self, old self) }
   claim if succeeds {
     @subscriber_at(peer) is some(it)
-      and it.is_answer(result, wanted, archive)
+      and (if (old self).is_over_limit(peer, wanted, now) {
+        result.is_empty()
+      } else {
+        it.is_answer(result, wanted, archive)
+      })
       and @tally() == (old self).tally().plus_catch_up(headers(peer) + 15 + bytes_of(result))
       and every each in result { each.to == peer }
   }
@@ -402,8 +417,10 @@ pub fn Roster.fetch(
   edit subscriber = seat.subscriber else fail :no_session
   if subscriber.session.id != id or not subscriber.session.is_numbered { fail :no_session }
 
-  outgoing = subscriber.look_up(peer, wanted, archive)
   subscriber.session.count_catch_up(packet.fetch_size)
+  topic = subscriber.topics.get(Int(wanted.topic)) else return []
+  if not seat.allowance.spend(topic, wanted, archive.count(topic), now) { return [] }
+  outgoing = subscriber.look_up(peer, wanted, archive)
   count_answer(edit subscriber.session, outgoing)
   outgoing
 }

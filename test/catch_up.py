@@ -74,6 +74,7 @@ with broker("--keep", "1000"):
     started = time.monotonic()
     with catching_up(address(LOOPBACK), lines, lambda: time.sleep(0.01)):
         print(f"catching up on 16,000 of the largest bulletins: {time.monotonic() - started:.1f} s")
+        assert time.monotonic() - started < 10
 
 # Here the script plays a broker that keeps nothing, so the subscriber has to write a missed line.
 for reader_is in ["reading", "stalled", "gone"]:
