@@ -1498,3 +1498,22 @@ test "one lost answer doesn't keep the rest of its topic's gap from being asked 
     relay.expect_at(start + 2s, ["missed 1 on wx"] + wx(7, 21))
   })
 }
+
+test "a crew whose ticket expired before any acceptance came still ends that session" {
+  set_time_limit(120s)
+  with_broker(() => {
+    var relay = lose_acceptance(each("wx", "--catch-up 0 wx"))
+    relay.carry(124500ms)
+    relay.is_down_cut = false
+    relay.carry_until_said("subscribing again")
+    relay.carry(5s)
+    relay.crew.signal(:term)
+    relay.carry(1s)
+    expect relay.crew.exit_code() == 0
+
+    heard = relay.down.size
+    relay.publish(["wx calm"])
+    expect relay.down.size == heard
+    expect report() == ["bulletins=0 plain=0 sent=0 teaching=0 net_saved=0 catch_up=0"]
+  })
+}
