@@ -281,7 +281,14 @@ fn Subscriber.note_joined(edit self, now: MonotonicTime) {
   @next_mark = @next_request
 }
 
+// The sessions that the broker may still have.
+fn Subscriber.open_sessions(self, _now: MonotonicTime) -> List<Id> {
+  if @phase is :greeting { [] } else { [@id] }
+}
+
 fn Subscriber.leave(self, link: Connection) {
-  if @phase is :greeting { return }
-  for _ in 0..goodbye_copies { link.send(:leave(@id)) }
+  ids = @open_sessions(Clock.monotonic())
+  for _ in 0..goodbye_copies {
+    for id in ids { link.send(:leave(id)) }
+  }
 }

@@ -208,3 +208,34 @@ test "on a link that answers within a second, a gap that there's room for is ask
     }
   }
 }
+
+test "whenever the crew is stopped, it says goodbye for the session that the broker has" (
+  seed: u64,
+  is_catching_up: Bool,
+) {
+  var rng = random.new(seed), trek = new_trek(seed, Pipe { delay: rng.below(5000) * 1ms })
+  if not is_catching_up { trek.crew = Subscriber.new(all_topics, 5m) }
+  for _ in 0..30 {
+    trek.percent_lost = [0, 50, 80, 100][rng.below(4)]
+    end = trek.now + [5s, 2m, 15m, 35m][rng.below(4)]
+    while trek.now < end {
+      _ = trek.step(min(end, trek.now + 20s))
+      trek.broker.expire(trek.now)
+      if trek.broker.roster.session_id(crew_address()) is some(id) {
+        expect trek.crew.open_sessions(trek.now).has(id)
+      }
+    }
+
+    // Now and then the session ends, or a stranger takes the only seat if it's free.
+    match rng.below(3) {
+      0 => _ = trek.hand_to_broker(crew_address(), Request.leave(trek.crew.id).encode())
+      1 => {
+        stranger = fake_sender([10, 0, 0, 3], 4000)
+        [:ticket(ticket)] =
+          trek.hand_to_broker(stranger, Request.hello(1).encode()) else panic("no ticket")
+        _ = trek.hand_to_broker(stranger, Request.subscribe(ticket, ["wx"]).encode())
+      }
+      else => {}
+    }
+  }
+}
