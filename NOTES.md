@@ -30,6 +30,7 @@ None.
     and a later one of the same topic has waited that whole time.
 14. With `--catch-up`, a bulletin that reaches me in my current session, before or after its acceptance, is
     printed in its turn, unless its topic has already gone past it.
+15. When my subscriber stops, it says goodbye for any of its sessions that the broker may still have.
 
 ## Other rules
 - Publishing needs the key. Subscribing is open to anyone who can receive at their own address.
@@ -89,6 +90,8 @@ None.
 - SIGTERM, Ctrl-C and a hangup (SIGHUP, or a closed terminal) all stop `subscribe` and `serve` alike.
   The goodbyes go out even if nothing can be printed. The exit code is 0, unless output was lost, as a
   broker's totals are when its terminal is gone. Under `nohup`, both ignore a hangup.
+- A subscriber says goodbye three times for each id. That includes any that was refused for its ticket or for
+  lack of room in the last 33 minutes, unless a later session has been accepted.
 - Nothing is saved. A subscriber whose session has ended subscribes again by itself, with an empty
   table. With `--catch-up` it carries on where it was, and otherwise it misses what's published
   meanwhile. It's told of a clean shutdown at once, and finds out about a crash at its next request. It

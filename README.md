@@ -240,8 +240,8 @@ order, until it hands it on for printing.
 - That catching up takes no more datagrams while nothing is lost.
 - That a new subscriber gets a ticket and is let in, the quotas, what prolongs a session, and when a
   silent one ends.
-- That a signal or a closed terminal brings the goodbyes, and that a shutdown doesn't cut off a
-  bulletin that's being sent.
+- That a signal or a closed terminal brings the goodbyes, that they cover any session that the broker may
+  still have, and that a shutdown doesn't cut off a bulletin that's being sent.
 - That a publisher is answered, and which reason a refusal gives.
 - Reading datagrams from the sockets, reading a request's topics, and that each bulletin that's read
   is printed, once. The same goes for writing the `missed` and restart lines, and their wording.

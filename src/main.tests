@@ -10,7 +10,7 @@ import server/scenarios {
 }
 import ./archive { Extent, Standing }
 import ./bulletin { Bulletin, Topic, Topics }
-import ./packet { Command, Notice, Request, Wanted }
+import ./packet { Command, Notice, Refusal, Request, Wanted }
 import ./pipe { Pipe }
 import ./ticket { Id, Ticket }
 
@@ -644,6 +644,29 @@ test "a subscriber says goodbye three times, in case some are lost" {
     _ = next_request(:ticket(Ticket { id, stamp: 1, seal: 2 }))
     ann.signal(:term)
     expect received("broker") == List.filled(3, Request.leave(id).encode())
+  })
+}
+
+test "a subscriber says goodbye for a refused id until its session is replaced or must have ended" {
+  with_broker(() => {
+    udp_listen_at("broker", 9000)
+    ann = start_command("subscribe --broker 127.0.0.1:9000 wx")
+    some(:hello(first)) = next_request() else panic("no hello")
+    _ = next_request(:ticket(Ticket { id: first, stamp: 1, seal: 2 }))
+    refusal = Notice.refused(first, each(Refusal.bad_ticket, Refusal.full))
+    some(:hello(id)) = next_request(refusal, within: 10s) else panic("no hello")
+    _ = next_request(:ticket(Ticket { id, stamp: 2, seal: 2 }))
+
+    (time, is_accepted, ids) = each<(Duration, Bool, List<Id>)>(
+      (32m, false, [first, id]),
+      (33m, false, [id]),
+      (1s, true, [id]),
+    )
+    if is_accepted { _ = next_request(:accepted(id)) }
+    wait(time)
+    _ = received("broker")
+    ann.signal(:term)
+    expect received("broker") == (ids + ids + ids).map(each => Request.leave(each).encode())
   })
 }
 

@@ -13,12 +13,17 @@ import ./packet { Notice, Request }
 import ./patience
 import ./printout
 import ./reader { Reader }
+import ./roster { silence_limit }
 import ./stopping
-import ./ticket { Id, Ticket }
+import ./ticket { Id, Ticket, lifetime }
 import ./track { Event, MaxWait }
 
 // Nothing answers a goodbye, and if it's lost the crew pays for half an hour more of bulletins.
 const goodbye_copies = 3
+
+// A session that's never confirmed starts within its ticket's life, and ends soon after it has been
+// silent for too long.
+const abandoned_life = lifetime + silence_limit + 1m
 
 // Several of these fit in the time that the broker lets a subscriber be silent.
 pub type Keepalive = Duration where 1s <= it <= 10m, "must be from 1s to 10m"
@@ -33,6 +38,10 @@ pub type Subscriber {
   pub readonly phase: Phase = :greeting,
   patience: Duration = patience.first,
   next_request: MonotonicTime = MonotonicTime.distant_past(),
+
+  // When each id was refused, since the last acceptance. Another copy of its request may have
+  // started a session all the same.
+  abandoned: Map<Id, MonotonicTime> = Map(),
 
   // These are only for catching up.
   pub readonly inbox: Inbox?,
@@ -242,6 +251,7 @@ pub fn Subscriber.receive(edit self, notice: Notice, now: MonotonicTime) -> List
     :refused(id, refusal) if id == @id and (refusal is :no_session or @phase is not :joined) => {
       Log.line("subscribing again: {refusal.message}")
       if @phase is :joined { @next_request = now }
+      if refusal is not :no_session { @abandoned[id] = now }
       @id = new_session(edit @reader)
       @phase = :greeting
     }
@@ -276,14 +286,17 @@ fn Subscriber.note_joined(edit self, now: MonotonicTime) {
   if @phase is not :joining(_) { return }
   Log.line("subscribed")
   @phase = :joined
+  @abandoned.clear()  // This session has taken the place of any other.
   @patience = patience.first
   @next_request = now + @keepalive
   @next_mark = @next_request
 }
 
 // The sessions that the broker may still have.
-fn Subscriber.open_sessions(self, _now: MonotonicTime) -> List<Id> {
-  if @phase is :greeting { [] } else { [@id] }
+fn Subscriber.open_sessions(self, now: MonotonicTime) -> List<Id> {
+  var ids = @abandoned.keys().filter(id => now - @abandoned[id] < abandoned_life)
+  if @phase is not :greeting { ids.push(@id) }
+  ids
 }
 
 fn Subscriber.leave(self, link: Connection) {
