@@ -306,6 +306,8 @@ pub fn Link.deliver(edit self, index: Size) -> List<u8>? {
   }
 
   notice = try packet.read_notice(@downlink[index].notice.encode())
+
+  // Encoding and reading it have changed nothing.
   proof packet.notice_reads_back(@downlink[index].notice)
   @hand_to_crew(notice)
 }
