@@ -71,7 +71,7 @@ times are forgotten when nothing is lacking. A link that loses nothing still pay
 
 - **The first answer takes over 3 seconds,** as the largest bulletin does below about 4,000 bit/s. Then the
   first 6 to 8 bulletins of each backlog, or each separate gap, are fetched again. At 2,400 bit/s, 30 large
-  bulletins take 36 copies. At 300 bit/s, 100 take about 130.
+  bulletins take 36 copies. On slower links that happens several times, and at 300 bit/s 100 take about 140.
 - **Answers suddenly take over three times as long,** as when large bulletins follow tiny ones, or a burst of
   new ones gets in front. Then up to 8 are fetched again, until the slower answers have been timed.
 
