@@ -3,56 +3,60 @@ import net { fake_sender }
 import random
 import ./archive { Depth, Extent, Standing }
 import ./bulletin { Number, Topic, Topics }
-import ./packet { Command, Wanted }
+import ./packet { Wanted }
 import ./progress { mark_of }
-import ./roster { Quota }
+import ./testing/fixtures { base_address, crew_address, new_broker, signed_bulletin, ticket_from }
 import ./ticket { Id }
-
-fn key() -> SharedKey { SharedKey.new([1; 32]) }
-
-fn crew() -> net.Peer { fake_sender([10, 0, 0, 1], 4000) }
-
-fn base() -> net.Peer { fake_sender([10, 0, 0, 2], 4000) }
-
-fn new_broker(now: MonotonicTime, keep: Depth = 3) -> Broker {
-  Broker.new(
-    key(),
-    Issuer.new([2; 16], now),
-    Roster.new(Quota { total: 9, per_network: 9 }),
-    Archive.new(7, keep),
-  )
-}
 
 // Returns the notices that a request causes, whoever they go to.
 fn Broker.ask(edit self, sender: net.Peer, request: Request, now: MonotonicTime) -> List<Notice> {
   @handle(sender, request.encode(), now).map(each => each.notice)
 }
 
-fn Broker.get_ticket(edit self, sender: net.Peer, id: Id, now: MonotonicTime) -> Ticket {
-  [:ticket(ticket)] = @ask(sender, :hello(id), now) else panic("no ticket")
-  ticket
+// Asks for a session with the id 1, and returns the answer.
+fn Broker.subscribe(
+  edit self,
+  sender: net.Peer,
+  topics: Topics,
+  now: MonotonicTime,
+) -> List<Notice> {
+  ticket = ticket_from(edit self, sender, 1, now)
+  @ask(sender, :subscribe(ticket, topics), now)
 }
 
 // Hellos that come faster than the clock ticks get stamps that are ahead of it, so their tickets
 // last a little longer than two minutes.
-fn Broker.get_ticket_in_a_flood(edit self, sender: net.Peer, id: Id, now: MonotonicTime) -> Ticket {
-  for _ in 0..100 { _ = @get_ticket(sender, id, now) }
-  @get_ticket(sender, id, now)
+fn Broker.ticket_in_a_flood(edit self, sender: net.Peer, id: Id, now: MonotonicTime) -> Ticket {
+  for _ in 0..100 { _ = ticket_from(edit self, sender, id, now) }
+  ticket_from(edit self, sender, id, now)
+}
+
+// The crew has a numbered session, and then each of its topics has this many bulletins.
+fn stocked_broker(topics: Topics, count: Size, now: MonotonicTime) -> Broker {
+  var broker = new_broker(now, keep: 100)
+  ticket = ticket_from(edit broker, crew_address(), 1, now)
+  _ = broker.ask(crew_address(), :subscribe_numbered(ticket, topics), now)
+  for topic in bulletin.distinct(topics) {
+    for _ in 0..count {
+      _ = broker.archive.add(Bulletin { topic, text: "calm".bytes }, now)
+    }
+  }
+
+  broker
 }
 
 test "a bulletin can't be replayed in the last moments of its ticket" {
   start = Clock.monotonic()
   var broker = new_broker(start)
-  _ = broker.ask(crew(), :subscribe(broker.get_ticket(crew(), 1, start), ["wx"]), start)
-  spent = broker.get_ticket_in_a_flood(base(), 9, start)
-  command = Command.publish(Bulletin { topic: "wx", text: "calm".bytes })
-  request = Request.command(spent, key().sign(spent, command), command)
-  expect broker.ask(base(), request, start) == [:accepted(9), :plain("wx calm".bytes)]
+  _ = broker.subscribe(crew_address(), ["wx"], start)
+  spent = broker.ticket_in_a_flood(base_address(), 9, start)
+  request = signed_bulletin(spent, "wx calm")
+  expect broker.ask(base_address(), request, start) == [:accepted(9), :plain("wx calm".bytes)]
 
   for micros in 0..200 {
     now = start + 2m + micros * 1us
     broker.expire(now)
-    expect broker.ask(base(), request, now)
+    expect broker.ask(base_address(), request, now)
       == [if micros < spent.stamp { :accepted(9) } else { :refused(9, :bad_ticket) }]
   }
 }
@@ -60,23 +64,22 @@ test "a bulletin can't be replayed in the last moments of its ticket" {
 test "a session can't be started again in the last moments of its ticket" {
   start = Clock.monotonic()
   var broker = new_broker(start)
-  request = Request.subscribe(broker.get_ticket_in_a_flood(crew(), 1, start), ["wx"])
-  expect broker.ask(crew(), request, start) == [:accepted(1)]
-  _ = broker.ask(crew(), :leave(1), start)
+  request = Request.subscribe(broker.ticket_in_a_flood(crew_address(), 1, start), ["wx"])
+  expect broker.ask(crew_address(), request, start) == [:accepted(1)]
+  _ = broker.ask(crew_address(), :leave(1), start)
 
   for micros in 0..200 {
     now = start + 2m + micros * 1us
     broker.expire(now)
-    expect broker.ask(crew(), request, now) == [:refused(1, :bad_ticket)]
+    expect broker.ask(crew_address(), request, now) == [:refused(1, :bad_ticket)]
   }
 }
 
 test "a receipt is forgotten once its ticket has expired" {
   start = Clock.monotonic()
   var broker = new_broker(start)
-  spent = broker.get_ticket(base(), 9, start)
-  command = Command.publish(Bulletin { topic: "wx", text: "calm".bytes })
-  _ = broker.ask(base(), :command(spent, key().sign(spent, command), command), start)
+  spent = ticket_from(edit broker, base_address(), 9, start)
+  _ = broker.ask(base_address(), signed_bulletin(spent, "wx calm"), start)
   broker.expire(start + 119s)
   expect broker.receipts.size == 1
   broker.expire(start + 121s)
@@ -88,8 +91,7 @@ test "a hello from an address that's all zeros doesn't stop the broker" {
   now = Clock.monotonic()
   var broker = new_broker(now)
   _ = broker.ask(fake_sender([0; 16], 0), :hello(1), now)
-  expect broker.ask(crew(), :subscribe(broker.get_ticket(crew(), 1, now), ["wx"]), now)
-    == [:accepted(1)]
+  expect broker.subscribe(crew_address(), ["wx"], now) == [:accepted(1)]
 }
 
 test "whatever a stranger sends, from whatever address, a crew still gets its bulletins" (
@@ -100,26 +102,23 @@ test "whatever a stranger sends, from whatever address, a crew still gets its bu
     fake_sender((addr.parse(address) else panic("it's an address")).bytes(), each(u16(0), 65535))
   now = Clock.monotonic()
   var broker = new_broker(now)
-  _ = broker.ask(crew(), :subscribe(broker.get_ticket(crew(), 1, now), ["wx"]), now)
-  _ = broker.ask(stranger, :subscribe(broker.get_ticket(stranger, 1, now), ["route"]), now)
+  _ = broker.subscribe(crew_address(), ["wx"], now)
+  _ = broker.subscribe(stranger, ["route"], now)
   for request in requests { _ = broker.ask(stranger, request, now) }
 
-  spent = broker.get_ticket(base(), 9, now)
-  command = Command.publish(Bulletin { topic: "wx", text: "calm".bytes })
-  sent =
-    broker.handle(base(), Request.command(spent, key().sign(spent, command), command).encode(), now)
-  expect sent.filter(each => each.to == crew()).map(each => each.notice)
+  spent = ticket_from(edit broker, base_address(), 9, now)
+  sent = broker.handle(base_address(), signed_bulletin(spent, "wx calm").encode(), now)
+  expect sent.filter(each => each.to == crew_address()).map(each => each.notice)
     == [:plain("wx calm".bytes)]
-  expect broker.shut_down().any(each => each.to == crew())
+  expect broker.shut_down().any(each => each.to == crew_address())
 }
 
 test "a bulletin is kept once, though nobody subscribes and its request is repeated" {
   now = Clock.monotonic()
   var broker = new_broker(now)
-  spent = broker.get_ticket(base(), 9, now)
+  spent = ticket_from(edit broker, base_address(), 9, now)
   for text in ["calm", "calm", "gale"] {
-    command = Command.publish(Bulletin { topic: "wx", text: text.bytes })
-    _ = broker.ask(base(), :command(spent, key().sign(spent, command), command), now)
+    _ = broker.ask(base_address(), signed_bulletin(spent, "wx {text}"), now)
   }
 
   expect broker.archive.count("wx") == 1 and broker.archive.line("wx", 0) == "wx calm".bytes
@@ -129,19 +128,18 @@ test "a keepalive is answered if it has missed a copy that can't still be on its
   (round_trip, transit) = each((0s, 100ms), (600ms, 1300ms), (9s, 3s))
   start = Clock.monotonic() + 1h
   var broker = new_broker(start - 1h)
-  ticket = broker.get_ticket(crew(), 1, start - round_trip)
-  _ = broker.ask(crew(), :subscribe_numbered(ticket, ["wx"]), start)
-  spent = broker.get_ticket(base(), 9, start)
-  command = Command.publish(Bulletin { topic: "wx", text: "calm".bytes })
-  _ = broker.ask(base(), :command(spent, key().sign(spent, command), command), start)
+  ticket = ticket_from(edit broker, crew_address(), 1, start - round_trip)
+  _ = broker.ask(crew_address(), :subscribe_numbered(ticket, ["wx"]), start)
+  spent = ticket_from(edit broker, base_address(), 9, start)
+  _ = broker.ask(base_address(), signed_bulletin(spent, "wx calm"), start)
 
   (behind, late) = (Request.keepalive(1, 0, mark_of([0])), start + transit + 1ms)
-  expect broker.ask(crew(), behind, start + transit).is_empty()
-  expect broker.ask(crew(), :keepalive(1, 0, mark_of([1])), late).is_empty()
-  expect broker.ask(base(), behind, late) == [:refused(1, :no_session)]
+  expect broker.ask(crew_address(), behind, start + transit).is_empty()
+  expect broker.ask(crew_address(), :keepalive(1, 0, mark_of([1])), late).is_empty()
+  expect broker.ask(base_address(), behind, late) == [:refused(1, :no_session)]
   expect broker.roster.total().catch_up == 0
 
-  expect broker.ask(crew(), behind, late)
+  expect broker.ask(crew_address(), behind, late)
     == [:standing(1, Standing { run: 7, extents: [Extent { count: 1, kept: 1 }] })]
   expect broker.roster.total().catch_up == 28 + 23
 }
@@ -149,21 +147,8 @@ test "a keepalive is answered if it has missed a copy that can't still be on its
 test "a mark means nothing to a session without numbers" {
   now = Clock.monotonic()
   var broker = new_broker(now)
-  _ = broker.ask(crew(), :subscribe(broker.get_ticket(crew(), 1, now), ["wx"]), now)
-  expect broker.ask(crew(), :keepalive(1, 0, mark_of([5])), now).is_empty()
-}
-
-// The crew has a numbered session, and then each of its topics has this many bulletins.
-fn stocked_broker(topics: Topics, count: Size, now: MonotonicTime) -> Broker {
-  var broker = new_broker(now, keep: 100)
-  _ = broker.ask(crew(), :subscribe_numbered(broker.get_ticket(crew(), 1, now), topics), now)
-  for topic in bulletin.distinct(topics) {
-    for _ in 0..count {
-      _ = broker.archive.add(Bulletin { topic, text: "calm".bytes }, now)
-    }
-  }
-
-  broker
+  _ = broker.subscribe(crew_address(), ["wx"], now)
+  expect broker.ask(crew_address(), :keepalive(1, 0, mark_of([5])), now).is_empty()
 }
 
 test "whatever a session asks for, it's sent each bulletin once, and few answers besides" (
@@ -182,7 +167,7 @@ test "whatever a session asks for, it's sent each bulletin once, and few answers
     back = if stride == 9 { rng.below(reach) } else { (index * stride).floor_mod(reach) }
     place = u8(rng.below(topics.size))
     wanted = Wanted { topic: place, first: count - 1 - back, count: 1 + rng.below(8) }
-    answer = broker.ask(crew(), :fetch(1, wanted), now)
+    answer = broker.ask(crew_address(), :fetch(1, wanted), now)
     if not answer.is_empty() { answered += 1 }
     bytes += 28 + 15 + answer.sum(notice => 28 + notice.size())
     now += interval
@@ -196,18 +181,21 @@ test "a session may go back 100 times at once and 10 times a second, and forward
   now = Clock.monotonic()
   var broker = stocked_broker(["wx"], count: 90, now: now)
   again = Request.fetch(1, Wanted { topic: 0, first: 0, count: 1 })
-  expect broker.ask(crew(), :fetch(1, Wanted { topic: 0, first: 0, count: 8 }), now).size == 8
+  expect broker.ask(crew_address(), :fetch(1, Wanted { topic: 0, first: 0, count: 8 }), now).size
+    == 8
   for (at, allowed) in [(now, 100), (now + 1s, 10)] {
     for index in 0..200 {
-      expect broker.ask(crew(), again, at).is_empty() == (index >= allowed)
+      expect broker.ask(crew_address(), again, at).is_empty() == (index >= allowed)
     }
   }
 
   for first in 8..90 {
-    expect broker.ask(crew(), :fetch(1, Wanted { topic: 0, first, count: 1 }), now + 1s).size == 1
+    onward = Request.fetch(1, Wanted { topic: 0, first, count: 1 })
+    expect broker.ask(crew_address(), onward, now + 1s).size == 1
   }
 
   // The limit is each session's own.
-  _ = broker.ask(base(), :subscribe_numbered(broker.get_ticket(base(), 1, now), ["wx"]), now + 1s)
-  for _ in 0..2 { expect broker.ask(base(), again, now + 1s).size == 1 }
+  ticket = ticket_from(edit broker, base_address(), 1, now)
+  _ = broker.ask(base_address(), :subscribe_numbered(ticket, ["wx"]), now + 1s)
+  for _ in 0..2 { expect broker.ask(base_address(), again, now + 1s).size == 1 }
 }

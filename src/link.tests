@@ -1,10 +1,5 @@
-import net { fake_sender }
 import random
-import ./bulletin { Bulletin }
-import ./packet { Command }
-import ./roster { Quota, Roster }
-import ./signing { SharedKey }
-import ./ticket { Issuer }
+import ./testing/fixtures { base_address, crew_address, new_broker, signed_bulletin, ticket_from }
 
 const phrases: List<Text> = [
   "crevasse field reported east of the flag line, keep to the marked route",
@@ -14,36 +9,14 @@ const phrases: List<Text> = [
   "\u{e}\u{1f}\0",
 ]
 
-fn base() -> net.Peer { fake_sender([10, 0, 0, 2], 4000) }
-
-// Each run of the broker has a secret of its own.
-fn new_broker(run: u8, now: MonotonicTime, keep: Depth = 3) -> Broker {
-  Broker.new(
-    SharedKey.new([1; 32]),
-    Issuer.new([run; 16], now),
-    Roster.new(Quota { total: 9, per_network: 9 }),
-    Archive.new(run, keep),
-  )
-}
-
 fn new_link() -> Link {
   now = Clock.monotonic()
-  open(
-    new_broker(0, now),
-    fake_sender([10, 0, 0, 1], 4000),
-    ["wx"],
-    5m,
-    foreign: Set.of([7]),
-    now: now,
-  )
+  open(new_broker(now, run: 0), crew_address(), ["wx"], 5m, foreign: Set.of([7]), now: now)
 }
 
 fn Link.publish(edit self, text: Str, topic: Topic = "wx") {
-  [answer] = @broker.handle(base(), Request.hello(9).encode(), @now) else panic("no answer")
-  :ticket(ticket) = answer.notice else panic("no ticket")
-  command = Command.publish(Bulletin { topic, text: text.bytes })
-  signature = SharedKey.new([1; 32]).sign(ticket, command)
-  @deliver_stray_request(base(), Request.command(ticket, signature, command).encode())
+  ticket = ticket_from(edit @broker, base_address(), 9, @now)
+  @deliver_stray_request(base_address(), signed_bulletin(ticket, "{topic} {text}").encode())
 }
 
 // The crew's next request arrives, and so does any answer.
@@ -88,7 +61,7 @@ test "every bulletin reads as it was published, on a link that loses, repeats an
     if round >= 50 and rng.below(15) == 0 {
       match rng.below(3) {
         0 => link.send_goodbye()
-        1 => link.restart(new_broker(u8(round), link.now))
+        1 => link.restart(new_broker(link.now, run: u8(round)))
         else => link.wait(link.now + 30m)
       }
     }
@@ -108,7 +81,7 @@ test "an earlier session's confirmation does nothing, and its bulletins still re
 
   // The next session offers the same code for another phrase, and the crew hasn't confirmed it.
   if each(true, false) {
-    link.restart(new_broker(1, link.now))
+    link.restart(new_broker(link.now, run: 1))
   } else {
     link.wait(link.now + 30m)
     link.expire()
@@ -213,8 +186,8 @@ fn Ledger.listen(edit self, edit link: Link) {
 fn catching_up(keep: Depth, max_wait: MaxWait? = none) -> Link {
   now = Clock.monotonic()
   var link = open(
-    new_broker(0, now, keep),
-    fake_sender([10, 0, 0, 1], 4000),
+    new_broker(now, keep, run: 0),
+    crew_address(),
     both,
     1s,
     Set(),
@@ -272,7 +245,7 @@ fn catch_up_on_a_bad_link(seed: u64, max_wait: MaxWait?) {
       0 => link.send_goodbye()
       1 => link.wait(link.now + 30m)
       2 => {
-        link.restart(new_broker(u8(ledger.counts.size), link.now, keep))
+        link.restart(new_broker(link.now, keep, run: u8(ledger.counts.size)))
         ledger.counts.push(Map())
       }
       else => {}
@@ -305,7 +278,7 @@ test "a crew whose acceptance is lost with its broker catches up with the next" 
   link.deliver_request(link.uplink.size - 1)
   expect link.crew.phase is :joining(_) and link.downlink.last()?.notice is some(:standing(_, _))
 
-  link.restart(new_broker(1, link.now))
+  link.restart(new_broker(link.now, run: 1))
   ledger.counts.push(Map())
   ledger.publish(edit link, "wx")
   ledger.heal(edit link)

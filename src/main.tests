@@ -1,6 +1,5 @@
 // These tests run the real main on a simulated network and clock.
 import random
-import sha256
 import tasks
 import unix { SignalKind }
 import server/scenarios {
@@ -11,12 +10,11 @@ import server/scenarios {
 import ./archive { Extent, Standing }
 import ./bulletin { Bulletin, Topic, Topics }
 import ./packet { Command, Notice, Refusal, Request, Wanted }
-import ./pipe { Pipe }
+import ./testing/fixtures { key, random_digits, signed }
+import ./testing/pipe { Pipe }
 import ./ticket { Id, Ticket }
 
 with scenarios
-
-const key = "a key for the tests"
 
 fn with_broker(options: [Str] = [], scenario: fn()) {
   setting = "SHORTHAND_KEY={key}"
@@ -55,11 +53,6 @@ fn has_session(client: Str, id: Id) -> Bool {
   answer = ask(client, :confirm(id, 0))
   expect answer is none or answer == :refused(id, :no_session)
   answer is none
-}
-
-fn signed(ticket: Ticket, command: Command, secret: Str = key) -> Request {
-  mac = sha256.hmac(sha256.sha256(secret), packet.signed_bytes(ticket, command))
-  :command(ticket, copy mac.to_send()[..], command)
 }
 
 fn weather(text: Str) -> Command { :publish(Bulletin { topic: "weather", text: text.bytes }) }
@@ -847,17 +840,17 @@ type Relay {
 const catching_up = "--catch-up 0 --keepalive 1s wx route"
 
 // Starts a subscriber behind a relay. Its output and its errors go to one terminal, in their order.
-fn open_relay(arguments: Str, delay: Duration = 0s, link: Pipe = Pipe {}) -> Relay {
+fn open_relay(arguments: Str, delay: Duration = 0s, pipe: Pipe = Pipe {}) -> Relay {
   udp_listen_at("near", 9000)
   udp_connect_to("far", 8090)
   command = "subscribe --broker {main_host().address()}:9000 {arguments}"
   crew = host("tractor").start_command(command, has_terminal: true)
-  Relay { crew, delay, uplink: link, downlink: link }
+  Relay { crew, delay, uplink: pipe, downlink: pipe }
 }
 
 // The same, and waits until it has subscribed.
-fn start_relay(arguments: Str = catching_up, delay: Duration = 0s, link: Pipe = Pipe {}) -> Relay {
-  var relay = open_relay(arguments, delay, link)
+fn start_relay(arguments: Str = catching_up, delay: Duration = 0s, pipe: Pipe = Pipe {}) -> Relay {
+  var relay = open_relay(arguments, delay, pipe)
   relay.carry_until_said("subscribed")
   relay
 }
@@ -1379,7 +1372,7 @@ test "an overdue copy that came before its session's acceptance is printed when 
 // Publishes this many different bulletins of 1,000 bytes, and returns their lines.
 fn publish_large(count: Size) -> List<Text> {
   var rng = random.new(1)
-  lines = List.filled_by(count, _ => "wx {pipe.random_digits(edit rng, 1000)}")
+  lines = List.filled_by(count, _ => "wx {random_digits(edit rng, 1000)}")
   for line in lines { publish_line(line) }
   lines
 }
@@ -1398,7 +1391,7 @@ test "at 2,400 bit/s, a backlog costs little more than a copy of each, and other
   (lost, periods) = each<(List<Int>, Int)>(([], 6), ([4, 29], 8))
   with_broker(() => {
     lines = publish_large(30)
-    var relay = start_relay("--catch-up 30 wx route", link: pipe.slow(2400))
+    var relay = start_relay("--catch-up 30 wx route", pipe: Pipe.slow(2400))
     start = Clock.monotonic()
     relay.doomed = lost.map(index => lines[index])
     for period in 0..periods {
@@ -1415,7 +1408,7 @@ test "at 9,600 bit/s, --max-wait gives up on nothing that the link can carry in 
   set_time_limit(120s)
   with_broker(["--keep", "200"], () => {
     lines = publish_large(100)
-    var relay = start_relay("--catch-up 100 --max-wait 2m wx", link: pipe.slow(9600))
+    var relay = start_relay("--catch-up 100 --max-wait 2m wx", pipe: Pipe.slow(9600))
     relay.publish_at_once(["wx now"])
     relay.carry(125s)
     expect relay.told().size == 101 and relay.copies_of("wx") <= 125

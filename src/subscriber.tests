@@ -1,18 +1,14 @@
 // These tests join the real subscriber to the real broker, on links of many speeds.
 import net { fake_sender }
 import random
-import ./archive { Archive }
 import ./broker { Broker }
-import ./bulletin { Bulletin, Topic }
-import ./packet { Command }
-import ./pipe { Pipe }
-import ./roster { Quota, Roster }
-import ./signing { SharedKey }
-import ./ticket { Issuer }
+import ./bulletin { Topic }
+import ./testing/fixtures {
+  base_address, crew_address, new_broker, random_digits, signed_bulletin, ticket_from,
+}
+import ./testing/pipe { Pipe }
 
 const all_topics: Topics = ["wx", "fuel", "route"]
-
-fn crew_address() -> net.Peer { fake_sender([10, 0, 0, 1], 4000) }
 
 type Trek {
   now: MonotonicTime,
@@ -27,17 +23,11 @@ type Trek {
   asked: Map<(u8, Int), List<MonotonicTime>> = Map(),  // when, by topic's position and number
 }
 
-fn new_trek(seed: u64, link: Pipe) -> Trek {
+fn new_trek(seed: u64, pipe: Pipe) -> Trek {
   now = Clock.monotonic()
-  broker = Broker.new(
-    SharedKey.new([1; 32]),
-    Issuer.new([2; 16], now),
-    Roster.new(Quota { total: 1, per_network: 1 }),
-    Archive.new(7, 1000),
-  )
-
+  broker = new_broker(now, keep: 1000, seats: 1)
   crew = Subscriber.new(all_topics, 5m, catch_up: 1000)
-  Trek { now, rng: random.new(seed), broker, crew, uplink: link, downlink: link }
+  Trek { now, rng: random.new(seed), broker, crew, uplink: pipe, downlink: pipe }
 }
 
 fn Trek.is_lost(edit self) -> Bool { @rng.below(100) < @percent_lost }
@@ -57,13 +47,10 @@ fn Trek.hand_to_broker(edit self, sender: net.Peer, datagram: [u8]) -> List<Noti
 }
 
 fn Trek.publish(edit self, topic: Topic, size: Size) {
-  base = fake_sender([10, 0, 0, 2], 4000)
-  [:ticket(ticket)] = @hand_to_broker(base, Request.hello(9).encode()) else panic("no ticket")
-  published = Bulletin { topic, text: pipe.random_digits(edit @rng, size).bytes }
-  command = Command.publish(published)
-  request = Request.command(ticket, SharedKey.new([1; 32]).sign(ticket, command), command)
-  expect @hand_to_broker(base, request.encode()) == [:accepted(9)]
-  @published.get_or_insert(topic, []).push(published.line())
+  line = "{topic} {random_digits(edit @rng, size)}"
+  request = signed_bulletin(ticket_from(edit @broker, base_address(), 9, @now), line)
+  expect @hand_to_broker(base_address(), request.encode()) == [:accepted(9)]
+  @published.get_or_insert(topic, []).push(line.into_bytes())
 }
 
 // The crew does what `listen` does when it wakes, and it wakes no more often.
@@ -231,8 +218,7 @@ test "whenever the crew is stopped, it says goodbye for the session that the bro
       0 => _ = trek.hand_to_broker(crew_address(), Request.leave(trek.crew.id).encode())
       1 => {
         stranger = fake_sender([10, 0, 0, 3], 4000)
-        [:ticket(ticket)] =
-          trek.hand_to_broker(stranger, Request.hello(1).encode()) else panic("no ticket")
+        ticket = ticket_from(edit trek.broker, stranger, 1, trek.now)
         _ = trek.hand_to_broker(stranger, Request.subscribe(ticket, ["wx"]).encode())
       }
       else => {}

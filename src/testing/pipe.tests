@@ -1,6 +1,4 @@
 // One direction of a link that keeps the order and drops nothing, for other tests to use.
-import codec
-import random
 
 pub data Pipe {
   bit_rate: Int? = none,  // This counts 28 bytes of headers for each datagram.
@@ -9,7 +7,7 @@ pub data Pipe {
   queue: Deque<(MonotonicTime, List<u8>)> = Deque(),
 }
 
-pub fn slow(bit_rate: Int) -> Pipe { Pipe { bit_rate, delay: 400ms } }
+pub fn Pipe.slow(bit_rate: Int) -> Pipe { Pipe { bit_rate, delay: 400ms } }
 
 pub fn Pipe.send(edit self, datagram: [u8], now: MonotonicTime) {
   @busy_until = max(@busy_until, now)
@@ -26,7 +24,16 @@ pub fn Pipe.receive(edit self, now: MonotonicTime) -> List<u8>? {
   @queue.pop_front()?.1
 }
 
-// A text that no codes can shorten.
-pub fn random_digits(edit rng: random.Rng, size: Size) -> Text {
-  copy codec.hex(List.filled_by(size, _ => u8(rng.below(256))))[..size]
+test "a datagram queues behind the earlier ones, and then takes the delay" {
+  start = Clock.monotonic()
+  var pipe = Pipe.slow(2400)
+
+  // With its headers, each takes a second to send.
+  for byte in [1, 2] { pipe.send(List.filled(272, u8(byte)), start) }
+  for (byte, time) in [(1, 1400ms), (2, 2400ms)] {
+    expect pipe.next_arrival() == start + time and pipe.receive(start + time - 1us) is none
+    expect pipe.receive(start + time) == List.filled(272, u8(byte))
+  }
+
+  expect pipe.receive(start + 1h) is none
 }
