@@ -10,7 +10,7 @@ import server/scenarios {
 import ./archive { Extent, Standing }
 import ./bulletin { Bulletin, Topic, Topics }
 import ./packet { Command, Notice, Refusal, Request, Wanted }
-import ./testing/fixtures { key, random_digits, signed }
+import ./testing/fixtures { key, random_digits, signed, signed_bulletin }
 import ./testing/pipe { Pipe }
 import ./ticket { Id, Ticket }
 
@@ -55,13 +55,9 @@ fn has_session(client: Str, id: Id) -> Bool {
   answer is none
 }
 
-fn weather(text: Str) -> Command { :publish(Bulletin { topic: "weather", text: text.bytes }) }
-
-// Returns the request, so that a test can send it again.
-fn publish(text: Str, client: Str = "base") -> Request {
-  request = signed(get_ticket(client, 9), weather(text))
-  expect ask(client, request) == :accepted(9)
-  request
+// Publishes a line, which is a topic, a space and a text. This takes a few milliseconds.
+fn publish(line: Str, client: Str = "base") {
+  expect ask(client, signed_bulletin(get_ticket(client, 9), line)) == :accepted(9)
 }
 
 // Returns every datagram that's waiting for a client.
@@ -80,7 +76,7 @@ const warning = "crevasse field reported east of the flag line, keep to the mark
 
 // Publishes the warning until its phrase is on offer to a subscriber with this id.
 fn publish_until_offered(client: Str, id: Id) {
-  for _ in 0..3 { _ = publish(warning) }
+  for _ in 0..3 { publish("weather {warning}") }
   plain = Notice.plain("weather {warning}".bytes).encode()
   offer = Notice.offer(id, 0, ["weather {warning}".into_bytes()]).encode()
   expect received(client) == [plain, plain, plain, offer]
@@ -121,7 +117,7 @@ test "a datagram that isn't a request gets no answer" {
 test "at a shutdown, the broker tells its subscribers and prints the savings" {
   with_broker(() => {
     _ = subscribe("ann", 1)
-    _ = publish("calm")
+    publish("weather calm")
     _ = received("ann")
     since = checkpoint()
     send_sigterm()
@@ -140,7 +136,7 @@ test "whenever a shutdown comes, a bulletin goes to every crew or to none, as th
       _ = subscribe(crew, 1)
     }
 
-    request = signed(get_ticket("base", 9), weather("calm"))
+    request = signed_bulletin(get_ticket("base", 9), "weather calm")
     since = checkpoint()
     (answer, _) = simulate(
       only: [:slow],
@@ -212,11 +208,11 @@ test "nothing but its own confirmations keeps a session alive" {
     wait(27m)
     expect not has_session("ann", 2) and not has_session("bob", 1)
     _ = get_ticket("ann", 1)
-    _ = publish("calm")
+    publish("weather calm")
     expect received_text("ann") == ["pweather calm"]
 
     wait(100s)
-    _ = publish("gale")
+    publish("weather gale")
     expect received("ann").is_empty()
   })
 }
@@ -249,11 +245,11 @@ test "a bulletin goes to the subscribers of its topic, once each" {
   with_broker(() => {
     expect ask("ann", :subscribe(get_ticket("ann", 1), ["weather", "weather"])) == :accepted(1)
     _ = subscribe("bob", 2, topic: "route")
-    _ = publish("calm")
+    publish("weather calm")
     expect received_text("ann") == ["pweather calm"] and received("bob").is_empty()
 
     _ = ask("ann", :leave(1))
-    _ = publish("gale")
+    publish("weather gale")
     expect received("ann").is_empty()
   })
 }
@@ -262,12 +258,14 @@ test "nobody can publish without the key, or change what was signed" {
   with_broker(() => {
     _ = subscribe("ann", 1)
     ticket = get_ticket("base", 9)
-    expect ask("base", signed(ticket, weather("calm"), "a guess")) == :refused(9, :wrong_key)
-
-    :command(_, signature, _) = signed(ticket, weather("calm")) else panic("it's a command")
-    expect ask("base", :command(ticket, signature, weather("gale"))) == :refused(9, :wrong_key)
-    expect ask("bob", :command(get_ticket("bob", 9), signature, weather("calm")))
+    expect ask("base", signed_bulletin(ticket, "weather calm", "a guess"))
       == :refused(9, :wrong_key)
+
+    :command(_, signature, calm) =
+      signed_bulletin(ticket, "weather calm") else panic("it's a command")
+    gale = Command.publish(Bulletin { topic: "weather", text: "gale".bytes })
+    expect ask("base", :command(ticket, signature, gale)) == :refused(9, :wrong_key)
+    expect ask("bob", :command(get_ticket("bob", 9), signature, calm)) == :refused(9, :wrong_key)
     expect received("ann").is_empty()
   })
 }
@@ -275,11 +273,11 @@ test "nobody can publish without the key, or change what was signed" {
 test "a request that's repeated or replayed publishes nothing more" {
   with_broker(() => {
     _ = subscribe("ann", 1)
-    first = publish("calm")
-    expect ask("base", first) == :accepted(9)
+    first = signed_bulletin(get_ticket("base", 9), "weather calm")
+    for _ in 0..2 { expect ask("base", first) == :accepted(9) }
     expect ask("bob", first) == :refused(9, :bad_ticket)
 
-    _ = publish("gale")
+    publish("weather gale")
     for _ in 0..10 {
       expect ask("base", first) == :refused(9, :bad_ticket)
       wait(15s)
@@ -292,19 +290,16 @@ test "a request that's repeated or replayed publishes nothing more" {
 test "another bulletin with a spent ticket is refused, and changes nothing" {
   with_broker(() => {
     ann = start_subscriber("wx route")
-    first = Command.publish(Bulletin { topic: "wx", text: "first".bytes })
-    second = Command.publish(Bulletin { topic: "wx", text: "second".bytes })
-    rerouted = Command.publish(Bulletin { topic: "route", text: "first".bytes })
     ticket = get_ticket("base", 9)
-    for command in [first, first, second, rerouted, first] {
-      expect ask("base", signed(ticket, command))
-        == if command == first { :accepted(9) } else { :refused(9, :bad_ticket) }
+    for line in ["wx first", "wx first", "wx second", "route first", "wx first"] {
+      expect ask("base", signed_bulletin(ticket, line))
+        == if line == "wx first" { :accepted(9) } else { :refused(9, :bad_ticket) }
     }
 
     expect ann.stdout() == "wx first\n"
     expect report().last() is some(total) and total.starts_with("bulletins=1 ")
 
-    expect ask("base", signed(get_ticket("base", 9), second)) == :accepted(9)
+    expect ask("base", signed_bulletin(get_ticket("base", 9), "wx second")) == :accepted(9)
     expect ann.stdout() == "wx first\nwx second\n"
   })
 }
@@ -313,7 +308,8 @@ test "another bulletin with a spent ticket is refused, and changes nothing" {
 test "a request can't be replayed to a restarted broker" {
   with_broker(() => {
     subscription = subscribe("ann", 1)
-    bulletin = publish("calm")
+    bulletin = signed_bulletin(get_ticket("base", 9), "weather calm")
+    expect ask("base", bulletin) == :accepted(9)
     _ = received("ann")
     kill()
     start([])
@@ -329,7 +325,7 @@ test "publishers that send at the same time are each heard once" {
   with_broker(() => {
     _ = subscribe("ann", 1)
     for i in 0..3 { udp_connect_to("base-{i}", 8090) }
-    _ = simulate(only: [], () => tasks.map_index(3, i => publish("{i}", "base-{i}")))
+    _ = simulate(only: [], () => tasks.map_index(3, i => publish("weather {i}", "base-{i}")))
     expect received_text("ann").sorted() == ["pweather 0", "pweather 1", "pweather 2"]
   })
 }
@@ -343,7 +339,7 @@ test "only the subscriber that confirmed a code is sent it" {
     expect ask("ann", :confirm(1, 1)) is none
     expect ask("ann", :confirm(2, 1)) == :refused(2, :no_session)
 
-    _ = publish("{warning}!")
+    publish("weather {warning}!")
     expect received("ann") == [['c', 0, 0, 0, 1, 0x0e, '!']]
     expect received_text("bob") == ["pweather {warning}!"]
   })
@@ -356,7 +352,7 @@ test "a lost offer is repeated with a later bulletin, and not before" {
     wait(5m)
     expect received("ann").is_empty()
 
-    _ = publish("calm")
+    publish("weather calm")
     expect received("ann").map(datagram => datagram[0]) == ['p', 'o']
   })
 }
@@ -367,13 +363,13 @@ test "a repeated request keeps the table, and a new session starts without one" 
     publish_until_offered("ann", 1)
     _ = ask("ann", :confirm(1, 1))
     expect ask("ann", request) == :accepted(1)
-    _ = publish(warning)
+    publish("weather {warning}")
     expect received("ann") == [['c', 0, 0, 0, 1, 0x0e]]
 
     _ = subscribe("ann", 2)
     publish_until_offered("ann", 2)
     expect ask("ann", :confirm(1, 1)) == :refused(1, :no_session)
-    _ = publish(warning)
+    publish("weather {warning}")
     expect received_text("ann") == ["pweather {warning}"]
   })
 }
@@ -383,7 +379,7 @@ test "the report counts teaching, and keeps the total of sessions that have ende
     _ = subscribe("ann", 1)
     publish_until_offered("ann", 1)
     _ = ask("ann", :confirm(1, 1))
-    for _ in 0..3 { _ = publish(warning) }
+    for _ in 0..3 { publish("weather {warning}") }
     _ = received("ann")
 
     // A plain copy takes 28 + 80 bytes, a coded one 28 + 6, the offer 28 + 87 and its answer
@@ -408,7 +404,7 @@ test "a long report comes in pages, and only with the key" {
     for count in 0..30 {
       udp_connect_to("crew-{count}", 8090)
       _ = subscribe("crew-{count}", 1)
-      _ = publish("calm")
+      publish("weather calm")
     }
 
     counts =
@@ -463,7 +459,7 @@ test "the publish command repeats one request until it's answered, and never sta
     ticket = Ticket { id, stamp: 1, seal: 2 }
     expect next_request(:ticket(Ticket { ..ticket, id: id +% 1 })) == :hello(id)
 
-    request = signed(ticket, weather("calm"))
+    request = signed_bulletin(ticket, "weather calm")
     expect next_request(:ticket(ticket)) == request
     expect next_request(:ticket(Ticket { ..ticket, stamp: 2 })) == request
     expect next_request(:accepted(id +% 1)) == request
@@ -487,7 +483,7 @@ test "crews that hear different topics at the same time each read their own, and
     var for_ann = "", for_bob = ""
     for day in 0..10 {
       forecast = "temperature at the depot -{30 + day} degrees, wind from the south at {day} knots"
-      _ = publish(forecast)
+      publish("weather {forecast}")
       expect run_command("publish {broker_option} route '{day}: {warning}'") == CommandResult {}
       for_ann.add("weather {forecast}\n")
       for_bob.add("weather {forecast}\nroute {day}: {warning}\n")
@@ -543,7 +539,7 @@ test "a subscriber keeps its session through a quiet hour" {
   with_broker(() => {
     ann = start_subscriber("weather")
     wait(1h)
-    _ = publish("calm")
+    publish("weather calm")
     expect ann.stdout() == "weather calm\n" and not ann.stderr().contains("again")
   })
 }
@@ -551,14 +547,14 @@ test "a subscriber keeps its session through a quiet hour" {
 test "a subscriber comes back after the broker restarts, and learns afresh" {
   with_broker(() => {
     ann = start_subscriber("weather")
-    for _ in 0..5 { _ = publish(warning) }
+    for _ in 0..5 { publish("weather {warning}") }
     is_clean = each(true, false)
     if is_clean { send_sigterm() } else { kill() }
     start([])
     wait(if is_clean { 5s } else { 5m })
 
     other = warning.upper_ascii()
-    for _ in 0..5 { _ = publish(other) }
+    for _ in 0..5 { publish("weather {other}") }
     expect ann.stdout() == "weather {warning}\n".repeat(5) + "weather {other}\n".repeat(5)
     expect report()[0].starts_with("phrases=1 bulletins=5 ")
   })
@@ -624,7 +620,7 @@ test "a subscriber whose output is closed leaves" {
   with_broker(() => {
     ann = start_subscriber("weather")
     ann.close_output()
-    _ = publish("calm")
+    publish("weather calm")
     expect ann.wait_for_exit(1s) == 1 and report().size == 1
   })
 }
@@ -717,12 +713,12 @@ fn subscribe_numbered(client: Str, id: Id, topics: Topics = ["weather"]) -> Stan
 
 test "a numbered session is told where its topics stand, and its copies have numbers" {
   with_broker(["--keep", "2"], () => {
-    for text in ["calm", "snow", "gale"] { _ = publish(text) }
+    for text in ["calm", "snow", "gale"] { publish("weather {text}") }
     expect subscribe_numbered("ann", 1, ["route", "weather"]).extents
       == [Extent {}, Extent { count: 3, kept: 2 }]
     _ = subscribe("bob", 2)
 
-    _ = publish("hail")
+    publish("weather hail")
     expect received_text("ann") == ["n\0\0\0\u{1}\0\0\0\u{3}weather hail"]
     expect received_text("bob") == ["pweather hail"]
     expect report()[0] == "phrases=0 bulletins=1 plain=49 sent=49 teaching=0 net_saved=0 catch_up=0"
@@ -753,7 +749,7 @@ fn expect_answer(client: Str, request: Request, notices: [Notice]) {
 
 test "a fetch brings what's kept, says what's gone, and counts only as catching up" {
   with_broker(["--keep", "2"], () => {
-    for text in ["calm", "snow", "gale"] { _ = publish(text) }
+    for text in ["calm", "snow", "gale"] { publish("weather {text}") }
     standing = Notice.standing(1, subscribe_numbered("ann", 1, ["route", "weather"]))
     snow = Notice.numbered_plain(1, 1, "weather snow".bytes)
     gale = Notice.numbered_plain(1, 2, "weather gale".bytes)
@@ -774,7 +770,7 @@ test "a fetch brings what's kept, says what's gone, and counts only as catching 
 test "a fetched bulletin is spelled from the codes that are confirmed by then" {
   with_broker(() => {
     _ = subscribe_numbered("ann", 1)
-    for _ in 0..3 { _ = publish(warning) }
+    for _ in 0..3 { publish("weather {warning}") }
     expect received("ann").map(datagram => datagram[0]) == ['n', 'n', 'n', 'o']
 
     request = Request.fetch(1, Wanted { topic: 0, first: 0, count: 1 })
@@ -786,7 +782,7 @@ test "a fetched bulletin is spelled from the codes that are confirmed by then" {
 
 test "only a numbered session can fetch, from its own address, and no more than 8" {
   with_broker(() => {
-    _ = publish("calm")
+    publish("weather calm")
     _ = subscribe_numbered("ann", 1)
     _ = subscribe("bob", 2)
     wanted = Wanted { topic: 0, first: 0, count: 8 }
@@ -810,7 +806,7 @@ test "whatever fails, a crew reads only what was published" {
   with_broker(() => {
     ann = start_subscriber("weather")
     lines = List.filled_by(8, i => "{if i < 4 { warning.upper_ascii() } else { copy warning }} {i}")
-    for line in lines[..4] { _ = publish(line) }
+    for line in lines[..4] { publish("weather {line}") }
     simulate(() => {
       _ = run_command("publish {broker_option} weather", input: lines[4..].join("\n"))
       wait(1s)
@@ -892,10 +888,11 @@ fn Relay.carry(edit self, time: Duration) {
   while Clock.monotonic() < end { @step() }
 }
 
+// Publishes each line, and takes the two steps that bring its copy to the crew.
 fn Relay.publish(edit self, lines: [Text]) {
   for line in lines {
-    publish_line(line)
-    for _ in 0..4 { @step() }
+    publish(line)
+    for _ in 0..2 { @step() }
   }
 }
 
@@ -913,11 +910,6 @@ fn told_by(crew: HostProcess) -> List<Text> {
 }
 
 fn Relay.told(self) -> List<Text> { told_by(@crew) }
-
-fn publish_line(line: Str) {
-  command = Command.publish(bulletin.read(line) else panic("it's a bulletin"))
-  expect ask("base", signed(get_ticket("base", 9), command)) == :accepted(9)
-}
 
 fn wx(first: Int, last: Int) -> List<Text> {
   List.filled_by(last + 1 - first, i => "wx {first + i}")
@@ -976,13 +968,13 @@ test "a keepalive finds a lost bulletin that nothing follows, and then the link 
 
 test "a crew begins each topic with its latest kept bulletins, and goes on with the later ones" {
   with_broker(() => {
-    for line in wx(1, 5) + ["route clear", "fuel low"] { publish_line(line) }
+    for line in wx(1, 5) + ["route clear", "fuel low"] { publish(line) }
     ann = start_subscriber("--catch-up 2 wx route wx")
     bob = start_subscriber("--catch-up 0 wx route")
     wait(1s)
     expect ann.stdout() == "wx 4\nwx 5\nroute clear\n" and bob.stdout() == ""
 
-    publish_line("wx 6")
+    publish("wx 6")
     expect ann.stdout() == "wx 4\nwx 5\nroute clear\nwx 6\n" and bob.stdout() == "wx 6\n"
     expect not ann.stderr().contains("missed") and not bob.stderr().contains("missed")
     expect run_command("subscribe {broker_option} --catch-up={each(-1, 1001)} wx").exit_code == 2
@@ -1011,7 +1003,7 @@ test "a missed line goes to standard error, with its topic as it is" {
   with_broker(["--keep", "0"], () => {
     ann = start_subscriber("--catch-up 0 --keepalive 1s météo")
     main_host().block_traffic_to(host("tractor"))
-    publish_line("météo calme")
+    publish("météo calme")
     heal_network()
     wait(2s)
     expect ann.stdout() == "" and ann.stderr().lines().last() == "missed 1 on météo"
@@ -1108,7 +1100,7 @@ test "while nothing is lost, catching up takes as many datagrams, and at most 8 
 
       // The link is slow, so there's often a copy on its way for a keepalive to cross.
       for number in 0..200 {
-        publish_line("{["wx", "route"][number % 2]} {number} {warning[number / 8..]}")
+        publish("{["wx", "route"][number % 2]} {number} {warning[number / 8..]}")
         for _ in 0..2 { relay.step() }
       }
 
@@ -1129,7 +1121,7 @@ test "500 bulletins all get through a link that loses a fifth, and some are fetc
     relay.noise = random.new(1)
     lines = List.filled_by(500, i => "{if i % 3 == 0 { "route" } else { "wx" }} {i} {warning}")
     for batch in lines.chunks(5) {
-      for line in batch { publish_line(line) }
+      for line in batch { publish(line) }
       relay.carry(100ms)
     }
 
@@ -1149,7 +1141,7 @@ test "500 bulletins all get through a link that loses a fifth, and some are fetc
 
 test "whatever the network does, crews that catch up at the same time each read every bulletin" {
   with_broker(() => {
-    for line in wx(1, 9) { publish_line(line) }
+    for line in wx(1, 9) { publish(line) }
     command = "subscribe --broker {main_host().address()}:8090 --catch-up 100 --keepalive 20s wx"
     crews = simulate(only: [:slow], () => {
       started = ["ann", "bob"].map(name => host(name).start_command(command))
@@ -1164,18 +1156,6 @@ test "whatever the network does, crews that catch up at the same time each read 
 }
 
 const impatient = "--catch-up 0 --max-wait 2s wx route"
-
-// Unlike `publish`, this takes hardly any time.
-fn Relay.publish_at_once(edit self, lines: [Text]) {
-  for line in lines {
-    answer = write_bytes_until("base", Request.hello(9).encode(), 1s, _ => true).bytes()
-    some(:ticket(ticket)) = packet.read_notice(answer) else panic("no ticket")
-    request = signed(ticket, :publish(bulletin.read(line) else panic("it's a bulletin")))
-    expect write_bytes_until("base", request.encode(), 1s, _ => true).bytes()
-      == Notice.accepted(9).encode()
-    for _ in 0..2 { @step() }
-  }
-}
 
 fn Relay.carry_until(edit self, end: MonotonicTime) { @carry(end - Clock.monotonic()) }
 
@@ -1193,7 +1173,7 @@ fn Relay.lose_first(edit self, topic: Str) -> MonotonicTime {
   start = Clock.monotonic()
   @is_up_cut = true
   @doomed = ["{topic} 1"]
-  @publish_at_once(["{topic} 1", "{topic} 2"])
+  @publish(["{topic} 1", "{topic} 2"])
   expect @told().is_empty()
   start
 }
@@ -1203,7 +1183,7 @@ test "when a bulletin's wait is up, the crew gives up on the one before, and ask
     var relay = start_relay(impatient)
     start = relay.lose_first("route")
     relay.expect_at(start + 2s, ["missed 1 on route", "route 2"])
-    relay.publish_at_once(["route 3"])
+    relay.publish(["route 3"])
     expect relay.told() == ["missed 1 on route", "route 2", "route 3"]
 
     relay.is_up_cut = false
@@ -1218,7 +1198,7 @@ test "a gap that's filled in time isn't missed" {
     var relay = start_relay(impatient)
     start = Clock.monotonic()
     relay.doomed = ["wx 1"]
-    relay.publish_at_once(wx(1, 2))
+    relay.publish(wx(1, 2))
     relay.carry_until(start + 1s)
     expect relay.told() == wx(1, 2)
     relay.carry(5s)
@@ -1232,9 +1212,9 @@ test "each bulletin has its own wait, and other topics have none" {
     start = Clock.monotonic()
     relay.is_up_cut = true
     relay.doomed = ["wx 1", "wx 2", "wx 4"]
-    relay.publish_at_once(wx(1, 3))
+    relay.publish(wx(1, 3))
     relay.carry_until(start + 2s)
-    relay.publish_at_once(wx(4, 5) + ["route clear"])
+    relay.publish(wx(4, 5) + ["route clear"])
     expect relay.told() == ["route clear"]
     relay.expect_at(start + 4s, ["missed 2 on wx", "wx 3"])
     relay.expect_at(start + 6s, ["missed 1 on wx", "wx 5"])
@@ -1246,7 +1226,7 @@ test "a lost bulletin with nothing behind it is asked for however long that take
     var relay = start_relay("--keepalive 1s {impatient}")
     start = Clock.monotonic()
     relay.doomed = List.filled(100, "wx 1")
-    relay.publish_at_once(["wx 1"])
+    relay.publish(["wx 1"])
     relay.carry_until(start + 5s)
     expect relay.told().is_empty()
 
@@ -1310,7 +1290,7 @@ test "--max-wait is from 1s to 1h, and needs --catch-up" {
 
 test "the crew gives up even on the kept bulletins that it began with" {
   with_broker(() => {
-    for line in wx(1, 5) { publish_line(line) }
+    for line in wx(1, 5) { publish(line) }
     var relay = start_relay("--catch-up 3 --max-wait 2s wx route")
     relay.near.clear()  // The first of them is already on its way.
     relay.cut(true)
@@ -1318,7 +1298,7 @@ test "the crew gives up even on the kept bulletins that it began with" {
     relay.is_down_cut = false
 
     start = Clock.monotonic()
-    relay.publish_at_once(["wx 6"])
+    relay.publish(["wx 6"])
     expect relay.told().is_empty()
     relay.expect_at(start + 2s, ["missed 3 on wx", "wx 6"])
   })
@@ -1329,10 +1309,10 @@ test "the room that giving up leaves is used at once, for a gap that was waiting
     var relay = start_relay(impatient)
     relay.is_up_cut = true
     relay.doomed = wx(1, 6) + ["route 1", "wx 8"]
-    relay.publish_at_once(wx(1, 7))
+    relay.publish(wx(1, 7))
     start = Clock.monotonic()
     relay.carry_until(start + 700ms)
-    relay.publish_at_once(["route 1", "route 2"] + wx(8, 9))
+    relay.publish(["route 1", "route 2"] + wx(8, 9))
 
     relay.is_up_cut = false
     relay.carry_until(start + 2500ms)
@@ -1373,7 +1353,7 @@ test "an overdue copy that came before its session's acceptance is printed when 
 fn publish_large(count: Size) -> List<Text> {
   var rng = random.new(1)
   lines = List.filled_by(count, _ => "wx {random_digits(edit rng, 1000)}")
-  for line in lines { publish_line(line) }
+  for line in lines { publish(line) }
   lines
 }
 
@@ -1395,7 +1375,7 @@ test "at 2,400 bit/s, a backlog costs little more than a copy of each, and other
     start = Clock.monotonic()
     relay.doomed = lost.map(index => lines[index])
     for period in 0..periods {
-      relay.publish_at_once(["route {period}"])
+      relay.publish(["route {period}"])
       relay.carry_until(start + (period + 1) * 30s)
       expect relay.told_of("route").size >= period
     }
@@ -1409,7 +1389,7 @@ test "at 9,600 bit/s, --max-wait gives up on nothing that the link can carry in 
   with_broker(["--keep", "200"], () => {
     lines = publish_large(100)
     var relay = start_relay("--catch-up 100 --max-wait 2m wx", pipe: Pipe.slow(9600))
-    relay.publish_at_once(["wx now"])
+    relay.publish(["wx now"])
     relay.carry(125s)
     expect relay.told().size == 101 and relay.copies_of("wx") <= 125
     expect relay.told() == lines + ["wx now"]
@@ -1421,9 +1401,9 @@ test "on a fast link, the first repeat comes after 3 seconds, however busy anoth
     var relay = start_relay("--catch-up 0 wx route")
     start = Clock.monotonic()
     relay.doomed = ["wx 1", "wx 1"]
-    relay.publish_at_once(wx(1, 2))
+    relay.publish(wx(1, 2))
     for tenth in 1..=35 {
-      relay.publish_at_once(["route {tenth}"])
+      relay.publish(["route {tenth}"])
       relay.carry_until(start + tenth * 100ms)
       if tenth < 30 { expect relay.told_of("wx").is_empty() }
     }
@@ -1435,7 +1415,7 @@ test "on a fast link, the first repeat comes after 3 seconds, however busy anoth
 test "on a fast link, a backlog takes one copy of each, and few requests" {
   with_broker(() => {
     lines = List.filled_by(100, i => "fuel {i + 1}")
-    for line in lines { publish_line(line) }
+    for line in lines { publish(line) }
     var relay = start_relay("--catch-up 100 fuel")
     relay.carry(5s)
     expect relay.told() == lines and relay.copies_of("fuel") == 100
@@ -1474,7 +1454,7 @@ test "a bulletin that comes before the first acceptance is printed right after i
 test "a topic begins at its earliest copy, and goes on by the usual rules" {
   (keep, second) = each(("100", "route 2"), ("0", "missed 1 on route"))
   with_broker(["--keep", keep], () => {
-    publish_line("route old")
+    publish("route old")
     var relay = lose_acceptance("--catch-up 0 route")
     relay.is_down_cut = false
     relay.doomed = ["route 2"]
@@ -1489,7 +1469,7 @@ test "a topic begins at its earliest copy, and goes on by the usual rules" {
 fn Relay.publish_burst(edit self, lines: [Text]) -> MonotonicTime {
   start = Clock.monotonic() + 5s
   @downlink = Pipe { delay: 50ms, busy_until: start }
-  @publish_at_once(lines)
+  @publish(lines)
   start
 }
 
