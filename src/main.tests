@@ -12,6 +12,7 @@ import ./bulletin { Bulletin, Topic, Topics }
 import ./packet { Command, Notice, Refusal, Request, Wanted }
 import ./testing/fixtures { key, random_digits, signed, signed_bulletin }
 import ./testing/pipe { Pipe }
+import ./testing/stand_in { give_ticket, next_request, start_client, ticket_for }
 import ./ticket { Id, Ticket }
 
 with scenarios
@@ -445,18 +446,11 @@ test "the publish command says why it failed" {
   })
 }
 
-// Plays the broker. Sends a notice, if there is one, and returns the client's next request.
-fn next_request(notice: Notice? = none, within: Duration = 3s) -> Request? {
-  datagram = notice.map(each => each.encode()) else []
-  packet.read_request(write_bytes("broker", datagram, within).bytes())
-}
-
 test "the publish command repeats one request until it's answered, and never starts again" {
   with_broker(() => {
-    udp_listen_at("broker", 9000)
-    process = start_command("publish --broker 127.0.0.1:9000 weather calm")
-    some(:hello(id)) = next_request() else panic("no hello")
-    ticket = Ticket { id, stamp: 1, seal: 2 }
+    process = start_client("publish", "weather calm")
+    ticket = ticket_for(next_request())
+    id = ticket.id
     expect next_request(:ticket(Ticket { ..ticket, id: id +% 1 })) == :hello(id)
 
     request = signed_bulletin(ticket, "weather calm")
@@ -562,13 +556,10 @@ test "a subscriber comes back after the broker restarts, and learns afresh" {
 
 test "a subscriber reads a late bulletin by the table of its own session" {
   with_broker(() => {
-    udp_listen_at("broker", 9000)
-    ann = start_command("subscribe --broker 127.0.0.1:9000 wx")
+    ann = start_client("subscribe", "wx")
     var ids = List<Id>(), request = next_request()
     for phrase in ["wx calm", "wx gale"] {
-      some(:hello(id)) = request else panic("no hello")
-      ticket = Ticket { id, stamp: 1, seal: 2 }
-      expect next_request(:ticket(ticket)) == :subscribe(ticket, ["wx"])
+      id = give_ticket(request).id
 
       // The acceptance is lost, and the offer comes twice.
       for _ in 0..2 {
@@ -587,10 +578,8 @@ test "a subscriber reads a late bulletin by the table of its own session" {
 
 test "a subscriber takes up the largest offer" {
   with_broker(() => {
-    udp_listen_at("broker", 9000)
-    _ = start_command("subscribe --broker 127.0.0.1:9000 wx")
-    some(:hello(id)) = next_request() else panic("no hello")
-    _ = next_request(:ticket(Ticket { id, stamp: 1, seal: 2 }))
+    _ = start_client("subscribe", "wx")
+    id = give_ticket(next_request()).id
 
     offer =
       Notice.offer(id, 0, List.filled_by(5, i => List.filled(if i < 4 { 255 } else { 168 }, 'a')))
@@ -600,16 +589,13 @@ test "a subscriber takes up the largest offer" {
 
 test "a subscriber uses one ticket for an id, and asks a full broker less and less often" {
   with_broker(() => {
-    udp_listen_at("broker", 9000)
-    _ = start_command("subscribe --broker 127.0.0.1:9000 wx")
+    _ = start_client("subscribe", "wx")
     since = checkpoint()
     var request = next_request()
     for _ in 0..5 {
-      some(:hello(id)) = request else panic("no hello")
-      ticket = Ticket { id, stamp: 1, seal: 2 }
-      expect next_request(:ticket(ticket)) == :subscribe(ticket, ["wx"])
+      ticket = give_ticket(request)
       expect next_request(:ticket(Ticket { ..ticket, stamp: 2 }), within: 1s) is none
-      request = next_request(:refused(id, :full), within: 2m)
+      request = next_request(:refused(ticket.id, :full), within: 2m)
     }
 
     expect checkpoint().at - since.at >= (6 + 24 + 3 * 60) * 1000
@@ -627,10 +613,8 @@ test "a subscriber whose output is closed leaves" {
 
 test "a subscriber says goodbye three times, in case some are lost" {
   with_broker(() => {
-    udp_listen_at("broker", 9000)
-    ann = start_command("subscribe --broker 127.0.0.1:9000 wx")
-    some(:hello(id)) = next_request() else panic("no hello")
-    _ = next_request(:ticket(Ticket { id, stamp: 1, seal: 2 }))
+    ann = start_client("subscribe", "wx")
+    id = give_ticket(next_request()).id
     ann.signal(:term)
     expect received("broker") == List.filled(3, Request.leave(id).encode())
   })
@@ -638,13 +622,10 @@ test "a subscriber says goodbye three times, in case some are lost" {
 
 test "a subscriber says goodbye for a refused id until its session is replaced or must have ended" {
   with_broker(() => {
-    udp_listen_at("broker", 9000)
-    ann = start_command("subscribe --broker 127.0.0.1:9000 wx")
-    some(:hello(first)) = next_request() else panic("no hello")
-    _ = next_request(:ticket(Ticket { id: first, stamp: 1, seal: 2 }))
+    ann = start_client("subscribe", "wx")
+    first = give_ticket(next_request()).id
     refusal = Notice.refused(first, each(Refusal.bad_ticket, Refusal.full))
-    some(:hello(id)) = next_request(refusal, within: 10s) else panic("no hello")
-    _ = next_request(:ticket(Ticket { id, stamp: 2, seal: 2 }))
+    id = give_ticket(next_request(refusal, within: 10s)).id
 
     (time, is_accepted, ids) = each<(Duration, Bool, List<Id>)>(
       (32m, false, [first, id]),
@@ -668,10 +649,8 @@ fn stop_signals() -> List<SignalKind> {
 
 test "whichever signal stops a subscriber, at whatever stage, it says goodbye" {
   with_broker(() => {
-    udp_listen_at("broker", 9000)
-    ann = start_command("subscribe --broker 127.0.0.1:9000 wx")
-    some(:hello(id)) = next_request() else panic("no hello")
-    _ = next_request(:ticket(Ticket { id, stamp: 1, seal: 2 }))
+    ann = start_client("subscribe", "wx")
+    id = give_ticket(next_request()).id
     notices: List<Notice> = [:accepted(id), :offer(id, 0, ["wx calm".bytes]), :coded(id, [0x0e])]
     for notice in notices[..each(0..=3)] { _ = next_request(notice, within: 100ms) }
 
@@ -1054,11 +1033,9 @@ test "on meeting a restarted broker, a crew is told what was waiting, and then o
 
 test "a crew whose acceptance is lost isn't subscribed by an offer, and keeps the copies that came" {
   with_broker(() => {
-    udp_listen_at("broker", 9000)
-    ann = start_command("subscribe --broker 127.0.0.1:9000 --catch-up 1 wx")
-    some(:hello(id)) = next_request() else panic("no hello")
-    ticket = Ticket { id, stamp: 1, seal: 2 }
-    expect next_request(:ticket(ticket)) == :subscribe_numbered(ticket, ["wx"])
+    ann = start_client("subscribe", "--catch-up 1 wx")
+    ticket = give_ticket(next_request(), is_catching_up: true)
+    id = ticket.id
     expect next_request(:numbered_plain(id, 0, "wx calm".bytes), within: 100ms) is none
     expect next_request(:offer(id, 0, ["wx calm".bytes])) == :subscribe_numbered(ticket, ["wx"])
     expect ann.stderr() == ""
@@ -1328,16 +1305,10 @@ test "an overdue copy that came before its session's acceptance is printed when 
   )
 
   with_broker(() => {
-    udp_listen_at("broker", 9000)
-    crew = start_command(
-      "subscribe --broker 127.0.0.1:9000 --catch-up 0 --max-wait 2s wx",
-      has_terminal: true,
-    )
-    some(:hello(first)) = next_request() else panic("no hello")
-    _ = next_request(:ticket(Ticket { id: first, stamp: 1, seal: 2 }))
+    crew = start_client("subscribe", "--catch-up 0 --max-wait 2s wx", has_terminal: true)
+    first = give_ticket(next_request(), is_catching_up: true).id
     _ = next_request(:standing(first, Standing { run: 7, extents: [Extent { count: 2, kept: 2 }] }))
-    some(:hello(id)) = next_request(:refused(first, :no_session)) else panic("no hello")
-    _ = next_request(:ticket(Ticket { id, stamp: 2, seal: 2 }))
+    id = give_ticket(next_request(:refused(first, :no_session)), is_catching_up: true).id
     _ = next_request(:numbered_plain(id, 3, "wx gale".bytes), within: 100ms)
     wait(5s)
     _ = received("broker")
