@@ -10,14 +10,20 @@ import server/scenarios {
 import ./archive { Extent, Standing }
 import ./bulletin { Bulletin, Topic, Topics }
 import ./packet { Command, Notice, Refusal, Request, Wanted }
-import ./testing/fixtures { key, random_digits, signed, signed_bulletin }
+import ./testing/clients {
+  ask, broker_option, exchange, get_ticket, publish, received, received_text, report,
+  start_subscriber, subscribe, subscribe_numbered, told_by, wx,
+}
+import ./testing/relay { Relay, lose_acceptance, start_relay }
+import ./testing/fixtures { warning, key, random_digits, signed, signed_bulletin }
 import ./testing/pipe { Pipe }
 import ./testing/stand_in { give_ticket, next_request, start_client, ticket_for }
 import ./ticket { Id, Ticket }
 
 with scenarios
 
-fn with_broker(options: [Str] = [], scenario: fn()) {
+// Runs a scene with a broker on port 8090, and a socket to it for each of three clients.
+pub fn with_broker(options: [Str] = [], scenario: fn()) {
   setting = "SHORTHAND_KEY={key}"
   scenarios.run(
     main,
@@ -29,51 +35,11 @@ fn with_broker(options: [Str] = [], scenario: fn()) {
   )
 }
 
-// Sends a datagram, unless it's empty, and returns the next one that arrives, or else nothing.
-fn exchange(client: Str, datagram: [u8]) -> List<u8> {
-  write_bytes(client, datagram, 100ms).bytes()
-}
-
-fn ask(client: Str, request: Request) -> Notice? {
-  packet.read_notice(exchange(client, request.encode()))
-}
-
-fn get_ticket(client: Str, id: Id) -> Ticket {
-  some(:ticket(ticket)) = ask(client, :hello(id)) else panic("no ticket")
-  ticket
-}
-
-// Returns the request, so that a test can send it again.
-fn subscribe(client: Str, id: Id, topic: Topic = "weather") -> Request {
-  request = Request.subscribe(get_ticket(client, id), [topic])
-  expect ask(client, request) == :accepted(id)
-  request
-}
-
 fn has_session(client: Str, id: Id) -> Bool {
   answer = ask(client, :confirm(id, 0))
   expect answer is none or answer == :refused(id, :no_session)
   answer is none
 }
-
-// Publishes a line, which is a topic, a space and a text. This takes a few milliseconds.
-fn publish(line: Str, client: Str = "base") {
-  expect ask(client, signed_bulletin(get_ticket(client, 9), line)) == :accepted(9)
-}
-
-// Returns every datagram that's waiting for a client.
-fn received(client: Str) -> List<List<u8>> {
-  var datagrams = List<List<u8>>()
-  loop {
-    datagram = exchange(client, [])
-    if datagram.is_empty() { return datagrams }
-    datagrams.push(datagram)
-  }
-}
-
-fn received_text(client: Str) -> List<Text> { received(client).map(each => each.utf8_lossy()) }
-
-const warning = "crevasse field reported east of the flag line, keep to the marked route"
 
 // Publishes the warning until its phrase is on offer to a subscriber with this id.
 fn publish_until_offered(client: Str, id: Id) {
@@ -81,21 +47,6 @@ fn publish_until_offered(client: Str, id: Id) {
   plain = Notice.plain("weather {warning}".bytes).encode()
   offer = Notice.offer(id, 0, ["weather {warning}".into_bytes()]).encode()
   expect received(client) == [plain, plain, plain, offer]
-}
-
-// Returns the lines of a whole report, without their addresses.
-fn report() -> List<Text> {
-  var text = "", from = u64(0)
-  loop {
-    datagram = exchange("base", signed(get_ticket("base", 9), :report(from)).encode())
-    expect datagram.size <= packet.max_size
-    some(:report(9, page)) = packet.read_notice(datagram) else panic("no report")
-    text.add(page.text.utf8_lossy())
-    from = page.next
-    if from == 0 {
-      return text.lines().map(line => copy (line.cut(' ').1 else ""))
-    }
-  }
 }
 
 test "a hello gets a ticket, in no more bytes than it took" {
@@ -416,8 +367,6 @@ test "a long report comes in pages, and only with the key" {
   })
 }
 
-const broker_option = "--broker 127.0.0.1:8090"
-
 test "the publish command sends its text, or each line of its input" {
   with_broker(() => {
     _ = subscribe("ann", 1)
@@ -460,14 +409,6 @@ test "the publish command repeats one request until it's answered, and never sta
     expect next_request(:refused(id, :bad_ticket)) is none
     expect process.exit_code() == 1 and process.stderr().contains("may or may not")
   })
-}
-
-// It has a machine of its own, which the broker's restarts leave alone.
-fn start_subscriber(arguments: Str) -> HostProcess {
-  process =
-    host("tractor").start_command("subscribe --broker {main_host().address()}:8090 {arguments}")
-  expect becomes_true(5s, () => process.stderr().contains("subscribed"))
-  process
 }
 
 test "crews that hear different topics at the same time each read their own, and save bytes" {
@@ -682,14 +623,6 @@ test "a broker keeps at most 1,000 bulletins of a topic" {
   })
 }
 
-// Starts a session that can catch up, and returns where its topics stand.
-fn subscribe_numbered(client: Str, id: Id, topics: Topics = ["weather"]) -> Standing {
-  some(:standing(to, standing)) =
-    ask(client, :subscribe_numbered(get_ticket(client, id), topics)) else panic("not accepted")
-  expect to == id
-  standing
-}
-
 test "a numbered session is told where its topics stand, and its copies have numbers" {
   with_broker(["--keep", "2"], () => {
     for text in ["calm", "snow", "gale"] { publish("weather {text}") }
@@ -794,104 +727,6 @@ test "whatever fails, a crew reads only what was published" {
     expect ann.stdout().lines().size >= 4
     expect ann.stdout().lines().all(read => lines.any(line => read == "weather {line}"))
   })
-}
-
-// Stands between a subscriber and the broker, and records what each sends, even if it's dropped.
-type Relay {
-  crew: HostProcess,
-  delay: Duration,  // how long each step takes, at least
-  uplink: Pipe,
-  downlink: Pipe,
-  up: List<List<u8>> = [],
-  down: List<List<u8>> = [],
-  noise: random.Rng? = none,  // With this, it loses, repeats and reorders datagrams.
-  is_up_cut: Bool = false,
-  is_down_cut: Bool = false,
-  doomed: List<Text> = [],          // The next datagram that ends with each of these is dropped.
-  near: Deque<List<u8>> = Deque(),  // what's on its way to the crew
-  far: Deque<List<u8>> = Deque(),   // and to the broker
-}
-
-const catching_up = "--catch-up 0 --keepalive 1s wx route"
-
-// Starts a subscriber behind a relay. Its output and its errors go to one terminal, in their order.
-fn open_relay(arguments: Str, delay: Duration = 0s, pipe: Pipe = Pipe {}) -> Relay {
-  udp_listen_at("near", 9000)
-  udp_connect_to("far", 8090)
-  command = "subscribe --broker {main_host().address()}:9000 {arguments}"
-  crew = host("tractor").start_command(command, has_terminal: true)
-  Relay { crew, delay, uplink: pipe, downlink: pipe }
-}
-
-// The same, and waits until it has subscribed.
-fn start_relay(arguments: Str = catching_up, delay: Duration = 0s, pipe: Pipe = Pipe {}) -> Relay {
-  var relay = open_relay(arguments, delay, pipe)
-  relay.carry_until_said("subscribed")
-  relay
-}
-
-fn Relay.carry_until_said(edit self, words: Str) {
-  while not @crew.terminal_output().contains(words) { @step() }
-}
-
-// Passes on at most one datagram each way.
-fn Relay.step(edit self) {
-  if @delay > 0s { wait(@delay) }
-  request = write_bytes_until("near", @near.pop_front() else [], 5ms, _ => true).bytes()
-  if not request.is_empty() {
-    @up.push(request)
-    if not @is_up_cut { @uplink.send(request, Clock.monotonic()) }
-  }
-
-  while @uplink.receive(Clock.monotonic()) is some(due) { enqueue(edit @far, due, edit @noise) }
-  notice = write_bytes_until("far", @far.pop_front() else [], 5ms, _ => true).bytes()
-  if not notice.is_empty() {
-    @down.push(notice)
-    if @doomed.find_where(ending => notice.ends_with(ending)) is some(index) {
-      _ = @doomed.remove(index)
-    } else if not @is_down_cut {
-      @downlink.send(notice, Clock.monotonic())
-    }
-  }
-
-  while @downlink.receive(Clock.monotonic()) is some(due) { enqueue(edit @near, due, edit @noise) }
-}
-
-fn enqueue(edit queue: Deque<List<u8>>, datagram: [u8], edit noise: random.Rng?) {
-  edit rng = noise else return queue.push_back(datagram)
-  for _ in 0..[0, 1, 1, 1, 2][rng.below(5)] { queue.insert(rng.below(queue.size + 1), datagram) }
-}
-
-fn Relay.carry(edit self, time: Duration) {
-  end = Clock.monotonic() + time
-  while Clock.monotonic() < end { @step() }
-}
-
-// Publishes each line, and takes the two steps that bring its copy to the crew.
-fn Relay.publish(edit self, lines: [Text]) {
-  for line in lines {
-    publish(line)
-    for _ in 0..2 { @step() }
-  }
-}
-
-fn Relay.cut(edit self, is_cut: Bool) {
-  @is_up_cut = is_cut
-  @is_down_cut = is_cut
-}
-
-// All that the crew has been told, apart from news of its sessions.
-fn told_by(crew: HostProcess) -> List<Text> {
-  crew.terminal_output()
-    .lines()
-    .filter(line => not line.contains("subscrib"))
-    .map(line => copy line)
-}
-
-fn Relay.told(self) -> List<Text> { told_by(@crew) }
-
-fn wx(first: Int, last: Int) -> List<Text> {
-  List.filled_by(last + 1 - first, i => "wx {first + i}")
 }
 
 fn bytes_of(datagrams: [List<u8>]) -> Int { datagrams.sum(datagram => 28 + datagram.size) }
@@ -1134,17 +969,6 @@ test "whatever the network does, crews that catch up at the same time each read 
 
 const impatient = "--catch-up 0 --max-wait 2s wx route"
 
-fn Relay.carry_until(edit self, end: MonotonicTime) { @carry(end - Clock.monotonic()) }
-
-// The crew is told nothing more before this time, and just these lines in the half second after.
-fn Relay.expect_at(edit self, time: MonotonicTime, lines: List<Text>) {
-  before = @told()
-  @carry_until(time - 20ms)
-  expect @told() == before
-  @carry_until(time + 500ms)
-  expect @told() == before + lines
-}
-
 // The uplink goes down, and the first of two bulletins is lost. Returns when they were published.
 fn Relay.lose_first(edit self, topic: Str) -> MonotonicTime {
   start = Clock.monotonic()
@@ -1328,15 +1152,6 @@ fn publish_large(count: Size) -> List<Text> {
   lines
 }
 
-fn Relay.told_of(self, topic: Str) -> List<Text> {
-  @told().filter(line => line.starts_with("{topic} "))
-}
-
-// How many copies of a topic's bulletins the broker has sent without codes.
-fn Relay.copies_of(self, topic: Str) -> Size {
-  @down.count(datagram => datagram[0] == 'n' and datagram[9..].starts_with("{topic} "))
-}
-
 test "at 2,400 bit/s, a backlog costs little more than a copy of each, and other topics go on" {
   set_time_limit(120s)
   (lost, periods) = each<(List<Int>, Int)>(([], 6), ([4, 29], 8))
@@ -1394,16 +1209,6 @@ test "on a fast link, a backlog takes one copy of each, and few requests" {
   })
 }
 
-// Starts a subscriber, and cuts its downlink as soon as it has its ticket.
-fn lose_acceptance(arguments: Str) -> Relay {
-  var relay = open_relay(arguments)
-  while relay.down.is_empty() { relay.step() }
-  relay.is_down_cut = true
-  relay.carry(500ms)
-  expect relay.down.size == 2
-  relay
-}
-
 test "a bulletin that comes before the first acceptance is printed right after it" {
   (keep, options) =
     each(("100", "--catch-up 0"), ("100", "--catch-up 0 --max-wait 2s"), ("0", "--catch-up 5"))
@@ -1434,14 +1239,6 @@ test "a topic begins at its earliest copy, and goes on by the usual rules" {
     relay.carry(1s)
     expect relay.told() == ["route 1", second, "route 3"]
   })
-}
-
-// From now on each copy takes 50 ms. Those of these lines set out together, at the time returned.
-fn Relay.publish_burst(edit self, lines: [Text]) -> MonotonicTime {
-  start = Clock.monotonic() + 5s
-  @downlink = Pipe { delay: 50ms, busy_until: start }
-  @publish(lines)
-  start
 }
 
 test "one topic's lost answer doesn't keep another's gap from being asked for" {

@@ -13,6 +13,8 @@ import ../ticket { Id, Issuer, Ticket }
 
 pub const key = "a key for the tests"
 
+pub const warning = "crevasse field reported east of the flag line, keep to the marked route"
+
 pub fn crew_address() -> net.Peer { fake_sender([10, 0, 0, 1], 4000) }
 
 // The base is where bulletins are published from.
