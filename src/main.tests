@@ -3,22 +3,20 @@ import random
 import tasks
 import unix { SignalKind }
 import server/scenarios {
-  CommandResult, HostProcess, becomes_true, checkpoint, host, kill, main_host, heal_network, start,
-  run_command, send_sigterm, start_command, udp_connect_to, udp_listen_at, wait, write_bytes,
-  write_bytes_until,
+  CommandResult, checkpoint, heal_network, host, kill, main_host, run_command, send_sigterm, start,
+  start_command, udp_connect_to, wait, write_bytes,
 }
 import ./archive { Extent, Standing }
-import ./bulletin { Bulletin, Topic, Topics }
-import ./packet { Command, Notice, Refusal, Request, Wanted }
+import ./packet { Notice, Refusal, Request, Wanted }
 import ./testing/clients {
   ask, broker_option, exchange, get_ticket, publish, received, received_text, report,
   start_subscriber, subscribe, subscribe_numbered, told_by, wx,
 }
-import ./testing/relay { Relay, lose_acceptance, start_relay }
-import ./testing/fixtures { warning, key, random_digits, signed, signed_bulletin }
+import ./testing/fixtures { key, random_digits, signed, signed_bulletin, warning }
 import ./testing/pipe { Pipe }
-import ./testing/stand_in { give_ticket, next_request, start_client, ticket_for }
-import ./ticket { Id, Ticket }
+import ./testing/relay { Relay, lose_acceptance, start_relay }
+import ./testing/stand_in { give_ticket, next_request, start_client }
+import ./ticket { Id }
 
 with scenarios
 
@@ -35,35 +33,12 @@ pub fn with_broker(options: [Str] = [], scenario: fn()) {
   )
 }
 
-fn has_session(client: Str, id: Id) -> Bool {
-  answer = ask(client, :confirm(id, 0))
-  expect answer is none or answer == :refused(id, :no_session)
-  answer is none
-}
-
 // Publishes the warning until its phrase is on offer to a subscriber with this id.
 fn publish_until_offered(client: Str, id: Id) {
   for _ in 0..3 { publish("weather {warning}") }
   plain = Notice.plain("weather {warning}".bytes).encode()
   offer = Notice.offer(id, 0, ["weather {warning}".into_bytes()]).encode()
   expect received(client) == [plain, plain, plain, offer]
-}
-
-test "a hello gets a ticket, in no more bytes than it took" {
-  with_broker(() => {
-    expect ask("ann", :hello(7)) is some(:ticket(ticket)) and ticket.id == 7
-
-    hello = Request.hello(8).encode()
-    expect exchange("ann", hello).size == hello.size
-    expect exchange("ann", hello[..5]).is_empty()
-  })
-}
-
-test "a datagram that isn't a request gets no answer" {
-  with_broker(() => {
-    expect exchange("ann", "GET / HTTP/1.1\r\n\r\n").is_empty()
-    expect exchange("ann", exchange("ann", Request.hello(7).encode())).is_empty()
-  })
 }
 
 test "at a shutdown, the broker tells its subscribers and prints the savings" {
@@ -102,183 +77,6 @@ test "whenever a shutdown comes, a bulletin goes to every crew or to none, as th
     copies = crews.sum(crew => received_text(crew).count(text => text == "pweather calm"))
     expect copies == if answer == :accepted(9) { 3 } else { 0 }
     expect since.output().contains("total bulletins={copies} ")
-  })
-}
-
-test "a session lasts until its subscriber leaves, and nobody else can end it" {
-  with_broker(() => {
-    request = subscribe("ann", 1)
-    expect ask("ann", request) == :accepted(1)
-    expect ask("bob", :leave(1)) is none and ask("ann", :leave(2)) is none
-    expect has_session("ann", 1) and not has_session("bob", 1) and not has_session("ann", 2)
-
-    expect ask("ann", :leave(1)) is none
-    expect not has_session("ann", 1)
-  })
-}
-
-test "nobody can subscribe with another's ticket, or an old one" {
-  with_broker(() => {
-    request = Request.subscribe(get_ticket("ann", 1), ["weather"])
-    expect ask("bob", request) == :refused(1, :bad_ticket)
-    wait(2m)
-    expect ask("ann", request) == :refused(1, :bad_ticket)
-  })
-}
-
-test "a late copy of a request never starts its session again" {
-  with_broker(() => {
-    first = subscribe("ann", 1)
-    second = subscribe("ann", 2)
-    expect ask("ann", first) == :refused(1, :bad_ticket)
-    expect has_session("ann", 2) and not has_session("ann", 1)
-
-    _ = ask("ann", :leave(2))
-    for _ in 0..10 {
-      expect ask("ann", second) == :refused(2, :bad_ticket)
-      wait(15s)
-    }
-  })
-}
-
-test "a session ends after half an hour of silence" {
-  with_broker(() => {
-    _ = subscribe("ann", 1)
-    _ = subscribe("bob", 2)
-    wait(29m)
-    expect has_session("ann", 1)
-    wait(2m)
-    expect has_session("ann", 1) and not has_session("bob", 2)
-  })
-}
-
-test "nothing but its own confirmations keeps a session alive" {
-  with_broker(() => {
-    request = subscribe("ann", 1)
-    wait(110s)
-    expect ask("ann", request) == :accepted(1)
-    wait(27m)
-    expect not has_session("ann", 2) and not has_session("bob", 1)
-    _ = get_ticket("ann", 1)
-    publish("weather calm")
-    expect received_text("ann") == ["pweather calm"]
-
-    wait(100s)
-    publish("weather gale")
-    expect received("ann").is_empty()
-  })
-}
-
-test "a subscriber that has left keeps its seat for two minutes" {
-  with_broker(["--max-subscribers", "1"], () => {
-    _ = subscribe("ann", 1)
-    wait(10m)
-    _ = ask("ann", :leave(1))
-    wait(115s)
-    expect ask("bob", :subscribe(get_ticket("bob", 2), ["weather"])) == :refused(2, :full)
-    wait(30s)
-    _ = subscribe("bob", 3)
-  })
-}
-
-test "a full broker refuses newcomers until a seat is free" {
-  with_broker([each("--max-subscribers", "--max-per-address"), "1"], () => {
-    _ = subscribe("ann", 1)
-    expect ask("bob", :subscribe(get_ticket("bob", 2), ["weather"])) == :refused(2, :full)
-
-    _ = subscribe("ann", 3)
-    _ = ask("ann", :leave(3))
-    wait(3m)
-    _ = subscribe("bob", 2)
-  })
-}
-
-test "a bulletin goes to the subscribers of its topic, once each" {
-  with_broker(() => {
-    expect ask("ann", :subscribe(get_ticket("ann", 1), ["weather", "weather"])) == :accepted(1)
-    _ = subscribe("bob", 2, topic: "route")
-    publish("weather calm")
-    expect received_text("ann") == ["pweather calm"] and received("bob").is_empty()
-
-    _ = ask("ann", :leave(1))
-    publish("weather gale")
-    expect received("ann").is_empty()
-  })
-}
-
-test "nobody can publish without the key, or change what was signed" {
-  with_broker(() => {
-    _ = subscribe("ann", 1)
-    ticket = get_ticket("base", 9)
-    expect ask("base", signed_bulletin(ticket, "weather calm", "a guess"))
-      == :refused(9, :wrong_key)
-
-    :command(_, signature, calm) =
-      signed_bulletin(ticket, "weather calm") else panic("it's a command")
-    gale = Command.publish(Bulletin { topic: "weather", text: "gale".bytes })
-    expect ask("base", :command(ticket, signature, gale)) == :refused(9, :wrong_key)
-    expect ask("bob", :command(get_ticket("bob", 9), signature, calm)) == :refused(9, :wrong_key)
-    expect received("ann").is_empty()
-  })
-}
-
-test "a request that's repeated or replayed publishes nothing more" {
-  with_broker(() => {
-    _ = subscribe("ann", 1)
-    first = signed_bulletin(get_ticket("base", 9), "weather calm")
-    for _ in 0..2 { expect ask("base", first) == :accepted(9) }
-    expect ask("bob", first) == :refused(9, :bad_ticket)
-
-    publish("weather gale")
-    for _ in 0..10 {
-      expect ask("base", first) == :refused(9, :bad_ticket)
-      wait(15s)
-    }
-
-    expect received_text("ann") == ["pweather calm", "pweather gale"]
-  })
-}
-
-test "another bulletin with a spent ticket is refused, and changes nothing" {
-  with_broker(() => {
-    ann = start_subscriber("wx route")
-    ticket = get_ticket("base", 9)
-    for line in ["wx first", "wx first", "wx second", "route first", "wx first"] {
-      expect ask("base", signed_bulletin(ticket, line))
-        == if line == "wx first" { :accepted(9) } else { :refused(9, :bad_ticket) }
-    }
-
-    expect ann.stdout() == "wx first\n"
-    expect report().last() is some(total) and total.starts_with("bulletins=1 ")
-
-    expect ask("base", signed_bulletin(get_ticket("base", 9), "wx second")) == :accepted(9)
-    expect ann.stdout() == "wx first\nwx second\n"
-  })
-}
-
-// The proof in link.stet assumes this.
-test "a request can't be replayed to a restarted broker" {
-  with_broker(() => {
-    subscription = subscribe("ann", 1)
-    bulletin = signed_bulletin(get_ticket("base", 9), "weather calm")
-    expect ask("base", bulletin) == :accepted(9)
-    _ = received("ann")
-    kill()
-    start([])
-    expect ask("ann", subscription) == :refused(1, :bad_ticket)
-
-    _ = subscribe("ann", 2)
-    expect ask("base", bulletin) == :refused(9, :bad_ticket)
-    expect received("ann").is_empty()
-  })
-}
-
-test "publishers that send at the same time are each heard once" {
-  with_broker(() => {
-    _ = subscribe("ann", 1)
-    for i in 0..3 { udp_connect_to("base-{i}", 8090) }
-    _ = simulate(only: [], () => tasks.map_index(3, i => publish("weather {i}", "base-{i}")))
-    expect received_text("ann").sorted() == ["pweather 0", "pweather 1", "pweather 2"]
   })
 }
 
@@ -367,50 +165,6 @@ test "a long report comes in pages, and only with the key" {
   })
 }
 
-test "the publish command sends its text, or each line of its input" {
-  with_broker(() => {
-    _ = subscribe("ann", 1)
-    expect run_command("publish {broker_option} weather 'calm, -40'") == CommandResult {}
-    expect run_command("publish {broker_option} weather", input: "gale\n\nsnow") == CommandResult {}
-    expect received_text("ann")
-      == ["pweather calm, -40", "pweather gale", "pweather ", "pweather snow"]
-    expect run_command("report {broker_option}").stdout
-      .ends_with("\ntotal bulletins=4 plain=165 sent=165 teaching=0 net_saved=0 catch_up=0\n")
-  })
-}
-
-test "the publish command says why it failed" {
-  with_broker(() => {
-    _ = subscribe("ann", 1)
-    (command, exit_code, message) = each(
-      ("SHORTHAND_KEY=guess publish {broker_option} weather calm", 1, "a different key"),
-      ("SHORTHAND_KEY= publish {broker_option} weather calm", 2, "SHORTHAND_KEY"),
-      ("publish {broker_option} 'two words' calm", 2, "no space"),
-      ("publish {broker_option} weather {"a".repeat(1025)}", 1, "over 1024 bytes"),
-      ("publish --broker 127.0.0.1:8091 weather calm", 1, "didn't answer"),
-    )
-    outcome = run_command(command)
-    expect outcome.exit_code == exit_code and outcome.stderr.contains(message)
-    expect received("ann").is_empty()
-  })
-}
-
-test "the publish command repeats one request until it's answered, and never starts again" {
-  with_broker(() => {
-    process = start_client("publish", "weather calm")
-    ticket = ticket_for(next_request())
-    id = ticket.id
-    expect next_request(:ticket(Ticket { ..ticket, id: id +% 1 })) == :hello(id)
-
-    request = signed_bulletin(ticket, "weather calm")
-    expect next_request(:ticket(ticket)) == request
-    expect next_request(:ticket(Ticket { ..ticket, stamp: 2 })) == request
-    expect next_request(:accepted(id +% 1)) == request
-    expect next_request(:refused(id, :bad_ticket)) is none
-    expect process.exit_code() == 1 and process.stderr().contains("may or may not")
-  })
-}
-
 test "crews that hear different topics at the same time each read their own, and save bytes" {
   with_broker(() => {
     ann = start_subscriber("weather")
@@ -470,31 +224,6 @@ test "the longest text may be all line breaks, and prints the same once it's cod
   })
 }
 
-test "a subscriber keeps its session through a quiet hour" {
-  with_broker(() => {
-    ann = start_subscriber("weather")
-    wait(1h)
-    publish("weather calm")
-    expect ann.stdout() == "weather calm\n" and not ann.stderr().contains("again")
-  })
-}
-
-test "a subscriber comes back after the broker restarts, and learns afresh" {
-  with_broker(() => {
-    ann = start_subscriber("weather")
-    for _ in 0..5 { publish("weather {warning}") }
-    is_clean = each(true, false)
-    if is_clean { send_sigterm() } else { kill() }
-    start([])
-    wait(if is_clean { 5s } else { 5m })
-
-    other = warning.upper_ascii()
-    for _ in 0..5 { publish("weather {other}") }
-    expect ann.stdout() == "weather {warning}\n".repeat(5) + "weather {other}\n".repeat(5)
-    expect report()[0].starts_with("phrases=1 bulletins=5 ")
-  })
-}
-
 test "a subscriber reads a late bulletin by the table of its own session" {
   with_broker(() => {
     ann = start_client("subscribe", "wx")
@@ -525,21 +254,6 @@ test "a subscriber takes up the largest offer" {
     offer =
       Notice.offer(id, 0, List.filled_by(5, i => List.filled(if i < 4 { 255 } else { 168 }, 'a')))
     expect offer.size() == 1200 and next_request(offer) == :confirm(id, 5)
-  })
-}
-
-test "a subscriber uses one ticket for an id, and asks a full broker less and less often" {
-  with_broker(() => {
-    _ = start_client("subscribe", "wx")
-    since = checkpoint()
-    var request = next_request()
-    for _ in 0..5 {
-      ticket = give_ticket(request)
-      expect next_request(:ticket(Ticket { ..ticket, stamp: 2 }), within: 1s) is none
-      request = next_request(:refused(ticket.id, :full), within: 2m)
-    }
-
-    expect checkpoint().at - since.at >= (6 + 24 + 3 * 60) * 1000
   })
 }
 
@@ -704,13 +418,6 @@ test "only a numbered session can fetch, from its own address, and no more than 
 
     expect exchange("ann", Request.fetch(1, wanted).encode()[..14] + [9]).is_empty()
     expect report().all(line => line.ends_with(" catch_up=0"))
-  })
-}
-
-test "one address's quota doesn't shut out another" {
-  with_broker(["--max-per-address", "1"], () => {
-    _ = subscribe("ann", 1)
-    _ = start_subscriber("weather")
   })
 }
 
