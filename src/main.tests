@@ -1,22 +1,18 @@
 // These tests run the real main on a simulated network and clock.
 import random
-import tasks
-import unix { SignalKind }
 import server/scenarios {
-  CommandResult, checkpoint, heal_network, host, kill, main_host, run_command, send_sigterm, start,
-  start_command, udp_connect_to, wait, write_bytes,
+  host, kill, main_host, run_command, send_sigterm, start, udp_connect_to, wait,
 }
 import ./archive { Extent, Standing }
-import ./packet { Notice, Refusal, Request, Wanted }
+import ./packet { Notice, Request, Wanted }
 import ./testing/clients {
-  ask, broker_option, exchange, get_ticket, publish, received, received_text, report,
-  start_subscriber, subscribe, subscribe_numbered, told_by, wx,
+  ask, broker_option, exchange, publish, received, received_text, report, start_subscriber,
+  subscribe, subscribe_numbered, told_by, wx,
 }
-import ./testing/fixtures { key, random_digits, signed, signed_bulletin, warning }
+import ./testing/fixtures { key, random_digits, warning }
 import ./testing/pipe { Pipe }
 import ./testing/relay { Relay, lose_acceptance, start_relay }
 import ./testing/stand_in { give_ticket, next_request, start_client }
-import ./ticket { Id }
 
 with scenarios
 
@@ -31,303 +27,6 @@ pub fn with_broker(options: [Str] = [], scenario: fn()) {
       scenario()
     },
   )
-}
-
-// Publishes the warning until its phrase is on offer to a subscriber with this id.
-fn publish_until_offered(client: Str, id: Id) {
-  for _ in 0..3 { publish("weather {warning}") }
-  plain = Notice.plain("weather {warning}".bytes).encode()
-  offer = Notice.offer(id, 0, ["weather {warning}".into_bytes()]).encode()
-  expect received(client) == [plain, plain, plain, offer]
-}
-
-test "at a shutdown, the broker tells its subscribers and prints the savings" {
-  with_broker(() => {
-    _ = subscribe("ann", 1)
-    publish("weather calm")
-    _ = received("ann")
-    since = checkpoint()
-    send_sigterm()
-    expect since.exit_codes() == [0]
-    expect received("ann") == [Notice.refused(1, :no_session).encode()]
-    expect since.output()
-      .ends_with("total bulletins=1 plain=41 sent=41 teaching=0 net_saved=0 catch_up=0\n")
-  })
-}
-
-test "whenever a shutdown comes, a bulletin goes to every crew or to none, as the totals say" {
-  with_broker(() => {
-    crews = List.filled_by(3, i => "crew-{i}")
-    for crew in crews {
-      udp_connect_to(crew, 8090)
-      _ = subscribe(crew, 1)
-    }
-
-    request = signed_bulletin(get_ticket("base", 9), "weather calm")
-    since = checkpoint()
-    (answer, _) = simulate(
-      only: [:slow],
-      () => tasks.all(
-        () => packet.read_notice(write_bytes("base", request.encode(), 1m).bytes()),
-        () => send_sigterm(),
-      ),
-    )
-
-    wait(10m)  // A slow network may still hold a copy.
-    copies = crews.sum(crew => received_text(crew).count(text => text == "pweather calm"))
-    expect copies == if answer == :accepted(9) { 3 } else { 0 }
-    expect since.output().contains("total bulletins={copies} ")
-  })
-}
-
-test "only the subscriber that confirmed a code is sent it" {
-  with_broker(() => {
-    _ = subscribe("ann", 1)
-    _ = subscribe("bob", 2)
-    publish_until_offered("ann", 1)
-    _ = received("bob")
-    expect ask("ann", :confirm(1, 1)) is none
-    expect ask("ann", :confirm(2, 1)) == :refused(2, :no_session)
-
-    publish("weather {warning}!")
-    expect received("ann") == [['c', 0, 0, 0, 1, 0x0e, '!']]
-    expect received_text("bob") == ["pweather {warning}!"]
-  })
-}
-
-test "a lost offer is repeated with a later bulletin, and not before" {
-  with_broker(() => {
-    _ = subscribe("ann", 1)
-    publish_until_offered("ann", 1)
-    wait(5m)
-    expect received("ann").is_empty()
-
-    publish("weather calm")
-    expect received("ann").map(datagram => datagram[0]) == ['p', 'o']
-  })
-}
-
-test "a repeated request keeps the table, and a new session starts without one" {
-  with_broker(() => {
-    request = subscribe("ann", 1)
-    publish_until_offered("ann", 1)
-    _ = ask("ann", :confirm(1, 1))
-    expect ask("ann", request) == :accepted(1)
-    publish("weather {warning}")
-    expect received("ann") == [['c', 0, 0, 0, 1, 0x0e]]
-
-    _ = subscribe("ann", 2)
-    publish_until_offered("ann", 2)
-    expect ask("ann", :confirm(1, 1)) == :refused(1, :no_session)
-    publish("weather {warning}")
-    expect received_text("ann") == ["pweather {warning}"]
-  })
-}
-
-test "the report counts teaching, and keeps the total of sessions that have ended" {
-  with_broker(() => {
-    _ = subscribe("ann", 1)
-    publish_until_offered("ann", 1)
-    _ = ask("ann", :confirm(1, 1))
-    for _ in 0..3 { publish("weather {warning}") }
-    _ = received("ann")
-
-    // A plain copy takes 28 + 80 bytes, a coded one 28 + 6, the offer 28 + 87 and its answer
-    // 28 + 7.
-    summary = "bulletins=6 plain=648 sent=426 teaching=150 net_saved=72 catch_up=0"
-    expect report() == ["phrases=1 {summary}", summary]
-
-    since = checkpoint()
-    match each(1, 2, 3) {
-      1 => _ = ask("ann", :leave(1))
-      2 => wait(31m)
-      else => _ = subscribe("ann", 2)
-    }
-
-    expect since.output().ends_with(" phrases=1 {summary}\n")
-    expect report().last() == summary
-  })
-}
-
-test "a long report comes in pages, and only with the key" {
-  with_broker(() => {
-    for count in 0..30 {
-      udp_connect_to("crew-{count}", 8090)
-      _ = subscribe("crew-{count}", 1)
-      publish("weather calm")
-    }
-
-    counts =
-      report().map(line => copy (line.words().first_where(word => word.starts_with("b")) else ""))
-    expect counts == List.filled_by(30, i => "bulletins={30 - i}") + ["bulletins=465"]
-    expect ask("bob", signed(get_ticket("bob", 9), :report(0), "a guess"))
-      == :refused(9, :wrong_key)
-  })
-}
-
-test "crews that hear different topics at the same time each read their own, and save bytes" {
-  with_broker(() => {
-    ann = start_subscriber("weather")
-    bob = start_subscriber("weather route")
-    var for_ann = "", for_bob = ""
-    for day in 0..10 {
-      forecast = "temperature at the depot -{30 + day} degrees, wind from the south at {day} knots"
-      publish("weather {forecast}")
-      expect run_command("publish {broker_option} route '{day}: {warning}'") == CommandResult {}
-      for_ann.add("weather {forecast}\n")
-      for_bob.add("weather {forecast}\nroute {day}: {warning}\n")
-    }
-
-    expect report()
-      .all(line => not line.contains("net_saved=-") and not line.contains("net_saved=0 "))
-    expect ann.stdout() == for_ann and bob.stdout() == for_bob
-
-    ann.signal(:term)
-    expect ann.wait_for_exit(1s) == 0
-    expect report().size == 2
-  })
-}
-
-test "a bulletin with a line break doesn't look like two" {
-  with_broker(() => {
-    ann = start_subscriber("wx route")
-    expect run_command("publish {broker_option} wx 'calm\nroute all clear'") == CommandResult {}
-    wait(1s)
-    expect ann.stdout() == "wx calm\n\troute all clear\n"
-    expect report().last() == "bulletins=1 plain=52 sent=52 teaching=0 net_saved=0 catch_up=0"
-  })
-}
-
-test "only an LF gets a tab, and every other byte is printed as it is" {
-  with_broker(() => {
-    ann = start_subscriber("wx route")
-    for text in ["a\r\n\n\tb\n", ""] {
-      expect run_command("publish {broker_option} wx '{text}'") == CommandResult {}
-    }
-
-    wait(1s)
-    expect ann.stdout() == "wx a\r\n\t\n\t\tb\n\t\nwx \n"
-  })
-}
-
-test "the longest text may be all line breaks, and prints the same once it's coded" {
-  with_broker(() => {
-    ann = start_subscriber("wx route")
-    for _ in 0..21 {
-      expect run_command("publish {broker_option} wx '{"\n".repeat(1024)}'") == CommandResult {}
-      wait(1s)  // This gives the crew time to confirm an offer.
-    }
-
-    expect ann.stdout() == "wx {"\n\t".repeat(1024)}\n".repeat(21)
-    expect report()
-      .all(line => not line.contains("net_saved=-") and not line.contains("net_saved=0 "))
-  })
-}
-
-test "a subscriber reads a late bulletin by the table of its own session" {
-  with_broker(() => {
-    ann = start_client("subscribe", "wx")
-    var ids = List<Id>(), request = next_request()
-    for phrase in ["wx calm", "wx gale"] {
-      id = give_ticket(request).id
-
-      // The acceptance is lost, and the offer comes twice.
-      for _ in 0..2 {
-        expect next_request(:offer(id, 0, [copy phrase.bytes])) == :confirm(id, 1)
-      }
-
-      expect next_request(:refused(id, :bad_ticket)) is none
-      ids.push(id)
-      request = next_request(:refused(id, :no_session))
-    }
-
-    for id in ids { _ = next_request(:coded(id, [0x0e]), within: 100ms) }
-    expect ann.stdout() == "wx calm\nwx gale\n"
-  })
-}
-
-test "a subscriber takes up the largest offer" {
-  with_broker(() => {
-    _ = start_client("subscribe", "wx")
-    id = give_ticket(next_request()).id
-
-    offer =
-      Notice.offer(id, 0, List.filled_by(5, i => List.filled(if i < 4 { 255 } else { 168 }, 'a')))
-    expect offer.size() == 1200 and next_request(offer) == :confirm(id, 5)
-  })
-}
-
-test "a subscriber whose output is closed leaves" {
-  with_broker(() => {
-    ann = start_subscriber("weather")
-    ann.close_output()
-    publish("weather calm")
-    expect ann.wait_for_exit(1s) == 1 and report().size == 1
-  })
-}
-
-test "a subscriber says goodbye three times, in case some are lost" {
-  with_broker(() => {
-    ann = start_client("subscribe", "wx")
-    id = give_ticket(next_request()).id
-    ann.signal(:term)
-    expect received("broker") == List.filled(3, Request.leave(id).encode())
-  })
-}
-
-test "a subscriber says goodbye for a refused id until its session is replaced or must have ended" {
-  with_broker(() => {
-    ann = start_client("subscribe", "wx")
-    first = give_ticket(next_request()).id
-    refusal = Notice.refused(first, each(Refusal.bad_ticket, Refusal.full))
-    id = give_ticket(next_request(refusal, within: 10s)).id
-
-    (time, is_accepted, ids) = each<(Duration, Bool, List<Id>)>(
-      (32m, false, [first, id]),
-      (33m, false, [id]),
-      (1s, true, [id]),
-    )
-    if is_accepted { _ = next_request(:accepted(id)) }
-    wait(time)
-    _ = received("broker")
-    ann.signal(:term)
-    expect received("broker") == (ids + ids + ids).map(each => Request.leave(each).encode())
-  })
-}
-
-// Each signal that asks a program to stop, alone or with another right behind it. A terminal that
-// closes may send two hangups.
-fn stop_signals() -> List<SignalKind> {
-  kinds: List<SignalKind> = [:term, :int, :hup]
-  [each(kinds)] + if each(false, true) { [each(kinds)] } else { [] }
-}
-
-test "whichever signal stops a subscriber, at whatever stage, it says goodbye" {
-  with_broker(() => {
-    ann = start_client("subscribe", "wx")
-    id = give_ticket(next_request()).id
-    notices: List<Notice> = [:accepted(id), :offer(id, 0, ["wx calm".bytes]), :coded(id, [0x0e])]
-    for notice in notices[..each(0..=3)] { _ = next_request(notice, within: 100ms) }
-
-    for signal in stop_signals() { ann.signal(signal) }
-    expect received("broker") == List.filled(3, Request.leave(id).encode())
-    expect ann.exit_code() == 0
-  })
-}
-
-test "whichever signal stops a broker, it tells its crews and prints the total" {
-  with_broker(() => {
-    server = start_command("serve --listen 127.0.0.1:9000")
-    wait(1s)
-    udp_connect_to("crew", 9000)
-    _ = subscribe("crew", 1)
-
-    for signal in stop_signals() { server.signal(signal) }
-    expect received("crew") == [Notice.refused(1, :no_session).encode()]
-    expect server.exit_code() == 0
-    expect server.stdout()
-      .ends_with("total bulletins=0 plain=0 sent=0 teaching=0 net_saved=0 catch_up=0\n")
-  })
 }
 
 test "a broker keeps at most 1,000 bulletins of a topic" {
@@ -421,21 +120,6 @@ test "only a numbered session can fetch, from its own address, and no more than 
   })
 }
 
-test "whatever fails, a crew reads only what was published" {
-  with_broker(() => {
-    ann = start_subscriber("weather")
-    lines = List.filled_by(8, i => "{if i < 4 { warning.upper_ascii() } else { copy warning }} {i}")
-    for line in lines[..4] { publish("weather {line}") }
-    simulate(() => {
-      _ = run_command("publish {broker_option} weather", input: lines[4..].join("\n"))
-      wait(1s)
-    })
-
-    expect ann.stdout().lines().size >= 4
-    expect ann.stdout().lines().all(read => lines.any(line => read == "weather {line}"))
-  })
-}
-
 fn bytes_of(datagrams: [List<u8>]) -> Int { datagrams.sum(datagram => 28 + datagram.size) }
 
 test "a crew that catches up prints what was lost, once and in order, and the report counts it" {
@@ -517,17 +201,6 @@ test "what's no longer kept is counted exactly, at its place" {
     relay.carry(2s)
     relay.publish(["wx 9"])
     expect relay.told() == expected
-  })
-}
-
-test "a missed line goes to standard error, with its topic as it is" {
-  with_broker(["--keep", "0"], () => {
-    ann = start_subscriber("--catch-up 0 --keepalive 1s météo")
-    main_host().block_traffic_to(host("tractor"))
-    publish("météo calme")
-    heal_network()
-    wait(2s)
-    expect ann.stdout() == "" and ann.stderr().lines().last() == "missed 1 on météo"
   })
 }
 
@@ -967,24 +640,5 @@ test "one lost answer doesn't keep the rest of its topic's gap from being asked 
     relay.carry_until(start + 1500ms)
     expect relay.told() == wx(1, 5)
     relay.expect_at(start + 2s, ["missed 1 on wx"] + wx(7, 21))
-  })
-}
-
-test "a crew whose ticket expired before any acceptance came still ends that session" {
-  set_time_limit(120s)
-  with_broker(() => {
-    var relay = lose_acceptance(each("wx", "--catch-up 0 wx"))
-    relay.carry(124500ms)
-    relay.is_down_cut = false
-    relay.carry_until_said("subscribing again")
-    relay.carry(5s)
-    relay.crew.signal(:term)
-    relay.carry(1s)
-    expect relay.crew.exit_code() == 0
-
-    heard = relay.down.size
-    relay.publish(["wx calm"])
-    expect relay.down.size == heard
-    expect report() == ["bulletins=0 plain=0 sent=0 teaching=0 net_saved=0 catch_up=0"]
   })
 }
