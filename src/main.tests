@@ -26,6 +26,16 @@ test "a broker keeps at most 1,000 bulletins of a topic" {
   })
 }
 
+test "--keepalive is from 1s to 10m" {
+  with_broker(() => {
+    for time in ["1s", "10m"] { _ = start_subscriber("--keepalive {time} wx") }
+    for time in ["999ms", "601s"] {
+      outcome = run_command("subscribe {broker_option} --keepalive {time} wx")
+      expect outcome.exit_code == 2 and outcome.stderr.contains("from 1s to 10m")
+    }
+  })
+}
+
 test "--max-wait is from 1s to 1h, and needs --catch-up" {
   with_broker(() => {
     for time in ["1s", "1h"] { _ = start_subscriber("--catch-up 0 --max-wait {time} wx") }

@@ -5,7 +5,7 @@ import ../main { with_broker }
 import ../testing/clients { publish, report, wx }
 import ../testing/fixtures { random_digits, warning }
 import ../testing/pipe { Pipe }
-import ../testing/relay { start_relay }
+import ../testing/relay { Relay, start_relay }
 
 with scenarios
 
@@ -15,6 +15,11 @@ fn publish_large(count: Size) -> List<Text> {
   lines = List.filled_by(count, _ => "wx {random_digits(edit rng, 1000)}")
   for line in lines { publish(line) }
   lines
+}
+
+// The size of each `K` that the crew has sent.
+fn Relay.confirmation_sizes(self) -> List<Int> {
+  @up.filter(datagram => datagram[0] == 'K').map(datagram => datagram.size)
 }
 
 test "a keepalive finds a lost bulletin that nothing follows, and then the link is quiet" {
@@ -30,6 +35,32 @@ test "a keepalive finds a lost bulletin that nothing follows, and then the link 
     expect relay.up[sent..].map(datagram => (datagram[0], datagram.size))
       == List.filled(3, ('K', 15))
     expect relay.down.size == heard
+  })
+}
+
+test "confirming an offer puts off the keepalive, and takes its place once that's overdue" {
+  with_broker(() => {
+    var relay = start_relay("--catch-up 0 --keepalive 20s wx route")
+    start = Clock.monotonic()
+    relay.carry_until(start + 1s)
+    relay.doomed = ["route crevasse"]
+    relay.publish(["route crevasse"])
+
+    relay.carry_until(start + 15s)
+    expect relay.confirmation_sizes().is_empty()
+    relay.publish(List.filled(3, "wx {warning}"))
+    relay.carry_until(start + 15500ms)
+    expect relay.confirmation_sizes() == [7]
+
+    relay.carry_until(start + 30s)
+    expect relay.confirmation_sizes() == [7] and relay.told_of("route").is_empty()
+    relay.publish(List.filled(3, "wx {warning.upper_ascii()}"))
+    for time in [30500ms, 32s] {
+      relay.carry_until(start + time)
+      expect relay.confirmation_sizes() == [7, 15] and relay.told_of("route") == ["route crevasse"]
+    }
+
+    expect relay.down.count(datagram => datagram[0] == 'o') == 2
   })
 }
 

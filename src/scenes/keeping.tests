@@ -1,5 +1,5 @@
 // What the broker keeps, and how it answers a session that catches up.
-import server/scenarios { kill, run_command, start }
+import server/scenarios { kill, run_command, start, wait }
 import ../archive { Extent, Standing }
 import ../main { with_broker }
 import ../packet { Notice, Request, Wanted }
@@ -8,6 +8,7 @@ import ../testing/clients {
   subscribe_numbered,
 }
 import ../testing/fixtures { warning }
+import ../testing/relay { start_relay }
 
 with scenarios
 
@@ -77,6 +78,36 @@ test "a fetched bulletin is spelled from the codes that are confirmed by then" {
     expect_answer("ann", request, [:numbered_plain(1, 0, "weather {warning}".bytes)])
     _ = ask("ann", :confirm(1, 1))
     expect_answer("ann", request, [:numbered_coded(1, 0, [0x0e])])
+  })
+}
+
+test "fetched bulletins teach no phrases" {
+  with_broker(() => {
+    for _ in 0..5 { publish("wx {warning}") }
+    var relay = start_relay("--catch-up 5 wx")
+    relay.carry(1s)
+    expect relay.told() == List.filled(5, "wx {warning}")
+
+    // There was one request of 43 bytes, and five copies of 111.
+    expect report().last() == "bulletins=0 plain=0 sent=0 teaching=0 net_saved=0 catch_up=598"
+
+    for offers in [0, 0, 1] {
+      relay.publish(["wx {warning}"])
+      relay.carry(1s)
+      expect relay.down.count(datagram => datagram[0] == 'o') == offers
+    }
+  })
+}
+
+test "fetching doesn't keep a session alive" {
+  with_broker(() => {
+    publish("wx calm")
+    _ = subscribe_numbered("ann", 1, ["wx"])
+    request = Request.fetch(1, Wanted { topic: 0, first: 0, count: 1 })
+    wait(29m)
+    expect_answer("ann", request, [:numbered_plain(1, 0, "wx calm".bytes)])
+    wait(2m)
+    expect_answer("ann", request, [:refused(1, :no_session)])
   })
 }
 

@@ -115,6 +115,26 @@ test "the publish command sends its text, or each line of its input" {
   })
 }
 
+test "the publish command drops a byte-order mark, and each line's CR LF" {
+  with_broker(() => {
+    ann = start_subscriber("wx")
+    input = "\u{feff}calm\r\ngale\r\n\r\nsnow"
+    expect run_command("publish {broker_option} wx", input: input) == CommandResult {}
+    wait(1s)
+    expect ann.stdout() == "wx calm\nwx gale\nwx \nwx snow\n"
+  })
+}
+
+test "the publish command stops at a line that's too long" {
+  with_broker(() => {
+    ann = start_subscriber("wx")
+    outcome = run_command("publish {broker_option} wx", input: "calm\n{"a".repeat(1025)}\ngale\n")
+    expect outcome.exit_code == 1 and outcome.stderr.contains("over 1024 bytes")
+    wait(1s)
+    expect ann.stdout() == "wx calm\n"
+  })
+}
+
 test "the publish command says why it failed" {
   with_broker(() => {
     _ = subscribe("ann", 1)

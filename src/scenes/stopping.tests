@@ -10,7 +10,7 @@ import ../testing/clients {
   get_ticket, publish, received, received_text, report, start_subscriber, subscribe,
 }
 import ../testing/fixtures { signed_bulletin }
-import ../testing/relay { lose_acceptance }
+import ../testing/relay { lose_acceptance, start_relay }
 import ../testing/stand_in { give_ticket, next_request, start_client }
 import ../ticket { Id }
 
@@ -135,6 +135,18 @@ test "a crew whose ticket expired before any acceptance came still ends that ses
     relay.publish(["wx calm"])
     expect relay.down.size == heard
     expect report() == ["bulletins=0 plain=0 sent=0 teaching=0 net_saved=0 catch_up=0"]
+  })
+}
+
+test "a bulletin that's waiting when its subscriber is stopped is neither printed nor missed" {
+  with_broker(() => {
+    var relay = start_relay("--catch-up 0 --max-wait 1m route")
+    relay.doomed = List.filled(100, "route 1")
+    relay.publish(["route 1", "route 2"])
+    relay.carry(1s)
+    relay.crew.signal(:term)
+    relay.carry(1s)
+    expect relay.crew.exit_code() == 0 and relay.told().is_empty() and report().size == 1
   })
 }
 
