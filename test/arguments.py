@@ -3,7 +3,7 @@
 import subprocess, sys
 
 sys.dont_write_bytecode = True
-from protocol import LOOPBACK, PROGRAM, address, broker, connect, get_ticket
+from protocol import LOOPBACK, PROGRAM, address, broker, subscribe
 
 # The program is handed U+10FEB0 for a stray byte 0xb0, so that character is a hard case too.
 ESCAPE = "\U0010feb0".encode()
@@ -15,14 +15,12 @@ def run(command, *arguments):
 
 
 with broker():
-    crew = connect()
-    crew.send(b"S" + get_ticket(crew, b"crew") + "météo ".encode() + ESCAPE)
-    assert crew.recv(2000) == b"acrew"
+    crew = subscribe("météo ".encode() + ESCAPE)
 
     for topic, text in [("météo".encode(), b"-40\xb0C"), (ESCAPE, ESCAPE), (ESCAPE, bytes(range(1, 256))),
                         (ESCAPE, b"\xb0" * 1024)]:
         assert run("publish", topic, text).returncode == 0
-        while (datagram := crew.recv(2000))[:1] == b"o":
+        while (datagram := crew.receive())[:1] == b"o":
             pass
         assert datagram == b"p" + topic + b" " + text, datagram
 

@@ -38,10 +38,10 @@ def catching_up(at, lines, step):
 
 
 # Returns all that a request brings. The broker answers in order, so a hello marks the end.
-def answers(link, request):
-    link.send(request)
-    link.send(b"Hsync" + bytes(16))
-    return list(iter(lambda: (datagram := link.recv(2000))[:5] != b"tsync" and datagram, False))
+def answers(client, request):
+    client.send(request)
+    client.send(b"Hsync" + bytes(16))
+    return list(iter(lambda: (datagram := client.recv(2000))[:5] != b"tsync" and datagram, False))
 
 
 with broker():

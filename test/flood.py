@@ -1,9 +1,9 @@
 #!/usr/bin/env python3
 # A session with no key asks for bulletins 30,000 times a second, and publishing has to go on.
-import contextlib, itertools, os, random, subprocess, sys, threading, time
+import contextlib, itertools, random, subprocess, sys, threading, time
 
 sys.dont_write_bytecode = True
-from protocol import LOOPBACK, PROGRAM, address, broker, connect, get_ticket, learn, publish, running
+from protocol import LOOPBACK, PROGRAM, Crew, address, broker, connect, publish, running
 
 rng = random.Random(1)
 PLACES = ["Dome C", "Vostok", "the depot", "mile 212", "the ridge", "Concordia", "the flag line"]
@@ -15,17 +15,16 @@ def forecast():
                    f"{rng.randrange(-70, -20)} degrees. " for _ in range(30))[:1024].encode()
 
 
-class Stranger:
+class Stranger(Crew):
     # It confirms every offer that 300 forecasts bring.
     def __init__(self):
-        self.link, self.id, base, table = connect(), os.urandom(4), connect(), []
-        self.link.send(b"N" + get_ticket(self.link, self.id) + b"wx")
+        super().__init__(b"wx", is_catching_up=True)
+        base = connect()
         for _ in range(300):
             publish(base, b"wx " + forecast())
-            while (datagram := self.link.recv(2000))[:1] not in b"nd":
+            while (datagram := self.receive())[:1] not in b"nd":
                 if datagram[:1] == b"o":
-                    learn(table, datagram)
-                    self.link.send(b"K" + self.id + len(table).to_bytes(2, "big"))
+                    self.confirm(datagram)
 
     @contextlib.contextmanager
     def flooding(self, firsts):
@@ -36,7 +35,7 @@ class Stranger:
             started = time.monotonic()
             for batch in range(60 * 1000):
                 for _ in range(30):
-                    self.link.send(next(requests))
+                    self.client.send(next(requests))
                 if done.wait(max(started + batch / 1000 - time.monotonic(), 0)):
                     return
 

@@ -3,7 +3,7 @@
 import contextlib, fcntl, os, pty, signal, subprocess, sys, termios, time
 
 sys.dont_write_bytecode = True
-from protocol import LOOPBACK, PROGRAM, address, broker, connect, get_ticket, publish, report
+from protocol import LOOPBACK, PROGRAM, address, broker, connect, publish, report, subscribe
 
 SERVE = [PROGRAM, "serve", "--listen", address(LOOPBACK)]
 SUBSCRIBE = [PROGRAM, "subscribe", "--broker", address(LOOPBACK), "wx", "route"]
@@ -33,13 +33,6 @@ def on_a_terminal(command):
         yield process, terminal
 
 
-def join():
-    crew = connect()
-    crew.send(b"S" + get_ticket(crew, b"crew") + b"wx route")
-    assert crew.recv(2000) == b"acrew"
-    return crew
-
-
 def a_subscriber_whose_terminal_closes_stops_paying():
     with broker(), on_a_terminal(SUBSCRIBE) as (subscriber, terminal):
         assert b"subscribed" in terminal.readline()
@@ -58,19 +51,19 @@ def both_say_goodbye_at_sighup():
             subscriber.send_signal(signal.SIGHUP)
             assert subscriber.wait(20) == 0 and report() == [NOTHING_SENT]
 
-        crew = join()
+        crew = subscribe(b"wx route")
         server.send_signal(signal.SIGHUP)
-        assert server.wait(20) == 0 and crew.recv(2000) == b"xcrew\1"
+        assert server.wait(20) == 0 and crew.is_told_goodbye()
         assert server.stdout.read().splitlines()[-1].startswith(b"total bulletins=0 ")
 
 
 def a_broker_whose_terminal_closes_tells_its_crews():
     with on_a_terminal(SERVE) as (server, terminal):
         assert b"listening" in terminal.readline()
-        crews = [join() for _ in range(100)]
+        crews = [subscribe(b"wx route") for _ in range(100)]
         terminal.close()
         assert server.wait(20) == 101  # Its totals were lost.
-        assert all(crew.recv(2000) == b"xcrew\1" for crew in crews)
+        assert all(crew.is_told_goodbye() for crew in crews)
 
 
 # Output that can't be written holds up neither the goodbyes nor the exit for long.
@@ -78,14 +71,14 @@ def a_broker_stops_alike_when_it_cannot_print(stop, is_stalled):
     near, far = pty.openpty() if is_stalled else os.pipe()
     with open(near, "rb") as output, started(SERVE, far, far) as server:
         assert b"listening" in output.readline()
-        crew = join()
+        crew = subscribe(b"wx route")
         if is_stalled:
             termios.tcflow(far, termios.TCOOFF)
         else:
             output.close()
         os.close(far)
         server.send_signal(stop)
-        assert server.wait(30) == 101 and crew.recv(2000) == b"xcrew\1"
+        assert server.wait(30) == 101 and crew.is_told_goodbye()
 
 
 def both_carry_on_under_nohup():

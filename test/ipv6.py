@@ -3,7 +3,7 @@
 import os, socket, sys
 
 sys.dont_write_bytecode = True
-from protocol import broker, connect, get_ticket, learn, publish, read, report
+from protocol import broker, connect, publish, read, report, subscribe
 
 HOST, HEADERS = "::1", 40 + 8
 LINE = b"route crevasse field reported east of the flag line, keep to the marked route"
@@ -16,18 +16,14 @@ except OSError:
     sys.exit(0)
 
 with broker(host=HOST):
-    base, crew = connect(HOST), connect(HOST)
-    crew.send(b"S" + get_ticket(crew, b"crew") + b"route")
-    assert crew.recv(2000) == b"acrew"
-
-    table, sent, teaching = [], 0, 0
+    base, crew = connect(HOST), subscribe(b"route", HOST)
+    sent, teaching = 0, 0
     for _ in range(10):
         publish(base, LINE)
-        while (datagram := crew.recv(2000))[:1] == b"o":
-            learn(table, datagram)
+        while (datagram := crew.receive())[:1] == b"o":
             teaching += HEADERS + len(datagram)
-            teaching += HEADERS + crew.send(b"Kcrew" + len(table).to_bytes(2, "big"))
-        assert read(table, datagram) == LINE
+            teaching += HEADERS + crew.confirm(datagram)
+        assert read(crew.table, datagram) == LINE
         sent += HEADERS + len(datagram)
 
     plain = 10 * (HEADERS + 1 + len(LINE))

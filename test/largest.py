@@ -1,36 +1,27 @@
 #!/usr/bin/env python3
 # Runs the real broker at its limits: a thousand subscribers, the largest packets, a full phrase
 # table and damaged requests.
-import os, random, resource, sys, time
+import random, sys, time
 
 sys.dont_write_bytecode = True
-from protocol import broker, connect, get_ticket, learn, publish, read, report
+from protocol import Crew, broker, connect, publish, raise_file_limit, read, report, subscribe
 
 rng = random.Random(1)
 TOPICS = [b"%064d" % number for number in range(16)]
 
 
-class Crew:
-    def __init__(self):
-        self.link, self.id, self.table = connect(), os.urandom(4), []
-        self.request = b"S" + get_ticket(self.link, self.id) + b" ".join(TOPICS)
-        self.link.send(self.request)
-        self.answer = self.link.recv(2000)
-
-    # Returns the size of this crew's copy.
-    def expect(self, line):
-        while (datagram := self.link.recv(2000))[:1] == b"o":
-            assert len(datagram) <= 1200
-            learn(self.table, datagram)
-            self.link.send(b"K" + self.id + len(self.table).to_bytes(2, "big"))
-        assert read(self.table, datagram) == line and len(datagram) <= 1 + len(line)
-        return len(datagram)
+def expect_copy(crew, line):
+    while (datagram := crew.receive())[:1] == b"o":
+        assert len(datagram) <= 1200
+        crew.confirm(datagram)
+    assert read(crew.table, datagram) == line and len(datagram) <= 1 + len(line)
 
 
 def send_to_all(crews, text):
     line = TOPICS[-1] + b" " + text
     publish(base, line)
-    return [crew.expect(line) for crew in crews]
+    for crew in crews:
+        expect_copy(crew, line)
 
 
 def words(size):
@@ -41,11 +32,9 @@ def timed(name, started):
     print(f"{name}: {time.monotonic() - started:.1f} s")
 
 
-hard_limit = resource.getrlimit(resource.RLIMIT_NOFILE)[1]
-resource.setrlimit(resource.RLIMIT_NOFILE, (min(4096, hard_limit), hard_limit))
-
+raise_file_limit()
 with broker("--max-per-address", "1000"):
-    base, first = connect(), Crew()
+    base, first = connect(), subscribe(b" ".join(TOPICS))
 
     # Every phrase begins alike, which is the slowest case for the speller.
     started = time.monotonic()
@@ -69,9 +58,8 @@ with broker("--max-per-address", "1000"):
         while (answer := stranger.recv(2000))[:5] != b"tsync":
             assert len(answer) <= len(request) and answer[:1] in b"tx"
 
-    crews = [first] + [Crew() for _ in range(999)]
-    assert all(crew.answer == b"a" + crew.id for crew in crews)
-    late = Crew()
+    crews = [first] + [subscribe(b" ".join(TOPICS)) for _ in range(999)]
+    late = Crew(b" ".join(TOPICS))
     assert late.answer == b"x" + late.id + b"\3"
 
     started = time.monotonic()

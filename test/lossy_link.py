@@ -1,10 +1,10 @@
 #!/usr/bin/env python3
 # Runs the real broker and subscriber with a relay between them that loses, repeats and reorders
 # datagrams. The relay also counts the bytes, to check the broker's report.
-import collections, datetime, random, select, socket, subprocess, sys, time
+import collections, datetime, random, select, sys, time
 
 sys.dont_write_bytecode = True
-from protocol import broker, connect, publish, report, running
+from protocol import broker, connect, listen, publish, report, running
 
 rng = random.Random(1)
 PLACES = ["Dome C", "Vostok", "South Pole", "Leverett Glacier", "Kohnen"]
@@ -26,8 +26,7 @@ def bulletin(number):
 class Relay:
     def __init__(self):
         self.far = connect()
-        self.near = socket.socket(socket.AF_INET, socket.SOCK_DGRAM)
-        self.near.bind(("127.0.0.1", 0))
+        self.near, self.address = listen()
         self.held = []  # (deliver, datagram, the line that it stands for)
         self.delivered, self.billed, self.count = [], collections.Counter(), collections.Counter()
 
@@ -78,8 +77,7 @@ def printed():
 
 with broker(), open("crew.txt", "wb") as output:
     relay, base = Relay(), connect()
-    address = f"127.0.0.1:{relay.near.getsockname()[1]}"
-    with running("subscribe", "--broker", address, "weather", "route", stdout=output):
+    with running("subscribe", "--broker", relay.address, "weather", "route", stdout=output):
         wait_until(lambda: relay.count["a"])
         lines = [bulletin(number) for number in range(600)]
         for number, line in enumerate(lines, 1):

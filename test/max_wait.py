@@ -1,15 +1,13 @@
 #!/usr/bin/env python3
 # Plays a broker that answers no fetch and loses every other copy, so that the real subscriber has to
 # give up on a long backlog of the largest bulletins, by the real clock.
-import os, socket, subprocess, sys, time
+import os, subprocess, sys, time
 
 sys.dont_write_bytecode = True
-from protocol import LOOPBACK, running
+from protocol import StandIn, running
 
 TOPIC, COUNT, MAX_WAIT = b"t" * 64, 100_000, 5
-fake = socket.socket(socket.AF_INET, socket.SOCK_DGRAM)
-fake.bind((LOOPBACK, 0))
-fake.settimeout(30)
+stand_in = StandIn()
 
 
 def line(number):
@@ -18,19 +16,15 @@ def line(number):
 
 # An empty offer is answered once all that came before it has been read.
 def wait_until_read():
-    fake.sendto(b"o" + id + bytes(2), crew)
-    while fake.recv(2000)[:1] != b"K":
+    stand_in.send(b"o", bytes(2))
+    while stand_in.receive()[:1] != b"K":
         pass
 
 
 with open("crew.txt", "wb") as output, running(
-        "subscribe", "--broker", f"{LOOPBACK}:{fake.getsockname()[1]}", "--catch-up", "0",
+        "subscribe", "--broker", stand_in.address, "--catch-up", "0",
         "--max-wait", f"{MAX_WAIT}s", TOPIC, stdout=output, stderr=subprocess.PIPE) as subscriber:
-    hello, crew = fake.recvfrom(2000)
-    id = hello[1:5]
-    fake.sendto(b"t" + hello[1:], crew)
-    assert fake.recv(2000)[:1] == b"N"
-    fake.sendto(b"s" + id + bytes(18), crew)
+    stand_in.accept()
     assert b"subscribed" in subscriber.stderr.readline()
 
     with open("errors.txt", "wb") as errors:
@@ -38,7 +32,7 @@ with open("crew.txt", "wb") as output, running(
 
     numbers, started = range(1, 2 * COUNT, 2), time.monotonic()
     for index, number in enumerate(numbers):
-        fake.sendto(b"n" + id + number.to_bytes(4, "big") + line(number), crew)
+        stand_in.send_copy(number, line(number))
         if index % 25 == 24:
             wait_until_read()
         assert os.path.getsize("crew.txt") == 0 or time.monotonic() - started >= MAX_WAIT
