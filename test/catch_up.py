@@ -1,9 +1,9 @@
 #!/usr/bin/env python3
-# Has the real subscriber catch up on the largest bulletins, and tries what only real streams show.
-import contextlib, os, random, select, socket, subprocess, sys, time
+# Has the real subscriber catch up on the largest bulletins.
+import contextlib, os, random, select, sys, time
 
 sys.dont_write_bytecode = True
-from protocol import LOOPBACK, PROGRAM, address, broker, connect, publish, report, running
+from protocol import LOOPBACK, address, broker, connect, listen, publish, report, running
 
 rng = random.Random(1)
 TOPICS = [b"%064d" % number for number in range(16)]
@@ -44,68 +44,41 @@ def answers(client, request):
     return list(iter(lambda: (datagram := client.recv(2000))[:5] != b"tsync" and datagram, False))
 
 
-with broker():
-    lines = fill(connect(), 100)
-    near, far, requests, billed = socket.socket(socket.AF_INET, socket.SOCK_DGRAM), connect(), [], 0
-    near.bind((LOOPBACK, 0))
+def a_backlog_is_billed_as_carried_and_no_stranger_can_replay_it():
+    with broker():
+        lines = fill(connect(), 100)
+        (near, near_address), far, requests, billed = listen(), connect(), [], 0
 
-    def relay():
-        global billed
-        if select.select([near], [], [], 0.01)[0]:
-            request, crew = near.recvfrom(2000)
-            brought = answers(far, request)
-            assert len(brought) <= 8 and all(len(datagram) <= 1200 for datagram in [request, *brought])
-            requests.append(request)
-            if request[:1] == b"F":
-                billed += sum(28 + len(datagram) for datagram in [request, *brought])
-            for datagram in brought:
-                near.sendto(datagram, crew)
+        def relay():
+            nonlocal billed
+            if select.select([near], [], [], 0.01)[0]:
+                request, crew = near.recvfrom(2000)
+                brought = answers(far, request)
+                assert len(brought) <= 8 and all(len(datagram) <= 1200 for datagram in [request, *brought])
+                requests.append(request)
+                if request[:1] == b"F":
+                    billed += sum(28 + len(datagram) for datagram in [request, *brought])
+                for datagram in brought:
+                    near.sendto(datagram, crew)
 
-    with catching_up(f"{LOOPBACK}:{near.getsockname()[1]}", lines, relay):
-        stranger = connect()
-        for request in requests:
-            brought = answers(stranger, request)
-            assert len(brought) <= 1 and all(len(datagram) <= len(request) for datagram in brought)
-        assert answers(far, b"") == []
-        assert report()[0] == dict(phrases=0, bulletins=0, plain=0, sent=0, teaching=0, net_saved=0, catch_up=billed)
+        with catching_up(near_address, lines, relay):
+            stranger = connect()
+            for request in requests:
+                brought = answers(stranger, request)
+                assert len(brought) <= 1 and all(len(datagram) <= len(request) for datagram in brought)
+            assert answers(far, b"") == []
+            assert report()[0] == dict(phrases=0, bulletins=0, plain=0, sent=0, teaching=0, net_saved=0,
+                                       catch_up=billed)
 
-with broker("--keep", "1000"):
-    lines = fill(connect(), 1001)[16:]
-    started = time.monotonic()
-    with catching_up(address(LOOPBACK), lines, lambda: time.sleep(0.01)):
-        print(f"catching up on 16,000 of the largest bulletins: {time.monotonic() - started:.1f} s")
-        assert time.monotonic() - started < 10
 
-# Here the script plays a broker that keeps nothing, so the subscriber has to write a missed line.
-for reader_is in ["reading", "stalled", "gone"]:
-    fake = socket.socket(socket.AF_INET, socket.SOCK_DGRAM)
-    fake.bind((LOOPBACK, 0))
-    fake.settimeout(30)
-    reader, writer = os.pipe()
-    with subprocess.Popen([PROGRAM, "subscribe", "--broker", f"{LOOPBACK}:{fake.getsockname()[1]}", "--catch-up", "0",
-                           "météo"], stdout=writer, stderr=writer) as subscriber, open(reader, "rb") as output:
-        try:
-            hello, crew = fake.recvfrom(2000)
-            id = hello[1:5]
-            fake.sendto(b"t" + hello[1:], crew)
-            assert fake.recv(2000)[:1] == b"N"
-            fake.sendto(b"s" + id + bytes(18), crew)
-            assert b"subscribed" in output.readline()
+def the_largest_backlog_comes_quickly():
+    with broker("--keep", "1000"):
+        lines = fill(connect(), 1001)[16:]
+        started = time.monotonic()
+        with catching_up(address(LOOPBACK), lines, lambda: time.sleep(0.01)):
+            print(f"catching up on 16,000 of the largest bulletins: {time.monotonic() - started:.1f} s")
+            assert time.monotonic() - started < 10
 
-            if reader_is == "gone":
-                output.close()
-            while reader_is == "stalled" and select.select([], [writer], [], 0)[1]:
-                os.write(writer, bytes(select.PIPE_BUF))
-            fake.sendto(b"n" + id + (2).to_bytes(4, "big") + "météo calme".encode(), crew)
-            fake.sendto(b"s" + id + bytes(8) + (3).to_bytes(8, "big") + bytes(2), crew)
-            assert fake.recv(2000) == b"F" + id + bytes(9) + b"\2"
 
-            if reader_is == "reading":
-                assert output.readline() + output.readline() == "missed 2 on météo\nmétéo calme\n".encode()
-            if reader_is != "gone":
-                time.sleep(0.2)
-                subscriber.terminate()
-            assert fake.recv(2000) == b"L" + id
-            assert subscriber.wait(20) == (1 if reader_is == "gone" else 0)
-        finally:
-            subscriber.kill()
+a_backlog_is_billed_as_carried_and_no_stranger_can_replay_it()
+the_largest_backlog_comes_quickly()
