@@ -95,12 +95,12 @@ pub spec fn Broker.allows(
   current = @roster.subscriber_at(sender)
   match request {
     // A newcomer may find no room.
-    some(:subscribe(ticket, topics) | :subscribe_numbered(ticket, topics))
+    some(:subscribe(ticket, topics) | :subscribe_to_catch_up(ticket, topics))
       if @can_subscribe(sender, ticket, now) => is_new(
         next,
         ticket.id,
         topics,
-        is_numbered: request is some(:subscribe_numbered(_, _)),
+        catches_up: request is some(:subscribe_to_catch_up(_, _)),
       ) or (current is none and next is none)
     some(:confirm(id, count) | :keepalive(id, count, _))
       if current is some(it) and it.session.id == id and it.session.table().size == count =>
@@ -114,10 +114,10 @@ spec fn Broker.can_subscribe(self, sender: net.Peer, ticket: Ticket, now: Monoto
   @tickets.is_good(ticket, sender, now) and not @is_spent(:subscribing, sender, ticket.stamp, now)
 }
 
-// The numbered session at this address, if the request has its id.
-spec fn Broker.numbered_session(self, sender: net.Peer, request: Request?) -> Subscriber? {
+// The catching-up session at this address, if the request has its id.
+spec fn Broker.catching_up_session(self, sender: net.Peer, request: Request?) -> Subscriber? {
   it = try @roster.subscriber_at(sender)
-  if it.session.is_numbered and request?.id() == it.session.id { it } else { none }
+  if it.session.catches_up and request?.id() == it.session.id { it } else { none }
 }
 
 // At most one datagram goes out, to the sender, and it's neither a bulletin nor an offer.
@@ -159,7 +159,7 @@ pub fn Broker.handle(
       and @roster.tally() == (old @roster).tally().plus(cost_of(result[1..], published.line()))
       and asked is some(:command(ticket, _, _))
       and @is_spent(:publishing, sender, ticket.stamp, MonotonicTime.distant_past())
-    none => @numbered_session(sender, asked) is not none
+    none => @catching_up_session(sender, asked) is not none
       or (is_just_an_answer(result, sender) and @roster.tally() == (old @roster).tally())
   }
 
@@ -169,10 +169,10 @@ pub fn Broker.handle(
     none => identical(@archive, old @archive)
   }
 
-  // A numbered session is sent just what it asks for within its limit, or where its topics stand.
-  // All of that counts as catching up, apart from its acceptance.
+  // A catching-up session is sent just what it asks for within its limit, or where its topics
+  // stand. All of that counts as catching up, apart from its acceptance.
   claim if (old self).bulletin_in(sender, asked, now) is none
-      and @numbered_session(sender, asked) is some(it) {
+      and @catching_up_session(sender, asked) is some(it) {
     before = (old @roster).tally()
     (every each in result { each.to == sender }) and match asked {
       some(:fetch(_, wanted)) => (if (old @roster).is_over_limit(sender, wanted, now) {
@@ -212,17 +212,17 @@ pub fn Broker.handle(
     peer == sender or carries_on((old @roster).subscriber_at(peer), @roster.subscriber_at(peer))
   }
 
-  claim if asked is some(:subscribe(ticket, _) | :subscribe_numbered(ticket, _))
+  claim if asked is some(:subscribe(ticket, _) | :subscribe_to_catch_up(ticket, _))
       and (old self).can_subscribe(sender, ticket, now) {
     @roster.subscriber_at(sender) is none
       or @is_spent(:subscribing, sender, ticket.stamp, MonotonicTime.distant_past())
   }
 
   // Someone without the key can't make the broker send to anyone else. Nor can they make it send
-  // more than they did, unless they have a numbered session's address and id.
+  // more than they did, unless they have a catching-up session's address and id.
   claim if not (old self).is_authorized(sender, asked, now) {
     (result.sum(each => each.notice.size()) <= datagram.size
-        or @numbered_session(sender, asked) is not none)
+        or @catching_up_session(sender, asked) is not none)
       and every each in result { each.to == sender }
   }
 
@@ -265,9 +265,9 @@ inline fn Broker.answer(
 ) -> List<Outgoing> fails Refusal {
   match request {
     :hello(id) => reply(sender, :ticket(@tickets.issue(id, sender, now)))
-    :subscribe(ticket, topics) | :subscribe_numbered(ticket, topics) => {
+    :subscribe(ticket, topics) | :subscribe_to_catch_up(ticket, topics) => {
       @check_ticket(sender, ticket, now)
-      @roster.join(sender, ticket, topics, now, is_numbered: request is :subscribe_numbered(_, _))
+      @roster.join(sender, ticket, topics, now, catches_up: request is :subscribe_to_catch_up(_, _))
       reply(sender, @roster.acceptance(sender, ticket.id, @archive))
     }
     :confirm(id, phrase_count) => {

@@ -31,11 +31,11 @@ fn Broker.ticket_in_a_flood(edit self, sender: net.Peer, id: Id, now: MonotonicT
   ticket_from(edit self, sender, id, now)
 }
 
-// The crew has a numbered session, and then each of its topics has this many bulletins.
+// The crew has a catching-up session, and then each of its topics has this many bulletins.
 fn stocked_broker(topics: Topics, count: Size, now: MonotonicTime) -> Broker {
   var broker = new_broker(now, keep: 100)
   ticket = ticket_from(edit broker, crew_address(), 1, now)
-  _ = broker.ask(crew_address(), :subscribe_numbered(ticket, topics), now)
+  _ = broker.ask(crew_address(), :subscribe_to_catch_up(ticket, topics), now)
   for topic in bulletin.distinct(topics) {
     for _ in 0..count {
       _ = broker.archive.add(Bulletin { topic, text: "calm".bytes }, now)
@@ -129,7 +129,7 @@ test "a keepalive is answered if it has missed a copy that can't still be on its
   start = Clock.monotonic() + 1h
   var broker = new_broker(start - 1h)
   ticket = ticket_from(edit broker, crew_address(), 1, start - round_trip)
-  _ = broker.ask(crew_address(), :subscribe_numbered(ticket, ["wx"]), start)
+  _ = broker.ask(crew_address(), :subscribe_to_catch_up(ticket, ["wx"]), start)
   spent = ticket_from(edit broker, base_address(), 9, start)
   _ = broker.ask(base_address(), signed_bulletin(spent, "wx calm"), start)
 
@@ -144,7 +144,7 @@ test "a keepalive is answered if it has missed a copy that can't still be on its
   expect broker.roster.total().catch_up == 28 + 23
 }
 
-test "a mark means nothing to a session without numbers" {
+test "a mark means nothing to a session that doesn't catch up" {
   now = Clock.monotonic()
   var broker = new_broker(now)
   _ = broker.subscribe(crew_address(), ["wx"], now)
@@ -196,6 +196,6 @@ test "a session may go back 100 times at once and 10 times a second, and forward
 
   // The limit is each session's own.
   ticket = ticket_from(edit broker, base_address(), 1, now)
-  _ = broker.ask(base_address(), :subscribe_numbered(ticket, ["wx"]), now + 1s)
+  _ = broker.ask(base_address(), :subscribe_to_catch_up(ticket, ["wx"]), now + 1s)
   for _ in 0..2 { expect broker.ask(base_address(), again, now + 1s).size == 1 }
 }

@@ -95,7 +95,7 @@ pub type Link {
 // The crew subscribes with its id's one ticket, and confirms only what it has.
 spec fn is_honest(request: Request, tables: Tables, tickets: Map<Id, Ticket>) -> Bool {
   match request {
-    :subscribe(ticket, _) | :subscribe_numbered(ticket, _) => tickets.get(ticket.id) == ticket
+    :subscribe(ticket, _) | :subscribe_to_catch_up(ticket, _) => tickets.get(ticket.id) == ticket
     :confirm(id, count) | :keepalive(id, count, _) =>
       tables.get(id) is some(held) and count <= held.size
     :hello(_) | :fetch(_, _) | :leave(_) => true
@@ -176,7 +176,7 @@ pub fn Link.restart(edit self, take broker: Broker) {
 
 pub fn Link.send_request(edit self) {
   request = @crew.request(@now)
-  if request is :subscribe(ticket, _) | :subscribe_numbered(ticket, _) {
+  if request is :subscribe(ticket, _) | :subscribe_to_catch_up(ticket, _) {
     @tickets[ticket.id] = ticket
   }
 
@@ -192,7 +192,7 @@ pub fn Link.deliver_request(edit self, index: Size) {
   require index < @uplink.size
 
   // This is assumed: a new broker has a new secret, so it refuses the tickets of the last one.
-  if @uplink[index] is :subscribe(ticket, _) | :subscribe_numbered(ticket, _)
+  if @uplink[index] is :subscribe(ticket, _) | :subscribe_to_catch_up(ticket, _)
       and @orphaned.has(ticket.id) {
     return @downlink.push(Sent { notice: :refused(ticket.id, :bad_ticket), published: none })
   }
@@ -215,7 +215,7 @@ fn Link.hand_to_broker(edit self, sender: net.Peer, datagram: [u8]) {
       and packet.read_request(datagram) is some(request)
       and not @foreign.has(request.id()) {
     is_honest(request, @crew.reader.tables, @tickets)
-      and not (request is :subscribe(_, _) | :subscribe_numbered(_, _)
+      and not (request is :subscribe(_, _) | :subscribe_to_catch_up(_, _)
         and @orphaned.has(request.id()))
   }
 

@@ -30,7 +30,7 @@ const first_long_number = 0xffff_ffff
 pub type Request =
   | hello(Id)
   | subscribe(Ticket, Topics)
-  | subscribe_numbered(Ticket, Topics)      // for a session that catches up
+  | subscribe_to_catch_up(Ticket, Topics)
   | confirm(Id, phrase_count: u16)          // This also keeps a session alive.
   | keepalive(Id, phrase_count: u16, Mark)  // A confirmation that also asks if anything was lost.
   | fetch(Id, Wanted)
@@ -73,7 +73,7 @@ pub table Refusal | code: u8 | message: Literal {
 pub fn Request.id(self) -> Id {
   match self {
     :hello(id) | :confirm(id, _) | :keepalive(id, _, _) | :fetch(id, _) | :leave(id) => id
-    :subscribe(ticket, _) | :subscribe_numbered(ticket, _) | :command(ticket, _, _) => ticket.id
+    :subscribe(ticket, _) | :subscribe_to_catch_up(ticket, _) | :command(ticket, _, _) => ticket.id
   }
 }
 
@@ -84,7 +84,7 @@ pub fn Request.encode(self) -> List<u8> {
       put_header(edit out, 'H', id)
       out.grow_to(hello_size, 0)
     }
-    :subscribe(ticket, topics) | :subscribe_numbered(ticket, topics) => {
+    :subscribe(ticket, topics) | :subscribe_to_catch_up(ticket, topics) => {
       put_ticket(edit out, if self is :subscribe(_, _) { 'S' } else { 'N' }, ticket)
       out.extend(topics.join(" "))
     }
@@ -116,7 +116,7 @@ pub fn read_request(datagram: [u8]) -> Request? {
     'S' => :subscribe(try read_ticket(datagram), try bulletin.read_topics(datagram[ticket_end..]))
     'N' => {
       ticket = try read_ticket(datagram)
-      :subscribe_numbered(ticket, try bulletin.read_topics(datagram[ticket_end..]))
+      :subscribe_to_catch_up(ticket, try bulletin.read_topics(datagram[ticket_end..]))
     }
     'K' if datagram.size == confirm_size => {
       :confirm(try read_id(datagram), try datagram.be16(header_size))
@@ -245,9 +245,9 @@ pub proof fn request_reads_back(request: Request) {
     read is :subscribe(same, _) and same == ticket
   }
 
-  claim if request is :subscribe_numbered(ticket, _)
+  claim if request is :subscribe_to_catch_up(ticket, _)
       and read_request(request.encode()) is some(read) {
-    read is :subscribe_numbered(same, _) and same == ticket
+    read is :subscribe_to_catch_up(same, _) and same == ticket
   }
 }
 

@@ -95,9 +95,9 @@ spec fn is_due(notice: Notice, to: Subscriber?, topic: Topic, number: Int, line:
   topics.has(topic) and (is_right or session.is_offering(notice))
 }
 
-// The notice tells a numbered session where its own topics stand.
+// The notice tells a catching-up session where its own topics stand.
 pub spec fn Subscriber.is_standing(self, notice: Notice, archive: Archive) -> Bool {
-  @session.is_numbered
+  @session.catches_up
     and notice is :standing(id, standing)
     and id == @session.id
     and archive.is_standing(standing, @topics)
@@ -140,17 +140,17 @@ pub spec fn carries_on(was: Subscriber?, now: Subscriber?) -> Bool {
   now is some(after)
     and after.topics == before.topics
     and after.session.id == before.session.id
-    and after.session.is_numbered == before.session.is_numbered
+    and after.session.catches_up == before.session.catches_up
     and after.session.confirmed.phrases == before.session.confirmed.phrases
     and before.session.table().is_prefix_of(after.session.table())
 }
 
 // The session has just started.
-pub spec fn is_new(subscriber: Subscriber?, id: Id, topics: Topics, is_numbered: Bool) -> Bool {
+pub spec fn is_new(subscriber: Subscriber?, id: Id, topics: Topics, catches_up: Bool) -> Bool {
   subscriber is some(it)
     and it.topics == topics
     and it.session.id == id
-    and it.session.is_numbered == is_numbered
+    and it.session.catches_up == catches_up
     and it.session.table().is_empty()
 }
 
@@ -159,7 +159,7 @@ pub spec fn has_confirmed(was: Subscriber, now: Subscriber?) -> Bool {
   now is some(after)
     and after.topics == was.topics
     and after.session.id == was.session.id
-    and after.session.is_numbered == was.session.is_numbered
+    and after.session.catches_up == was.session.catches_up
     and after.session.confirmed.phrases == was.session.table()
     and after.session.offered.is_empty()
 }
@@ -221,14 +221,14 @@ pub fn Roster.join(
   ticket: Ticket,
   topics: Topics,
   now: MonotonicTime,
-  is_numbered: Bool = false,
+  catches_up: Bool = false,
 ) fails Refusal {
   spec is_used = (old self).stamp_at(peer) is some(stamp) and ticket.stamp <= stamp
   claim @differs_only_at(old self, peer)
   claim if is_used or fails {
     identical(self, old self)
   } else {
-    @stamp_at(peer) == ticket.stamp and is_new(@subscriber_at(peer), ticket.id, topics, is_numbered)
+    @stamp_at(peer) == ticket.stamp and is_new(@subscriber_at(peer), ticket.id, topics, catches_up)
   }
 
   claim if not is_used and (old self).stamp_at(peer) is not none { succeeds }
@@ -245,7 +245,7 @@ pub fn Roster.join(
   @end_session(peer)
   subscriber = Subscriber {
     topics,
-    session: Session.new(ticket.id, header_size(address), is_numbered),
+    session: Session.new(ticket.id, header_size(address), catches_up),
   }
 
   @seats[peer] = Seat {
@@ -260,16 +260,16 @@ pub fn Roster.join(
 
 pub fn Roster.session_id(self, peer: net.Peer) -> Id? { @seats.get(peer)?.subscriber?.session.id }
 
-// What tells a subscriber that it has its session. A numbered one has to know where its topics
-// stand.
+// What tells a subscriber that it has its session. One that catches up has to know where its
+// topics stand.
 pub fn Roster.acceptance(self, peer: net.Peer, id: Id, archive: Archive) -> Notice {
-  claim if @subscriber_at(peer) is some(it) and it.session.id == id and it.session.is_numbered {
+  claim if @subscriber_at(peer) is some(it) and it.session.id == id and it.session.catches_up {
     it.is_standing(result, archive)
   } else {
     result == :accepted(id)
   }
 
-  if @seats.get(peer)?.subscriber is some(it) and it.session.id == id and it.session.is_numbered {
+  if @seats.get(peer)?.subscriber is some(it) and it.session.id == id and it.session.catches_up {
     return :standing(id, archive.standing(it.topics))
   }
 
@@ -360,7 +360,7 @@ fn send(
   if session.offer_due(now) is some(notice) { outgoing.push(Outgoing { to, notice }) }
 }
 
-// Tells a numbered session where its topics stand, if its keepalive shows that it has missed a
+// Tells a catching-up session where its topics stand, if its keepalive shows that it has missed a
 // copy.
 pub fn Roster.check_mark(
   edit self,
@@ -380,7 +380,7 @@ pub fn Roster.check_mark(
   edit seat = @seats.get(peer) else return []
   since = now - progress.transit_time(round_trip: tickets.age(seat.stamp, seat.joined))
   edit subscriber = seat.subscriber else return []
-  if not subscriber.session.is_numbered or archive.had_mark(subscriber.topics, mark, since) {
+  if not subscriber.session.catches_up or archive.had_mark(subscriber.topics, mark, since) {
     return []
   }
 
@@ -389,7 +389,7 @@ pub fn Roster.check_mark(
   [Outgoing { to: peer, notice }]
 }
 
-// Answers a numbered session's request for bulletins, or just counts it if it's over the limit.
+// Answers a catching-up session's request for bulletins, or just counts it if it's over the limit.
 pub fn Roster.fetch(
   edit self,
   peer: net.Peer,
@@ -400,7 +400,7 @@ pub fn Roster.fetch(
 ) -> List<Outgoing> fails Refusal {
   spec was = (old self).subscriber_at(peer)
   claim @differs_only_at(old self, peer) and carries_on(was, @subscriber_at(peer))
-  claim succeeds == (was is some(it) and it.session.id == id and it.session.is_numbered)
+  claim succeeds == (was is some(it) and it.session.id == id and it.session.catches_up)
   claim if fails { identical(self, old self) }
   claim if succeeds {
     @subscriber_at(peer) is some(it)
@@ -415,7 +415,7 @@ pub fn Roster.fetch(
 
   edit seat = @seats.get(peer) else fail :no_session
   edit subscriber = seat.subscriber else fail :no_session
-  if subscriber.session.id != id or not subscriber.session.is_numbered { fail :no_session }
+  if subscriber.session.id != id or not subscriber.session.catches_up { fail :no_session }
 
   subscriber.session.count_catch_up(packet.fetch_size)
   topic = subscriber.topics.get(Int(wanted.topic)) else return []
@@ -435,7 +435,7 @@ fn count_answer(edit session: Session, outgoing: [Outgoing]) {
 
 // Returns a copy of each wanted bulletin that's kept. If any are gone, a standing first says so.
 fn Subscriber.look_up(self, to: net.Peer, wanted: Wanted, archive: Archive) -> List<Outgoing> {
-  proved require @session.is_numbered
+  proved require @session.catches_up
   claim @is_answer(result, wanted, archive) and every each in result { each.to == to }
 
   topic = @topics.get(Int(wanted.topic)) else return []

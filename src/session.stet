@@ -21,7 +21,7 @@ pub type Session {
   pub readonly offered: List<Phrase> = [],
   pub readonly savings: Savings = Savings {},
   pub readonly header_size: u8,
-  pub readonly is_numbered: Bool,  // Its copies have numbers, so that it can catch up.
+  pub readonly catches_up: Bool,  // Its copies have numbers, and it may fetch.
   learner: Learner,
   patience: Duration = first_patience,
   next_offer: MonotonicTime = MonotonicTime.distant_past(),
@@ -32,36 +32,36 @@ pub type Session {
   // A code is never given a new meaning, even if it was only offered.
   claim every method { @id == old @id and (old self).table().is_prefix_of(@table()) }
   claim every method {
-    @header_size == old @header_size and @is_numbered == old @is_numbered
+    @header_size == old @header_size and @catches_up == old @catches_up
   }
 
 pub spec fn Session.table(self) -> [Phrase] { @confirmed.phrases + @offered }
 
 // The copy means exactly the line, to the reader of this session, by the confirmed phrases alone.
-// It has the bulletin's number just if the session is numbered.
+// It has the bulletin's number just if the session catches up.
 pub spec fn Session.means(self, notice: Notice, number: Int, line: [u8]) -> Bool {
   phrases = @confirmed.phrases
   match notice {
-    :plain(sent) => not @is_numbered and sent == line
-    :coded(to, spelled) => not @is_numbered and to == @id and meaning(phrases, spelled) == line
+    :plain(sent) => not @catches_up and sent == line
+    :coded(to, spelled) => not @catches_up and to == @id and meaning(phrases, spelled) == line
     :numbered_plain(to, label, sent) =>
-      @is_numbered and to == @id and label == number and sent == line
+      @catches_up and to == @id and label == number and sent == line
     :numbered_coded(to, label, spelled) =>
-      @is_numbered and to == @id and label == number and meaning(phrases, spelled) == line
+      @catches_up and to == @id and label == number and meaning(phrases, spelled) == line
     else => false
   }
 }
 
 // The copy is no longer than the plain form, or than any other that the subscriber could read.
 pub spec fn Session.is_shortest(self, notice: Notice, number: Int, line: [u8]) -> Bool {
-  coded_header = if @is_numbered { numbered_header(number) } else { 5 }
+  coded_header = if @catches_up { numbered_header(number) } else { 5 }
   notice.size() <= @plain_size(number, line) and every other: List<u8> {
     if meaning(@confirmed.phrases, other) == line { notice.size() <= coded_header + other.size }
   }
 }
 
 pub spec fn Session.plain_size(self, number: Int, line: [u8]) -> Int {
-  line.size + if @is_numbered { numbered_header(number) } else { 1 }
+  line.size + if @catches_up { numbered_header(number) } else { 1 }
 }
 
 pub spec fn numbered_header(number: Int) -> Int {
@@ -72,7 +72,7 @@ pub spec fn numbered_header(number: Int) -> Int {
 pub spec fn Session.is_as_taught(self, was: Session) -> Bool {
   @id == was.id
     and @header_size == was.header_size
-    and @is_numbered == was.is_numbered
+    and @catches_up == was.catches_up
     and @confirmed.phrases == was.confirmed.phrases
     and @offered == was.offered
 }
@@ -85,11 +85,11 @@ pub spec fn Session.is_offering(self, notice: Notice) -> Bool {
 }
 
 // `header_size` is what IP and UDP add to each datagram.
-pub fn Session.new(id: Id, header_size: u8, is_numbered: Bool = false) -> Session {
-  claim result.id == id and result.header_size == header_size and result.is_numbered == is_numbered
+pub fn Session.new(id: Id, header_size: u8, catches_up: Bool = false) -> Session {
+  claim result.id == id and result.header_size == header_size and result.catches_up == catches_up
   claim result.table().is_empty() and result.savings == Savings {}
 
-  Session { id, confirmed: Phrasebook.new(), header_size, is_numbered, learner: Learner.new() }
+  Session { id, confirmed: Phrasebook.new(), header_size, catches_up, learner: Learner.new() }
 }
 
 // Returns this subscriber's copy of a bulletin.
@@ -138,7 +138,7 @@ fn shorter(take plain: Notice, take coded: Notice) -> Notice {
 
 // Returns a copy's plain form and its coded one.
 fn Session.forms(self, number: Number, line: [u8], spelled: [u8]) -> (Notice, Notice) {
-  if not @is_numbered { return (:plain(line), :coded(@id, spelled)) }
+  if not @catches_up { return (:plain(line), :coded(@id, spelled)) }
   (:numbered_plain(@id, number, line), :numbered_coded(@id, number, spelled))
 }
 

@@ -33,8 +33,8 @@ test "a copy is plain unless coding makes it shorter" {
   expect session.copy_of(0, concat([warning, "\u{e}".repeat(72)])) is :plain(_)
 }
 
-test "a numbered session's copies go by its own forms, which both have its id" {
-  var session = Session.new(7, header_size: 28, is_numbered: true)
+test "a catching-up session's copies go by its own forms, which both have its id" {
+  var session = Session.new(7, header_size: 28, catches_up: true)
   for number in 0..3 {
     expect session.copy_of(number, warning) == :numbered_plain(7, number, warning.bytes)
   }

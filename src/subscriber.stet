@@ -164,7 +164,7 @@ pub fn Subscriber.request(edit self, now: MonotonicTime) -> Request {
   match @phase {
     :greeting => :hello(@id)
     :joining(ticket) if @inbox is none => :subscribe(ticket, @topics)
-    :joining(ticket) => :subscribe_numbered(ticket, @topics)
+    :joining(ticket) => :subscribe_to_catch_up(ticket, @topics)
     :joined => @confirmation(now)
   }
 }
@@ -270,7 +270,7 @@ pub fn Subscriber.receive(edit self, notice: Notice, now: MonotonicTime) -> List
   none
 }
 
-// A numbered session's first standing is its acceptance.
+// A catching-up session's first standing is its acceptance.
 fn Subscriber.note_standing(edit self, standing: Standing, now: MonotonicTime) {
   edit inbox = @inbox else return
   if standing.extents.size != inbox.topics.size { return }

@@ -198,10 +198,10 @@ test "on a link that answers within a second, a gap that there's room for is ask
 
 test "whenever the crew is stopped, it says goodbye for the session that the broker has" (
   seed: u64,
-  is_catching_up: Bool,
+  catches_up: Bool,
 ) {
   var rng = random.new(seed), trek = new_trek(seed, Pipe { delay: rng.below(5000) * 1ms })
-  if not is_catching_up { trek.crew = Subscriber.new(all_topics, 5m) }
+  if not catches_up { trek.crew = Subscriber.new(all_topics, 5m) }
   for _ in 0..30 {
     trek.percent_lost = [0, 50, 80, 100][rng.below(4)]
     end = trek.now + [5s, 2m, 15m, 35m][rng.below(4)]

@@ -18,7 +18,7 @@ def forecast():
 class Stranger(Crew):
     # It confirms every offer that 300 forecasts bring.
     def __init__(self):
-        super().__init__(b"wx", is_catching_up=True)
+        super().__init__(b"wx", catches_up=True)
         base = connect()
         for _ in range(300):
             publish(base, b"wx " + forecast())

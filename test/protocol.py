@@ -69,9 +69,9 @@ def publish(client, line):
 
 # A session that the script holds with the real broker. `answer` is what its request brought.
 class Crew:
-    def __init__(self, topics, host=LOOPBACK, is_catching_up=False):
+    def __init__(self, topics, host=LOOPBACK, catches_up=False):
         self.client, self.id, self.table = connect(host), os.urandom(4), []
-        self.request = (b"N" if is_catching_up else b"S") + get_ticket(self.client, self.id) + topics
+        self.request = (b"N" if catches_up else b"S") + get_ticket(self.client, self.id) + topics
         self.client.send(self.request)
         self.answer = self.receive()
 

@@ -5,7 +5,7 @@ import ../archive { Extent, Standing }
 import ../main { with_broker }
 import ../packet { Notice }
 import ../testing/clients {
-  broker_option, publish, report, start_subscriber, subscribe_numbered, wx,
+  broker_option, publish, report, start_subscriber, subscribe_to_catch_up, wx,
 }
 import ../testing/fixtures { warning }
 import ../testing/relay { lose_acceptance, start_relay }
@@ -144,7 +144,7 @@ test "whatever the network does, crews that catch up at the same time each read 
     })
 
     wait(3m)
-    count = subscribe_numbered("ann", 1, ["wx"]).extents[0].count
+    count = subscribe_to_catch_up("ann", 1, ["wx"]).extents[0].count
     for crew in crews { expect crew.stdout() == "{wx(1, count).join("\n")}\n" }
   })
 }
@@ -167,10 +167,10 @@ test "a crew begins each topic with its latest kept bulletins, and goes on with 
 test "a crew whose acceptance is lost isn't subscribed by an offer, and keeps the copies that came" {
   with_broker(() => {
     ann = start_client("subscribe", "--catch-up 1 wx")
-    ticket = give_ticket(next_request(), is_catching_up: true)
+    ticket = give_ticket(next_request(), catches_up: true)
     id = ticket.id
     expect next_request(:numbered_plain(id, 0, "wx calm".bytes), within: 100ms) is none
-    expect next_request(:offer(id, 0, ["wx calm".bytes])) == :subscribe_numbered(ticket, ["wx"])
+    expect next_request(:offer(id, 0, ["wx calm".bytes])) == :subscribe_to_catch_up(ticket, ["wx"])
     expect ann.stderr() == ""
 
     // The others are left over from a run of the subscriber that didn't catch up, or are damaged.

@@ -5,7 +5,7 @@ import ../main { with_broker }
 import ../packet { Notice, Request, Wanted }
 import ../testing/clients {
   ask, broker_option, exchange, publish, received, received_text, report, subscribe,
-  subscribe_numbered,
+  subscribe_to_catch_up,
 }
 import ../testing/fixtures { warning }
 import ../testing/relay { start_relay }
@@ -19,10 +19,10 @@ fn expect_answer(client: Str, request: Request, notices: [Notice]) {
     == notices.map(notice => notice.encode())
 }
 
-test "a numbered session is told where its topics stand, and its copies have numbers" {
+test "a catching-up session is told where its topics stand, and its copies have numbers" {
   with_broker(["--keep", "2"], () => {
     for text in ["calm", "snow", "gale"] { publish("weather {text}") }
-    expect subscribe_numbered("ann", 1, ["route", "weather"]).extents
+    expect subscribe_to_catch_up("ann", 1, ["route", "weather"]).extents
       == [Extent {}, Extent { count: 3, kept: 2 }]
     _ = subscribe("bob", 2)
 
@@ -35,15 +35,15 @@ test "a numbered session is told where its topics stand, and its copies have num
 
 test "a broker keeps 100 bulletins by default, and each start of it has a run of its own" {
   with_broker(() => {
-    first = subscribe_numbered("ann", 1)
+    first = subscribe_to_catch_up("ann", 1)
     expect run_command("publish {broker_option} weather", input: "calm\n".repeat(101)).exit_code
       == 0
-    expect subscribe_numbered("bob", 2)
+    expect subscribe_to_catch_up("bob", 2)
       == Standing { run: first.run, extents: [Extent { count: 101, kept: 100 }] }
 
     kill()
     start([])
-    second = subscribe_numbered("bob", 3)
+    second = subscribe_to_catch_up("bob", 3)
     expect second.run != first.run and second.extents == [Extent {}]
   })
 }
@@ -51,7 +51,7 @@ test "a broker keeps 100 bulletins by default, and each start of it has a run of
 test "a fetch brings what's kept, says what's gone, and counts only as catching up" {
   with_broker(["--keep", "2"], () => {
     for text in ["calm", "snow", "gale"] { publish("weather {text}") }
-    standing = Notice.standing(1, subscribe_numbered("ann", 1, ["route", "weather"]))
+    standing = Notice.standing(1, subscribe_to_catch_up("ann", 1, ["route", "weather"]))
     snow = Notice.numbered_plain(1, 1, "weather snow".bytes)
     gale = Notice.numbered_plain(1, 2, "weather gale".bytes)
     expect_answer("ann", :fetch(1, Wanted { topic: 1, first: 1, count: 1 }), [snow])
@@ -70,7 +70,7 @@ test "a fetch brings what's kept, says what's gone, and counts only as catching 
 
 test "a fetched bulletin is spelled from the codes that are confirmed by then" {
   with_broker(() => {
-    _ = subscribe_numbered("ann", 1)
+    _ = subscribe_to_catch_up("ann", 1)
     for _ in 0..3 { publish("weather {warning}") }
     expect received("ann").map(datagram => datagram[0]) == ['n', 'n', 'n', 'o']
 
@@ -102,7 +102,7 @@ test "fetched bulletins teach no phrases" {
 test "fetching doesn't keep a session alive" {
   with_broker(() => {
     publish("wx calm")
-    _ = subscribe_numbered("ann", 1, ["wx"])
+    _ = subscribe_to_catch_up("ann", 1, ["wx"])
     request = Request.fetch(1, Wanted { topic: 0, first: 0, count: 1 })
     wait(29m)
     expect_answer("ann", request, [:numbered_plain(1, 0, "wx calm".bytes)])
@@ -111,10 +111,10 @@ test "fetching doesn't keep a session alive" {
   })
 }
 
-test "only a numbered session can fetch, from its own address, and no more than 8" {
+test "only a catching-up session can fetch, from its own address, and no more than 8" {
   with_broker(() => {
     publish("weather calm")
-    _ = subscribe_numbered("ann", 1)
+    _ = subscribe_to_catch_up("ann", 1)
     _ = subscribe("bob", 2)
     wanted = Wanted { topic: 0, first: 0, count: 8 }
     for (client, id) in [("ann", u32(2)), ("bob", 1), ("bob", 2), ("base", 1)] {

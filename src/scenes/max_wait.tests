@@ -155,9 +155,9 @@ test "an overdue copy that came before its session's acceptance is printed when 
 
   with_broker(() => {
     crew = start_client("subscribe", "--catch-up 0 --max-wait 2s wx", has_terminal: true)
-    first = give_ticket(next_request(), is_catching_up: true).id
+    first = give_ticket(next_request(), catches_up: true).id
     _ = next_request(:standing(first, Standing { run: 7, extents: [Extent { count: 2, kept: 2 }] }))
-    id = give_ticket(next_request(:refused(first, :no_session)), is_catching_up: true).id
+    id = give_ticket(next_request(:refused(first, :no_session)), catches_up: true).id
     _ = next_request(:numbered_plain(id, 3, "wx gale".bytes), within: 100ms)
     wait(5s)
     _ = received("broker")

@@ -42,9 +42,9 @@ pub fn subscribe(client: Str, id: Id, topic: Topic = "weather") -> Request {
 }
 
 // Starts a session that can catch up, and returns where its topics stand.
-pub fn subscribe_numbered(client: Str, id: Id, topics: Topics = ["weather"]) -> Standing {
+pub fn subscribe_to_catch_up(client: Str, id: Id, topics: Topics = ["weather"]) -> Standing {
   some(:standing(to, standing)) =
-    ask(client, :subscribe_numbered(get_ticket(client, id), topics)) else panic("not accepted")
+    ask(client, :subscribe_to_catch_up(get_ticket(client, id), topics)) else panic("not accepted")
   expect to == id
   standing
 }

@@ -21,9 +21,9 @@ pub fn ticket_for(hello: Request?) -> Ticket {
 }
 
 // Answers the hello of a subscriber to `wx`, which has to ask for its session with that ticket.
-pub fn give_ticket(hello: Request?, is_catching_up: Bool = false) -> Ticket {
+pub fn give_ticket(hello: Request?, catches_up: Bool = false) -> Ticket {
   ticket = ticket_for(hello)
   expect next_request(:ticket(ticket))
-    == if is_catching_up { :subscribe_numbered(ticket, ["wx"]) } else { :subscribe(ticket, ["wx"]) }
+    == if catches_up { :subscribe_to_catch_up(ticket, ["wx"]) } else { :subscribe(ticket, ["wx"]) }
   ticket
 }
