@@ -3,7 +3,7 @@ import net
 import ./archive { Archive }
 import ./bulletin { Bulletin }
 import ./packet { Notice, Outgoing, Refusal, Request }
-import ./roster { Roster, Subscriber, bytes_of, carries_on, cost_of, has_confirmed, is_new }
+import ./roster { Roster, Subscription, bytes_of, carries_on, cost_of, has_confirmed, is_new }
 import ./signing { SharedKey }
 import ./ticket { Issuer, Ticket }
 
@@ -90,9 +90,9 @@ pub spec fn Broker.allows(
   sender: net.Peer,
   request: Request?,
   now: MonotonicTime,
-  next: Subscriber?,
+  next: Subscription?,
 ) -> Bool {
-  current = @roster.subscriber_at(sender)
+  current = @roster.subscription_at(sender)
   match request {
     // A newcomer may find no room.
     some(:subscribe(ticket, topics) | :subscribe_to_catch_up(ticket, topics))
@@ -115,8 +115,8 @@ spec fn Broker.can_subscribe(self, sender: net.Peer, ticket: Ticket, now: Monoto
 }
 
 // The catching-up session at this address, if the request has its id.
-spec fn Broker.catching_up_session(self, sender: net.Peer, request: Request?) -> Subscriber? {
-  it = try @roster.subscriber_at(sender)
+spec fn Broker.catching_up_session(self, sender: net.Peer, request: Request?) -> Subscription? {
+  it = try @roster.subscription_at(sender)
   if it.session.catches_up and request?.id() == it.session.id { it } else { none }
 }
 
@@ -127,7 +127,7 @@ spec fn is_just_an_answer(sent: [Outgoing], sender: net.Peer) -> Bool {
   }
 }
 
-spec fn is_just_a_standing(sent: [Outgoing], to: Subscriber, archive: Archive) -> Bool {
+spec fn is_just_a_standing(sent: [Outgoing], to: Subscription, archive: Archive) -> Bool {
   sent.size == 1 and to.is_standing(sent[0].notice, archive)
 }
 
@@ -207,14 +207,14 @@ pub fn Broker.handle(
 
   // Only a subscriber's own requests start, confirm or end its session. Starting it spends a
   // ticket.
-  claim (old self).allows(sender, asked, now, next: @roster.subscriber_at(sender))
+  claim (old self).allows(sender, asked, now, next: @roster.subscription_at(sender))
   claim every peer: net.Peer {
-    peer == sender or carries_on((old @roster).subscriber_at(peer), @roster.subscriber_at(peer))
+    peer == sender or carries_on((old @roster).subscription_at(peer), @roster.subscription_at(peer))
   }
 
   claim if asked is some(:subscribe(ticket, _) | :subscribe_to_catch_up(ticket, _))
       and (old self).can_subscribe(sender, ticket, now) {
-    @roster.subscriber_at(sender) is none
+    @roster.subscription_at(sender) is none
       or @is_spent(:subscribing, sender, ticket.stamp, MonotonicTime.distant_past())
   }
 
@@ -237,8 +237,8 @@ pub fn Broker.expire(edit self, now: MonotonicTime) {
   claim @keeps_spent(old self, from: now)
   claim @roster.tally() == (old @roster).tally()
   claim every peer: net.Peer {
-    @roster.subscriber_at(peer) is none
-      or carries_on((old @roster).subscriber_at(peer), @roster.subscriber_at(peer))
+    @roster.subscription_at(peer) is none
+      or carries_on((old @roster).subscription_at(peer), @roster.subscription_at(peer))
   }
 
   @roster.expire(@tickets, now)

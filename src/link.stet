@@ -42,12 +42,13 @@ pub type Link {
   pub readonly met: Set<Run> = Set(),        // the runs that it has begun to catch up with
 }
   // The crew has every phrase that the broker may use, and only those that it offered.
-  claim if @broker.roster.subscriber_at(@address) is some(it) and not @foreign.has(it.session.id) {
-    @started.has(it.session.id)
-      and @crew.reader.tables.get(it.session.id) is some(held)
-      and it.session.confirmed.phrases.is_prefix_of(held)
-      and held.is_prefix_of(it.session.table())
-  }
+  claim if @broker.roster.subscription_at(@address) is some(it)
+      and not @foreign.has(it.session.id) {
+        @started.has(it.session.id)
+          and @crew.reader.tables.get(it.session.id) is some(held)
+          and it.session.confirmed.phrases.is_prefix_of(held)
+          and held.is_prefix_of(it.session.table())
+      }
 
   // An id has one ticket, which its session spends. So it never stands for a second table.
   claim every id, _ in @tickets { @crew.reader.tables.has(id) }
@@ -65,15 +66,16 @@ pub type Link {
   claim every request in @uplink { is_honest(request, @crew.reader.tables, @tickets) }
   claim every sent in @downlink { is_readable(sent, @crew.reader.tables, @foreign) }
   claim every sent in @downlink {
-    is_consistent(sent.notice, @broker.roster.subscriber_at(@address), @started, @foreign)
+    is_consistent(sent.notice, @broker.roster.subscription_at(@address), @started, @foreign)
   }
 
   // A session belongs to one run of the broker, and so do the numbers in its copies.
   claim @archives.get(@broker.archive.run) is some(it) and identical(it, @broker.archive)
   claim every id, run in @runs { @started.has(id) and @archives.has(run) }
-  claim if @broker.roster.subscriber_at(@address) is some(it) and not @foreign.has(it.session.id) {
-    @runs.get(it.session.id) == @broker.archive.run
-  }
+  claim if @broker.roster.subscription_at(@address) is some(it)
+      and not @foreign.has(it.session.id) {
+        @runs.get(it.session.id) == @broker.archive.run
+      }
   claim every sent in @downlink {
     is_true(sent.notice, @crew.reader.tables, @runs, @archives, @foreign)
   }
@@ -118,7 +120,7 @@ spec fn is_readable(sent: Sent, tables: Tables, foreign: Set<Id>) -> Bool {
 // An offer is a part of its session's table, if that session is still going.
 spec fn is_consistent(
   notice: Notice,
-  current: roster.Subscriber?,
+  current: roster.Subscription?,
   started: Set<Id>,
   foreign: Set<Id>,
 ) -> Bool {
@@ -143,7 +145,9 @@ pub fn open(
   catch_up: Depth? = none,
   max_wait: MaxWait? = none,
 ) -> Link {
-  proved require if broker.roster.subscriber_at(address) is some(it) { foreign.has(it.session.id) }
+  proved require if broker.roster.subscription_at(address) is some(it) {
+    foreign.has(it.session.id)
+  }
 
   archives = Map.of_pairs([(broker.archive.run, broker.archive)])
   Link {
@@ -166,7 +170,7 @@ pub fn Link.expire(edit self) { @broker.expire(@now) }
 
 // The broker stops or crashes, and another takes its place.
 pub fn Link.restart(edit self, take broker: Broker) {
-  proved require broker.roster.subscriber_at(@address) is none
+  proved require broker.roster.subscription_at(@address) is none
   proved require not @archives.has(broker.archive.run)
 
   @archives[broker.archive.run] = broker.archive
@@ -228,7 +232,7 @@ fn Link.hand_to_broker(edit self, sender: net.Peer, datagram: [u8]) {
 
   @archives[@broker.archive.run] = @broker.archive
 
-  spec current = @broker.roster.subscriber_at(@address)
+  spec current = @broker.roster.subscription_at(@address)
   spec tables = @crew.reader.tables
   prove if current is some(it) and not @foreign.has(it.session.id) {
     tables.get(it.session.id) is some(held)
@@ -272,7 +276,7 @@ fn Link.hand_to_broker(edit self, sender: net.Peer, datagram: [u8]) {
 }
 
 // A copy or an offer belongs to the session that the crew's address has now.
-spec fn is_due(notice: Notice, current: roster.Subscriber?, line: List<u8>?) -> Bool {
+spec fn is_due(notice: Notice, current: roster.Subscription?, line: List<u8>?) -> Bool {
   match notice {
     :plain(_) | :coded(_, _) =>
       current is some(it) and line is some(text) and it.session.means(notice, 0, text)
@@ -360,7 +364,7 @@ pub fn Link.deliver_stray(edit self, notice: Notice) -> List<u8>? {
 fn Link.hand_to_crew(edit self, notice: Notice) -> List<u8>? {
   proved require notice is not :offer(_, _, _)
     or (notice is :offer(id, _, _) and id != @crew.id)
-    or is_consistent(notice, @broker.roster.subscriber_at(@address), @started, @foreign)
+    or is_consistent(notice, @broker.roster.subscription_at(@address), @started, @foreign)
   proved require is_true(notice, @crew.reader.tables, @runs, @archives, @foreign)
   claim result == if old @crew.inbox is none { (old @crew.reader).line_in(notice) } else { none }
   claim if has_own_ids(@crew.reader.tables, @foreign) {

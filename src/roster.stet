@@ -18,7 +18,8 @@ const max_line_size = 247
 
 pub data Quota { total: Size, per_network: Size }
 
-pub data Subscriber { topics: Topics, session: Session }
+// What the broker holds for one subscriber.
+pub data Subscription { topics: Topics, session: Session }
 
 // A seat outlasts its session until the ticket has expired. Otherwise a late copy of the request
 // could start the same session again.
@@ -27,7 +28,7 @@ type Seat {
   network: addr.Addr,
   joined: MonotonicTime,
   expires: MonotonicTime,
-  subscriber: Subscriber?,
+  subscription: Subscription?,
   allowance: Allowance,
 }
 
@@ -37,7 +38,7 @@ pub type Roster {
   past: Savings = Savings {},  // of the sessions that have ended
 }
   claim every peer, seat in @seats {
-    if seat.subscriber is some(subscriber) { subscriber.session.header_size == headers(peer) }
+    if seat.subscription is some(subscription) { subscription.session.header_size == headers(peer) }
   }
 
   // Only sending and fetching change the totals, however sessions start and end.
@@ -51,8 +52,8 @@ pub spec fn headers(peer: net.Peer) -> Int {
   8 + if peer.endpoint() is some(endpoint) and endpoint.address is :v4(_) { 20 } else { 40 }
 }
 
-pub spec fn Roster.subscriber_at(self, peer: net.Peer) -> Subscriber? {
-  (try @seats.get(peer)).subscriber
+pub spec fn Roster.subscription_at(self, peer: net.Peer) -> Subscription? {
+  (try @seats.get(peer)).subscription
 }
 
 // The stamp of the latest ticket that an address has subscribed with, if that's still remembered.
@@ -65,7 +66,7 @@ pub spec fn Roster.differs_only_at(self, was: Roster, peer: net.Peer) -> Bool {
 }
 
 pub spec fn Roster.is_reader(self, peer: net.Peer, topic: Topic) -> Bool {
-  @subscriber_at(peer) is some(subscriber) and subscriber.topics.has(topic)
+  @subscription_at(peer) is some(subscription) and subscription.topics.has(topic)
 }
 
 // Each subscriber to the topic is sent one copy of the line, and perhaps its session's offer.
@@ -81,7 +82,7 @@ pub spec fn Roster.is_distribution(
     copies_to(peer, sent) == if @is_reader(peer, topic) { 1 } else { 0 }
   })
     and every each in sent {
-      is_due(each.notice, @subscriber_at(each.to), topic, number, line)
+      is_due(each.notice, @subscription_at(each.to), topic, number, line)
     }
 }
 
@@ -89,14 +90,14 @@ spec fn copies_to(peer: net.Peer, sent: [Outgoing]) -> Int {
   sent.count(each => each.to == peer and is_copy(each.notice))
 }
 
-spec fn is_due(notice: Notice, to: Subscriber?, topic: Topic, number: Int, line: [u8]) -> Bool {
-  some(Subscriber { topics, session }) = to else return false
+spec fn is_due(notice: Notice, to: Subscription?, topic: Topic, number: Int, line: [u8]) -> Bool {
+  some(Subscription { topics, session }) = to else return false
   is_right = session.means(notice, number, line) and session.is_shortest(notice, number, line)
   topics.has(topic) and (is_right or session.is_offering(notice))
 }
 
 // The notice tells a catching-up session where its own topics stand.
-pub spec fn Subscriber.is_standing(self, notice: Notice, archive: Archive) -> Bool {
+pub spec fn Subscription.is_standing(self, notice: Notice, archive: Archive) -> Bool {
   @session.catches_up
     and notice is :standing(id, standing)
     and id == @session.id
@@ -105,7 +106,12 @@ pub spec fn Subscriber.is_standing(self, notice: Notice, archive: Archive) -> Bo
 
 // There's a copy of each wanted bulletin that's still kept, in order, after a standing if any are
 // gone.
-pub spec fn Subscriber.is_answer(self, sent: [Outgoing], wanted: Wanted, archive: Archive) -> Bool {
+pub spec fn Subscription.is_answer(
+  self,
+  sent: [Outgoing],
+  wanted: Wanted,
+  archive: Archive,
+) -> Bool {
   topic = @topics.get(Int(wanted.topic)) else return sent.is_empty()
   history = archive.history(topic)
   first = max(wanted.first, archive.oldest(topic))
@@ -125,7 +131,7 @@ pub spec fn Subscriber.is_answer(self, sent: [Outgoing], wanted: Wanted, archive
 // The session at this address has fetched too much for this request to be answered.
 pub spec fn Roster.is_over_limit(self, peer: net.Peer, wanted: Wanted, now: MonotonicTime) -> Bool {
   @seats.get(peer) is some(seat)
-    and seat.subscriber?.topics.get(Int(wanted.topic)) is some(topic)
+    and seat.subscription?.topics.get(Int(wanted.topic)) is some(topic)
     and seat.allowance.is_exceeded(topic, wanted, now)
 }
 
@@ -135,7 +141,7 @@ pub spec fn bytes_of(sent: [Outgoing]) -> Int {
 }
 
 // It's the same session, or none both times. No more of it is confirmed, but more may be on offer.
-pub spec fn carries_on(was: Subscriber?, now: Subscriber?) -> Bool {
+pub spec fn carries_on(was: Subscription?, now: Subscription?) -> Bool {
   before = was else return now is none
   now is some(after)
     and after.topics == before.topics
@@ -146,8 +152,8 @@ pub spec fn carries_on(was: Subscriber?, now: Subscriber?) -> Bool {
 }
 
 // The session has just started.
-pub spec fn is_new(subscriber: Subscriber?, id: Id, topics: Topics, catches_up: Bool) -> Bool {
-  subscriber is some(it)
+pub spec fn is_new(subscription: Subscription?, id: Id, topics: Topics, catches_up: Bool) -> Bool {
+  subscription is some(it)
     and it.topics == topics
     and it.session.id == id
     and it.session.catches_up == catches_up
@@ -155,7 +161,7 @@ pub spec fn is_new(subscriber: Subscriber?, id: Id, topics: Topics, catches_up: 
 }
 
 // It's the same session, whose whole table is now confirmed.
-pub spec fn has_confirmed(was: Subscriber, now: Subscriber?) -> Bool {
+pub spec fn has_confirmed(was: Subscription, now: Subscription?) -> Bool {
   now is some(after)
     and after.topics == was.topics
     and after.session.id == was.session.id
@@ -169,11 +175,11 @@ pub spec fn Roster.tally(self) -> Tally { @past.tally().plus(tally_of(@seats.val
 
 spec fn tally_of(seats: [Seat]) -> Tally {
   Tally {
-    bulletins: seats.sum(seat => seat.subscriber?.session.savings.bulletins else 0),
-    plain: seats.sum(seat => seat.subscriber?.session.savings.plain else 0),
-    sent: seats.sum(seat => seat.subscriber?.session.savings.sent else 0),
-    teaching: seats.sum(seat => seat.subscriber?.session.savings.teaching else 0),
-    catch_up: seats.sum(seat => seat.subscriber?.session.savings.catch_up else 0),
+    bulletins: seats.sum(seat => seat.subscription?.session.savings.bulletins else 0),
+    plain: seats.sum(seat => seat.subscription?.session.savings.plain else 0),
+    sent: seats.sum(seat => seat.subscription?.session.savings.sent else 0),
+    teaching: seats.sum(seat => seat.subscription?.session.savings.teaching else 0),
+    catch_up: seats.sum(seat => seat.subscription?.session.savings.catch_up else 0),
   }
 }
 
@@ -207,7 +213,7 @@ pub spec fn is_copy(notice: Notice) -> Bool {
 }
 
 pub fn Roster.new(quota: Quota) -> Roster {
-  claim every peer: net.Peer { result.subscriber_at(peer) is none }
+  claim every peer: net.Peer { result.subscription_at(peer) is none }
   claim result.tally() == Savings {}.tally()
 
   Roster { quota }
@@ -228,7 +234,8 @@ pub fn Roster.join(
   claim if is_used or fails {
     identical(self, old self)
   } else {
-    @stamp_at(peer) == ticket.stamp and is_new(@subscriber_at(peer), ticket.id, topics, catches_up)
+    @stamp_at(peer) == ticket.stamp
+      and is_new(@subscription_at(peer), ticket.id, topics, catches_up)
   }
 
   claim if not is_used and (old self).stamp_at(peer) is not none { succeeds }
@@ -236,14 +243,14 @@ pub fn Roster.join(
   address = address_of(peer).address
   network = network_of(address)
   if @seats.get(peer) is some(seat) {
-    if ticket.stamp == seat.stamp and seat.subscriber is not none { return }
+    if ticket.stamp == seat.stamp and seat.subscription is not none { return }
     if ticket.stamp <= seat.stamp { fail :bad_ticket }
   } else if not @has_room(network) {
     fail :full
   }
 
   @end_session(peer)
-  subscriber = Subscriber {
+  subscription = Subscription {
     topics,
     session: Session.new(ticket.id, header_size(address), catches_up),
   }
@@ -253,23 +260,23 @@ pub fn Roster.join(
     network,
     joined: now,
     expires: now + silence_limit,
-    subscriber,
+    subscription,
     allowance: Allowance.new(now),
   }
 }
 
-pub fn Roster.session_id(self, peer: net.Peer) -> Id? { @seats.get(peer)?.subscriber?.session.id }
+pub fn Roster.session_id(self, peer: net.Peer) -> Id? { @seats.get(peer)?.subscription?.session.id }
 
 // What tells a subscriber that it has its session. One that catches up has to know where its
 // topics stand.
 pub fn Roster.acceptance(self, peer: net.Peer, id: Id, archive: Archive) -> Notice {
-  claim if @subscriber_at(peer) is some(it) and it.session.id == id and it.session.catches_up {
+  claim if @subscription_at(peer) is some(it) and it.session.id == id and it.session.catches_up {
     it.is_standing(result, archive)
   } else {
     result == :accepted(id)
   }
 
-  if @seats.get(peer)?.subscriber is some(it) and it.session.id == id and it.session.catches_up {
+  if @seats.get(peer)?.subscription is some(it) and it.session.id == id and it.session.catches_up {
     return :standing(id, archive.standing(it.topics))
   }
 
@@ -279,27 +286,27 @@ pub fn Roster.acceptance(self, peer: net.Peer, id: Id, archive: Archive) -> Noti
 // Takes a confirmation, which also shows that the subscriber is still there.
 pub fn Roster.confirm(edit self, peer: net.Peer, id: Id, phrase_count: u16, now: MonotonicTime)
     fails Refusal {
-  spec was = (old self).subscriber_at(peer)
+  spec was = (old self).subscription_at(peer)
   claim @differs_only_at(old self, peer)
   claim succeeds == (was?.session.id == id)
   claim if fails { identical(self, old self) }
   claim if was is some(it) and it.session.id == id and it.session.table().size == phrase_count {
-    has_confirmed(it, @subscriber_at(peer))
+    has_confirmed(it, @subscription_at(peer))
   } else {
-    carries_on(was, @subscriber_at(peer))
+    carries_on(was, @subscription_at(peer))
   }
 
   edit seat = @seats.get(peer) else fail :no_session
-  edit subscriber = seat.subscriber else fail :no_session
-  if subscriber.session.id != id { fail :no_session }
-  subscriber.session.confirm(phrase_count)
+  edit subscription = seat.subscription else fail :no_session
+  if subscription.session.id != id { fail :no_session }
+  subscription.session.confirm(phrase_count)
   seat.expires = now + silence_limit
 }
 
 pub fn Roster.leave(edit self, peer: net.Peer, id: Id, now: MonotonicTime) {
   claim @differs_only_at(old self, peer)
-  claim if (old self).subscriber_at(peer)?.session.id == id {
-    @subscriber_at(peer) is none
+  claim if (old self).subscription_at(peer)?.session.id == id {
+    @subscription_at(peer) is none
   } else {
     identical(self, old self)
   }
@@ -320,7 +327,7 @@ pub fn Roster.distribute(
   claim @is_distribution(result, topic, number, line)
   claim @tally() == (old self).tally().plus(cost_of(result, line))
   claim every peer: net.Peer {
-    carries_on((old self).subscriber_at(peer), @subscriber_at(peer))
+    carries_on((old self).subscription_at(peer), @subscription_at(peer))
   }
 
   var outgoing = List<Outgoing>()
@@ -332,11 +339,11 @@ pub fn Roster.distribute(
     }
 
     invariant every each in outgoing {
-      not _rest.has(each.to) and is_due(each.notice, @subscriber_at(each.to), topic, number, line)
+      not _rest.has(each.to) and is_due(each.notice, @subscription_at(each.to), topic, number, line)
     }
 
-    if edit seat.subscriber is some(subscriber) and subscriber.topics.has(topic) {
-      send(edit subscriber.session, to, number, line, now, edit outgoing)
+    if edit seat.subscription is some(subscription) and subscription.topics.has(topic) {
+      send(edit subscription.session, to, number, line, now, edit outgoing)
     }
   }
 
@@ -371,21 +378,21 @@ pub fn Roster.check_mark(
   now: MonotonicTime,
 ) -> List<Outgoing> {
   claim @differs_only_at(old self, peer)
-    and carries_on((old self).subscriber_at(peer), @subscriber_at(peer))
+    and carries_on((old self).subscription_at(peer), @subscription_at(peer))
   claim @tally() == (old self).tally().plus_catch_up(bytes_of(result))
   claim result.size <= 1 and every each in result {
-    each.to == peer and @subscriber_at(peer) is some(it) and it.is_standing(each.notice, archive)
+    each.to == peer and @subscription_at(peer) is some(it) and it.is_standing(each.notice, archive)
   }
 
   edit seat = @seats.get(peer) else return []
   since = now - progress.transit_time(round_trip: tickets.age(seat.stamp, seat.joined))
-  edit subscriber = seat.subscriber else return []
-  if not subscriber.session.catches_up or archive.had_mark(subscriber.topics, mark, since) {
+  edit subscription = seat.subscription else return []
+  if not subscription.session.catches_up or archive.had_mark(subscription.topics, mark, since) {
     return []
   }
 
-  notice = Notice.standing(subscriber.session.id, archive.standing(subscriber.topics))
-  subscriber.session.count_catch_up(notice.size())
+  notice = Notice.standing(subscription.session.id, archive.standing(subscription.topics))
+  subscription.session.count_catch_up(notice.size())
   [Outgoing { to: peer, notice }]
 }
 
@@ -398,12 +405,12 @@ pub fn Roster.fetch(
   archive: Archive,
   now: MonotonicTime,
 ) -> List<Outgoing> fails Refusal {
-  spec was = (old self).subscriber_at(peer)
-  claim @differs_only_at(old self, peer) and carries_on(was, @subscriber_at(peer))
+  spec was = (old self).subscription_at(peer)
+  claim @differs_only_at(old self, peer) and carries_on(was, @subscription_at(peer))
   claim succeeds == (was is some(it) and it.session.id == id and it.session.catches_up)
   claim if fails { identical(self, old self) }
   claim if succeeds {
-    @subscriber_at(peer) is some(it)
+    @subscription_at(peer) is some(it)
       and (if (old self).is_over_limit(peer, wanted, now) {
         result.is_empty()
       } else {
@@ -414,14 +421,14 @@ pub fn Roster.fetch(
   }
 
   edit seat = @seats.get(peer) else fail :no_session
-  edit subscriber = seat.subscriber else fail :no_session
-  if subscriber.session.id != id or not subscriber.session.catches_up { fail :no_session }
+  edit subscription = seat.subscription else fail :no_session
+  if subscription.session.id != id or not subscription.session.catches_up { fail :no_session }
 
-  subscriber.session.count_catch_up(packet.fetch_size)
-  topic = subscriber.topics.get(Int(wanted.topic)) else return []
+  subscription.session.count_catch_up(packet.fetch_size)
+  topic = subscription.topics.get(Int(wanted.topic)) else return []
   if not seat.allowance.spend(topic, wanted, archive.count(topic), now) { return [] }
-  outgoing = subscriber.look_up(peer, wanted, archive)
-  count_answer(edit subscriber.session, outgoing)
+  outgoing = subscription.look_up(peer, wanted, archive)
+  count_answer(edit subscription.session, outgoing)
   outgoing
 }
 
@@ -434,7 +441,7 @@ fn count_answer(edit session: Session, outgoing: [Outgoing]) {
 }
 
 // Returns a copy of each wanted bulletin that's kept. If any are gone, a standing first says so.
-fn Subscriber.look_up(self, to: net.Peer, wanted: Wanted, archive: Archive) -> List<Outgoing> {
+fn Subscription.look_up(self, to: net.Peer, wanted: Wanted, archive: Archive) -> List<Outgoing> {
   proved require @session.catches_up
   claim @is_answer(result, wanted, archive) and every each in result { each.to == to }
 
@@ -456,7 +463,8 @@ fn Subscriber.look_up(self, to: net.Peer, wanted: Wanted, archive: Archive) -> L
 
 pub fn Roster.expire(edit self, tickets: Issuer, now: MonotonicTime) {
   claim every peer: net.Peer {
-    @subscriber_at(peer) is none or identical(@subscriber_at(peer), (old self).subscriber_at(peer))
+    @subscription_at(peer) is none
+      or identical(@subscription_at(peer), (old self).subscription_at(peer))
   }
 
   // A ticket is remembered for as long as it could be used.
@@ -474,7 +482,7 @@ pub fn Roster.expire(edit self, tickets: Issuer, now: MonotonicTime) {
 
 // Ends every session, and returns whose they were.
 pub fn Roster.end_all(edit self) -> List<(net.Peer, Id)> {
-  ended = @seats.filter_map((peer, seat) => (peer, try seat.subscriber?.session.id))
+  ended = @seats.filter_map((peer, seat) => (peer, try seat.subscription?.session.id))
   for (peer, _) in ended { @end_session(peer) }
   ended
 }
@@ -485,7 +493,7 @@ pub fn Roster.total(self) -> Savings {
 
   var total = @past
   for _, seat in @seats {
-    if seat.subscriber is some(subscriber) { total.add(subscriber.session.savings) }
+    if seat.subscription is some(subscription) { total.add(subscription.session.savings) }
   }
 
   total
@@ -500,12 +508,12 @@ pub fn Roster.report(self, from: u64) -> Page {
   var text = ""
   for peer in peers {
     seat = @seats[peer]
-    subscriber = seat.subscriber else continue
+    subscription = seat.subscription else continue
     if text.size > packet.max_page_size - 2 * max_line_size {
       return Page { text: text.bytes, next: seat.stamp }
     }
 
-    text.add("{describe(peer, subscriber.session)}\n")
+    text.add("{describe(peer, subscription.session)}\n")
   }
 
   Page { text: "{text}total {@total().summary()}\n".bytes, next: 0 }
@@ -516,12 +524,12 @@ fn Seat.has_lapsed(self, tickets: Issuer, now: MonotonicTime) -> Bool {
 }
 
 fn Roster.end_session(edit self, peer: net.Peer) {
-  claim @differs_only_at(old self, peer) and @subscriber_at(peer) is none
+  claim @differs_only_at(old self, peer) and @subscription_at(peer) is none
 
   edit seat = @seats.get(peer) else return
-  subscriber = seat.subscriber.take() else return
-  @past.add(subscriber.session.savings)
-  Console.print("ended {describe(peer, subscriber.session)}")
+  subscription = seat.subscription.take() else return
+  @past.add(subscription.session.savings)
+  Console.print("ended {describe(peer, subscription.session)}")
 }
 
 fn describe(peer: net.Peer, session: Session) -> Text {
