@@ -10,16 +10,16 @@ const limit = BucketLimit { n: 10, per: 1s, burst: 100 }
 
 pub type Allowance {
   reached: Map<Topic, Size> = Map(),  // how far into each topic the session has been answered
-  repeats: Bucket,
+  going_back: Bucket,                 // what it has left for requests that begin before that
 }
 
 // The request goes back, and the session has done that too often.
 pub spec fn Allowance.is_exceeded(self, topic: Topic, wanted: Wanted, now: MonotonicTime) -> Bool {
-  @reached.get(topic) is some(end) and wanted.first < end and @repeats.remaining(limit, now) == 0
+  @reached.get(topic) is some(end) and wanted.first < end and @going_back.remaining(limit, now) == 0
 }
 
 pub fn Allowance.new(now: MonotonicTime) -> Allowance {
-  Allowance { repeats: Bucket.full(limit, now) }
+  Allowance { going_back: Bucket.full(limit, now) }
 }
 
 // Returns whether to answer a request, on a topic that has had `count` bulletins.
@@ -33,7 +33,7 @@ pub fn Allowance.spend(
   claim result == not (old self).is_exceeded(topic, wanted, now)
 
   edit end = @reached.get_or_insert(topic, 0)
-  if wanted.first < end and @repeats.try_take(limit, now) is :wait(_) { return false }
+  if wanted.first < end and @going_back.try_take(limit, now) is :wait(_) { return false }
   end = max(end, min(wanted.first + wanted.count, count))
   true
 }

@@ -1,6 +1,6 @@
 // The bulletins that the broker keeps. Each topic's are numbered from 0, in the order that they
 // were accepted.
-import ./bulletin { Bulletin, Line, Number, Topic, Topics }
+import ./bulletin { Bulletin, Line, Number, Topic, Topics, topic_of }
 import ./progress { Mark, Recent }
 
 // How many of a topic's latest bulletins to keep, or to begin with.
@@ -30,7 +30,7 @@ pub type Archive {
     shelf.lines.items() == shelf.history[shelf.count - shelf.lines.size..]
   }
   claim every topic, shelf in @shelves {
-    every line in shelf.history { line.cut(' ').0 == topic.bytes }
+    every line in shelf.history { topic_of(line) == topic.bytes }
   }
 
 type Shelf {

@@ -20,6 +20,9 @@ pub type Line = List<u8> where it.size <= max_topic_size + 1 + max_text_size
 
 pub fn Bulletin.line(self) -> Line { concat([@topic, " ", @text]) }
 
+// For claims, the topic that a line begins with.
+pub spec fn topic_of(line: [u8]) -> [u8] { line.cut(' ').0 }
+
 pub fn read(line: [u8]) -> Bulletin? {
   (topic, text) = line.cut(' ')
   Bulletin { topic: try read_topic(topic), text: try Body.of(try text) }

@@ -8,7 +8,7 @@ import ./ticket { Id }
 
 pub type Connection { socket: net.Socket }
 
-pub fn open(broker: settings.Peer) -> Connection {
+pub fn Connection.open(broker: settings.Peer) -> Connection {
   :ok(socket) =
     Udp.connect(broker.host, broker.port) else fail error.other("there's no route to the broker")
   Connection { socket }

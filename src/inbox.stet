@@ -1,7 +1,7 @@
 // All that a subscriber which catches up has heard of, across its sessions and the broker's
 // restarts.
 import ./archive { Depth, Extent, Run, Standing }
-import ./bulletin { Number, Topic, Topics }
+import ./bulletin { Number, Topic, Topics, topic_of }
 import ./progress { Mark }
 import ./ticket { Id }
 import ./track { Event, MaxWait, Track }
@@ -10,6 +10,8 @@ import ./track { Event, MaxWait, Track }
 pub data Series { run: Run, tracks: List<Track> }
 
 pub data Arrival { session: Id, number: Number, line: List<u8>, at: MonotonicTime }
+
+fn Arrival.topic(self) -> [u8] { @line.cut(' ').0 }
 
 pub type Inbox {
   pub readonly topics: Topics,
@@ -57,7 +59,7 @@ pub spec fn Inbox.has_only_added(self, arrivals: [Arrival], was: Inbox) -> Bool 
         (index < was.series.size
             and was.series[index].tracks.get(place)?.waiting.get(number) == line)
           or (index == @series.size - 1
-            and line.cut(' ').0 == track.topic.bytes
+            and topic_of(line) == track.topic.bytes
             and @session is some(session)
             and any it in arrivals {
               it.session == session and it.number == number and it.line == line
@@ -76,7 +78,7 @@ pub spec fn Inbox.has_only_timed(self, arrivals: [Arrival], was: Inbox) -> Bool 
             and was.series[index].tracks.get(place) is some(before)
             and before.waits.has(wait))
           or any it in arrivals {
-            it.line.cut(' ').0 == track.topic.bytes
+            topic_of(it.line) == track.topic.bytes
               and it.number == wait.number
               and it.at == wait.since
           }
@@ -89,7 +91,7 @@ pub spec fn Inbox.has_only_timed(self, arrivals: [Arrival], was: Inbox) -> Bool 
 // it in this run of the broker.
 pub spec fn Inbox.has_placed(self, arrival: Arrival, was: Inbox) -> Bool {
   latest = @series.last() else return false
-  topic = arrival.line.cut(' ').0
+  topic = topic_of(arrival.line)
   place = @topics.find_where(each => each.bytes == topic) else return true
   latest.tracks.get(place) is some(track)
     and (track.waiting.has(arrival.number)
@@ -108,7 +110,7 @@ pub spec fn Inbox.is_start(self, first: Int, topic: Topic, session: Id, extent: 
 }
 
 spec fn Arrival.is_of(self, session: Id, topic: Topic) -> Bool {
-  @session == session and @line.cut(' ').0 == topic.bytes
+  @session == session and topic_of(@line) == topic.bytes
 }
 
 // The event is the next of one track in the earliest run, or that run has been told to its end.
@@ -217,7 +219,7 @@ fn Inbox.start_of(self, topic: Topic, session: Id, extent: Extent) -> Size {
 
   var first = extent.count - min(extent.kept, @depth)
   for arrival in @early {
-    if arrival.session == session and arrival.line.cut(' ').0 == topic.bytes {
+    if arrival.session == session and arrival.topic() == topic.bytes {
       first = min(first, arrival.number)
     }
   }
@@ -245,7 +247,7 @@ pub fn Inbox.hold(edit self, arrival: Arrival) {
 
   if arrival.session != @session { return }
   edit latest = @series.last() else return
-  topic = arrival.line.cut(' ').0
+  topic = arrival.topic()
   edit track = latest.tracks.first_where(each => each.topic.bytes == topic) else return
   track.hold(arrival.number, arrival.line, arrival.at)
 }

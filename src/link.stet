@@ -8,7 +8,7 @@ part link_catch_up
 import net
 import ./archive { Archive, Depth, Run }
 import ./broker { Broker }
-import ./bulletin { Topic, Topics }
+import ./bulletin { Topic, Topics, topic_of }
 import ./inbox { Arrival, Inbox }
 import ./packet { Notice, Request }
 import ./phrasebook { Phrase }

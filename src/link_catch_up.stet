@@ -12,7 +12,7 @@ pub spec fn has_own_ids(tables: Tables, foreign: Set<Id>) -> Bool {
 // The line is the one that has this number in its topic.
 spec fn is_in(archive: Archive, number: Int, line: [u8]) -> Bool {
   every topic: Topic {
-    if topic.bytes == line.cut(' ').0 { archive.history(topic).get(number) == line }
+    if topic.bytes == topic_of(line) { archive.history(topic).get(number) == line }
   }
 }
 

@@ -9,16 +9,17 @@ import ./ticket { Id, Ticket }
 
 pub const max_size = 1200  // This crosses almost any link without being fragmented.
 
-const header_size = 5  // a letter and an id
-pub const confirm_size = header_size + 2
+// A prefix is the protocol's own bytes at the front of a datagram. Headers are IP's and UDP's.
+const prefix_size = 5  // a letter and an id
+pub const confirm_size = prefix_size + 2
 const keepalive_size = confirm_size + 8
-pub const offer_header_size = header_size + 2
-const page_header_size = header_size + 8
-pub const max_page_size = max_size - page_header_size
-pub const fetch_size = header_size + 10
-const standing_header_size = header_size + 8
+pub const offer_prefix_size = prefix_size + 2
+const page_prefix_size = prefix_size + 8
+pub const max_page_size = max_size - page_prefix_size
+pub const fetch_size = prefix_size + 10
+const standing_prefix_size = prefix_size + 8
 const extent_size = 10
-const ticket_end = header_size + 16
+const ticket_end = prefix_size + 16
 const signature_end = ticket_end + 32
 
 // A hello is as large as its answer, so forging one gains nothing in a flood.
@@ -81,7 +82,7 @@ pub fn Request.encode(self) -> List<u8> {
   var out = List<u8>()
   match self {
     :hello(id) => {
-      put_header(edit out, 'H', id)
+      put_prefix(edit out, 'H', id)
       out.grow_to(hello_size, 0)
     }
     :subscribe(ticket, topics) | :subscribe_to_catch_up(ticket, topics) => {
@@ -89,17 +90,17 @@ pub fn Request.encode(self) -> List<u8> {
       out.extend(topics.join(" "))
     }
     :confirm(id, phrase_count) | :keepalive(id, phrase_count, _) => {
-      put_header(edit out, 'K', id)
+      put_prefix(edit out, 'K', id)
       out.put_be16(phrase_count)
       if self is :keepalive(_, _, mark) { out.put_be64(mark) }
     }
     :fetch(id, wanted) => {
-      put_header(edit out, 'F', id)
+      put_prefix(edit out, 'F', id)
       out.push(wanted.topic)
       out.put_be64(u64(wanted.first))
       out.push(u8(wanted.count))
     }
-    :leave(id) => put_header(edit out, 'L', id)
+    :leave(id) => put_prefix(edit out, 'L', id)
     :command(ticket, signature, command) => {
       put_ticket(edit out, 'C', ticket)
       out.extend(signature)
@@ -119,18 +120,18 @@ pub fn read_request(datagram: [u8]) -> Request? {
       :subscribe_to_catch_up(ticket, try bulletin.read_topics(datagram[ticket_end..]))
     }
     'K' if datagram.size == confirm_size => {
-      :confirm(try read_id(datagram), try datagram.be16(header_size))
+      :confirm(try read_id(datagram), try datagram.be16(prefix_size))
     }
     'K' if datagram.size == keepalive_size => {
       mark = try datagram.be64(confirm_size)
-      :keepalive(try read_id(datagram), try datagram.be16(header_size), mark)
+      :keepalive(try read_id(datagram), try datagram.be16(prefix_size), mark)
     }
     'F' if datagram.size == fetch_size => {
-      first = try Number.of(try datagram.be64(header_size + 1))
-      count = try WantedCount.of(datagram[header_size + 9])
-      :fetch(try read_id(datagram), Wanted { topic: datagram[header_size], first, count })
+      first = try Number.of(try datagram.be64(prefix_size + 1))
+      count = try WantedCount.of(datagram[prefix_size + 9])
+      :fetch(try read_id(datagram), Wanted { topic: datagram[prefix_size], first, count })
     }
-    'L' if datagram.size == header_size => :leave(try read_id(datagram))
+    'L' if datagram.size == prefix_size => :leave(try read_id(datagram))
     'C' if datagram.size > signature_end => {
       signature = copy datagram[ticket_end..signature_end]
       :command(try read_ticket(datagram), signature, try read_command(datagram[signature_end..]))
@@ -142,15 +143,15 @@ pub fn read_request(datagram: [u8]) -> Request? {
 pub fn Notice.size(self) -> Int {
   match self {
     :ticket(_) => ticket_end
-    :accepted(_) => header_size
-    :refused(_, _) => header_size + 1
+    :accepted(_) => prefix_size
+    :refused(_, _) => prefix_size + 1
     :plain(line) => 1 + line.size
-    :coded(_, spelling) => header_size + spelling.size
+    :coded(_, spelling) => prefix_size + spelling.size
     :numbered_plain(_, number, rest) | :numbered_coded(_, number, rest) =>
-      header_size + number_size(number) + rest.size
-    :standing(_, standing) => standing_header_size + extent_size * standing.extents.size
-    :offer(_, _, phrases) => offer_header_size + phrases.sum(phrase => 1 + phrase.size)
-    :report(_, page) => page_header_size + page.text.size
+      prefix_size + number_size(number) + rest.size
+    :standing(_, standing) => standing_prefix_size + extent_size * standing.extents.size
+    :offer(_, _, phrases) => offer_prefix_size + phrases.sum(phrase => 1 + phrase.size)
+    :report(_, page) => page_prefix_size + page.text.size
   }
 }
 
@@ -160,9 +161,9 @@ pub fn Notice.encode(self) -> List<u8> {
   var out = List<u8>()
   match self {
     :ticket(ticket) => put_ticket(edit out, 't', ticket)
-    :accepted(id) => put_header(edit out, 'a', id)
+    :accepted(id) => put_prefix(edit out, 'a', id)
     :refused(id, refusal) => {
-      put_header(edit out, 'x', id)
+      put_prefix(edit out, 'x', id)
       out.push(refusal.code)
     }
     :plain(line) => {
@@ -170,26 +171,26 @@ pub fn Notice.encode(self) -> List<u8> {
       out.extend(line)
     }
     :coded(id, spelling) => {
-      put_header(edit out, 'c', id)
+      put_prefix(edit out, 'c', id)
       out.extend(spelling)
     }
     :numbered_plain(id, number, rest) | :numbered_coded(id, number, rest) => {
-      put_header(edit out, if self is :numbered_plain(_, _, _) { 'n' } else { 'd' }, id)
+      put_prefix(edit out, if self is :numbered_plain(_, _, _) { 'n' } else { 'd' }, id)
       put_number(edit out, number)
       out.extend(rest)
     }
     :standing(id, standing) => {
-      put_header(edit out, 's', id)
+      put_prefix(edit out, 's', id)
       out.put_be64(standing.run)
       out.append(extent_bytes(standing.extents))
     }
     :offer(id, first_code, phrases) => {
-      put_header(edit out, 'o', id)
+      put_prefix(edit out, 'o', id)
       out.put_be16(first_code)
       put_phrases(edit out, phrases)
     }
     :report(id, page) => {
-      put_header(edit out, 'r', id)
+      put_prefix(edit out, 'r', id)
       out.put_be64(page.next)
       out.extend(page.text)
     }
@@ -201,13 +202,13 @@ pub fn Notice.encode(self) -> List<u8> {
 pub fn read_notice(datagram: [u8]) -> Notice? {
   match try datagram.first() {
     't' if datagram.size == ticket_end => :ticket(try read_ticket(datagram))
-    'a' if datagram.size == header_size => :accepted(try read_id(datagram))
-    'x' if datagram.size == header_size + 1 => {
-      refusal = try Refusal.all.first_where(each => each.code == datagram[header_size])
+    'a' if datagram.size == prefix_size => :accepted(try read_id(datagram))
+    'x' if datagram.size == prefix_size + 1 => {
+      refusal = try Refusal.all.first_where(each => each.code == datagram[prefix_size])
       :refused(try read_id(datagram), refusal)
     }
     'p' => :plain(datagram[1..])
-    'c' => :coded(try read_id(datagram), datagram[header_size..])
+    'c' => :coded(try read_id(datagram), datagram[prefix_size..])
     'n' => {
       (number, line) = try read_numbered(datagram)
       :numbered_plain(try read_id(datagram), number, line)
@@ -217,17 +218,17 @@ pub fn read_notice(datagram: [u8]) -> Notice? {
       :numbered_coded(try read_id(datagram), number, spelling)
     }
     's' => {
-      run = try datagram.be64(header_size)
-      extents = try read_extents(datagram[standing_header_size..])
+      run = try datagram.be64(prefix_size)
+      extents = try read_extents(datagram[standing_prefix_size..])
       :standing(try read_id(datagram), Standing { run, extents })
     }
     'o' => {
-      first_code = try datagram.be16(header_size)
-      :offer(try read_id(datagram), first_code, try read_phrases(datagram[offer_header_size..]))
+      first_code = try datagram.be16(prefix_size)
+      :offer(try read_id(datagram), first_code, try read_phrases(datagram[offer_prefix_size..]))
     }
     'r' => {
-      next = try datagram.be64(header_size)
-      :report(try read_id(datagram), Page { text: datagram[page_header_size..], next })
+      next = try datagram.be64(prefix_size)
+      :report(try read_id(datagram), Page { text: datagram[page_prefix_size..], next })
     }
     else => none
   }
@@ -338,9 +339,9 @@ fn put_number(edit out: List<u8>, number: Number) {
 
 // Returns a copy's number, and what follows it.
 fn read_numbered(datagram: [u8]) -> (Number, [u8])? {
-  short = try datagram.be32(header_size)
-  if short < first_long_number { return (Int(short), datagram[header_size + 4..]) }
-  (try Number.of(try datagram.be64(header_size + 4)), datagram[header_size + 12..])
+  short = try datagram.be32(prefix_size)
+  if short < first_long_number { return (Int(short), datagram[prefix_size + 4..]) }
+  (try Number.of(try datagram.be64(prefix_size + 4)), datagram[prefix_size + 12..])
 }
 
 spec fn holds_extents(bytes: [u8], extents: [Extent]) -> Bool {
@@ -378,7 +379,7 @@ fn read_extents(bytes: [u8]) -> List<Extent>? {
   extents
 }
 
-fn put_header(edit out: List<u8>, letter: u8, id: Id) {
+fn put_prefix(edit out: List<u8>, letter: u8, id: Id) {
   out.push(letter)
   out.put_be32(id)
 }
@@ -386,7 +387,7 @@ fn put_header(edit out: List<u8>, letter: u8, id: Id) {
 fn read_id(datagram: [u8]) -> Id? { datagram.be32(1) }
 
 fn put_ticket(edit out: List<u8>, letter: u8, ticket: Ticket) {
-  put_header(edit out, letter, ticket.id)
+  put_prefix(edit out, letter, ticket.id)
   out.put_be64(ticket.stamp)
   out.put_be64(ticket.seal)
 }

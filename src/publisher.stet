@@ -12,11 +12,11 @@ import ./ticket { Ticket }
 const attempts = 15
 const retry_interval = 2s
 
-type Publisher { link: Connection, key: SharedKey }
+type Publisher { connection: Connection, key: SharedKey }
 
 fn open(broker: settings.Peer) -> Publisher {
   key = signing.key_from_env()
-  Publisher { link: connection.open(broker), key }
+  Publisher { connection: Connection.open(broker), key }
 }
 
 // Publishes the text, or else each line of standard input.
@@ -63,9 +63,9 @@ fn Publisher.get_ticket(self) -> Ticket {
 
 fn Publisher.ask(self, request: Request) -> Notice? {
   for _ in 0..attempts {
-    @link.send(request)
+    @connection.send(request)
     deadline = Clock.monotonic() + retry_interval
-    while @link.receive(deadline) is some(notice) {
+    while @connection.receive(deadline) is some(notice) {
       if is_answer(notice, request) { return notice }
     }
   }

@@ -7,7 +7,7 @@ import ./bulletin { Number, Topic, Topics }
 import ./packet { Notice, Outgoing, Page, Refusal, Wanted }
 import ./progress { Mark }
 import ./savings { Savings, Tally }
-import ./session { Session, numbered_header }
+import ./session { Session, numbered_prefix }
 import ./ticket { Id, Issuer, Ticket, address_of }
 
 // A session ends if its subscriber is silent for this long.
@@ -191,7 +191,7 @@ pub spec fn cost_of(sent: [Outgoing], line: [u8]) -> Tally {
     plain: sent.sum(each => match each.notice {
       :plain(_) | :coded(_, _) => headers(each.to) + 1 + line.size
       :numbered_plain(_, number, _) | :numbered_coded(_, number, _) =>
-        headers(each.to) + numbered_header(number) + line.size
+        headers(each.to) + numbered_prefix(number) + line.size
       else => 0
     }),
     sent: sent.sum(each => if is_copy(each.notice) {

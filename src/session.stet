@@ -27,7 +27,7 @@ pub type Session {
   next_offer: MonotonicTime = MonotonicTime.distant_past(),
 }
   claim @confirmed.phrases.size + @offered.size <= capacity
-  claim packet.offer_header_size + @offered.sum(phrase => 1 + phrase.size) <= packet.max_size
+  claim packet.offer_prefix_size + @offered.sum(phrase => 1 + phrase.size) <= packet.max_size
 
   // A code is never given a new meaning, even if it was only offered.
   claim every method { @id == old @id and (old self).table().is_prefix_of(@table()) }
@@ -54,17 +54,17 @@ pub spec fn Session.means(self, notice: Notice, number: Int, line: [u8]) -> Bool
 
 // The copy is no longer than the plain form, or than any other that the subscriber could read.
 pub spec fn Session.is_shortest(self, notice: Notice, number: Int, line: [u8]) -> Bool {
-  coded_header = if @catches_up { numbered_header(number) } else { 5 }
+  coded_prefix = if @catches_up { numbered_prefix(number) } else { 5 }
   notice.size() <= @plain_size(number, line) and every other: List<u8> {
-    if meaning(@confirmed.phrases, other) == line { notice.size() <= coded_header + other.size }
+    if meaning(@confirmed.phrases, other) == line { notice.size() <= coded_prefix + other.size }
   }
 }
 
 pub spec fn Session.plain_size(self, number: Int, line: [u8]) -> Int {
-  line.size + if @catches_up { numbered_header(number) } else { 1 }
+  line.size + if @catches_up { numbered_prefix(number) } else { 1 }
 }
 
-pub spec fn numbered_header(number: Int) -> Int {
+pub spec fn numbered_prefix(number: Int) -> Int {
   if number < 0xffff_ffff { 9 } else { 17 }
 }
 
@@ -164,8 +164,8 @@ pub fn Session.offer_due(edit self, now: MonotonicTime) -> Notice? {
   if @offered.is_empty() {
     @offered = @learner.propose(Terms {
       next_code: first_code,
-      overhead: round_trip + packet.offer_header_size,
-      max_phrase_bytes: packet.max_size - packet.offer_header_size,
+      overhead: round_trip + packet.offer_prefix_size,
+      max_phrase_bytes: packet.max_size - packet.offer_prefix_size,
     })
 
     if @offered.is_empty() { return none }

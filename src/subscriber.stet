@@ -92,14 +92,14 @@ pub fn run(
       or (last Subscriber.next_event returned some(:bulletin(due)) and bytes == printout.frame(due))
   }
 
-  link = connection.open(broker)
+  connection = Connection.open(broker)
   var subscriber = Subscriber.new(topics, keepalive, catch_up, max_wait)
-  tasks.cancel_when(() => subscriber.listen(link), () => stopping.wait(hangups)) catch e {
-    subscriber.leave(link)
+  tasks.cancel_when(() => subscriber.listen(connection), () => stopping.wait(hangups)) catch e {
+    subscriber.leave(connection)
     fail e
   }
 
-  subscriber.leave(link)
+  subscriber.leave(connection)
 }
 
 fn new_session(edit reader: Reader) -> Id {
@@ -114,13 +114,13 @@ fn new_session(edit reader: Reader) -> Id {
   }
 }
 
-fn Subscriber.listen(edit self, link: Connection) {
+fn Subscriber.listen(edit self, connection: Connection) {
   var errors = ErrorStream.new()
   while not tasks.is_canceled() {
     now = Clock.monotonic()
-    if now >= @next_request { link.send(@request(now)) }
-    for request in @fetches(now) { link.send(request) }
-    notice = link.receive(@deadline())
+    if now >= @next_request { connection.send(@request(now)) }
+    for request in @fetches(now) { connection.send(request) }
+    notice = connection.receive(@deadline())
     woke = Clock.monotonic()
     {
       if notice is some(it) and @receive(it, woke) is some(line) {
@@ -299,9 +299,9 @@ fn Subscriber.open_sessions(self, now: MonotonicTime) -> List<Id> {
   ids
 }
 
-fn Subscriber.leave(self, link: Connection) {
+fn Subscriber.leave(self, connection: Connection) {
   ids = @open_sessions(Clock.monotonic())
   for _ in 0..goodbye_copies {
-    for id in ids { link.send(:leave(id)) }
+    for id in ids { connection.send(:leave(id)) }
   }
 }
