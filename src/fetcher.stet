@@ -4,12 +4,18 @@ import ./packet { Wanted, max_wanted }
 import ./patience
 import ./track { Track }
 
+// The room: how many bulletins may be unanswered at once, for all topics together.
+const max_unanswered = 8
+
 // One topic never takes all the room, so a long gap in it doesn't hold up the others.
 const max_per_topic = 6
 
 // On a slow link, an answer queues behind the earlier ones. So it's only taken for lost once it's
 // this many times as late as the slowest of the latest.
 const lateness = 3
+
+// How many of the latest answers that goes by.
+const timed_answers = 8
 
 // The copies of one answer may be this far apart, even on a fast link.
 const min_pause = 200ms
@@ -22,14 +28,27 @@ data Ask {
   wait: Duration = patience.first,                     // and how long after that
 }
 
+fn Ask.is_for(self, place: Size, number: Number) -> Bool { @place == place and @number == number }
+
+fn Ask.is_open(self, tracks: [Track]) -> Bool {
+  tracks.get(Int(@place)) is some(track) and track.lacks(@number)
+}
+
+fn Ask.is_gone(self, tracks: [Track]) -> Bool {
+  tracks.get(Int(@place)) is some(track) and @number < track.oldest
+}
+
+fn Ask.deadline(self, slowest: Duration) -> MonotonicTime { max(@due, @sent + slowest * lateness) }
+
 pub type Fetcher {
-  asks: List<Ask> = [],              // all that's unanswered, oldest first
-  reached: Map<u8, Size> = Map(),    // Each topic's earlier bulletins have come, or been asked for.
-  turn: Size = 0,                    // the topic that gets the first free room
-  delays: List<Duration> = [],       // how long the latest answers took, while any ask is left
+  asks: List<Ask> = [],  // all that's unanswered, oldest first
+  reached: Map<u8, Size> = Map(),  // Each topic's earlier bulletins have come, or been asked for.
+  turn: Size = 0,  // the topic that gets the first free room
+  delays: List<Duration> = [],  // how long the latest answers took, while any ask is left
+  expects_more: Bool = false,  // Part of an answer has come since the last call of `requests`.
   pause_end: MonotonicTime? = none,  // when it stops waiting for the rest of an answer
 }
-  claim @asks.size <= max_wanted
+  claim @asks.size <= max_unanswered
 
 pub spec fn wants_only_missing(wanted: Wanted, tracks: [Track]) -> Bool {
   tracks.get(wanted.topic) is some(track)
@@ -48,16 +67,42 @@ pub fn Fetcher.deadline(self) -> MonotonicTime? {
   min(repeat, @pause_end else repeat)
 }
 
-fn Ask.deadline(self, slowest: Duration) -> MonotonicTime { max(@due, @sent + slowest * lateness) }
-
 fn Fetcher.slowest(self) -> Duration { @delays.max() else 0s }
 
-// Times the answer that a copy has just brought, if it's one. It can't tell which request was
-// answered, so it goes by the last. Otherwise an outage would make a fast link look slow.
-pub fn Fetcher.time_answer(edit self, tracks: [Track], now: MonotonicTime) {
-  ask = @asks.first_where(each => each.has_come(tracks)) else return
+// Takes word that a copy has come, for the topic in this place. If it was asked for, it's timed
+// from the last request, since it might answer any. Otherwise an outage would make a fast link look
+// slow.
+pub fn Fetcher.note_copy(
+  edit self,
+  place: Size,
+  number: Number,
+  tracks: [Track],
+  now: MonotonicTime,
+) {
+  ask = @asks.first_where(each => each.is_for(place, number)) else return
   @delays.push(now - ask.sent)
-  if @delays.size > max_wanted { _ = @delays.remove(0) }
+  if @delays.size > timed_answers { _ = @delays.remove(0) }
+  @note_answer(each => each.is_for(place, number), tracks, now)
+}
+
+// Takes word that the broker has said what it keeps, which answers the asks for anything older.
+pub fn Fetcher.note_standing(edit self, tracks: [Track], now: MonotonicTime) {
+  @note_answer(ask => ask.is_gone(tracks), tracks, now)
+}
+
+// Answers come in order, so there's more to come if the newest ask is still unanswered. That isn't
+// worth a pause when a wait is up, since the room that giving up leaves is used at once.
+fn Fetcher.note_answer(
+  edit self,
+  is_answered: fn(Ask) -> Bool,
+  tracks: [Track],
+  now: MonotonicTime,
+) {
+  if not @asks.any(ask => is_answered(ask)) { return }
+  @expects_more = @asks.last() is some(newest)
+    and not is_answered(newest)
+    and not tracks.any(track => track.must_give_up(now))
+  @asks.retain(ask => not is_answered(ask))
 }
 
 // Returns what to ask for now. Call it whenever the tracks have changed, and at the deadline.
@@ -68,27 +113,59 @@ pub fn Fetcher.requests(edit self, tracks: [Track], now: MonotonicTime) -> List<
   claim result.sum(wanted => Int(wanted.count)) <= 8
   claim every wanted in result { wants_only_missing(wanted, tracks) }
 
-  // Asking for more as each bulletin arrives would cost a request for every one. But the rest may
-  // have been lost, so the pause is no longer than an answer takes.
-  is_more_coming = @asks.any(ask => not ask.is_open(tracks))
-    and @asks.last() is some(last)
-    and last.is_open(tracks)
+  @asks.retain(ask => ask.is_open(tracks))  // This frees the room of any that were given up on.
+  @update_pause(now)
+  if @pause_end is none { @take_up_gaps(tracks, now) }
+  if @asks.is_empty() { @delays.clear() }  // The link may be fast again by the next gap.
+  @due_requests(tracks, now)
+}
 
-  @drop_closed(tracks)
-  pause_end = @pause_end else (now + max(min_pause, @slowest()))
-  if is_more_coming and now < pause_end {
-    @pause_end = pause_end
-  } else {
-    @pause_end = none
-    first = @turn
-    for step in 0..tracks.size {
-      place = (first + step) % tracks.size
-      @add_asks(u8(place), tracks[place], now)
-    }
+// Asking for more as each bulletin arrives would cost a request for every one. So it pauses while
+// an answer keeps coming. But the rest may have been lost, so that's no longer than an answer
+// takes.
+fn Fetcher.update_pause(edit self, now: MonotonicTime) {
+  end = @pause_end else (now + max(min_pause, @slowest()))
+  @pause_end = if @expects_more and now < end { end } else { none }
+  @expects_more = false
+}
+
+// Gives the free room to each topic in turn.
+fn Fetcher.take_up_gaps(edit self, tracks: [Track], now: MonotonicTime) {
+  proved require tracks.size <= 16
+  claim every ask in @asks { (old @asks).has(ask) or ask.is_open(tracks) }
+
+  first = @turn
+  for step in 0..tracks.size {
+    place = (first + step) % tracks.size
+    @add_asks(u8(place), tracks[place], now)
+  }
+}
+
+// Takes up as many of a topic's missing bulletins as there's room for, earliest first.
+fn Fetcher.add_asks(edit self, place: u8, track: Track, now: MonotonicTime) {
+  claim every ask in @asks {
+    (old @asks).has(ask) or (ask.place == place and track.lacks(ask.number))
   }
 
-  // The link may be fast again by the next gap.
-  if @asks.is_empty() { @delays.clear() }
+  first = max(@reached.get(place) else 0, max(track.next, track.oldest))
+  for number in first..track.count {
+    if @asks.size == max_unanswered or @asks.count(ask => ask.place == place) == max_per_topic {
+      return
+    }
+
+    @reached[place] = number + 1
+    if track.lacks(number) {
+      @asks.push(Ask { place, number, due: now })
+      @turn = Int(place) + 1
+    }
+  }
+}
+
+// Returns the requests for the asks that are due, and sets when each is to be repeated.
+fn Fetcher.due_requests(edit self, tracks: [Track], now: MonotonicTime) -> List<Wanted> {
+  proved require every ask in @asks { ask.is_open(tracks) }
+  claim result.sum(wanted => Int(wanted.count)) <= @asks.size
+  claim every wanted in result { wants_only_missing(wanted, tracks) }
 
   slowest = @slowest()
   var requests = List<Wanted>()
@@ -104,37 +181,6 @@ pub fn Fetcher.requests(edit self, tracks: [Track], now: MonotonicTime) -> List<
   }
 
   requests
-}
-
-// Frees the room of the bulletins that are no longer lacking.
-pub fn Fetcher.drop_closed(edit self, tracks: [Track]) { @asks.retain(ask => ask.is_open(tracks)) }
-
-fn Ask.is_open(self, tracks: [Track]) -> Bool {
-  tracks.get(Int(@place)) is some(track) and track.lacks(@number)
-}
-
-fn Ask.has_come(self, tracks: [Track]) -> Bool {
-  tracks.get(Int(@place)) is some(track) and track.waiting.has(@number)
-}
-
-// Takes up as many of a topic's missing bulletins as there's room for, earliest first.
-fn Fetcher.add_asks(edit self, place: u8, track: Track, now: MonotonicTime) {
-  claim every ask in @asks {
-    (old @asks).has(ask) or (ask.place == place and track.lacks(ask.number))
-  }
-
-  first = max(@reached.get(place) else 0, max(track.next, track.oldest))
-  for number in first..track.count {
-    if @asks.size == max_wanted or @asks.count(ask => ask.place == place) == max_per_topic {
-      return
-    }
-
-    @reached[place] = number + 1
-    if track.lacks(number) {
-      @asks.push(Ask { place, number, due: now })
-      @turn = Int(place) + 1
-    }
-  }
 }
 
 // Consecutive bulletins share a request.

@@ -11,6 +11,23 @@ fn tracks_with(counts: [Depth]) -> List<Track> {
 
 fn wanted(topic: u8, first: Number, count: WantedCount) -> Wanted { Wanted { topic, first, count } }
 
+fn Fetcher.receive(
+  edit self,
+  edit tracks: List<Track>,
+  place: Size,
+  number: Number,
+  now: MonotonicTime,
+) {
+  tracks[place].hold(number, "", now)
+  @note_copy(place, number, tracks, now)
+}
+
+// A copy of the first topic comes, and the fetcher asks for whatever is then due.
+fn Fetcher.answer(edit self, edit tracks: List<Track>, number: Number, now: MonotonicTime) {
+  @receive(edit tracks, 0, number, now)
+  _ = @requests(tracks, now)
+}
+
 test "a gap is asked for at once, and only once, without what has come" {
   now = Clock.monotonic()
   var fetcher = Fetcher.new(), tracks = tracks_with([0, 0])
@@ -21,7 +38,7 @@ test "a gap is asked for at once, and only once, without what has come" {
   tracks[1].hold(6, "", now)
   expect fetcher.requests(tracks, now + 1s) == [wanted(1, 5, 1)]
 
-  tracks[1].hold(0, "", now)
+  fetcher.receive(edit tracks, 1, 0, now)
   expect fetcher.requests(tracks, now + 2s).is_empty() and fetcher.deadline() == now + 2200ms
   expect fetcher.requests(tracks, now + 2200ms).is_empty() and fetcher.deadline() == now + 3s
   expect fetcher.requests(tracks, now + 3s) == [wanted(1, 1, 1), wanted(1, 3, 1)]
@@ -34,12 +51,6 @@ test "an unanswered request is repeated less and less often" {
     .filled_by(220, second => second)
     .filter(second => not fetcher.requests(tracks_with([1]), start + second * 1s).is_empty())
   expect seconds == [0, 3, 9, 21, 45, 93, 153, 213]
-}
-
-fn Fetcher.answer(edit self, edit tracks: List<Track>, number: Number, now: MonotonicTime) {
-  tracks[0].hold(number, "", now)
-  @time_answer(tracks, now)
-  _ = @requests(tracks, now)
 }
 
 test "a repeat waits three times as long as the slowest of the last 8 answers" {
@@ -70,6 +81,28 @@ test "it pauses for the rest of an answer for as long as one takes, and no longe
   expect fetcher.requests(tracks, start + delay + pause) == [wanted(0, 6, 5)]
 }
 
+test "word that some bulletins are gone is part of an answer too" {
+  now = Clock.monotonic()
+  var fetcher = Fetcher.new(), tracks = tracks_with([20])
+  _ = fetcher.requests(tracks, now)
+  tracks[0].update(Extent { count: 20, kept: 18 })
+  fetcher.note_standing(tracks, now)
+  expect fetcher.requests(tracks, now).is_empty() and fetcher.deadline() == now + 200ms
+}
+
+test "giving up brings no pause, even if part of an answer comes at that very moment" {
+  start = Clock.monotonic()
+  var fetcher = Fetcher.new()
+  var tracks: List<Track> = [Track.new("wx", first: 0, max_wait: 2s)]
+  fetcher.receive(edit tracks, 0, 2, start)
+  fetcher.receive(edit tracks, 0, 20, start + 1s)
+  expect fetcher.requests(tracks, start + 1s) == [wanted(0, 0, 2), wanted(0, 3, 4)]
+
+  if each(false, true) { fetcher.receive(edit tracks, 0, 0, start + 2s) }
+  while tracks[0].pop(false, start + 2s) is not none {}
+  expect fetcher.requests(tracks, start + 2s) == [wanted(0, 7, 2)]
+}
+
 test "slow answers are forgotten once nothing is lacking" {
   start = Clock.monotonic()
   var fetcher = Fetcher.new(), tracks = tracks_with([1])
@@ -88,9 +121,9 @@ test "a long gap that's never answered doesn't hold up another topic" {
   tracks[1].hold(20, "", now)
   for first in 0..20 by 2 {
     expect fetcher.requests(tracks, now) == [wanted(1, first, 2)]
-    tracks[1].hold(first, "", now)
+    fetcher.receive(edit tracks, 1, first, now)
     expect fetcher.requests(tracks, now).is_empty()
-    tracks[1].hold(first + 1, "", now)
+    fetcher.receive(edit tracks, 1, first + 1, now)
   }
 }
 
@@ -107,7 +140,7 @@ test "topics take turns, with 8 bulletins unanswered at most, until each has com
     expect coming.size <= 8
     (place, number) = coming.pop_front() else panic("it has stopped asking")
     expect tracks[place].lacks(number)
-    tracks[place].hold(number, "", now)
+    fetcher.receive(edit tracks, place, number, now)
   }
 
   expect fetcher.requests(tracks, now).is_empty() and fetcher.deadline() is none

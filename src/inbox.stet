@@ -245,11 +245,16 @@ pub fn Inbox.hold(edit self, arrival: Arrival) {
   claim if arrival.session == @session { @has_placed(arrival, old self) }
   claim @session == old @session and @early == old @early
 
-  if arrival.session != @session { return }
+  place = @place_of(arrival) else return
   edit latest = @series.last() else return
+  latest.tracks[place].hold(arrival.number, arrival.line, arrival.at)
+}
+
+// The position of a copy's topic, if it's one of the accepted session's.
+pub fn Inbox.place_of(self, arrival: Arrival) -> Size? {
+  if arrival.session != @session { return none }
   topic = arrival.topic()
-  edit track = latest.tracks.first_where(each => each.topic.bytes == topic) else return
-  track.hold(arrival.number, arrival.line, arrival.at)
+  @topics.find_where(each => each.bytes == topic)
 }
 
 pub fn Inbox.hold_early(edit self, take arrival: Arrival) { @early.push(arrival) }

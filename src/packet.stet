@@ -38,7 +38,7 @@ pub type Request =
   | leave(Id)
   | command(Ticket, Signature, Command)
 
-pub const max_wanted = 8
+pub const max_wanted = 8  // in one request
 pub type WantedCount = Int where 1 <= it <= max_wanted
 
 // Consecutive bulletins. `topic` is a position among the session's topics.

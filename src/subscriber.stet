@@ -196,14 +196,7 @@ pub fn Subscriber.fetches(edit self, now: MonotonicTime) -> List<Request> {
 // Returns the next thing to tell a crew that catches up, if anything needn't wait.
 pub fn Subscriber.next_event(edit self, now: MonotonicTime) -> Event? {
   edit inbox = @inbox else return none
-  event = inbox.pop(now)
-
-  // The fetcher would take what's given up on for an answer, and hold back for the rest of it.
-  if event is some(:missed(_, _)) and inbox.deadline() is some(due) and due <= now {
-    @fetcher.drop_closed(inbox.tracks())
-  }
-
-  event
+  inbox.pop(now)
 }
 
 // Acts on a notice, and returns the bulletin in it, if there is one. A subscriber that catches up
@@ -264,7 +257,9 @@ pub fn Subscriber.receive(edit self, notice: Notice, now: MonotonicTime) -> List
     inbox.hold_early(arrival)
   } else {
     inbox.hold(arrival)
-    @fetcher.time_answer(inbox.tracks(), now)
+    if inbox.place_of(arrival) is some(place) {
+      @fetcher.note_copy(place, arrival.number, inbox.tracks(), now)
+    }
   }
 
   none
@@ -274,7 +269,11 @@ pub fn Subscriber.receive(edit self, notice: Notice, now: MonotonicTime) -> List
 fn Subscriber.note_standing(edit self, standing: Standing, now: MonotonicTime) {
   edit inbox = @inbox else return
   if standing.extents.size != inbox.topics.size { return }
-  if @phase is not :joining(_) { return inbox.update(standing) }
+  if @phase is not :joining(_) {
+    inbox.update(standing)
+    return @fetcher.note_standing(inbox.tracks(), now)
+  }
+
   inbox.accept(@id, standing)
   @fetcher = Fetcher.new()
   @note_joined(now)

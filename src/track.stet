@@ -126,6 +126,17 @@ pub fn Track.deadline(self) -> MonotonicTime? {
   (try @waits.first()).since + try @max_wait
 }
 
+// Whether a bulletin's wait is up while there's still a gap before it.
+pub fn Track.must_give_up(self, now: MonotonicTime) -> Bool {
+  limit = @max_wait else return false
+  if not @is_wait_up(now) { return false }
+  var gap = @next
+  while gap < @count and @waiting.has(gap) { gap += 1 }
+  @waits.any(wait => wait.number > gap and wait.since + limit <= now)
+}
+
+fn Track.is_wait_up(self, now: MonotonicTime) -> Bool { @deadline() is some(due) and due <= now }
+
 // Takes the broker's word on the topic, which may be out of date by now.
 pub fn Track.update(edit self, extent: Extent) {
   claim @oldest == max(old @oldest, extent.count - extent.kept)
@@ -153,7 +164,7 @@ pub fn Track.pop(edit self, is_over: Bool, now: MonotonicTime) -> Event? {
     return :bulletin(line)
   }
 
-  is_giving_up = is_over or (@deadline() is some(due) and due <= now)
+  is_giving_up = is_over or @is_wait_up(now)
   if @oldest <= @next and not is_giving_up { return none }
   first_waiting = @first_waiting()
   end = if is_giving_up { try first_waiting } else { min(@oldest, first_waiting else @oldest) }
