@@ -11,7 +11,8 @@ import ./publisher
 import ./roster { Quota }
 import ./serve
 import ./stopping
-import ./subscriber { Keepalive }
+import ./subscribe
+import ./subscriber { Keepalive, Subscriber }
 import ./track { MaxWait }
 
 // Sends bulletins over UDP, in a shorthand that it agrees with each subscriber.
@@ -50,11 +51,8 @@ fn main() {
     }
     :subscribe(topics, options) => {
       typed = topics.map(topic => as_typed(topic))
-      stopping.run(
-        hangups => subscriber.run(
-          options.broker, typed, options.keepalive, options.catch_up, options.max_wait, hangups,
-        )
-      )
+      crew = Subscriber.new(typed, options.keepalive, options.catch_up, options.max_wait)
+      stopping.run(hangups => subscribe.run(options.broker, crew, hangups))
     }
     :publish(topic, text, remote) =>
       publisher.publish(remote.broker, as_typed(topic), text.map(it => system.raw_name_bytes(it)))

@@ -1,25 +1,16 @@
-// The subscribe command. It keeps a session with the broker, and prints each bulletin.
-import io
-import settings
-import sockets { SignalQueue }
-import tasks
+// A subscriber's side of the protocol: what it sends and when, and what it makes of each notice.
+// Nothing here waits or touches the network.
 import ./archive { Depth, Standing }
 import ./bulletin { Topics }
-import ./connection { Connection }
-import ./error_stream { ErrorStream }
+import ./connection
 import ./fetcher { Fetcher, wants_only_missing }
-import ./inbox { Arrival, Inbox }
+import ./inbox { Inbox }
 import ./packet { Notice, Request }
 import ./patience
-import ./printout
 import ./reader { Reader }
 import ./roster { silence_limit }
-import ./stopping
 import ./ticket { Id, Ticket, lifetime }
 import ./track { Event, MaxWait }
-
-// Nothing answers a goodbye, and if it's lost the crew pays for half an hour more of bulletins.
-const goodbye_copies = 3
 
 // A session that's never confirmed starts within its ticket's life, and ends soon after it has been
 // silent for too long.
@@ -76,32 +67,6 @@ pub fn Subscriber.new(
   }
 }
 
-// Returns once it has been asked to stop, and has said goodbye.
-pub fn run(
-  broker: settings.Peer,
-  topics: Topics,
-  keepalive: Keepalive,
-  catch_up: Depth?,
-  max_wait: MaxWait?,
-  hangups: SignalQueue,
-) {
-  // Nothing is printed but the frame of the line that has just been read, or whose turn has come.
-  claim never uses Stdout except [io.write_stdout]
-  claim before io.write_stdout(bytes) {
-    (last Subscriber.receive returned some(line) and bytes == printout.frame(line))
-      or (last Subscriber.next_event returned some(:bulletin(due)) and bytes == printout.frame(due))
-  }
-
-  connection = Connection.open(broker)
-  var subscriber = Subscriber.new(topics, keepalive, catch_up, max_wait)
-  tasks.cancel_when(() => subscriber.listen(connection), () => stopping.wait(hangups)) catch e {
-    subscriber.leave(connection)
-    fail e
-  }
-
-  subscriber.leave(connection)
-}
-
 fn new_session(edit reader: Reader) -> Id {
   claim not (old reader.tables).has(result)
   claim every id: Id {
@@ -114,36 +79,8 @@ fn new_session(edit reader: Reader) -> Id {
   }
 }
 
-fn Subscriber.listen(edit self, connection: Connection) {
-  var errors = ErrorStream.new()
-  while not tasks.is_canceled() {
-    now = Clock.monotonic()
-    if now >= @next_request { connection.send(@request(now)) }
-    for request in @fetches(now) { connection.send(request) }
-    notice = connection.receive(@deadline())
-    woke = Clock.monotonic()
-    {
-      if notice is some(it) and @receive(it, woke) is some(line) {
-        tell(:bulletin(line), edit errors)
-      }
-
-      while @next_event(woke) is some(event) { tell(event, edit errors) }
-    } catch io.Error { reason: :canceled, .. } {
-      return
-    }
-  }
-}
-
-fn tell(event: Event, edit errors: ErrorStream) {
-  match event {
-    :bulletin(line) => io.write_stdout(printout.frame(line))
-    :missed(topic, count) => errors.write("missed {count} on {topic}\n")
-    :restarted => errors.write("broker restarted: bulletins may have been missed\n")
-  }
-}
-
 // When there may next be something to send or to tell. A wait runs out even without a session.
-fn Subscriber.deadline(self) -> MonotonicTime {
+pub fn Subscriber.deadline(self) -> MonotonicTime {
   // It never sleeps past the end of a wait.
   claim every now: MonotonicTime {
     if now < result and @inbox is some(inbox) {
@@ -157,7 +94,14 @@ fn Subscriber.deadline(self) -> MonotonicTime {
   earliest
 }
 
-// Returns the request that's due, and sets the time for the next.
+// Returns all that's due to be sent.
+pub fn Subscriber.requests(edit self, now: MonotonicTime) -> List<Request> {
+  if now < @next_request { return @fetches(now) }
+  request = @request(now)
+  [request] + @fetches(now)
+}
+
+// Returns the request that starts the session or keeps it, and sets the time for the next.
 pub fn Subscriber.request(edit self, now: MonotonicTime) -> Request {
   @next_request = now + if @phase is :joined { @keepalive } else { @patience }
   @patience = if @phase is :joined { patience.first } else { patience.next(@patience) }
@@ -292,15 +236,8 @@ fn Subscriber.note_joined(edit self, now: MonotonicTime) {
 }
 
 // The sessions that the broker may still have.
-fn Subscriber.open_sessions(self, now: MonotonicTime) -> List<Id> {
+pub fn Subscriber.open_sessions(self, now: MonotonicTime) -> List<Id> {
   var ids = @abandoned.keys().filter(id => now - @abandoned[id] < abandoned_life)
   if @phase is not :greeting { ids.push(@id) }
   ids
-}
-
-fn Subscriber.leave(self, connection: Connection) {
-  ids = @open_sessions(Clock.monotonic())
-  for _ in 0..goodbye_copies {
-    for id in ids { connection.send(:leave(id)) }
-  }
 }

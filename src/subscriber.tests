@@ -53,7 +53,7 @@ fn Trek.publish(edit self, topic: Topic, size: Size) {
   @published.get_or_insert(topic, []).push(line.into_bytes())
 }
 
-// The crew does what `listen` does when it wakes, and it wakes no more often.
+// The crew does what `subscribe.listen` does when it wakes, and it wakes no more often.
 fn Trek.wake_crew(edit self) {
   if @downlink.receive(@now) is some(datagram) {
     _ = @crew.receive(packet.read_notice(datagram) else panic("it's a notice"), @now)
@@ -64,9 +64,7 @@ fn Trek.wake_crew(edit self) {
     @told.get_or_insert(bulletin.read(line)?.topic else panic("it's a bulletin"), []).push(line)
   }
 
-  var requests = List<Request>()
-  if @now >= @crew.next_request { requests.push(@crew.request(@now)) }
-  for request in requests + @crew.fetches(@now) {
+  for request in @crew.requests(@now) {
     if request is :fetch(_, wanted) {
       for i in 0..wanted.count {
         @asked.get_or_insert((wanted.topic, wanted.first + i), []).push(@now)
