@@ -79,20 +79,33 @@ pub type Link {
   claim every sent in @downlink {
     is_true(sent.notice, @crew.reader.tables, @runs, @archives, @foreign)
   }
-  claim if @crew.inbox is some(inbox) and has_own_ids(@crew.reader.tables, @foreign) {
+  claim if @crew.inbox() is some(inbox) and has_own_ids(@crew.reader.tables, @foreign) {
     is_faithful(inbox, @runs, @archives)
   }
 
   // The crew never hears from a run that it has left behind.
-  claim if @crew.inbox is some(inbox) and has_own_ids(@crew.reader.tables, @foreign) {
+  claim if @crew.inbox() is some(inbox) and has_own_ids(@crew.reader.tables, @foreign) {
     moves_forward(inbox, @met, heard: @runs.get(@crew.id), current: @broker.archive.run)
       and every run in @met { @archives.has(run) }
   }
 
   // Nothing that arrives, and no new session, moves a topic's place.
   claim every pub method except [next_event] {
-    if old @crew.inbox is some(before) { @crew.inbox is some(after) and after.keeps_places(before) }
+    if (old @crew).inbox() is some(before) {
+      @crew.inbox() is some(after) and after.keeps_places(before)
+    }
   }
+
+  // For a crew that doesn't catch up, only a delivery adds a bulletin, and only telling removes
+  // one.
+  claim every pub method except [deliver, deliver_stray, next_event] {
+    has_read(old @crew, @crew, line: none)
+  }
+
+// The crew is still to be told all that it was, and then this line if there is one.
+spec fn has_read(was: Subscriber, now: Subscriber, line: List<u8>?) -> Bool {
+  now.delivery.untold() == was.delivery.untold() + if line is some(it) { [it] } else { [] }
+}
 
 // The crew subscribes with its id's one ticket, and confirms only what it has.
 spec fn is_honest(request: Request, tables: Tables, tickets: Map<Id, Ticket>) -> Bool {
@@ -294,39 +307,46 @@ fn published_line(datagram: [u8]) -> List<u8>? {
   published.line()
 }
 
-// Delivers one of the broker's datagrams to the crew, and returns the bulletin that it reads there.
-pub fn Link.deliver(edit self, index: Size) -> List<u8>? {
+// Delivers one of the broker's datagrams to the crew.
+pub fn Link.deliver(edit self, index: Size) {
   require index < @downlink.size
 
   // Whatever has happened so far, a bulletin reads exactly as it was published.
-  claim if old @crew.inbox is none
+  claim if (old @crew).inbox() is none
       and not (old @downlink[index].notice is :coded(id, _) and @foreign.has(id)) {
-    result == old @downlink[index].published
+    has_read(old @crew, @crew, old @downlink[index].published)
   }
 
   // A crew that catches up never begins a run of the broker twice.
   claim if has_own_ids(@crew.reader.tables, @foreign) {
-    begins_no_run_again(old @crew.inbox, @crew.inbox, old @met)
+    begins_no_run_again((old @crew).inbox(), @crew.inbox(), old @met)
   }
 
-  notice = try packet.read_notice(@downlink[index].notice.encode())
+  notice = packet.read_notice(@downlink[index].notice.encode()) else return
 
   // Encoding and reading it have changed nothing.
   proof packet.notice_reads_back(@downlink[index].notice)
   @hand_to_crew(notice)
 }
 
-// Returns the next thing that a crew which catches up is told.
+// Returns the next thing that the crew is told.
 pub fn Link.next_event(edit self) -> Event? {
-  // It's the next of one topic, or the end of a run.
-  claim if result is some(event) {
-    old @crew.inbox is some(before)
-      and @crew.inbox is some(after)
-      and after.has_told(event, before, @now)
+  // A crew that doesn't catch up is told just what it has read, once each and in order.
+  claim if (old @crew).inbox() is none {
+    untold = (old @crew).delivery.untold()
+    match untold.first() {
+      some(line) => result == :bulletin(line) and @crew.delivery.untold() == untold[1..]
+      none => result is none and @crew.delivery.untold().is_empty()
+    }
+  }
+
+  // For one that does, it's the next of one topic, or the end of a run.
+  claim if result is some(event) and (old @crew).inbox() is some(before) {
+    @crew.inbox() is some(after) and after.has_told(event, before, @now)
   }
 
   // Once there's nothing more to tell, no bulletin in a track has waited its whole time.
-  claim if result is none and @crew.inbox is some(inbox) {
+  claim if result is none and @crew.inbox() is some(inbox) {
     every series in inbox.series {
       every track in series.tracks { not track.has_overdue(0, @now) }
     }
@@ -334,8 +354,8 @@ pub fn Link.next_event(edit self) -> Event? {
 
   // A bulletin is exactly the one that the broker accepted at that place in its topic.
   claim if result is some(:bulletin(line))
-      and old @crew.inbox is some(before)
-      and @crew.inbox is some(after)
+      and (old @crew).inbox() is some(before)
+      and @crew.inbox() is some(after)
       and has_own_ids(@crew.reader.tables, @foreign) {
     every place, track in before.series[0].tracks {
       if after.series[0].tracks[place].next != track.next {
@@ -349,33 +369,39 @@ pub fn Link.next_event(edit self) -> Event? {
 
 // Delivers any notice at all, other than an offer for the crew's present session. A numbered copy
 // or a standing has to be left over from an earlier run of the subscriber.
-pub fn Link.deliver_stray(edit self, notice: Notice) -> List<u8>? {
+pub fn Link.deliver_stray(edit self, notice: Notice) {
   require not (notice is :offer(id, _, _) and id == @crew.id and not @foreign.has(id))
   require if notice is :numbered_plain(id, _, _) | :numbered_coded(id, _, _) | :standing(id, _) {
     @foreign.has(id)
   }
 
   // A bulletin that was coded for someone else isn't read by one of the crew's own tables.
-  claim if notice is :coded(id, _) and not @crew.reader.tables.has(id) { result is none }
+  claim if notice is :coded(id, _) and not @crew.reader.tables.has(id) {
+    has_read(old @crew, @crew, line: none)
+  }
 
   @hand_to_crew(notice)
 }
 
-fn Link.hand_to_crew(edit self, notice: Notice) -> List<u8>? {
+fn Link.hand_to_crew(edit self, notice: Notice) {
   proved require notice is not :offer(_, _, _)
     or (notice is :offer(id, _, _) and id != @crew.id)
     or is_consistent(notice, @broker.roster.subscription_at(@address), @started, @foreign)
   proved require is_true(notice, @crew.reader.tables, @runs, @archives, @foreign)
-  claim result == if old @crew.inbox is none { (old @crew.reader).line_in(notice) } else { none }
+  claim has_read(
+    old @crew,
+    @crew,
+    if (old @crew).inbox() is none { (old @crew.reader).line_in(notice) } else { none },
+  )
   claim if has_own_ids(@crew.reader.tables, @foreign) {
-    begins_no_run_again(old @crew.inbox, @crew.inbox, old @met)
+    begins_no_run_again((old @crew).inbox(), @crew.inbox(), old @met)
   }
 
   spec before = @crew.reader.tables
-  spec earlier = @crew.inbox
+  spec earlier = @crew.inbox()
   spec arrival = @crew.reader.arrival_in(notice, @now)
-  line = @crew.receive(notice, @now)
-  if @crew.inbox?.series.last() is some(latest) { _ = @met.add(latest.run) }
+  @crew.receive(notice, @now)
+  if @crew.inbox()?.series.last() is some(latest) { _ = @met.add(latest.run) }
 
   prove every sent in @downlink {
     is_true(sent.notice, @crew.reader.tables, @runs, @archives, @foreign)
@@ -392,12 +418,12 @@ fn Link.hand_to_crew(edit self, notice: Notice) -> List<u8>? {
   }
 
   prove if earlier is not none
-      and @crew.inbox is some(inbox)
+      and @crew.inbox() is some(inbox)
       and has_own_ids(@crew.reader.tables, @foreign) {
     is_faithful(inbox, @runs, @archives)
   } by {
     if earlier is some(was)
-        and @crew.inbox is some(inbox)
+        and @crew.inbox() is some(inbox)
         and has_own_ids(@crew.reader.tables, @foreign) {
       prove has_own_ids(before, @foreign)
       prove is_faithful(was, @runs, @archives)
@@ -416,6 +442,4 @@ fn Link.hand_to_crew(edit self, notice: Notice) -> List<u8>? {
       stays_faithful(was, inbox, arrivals, @runs, @archives)
     }
   }
-
-  line
 }

@@ -19,19 +19,27 @@ fn Link.publish(edit self, text: Str, topic: Topic = "wx") {
   @deliver_stray_request(base_address(), signed_bulletin(ticket, "{topic} {text}").encode())
 }
 
+// Delivers a datagram to a crew that doesn't catch up, and returns the bulletin that it's then
+// told.
+fn Link.read(edit self, index: Size) -> List<u8>? {
+  @deliver(index)
+  :bulletin(line) = try @next_event() else panic("it doesn't catch up")
+  line
+}
+
 // The crew's next request arrives, and so does any answer.
 fn Link.exchange(edit self) {
   first_answer = @downlink.size
   @send_request()
   @deliver_request(@uplink.size - 1)
-  for index in first_answer..@downlink.size { _ = @deliver(index) }
+  for index in first_answer..@downlink.size { @deliver(index) }
 }
 
 // Gets the crew a session, if it has none, and teaches it a phrase.
 fn Link.teach(edit self, phrase: Str) {
   for _ in 0..3 { @exchange() }
   for _ in 0..4 { @publish(phrase) }
-  for index in 0..@downlink.size { _ = @deliver(index) }
+  for index in 0..@downlink.size { _ = @read(index) }
 }
 
 test "every bulletin reads as it was published, on a link that loses, repeats and reorders" (
@@ -48,7 +56,7 @@ test "every bulletin reads as it was published, on a link that loses, repeats an
     // One of the latest datagrams arrives, and then one from any time at all.
     for reach in [3, link.downlink.size] {
       index = link.downlink.size - 1 - rng.below(min(reach, link.downlink.size))
-      expect link.deliver(index) == link.downlink[index].published
+      expect link.read(index) == link.downlink[index].published
       if link.downlink[index].notice is :coded(_, _) { coded += 1 }
     }
 
@@ -96,9 +104,10 @@ test "an earlier session's confirmation does nothing, and its bulletins still re
   link.exchange()
   link.publish(phrases[1])
   expect link.downlink.last()?.notice == :coded(link.crew.id, [0x0e])
-  expect link.deliver(link.downlink.size - 1) == "wx {phrases[1]}".bytes
-  expect link.deliver(old_copy) == "wx {phrases[0]}".bytes
-  expect link.deliver_stray(:coded(7, [0x0e])) is none
+  expect link.read(link.downlink.size - 1) == "wx {phrases[1]}".bytes
+  expect link.read(old_copy) == "wx {phrases[0]}".bytes
+  link.deliver_stray(:coded(7, [0x0e]))
+  expect link.next_event() is none
 }
 
 const both: Topics = ["wx", "route"]
@@ -125,13 +134,13 @@ fn Ledger.publish(edit self, edit link: Link, topic: Topic) {
 
 // A copy counts once its session is accepted, unless a later one already has been.
 fn Ledger.deliver(edit self, edit link: Link, index: Size) {
-  _ = link.deliver(index)
+  link.deliver(index)
   if link.crew.reader.arrival_in(link.downlink[index].notice, link.now) is some(it) {
     topic = bulletin.read(it.line)?.topic else panic("it's a bulletin")
     _ = @copies.get_or_insert((it.session, topic, it.number), link.now)
   }
 
-  accepted = link.crew.inbox?.session else panic("it has subscribed")
+  accepted = link.crew.inbox()?.session else panic("it has subscribed")
   for (id, topic, number), at in @copies {
     if id != accepted { continue }
     edit first = @arrived.get_or_insert((Int(link.runs[id]), topic, number), at)
@@ -155,7 +164,7 @@ fn Ledger.is_overdue(self, topic: Topic, now: MonotonicTime) -> Bool {
 
 // Checks all that the crew has to tell.
 fn Ledger.listen(edit self, edit link: Link) {
-  latest = Int(link.crew.inbox?.series.last()?.run else panic("it has subscribed"))
+  latest = Int(link.crew.inbox()?.series.last()?.run else panic("it has subscribed"))
   while link.next_event() is some(event) {
     match event {
       :bulletin(line) => {

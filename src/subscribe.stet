@@ -15,11 +15,10 @@ const goodbye_copies = 3
 
 // Returns once it has been asked to stop, and has said goodbye.
 pub fn run(broker: settings.Peer, take subscriber: Subscriber, hangups: SignalQueue) {
-  // Nothing is printed but the frame of the line that has just been read, or whose turn has come.
+  // Nothing is printed but the frame of the line whose turn has come.
   claim never uses Stdout except [io.write_stdout]
   claim before io.write_stdout(bytes) {
-    (last Subscriber.receive returned some(line) and bytes == printout.frame(line))
-      or (last Subscriber.next_event returned some(:bulletin(due)) and bytes == printout.frame(due))
+    last Subscriber.next_event returned some(:bulletin(line)) and bytes == printout.frame(line)
   }
 
   connection = Connection.open(broker)
@@ -40,14 +39,9 @@ fn listen(connection: Connection, edit subscriber: Subscriber) {
     for request in subscriber.requests(Clock.monotonic()) { connection.send(request) }
     notice = connection.receive(subscriber.deadline())
     woke = Clock.monotonic()
-    {
-      if notice is some(it) and subscriber.receive(it, woke) is some(line) {
-        tell(:bulletin(line), edit errors)
-      }
-
-      while subscriber.next_event(woke) is some(event) { tell(event, edit errors) }
-    } catch io.Error { reason: :canceled, .. } {
-      return
+    if notice is some(it) { subscriber.receive(it, woke) }
+    while subscriber.next_event(woke) is some(event) {
+      tell(event, edit errors) catch io.Error { reason: :canceled, .. } { return }
     }
   }
 }

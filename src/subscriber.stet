@@ -1,11 +1,13 @@
 // A subscriber's side of the protocol: what it sends and when, and what it makes of each notice.
 // Nothing here waits or touches the network.
-import ./archive { Depth, Standing }
+import ./archive { Depth }
 import ./bulletin { Topics }
+import ./catch_up { CatchUp }
 import ./connection
-import ./fetcher { Fetcher, wants_only_missing }
+import ./delivery { Delivery }
+import ./fetcher { wants_only_missing }
 import ./inbox { Inbox }
-import ./packet { Notice, Request }
+import ./packet { Notice, Refusal, Request }
 import ./patience
 import ./reader { Reader }
 import ./roster { silence_limit }
@@ -22,8 +24,8 @@ pub type Keepalive = Duration where 1s <= it <= 10m, "must be from 1s to 10m"
 pub type Phase = greeting | joining(Ticket) | joined
 
 pub type Subscriber {
-  topics: Topics,
   keepalive: Keepalive,
+  pub readonly delivery: Delivery,
   pub readonly reader: Reader,
   pub readonly id: Id,
   pub readonly phase: Phase = :greeting,
@@ -33,15 +35,10 @@ pub type Subscriber {
   // When each id was refused, since the last acceptance. Another copy of its request may have
   // started a session all the same.
   abandoned: Map<Id, MonotonicTime> = Map(),
-
-  // These are only for catching up.
-  pub readonly inbox: Inbox?,
-  fetcher: Fetcher = Fetcher.new(),
-  next_mark: MonotonicTime = MonotonicTime.distant_past(),
 }
   claim @reader.tables.has(@id)
   claim if @phase is :joining(ticket) { ticket.id == @id }
-  claim if @phase is :joined and @inbox is some(inbox) { inbox.session == @id }
+  claim if @phase is :joined and @inbox() is some(inbox) { inbox.session == @id }
 
 pub fn Subscriber.new(
   topics: Topics,
@@ -54,18 +51,15 @@ pub fn Subscriber.new(
 
   var reader = Reader.new()
   id = new_session(edit reader)
-  depth = catch_up else return Subscriber { topics, keepalive, reader, id, inbox: none }
-
-  // A topic that's named twice still has each bulletin once.
-  distinct = bulletin.distinct(topics)
-  Subscriber {
-    topics: distinct,
-    keepalive,
-    reader,
-    id,
-    inbox: Inbox.new(distinct, depth, max_wait),
+  delivery: Delivery = match catch_up {
+    some(depth) => :catching_up(CatchUp.new(topics, depth, max_wait, keepalive))
+    none => :direct(topics, Deque())
   }
+
+  Subscriber { keepalive, delivery, reader, id }
 }
+
+pub fn Subscriber.inbox(self) -> read Inbox? { @delivery.inbox() }
 
 fn new_session(edit reader: Reader) -> Id {
   claim not (old reader.tables).has(result)
@@ -83,15 +77,12 @@ fn new_session(edit reader: Reader) -> Id {
 pub fn Subscriber.deadline(self) -> MonotonicTime {
   // It never sleeps past the end of a wait.
   claim every now: MonotonicTime {
-    if now < result and @inbox is some(inbox) {
+    if now < result and @inbox() is some(inbox) {
       every track in inbox.tracks() { not track.has_overdue(0, now) }
     }
   }
 
-  var earliest = @next_request
-  if @phase is :joined and @fetcher.deadline() is some(due) { earliest = min(earliest, due) }
-  if @inbox?.deadline() is some(due) { earliest = min(earliest, due) }
-  earliest
+  min(@next_request, @delivery.deadline(is_joined: @phase is :joined))
 }
 
 // Returns all that's due to be sent.
@@ -107,45 +98,36 @@ pub fn Subscriber.request(edit self, now: MonotonicTime) -> Request {
   @patience = if @phase is :joined { patience.first } else { patience.next(@patience) }
   match @phase {
     :greeting => :hello(@id)
-    :joining(ticket) if @inbox is none => :subscribe(ticket, @topics)
-    :joining(ticket) => :subscribe_to_catch_up(ticket, @topics)
+    :joining(ticket) => @delivery.subscription(ticket)
     :joined => @confirmation(now)
   }
 }
 
-// Confirming an offer puts off the keepalive, so it carries the mark when that's overdue.
 fn Subscriber.confirmation(edit self, now: MonotonicTime) -> Request {
   phrase_count = @reader.phrase_count(@id) else panic("a session has a table")
-  if @inbox is some(inbox) and now >= @next_mark {
-    @next_mark = now + @keepalive
-    return :keepalive(@id, phrase_count, inbox.mark())
+  match @delivery.due_mark(now) {
+    some(mark) => :keepalive(@id, phrase_count, mark)
+    none => :confirm(@id, phrase_count)
   }
-
-  :confirm(@id, phrase_count)
 }
 
 // Returns the requests for missing bulletins that are due.
 pub fn Subscriber.fetches(edit self, now: MonotonicTime) -> List<Request> {
   claim every request in result {
     request is :fetch(_, wanted)
-      and @inbox is some(held)
+      and @inbox() is some(held)
       and wants_only_missing(wanted, held.tracks())
   }
 
-  inbox = @inbox else return []
   if @phase is not :joined { return [] }
-  @fetcher.requests(inbox.tracks(), now).map(wanted => :fetch(@id, wanted))
+  @delivery.fetches(now).map(wanted => :fetch(@id, wanted))
 }
 
-// Returns the next thing to tell a crew that catches up, if anything needn't wait.
-pub fn Subscriber.next_event(edit self, now: MonotonicTime) -> Event? {
-  edit inbox = @inbox else return none
-  inbox.pop(now)
-}
+// Returns the next thing to tell the crew, if anything needn't wait.
+pub fn Subscriber.next_event(edit self, now: MonotonicTime) -> Event? { @delivery.next_event(now) }
 
-// Acts on a notice, and returns the bulletin in it, if there is one. A subscriber that catches up
-// gets its bulletins from `next_event` instead.
-pub fn Subscriber.receive(edit self, notice: Notice, now: MonotonicTime) -> List<u8>? {
+// Acts on a notice. Any bulletin in it comes out of `next_event`.
+pub fn Subscriber.receive(edit self, notice: Notice, now: MonotonicTime) {
   // An id is never taken up twice, and keeps its first ticket.
   claim if @id != old @id {
     not (old @reader.tables).has(@id) and @phase is :greeting
@@ -154,15 +136,17 @@ pub fn Subscriber.receive(edit self, notice: Notice, now: MonotonicTime) -> List
   }
 
   // Each copy that comes in the present session is kept until the acceptance, and placed from then.
-  claim if old @inbox is some(was)
-      and @inbox is some(inbox)
+  claim if (old self).inbox() is some(was)
+      and @inbox() is some(inbox)
       and @reader.arrival_in(notice, now) is some(it)
       and it.session == @id {
     (if @phase is :joining(_) { inbox.early.has(it) })
       and if @phase is :joined { inbox.has_placed(it, was) }
   }
 
-  claim if old @inbox is some(was) and @inbox is some(inbox) and old @phase is :joining(_) {
+  claim if (old self).inbox() is some(was)
+      and @inbox() is some(inbox)
+      and old @phase is :joining(_) {
     every it in was.early {
       if it.session == @id {
         if @phase is :joined { inbox.has_placed(it, was) } else { inbox.early.has(it) }
@@ -170,6 +154,8 @@ pub fn Subscriber.receive(edit self, notice: Notice, now: MonotonicTime) -> List
     }
   }
 
+  is_joining = @phase is :joining(_)
+  if @delivery.receive(notice, @reader, @id, is_joining, now) { @note_joined(now) }
   match notice {
     // Only the first ticket for an id is used. The broker starts one session at most for a ticket,
     // so an id never stands for two tables.
@@ -177,62 +163,33 @@ pub fn Subscriber.receive(edit self, notice: Notice, now: MonotonicTime) -> List
       @phase = :joining(ticket)
       @next_request = now
     }
-    :accepted(id) if id == @id and @inbox is none => @note_joined(now)
-    :standing(id, standing) if id == @id => @note_standing(standing, now)
     :offer(id, first_code, phrases) if id == @id => {
       @reader.learn(id, first_code, phrases)
-      if @inbox is none { @note_joined(now) }
       @next_request = now
     }
     // Once there's a session, any other refusal is of a late copy of the request for it.
-    :refused(id, refusal) if id == @id and (refusal is :no_session or @phase is not :joined) => {
-      Log.line("subscribing again: {refusal.message}")
-      if @phase is :joined { @next_request = now }
-      if refusal is not :no_session { @abandoned[id] = now }
-      @id = new_session(edit @reader)
-      @phase = :greeting
-    }
+    :refused(id, refusal) if id == @id and (refusal is :no_session or @phase is not :joined) =>
+      @start_again(refusal, now)
     else => {}
   }
-
-  edit inbox = @inbox else return @reader.line_in(notice)
-  arrival = @reader.arrival_in(notice, now) else return none
-  if arrival.session == @id and @phase is :joining(_) {
-    inbox.hold_early(arrival)
-  } else {
-    inbox.hold(arrival)
-    if inbox.place_of(arrival) is some(place) {
-      @fetcher.note_copy(place, arrival.number, inbox.tracks(), now)
-    }
-  }
-
-  none
-}
-
-// A catching-up session's first standing is its acceptance.
-fn Subscriber.note_standing(edit self, standing: Standing, now: MonotonicTime) {
-  edit inbox = @inbox else return
-  if standing.extents.size != inbox.topics.size { return }
-  if @phase is not :joining(_) {
-    inbox.update(standing)
-    return @fetcher.note_standing(inbox.tracks(), now)
-  }
-
-  inbox.accept(@id, standing)
-  @fetcher = Fetcher.new()
-  @note_joined(now)
 }
 
 fn Subscriber.note_joined(edit self, now: MonotonicTime) {
-  proved require if @inbox is some(inbox) { inbox.session == @id }
+  proved require if @inbox() is some(inbox) { inbox.session == @id }
 
-  if @phase is not :joining(_) { return }
   Log.line("subscribed")
   @phase = :joined
   @abandoned.clear()  // This session has taken the place of any other.
   @patience = patience.first
   @next_request = now + @keepalive
-  @next_mark = @next_request
+}
+
+fn Subscriber.start_again(edit self, refusal: Refusal, now: MonotonicTime) {
+  Log.line("subscribing again: {refusal.message}")
+  if @phase is :joined { @next_request = now }
+  if refusal is not :no_session { @abandoned[@id] = now }
+  @id = new_session(edit @reader)
+  @phase = :greeting
 }
 
 // The sessions that the broker may still have.

@@ -56,7 +56,7 @@ fn Trek.publish(edit self, topic: Topic, size: Size) {
 // The crew does what `subscribe.listen` does when it wakes, and it wakes no more often.
 fn Trek.wake_crew(edit self) {
   if @downlink.receive(@now) is some(datagram) {
-    _ = @crew.receive(packet.read_notice(datagram) else panic("it's a notice"), @now)
+    @crew.receive(packet.read_notice(datagram) else panic("it's a notice"), @now)
   }
 
   while @crew.next_event(@now) is some(event) {
@@ -159,7 +159,7 @@ test "on a link that answers within a second, each first repeat comes after 3 se
 
 // The topics that lack a bulletin which the crew has room to ask for, and hasn't.
 fn Trek.unasked_topics(self) -> List<Int> {
-  tracks = (@crew.inbox else panic("it catches up")).tracks()
+  tracks = (@crew.inbox() else panic("it catches up")).tracks()
   unanswered = @asked.keys().filter(((place, number)) => tracks[Int(place)].lacks(number))
   var places = List<Int>()
   for place, track in tracks {
