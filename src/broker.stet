@@ -3,8 +3,9 @@ import net
 import ./archive { Archive }
 import ./bulletin { Bulletin }
 import ./packet { Notice, Outgoing, Refusal, Request }
-import ./roster { Roster, Subscription, bytes_of, carries_on, cost_of, has_confirmed, is_new }
+import ./roster { Roster, bytes_of, cost_of }
 import ./signing { SharedKey }
+import ./subscription { Subscription, carries_on, has_confirmed, is_new }
 import ./ticket { Issuer, Ticket }
 
 pub data Publication { sender: net.Peer, ticket: Ticket, bulletin: Bulletin }

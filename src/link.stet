@@ -12,9 +12,9 @@ import ./bulletin { Topic, Topics, topic_of }
 import ./inbox { Arrival, Inbox }
 import ./packet { Notice, Request }
 import ./phrasebook { Phrase }
-import ./roster
 import ./spelling { meaning }
 import ./subscriber { Keepalive, Subscriber }
+import ./subscription { Subscription }
 import ./ticket { Id, Ticket }
 import ./track { Event, MaxWait }
 
@@ -133,7 +133,7 @@ spec fn is_readable(sent: Sent, tables: Tables, foreign: Set<Id>) -> Bool {
 // An offer is a part of its session's table, if that session is still going.
 spec fn is_consistent(
   notice: Notice,
-  current: roster.Subscription?,
+  current: Subscription?,
   started: Set<Id>,
   foreign: Set<Id>,
 ) -> Bool {
@@ -289,7 +289,7 @@ fn Link.hand_to_broker(edit self, sender: net.Peer, datagram: [u8]) {
 }
 
 // A copy or an offer belongs to the session that the crew's address has now.
-spec fn is_due(notice: Notice, current: roster.Subscription?, line: List<u8>?) -> Bool {
+spec fn is_due(notice: Notice, current: Subscription?, line: List<u8>?) -> Bool {
   match notice {
     :plain(_) | :coded(_, _) =>
       current is some(it) and line is some(text) and it.session.means(notice, 0, text)

@@ -21,7 +21,7 @@ spec fn was_published(id: Id, number: Int, line: [u8], runs: Runs, archives: Arc
 }
 
 // A numbered copy or a standing belongs to the session that the crew's address has now.
-spec fn is_from(notice: Notice, current: roster.Subscription?, archive: Archive) -> Bool {
+spec fn is_from(notice: Notice, current: Subscription?, archive: Archive) -> Bool {
   match notice {
     :numbered_plain(id, number, line) => current?.session.id == id and is_in(archive, number, line)
     :numbered_coded(id, number, spelled) => current is some(it)

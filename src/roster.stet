@@ -8,6 +8,7 @@ import ./packet { Notice, Outgoing, Page, Refusal, Wanted }
 import ./progress { Mark }
 import ./savings { Savings, Tally }
 import ./session { Session, numbered_prefix }
+import ./subscription { Subscription, carries_on, has_confirmed, is_new }
 import ./ticket { Id, Issuer, Ticket, address_of }
 
 // A session ends if its subscriber is silent for this long.
@@ -17,9 +18,6 @@ pub const silence_limit = 30m
 const max_line_size = 247
 
 pub data Quota { total: Size, per_network: Size }
-
-// What the broker holds for one subscriber.
-pub data Subscription { topics: Topics, session: Session }
 
 // A seat outlasts its session until the ticket has expired. Otherwise a late copy of the request
 // could start the same session again.
@@ -96,38 +94,6 @@ spec fn is_due(notice: Notice, to: Subscription?, topic: Topic, number: Int, lin
   topics.has(topic) and (is_right or session.is_offering(notice))
 }
 
-// The notice tells a catching-up session where its own topics stand.
-pub spec fn Subscription.is_standing(self, notice: Notice, archive: Archive) -> Bool {
-  @session.catches_up
-    and notice is :standing(id, standing)
-    and id == @session.id
-    and archive.is_standing(standing, @topics)
-}
-
-// There's a copy of each wanted bulletin that's still kept, in order, after a standing if any are
-// gone.
-pub spec fn Subscription.is_answer(
-  self,
-  sent: [Outgoing],
-  wanted: Wanted,
-  archive: Archive,
-) -> Bool {
-  topic = @topics.get(Int(wanted.topic)) else return sent.is_empty()
-  history = archive.history(topic)
-  first = max(wanted.first, archive.oldest(topic))
-  end = min(wanted.first + wanted.count, history.size)
-  standings = if wanted.first < first { 1 } else { 0 }
-  sent.size == standings + max(end - first, 0) and every index, each in sent {
-    number = first + index - standings
-    if index < standings {
-      @is_standing(each.notice, archive)
-    } else {
-      @session.means(each.notice, number, history[number])
-        and @session.is_shortest(each.notice, number, history[number])
-    }
-  }
-}
-
 // The session at this address has fetched too much for this request to be answered.
 pub spec fn Roster.is_over_limit(self, peer: net.Peer, wanted: Wanted, now: MonotonicTime) -> Bool {
   @seats.get(peer) is some(seat)
@@ -138,36 +104,6 @@ pub spec fn Roster.is_over_limit(self, peer: net.Peer, wanted: Wanted, now: Mono
 // What these datagrams put on the wire.
 pub spec fn bytes_of(sent: [Outgoing]) -> Int {
   sent.sum(each => headers(each.to) + each.notice.size())
-}
-
-// It's the same session, or none both times. No more of it is confirmed, but more may be on offer.
-pub spec fn carries_on(was: Subscription?, now: Subscription?) -> Bool {
-  before = was else return now is none
-  now is some(after)
-    and after.topics == before.topics
-    and after.session.id == before.session.id
-    and after.session.catches_up == before.session.catches_up
-    and after.session.confirmed.phrases == before.session.confirmed.phrases
-    and before.session.table().is_prefix_of(after.session.table())
-}
-
-// The session has just started.
-pub spec fn is_new(subscription: Subscription?, id: Id, topics: Topics, catches_up: Bool) -> Bool {
-  subscription is some(it)
-    and it.topics == topics
-    and it.session.id == id
-    and it.session.catches_up == catches_up
-    and it.session.table().is_empty()
-}
-
-// It's the same session, whose whole table is now confirmed.
-pub spec fn has_confirmed(was: Subscription, now: Subscription?) -> Bool {
-  now is some(after)
-    and after.topics == was.topics
-    and after.session.id == was.session.id
-    and after.session.catches_up == was.session.catches_up
-    and after.session.confirmed.phrases == was.session.table()
-    and after.session.offered.is_empty()
 }
 
 // The savings of every session, past or present.
@@ -277,7 +213,7 @@ pub fn Roster.acceptance(self, peer: net.Peer, id: Id, archive: Archive) -> Noti
   }
 
   if @seats.get(peer)?.subscription is some(it) and it.session.id == id and it.session.catches_up {
-    return :standing(id, archive.standing(it.topics))
+    return it.standing(archive)
   }
 
   :accepted(id)
@@ -391,7 +327,7 @@ pub fn Roster.check_mark(
     return []
   }
 
-  notice = Notice.standing(subscription.session.id, archive.standing(subscription.topics))
+  notice = subscription.standing(archive)
   subscription.session.count_catch_up(notice.size())
   [Outgoing { to: peer, notice }]
 }
@@ -427,7 +363,7 @@ pub fn Roster.fetch(
   subscription.session.count_catch_up(packet.fetch_size)
   topic = subscription.topics.get(Int(wanted.topic)) else return []
   if not seat.allowance.spend(topic, wanted, archive.count(topic), now) { return [] }
-  outgoing = subscription.look_up(peer, wanted, archive)
+  outgoing = subscription.look_up(peer, topic, wanted, archive)
   count_answer(edit subscription.session, outgoing)
   outgoing
 }
@@ -438,27 +374,6 @@ fn count_answer(edit session: Session, outgoing: [Outgoing]) {
   claim session.is_as_taught(old session)
 
   for each in outgoing { session.count_catch_up(each.notice.size()) }
-}
-
-// Returns a copy of each wanted bulletin that's kept. If any are gone, a standing first says so.
-fn Subscription.look_up(self, to: net.Peer, wanted: Wanted, archive: Archive) -> List<Outgoing> {
-  proved require @session.catches_up
-  claim @is_answer(result, wanted, archive) and every each in result { each.to == to }
-
-  topic = @topics.get(Int(wanted.topic)) else return []
-  extent = archive.extent(topic)
-  first = max(wanted.first, extent.oldest())
-  var outgoing = List<Outgoing>()
-  if wanted.first < first {
-    outgoing.push(Outgoing { to, notice: :standing(@session.id, archive.standing(@topics)) })
-  }
-
-  for number in first..min(wanted.first + wanted.count, extent.count) {
-    line = archive.line(topic, number) else panic("it's kept")
-    outgoing.push(Outgoing { to, notice: @session.fetched_copy_of(number, line) })
-  }
-
-  outgoing
 }
 
 pub fn Roster.expire(edit self, tickets: Issuer, now: MonotonicTime) {
