@@ -1,4 +1,8 @@
 // Who is subscribed. An address has at most one session at a time.
+//
+// This file has the seats and their quotas, and its parts have what is sent to them and counted.
+part roster_sending, roster_catch_up, roster_report
+
 import addr
 import net
 import ./allowance { Allowance }
@@ -13,9 +17,6 @@ import ./ticket { Id, Issuer, Ticket, address_of }
 
 // A session ends if its subscriber is silent for this long.
 pub const silence_limit = 30m
-
-// No line of a report is longer, even with an IPv6 address and the largest numbers.
-const max_line_size = 247
 
 pub data Quota { total: Size, per_network: Size }
 
@@ -61,91 +62,6 @@ pub spec fn Roster.differs_only_at(self, was: Roster, peer: net.Peer) -> Bool {
   every other: net.Peer {
     other == peer or identical(@seats.get(other), was.seats.get(other))
   }
-}
-
-pub spec fn Roster.is_reader(self, peer: net.Peer, topic: Topic) -> Bool {
-  @subscription_at(peer) is some(subscription) and subscription.topics.has(topic)
-}
-
-// Each subscriber to the topic is sent one copy of the line, and perhaps its session's offer.
-// Nobody else is sent anything.
-pub spec fn Roster.is_distribution(
-  self,
-  sent: [Outgoing],
-  topic: Topic,
-  number: Int,
-  line: [u8],
-) -> Bool {
-  (every peer: net.Peer {
-    copies_to(peer, sent) == if @is_reader(peer, topic) { 1 } else { 0 }
-  })
-    and every each in sent {
-      is_due(each.notice, @subscription_at(each.to), topic, number, line)
-    }
-}
-
-spec fn copies_to(peer: net.Peer, sent: [Outgoing]) -> Int {
-  sent.count(each => each.to == peer and is_copy(each.notice))
-}
-
-spec fn is_due(notice: Notice, to: Subscription?, topic: Topic, number: Int, line: [u8]) -> Bool {
-  some(Subscription { topics, session }) = to else return false
-  is_right = session.means(notice, number, line) and session.is_shortest(notice, number, line)
-  topics.has(topic) and (is_right or session.is_offering(notice))
-}
-
-// The session at this address has fetched too much for this request to be answered.
-pub spec fn Roster.is_over_limit(self, peer: net.Peer, wanted: Wanted, now: MonotonicTime) -> Bool {
-  @seats.get(peer) is some(seat)
-    and seat.subscription?.topics.get(Int(wanted.topic)) is some(topic)
-    and seat.allowance.is_exceeded(topic, wanted, now)
-}
-
-// What these datagrams put on the wire.
-pub spec fn bytes_of(sent: [Outgoing]) -> Int {
-  sent.sum(each => headers(each.to) + each.notice.size())
-}
-
-// The savings of every session, past or present.
-pub spec fn Roster.tally(self) -> Tally { @past.tally().plus(tally_of(@seats.values())) }
-
-spec fn tally_of(seats: [Seat]) -> Tally {
-  Tally {
-    bulletins: seats.sum(seat => seat.subscription?.session.savings.bulletins else 0),
-    plain: seats.sum(seat => seat.subscription?.session.savings.plain else 0),
-    sent: seats.sum(seat => seat.subscription?.session.savings.sent else 0),
-    teaching: seats.sum(seat => seat.subscription?.session.savings.teaching else 0),
-    catch_up: seats.sum(seat => seat.subscription?.session.savings.catch_up else 0),
-  }
-}
-
-// What these datagrams put on the wire, and what their copies of the line would have without codes.
-// An offer is answered with seven bytes.
-pub spec fn cost_of(sent: [Outgoing], line: [u8]) -> Tally {
-  Tally {
-    bulletins: sent.count(each => is_copy(each.notice)),
-    plain: sent.sum(each => match each.notice {
-      :plain(_) | :coded(_, _) => headers(each.to) + 1 + line.size
-      :numbered_plain(_, number, _) | :numbered_coded(_, number, _) =>
-        headers(each.to) + numbered_prefix(number) + line.size
-      else => 0
-    }),
-    sent: sent.sum(each => if is_copy(each.notice) {
-      headers(each.to) + each.notice.size()
-    } else {
-      0
-    }),
-    teaching: sent.sum(each => if each.notice is :offer(_, _, _) {
-      2 * headers(each.to) + each.notice.size() + 7
-    } else {
-      0
-    }),
-    catch_up: 0,
-  }
-}
-
-pub spec fn is_copy(notice: Notice) -> Bool {
-  notice is :plain(_) | :coded(_, _) | :numbered_plain(_, _, _) | :numbered_coded(_, _, _)
 }
 
 pub fn Roster.new(quota: Quota) -> Roster {
@@ -203,22 +119,6 @@ pub fn Roster.join(
 
 pub fn Roster.session_id(self, peer: net.Peer) -> Id? { @seats.get(peer)?.subscription?.session.id }
 
-// What tells a subscriber that it has its session. One that catches up has to know where its
-// topics stand.
-pub fn Roster.acceptance(self, peer: net.Peer, id: Id, archive: Archive) -> Notice {
-  claim if @subscription_at(peer) is some(it) and it.session.id == id and it.session.catches_up {
-    it.is_standing(result, archive)
-  } else {
-    result == :accepted(id)
-  }
-
-  if @seats.get(peer)?.subscription is some(it) and it.session.id == id and it.session.catches_up {
-    return it.standing(archive)
-  }
-
-  :accepted(id)
-}
-
 // Takes a confirmation, which also shows that the subscriber is still there.
 pub fn Roster.confirm(edit self, peer: net.Peer, id: Id, phrase_count: u16, now: MonotonicTime)
     fails Refusal {
@@ -252,130 +152,6 @@ pub fn Roster.leave(edit self, peer: net.Peer, id: Id, now: MonotonicTime) {
   @end_session(peer)
 }
 
-// Returns a copy of the line for each subscriber to its topic, and the offers that are due.
-pub fn Roster.distribute(
-  edit self,
-  topic: Topic,
-  number: Number,
-  line: [u8],
-  now: MonotonicTime,
-) -> List<Outgoing> {
-  claim @is_distribution(result, topic, number, line)
-  claim @tally() == (old self).tally().plus(cost_of(result, line))
-  claim every peer: net.Peer {
-    carries_on((old self).subscription_at(peer), @subscription_at(peer))
-  }
-
-  var outgoing = List<Outgoing>()
-  for to, edit seat in @seats {
-    invariant @tally() == (old self).tally().plus(cost_of(outgoing, line))
-    invariant every peer: net.Peer {
-      copies_to(peer, outgoing)
-        == if @is_reader(peer, topic) and not _rest.has(peer) { 1 } else { 0 }
-    }
-
-    invariant every each in outgoing {
-      not _rest.has(each.to) and is_due(each.notice, @subscription_at(each.to), topic, number, line)
-    }
-
-    if edit seat.subscription is some(subscription) and subscription.topics.has(topic) {
-      send(edit subscription.session, to, number, line, now, edit outgoing)
-    }
-  }
-
-  outgoing
-}
-
-// Adds one subscriber's datagrams to `outgoing`. Its savings grow by just what those cost.
-fn send(
-  edit session: Session,
-  to: net.Peer,
-  number: Number,
-  line: [u8],
-  now: MonotonicTime,
-  edit outgoing: List<Outgoing>,
-) {
-  proved require session.header_size == headers(to)
-  claim session.savings.tally().plus(cost_of(old outgoing, line))
-    == (old session).savings.tally().plus(cost_of(outgoing, line))
-
-  outgoing.push(Outgoing { to, notice: session.copy_of(number, line) })
-  if session.offer_due(now) is some(notice) { outgoing.push(Outgoing { to, notice }) }
-}
-
-// Tells a catching-up session where its topics stand, if its keepalive shows that it has missed a
-// copy.
-pub fn Roster.check_mark(
-  edit self,
-  peer: net.Peer,
-  mark: Mark,
-  archive: Archive,
-  tickets: Issuer,
-  now: MonotonicTime,
-) -> List<Outgoing> {
-  claim @differs_only_at(old self, peer)
-    and carries_on((old self).subscription_at(peer), @subscription_at(peer))
-  claim @tally() == (old self).tally().plus_catch_up(bytes_of(result))
-  claim result.size <= 1 and every each in result {
-    each.to == peer and @subscription_at(peer) is some(it) and it.is_standing(each.notice, archive)
-  }
-
-  edit seat = @seats.get(peer) else return []
-  since = now - progress.transit_time(round_trip: tickets.age(seat.stamp, seat.joined))
-  edit subscription = seat.subscription else return []
-  if not subscription.session.catches_up or archive.had_mark(subscription.topics, mark, since) {
-    return []
-  }
-
-  notice = subscription.standing(archive)
-  subscription.session.count_catch_up(notice.size())
-  [Outgoing { to: peer, notice }]
-}
-
-// Answers a catching-up session's request for bulletins, or just counts it if it's over the limit.
-pub fn Roster.fetch(
-  edit self,
-  peer: net.Peer,
-  id: Id,
-  wanted: Wanted,
-  archive: Archive,
-  now: MonotonicTime,
-) -> List<Outgoing> fails Refusal {
-  spec was = (old self).subscription_at(peer)
-  claim @differs_only_at(old self, peer) and carries_on(was, @subscription_at(peer))
-  claim succeeds == (was is some(it) and it.session.id == id and it.session.catches_up)
-  claim if fails { identical(self, old self) }
-  claim if succeeds {
-    @subscription_at(peer) is some(it)
-      and (if (old self).is_over_limit(peer, wanted, now) {
-        result.is_empty()
-      } else {
-        it.is_answer(result, wanted, archive)
-      })
-      and @tally() == (old self).tally().plus_catch_up(headers(peer) + 15 + bytes_of(result))
-      and every each in result { each.to == peer }
-  }
-
-  edit seat = @seats.get(peer) else fail :no_session
-  edit subscription = seat.subscription else fail :no_session
-  if subscription.session.id != id or not subscription.session.catches_up { fail :no_session }
-
-  subscription.session.count_catch_up(packet.fetch_size)
-  topic = subscription.topics.get(Int(wanted.topic)) else return []
-  if not seat.allowance.spend(topic, wanted, archive.count(topic), now) { return [] }
-  outgoing = subscription.look_up(peer, topic, wanted, archive)
-  count_answer(edit subscription.session, outgoing)
-  outgoing
-}
-
-fn count_answer(edit session: Session, outgoing: [Outgoing]) {
-  proved require every each in outgoing { session.header_size == headers(each.to) }
-  claim session.savings.tally() == (old session).savings.tally().plus_catch_up(bytes_of(outgoing))
-  claim session.is_as_taught(old session)
-
-  for each in outgoing { session.count_catch_up(each.notice.size()) }
-}
-
 pub fn Roster.expire(edit self, tickets: Issuer, now: MonotonicTime) {
   claim every peer: net.Peer {
     @subscription_at(peer) is none
@@ -402,38 +178,6 @@ pub fn Roster.end_all(edit self) -> List<(net.Peer, Id)> {
   ended
 }
 
-// The savings of every session since the broker started.
-pub fn Roster.total(self) -> Savings {
-  claim result.tally() == @tally()
-
-  var total = @past
-  for _, seat in @seats {
-    if seat.subscription is some(subscription) { total.add(subscription.session.savings) }
-  }
-
-  total
-}
-
-// Returns a line for each session from the stamp `from` on, oldest first, and then the total. It
-// stops early if the datagram is full.
-pub fn Roster.report(self, from: u64) -> Page {
-  var peers = @seats.keys().filter(peer => @seats[peer].stamp >= from)
-  peers.sort_by(peer => @seats[peer].stamp)
-
-  var text = ""
-  for peer in peers {
-    seat = @seats[peer]
-    subscription = seat.subscription else continue
-    if text.size > packet.max_page_size - 2 * max_line_size {
-      return Page { text: text.bytes, next: seat.stamp }
-    }
-
-    text.add("{describe(peer, subscription.session)}\n")
-  }
-
-  Page { text: "{text}total {@total().summary()}\n".bytes, next: 0 }
-}
-
 fn Seat.has_lapsed(self, tickets: Issuer, now: MonotonicTime) -> Bool {
   now >= @expires and not tickets.is_current(@stamp, now)
 }
@@ -445,10 +189,6 @@ fn Roster.end_session(edit self, peer: net.Peer) {
   subscription = seat.subscription.take() else return
   @past.add(subscription.session.savings)
   Console.print("ended {describe(peer, subscription.session)}")
-}
-
-fn describe(peer: net.Peer, session: Session) -> Text {
-  "{address_of(peer)} phrases={session.confirmed.size()} {session.savings.summary()}"
 }
 
 fn Roster.has_room(self, network: addr.Addr) -> Bool {
