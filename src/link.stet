@@ -103,7 +103,7 @@ pub type Link {
   }
 
 // The crew is still to be told all that it was, and then this line if there is one.
-spec fn has_read(was: Subscriber, now: Subscriber, line: List<u8>?) -> Bool {
+spec fn has_read(was: Subscriber, now: Subscriber, line: [u8]?) -> Bool {
   now.delivery.untold() == was.delivery.untold() + if line is some(it) { [it] } else { [] }
 }
 
@@ -376,11 +376,20 @@ pub fn Link.deliver_stray(edit self, notice: Notice) {
   }
 
   // A bulletin that was coded for someone else isn't read by one of the crew's own tables.
-  claim if notice is :coded(id, _) and not @crew.reader.tables.has(id) {
+  claim if notice is :coded(id, _) and not (old @crew.reader.tables).has(id) {
     has_read(old @crew, @crew, line: none)
   }
 
   @hand_to_crew(notice)
+}
+
+// What a copy that has no number means, by these tables.
+spec fn line_by(tables: Tables, notice: Notice) -> [u8]? {
+  match notice {
+    :plain(line) => line
+    :coded(id, spelled) => meaning(try tables.get(id), spelled)
+    else => none
+  }
 }
 
 fn Link.hand_to_crew(edit self, notice: Notice) {
@@ -388,11 +397,12 @@ fn Link.hand_to_crew(edit self, notice: Notice) {
     or (notice is :offer(id, _, _) and id != @crew.id)
     or is_consistent(notice, @broker.roster.subscription_at(@address), @started, @foreign)
   proved require is_true(notice, @crew.reader.tables, @runs, @archives, @foreign)
-  claim has_read(
-    old @crew,
-    @crew,
-    if (old @crew).inbox() is none { (old @crew.reader).line_in(notice) } else { none },
-  )
+  spec line = line_by(old @crew.reader.tables, notice)
+  claim has_read(old @crew, @crew, if (old @crew).inbox() is none { line } else { none })
+  claim if (old @crew).inbox() is some(was) {
+    @crew.inbox() is some(inbox) and inbox.keeps_places(was)
+  }
+
   claim if has_own_ids(@crew.reader.tables, @foreign) {
     begins_no_run_again((old @crew).inbox(), @crew.inbox(), old @met)
   }
