@@ -36,9 +36,8 @@ pub fn CatchUp.receive(
   is_joining: Bool,
   now: MonotonicTime,
 ) -> Bool {
-  if notice is :standing(to, standing)
-      and to == id
-      and standing.extents.size == @inbox.topics.size {
+  if notice is :standing(to, standing) {
+    if to != id or standing.extents.size != @inbox.topics.size { return false }
     if is_joining { @accept(id, standing, now) } else { @update(standing, now) }
     return is_joining
   }

@@ -4,7 +4,6 @@ import net
 import settings
 import tasks
 import ./packet { Notice, Request }
-import ./ticket { Id }
 
 pub type Connection { socket: net.Socket }
 
@@ -31,11 +30,4 @@ pub fn Connection.receive(self, deadline: MonotonicTime) -> Notice? {
   }
 
   none
-}
-
-pub fn random_id() -> Id { u32(Random.below(1 << 32)) }
-
-test "an id is drawn from all 32 bits" {
-  ids = List.filled_by(64, _ => random_id())
-  for bit in 0..32 { expect 0 < ids.count(id => (id >> bit) % 2 == 1) < 64 }
 }

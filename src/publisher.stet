@@ -6,7 +6,7 @@ import ./bulletin { Body, Bulletin, Topic, max_text_size }
 import ./connection { Connection }
 import ./packet { Command, Notice, Refusal, Request }
 import ./signing { SharedKey }
-import ./ticket { Ticket }
+import ./ticket { Ticket, random_id }
 
 // Both of a command's requests can use all their attempts within the life of one ticket.
 const attempts = 15
@@ -57,7 +57,7 @@ fn Publisher.run(self, command: Command) -> Notice? {
 
 fn Publisher.get_ticket(self) -> Ticket {
   some(:ticket(ticket)) =
-    @ask(:hello(connection.random_id())) else fail error.other("the broker didn't answer")
+    @ask(:hello(random_id())) else fail error.other("the broker didn't answer")
   ticket
 }
 

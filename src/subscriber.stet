@@ -3,7 +3,6 @@
 import ./archive { Depth }
 import ./bulletin { Topics }
 import ./catch_up { CatchUp }
-import ./connection
 import ./delivery { Delivery }
 import ./fetcher { wants_only_missing }
 import ./inbox { Inbox }
@@ -11,7 +10,7 @@ import ./packet { Notice, Refusal, Request }
 import ./patience
 import ./reader { Reader }
 import ./roster { silence_limit }
-import ./ticket { Id, Ticket, lifetime }
+import ./ticket { Id, Ticket, lifetime, random_id }
 import ./track { Event, MaxWait }
 
 // A session that's never confirmed starts within its ticket's life, and ends soon after it has been
@@ -68,7 +67,7 @@ fn new_session(edit reader: Reader) -> Id {
   }
 
   loop {
-    id = connection.random_id()
+    id = random_id()
     if reader.begin(id) { return id }
   }
 }

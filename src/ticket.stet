@@ -9,6 +9,8 @@ pub const lifetime = 2m
 // A client picks a new random id for each session or command.
 pub type Id = u32
 
+pub fn random_id() -> Id { u32(Random.below(1 << 32)) }
+
 pub data Ticket {
   id: Id,
   stamp: u64,  // in microseconds since the broker started. A later ticket has a larger one.

@@ -2,6 +2,11 @@ import net { fake_sender }
 
 fn tractor() -> net.Peer { fake_sender([10, 0, 0, 1], 4000) }
 
+test "an id is drawn from all 32 bits" {
+  ids = List.filled_by(64, _ => random_id())
+  for bit in 0..32 { expect 0 < ids.count(id => (id >> bit) % 2 == 1) < 64 }
+}
+
 test "a ticket is good for two minutes" {
   now = Clock.monotonic()
   var issuer = Issuer.new([1; 16], now - 1h)
