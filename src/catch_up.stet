@@ -65,8 +65,7 @@ fn CatchUp.update(edit self, standing: Standing, now: MonotonicTime) {
 }
 
 fn CatchUp.hold(edit self, arrival: Arrival) {
-  @inbox.hold(arrival)
-  place = @inbox.place_of(arrival) else return
+  place = @inbox.hold(arrival) else return
   @fetcher.note_copy(place, arrival.number, @inbox.tracks(), arrival.at)
 }
 

@@ -14,7 +14,7 @@ const max_per_topic = 6
 // this many times as late as the slowest of the latest.
 const lateness = 3
 
-// How many of the latest answers that goes by.
+// How many answers count as the latest.
 const timed_answers = 8
 
 // The copies of one answer may be this far apart, even on a fast link.

@@ -208,7 +208,7 @@ pub fn Inbox.accept(edit self, session: Id, standing: Standing) {
       if it.session == session { @has_placed(it, begun) }
     }
 
-    @hold(arrival)
+    _ = @hold(arrival)
   }
 }
 
@@ -238,23 +238,19 @@ pub fn Inbox.update(edit self, standing: Standing) {
   for place, edit track in latest.tracks { track.update(standing.extents[place]) }
 }
 
-// Takes a copy, if it's from the accepted session.
-pub fn Inbox.hold(edit self, arrival: Arrival) {
+// Takes a copy, if it's from the accepted session, and returns its topic's position.
+pub fn Inbox.hold(edit self, arrival: Arrival) -> Size? {
   claim @has_only_added([arrival], old self) and @series.size == (old @series).size
   claim @has_only_timed([arrival], old self)
   claim if arrival.session == @session { @has_placed(arrival, old self) }
   claim @session == old @session and @early == old @early
 
-  place = @place_of(arrival) else return
-  edit latest = @series.last() else return
-  latest.tracks[place].hold(arrival.number, arrival.line, arrival.at)
-}
-
-// The position of a copy's topic, if it's one of the accepted session's.
-pub fn Inbox.place_of(self, arrival: Arrival) -> Size? {
   if arrival.session != @session { return none }
+  edit latest = @series.last() else return none
   topic = arrival.topic()
-  @topics.find_where(each => each.bytes == topic)
+  place = try @topics.find_where(each => each.bytes == topic)
+  latest.tracks[place].hold(arrival.number, arrival.line, arrival.at)
+  place
 }
 
 pub fn Inbox.hold_early(edit self, take arrival: Arrival) { @early.push(arrival) }

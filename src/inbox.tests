@@ -25,7 +25,7 @@ test "a topic begins with its latest kept bulletins, or as many as there are" {
   (depth, first) = each((0, 5), (2, 3), (3, 2), (1000, 2))
   var inbox = Inbox.new(["wx", "route"], depth)
   inbox.accept(1, standing(run: 7, wx: 5))
-  for number in 0..6 { inbox.hold(copy_of(1, "wx", number)) }
+  for number in 0..6 { _ = inbox.hold(copy_of(1, "wx", number)) }
   expect inbox.told() == List.filled_by(6 - first, i => "wx {first + i}")
 }
 
@@ -33,13 +33,13 @@ test "a gap holds up only its own topic, and a new session carries on from it" {
   var inbox = Inbox.new(["wx", "route"], depth: 0)
   inbox.accept(1, standing(run: 7, wx: 0))
   for (topic, number) in [("wx", 1), ("route", 0), ("fuel", 0)] {
-    inbox.hold(copy_of(1, topic, number))
+    _ = inbox.hold(copy_of(1, topic, number))
   }
 
   expect inbox.told() == ["route 0"] and inbox.mark() == progress.mark_of([2, 1])
 
   inbox.accept(2, standing(run: 7, wx: 3))
-  for topic in ["wx", "route"] { inbox.hold(copy_of(2, topic, 0)) }
+  for topic in ["wx", "route"] { _ = inbox.hold(copy_of(2, topic, 0)) }
   expect inbox.told() == ["wx 0", "wx 1"] and inbox.mark() == progress.mark_of([3, 1])
 }
 
@@ -68,12 +68,12 @@ test "a topic begins no later than its earliest copy, in the session that's acce
 test "after a restart, what was waiting comes first, and then the new broker's first bulletin" {
   var inbox = Inbox.new(["wx", "route"], depth: 0)
   inbox.accept(1, standing(run: 7, wx: 0))
-  inbox.hold(copy_of(1, "wx", 2))
+  _ = inbox.hold(copy_of(1, "wx", 2))
   inbox.accept(2, standing(run: 8, wx: 4))
-  inbox.hold(copy_of(2, "wx", 1))
+  _ = inbox.hold(copy_of(2, "wx", 1))
 
   // These are left over from the first broker.
-  inbox.hold(copy_of(1, "route", 0))
+  _ = inbox.hold(copy_of(1, "route", 0))
   inbox.update(standing(run: 7, wx: 9))
   expect inbox.told() == ["missed 2 on wx", "wx 2", "restarted", "missed 1 on wx", "wx 1"]
 }
@@ -83,7 +83,7 @@ test "a copy's wait counts from its arrival, even if its session was accepted la
   var inbox = Inbox.new(["wx", "route"], depth: 0, max_wait: 2s)
   inbox.accept(1, standing(run: 7, wx: 0))
   inbox.hold_early(Arrival { ..copy_of(2, "wx", 3), at: start - 1500ms })
-  inbox.hold(Arrival { ..copy_of(1, "wx", 1), at: start - 1s })
+  _ = inbox.hold(Arrival { ..copy_of(1, "wx", 1), at: start - 1s })
   expect inbox.deadline() == start + 1s
 
   inbox.accept(2, standing(run: 7, wx: 4, kept: 4))
