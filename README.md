@@ -101,6 +101,7 @@ broker's first bulletin.
 While nothing is lost, catching up takes no more datagrams. It costs 8 bytes for each plain copy and
 keepalive, and 4 for each coded copy.
 
+At most 8 bulletins are asked for at a time, of which one topic has at most 6, and any other gap waits its turn.
 An unanswered request is repeated after 3 seconds, and that wait doubles up to a minute. But it's never
 repeated sooner than three times what the slowest of the last 8 answers took, so that a long backlog costs
 about one copy of each bulletin. Those times are forgotten when nothing is lacking. **So on a slow link, a
