@@ -44,7 +44,7 @@ pub fn Subscriber.new(
   keepalive: Keepalive,
   catch_up: Depth? = none,
   max_wait: MaxWait? = none,
-) -> Subscriber {
+) -> Subscriber uses Random {
   claim result.phase is :greeting
   claim every _, phrases in result.reader.tables { phrases.is_empty() }
 
